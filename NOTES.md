@@ -1,0 +1,38 @@
+# Notes
+
+## Open questions
+- **Does a promise at risk still count as promised?** We say yes. It keeps its claim on the next suitable laptop, and it counts against every later day. So a family waiting for a grade A laptop that isn't coming can hold back one of a lower grade, until a caseworker moves or cancels their promise. That's the stricter reading of "never outnumber".
+- **Can a laptop be picked up on the day of the shift that finishes it?** We say no. It counts from the next day, or from the moment that someone records it as finished.
+- **Is a promise as new as its booking, or as its last move?** As its booking. A family that was let down once doesn't go to the back of the line.
+
+## Rules that always hold
+Who may see and do what:
+- Someone who has just joined sees nothing until a coordinator gives them a role.
+- Volunteers record laptops and the work on them, and enter and cancel their own shifts. They see how many laptops are promised for each day, but never a family's name, contact details or notes.
+- Caseworkers book, move and cancel any promise, and hand laptops over. They see the laptops and the shifts, and can't otherwise change them.
+- Coordinators do all of that, and also cancel anyone's shift, give out roles and set the time zone.
+
+Promises:
+- A new promise never makes promised laptops outnumber suitable finished ones on any day, even when two caseworkers book together. A suitable laptop has the promised grade or a better one.
+- No booking, move or handover puts another family's promise at risk, or makes one that's at risk wait longer.
+- When supply falls, the newest affected promises are flagged first. A promise is flagged only if it can't be kept along with the older ones that can.
+- Nobody is promised a day that has passed.
+- A family gets one finished laptop of at least the promised grade, and no laptop goes to two families.
+- A promise that was collected or canceled stays that way.
+
+Laptops and shifts:
+- Shift hours go to the oldest laptops first.
+- Nobody is on two shifts at once.
+- A laptop that has been handed over can't be changed.
+
+## Other rules that you'd notice
+- The grades are A, B and C, and A is the best. Hours of work are entered in quarters of an hour, up to 100.
+- The oldest laptop is the one that was donated first, and then the one that was recorded first. A donation can't be dated in the future.
+- The forecast, and so the offered dates, reach eight weeks ahead. A shift can be entered up to a year ahead, and can repeat weekly.
+- Days and times are the workshop's, in the time zone that a coordinator sets. That's UTC at first.
+- A shift can't be entered once it has begun, or canceled once it has ended, and it ends on the day that it starts.
+- A shift counts until it ends. Work that its volunteer logs after it has begun comes off it, so those hours aren't counted twice. Hours that nobody has logged by its end are dropped, which can put a promise at risk until they're logged.
+- When a volunteer is disabled, or given a role that doesn't repair, their upcoming shifts are canceled.
+- A flag goes away by itself when supply comes back. Nothing cancels or moves a promise but a person.
+- A family that misses its day keeps its laptop until a caseworker moves or cancels the promise.
+- A laptop can be handed over early, if that harms nobody.
