@@ -1,26 +1,32 @@
-// The rules that every change to the saved state has to follow. If one is broken, nothing is saved.
-// Each `proved require` also has `stet prove` show that no mutation ever breaks that rule.
-import server/saved_state { Tx }
-import ./roles { Duty }
-import ./state { State }
+// The rules that every change to the saved state has to follow, whichever mutation, job or sign-up
+// made it. If one is broken, nothing is saved. Each `proved require` also has `stet prove` show
+// that no mutation ever breaks that rule.
+part of state
+
+pub State is saved_state.Stored {
+  keeps_members = true
+  keeps_jobs = true
+  staff_role = Role.coordinator.rank()  // The lowest rank for an export that takes `Staff`.
+
+  fn rules(before: State, after: State, edit tx: Tx) {
+    // A new table won't compile until it's listed here.
+    State { names, laptops } = after
+
+    only_own_name = names.all_changes(before.names, (id, _, _) => id == tx.user_id)
+    tx.guard_rule(
+      "only a coordinator can set someone else's name",
+      only_own_name or may(tx, :coordinate),
+    )
+
+    by_repairer = laptops.all_changes(before.laptops, (_, _, _) => may(tx, :repair))
+    kept_by_repairer = tx.keeps_rule("only someone who repairs can change a laptop", by_repairer)
+    proved require kept_by_repairer
+
+    // A new laptop's number comes from the size of the table, so this keeps the numbers apart too.
+    stays_on_record = laptops.all_changes(before.laptops, (_, _, laptop) => laptop is not none)
+    kept_on_record = tx.keeps_rule("a laptop stays on record", stays_on_record)
+    proved require kept_on_record
+  }
+}
 
 fn may(tx: Tx, duty: Duty) -> Bool { roles.with_rank(tx.role).may(duty) }
-
-pub fn for_names(before: State, after: State, edit tx: Tx) {
-  only_own_name = after.names.all_changes(before.names, (id, _, _) => id == tx.user_id)
-  tx.guard_rule(
-    "only a coordinator can set someone else's name",
-    only_own_name or may(tx, :coordinate),
-  )
-}
-
-pub fn for_laptops(before: State, after: State, edit tx: Tx) {
-  by_repairer = after.laptops.all_changes(before.laptops, (_, _, _) => may(tx, :repair))
-  kept_by_repairer = tx.keeps_rule("only someone who repairs can change a laptop", by_repairer)
-  proved require kept_by_repairer
-
-  // A new laptop's number comes from the size of the table, so this keeps the numbers apart too.
-  stays_on_record = after.laptops.all_changes(before.laptops, (_, _, laptop) => laptop is not none)
-  kept_on_record = tx.keeps_rule("a laptop stays on record", stays_on_record)
-  proved require kept_on_record
-}

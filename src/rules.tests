@@ -1,9 +1,5 @@
 // These tests break each rule on purpose. The mutations never do, so nothing else would notice if a
 // rule were weakened or removed.
-import time { Date }
-import server/saved_state
-import ./roles { Role }
-import ./state { Laptop, LaptopDetails }
 
 const monday = Date { year: 2027, month: 3, day: 1 }
 

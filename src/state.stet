@@ -1,12 +1,13 @@
 // What the server saves. Rows are held in memory, and each change is synced to a log on disk before
 // the reply is sent. rules.stet says what every change has to follow.
+part rules
+
 import time { Date }
 import server/members
-import server/saved_state
+import server/saved_state { Tx }
 import server/store
 import ../share/grades { Grade }
-import ./roles { Role }
-import ./rules
+import ./roles { Duty, Role }
 
 // A form shows the message that follows each `where`.
 pub type UserName = Text
@@ -52,19 +53,4 @@ pub const store_options: saved_state.Options = saved_state.Options {
     names: :confirmed_emails,
     top_role: Role.coordinator.rank(),  // so that one who leaves can be removed by another
   },
-}
-
-pub State is saved_state.Stored {
-  keeps_members = true
-  keeps_jobs = true
-  staff_role = Role.coordinator.rank()  // The lowest rank for an export that takes `Staff`.
-
-  // This runs after every change, whichever mutation, job or sign-up made it.
-  fn rules(before: State, after: State, edit tx: saved_state.Tx) {
-    // A new table won't compile until it's listed here.
-    State { names: _, laptops: _ } = after
-
-    rules.for_names(before, after, edit tx)
-    rules.for_laptops(before, after, edit tx)
-  }
 }
