@@ -4,6 +4,7 @@ import server/two_worlds
 import ./account { joined, signed_in }
 import ./main { play }
 import ./people { invited }
+import ./workshop
 
 // Everyone at the charity works on the same data, so what this checks is the roles. It finds each
 // export by itself.
@@ -15,7 +16,7 @@ test "each route refuses the roles that it isn't for" with scenarios {
 // Each list has what a role may use after `except`, so that a route that's added later is refused
 // too.
 const for_anyone = "/_calls/account/* /_calls/reset/* /_calls/session /_calls/sign_out"
-const for_lookers = "{for_anyone} /_calls/laptops/list"
+const for_lookers = "{for_anyone} /_calls/laptops/list /_calls/workshop/clock"
 
 const not_for_waiting = "/_calls/* except {for_anyone}"
 const not_for_volunteers = "/_calls/* except {for_lookers}"
@@ -28,6 +29,7 @@ fn set_up_users(name: Str) -> Customer {
   ((volunteer, _), (caseworker, _)) = (invited(name), invited("case-{name}", :caseworker))
   (leaver, leaver_id) = invited("left-{name}", :caseworker)
   admin.send(Server.people.set_disabled(leaver_id, true))
+  admin.send(Server.workshop.set_time_zone("Europe/London"))
   Customer {
     people: [copy volunteer, copy caseworker],
     staff: [admin],

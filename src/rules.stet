@@ -10,7 +10,13 @@ pub State is saved_state.Stored {
 
   fn rules(before: State, after: State, edit tx: Tx) {
     // A new table won't compile until it's listed here.
-    State { names, laptops } = after
+    State { time_zone, names, laptops } = after
+
+    is_zone_allowed =
+      time_zone == before.time_zone or (may(tx, :coordinate) and tzdata.load(time_zone) is not none)
+    kept_zone =
+      tx.keeps_rule("only a coordinator sets the time zone, to a real one", is_zone_allowed)
+    proved require kept_zone
 
     only_own_name = names.all_changes(before.names, (id, _, _) => id == tx.user_id)
     tx.guard_rule(

@@ -36,3 +36,10 @@ test "only someone who repairs can change a laptop, and nobody can remove one" {
     == "only someone who repairs can change a laptop"
   expect broken_rule(:coordinator, db => db.laptops.remove(1)) == "a laptop stays on record"
 }
+
+test "only a coordinator sets the time zone, to a real one" {
+  rule = "only a coordinator sets the time zone, to a real one"
+  expect broken_rule(:coordinator, db => db.time_zone = "Europe/London") == ""
+  expect broken_rule(:coordinator, db => db.time_zone = "Mars/Olympus") == rule
+  expect broken_rule(:caseworker, db => db.time_zone = "Europe/London") == rule
+}

@@ -3,6 +3,8 @@
 part rules
 
 import time { Date }
+import tzdata
+import zone { LocalTime }
 import server/members
 import server/saved_state { Tx }
 import server/store
@@ -38,11 +40,17 @@ pub data Laptop {
 // ## The whole state
 
 pub type State {
+  pub time_zone: Text = "UTC",
   pub names: store.Table<Text, UserName> = store.Table(),  // by user id
   pub laptops: store.Table<Int, Laptop> = store.Table(),   // by the number on its label
 }
 
 pub State is store.Tables
+
+// What the workshop's calendar and clock show at that moment.
+pub fn State.local_time(self, now: Moment) -> LocalTime {
+  (tzdata.load(@time_zone) else panic("a rule says that the zone exists")).to_local(now)
+}
 
 pub const database = saved_state.Database<State>.new()
 

@@ -7,6 +7,7 @@ import ./laptops_screen
 import ./overview_screen
 import ./people_screen
 import ./reset_screens
+import ./settings_screen
 import ./sign_in { SignInForm }
 
 const config = site.Config {}

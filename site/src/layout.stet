@@ -49,6 +49,7 @@ pub view Shell(children: view()) in Layout {
         }
         if @me.duties.has(:coordinate) {
           <NavLink section="people"><Icon name={icons.users}/>"People"</NavLink>
+          <NavLink section="settings"><Icon name={icons.settings}/>"Settings"</NavLink>
         }
       </nav>
       <a class="row me" href="/account" aria-label="Your account">
