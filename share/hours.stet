@@ -1,5 +1,5 @@
 // People type work in hours, and the server counts it in minutes.
-type Hundredths = Decimal(2)
+pub type Hundredths = Decimal(2)
 
 pub type Hours = Hundredths
   where 0 <= it <= 100 and it.units % 25 == 0, "Enter 0 to 100 hours, in quarters such as 1.25."

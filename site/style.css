@@ -6,6 +6,15 @@
 :root { --radius: 0.625rem }
 
 .capitalized { text-transform: capitalize }
+.note { white-space: pre-line; overflow-wrap: anywhere }
+.back { display: inline-flex; align-items: center; gap: 0.375rem; width: fit-content; text-decoration: none }
+.fields { display: grid; grid-template-columns: repeat(auto-fit, minmax(7.5rem, 1fr)); gap: 1rem; align-items: start }
+
+/* A grade has the same color wherever it's shown, and a better grade is a deeper one. */
+.grade-a { --grade: light-dark(#14506a, #a8dff0); --on-grade: light-dark(#fff, #10232b) }
+.grade-b { --grade: light-dark(#58aac6, #55a7c4); --on-grade: #0b1f27 }
+.grade-c { --grade: light-dark(#bfe0ea, #2c6076); --on-grade: light-dark(#10232b, #fff) }
+.grade { display: inline-grid; place-items: center; flex: none; width: 1.5rem; height: 1.5rem; border-radius: 0.375rem; background: var(--grade); color: var(--on-grade); font-size: 0.8125rem; font-weight: 700 }
 
 /* The frame */
 .me { flex-wrap: nowrap; color: inherit; text-decoration: none; line-height: 1.25 }

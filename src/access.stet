@@ -3,6 +3,7 @@
 import calls
 import server/backend { User }
 import ./roles { Duty }
+import ./state { Laptop, State }
 
 pub fn may(user: User, duty: Duty) -> Bool { roles.with_rank(user.role).may(duty) }
 
@@ -16,4 +17,21 @@ table refusal(duty: Duty) -> Str {
   :repair     => "Only volunteers and coordinators can change laptops and shifts."
   :casework   => "Only caseworkers and coordinators can see families and their promises."
   :coordinate => "Only a coordinator can do that."
+}
+
+// ## Laptops
+
+pub fn laptop(db: State, user: User, number: Int) -> Laptop {
+  permit(user, :look)
+  db.laptops.get(number) else fail calls.not_found("There's no laptop with that number.")
+}
+
+pub fn laptop_to_change(db: State, user: User, number: Int) -> Laptop {
+  permit(user, :repair)
+  saved = laptop(db, user, number)
+  if saved.whereabouts is :handed_over {
+    fail calls.invalid("That laptop has been handed over, so it can't be changed.")
+  }
+
+  saved
 }

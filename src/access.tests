@@ -2,6 +2,7 @@ import server/access_test { Customer }
 import server/scenarios { anonymous }
 import server/two_worlds
 import ./account { joined, signed_in }
+import ./laptops { donate, scrap }
 import ./main { play }
 import ./people { invited }
 import ./workshop
@@ -16,10 +17,13 @@ test "each route refuses the roles that it isn't for" with scenarios {
 // Each list has what a role may use after `except`, so that a route that's added later is refused
 // too.
 const for_anyone = "/_calls/account/* /_calls/reset/* /_calls/session /_calls/sign_out"
-const for_lookers = "{for_anyone} /_calls/laptops/list /_calls/workshop/clock"
+const for_lookers = """
+  {for_anyone} /_calls/workshop/clock /_calls/laptops/in_stock /_calls/laptops/gone
+  /_calls/laptops/one
+  """
 
 const not_for_waiting = "/_calls/* except {for_anyone}"
-const not_for_volunteers = "/_calls/* except {for_lookers}"
+const not_for_volunteers = "/_calls/* except {for_lookers} /_calls/laptops/*"
 const not_for_caseworkers = "/_calls/* except {for_lookers}"
 
 // This is called twice on one server. If the test can't make an export work, it prints a line to
@@ -30,6 +34,8 @@ fn set_up_users(name: Str) -> Customer {
   (leaver, leaver_id) = invited("left-{name}", :caseworker)
   admin.send(Server.people.set_disabled(leaver_id, true))
   admin.send(Server.workshop.set_time_zone("Europe/London"))
+  scrap(volunteer, donate(volunteer, :c, 1, model: name))
+  _ = donate(volunteer, :b, 2, model: name)
   Customer {
     people: [copy volunteer, copy caseworker],
     staff: [admin],

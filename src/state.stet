@@ -37,12 +37,22 @@ pub data Laptop {
   whereabouts: Whereabouts = :in_stock,
 }
 
+pub data LaptopIndexes { in_stock: store.Index<Date> }
+
+pub LaptopIndexes is store.Indexes<Int, Laptop> {
+  fn add_keys(edit self, _number: Int, laptop: Laptop) {
+    if laptop.whereabouts is :in_stock { @in_stock.add(laptop.details.donated_on) }
+  }
+}
+
 // ## The whole state
 
 pub type State {
   pub time_zone: Text = "UTC",
   pub names: store.Table<Text, UserName> = store.Table(),  // by user id
-  pub laptops: store.Table<Int, Laptop> = store.Table(),   // by the number on its label
+
+  // By the number on its label.
+  pub laptops: store.Table<Int, Laptop, store.InMemory, LaptopIndexes> = store.Table(),
 }
 
 pub State is store.Tables
@@ -51,6 +61,10 @@ pub State is store.Tables
 pub fn State.local_time(self, now: Moment) -> LocalTime {
   (tzdata.load(@time_zone) else panic("a rule says that the zone exists")).to_local(now)
 }
+
+// The laptops that are in the workshop, with their numbers. The oldest donation comes first, and
+// then the lowest number.
+pub fn State.stock(self) -> List<(Int, Laptop)> { @laptops.all_by(it => it.in_stock).to_list() }
 
 pub const database = saved_state.Database<State>.new()
 

@@ -3,7 +3,7 @@ import ../../src/laptops
 import ./layout { Shell }
 
 view OverviewScreen() at "/" in Shell {
-  live recorded = await Server.laptops.list()
+  live recorded = await Server.laptops.in_stock()
 
   <title>"Overview"</title>
   <h1>"Overview"</h1>

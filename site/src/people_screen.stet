@@ -5,7 +5,7 @@ import widgets/dialog { Dialog }
 import widgets/toasts
 import ../../src/people { Person }
 import ../../src/roles { Role }
-import ./layout { Field, Shell }
+import ./layout { DialogButtons, Field, Shell }
 
 const working_roles: List<Role> = [:volunteer, :caseworker, :coordinator]
 
@@ -127,10 +127,7 @@ view InviteDialog(on.close) {
           for role in working_roles key role { <option value={role}>{role.name}</option> }
         </select>
       </label>
-      <footer>
-        <button type="button" on.click={on.close()}>"Cancel"</button>
-        <button class="primary">"Send invitation"</button>
-      </footer>
+      <DialogButtons accept="Send invitation" on.cancel={on.close()}/>
     </form>
   </Dialog>
 }
