@@ -3,7 +3,7 @@
 import calls
 import server/backend { User }
 import ./roles { Duty }
-import ./state { Laptop, State }
+import ./state { Laptop, Shift, State }
 
 pub fn may(user: User, duty: Duty) -> Bool { roles.with_rank(user.role).may(duty) }
 
@@ -34,4 +34,22 @@ pub fn laptop_to_change(db: State, user: User, number: Int) -> Laptop {
   }
 
   saved
+}
+
+// ## Shifts
+
+pub fn is_own_shift(user: User, shift: Shift) -> Bool { shift.volunteer_id == user.id }
+
+pub fn may_cancel(user: User, shift: Shift) -> Bool {
+  (is_own_shift(user, shift) and may(user, :repair)) or may(user, :coordinate)
+}
+
+pub fn shift_to_cancel(db: State, user: User, id: Str) -> Shift {
+  permit(user, :repair)
+  shift = db.shifts.get(id) else fail calls.not_found("There's no such shift.")
+  if not may_cancel(user, shift) {
+    fail calls.forbidden("Only its volunteer or a coordinator can cancel a shift.")
+  }
+
+  shift
 }

@@ -5,6 +5,7 @@ import ./account { joined, signed_in }
 import ./laptops { donate, scrap }
 import ./main { play }
 import ./people { invited }
+import ./shifts { add_shift }
 import ./workshop
 
 // Everyone at the charity works on the same data, so what this checks is the roles. It finds each
@@ -19,11 +20,11 @@ test "each route refuses the roles that it isn't for" with scenarios {
 const for_anyone = "/_calls/account/* /_calls/reset/* /_calls/session /_calls/sign_out"
 const for_lookers = """
   {for_anyone} /_calls/workshop/clock /_calls/laptops/in_stock /_calls/laptops/gone
-  /_calls/laptops/one
+  /_calls/laptops/one /_calls/shifts/rota
   """
 
 const not_for_waiting = "/_calls/* except {for_anyone}"
-const not_for_volunteers = "/_calls/* except {for_lookers} /_calls/laptops/*"
+const not_for_volunteers = "/_calls/* except {for_lookers} /_calls/laptops/* /_calls/shifts/*"
 const not_for_caseworkers = "/_calls/* except {for_lookers}"
 
 // This is called twice on one server. If the test can't make an export work, it prints a line to
@@ -36,6 +37,7 @@ fn set_up_users(name: Str) -> Customer {
   admin.send(Server.workshop.set_time_zone("Europe/London"))
   scrap(volunteer, donate(volunteer, :c, 1, model: name))
   _ = donate(volunteer, :b, 2, model: name)
+  _ = add_shift(volunteer, 2, 4)
   Customer {
     people: [copy volunteer, copy caseworker],
     staff: [admin],
@@ -55,6 +57,7 @@ test "only a coordinator can tell what a member's email address is" with scenari
   set_time_limit(5m)
   two_worlds.run(play, worlds => {
     (admin, (bo, _)) = (signed_in("admin"), invited("bo"))
+    _ = add_shift(bo, 2, 4)
     _ = worlds.secretly_either(
       owner: admin,
       outsiders: [bo, anonymous()],

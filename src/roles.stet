@@ -13,7 +13,7 @@ pub table Role.rank(self) -> Int {
 pub table with_rank(rank: Int) -> Role {
   1    => :volunteer
   2    => :caseworker
-  5    => :coordinator
+  5..  => :coordinator
   else => :waiting
 }
 

@@ -10,7 +10,7 @@ pub State is saved_state.Stored {
 
   fn rules(before: State, after: State, edit tx: Tx) {
     // A new table won't compile until it's listed here.
-    State { time_zone, names, laptops } = after
+    State { time_zone, names, laptops, shifts } = after
 
     is_zone_allowed =
       time_zone == before.time_zone or (may(tx, :coordinate) and tzdata.load(time_zone) is not none)
@@ -32,7 +32,30 @@ pub State is saved_state.Stored {
     stays_on_record = laptops.all_changes(before.laptops, (_, _, laptop) => laptop is not none)
     kept_on_record = tx.keeps_rule("a laptop stays on record", stays_on_record)
     proved require kept_on_record
+
+    own_shifts =
+      shifts.all_changes(before.shifts, (_, was, now) => is_shift_change_allowed(tx, was, now))
+    kept_own_shifts =
+      tx.keeps_rule("a shift is its volunteer's, though a coordinator can cancel it", own_shifts)
+    proved require kept_own_shifts
+
+    one_at_a_time = shifts.all_changes(before.shifts, (id, _, now) => {
+      shift = now else return true
+      others = after.shifts_on(shift.volunteer_id, shift.day).filter(other => other.0 != id)
+      shift.is_canceled() or not others.any(other => other.1.overlaps(shift))
+    })
+
+    tx.guard_rule("nobody is on two shifts at once", one_at_a_time)
   }
 }
 
 fn may(tx: Tx, duty: Duty) -> Bool { roles.with_rank(tx.role).may(duty) }
+
+fn is_shift_change_allowed(tx: Tx, was: Shift?, now: Shift?) -> Bool {
+  shift = now else return false
+  is_own = shift.volunteer_id == tx.user_id and may(tx, :repair)
+  earlier = was else return is_own
+  is_only_canceled =
+    shift == Shift { ..earlier, canceled_at: shift.canceled_at } and shift.is_canceled()
+  (is_own and earlier.volunteer_id == tx.user_id) or (may(tx, :coordinate) and is_only_canceled)
+}

@@ -2,7 +2,7 @@
 // the reply is sent. rules.stet says what every change has to follow.
 part rules
 
-import time { Date }
+import time { Date, TimeOfDay }
 import tzdata
 import zone { LocalTime }
 import server/members
@@ -45,6 +45,46 @@ pub LaptopIndexes is store.Indexes<Int, Laptop> {
   }
 }
 
+// ## Shifts
+
+pub data Shift {
+  volunteer_id: Text,
+  day: Date,
+  starts: TimeOfDay,
+  ends: TimeOfDay,
+  canceled_at: Moment? = none,
+} where starts < ends
+
+// In minutes.
+pub fn Shift.length(self) -> Int {
+  (@ends.ms_since_midnight() - @starts.ms_since_midnight()) / 60_000
+}
+
+pub fn Shift.is_canceled(self) -> Bool { @canceled_at is not none }
+
+pub fn Shift.is_over(self, clock: LocalTime) -> Bool {
+  @day < clock.date or (@day == clock.date and @ends <= clock.time)
+}
+
+// A shift that's under way is still to come, in part.
+pub fn Shift.is_to_come(self, clock: LocalTime) -> Bool {
+  not @is_canceled() and not @is_over(clock)
+}
+
+pub fn Shift.overlaps(self, other: Shift) -> Bool {
+  @day == other.day and @starts < other.ends and other.starts < @ends
+}
+
+// `planned` has the shifts that aren't canceled, by volunteer and day.
+pub data ShiftIndexes { day: store.Index<Date>, planned: store.Index<(Text, Date)> }
+
+pub ShiftIndexes is store.Indexes<Text, Shift> {
+  fn add_keys(edit self, _id: Text, shift: Shift) {
+    @day.add(shift.day)
+    if not shift.is_canceled() { @planned.add((shift.volunteer_id, shift.day)) }
+  }
+}
+
 // ## The whole state
 
 pub type State {
@@ -53,6 +93,7 @@ pub type State {
 
   // By the number on its label.
   pub laptops: store.Table<Int, Laptop, store.InMemory, LaptopIndexes> = store.Table(),
+  pub shifts: store.Table<Text, Shift, store.InMemory, ShiftIndexes> = store.Table(),  // by id
 }
 
 pub State is store.Tables
@@ -65,6 +106,16 @@ pub fn State.local_time(self, now: Moment) -> LocalTime {
 // The laptops that are in the workshop, with their numbers. The oldest donation comes first, and
 // then the lowest number.
 pub fn State.stock(self) -> List<(Int, Laptop)> { @laptops.all_by(it => it.in_stock).to_list() }
+
+// Every shift on that day or later, with its id.
+pub fn State.shifts_from(self, day: Date) -> List<(Text, Shift)> {
+  @shifts.all_by(it => it.day).from(day).to_list()
+}
+
+// One volunteer's shifts on one day, apart from those that are canceled.
+pub fn State.shifts_on(self, volunteer_id: Text, day: Date) -> List<(Text, Shift)> {
+  @shifts.all_with_key(it => it.planned, (volunteer_id, day)).to_list()
+}
 
 pub const database = saved_state.Database<State>.new()
 

@@ -46,6 +46,7 @@ pub view Shell(children: view()) in Layout {
         if @me.duties.has(:look) {
           <NavLink section=""><Icon name={icons.chart_column}/>"Overview"</NavLink>
           <NavLink section="laptops"><Icon name={icons.wrench}/>"Laptops"</NavLink>
+          <NavLink section="shifts"><Icon name={icons.calendar_days}/>"Shifts"</NavLink>
         }
         if @me.duties.has(:coordinate) {
           <NavLink section="people"><Icon name={icons.users}/>"People"</NavLink>

@@ -1,0 +1,107 @@
+// The volunteers' shifts.
+import calls
+import time { Date, TimeOfDay }
+import zone { LocalTime }
+import server/backend { Now, Tx, User }
+import ./access
+import ./account
+import ./state { Shift, State }
+
+const max_days_ahead = 366
+
+pub data ListedShift {
+  key id: Text,
+  volunteer: Text,
+  day: Date,
+  starts: TimeOfDay,
+  ends: TimeOfDay,
+  minutes: Int,
+  is_mine: Bool,
+  is_canceled: Bool,
+  is_over: Bool,
+  may_cancel: Bool,
+}
+
+// The shifts from this week's Monday on, in the order that they start.
+pub data Rota { today: Date, time_zone: Text, shifts: List<ListedShift> }
+
+export query rota(user: User, db: State, now: Now) -> Rota {
+  access.permit(user, :look)
+  clock = db.local_time(now)
+  var shifts = db.shifts_from(clock.date.monday()).map(((id, shift)) => ListedShift {
+    id,
+    volunteer: account.name_of(db, shift.volunteer_id),
+    day: shift.day,
+    starts: shift.starts,
+    ends: shift.ends,
+    minutes: shift.length(),
+    is_mine: access.is_own_shift(user, shift),
+    is_canceled: shift.is_canceled(),
+    is_over: shift.is_over(clock),
+    may_cancel: access.may_cancel(user, shift) and shift.is_to_come(clock),
+  })
+
+  shifts.sort_by(shift => (shift.day.day_number(), shift.starts.ms_since_midnight()))
+  Rota { today: clock.date, time_zone: db.time_zone, shifts }
+}
+
+pub type Weeks = Int where 1 <= it <= 12, "Choose from 1 to 12 weeks."
+
+// Adds the same shift in each of that many weeks. If one of them can't be added, none is.
+export mutation add(
+  user: User,
+  edit db: State,
+  edit tx: Tx,
+  day: Date,
+  starts: TimeOfDay,
+  ends: TimeOfDay,
+  weeks: Weeks = 1,
+) {
+  access.permit(user, :repair)
+  if ends <= starts {
+    fail calls.invalid("A shift has to end after it starts.", field: "ends")
+  }
+
+  check_start(day, starts, db.local_time(tx.now))
+  for week in 0..weeks {
+    repeat_day = day.plus_days(7 * week) else panic("that's within two years of today")
+    shift = Shift { volunteer_id: user.id, day: repeat_day, starts, ends }
+    if db.shifts_on(user.id, shift.day).any(((_, other)) => other.overlaps(shift)) {
+      month = time.month_names[repeat_day.month - 1]
+      fail calls.invalid("You already have a shift at that time on {month} {repeat_day.day}.")
+    }
+
+    db.shifts.insert(tx.new_id(), shift)
+  }
+}
+
+fn check_start(day: Date, starts: TimeOfDay, clock: LocalTime) {
+  if day < clock.date { fail calls.invalid("That day has passed.", field: "day") }
+  if day == clock.date and starts < clock.time {
+    fail calls.invalid("That time has passed. Enter just the part that's to come.", field: "starts")
+  }
+
+  if time.days_between(clock.date, day) > max_days_ahead {
+    fail calls.invalid("Enter shifts up to a year ahead.", field: "day")
+  }
+}
+
+// A shift's day and times never change, so its id is enough to say what the person saw.
+export mutation cancel(user: User, edit db: State, now: Now, id: Text) {
+  shift = access.shift_to_cancel(db, user, id)
+  if shift.is_canceled() { return }
+  if shift.is_over(db.local_time(now)) { fail calls.invalid("That shift is already over.") }
+  call_off(edit db, id, now)
+}
+
+// For someone who has stopped volunteering, so that nobody counts on their hours.
+pub fn cancel_all(edit db: State, volunteer_id: Str, now: Moment) {
+  clock = db.local_time(now)
+  for (id, shift) in db.shifts_from(clock.date) {
+    if shift.volunteer_id == volunteer_id and shift.is_to_come(clock) { call_off(edit db, id, now) }
+  }
+}
+
+fn call_off(edit db: State, id: Str, now: Moment) {
+  _ = db.shifts.update(id, shift => { shift.canceled_at = now })
+}
