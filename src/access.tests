@@ -6,6 +6,7 @@ import ./laptops { donate, scrap }
 import ./main { play }
 import ./people { invited }
 import ./shifts { add_shift }
+import ./work { log_work }
 import ./workshop
 
 // Everyone at the charity works on the same data, so what this checks is the roles. It finds each
@@ -20,11 +21,14 @@ test "each route refuses the roles that it isn't for" with scenarios {
 const for_anyone = "/_calls/account/* /_calls/reset/* /_calls/session /_calls/sign_out"
 const for_lookers = """
   {for_anyone} /_calls/workshop/clock /_calls/laptops/in_stock /_calls/laptops/gone
-  /_calls/laptops/one /_calls/shifts/rota
+  /_calls/laptops/one /_calls/shifts/rota /_calls/work/history
   """
 
 const not_for_waiting = "/_calls/* except {for_anyone}"
-const not_for_volunteers = "/_calls/* except {for_lookers} /_calls/laptops/* /_calls/shifts/*"
+
+const not_for_volunteers =
+  "/_calls/* except {for_lookers} /_calls/laptops/* /_calls/shifts/* /_calls/work/*"
+
 const not_for_caseworkers = "/_calls/* except {for_lookers}"
 
 // This is called twice on one server. If the test can't make an export work, it prints a line to
@@ -36,7 +40,7 @@ fn set_up_users(name: Str) -> Customer {
   admin.send(Server.people.set_disabled(leaver_id, true))
   admin.send(Server.workshop.set_time_zone("Europe/London"))
   scrap(volunteer, donate(volunteer, :c, 1, model: name))
-  _ = donate(volunteer, :b, 2, model: name)
+  log_work(volunteer, donate(volunteer, :b, 2, model: name), 1, 1)
   _ = add_shift(volunteer, 2, 4)
   Customer {
     people: [copy volunteer, copy caseworker],

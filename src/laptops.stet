@@ -8,6 +8,7 @@ import ../share/hours { Hours }
 import ../share/labels
 import ./access
 import ./state { Laptop, LaptopDetails, State }
+import ./supply
 
 pub type Stage = in_repair | finished | scrapped | handed_over
 
@@ -19,6 +20,7 @@ pub data ListedLaptop {
   donated_on: Date,
   minutes_left: Int,
   stage: Stage,
+  ready_on: Date?,  // none if it's gone, or if the shifts so far won't finish it
 }
 
 pub ListedLaptop is fields.Fields
@@ -30,7 +32,7 @@ pub table stage_of(whereabouts: state.Whereabouts, minutes_left: Int) -> Stage {
   :handed_over | _ => :handed_over
 }
 
-pub fn ListedLaptop.new(number: Int, laptop: Laptop) -> ListedLaptop {
+pub fn ListedLaptop.new(number: Int, laptop: Laptop, ready_on: Date? = none) -> ListedLaptop {
   ListedLaptop {
     number,
     label: labels.laptop(number),
@@ -39,13 +41,21 @@ pub fn ListedLaptop.new(number: Int, laptop: Laptop) -> ListedLaptop {
     donated_on: laptop.details.donated_on,
     minutes_left: laptop.minutes_left,
     stage: stage_of(laptop.whereabouts, laptop.minutes_left),
+    ready_on,
   }
 }
 
+fn list_stock(db: State, now: Moment) -> List<ListedLaptop> {
+  clock = db.local_time(now)
+  supply.expected(db, clock).map(it => {
+    ListedLaptop(it.number, it.laptop, it.ready.map(day => supply.date_of(day, clock.date)))
+  })
+}
+
 // The laptops that are in the workshop, oldest first.
-export query in_stock(user: User, db: State) -> List<ListedLaptop> {
+export query in_stock(user: User, db: State, now: Now) -> List<ListedLaptop> {
   access.permit(user, :look)
-  db.stock().map(((number, laptop)) => ListedLaptop(number, laptop))
+  list_stock(db, now)
 }
 
 // The laptops that have been handed over or scrapped, newest first.
@@ -55,11 +65,24 @@ export query gone(user: User, db: State) -> List<ListedLaptop> {
   everything.filter(laptop => laptop.stage is :scrapped | :handed_over)
 }
 
-pub data LaptopRecord { listed: ListedLaptop, details: LaptopDetails }
+// What someone goes by when they log work on a laptop, scrap it or bring it back.
+pub data Condition { number: Int, stage: Stage, minutes_left: Int }
 
-export query one(user: User, db: State, number: Int) -> LaptopRecord {
+pub fn Condition.new(number: Int, laptop: Laptop) -> Condition {
+  Laptop { whereabouts, minutes_left, .. } = laptop
+  Condition { number, stage: stage_of(whereabouts, minutes_left), minutes_left }
+}
+
+pub data LaptopRecord { listed: ListedLaptop, details: LaptopDetails, condition: Condition }
+
+export query one(user: User, db: State, now: Now, number: Int) -> LaptopRecord {
   laptop = access.laptop(db, user, number)
-  LaptopRecord { listed: ListedLaptop(number, laptop), details: laptop.details }
+  ready_on = list_stock(db, now).first_where(it => it.number == number)?.ready_on
+  LaptopRecord {
+    listed: ListedLaptop(number, laptop, ready_on),
+    details: laptop.details,
+    condition: Condition(number, laptop),
+  }
 }
 
 // Returns the number for the new laptop's label.
@@ -97,16 +120,10 @@ fn check_donated(db: State, now: Moment, details: LaptopDetails) {
   }
 }
 
-// What someone goes by when they scrap a laptop or bring it back.
-pub data Condition { number: Int, stage: Stage }
-
 export mutation set_scrapped(user: User, edit db: State, seen: Seen<Condition>, is_scrapped: Bool) {
   number = seen.value.number
   var laptop = access.laptop_to_change(db, user, number)
-  seen.check_unchanged(Condition {
-    number,
-    stage: stage_of(laptop.whereabouts, laptop.minutes_left),
-  })
+  seen.check_unchanged(Condition(number, laptop))
 
   laptop.whereabouts = if is_scrapped { :scrapped } else { :in_stock }
   db.laptops.put(number, laptop)

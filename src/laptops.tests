@@ -14,8 +14,8 @@ pub fn donate(
 }
 
 pub fn scrap(volunteer: TestClient, number: Int) {
-  stage = volunteer.send(Server.laptops.one(number)).listed.stage
-  volunteer.send(Server.laptops.set_scrapped(Seen.of(Condition { number, stage }), true))
+  seen = Seen.of(volunteer.send(Server.laptops.one(number)).condition)
+  volunteer.send(Server.laptops.set_scrapped(seen, true))
 }
 
 // Returns what's in one column of the table on the screen, counting from 1.
@@ -111,7 +111,9 @@ test "a caseworker sees the laptops, with no way to change them" with scenarios,
     tab = cy.open_tab("/laptops")
     expect column_texts(tab, 1) == ["L-001"] and not tab.is_visible("Record a laptop")
     tab.click("L-001")
-    expect not tab.is_visible("Edit") and not tab.is_visible("Scrap")
+    expect not tab.is_visible("Edit")
+      and not tab.is_visible("Scrap")
+      and not tab.is_visible("Log work")
     expect donate(cy, :a, 0) fails e and e.kind is :forbidden
     expect scrap(cy, number) fails e and e.kind is :forbidden
   })

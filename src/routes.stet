@@ -8,6 +8,7 @@ import ./people
 import ./reset
 import ./shifts
 import ./state { database }
+import ./work
 import ./workshop
 
 // To keep one user from filling the server, add `calls_per_tenant` (`stet doc OVERLOAD`).
@@ -24,6 +25,7 @@ pub fn add(edit router: backend.Router) {
   people.add_routes(edit router)
   reset.add_routes(edit router)
   shifts.add_routes(edit router)
+  work.add_routes(edit router)
   workshop.add_routes(edit router)
   backend.add_sign_out(edit router, database)
   router.background(() => account_mail.send_codes(database))

@@ -10,7 +10,7 @@ pub State is saved_state.Stored {
 
   fn rules(before: State, after: State, edit tx: Tx) {
     // A new table won't compile until it's listed here.
-    State { time_zone, names, laptops, shifts } = after
+    State { time_zone, names, laptops, work, shifts } = after
 
     is_zone_allowed =
       time_zone == before.time_zone or (may(tx, :coordinate) and tzdata.load(time_zone) is not none)
@@ -32,6 +32,13 @@ pub State is saved_state.Stored {
     stays_on_record = laptops.all_changes(before.laptops, (_, _, laptop) => laptop is not none)
     kept_on_record = tx.keeps_rule("a laptop stays on record", stays_on_record)
     proved require kept_on_record
+
+    own_work = work.all_changes(before.work, (_, was, now) => {
+      was is none and now?.volunteer_id == tx.user_id and may(tx, :repair)
+    })
+
+    kept_own_work = tx.keeps_rule("people log only their own work, and it stays logged", own_work)
+    proved require kept_own_work
 
     own_shifts =
       shifts.all_changes(before.shifts, (_, was, now) => is_shift_change_allowed(tx, was, now))

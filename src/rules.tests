@@ -8,6 +8,10 @@ fn laptop(minutes_left: Int) -> Laptop {
   Laptop { details: LaptopDetails { model: "T480", grade: :b, donated_on: march(1) }, minutes_left }
 }
 
+fn work_by(volunteer_id: Str) -> WorkEntry {
+  WorkEntry { volunteer_id, at: Moment.epoch(), minutes_worked: 60, minutes_left: 0, note: "" }
+}
+
 // A shift on Tuesday.
 fn shift(volunteer_id: Str, from: Int, until: Int) -> Shift {
   Shift { volunteer_id, day: march(2), starts: at(from), ends: at(until) }
@@ -17,6 +21,7 @@ fn shift(volunteer_id: Str, from: Int, until: Int) -> Shift {
 fn sample_state() -> State {
   var sample = State {}
   sample.laptops.insert(1, laptop(0))
+  sample.work.insert((1, "old"), work_by("bo"))
   for name in ["ann", "bo"] { sample.shifts.insert(name, shift(name, 10, 12)) }
   sample
 }
@@ -50,6 +55,14 @@ test "only a coordinator sets the time zone, to a real one" {
   expect broken_rule(:coordinator, db => db.time_zone = "Europe/London") == ""
   expect broken_rule(:coordinator, db => db.time_zone = "Mars/Olympus") == rule
   expect broken_rule(:caseworker, db => db.time_zone = "Europe/London") == rule
+}
+
+test "people log only their own work, and it stays logged" {
+  rule = "people log only their own work, and it stays logged"
+  expect broken_rule(:volunteer, db => db.work.put((1, "new"), work_by("ann"))) == ""
+  expect broken_rule(:volunteer, db => db.work.put((1, "new"), work_by("bo"))) == rule
+  expect broken_rule(:volunteer, db => db.work.put((1, "old"), work_by("ann"))) == rule
+  expect broken_rule(:caseworker, db => db.work.put((1, "new"), work_by("ann"))) == rule
 }
 
 test "a shift is its volunteer's, though a coordinator can cancel it" {

@@ -45,6 +45,14 @@ pub LaptopIndexes is store.Indexes<Int, Laptop> {
   }
 }
 
+pub data WorkEntry {
+  volunteer_id: Text,
+  at: Moment,
+  minutes_worked: Minutes,
+  minutes_left: Minutes,
+  note: Note,
+}
+
 // ## Shifts
 
 pub data Shift {
@@ -52,6 +60,7 @@ pub data Shift {
   day: Date,
   starts: TimeOfDay,
   ends: TimeOfDay,
+  minutes_logged: Size = 0,  // the work that its volunteer logged while it was under way
   canceled_at: Moment? = none,
 } where starts < ends
 
@@ -59,6 +68,8 @@ pub data Shift {
 pub fn Shift.length(self) -> Int {
   (@ends.ms_since_midnight() - @starts.ms_since_midnight()) / 60_000
 }
+
+pub fn Shift.minutes_unspent(self) -> Int { max(0, @length() - @minutes_logged) }
 
 pub fn Shift.is_canceled(self) -> Bool { @canceled_at is not none }
 
@@ -93,6 +104,7 @@ pub type State {
 
   // By the number on its label.
   pub laptops: store.Table<Int, Laptop, store.InMemory, LaptopIndexes> = store.Table(),
+  pub work: store.Table<(Int, Text), WorkEntry> = store.Table(),  // by laptop and id
   pub shifts: store.Table<Text, Shift, store.InMemory, ShiftIndexes> = store.Table(),  // by id
 }
 

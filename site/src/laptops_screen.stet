@@ -1,6 +1,7 @@
 // The laptops: those in line for repair, those that are finished, and those that have gone.
 import icons { Icon }
 import locale
+import time { Date }
 import extra/data_table { Column, DataTable, FilterOption, column }
 import widgets/tabs { Panel, Tabs }
 import ../../share/grades { Grade }
@@ -9,6 +10,7 @@ import ../../src/account
 import ../../src/laptops { ListedLaptop }
 import ../../src/workshop
 import ./badges { GradeBadge, StageBadge }
+import ./days
 import ./laptop_forms { NewLaptopDialog }
 import ./layout { Shell }
 
@@ -83,11 +85,20 @@ view LaptopTable(shelf: Shelf, rows: List<ListedLaptop>?) {
         "grade" => <GradeBadge grade={laptop.grade}/>
         "donated_on" => "{locale.date(laptop.donated_on)}"
         "minutes_left" => "{hours.text(laptop.minutes_left)}"
+        "ready_on" => <ReadyDay day={laptop.ready_on}/>
         "stage" => <StageBadge stage={laptop.stage}/>
         else => "{@table.cell_text(laptop, field)}"
       }
     }
   </DataTable>
+}
+
+view ReadyDay(day: Date?) {
+  if day is some(ready) {
+    "{days.short(ready)}"
+  } else {
+    <span class="muted">"Needs more shifts"</span>
+  }
 }
 
 fn columns(shelf: Shelf) -> List<Column> {
@@ -102,6 +113,7 @@ fn columns(shelf: Shelf) -> List<Column> {
 
   if shelf is :in_repair {
     chosen.push(column("minutes_left", "Work left", searchable: false))
+    chosen.push(column("ready_on", "Ready"))
   } else {
     chosen.push(column("stage", "Status"))
   }

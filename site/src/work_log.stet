@@ -1,0 +1,74 @@
+// The work that's been done on a laptop, and the dialog that logs more.
+import calls
+import locale
+import widgets/dialog { Dialog }
+import ../../share/hours
+import ../../share/labels
+import ../../src/laptops { Condition }
+import ../../src/work { ListedWork }
+import ./layout { DialogButtons, Field }
+
+pub view WorkHistory(entries: List<ListedWork>, time_zone: Str) {
+  if entries.is_empty() { <p class="empty">"No work has been logged yet."</p> }
+  <ul class="list history">
+    for entry in entries {
+      <li>
+        <div>
+          <strong>
+            if entry.minutes_worked == 0 {
+              "{entry.volunteer} changed the estimate"
+            } else {
+              "{entry.volunteer} worked {hours.text(entry.minutes_worked)}"
+            }
+          </strong>
+          if not entry.note.is_blank() { <p class="note">{entry.note}</p> }
+          <small>{locale.date_time(entry.at, zone: time_zone)}</small>
+        </div>
+        if entry.minutes_left == 0 {
+          <span class="badge success">"Finished"</span>
+        } else {
+          <span class="badge">"{hours.text(entry.minutes_left)} left"</span>
+        }
+      </li>
+    }
+  </ul>
+}
+
+pub view LogWorkDialog(laptop: Condition, on.close) {
+  live decision = calls.deciding_on(laptop)
+  var minutes_worked = 0
+
+  // This is only the field's default, so it stops following once the person types there.
+  live suggestion = hours.as_typed(max(0, laptop.minutes_left - @minutes_worked))
+
+  <Dialog aria-label="Log your work" on.close={on.close()}>
+    <form
+      on.submit={
+        await Server.work.log(@decision.seen, form)
+        await on.close()
+      }
+    >
+      <h2>"Log work on {labels.laptop(laptop.number)}"</h2>
+      <div class="fields">
+        <Field
+          label="Hours you worked"
+          name="hours_worked"
+          inputmode="decimal"
+          required
+          autofocus
+          on.input={@minutes_worked = hours.read_minutes(value) else 0}
+        />
+        <Field
+          label="Hours of work left"
+          name="hours_left"
+          inputmode="decimal"
+          value={@suggestion}
+          required
+        />
+      </div>
+      <p class="muted">"With no hours left, it's finished and can be handed over."</p>
+      <label>"What you did" <textarea name="note"></textarea></label>
+      <DialogButtons accept="Log it" on.cancel={on.close()}/>
+    </form>
+  </Dialog>
+}

@@ -1,0 +1,96 @@
+import test_tabs { css }
+import time { Date }
+import server/scenarios { TestClient, wait }
+import ./laptops { column_texts, donate, scrap }
+import ./main { march, play }
+import ./people { invited }
+import ./shifts { add_shift }
+
+pub fn log_work(volunteer: TestClient, number: Int, worked: Hours, left: Hours) {
+  seen = Seen.of(volunteer.send(Server.laptops.one(number)).condition)
+  volunteer.send(Server.work.log(seen, worked, left))
+}
+
+fn ready_dates(client: TestClient) -> List<Date?> {
+  client.send(Server.laptops.in_stock()).map(laptop => laptop.ready_on)
+}
+
+test "the list says when each laptop will be ready, and follows the shifts"
+    with scenarios, test_tabs {
+  play(() => {
+    ((ann, _), (bo, _)) = (invited("ann"), invited("bo"))
+    _ = (donate(ann, :a, 3, donated_on: march(1)), donate(ann, :b, 4), donate(ann, :c, 1))
+    _ = (add_shift(ann, 2, 2), add_shift(bo, 2, 2), add_shift(ann, 5, 3))
+    tab = ann.open_tab("/laptops")
+    expect column_texts(tab, 1) == ["L-002", "L-003", "L-001"]
+    expect column_texts(tab, 6) == ["Wed, Mar 3", "Sat, Mar 6", "Needs more shifts"]
+
+    id = add_shift(bo, 4, 1)
+    wait(5s)
+    expect column_texts(tab, 6) == ["Wed, Mar 3", "Fri, Mar 5", "Sat, Mar 6"]
+    bo.send(Server.shifts.cancel(id))
+    scrap(bo, 2)
+    wait(5s)
+    expect column_texts(tab, 6) == ["Wed, Mar 3", "Wed, Mar 3"]
+  })
+}
+
+test "a volunteer logs work until a laptop is finished" with scenarios, test_tabs {
+  play(() => {
+    (ann, _) = invited("ann")
+    tab = ann.open_tab("/laptops/{donate(ann, :b, 3)}")
+    tab.click("Log work")
+    tab.type("Hours you worked", "1.25")
+    expect tab.value("Hours of work left") == "1.75"
+    tab.type("Hours of work left", "2")
+    tab.type("What you did", "New battery")
+    tab.click("Log it")
+    expect tab.texts(css(".stats dd:first-of-type")) == ["B", "2h", "Not yet known"]
+
+    tab.click("Log work")
+    tab.type("Hours you worked", "2.5")
+    tab.click("Log it")
+    expect tab.texts(css(".stats dd:first-of-type")) == ["B", "0h", "Now"]
+    expect tab.texts(css(".history strong")) == ["ann worked 2h 30m", "ann worked 1h 15m"]
+    expect tab.texts(css(".history .badge")) == ["Finished", "2h left"]
+    expect tab.is_visible("New battery")
+  })
+}
+
+test "work that's logged during a shift isn't counted twice" with scenarios {
+  play(() => {
+    ((ann, _), (bo, _)) = (invited("ann"), invited("bo"))
+    _ = (donate(ann, :b, 2), donate(ann, :b, 2), donate(ann, :b, 2))
+    _ = (add_shift(ann, 1, 4), add_shift(ann, 3, 2))
+    expect ready_dates(ann) == [march(2), march(2), march(4)]
+    wait(3h)
+    log_work(ann, 1, 2, 0)
+    expect ready_dates(ann) == [march(1), march(2), march(4)]
+
+    // Bo has dropped in with no shift, so his work is extra.
+    log_work(bo, 2, 2, 0)
+    expect ready_dates(ann) == [march(1), march(1), march(2)]
+  })
+}
+
+test "hours that nobody has logged are dropped when the shift ends" with scenarios {
+  play(() => {
+    (ann, _) = invited("ann")
+    _ = (donate(ann, :b, 2), add_shift(ann, 1, 2), add_shift(ann, 3, 2))
+    wait(2h + 55m)
+    expect ready_dates(ann) == [march(2)]
+    wait(10m)
+    expect ready_dates(ann) == [march(4)]
+  })
+}
+
+test "work isn't logged from a screen that's behind, or on a scrapped laptop" with scenarios {
+  play(() => {
+    ((ann, _), (bo, _)) = (invited("ann"), invited("bo"))
+    seen = Seen.of(ann.send(Server.laptops.one(donate(ann, :b, 4))).condition)
+    log_work(bo, 1, 3, 1)
+    expect ann.send(Server.work.log(seen, 1, 3)) fails e and e.code == "changed_elsewhere"
+    scrap(bo, 1)
+    expect log_work(ann, 1, 1, 0) fails e and e.message == "That laptop has been scrapped."
+  })
+}
