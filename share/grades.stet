@@ -4,3 +4,14 @@ pub table Grade | letter: Str | summary: Str                             | as_mi
   b             | "B"         | "Video calls and office work"            | "B or better"
   a             | "A"         | "Recent and fast, for demanding courses" | "A only"
 }
+
+pub table Grade.suits(self, minimum: Grade) -> Bool {
+  :a | _        => true
+  :b | :b or :c => true
+  :c | :c       => true
+  _  | _        => false
+}
+
+claim every grade: Grade {
+  every minimum: Grade { grade.suits(minimum) == (Int(grade) >= Int(minimum)) }
+}
