@@ -3,6 +3,8 @@
 // Comparing totals for each grade and day isn't enough. Say that a grade A laptop is ready on
 // Monday and a C on Friday, and that any grade is promised for Monday and an A for Friday. Every
 // total looks right, but Monday's family takes the only A.
+part matching
+
 import ../share/grades { Grade }
 import ./forecast { Day, horizon }
 
@@ -25,10 +27,12 @@ pub spec fn is_enough(stock: [Slot], promised: [Slot]) -> Bool {
 
 spec fn is_enough_at(stock: [Slot], promised: [Slot], a: Int) -> Bool {
   every b in -1..=a {
-    every c in -1..=b {
-      surplus(stock, promised, :a, a) + b_and_c(stock, promised, b, c) >= 0
-    }
+    every c in -1..=b { group(stock, promised, a, b, c) >= 0 }
   }
+}
+
+spec fn group(stock: [Slot], promised: [Slot], a: Int, b: Int, c: Int) -> Int {
+  surplus(stock, promised, :a, a) + b_and_c(stock, promised, b, c)
 }
 
 spec fn b_and_c(stock: [Slot], promised: [Slot], b: Int, c: Int) -> Int {
