@@ -120,3 +120,15 @@ pub fn Ledger.hold(edit self, promise: Slot) -> Bool {
   @held.push(promise)
   true
 }
+
+// A later day never has less room, so this halves the days until it has the first.
+pub fn Ledger.first_day_with_room(self, grade: Grade) -> Day? {
+  var low: Day = 0, high: Day = horizon
+  if not @has_room_for(Slot { grade, day: high }) { return none }
+  while low < high {
+    middle = (low + high) / 2
+    if @has_room_for(Slot { grade, day: middle }) { high = middle } else { low = middle + 1 }
+  }
+
+  high
+}

@@ -1,0 +1,106 @@
+// Which promises are at risk.
+import ../share/grades { Grade }
+import ./coverage { Ledger, Slot, can_all_be_served, is_enough }
+import ./forecast { Day }
+
+// An open promise, by its number.
+pub data Booking { number: Int, slot: Slot }
+
+pub data Standing { number: Int, slot: Slot, is_at_risk: Bool }
+
+spec fn on_track(standings: [Standing]) -> [Slot] {
+  standings.filter(it => not it.is_at_risk).map(it => it.slot)
+}
+
+// A promise is flagged just when it doesn't fit beside the older ones that aren't. So a newer
+// promise never decides what happens to an older one.
+spec fn flags_newest_first(stock: [Slot], standings: [Standing]) -> Bool {
+  every i, it in standings {
+    it.is_at_risk == not is_enough(stock, on_track(standings[..i]) + [it.slot])
+  }
+}
+
+// The forecast laptops, and how each promise stands, oldest first. `later_days` has the first day
+// that a laptop is held for a promise at risk, if there is such a day.
+pub type Plan {
+  pub readonly stock: List<Slot>,
+  pub readonly standings: List<Standing>,
+  pub readonly later_days: Map<Int, Day>,
+}
+  claim is_enough(@stock, on_track(@standings))
+  claim flags_newest_first(@stock, @standings)
+
+// `bookings` are oldest first.
+pub fn Plan.new(stock: [Slot], bookings: [Booking]) -> Plan {
+  claim result.stock == stock and result.standings.size == bookings.size
+  claim every i, it in result.standings {
+    it.number == bookings[i].number and it.slot == bookings[i].slot
+  }
+
+  var ledger = Ledger(stock), standings = List<Standing>()
+  for done, booking in bookings {
+    invariant ledger.stock == stock
+      and ledger.held == on_track(standings)
+      and standings.size == done
+    invariant every i, it in standings {
+      it.number == bookings[i].number and it.slot == bookings[i].slot
+    }
+
+    invariant flags_newest_first(stock, standings)
+
+    is_at_risk = not ledger.hold(booking.slot)
+    standings.push(Standing { number: booking.number, slot: booking.slot, is_at_risk })
+  }
+
+  later_days = hold_for_later(ledger, standings)
+  Plan { stock, standings, later_days }
+}
+
+// Each promise at risk gets the first day that's still possible, and the oldest chooses first.
+fn hold_for_later(take ledger: Ledger, standings: [Standing]) -> Map<Int, Day> {
+  var later_days = Map<Int, Day>()
+  for standing in standings {
+    if not standing.is_at_risk { continue }
+    day = ledger.first_day_with_room(standing.slot.grade) else continue
+    _ = ledger.hold(Slot { grade: standing.slot.grade, day })
+    later_days[standing.number] = day
+  }
+
+  later_days
+}
+
+// Every family whose promise isn't flagged can have a suitable laptop of its own by its day. And a
+// flag is never needless: that family can't have one without an older promise being broken.
+pub proof fn flags_can_be_trusted(plan: Plan, i: Size) {
+  claim can_all_be_served(plan.stock, on_track(plan.standings))
+  claim if i < plan.standings.size and plan.standings[i].is_at_risk {
+    not can_all_be_served(plan.stock, on_track(plan.standings[..i]) + [plan.standings[i].slot])
+  }
+
+  coverage.enough_serves_everyone(plan.stock, on_track(plan.standings))
+  if i < plan.standings.size {
+    with_it = on_track(plan.standings[..i]) + [plan.standings[i].slot]
+    if can_all_be_served(plan.stock, with_it) {
+      coverage.serving_everyone_is_enough(plan.stock, with_it)
+    }
+  }
+}
+
+// The numbers of the promises that are at risk, oldest first.
+pub fn Plan.at_risk(self) -> List<Int> {
+  claim every number: Int {
+    result.has(number) == any it in @standings { it.number == number and it.is_at_risk }
+  }
+
+  @standings.filter(it => it.is_at_risk).map(it => it.number)
+}
+
+// How many laptops of that grade or better are ready by that day.
+pub fn Plan.finished_by(self, day: Int, minimum: Grade) -> Int {
+  @stock.count(it => it.grade.suits(minimum) and it.day <= day)
+}
+
+// How many promises need a laptop of that grade or better by that day, including those at risk.
+pub fn Plan.promised_by(self, day: Int, minimum: Grade) -> Int {
+  @standings.count(it => it.slot.grade.suits(minimum) and it.slot.day <= day)
+}
