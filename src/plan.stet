@@ -95,12 +95,39 @@ pub fn Plan.at_risk(self) -> List<Int> {
   @standings.filter(it => it.is_at_risk).map(it => it.number)
 }
 
+// How many have that grade or a better one, and that day or an earlier one.
+pub spec fn total(slots: [Slot], day: Int, minimum: Grade) -> Int {
+  slots.count(it => it.grade.suits(minimum) and it.day <= day)
+}
+
+// Promises at risk are counted too.
+pub spec fn promised(plan: Plan) -> [Slot] { plan.standings.map(it => it.slot) }
+
 // How many laptops of that grade or better are ready by that day.
 pub fn Plan.finished_by(self, day: Int, minimum: Grade) -> Int {
+  claim result == total(@stock, day, minimum)
+
   @stock.count(it => it.grade.suits(minimum) and it.day <= day)
 }
 
 // How many promises need a laptop of that grade or better by that day, including those at risk.
 pub fn Plan.promised_by(self, day: Int, minimum: Grade) -> Int {
+  claim result == total(promised(self), day, minimum)
+
   @standings.count(it => it.slot.grade.suits(minimum) and it.slot.day <= day)
+}
+
+pub fn Plan.bookings(self) -> List<Booking> {
+  @standings.map(it => Booking { number: it.number, slot: it.slot })
+}
+
+// The plan as it would be with that promise moved, or added as the newest.
+pub fn Plan.with_booking(self, booking: Booking) -> Plan {
+  var bookings = @bookings()
+  match bookings.find_where(it => it.number == booking.number) {
+    some(i) => bookings[i] = booking
+    none => bookings.push(booking)
+  }
+
+  Plan(@stock, bookings)
 }

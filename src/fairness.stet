@@ -1,0 +1,101 @@
+// Which days may be promised, and which laptops may be handed over, without harm to another family.
+import ../share/grades { Grade }
+import ./coverage { Slot }
+import ./forecast { Day, horizon }
+import ./plan { Booking, Plan, promised, total }
+
+spec fn is_flagged(plan: Plan, number: Int) -> Bool {
+  any it in plan.standings { it.number == number and it.is_at_risk }
+}
+
+spec fn waits_no_longer(before: Plan, after: Plan, number: Int) -> Bool {
+  if before.later_days.get(number) is some(day) {
+    after.later_days.get(number) is some(new_day) and new_day <= day
+  }
+}
+
+// No promise is newly at risk, and none that's still at risk has to wait longer.
+pub fn harms_nobody(before: Plan, after: Plan) -> Bool {
+  claim result == every number: Int {
+    if is_flagged(after, number) {
+      is_flagged(before, number) and waits_no_longer(before, after, number)
+    }
+  }
+
+  already = before.at_risk()
+  after.at_risk().all(number => already.has(number) and wait(after, number) <= wait(before, number))
+}
+
+fn wait(plan: Plan, number: Int) -> Int { Int(plan.later_days.get(number) else return horizon + 1) }
+
+// On every day, either no more is promised than before, or there are enough finished laptops.
+spec fn never_outnumbers(before: Plan, after: Plan, minimum: Grade) -> Bool {
+  every day in 0..=horizon {
+    total(promised(after), day, minimum) <= total(promised(before), day, minimum)
+      or total(promised(after), day, minimum) <= total(after.stock, day, minimum)
+  }
+}
+
+fn adds_no_shortfall(before: Plan, after: Plan, minimum: Grade) -> Bool {
+  claim result == never_outnumbers(before, after, minimum)
+
+  for day in 0..=horizon {
+    (due, was_due) = (after.promised_by(day, minimum), before.promised_by(day, minimum))
+    if due > was_due and due > after.finished_by(day, minimum) { return false }
+  }
+
+  true
+}
+
+// Whether the promise with that number may be booked or moved, so that the plan goes from `before`
+// to `after`.
+pub fn may_promise(before: Plan, after: Plan, number: Int) -> Bool {
+  claim result
+    == (not is_flagged(after, number)
+      and harms_nobody(before, after)
+      and every minimum: Grade { never_outnumbers(before, after, minimum) })
+
+  not after.at_risk().has(number)
+    and harms_nobody(before, after)
+    and adds_no_shortfall(before, after, :a)
+    and adds_no_shortfall(before, after, :b)
+    and adds_no_shortfall(before, after, :c)
+}
+
+// A new promise never makes promised laptops outnumber suitable finished ones, on its day or on any
+// later one.
+pub proof fn a_new_promise_is_covered(
+  before: Plan,
+  after: Plan,
+  new: Booking,
+  day: Day,
+  minimum: Grade,
+) {
+  require promised(after) == promised(before) + [new.slot]
+    and may_promise(before, after, new.number)
+  require new.slot.day <= day and new.slot.grade.suits(minimum)
+  claim total(promised(after), day, minimum) <= total(after.stock, day, minimum)
+
+  prove never_outnumbers(before, after, minimum)
+  prove total(promised(after), day, minimum) == total(promised(before), day, minimum) + 1
+}
+
+// The days that can be offered. If `number` is already in the plan, that promise is being moved,
+// and it keeps its place in line.
+pub fn open_days(plan: Plan, number: Int, grade: Grade) -> List<Day> {
+  var days = List<Day>()
+  for day in 0..=horizon {
+    booking = Booking { number, slot: Slot { grade, day } }
+    if may_promise(plan, plan.with_booking(booking), number) { days.push(day) }
+  }
+
+  days
+}
+
+// Whether that family may take a finished laptop of that grade today.
+pub fn may_take(plan: Plan, number: Int, grade: Grade) -> Bool {
+  shelved = plan.stock.find(Slot { grade, day: 0 }) else return false
+  var stock = copy plan.stock
+  _ = stock.remove(shelved)
+  harms_nobody(plan, Plan(stock, plan.bookings().filter(it => it.number != number)))
+}
