@@ -1,8 +1,8 @@
 // A laptop's quality. The cases go from the lowest grade to the best.
-pub table Grade | letter: Str | summary: Str                             | as_minimum: Str {
-  c             | "C"         | "Email, forms and homework"              | "Any grade"
-  b             | "B"         | "Video calls and office work"            | "B or better"
-  a             | "A"         | "Recent and fast, for demanding courses" | "A only"
+pub table Grade | letter: Str | as_minimum: Str | in_a_sentence: Str  | summary: Str {
+  c             | "C"         | "Any grade"     | "any grade"         | "Email, forms and homework"
+  b             | "B"         | "B or better"   | "grade B or better" | "Video calls and office work"
+  a             | "A"         | "A only"        | "grade A"           | "Coding, design and college"
 }
 
 pub table Grade.suits(self, minimum: Grade) -> Bool {

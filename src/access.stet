@@ -2,8 +2,9 @@
 // themselves.
 import calls
 import server/backend { User }
+import server/private_rows { Private }
 import ./roles { Duty }
-import ./state { Laptop, Shift, State }
+import ./state { Family, FamilyDetails, Laptop, Shift, State }
 
 pub fn may(user: User, duty: Duty) -> Bool { roles.with_rank(user.role).may(duty) }
 
@@ -52,4 +53,13 @@ pub fn shift_to_cancel(db: State, user: User, id: Str) -> Shift {
   }
 
   shift
+}
+
+// ## Families
+
+// The caseworkers share the families, so every such row has the same owner.
+const casework_team = "casework"
+
+pub fn seal(details: FamilyDetails) -> Private<Family> {
+  Private(casework_team, Family { details })
 }

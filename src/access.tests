@@ -2,6 +2,7 @@ import server/access_test { Customer }
 import server/scenarios { anonymous }
 import server/two_worlds
 import ./account { joined, signed_in }
+import ./booking { booking }
 import ./laptops { donate, scrap }
 import ./main { play }
 import ./people { invited }
@@ -29,7 +30,7 @@ const not_for_waiting = "/_calls/* except {for_anyone}"
 const not_for_volunteers =
   "/_calls/* except {for_lookers} /_calls/laptops/* /_calls/shifts/* /_calls/work/*"
 
-const not_for_caseworkers = "/_calls/* except {for_lookers}"
+const not_for_caseworkers = "/_calls/* except {for_lookers} /_calls/booking/*"
 
 // This is called twice on one server. If the test can't make an export work, it prints a line to
 // add here.
@@ -42,6 +43,8 @@ fn set_up_users(name: Str) -> Customer {
   scrap(volunteer, donate(volunteer, :c, 1, model: name))
   log_work(volunteer, donate(volunteer, :b, 2, model: name), 1, 1)
   _ = add_shift(volunteer, 2, 4)
+  for _ in 0..4 { _ = donate(volunteer, :a, 0, model: name) }
+  _ = caseworker.send(booking(name, :c, 10))
   Customer {
     people: [copy volunteer, copy caseworker],
     staff: [admin],

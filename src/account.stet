@@ -7,7 +7,7 @@ import ./account_mail
 import ./roles { Duty, Role }
 import ./state { database, State }
 
-pub type UserName = state.UserName
+pub type UserName = state.Name
 
 pub fn name_of(db: State, user_id: Str) -> Text { db.names.get(user_id) else "" }
 

@@ -10,7 +10,7 @@ pub State is saved_state.Stored {
 
   fn rules(before: State, after: State, edit tx: Tx) {
     // A new table won't compile until it's listed here.
-    State { time_zone, names, laptops, work, shifts } = after
+    State { time_zone, names, laptops, work, shifts, promises, families } = after
 
     is_zone_allowed =
       time_zone == before.time_zone or (may(tx, :coordinate) and tzdata.load(time_zone) is not none)
@@ -53,6 +53,31 @@ pub State is saved_state.Stored {
     })
 
     tx.guard_rule("nobody is on two shifts at once", one_at_a_time)
+
+    by_caseworker = promises.all_changes(before.promises, (_, _, _) => may(tx, :casework))
+      and families.all_changes(before.families, (_, _, _) => may(tx, :casework))
+    kept_by_caseworker = tx.keeps_rule(
+      "only someone who does casework can change a promise or a family",
+      by_caseworker,
+    )
+    proved require kept_by_caseworker
+
+    in_order = promises.all_changes(before.promises, (number, was, now) => match was {
+      some(promise) => promise.outcome is :open and now is not none
+      none => number > before.promises.size() and now?.outcome == :open and families.has(number)
+    })
+
+    kept_in_order =
+      tx.keeps_rule("a promise starts at the back of the line, and ends once", in_order)
+    proved require kept_in_order
+
+    are_fair = promises.all_changes(before.promises, (number, was, now) => {
+      was?.terms == now?.terms or supply.may_promise(before, after, tx.now, number)
+    })
+
+    kept_fair =
+      tx.keeps_rule("a day is promised only if there's a laptop, and nobody is harmed", are_fair)
+    proved require kept_fair
   }
 }
 

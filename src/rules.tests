@@ -1,6 +1,7 @@
 // These tests break each rule on purpose. The mutations never do, so nothing else would notice if a
 // rule were weakened or removed.
 
+import ./access
 import ./main { march }
 import ./shifts { at }
 
@@ -12,15 +13,30 @@ fn work_by(volunteer_id: Str) -> WorkEntry {
   WorkEntry { volunteer_id, at: Moment.epoch(), minutes_worked: 60, minutes_left: 0, note: "" }
 }
 
+// Saves a promise without any of the checks that a mutation makes.
+fn force_promise(edit db: State, number: Int, grade: Grade, day: Int) {
+  terms = Terms { grade, day: march(day) }
+  db.promises.put(number, Promise { terms, caseworker_id: "ann", booked_at: Moment.epoch() })
+  db.families.put(number, access.seal(FamilyDetails { name: "Okafor" }))
+}
+
+fn end_promise(edit db: State, number: Int, outcome: Outcome) {
+  _ = db.promises.update(number, promise => { promise.outcome = outcome })
+}
+
 // A shift on Tuesday.
 fn shift(volunteer_id: Str, from: Int, until: Int) -> Shift {
   Shift { volunteer_id, day: march(2), starts: at(from), ends: at(until) }
 }
 
-// Laptop 1 is finished, and Ann and Bo each have a shift.
+// Laptop 1 is finished, and Ann's and Bo's shifts on Tuesday finish laptop 2. Both are grade B.
+// Promise 1 was canceled, and promise 2 is for Tuesday.
 fn sample_state() -> State {
   var sample = State {}
   sample.laptops.insert(1, laptop(0))
+  sample.laptops.insert(2, laptop(240))
+  for number in [1, 2] { force_promise(edit sample, number, :b, 2) }
+  end_promise(edit sample, 1, :canceled)
   sample.work.insert((1, "old"), work_by("bo"))
   for name in ["ann", "bo"] { sample.shifts.insert(name, shift(name, 10, 12)) }
   sample
@@ -44,8 +60,8 @@ test "only a coordinator can set someone else's name" {
 }
 
 test "only someone who repairs can change a laptop, and nobody can remove one" {
-  expect broken_rule(:volunteer, db => db.laptops.put(2, laptop(60))) == ""
-  expect broken_rule(each(:waiting, :caseworker), db => db.laptops.put(each(1, 2), laptop(60)))
+  expect broken_rule(:volunteer, db => db.laptops.put(3, laptop(60))) == ""
+  expect broken_rule(each(:waiting, :caseworker), db => db.laptops.put(each(1, 3), laptop(60)))
     == "only someone who repairs can change a laptop"
   expect broken_rule(:coordinator, db => db.laptops.remove(1)) == "a laptop stays on record"
 }
@@ -80,4 +96,29 @@ test "a shift is its volunteer's, though a coordinator can cancel it" {
 test "nobody is on two shifts at once" {
   expect broken_rule(:volunteer, db => db.shifts.put("new", shift("ann", 11, 14)))
     == "nobody is on two shifts at once"
+}
+
+test "only someone who does casework can change a promise or a family" {
+  rule = "only someone who does casework can change a promise or a family"
+  expect broken_rule(:volunteer, db => end_promise(edit db, 2, :canceled)) == rule
+  expect broken_rule(:volunteer, db => db.families.remove(2)) == rule
+}
+
+test "a promise starts at the back of the line, and ends once" {
+  rule = "a promise starts at the back of the line, and ends once"
+  expect broken_rule(:caseworker, db => end_promise(edit db, 2, :canceled)) == ""
+  expect broken_rule(:caseworker, db => force_promise(edit db, 0, :b, 3)) == rule
+  expect broken_rule(:caseworker, db => end_promise(edit db, 1, :open)) == rule
+  expect broken_rule(:caseworker, db => db.promises.remove(2)) == rule
+}
+
+test "a day is promised only if there's a laptop, and nobody is harmed" {
+  rule = "a day is promised only if there's a laptop, and nobody is harmed"
+  expect broken_rule(:caseworker, db => force_promise(edit db, 3, :b, 3)) == ""
+  expect broken_rule(:caseworker, db => force_promise(edit db, 3, :b, each(1, 2, 58))) == rule
+  expect broken_rule(:caseworker, db => force_promise(edit db, 3, :a, 9)) == rule
+  expect broken_rule(:caseworker, db => force_promise(edit db, 2, :b, 0)) == rule
+  expect broken_rule(:caseworker, db => {
+    for number in [3, 4] { force_promise(edit db, number, :c, 9) }
+  }) == rule
 }

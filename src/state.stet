@@ -6,13 +6,15 @@ import time { Date, TimeOfDay }
 import tzdata
 import zone { LocalTime }
 import server/members
+import server/private_rows { Private }
 import server/saved_state { Tx }
 import server/store
 import ../share/grades { Grade }
 import ./roles { Duty, Role }
+import ./supply
 
 // A form shows the message that follows each `where`.
-pub type UserName = Text
+pub type Name = Text
   where not it.is_blank() and it.char_count() <= 100, "Enter a name of up to 100 characters."
 
 pub type Model = Text
@@ -96,16 +98,43 @@ pub ShiftIndexes is store.Indexes<Text, Shift> {
   }
 }
 
+// ## Promises
+
+// A laptop of at least that grade, to be picked up on that day.
+pub data Terms { grade: Grade, day: Date }
+
+pub type Outcome = open | collected(laptop: Int) | canceled
+
+// Nothing here says who the family is, so the forecast can read it for anyone.
+pub data Promise { terms: Terms, caseworker_id: Text, booked_at: Moment, outcome: Outcome = :open }
+
+pub data PromiseIndexes { open: store.Index<Int> }
+
+pub PromiseIndexes is store.Indexes<Int, Promise> {
+  fn add_keys(edit self, number: Int, promise: Promise) {
+    if promise.outcome is :open { @open.add(number) }
+  }
+}
+
+pub type Contact = Text where it.char_count() <= 200, "Keep this to 200 characters."
+
+pub data FamilyDetails { name: Name, contact: Contact = "", note: Note = "" }
+pub data Family { details: FamilyDetails }
+
 // ## The whole state
 
 pub type State {
   pub time_zone: Text = "UTC",
-  pub names: store.Table<Text, UserName> = store.Table(),  // by user id
+  pub names: store.Table<Text, Name> = store.Table(),  // by user id
 
   // By the number on its label.
   pub laptops: store.Table<Int, Laptop, store.InMemory, LaptopIndexes> = store.Table(),
   pub work: store.Table<(Int, Text), WorkEntry> = store.Table(),  // by laptop and id
   pub shifts: store.Table<Text, Shift, store.InMemory, ShiftIndexes> = store.Table(),  // by id
+
+  // Both are by the promise's number, which is higher for a newer one.
+  pub promises: store.Table<Int, Promise, store.InMemory, PromiseIndexes> = store.Table(),
+  pub families: store.Table<Int, Private<Family>> = store.Table(),
 }
 
 pub State is store.Tables
@@ -127,6 +156,11 @@ pub fn State.shifts_from(self, day: Date) -> List<(Text, Shift)> {
 // One volunteer's shifts on one day, apart from those that are canceled.
 pub fn State.shifts_on(self, volunteer_id: Text, day: Date) -> List<(Text, Shift)> {
   @shifts.all_with_key(it => it.planned, (volunteer_id, day)).to_list()
+}
+
+// The promises that haven't been collected or canceled, oldest first, with their numbers.
+pub fn State.open_promises(self) -> List<(Int, Promise)> {
+  @promises.all_by(it => it.open).to_list()
 }
 
 pub const database = saved_state.Database<State>.new()

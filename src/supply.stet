@@ -1,8 +1,11 @@
-// Turns the saved laptops and shifts into a forecast.
+// Turns the saved laptops, shifts and promises into a forecast and a plan.
 import time { Date }
 import zone { LocalTime }
-import ./forecast { Day, Session }
-import ./state { Laptop, Shift, State }
+import ./coverage { Slot }
+import ./fairness
+import ./forecast { Day, Session, horizon }
+import ./plan { Booking, Plan }
+import ./state { Laptop, Promise, Shift, State }
 
 // A laptop in the workshop, and the day that it's ready if the shifts so far will finish it.
 pub data Expected { number: Int, laptop: Laptop, ready: Day? }
@@ -27,6 +30,29 @@ pub fn upcoming_shifts(db: State, clock: LocalTime) -> List<(Text, Shift)> {
 fn session(shift: Shift, today: Date) -> Session {
   Session { day: time.days_between(today, shift.day), minutes: shift.minutes_unspent() }
 }
+
+pub fn plan_of(db: State, clock: LocalTime) -> Plan {
+  stock =
+    expected(db, clock).filter_map(it => Slot { grade: it.laptop.details.grade, day: try it.ready })
+  Plan(stock, db.open_promises().map(((number, promise)) => booking(number, promise, clock.date)))
+}
+
+// A family that has missed its day may come at any time, so its promise is due today.
+fn booking(number: Int, promise: Promise, today: Date) -> Booking {
+  day = time.days_between(today, promise.terms.day).clamp(0, horizon)
+  Booking { number, slot: Slot { grade: promise.terms.grade, day } }
+}
+
+// Whether a change may give that promise the terms that it has `after`.
+pub fn may_promise(before: State, after: State, now: Moment, number: Int) -> Bool {
+  clock = after.local_time(now)
+  promise = after.promises.get(number) else return false
+  0 <= time.days_between(clock.date, promise.terms.day) <= horizon
+    and fairness.may_promise(plan_of(before, clock), plan_of(after, clock), number)
+}
+
+// Writes a day for a message, as in "March 9".
+pub fn in_words(day: Date) -> Text { "{time.month_names[day.month - 1]} {day.day}" }
 
 pub fn date_of(day: Day, today: Date) -> Date {
   today.plus_days(day) else panic("today is far from the end of the calendar")

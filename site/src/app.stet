@@ -3,6 +3,7 @@ import calls { CallError }
 import site
 import ./layout { Doorway }
 import ./account_screen
+import ./book_screen
 import ./laptop_screen
 import ./laptops_screen
 import ./overview_screen

@@ -1,0 +1,70 @@
+// Offering days, and promising one to a family.
+import calls
+import time { Date }
+import server/backend { Now, Tx, User }
+import ../share/grades { Grade }
+import ./access
+import ./fairness
+import ./forecast { horizon }
+import ./state { FamilyDetails, Promise, State, Terms }
+import ./supply
+
+// The days that can be promised for a laptop of at least that grade, in order.
+pub data Offer { key grade: Grade, days: List<Date> }
+
+pub data Offers { today: Date, last_day: Date, by_grade: List<Offer> }
+
+export query offers(user: User, db: State, now: Now) -> Offers {
+  access.permit(user, :casework)
+  offers_for(db, now, next_number(db))
+}
+
+fn next_number(db: State) -> Int { db.promises.size() + 1 }
+
+fn offers_for(db: State, now: Moment, number: Int) -> Offers {
+  clock = db.local_time(now)
+  plan = supply.plan_of(db, clock)
+  by_grade = Grade.all.map(grade => {
+    days = fairness.open_days(plan, number, grade).map(day => supply.date_of(day, clock.date))
+    Offer { grade, days }
+  })
+
+  Offers { today: clock.date, last_day: supply.date_of(horizon, clock.date), by_grade }
+}
+
+// Changes take effect one at a time, so of two caseworkers who were offered the same laptop, the
+// second is judged with the first one's promise in the book. Returns the promise's number.
+export mutation book(
+  user: User,
+  edit db: State,
+  edit tx: Tx,
+  terms: Terms,
+  family: FamilyDetails,
+) -> Int {
+  access.permit(user, :casework)
+  before = copy db
+  number = next_number(db)
+  db.promises.insert(number, Promise { terms, caseworker_id: user.id, booked_at: tx.now })
+  db.families.insert(number, access.seal(family))
+  if not supply.may_promise(before, db, tx.now, number) {
+    fail refusal(before, tx.now, number, terms)
+  }
+
+  number
+}
+
+fn refusal(db: State, now: Moment, number: Int, terms: Terms) -> calls.CallError {
+  current = offers_for(db, now, number)
+  if terms.day < current.today { return calls.invalid("That day has passed.") }
+  if terms.day > current.last_day {
+    return calls.invalid("Days can be promised up to eight weeks ahead.")
+  }
+
+  offer = current.by_grade.first_where(it => it.grade == terms.grade) else never
+  advice = match offer.days.first() {
+    some(day) => "The earliest that's free is {supply.in_words(day)}."
+    none => "No other day is free for that grade either."
+  }
+
+  calls.invalid("There's no longer a laptop to promise for {supply.in_words(terms.day)}. {advice}")
+}

@@ -1,0 +1,142 @@
+import calls { ExportCall }
+import tasks
+import test_tabs { BrowserTab, css }
+import server/scenarios { TestClient, kill, start, wait }
+import ./laptops { donate }
+import ./main { march, play }
+import ./people { invited }
+import ./shifts { add_shift }
+
+pub fn booking(name: Str, grade: Grade, day: Int) -> ExportCall<Int> {
+  Server.booking.book(Terms { grade, day: march(day) }, FamilyDetails { name })
+}
+
+// Ann volunteers and Cy is a caseworker. A grade C laptop is finished. Ann's shift on the 2nd
+// finishes a B, and her shift on the 5th finishes an A.
+pub data Workshop { ann: TestClient, cy: TestClient, tuesday: Text, friday: Text }
+
+pub fn small_workshop() -> Workshop {
+  ((ann, _), (cy, _)) = (invited("ann"), invited("cy", :caseworker))
+  _ = (donate(ann, :c, 0), donate(ann, :b, 3), donate(ann, :a, 3))
+  (tuesday, friday) = (add_shift(ann, 2, 3), add_shift(ann, 5, 3))
+  Workshop { ann, cy, tuesday, friday }
+}
+
+// For any grade, then B or better, and then A.
+pub fn earliest_days(caseworker: TestClient) -> List<Date?> {
+  caseworker.send(Server.booking.offers()).by_grade.map(offer => offer.days.first())
+}
+
+fn fill_in(tab: BrowserTab, name: Str, minimum: Str, day: Str) {
+  tab.click(minimum)
+  tab.click(day)
+  tab.type("Family's name", name)
+}
+
+test "a caseworker is offered days for each grade, and books one" with scenarios, test_tabs {
+  play(() => {
+    Workshop { cy, .. } = small_workshop()
+    tab = cy.open_tab("/book")
+    expect tab.texts(css(".earliest")) == ["From today", "From Wed, Mar 3", "From Sat, Mar 6"]
+    expect tab.is_disabled("Book it")
+
+    fill_in(tab, "Okafor", "B or better", "Thursday, March 4, 2027")
+    expect tab.is_disabled("Tuesday, March 2, 2027") and tab.count(css(".open-day")) == 55
+    expect tab.is_visible("A laptop of grade B or better, on Thursday, March 4, 2027.")
+    tab.click("Book it")
+    expect earliest_days(cy) == [march(1), march(6), march(6)]
+  })
+}
+
+test "with no laptops, a caseworker is told why there's nothing to book" with scenarios, test_tabs {
+  play(() => {
+    tab = invited("cy", :caseworker).0.open_tab("/book")
+    expect tab.texts(css(".earliest")) == ["None free", "None free", "None free"]
+    expect tab.has_text(css(".empty"), "No day can be promised")
+  })
+}
+
+test "a day that's past, too far off or too soon is refused, and nothing is saved" with scenarios {
+  play(() => {
+    Workshop { cy, .. } = small_workshop()
+    expect cy.send(booking("Diaz", :c, 0)) fails e and e.message == "That day has passed."
+    expect cy.send(booking("Diaz", :c, 58)) fails e
+      and e.message == "Days can be promised up to eight weeks ahead."
+    expect cy.send(booking("Diaz", :a, 5)) fails e
+      and e.message.ends_with("for March 5. The earliest that's free is March 6.")
+    expect cy.send(booking("Diaz", :c, 57)) == 1
+  })
+}
+
+test "an early promise can't take the laptop that a later one needs" with scenarios {
+  play(() => {
+    Workshop { cy, .. } = small_workshop()
+    _ = (cy.send(booking("Diaz", :a, 20)), cy.send(booking("Haddad", :b, 20)))
+    _ = cy.send(booking("Novak", :c, 20))
+    expect cy.send(booking("Okafor", :c, 1)) fails e
+      and e.message.ends_with("No other day is free for that grade either.")
+  })
+}
+
+test "five caseworkers book together, and only as many succeed as there are laptops"
+    with scenarios {
+  play(() => {
+    _ = small_workshop()
+    team = ["di", "ed", "flo", "gus", "hal"].map(name => invited(name, :caseworker).0)
+    simulate(only: [], () => {
+      replies = tasks.map_index(team.size, i => team[i].post_call(booking("Family {i}", :b, 6)))
+      expect replies.count(reply => reply.status() == 200) == 2
+    })
+  })
+}
+
+test "of two who choose the same laptop, the second is told and keeps their typing"
+    with scenarios, test_tabs {
+  play(() => {
+    (cy, di) =
+      (small_workshop().cy.open_tab("/book"), invited("di", :caseworker).0.open_tab("/book"))
+    fill_in(cy, "Okafor", "B or better", "Wednesday, March 3, 2027")
+    fill_in(di, "Novak", "B or better", "Wednesday, March 3, 2027")
+    di.set_network(:late_request(2s))
+    di.click("Book it")
+    cy.click("Book it")
+    wait(10s)
+    expect di.is_visible(
+      "There's no longer a laptop to promise for March 3. The earliest that's free is March 6."
+    )
+    expect di.value("Family's name") == "Novak" and di.is_disabled("Book it")
+  })
+}
+
+test "a promise is made once, even if its reply is lost" with scenarios, test_tabs {
+  play(() => {
+    Workshop { cy, .. } = small_workshop()
+    tab = cy.open_tab("/book")
+    fill_in(tab, "Okafor", "B or better", "Saturday, March 6, 2027")
+    tab.set_network(each(:lost_request(1), :lost_reply(1)))
+    tab.click("Book it")
+    wait(45s)
+    expect cy.send(booking("Novak", :b, 6)) == 2
+  })
+}
+
+test "a promise is made once and kept, even if the server crashes or its disk fails"
+    with scenarios {
+  play(() => {
+    Workshop { cy, .. } = small_workshop()
+    same_call = cy.with_header("idempotency-key", "first-promise")
+    _ = simulate(() => same_call.post_call(booking("Okafor", :b, 3)))
+    expect same_call.send(booking("Okafor", :b, 3)) == 1
+    kill()
+    start([])
+    expect earliest_days(cy) == [march(1), march(6), march(6)]
+  })
+}
+
+test "a volunteer can't book, by the page or without it" with scenarios, test_tabs {
+  play(() => {
+    Workshop { ann, .. } = small_workshop()
+    expect ann.open_tab("/book").has_text(css("h1"), "Only caseworkers and coordinators")
+    expect ann.send(booking("Okafor", :c, 1)) fails e and e.kind is :forbidden
+  })
+}
