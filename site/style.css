@@ -8,6 +8,10 @@
 .capitalized { text-transform: capitalize }
 .note { white-space: pre-line; overflow-wrap: anywhere }
 .back { display: inline-flex; align-items: center; gap: 0.375rem; width: fit-content; text-decoration: none }
+.needs { display: inline-flex; align-items: center; gap: 0.5rem }
+.details { display: grid; grid-template-columns: auto 1fr; gap: 0.5rem 2rem }
+.details dt { color: var(--muted-foreground) }
+.details dd { margin: 0 }
 .fields { display: grid; grid-template-columns: repeat(auto-fit, minmax(7.5rem, 1fr)); gap: 1rem; align-items: start }
 
 /* A grade has the same color wherever it's shown, and a better grade is a deeper one. */

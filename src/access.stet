@@ -3,8 +3,8 @@
 import calls
 import server/backend { User }
 import server/private_rows { Private }
-import ./roles { Duty }
-import ./state { Family, FamilyDetails, Laptop, Shift, State }
+import ./roles { Duty, Role }
+import ./state { Family, FamilyDetails, Laptop, Promise, Shift, State }
 
 pub fn may(user: User, duty: Duty) -> Bool { roles.with_rank(user.role).may(duty) }
 
@@ -55,11 +55,27 @@ pub fn shift_to_cancel(db: State, user: User, id: Str) -> Shift {
   shift
 }
 
-// ## Families
+// ## Promises and families
+
+pub fn promise(db: State, user: User, number: Int) -> Promise {
+  permit(user, :casework)
+  db.promises.get(number) else fail calls.not_found("There's no promise with that number.")
+}
 
 // The caseworkers share the families, so every such row has the same owner.
 const casework_team = "casework"
 
 pub fn seal(details: FamilyDetails) -> Private<Family> {
   Private(casework_team, Family { details })
+}
+
+// This is the only way to look inside a saved family.
+pub fn family(db: State, user: User, number: Int) -> FamilyDetails {
+  claim if succeeds {
+    user.role == Role.caseworker.rank() or user.role >= Role.coordinator.rank()
+  }
+
+  _ = promise(db, user, number)
+  sealed = db.families.get(number) else panic("a promise is saved with its family")
+  (sealed.read(private_rows.read_as(casework_team)) else panic("`seal` gave it that owner")).details
 }

@@ -2,11 +2,13 @@ import server/access_test { Customer }
 import server/scenarios { anonymous }
 import server/two_worlds
 import ./account { joined, signed_in }
-import ./booking { booking }
+import ./booking { Workshop, booking, small_workshop }
 import ./laptops { donate, scrap }
-import ./main { play }
+import ./main { march, play }
 import ./people { invited }
+import ./promises { seen_promise }
 import ./shifts { add_shift }
+import ./state { FamilyDetails, Terms }
 import ./work { log_work }
 import ./workshop
 
@@ -30,7 +32,7 @@ const not_for_waiting = "/_calls/* except {for_anyone}"
 const not_for_volunteers =
   "/_calls/* except {for_lookers} /_calls/laptops/* /_calls/shifts/* /_calls/work/*"
 
-const not_for_caseworkers = "/_calls/* except {for_lookers} /_calls/booking/*"
+const not_for_caseworkers = "/_calls/* except {for_lookers} /_calls/booking/* /_calls/promises/*"
 
 // This is called twice on one server. If the test can't make an export work, it prints a line to
 // add here.
@@ -45,6 +47,9 @@ fn set_up_users(name: Str) -> Customer {
   _ = add_shift(volunteer, 2, 4)
   for _ in 0..4 { _ = donate(volunteer, :a, 0, model: name) }
   _ = caseworker.send(booking(name, :c, 10))
+  caseworker.send(
+    Server.promises.cancel(seen_promise(caseworker, caseworker.send(booking(name, :c, 10))))
+  )
   Customer {
     people: [copy volunteer, copy caseworker],
     staff: [admin],
@@ -65,11 +70,30 @@ test "only a coordinator can tell what a member's email address is" with scenari
   two_worlds.run(play, worlds => {
     (admin, (bo, _)) = (signed_in("admin"), invited("bo"))
     _ = add_shift(bo, 2, 4)
+    expect bo.send(booking("Novak", :c, 9)) fails _
     _ = worlds.secretly_either(
       owner: admin,
       outsiders: [bo, anonymous()],
       () => admin.post_call(Server.people.invite("Ann", "ann@example.com", :volunteer)),
       () => admin.post_call(Server.people.invite("Ann", "amy@example.com", :volunteer)),
     )
+  })
+}
+
+test "nothing that a volunteer reads or does tells them who a family is" with scenarios {
+  set_time_limit(5m)
+  two_worlds.run(play, worlds => {
+    Workshop { ann, cy, friday, .. } = small_workshop()
+    terms = Terms { grade: :a, day: march(6) }
+    okafor = FamilyDetails { name: "Okafor", contact: "555 0142", note: "Two children" }
+    _ = worlds.secretly_either(
+      owner: cy,
+      outsiders: [ann, joined("mal"), anonymous()],
+      () => cy.post_call(Server.booking.book(terms, okafor)),
+      () => cy.post_call(Server.booking.book(terms, FamilyDetails { name: "Novak" })),
+    )
+
+    expect ann.send(booking("Okafor", :c, 9)) fails _
+    ann.send(Server.shifts.cancel(friday))
   })
 }

@@ -36,7 +36,7 @@ fn fill_in(tab: BrowserTab, name: Str, minimum: Str, day: Str) {
 test "a caseworker is offered days for each grade, and books one" with scenarios, test_tabs {
   play(() => {
     Workshop { cy, .. } = small_workshop()
-    tab = cy.open_tab("/book")
+    tab = cy.open_tab("/promises/new")
     expect tab.texts(css(".earliest")) == ["From today", "From Wed, Mar 3", "From Sat, Mar 6"]
     expect tab.is_disabled("Book it")
 
@@ -44,13 +44,14 @@ test "a caseworker is offered days for each grade, and books one" with scenarios
     expect tab.is_disabled("Tuesday, March 2, 2027") and tab.count(css(".open-day")) == 55
     expect tab.is_visible("A laptop of grade B or better, on Thursday, March 4, 2027.")
     tab.click("Book it")
+    expect tab.address() == "/promises/1" and tab.is_visible("On track")
     expect earliest_days(cy) == [march(1), march(6), march(6)]
   })
 }
 
 test "with no laptops, a caseworker is told why there's nothing to book" with scenarios, test_tabs {
   play(() => {
-    tab = invited("cy", :caseworker).0.open_tab("/book")
+    tab = invited("cy", :caseworker).0.open_tab("/promises/new")
     expect tab.texts(css(".earliest")) == ["None free", "None free", "None free"]
     expect tab.has_text(css(".empty"), "No day can be promised")
   })
@@ -93,8 +94,10 @@ test "five caseworkers book together, and only as many succeed as there are lapt
 test "of two who choose the same laptop, the second is told and keeps their typing"
     with scenarios, test_tabs {
   play(() => {
-    (cy, di) =
-      (small_workshop().cy.open_tab("/book"), invited("di", :caseworker).0.open_tab("/book"))
+    (cy, di) = (
+      small_workshop().cy.open_tab("/promises/new"),
+      invited("di", :caseworker).0.open_tab("/promises/new"),
+    )
     fill_in(cy, "Okafor", "B or better", "Wednesday, March 3, 2027")
     fill_in(di, "Novak", "B or better", "Wednesday, March 3, 2027")
     di.set_network(:late_request(2s))
@@ -111,7 +114,7 @@ test "of two who choose the same laptop, the second is told and keeps their typi
 test "a promise is made once, even if its reply is lost" with scenarios, test_tabs {
   play(() => {
     Workshop { cy, .. } = small_workshop()
-    tab = cy.open_tab("/book")
+    tab = cy.open_tab("/promises/new")
     fill_in(tab, "Okafor", "B or better", "Saturday, March 6, 2027")
     tab.set_network(each(:lost_request(1), :lost_reply(1)))
     tab.click("Book it")
@@ -136,7 +139,7 @@ test "a promise is made once and kept, even if the server crashes or its disk fa
 test "a volunteer can't book, by the page or without it" with scenarios, test_tabs {
   play(() => {
     Workshop { ann, .. } = small_workshop()
-    expect ann.open_tab("/book").has_text(css("h1"), "Only caseworkers and coordinators")
+    expect ann.open_tab("/promises/new").has_text(css("h1"), "Only caseworkers and coordinators")
     expect ann.send(booking("Okafor", :c, 1)) fails e and e.kind is :forbidden
   })
 }

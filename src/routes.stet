@@ -6,6 +6,7 @@ import ./account_mail
 import ./booking
 import ./laptops
 import ./people
+import ./promises
 import ./reset
 import ./shifts
 import ./state { database }
@@ -25,6 +26,7 @@ pub fn add(edit router: backend.Router) {
   booking.add_routes(edit router)
   laptops.add_routes(edit router)
   people.add_routes(edit router)
+  promises.add_routes(edit router)
   reset.add_routes(edit router)
   shifts.add_routes(edit router)
   work.add_routes(edit router)

@@ -8,6 +8,8 @@ import ./laptop_screen
 import ./laptops_screen
 import ./overview_screen
 import ./people_screen
+import ./promise_screen
+import ./promises_screen
 import ./reset_screens
 import ./settings_screen
 import ./shifts_screen

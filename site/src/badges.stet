@@ -1,6 +1,7 @@
 // The small labels that several screens share.
 import ../../share/grades { Grade }
 import ../../src/laptops { Stage }
+import ../../src/promises { Status }
 
 pub view GradeBadge(grade: Grade) {
   <span class="grade grade-{grade.name}" title="Grade {grade.letter}">{grade.letter}</span>
@@ -12,5 +13,16 @@ pub view StageBadge(stage: Stage) {
     :finished => <span class="badge success">"Finished"</span>
     :scrapped => <span class="badge">"Scrapped"</span>
     :handed_over => <span class="badge primary">"Handed over"</span>
+  }
+}
+
+pub view StatusBadge(status: Status) {
+  match status {
+    :at_risk => <span class="badge danger">"At risk"</span>
+    :overdue => <span class="badge warning">"Overdue"</span>
+    :due_today => <span class="badge primary">"Due today"</span>
+    :on_track => <span class="badge success">"On track"</span>
+    :collected => <span class="badge primary">"Collected"</span>
+    :canceled => <span class="badge">"Canceled"</span>
   }
 }

@@ -7,10 +7,10 @@ import ../../share/grades { Grade }
 import ../../src/booking
 import ../../src/state { FamilyDetails }
 import ./family_fields { FamilyFields }
-import ./layout { Shell }
+import ./layout { BackLink, Shell }
 import ./terms_picker { TermsPicker, TermsSummary, chosen_terms }
 
-view BookScreen() at "/book" in Shell {
+view BookScreen() at "/promises/new" in Shell {
   live offers = await Server.booking.offers()
   var grade = Grade.c
   var day: Date? = none
@@ -18,6 +18,7 @@ view BookScreen() at "/book" in Shell {
   live terms = chosen_terms(@offers, @grade, @day)
 
   <title>"Book a pickup"</title>
+  <BackLink href="/promises">"Promises"</BackLink>
   <hgroup>
     <h1>"Book a pickup"</h1>
     <p>
@@ -38,10 +39,10 @@ view BookScreen() at "/book" in Shell {
         key={1}
         on.submit={
           chosen = @terms else return
-          _ = await Server.booking.book(chosen, form)
+          number = await Server.booking.book(chosen, form)
           form.reset()
           toasts.show("The promise is in the book.", kind: :success)
-          router.push("/")
+          router.push("/promises/{number}")
         }
       >
         <FamilyFields family={edit @family}/>

@@ -46,7 +46,7 @@ pub view Shell(children: view()) in Layout {
         if @me.duties.has(:look) {
           <NavLink section=""><Icon name={icons.chart_column}/>"Overview"</NavLink>
           if @me.duties.has(:casework) {
-            <NavLink section="book"><Icon name={icons.calendar_check}/>"Book a pickup"</NavLink>
+            <NavLink section="promises"><Icon name={icons.calendar_check}/>"Promises"</NavLink>
           }
           <NavLink section="laptops"><Icon name={icons.wrench}/>"Laptops"</NavLink>
           <NavLink section="shifts"><Icon name={icons.calendar_days}/>"Shifts"</NavLink>

@@ -1,0 +1,41 @@
+// The promises that are at risk, and what can be done about each.
+import icons { Icon }
+import ../../src/promises { ListedPromise }
+import ./days
+
+pub fn advice(promise: ListedPromise) -> Text {
+  match promise.later_day {
+    some(day) => "The first day with a laptop is {days.short(day)}."
+    none => "No suitable laptop is in the forecast."
+  }
+}
+
+// This draws nothing if all is well.
+pub view AtRisk(open: List<ListedPromise>) {
+  live flagged = open.filter(promise => promise.status is :at_risk)
+
+  if not @flagged.is_empty() {
+    <div class="card risks">
+      <h2>
+        <Icon name={icons.triangle_alert}/>
+        "{@flagged.size.with_noun("promise is", "promises are")} at risk"
+      </h2>
+      <ul class="list">
+        for promise in @flagged { <RiskRow promise={promise}/> }
+      </ul>
+    </div>
+  }
+}
+
+view RiskRow(promise: ListedPromise) {
+  <li class="risk">
+    <div>
+      <strong>{promise.family}</strong>
+      <small>"Promised {promise.grade.in_a_sentence} for {days.short(promise.day)}"</small>
+    </div>
+    <div><span class="advice">{advice(promise)}</span></div>
+    <a class="button" href="/promises/{promise.number}" aria-label="Review {promise.family}">
+      "Review"
+    </a>
+  </li>
+}

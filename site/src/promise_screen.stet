@@ -1,0 +1,113 @@
+// One promise, and what can be done with it.
+import calls
+import editing { Draft }
+import locale
+import widgets/dialog { Dialog }
+import ../../src/promises { Agreement, PromiseRecord }
+import ../../src/state { FamilyDetails }
+import ./at_risk { advice }
+import ./badges { StatusBadge }
+import ./days
+import ./family_fields { FamilyFields }
+import ./layout { BackLink, DialogButtons, Shell }
+
+view PromiseScreen(number: Int) at "/promises/{number}" in Shell {
+  live record = await Server.promises.one(number)
+  live promise = @record.listed
+
+  // A title stays in the browser's history, so it doesn't name the family.
+  <title>"Promise {number}"</title>
+  <BackLink href="/promises">"Promises"</BackLink>
+  <header>
+    <hgroup>
+      <h1>{@promise.family}</h1>
+      <p class="row"><StatusBadge status={@promise.status}/><span>"Promise {number}"</span></p>
+    </hgroup>
+    if @record.agreement.outcome is :open { <Decisions agreement={@record.agreement}/> }
+  </header>
+  if @promise.status is :at_risk {
+    <p class="alert danger">"This day can't be kept as things stand. {advice(@promise)}"</p>
+  }
+  <PromiseFigures record={@record}/>
+  <FamilySection number={number} family={@record.family}/>
+}
+
+view PromiseFigures(record: PromiseRecord) {
+  live promise = record.listed
+
+  <dl class="stats">
+    <div><dt>"Pickup day"</dt><dd>{days.short(@promise.day)}</dd></div>
+    <div><dt>"Needs"</dt><dd>{@promise.grade.as_minimum}</dd><dd>{@promise.grade.summary}</dd></div>
+    <div>
+      <dt>"Booked by"</dt>
+      <dd>{@promise.caseworker}</dd>
+      <dd>{locale.date(record.booked_on, :long)}</dd>
+    </div>
+  </dl>
+}
+
+view Decisions(agreement: Agreement) {
+  live decision = calls.deciding_on(agreement)
+
+  <button
+    class="ghost"
+    on.click={
+      detail = "The family loses its place in line, and its laptop can go to someone else."
+      if await dialog.confirm(
+        "Cancel this promise?",
+        detail: detail,
+        accept: "Cancel it",
+        decline: "Keep it",
+        is_destructive: true,
+      ) {
+        await Server.promises.cancel(@decision.seen)
+      }
+    }
+  >
+    "Cancel promise"
+  </button>
+}
+
+view FamilySection(number: Int, family: FamilyDetails) {
+  var is_editing = false
+
+  <section>
+    <header>
+      <h2>"The family"</h2>
+      <button on.click={@is_editing = true}>"Edit details"</button>
+    </header>
+    <dl class="details">
+      <dt>"Phone or email"</dt>
+      <dd class="note">
+        if family.contact.is_blank() { "None given" } else { "{family.contact}" }
+      </dd>
+      <dt>"Notes"</dt>
+      <dd class="note">
+        if family.note.is_blank() { "None" } else { "{family.note}" }
+      </dd>
+    </dl>
+  </section>
+  if @is_editing {
+    <FamilyDialog number={number} family={family} on.close={@is_editing = false}/>
+  }
+}
+
+view FamilyDialog(number: Int, family: FamilyDetails, on.close) {
+  var draft = Draft.of(family)
+
+  <Dialog aria-label="The family's details" on.close={on.close()}>
+    <form
+      data-never-store=""
+      edits={edit @draft}
+      key={number}
+      on.submit={
+        await Server.promises.correct_family(number, form)
+        await on.close()
+      }
+    >
+      <h2>"The family's details"</h2>
+      <FamilyFields family={edit @draft}/>
+      <DialogButtons accept="Save" on.cancel={on.close()}/>
+    </form>
+  </Dialog>
+}

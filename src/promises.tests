@@ -1,0 +1,97 @@
+import test_tabs { css }
+import server/scenarios { TestClient, wait }
+import ./booking { Workshop, booking, earliest_days, small_workshop }
+import ./laptops { column_texts, scrap }
+import ./main { march, play }
+import ./people { invited }
+import ./shifts { add_shift }
+
+pub fn seen_promise(caseworker: TestClient, number: Int) -> Seen<Agreement> {
+  Seen.of(caseworker.send(Server.promises.one(number)).agreement)
+}
+
+pub fn families_at_risk(caseworker: TestClient) -> List<Text> {
+  caseworker.send(Server.promises.open()).filter(it => it.status is :at_risk).map(it => it.family)
+}
+
+test "the book lists promises by day, and flags the newest when a shift is canceled"
+    with scenarios, test_tabs {
+  play(() => {
+    Workshop { ann, cy, friday, .. } = small_workshop()
+    tab = cy.open_tab("/promises")
+    expect tab.is_visible("No promises are open.")
+    _ = (cy.send(booking("Okafor", :b, 9)), cy.send(booking("Novak", :b, 7)))
+    _ = cy.send(booking("Diaz", :c, 1))
+    wait(5s)
+    expect column_texts(tab, 1) == ["Diaz", "Novak", "Okafor"]
+    expect column_texts(tab, 2) == ["Mon, Mar 1", "Sun, Mar 7", "Tue, Mar 9"]
+    expect column_texts(tab, 4) == ["Due today", "On track", "On track"]
+
+    // Diaz is newer still, but their laptop is on the shelf.
+    ann.send(Server.shifts.cancel(friday))
+    wait(5s)
+    expect column_texts(tab, 4) == ["Due today", "At risk", "On track"]
+    expect tab.texts(css(".risk .advice")) == ["No suitable laptop is in the forecast."]
+
+    _ = add_shift(ann, 11, 3)
+    wait(5s)
+    expect tab.texts(css(".risk .advice")) == ["The first day with a laptop is Fri, Mar 12."]
+    _ = add_shift(ann, 4, 3)
+    wait(5s)
+    expect column_texts(tab, 4) == ["Due today", "On track", "On track"]
+      and tab.count(css(".risk")) == 0
+  })
+}
+
+test "a scrapped laptop puts a promise at risk, and canceling an older one rescues it"
+    with scenarios, test_tabs {
+  play(() => {
+    Workshop { ann, cy, .. } = small_workshop()
+    _ = (cy.send(booking("Okafor", :b, 9)), cy.send(booking("Novak", :b, 9)))
+    scrap(ann, 2)
+    expect families_at_risk(cy) == ["Novak"]
+
+    tab = cy.open_tab("/promises")
+    tab.click("Okafor")
+    tab.click("Cancel promise")
+    tab.click("Cancel it")
+    expect families_at_risk(cy).is_empty() and not tab.is_visible("Cancel promise")
+    tab.visit("/promises")
+    tab.click("Closed")
+    expect column_texts(tab, 1) == ["Okafor"] and column_texts(tab, 4) == ["Canceled"]
+    expect cy.send(Server.promises.cancel(seen_promise(cy, 1))) fails e
+      and e.message == "That promise has been canceled."
+  })
+}
+
+test "a family that misses its day keeps its laptop" with scenarios {
+  play(() => {
+    Workshop { cy, .. } = small_workshop()
+    _ = cy.send(booking("Diaz", :c, 1))
+    wait(24h)
+    expect cy.send(Server.promises.open()).map(it => it.status) == [:overdue]
+    expect earliest_days(cy)[0] == march(3)
+  })
+}
+
+test "another caseworker can correct a family's details" with scenarios, test_tabs {
+  play(() => {
+    Workshop { cy, .. } = small_workshop()
+    tab = invited("di", :caseworker).0.open_tab("/promises/{cy.send(booking("Diaz", :b, 9))}")
+    expect tab.texts(css(".stats dd:first-of-type")) == ["Tue, Mar 9", "B or better", "cy"]
+    tab.click("Edit details")
+    tab.type("Phone or email", "555 0142")
+    tab.click("Save")
+    expect tab.is_visible("555 0142") and cy.send(Server.promises.open())[0].contact == "555 0142"
+  })
+}
+
+test "a volunteer is refused a promise, and can't tell which ones exist" with scenarios, test_tabs {
+  play(() => {
+    Workshop { ann, cy, .. } = small_workshop()
+    _ = cy.send(booking("Diaz", :b, 9))
+    expect ann.open_tab("/").texts(css("nav a")) == ["Overview", "Laptops", "Shifts"]
+    expect ann.send(Server.promises.one(each(1, 2))) fails e and e.kind is :forbidden
+    expect ann.send(Server.promises.cancel(seen_promise(cy, 1))) fails e and e.kind is :forbidden
+  })
+}
