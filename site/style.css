@@ -39,3 +39,4 @@
 fieldset[name=code] { display: contents }
 
 .settings { max-width: 30rem }
+dialog.roomy { width: 38rem }

@@ -1,11 +1,12 @@
 // Offering days, and promising one to a family.
-import calls
+import calls { Seen }
 import time { Date }
 import server/backend { Now, Tx, User }
 import ../share/grades { Grade }
 import ./access
 import ./fairness
 import ./forecast { horizon }
+import ./promises { Agreement }
 import ./state { FamilyDetails, Promise, State, Terms }
 import ./supply
 
@@ -17,6 +18,11 @@ pub data Offers { today: Date, last_day: Date, by_grade: List<Offer> }
 export query offers(user: User, db: State, now: Now) -> Offers {
   access.permit(user, :casework)
   offers_for(db, now, next_number(db))
+}
+
+export query offers_to_move(user: User, db: State, now: Now, number: Int) -> Offers {
+  _ = access.promise(db, user, number)
+  offers_for(db, now, number)
 }
 
 fn next_number(db: State) -> Int { db.promises.size() + 1 }
@@ -51,6 +57,15 @@ export mutation book(
   }
 
   number
+}
+
+export mutation move(user: User, edit db: State, edit tx: Tx, seen: Seen<Agreement>, terms: Terms) {
+  (number, promise) = (seen.value.number, promises.as_seen(db, user, seen))
+  before = copy db
+  db.promises.put(number, Promise { ..promise, terms })
+  if not supply.may_promise(before, db, tx.now, number) {
+    fail refusal(before, tx.now, number, terms)
+  }
 }
 
 fn refusal(db: State, now: Moment, number: Int, terms: Terms) -> calls.CallError {

@@ -5,6 +5,7 @@ import server/scenarios { TestClient, kill, start, wait }
 import ./laptops { donate }
 import ./main { march, play }
 import ./people { invited }
+import ./promises { families_at_risk, seen_promise }
 import ./shifts { add_shift }
 
 pub fn booking(name: Str, grade: Grade, day: Int) -> ExportCall<Int> {
@@ -141,5 +142,67 @@ test "a volunteer can't book, by the page or without it" with scenarios, test_ta
     Workshop { ann, .. } = small_workshop()
     expect ann.open_tab("/promises/new").has_text(css("h1"), "Only caseworkers and coordinators")
     expect ann.send(booking("Okafor", :c, 1)) fails e and e.kind is :forbidden
+  })
+}
+
+// ## Moving a promise
+
+fn moving(caseworker: TestClient, number: Int, grade: Grade, day: Int) -> ExportCall<()> {
+  Server.booking.move(seen_promise(caseworker, number), Terms { grade, day: march(day) })
+}
+
+test "a promise at risk is moved to a later day, or to a lower grade" with scenarios, test_tabs {
+  play(() => {
+    Workshop { ann, cy, tuesday, .. } = small_workshop()
+    tab = cy.open_tab("/promises/{cy.send(booking("Okafor", :b, 3))}")
+    ann.send(Server.shifts.cancel(tuesday))
+    wait(5s)
+    expect tab.has_text(css(".alert"), "The first day with a laptop is Sat, Mar 6.")
+    tab.click("Move")
+    expect tab.texts(css(".earliest")) == ["From today", "From Sat, Mar 6", "None free"]
+
+    (minimum, day, shown) = each(
+      ("B or better", "Saturday, March 6, 2027", "Sat, Mar 6"),
+      ("Any grade", "Wednesday, March 3, 2027", "Wed, Mar 3"),
+    )
+    tab.click(minimum)
+    tab.click(day)
+    tab.click("Move it")
+    expect tab.texts(css(".stats dd:first-of-type"))[..2] == [shown, minimum]
+    expect tab.is_visible("On track")
+  })
+}
+
+test "a move can't take a newer family's laptop, and keeps its place in line" with scenarios {
+  play(() => {
+    Workshop { ann, cy, friday, .. } = small_workshop()
+    _ = (cy.send(booking("Okafor", :b, 9)), cy.send(booking("Novak", :b, 3)))
+    expect cy.send(moving(cy, 1, :b, 3)) fails e and e.message.ends_with("free is March 6.")
+    cy.send(moving(cy, 1, :b, 12))
+    ann.send(Server.shifts.cancel(friday))
+    expect families_at_risk(cy) == ["Novak"]
+  })
+}
+
+test "a new family can't jump ahead of one that's at risk" with scenarios {
+  play(() => {
+    Workshop { ann, cy, tuesday, .. } = small_workshop()
+    _ = cy.send(booking("Okafor", :b, 3))
+    ann.send(Server.shifts.cancel(tuesday))
+    expect cy.send(booking("Novak", :b, 20)) fails e and e.message.contains("no longer a laptop")
+    cy.send(moving(cy, 1, :b, 6))
+  })
+}
+
+test "a promise isn't moved or canceled from a screen that's behind" with scenarios {
+  play(() => {
+    Workshop { ann, cy, .. } = small_workshop()
+    number = cy.send(booking("Okafor", :b, 3))
+    (late_move, late_cancel) =
+      (moving(cy, number, :b, 20), Server.promises.cancel(seen_promise(cy, number)))
+    expect ann.send(late_move) fails e and e.kind is :forbidden
+    cy.send(moving(cy, number, :b, 9))
+    expect cy.send(late_move) fails e and e.code == "changed_elsewhere"
+    expect cy.send(late_cancel) fails e and e.code == "changed_elsewhere"
   })
 }

@@ -10,6 +10,7 @@ import ./badges { StatusBadge }
 import ./days
 import ./family_fields { FamilyFields }
 import ./layout { BackLink, DialogButtons, Shell }
+import ./move_dialog { MoveDialog }
 
 view PromiseScreen(number: Int) at "/promises/{number}" in Shell {
   live record = await Server.promises.one(number)
@@ -48,6 +49,7 @@ view PromiseFigures(record: PromiseRecord) {
 
 view Decisions(agreement: Agreement) {
   live decision = calls.deciding_on(agreement)
+  var is_moving = false
 
   <button
     class="ghost"
@@ -66,6 +68,10 @@ view Decisions(agreement: Agreement) {
   >
     "Cancel promise"
   </button>
+  <button on.click={@is_moving = true}>"Move"</button>
+  if @is_moving {
+    <MoveDialog agreement={agreement} on.close={@is_moving = false}/>
+  }
 }
 
 view FamilySection(number: Int, family: FamilyDetails) {
