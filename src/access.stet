@@ -30,7 +30,7 @@ pub fn laptop(db: State, user: User, number: Int) -> Laptop {
 pub fn laptop_to_change(db: State, user: User, number: Int) -> Laptop {
   permit(user, :repair)
   saved = laptop(db, user, number)
-  if saved.whereabouts is :handed_over {
+  if saved.whereabouts is :handed_over(_) {
     fail calls.invalid("That laptop has been handed over, so it can't be changed.")
   }
 

@@ -3,6 +3,7 @@ import server/scenarios { anonymous }
 import server/two_worlds
 import ./account { joined, signed_in }
 import ./booking { Workshop, booking, small_workshop }
+import ./handover { handing }
 import ./laptops { donate, scrap }
 import ./main { march, play }
 import ./people { invited }
@@ -32,7 +33,8 @@ const not_for_waiting = "/_calls/* except {for_anyone}"
 const not_for_volunteers =
   "/_calls/* except {for_lookers} /_calls/laptops/* /_calls/shifts/* /_calls/work/*"
 
-const not_for_caseworkers = "/_calls/* except {for_lookers} /_calls/booking/* /_calls/promises/*"
+const not_for_caseworkers =
+  "/_calls/* except {for_lookers} /_calls/booking/* /_calls/handover/* /_calls/promises/*"
 
 // This is called twice on one server. If the test can't make an export work, it prints a line to
 // add here.
@@ -49,6 +51,9 @@ fn set_up_users(name: Str) -> Customer {
   _ = caseworker.send(booking(name, :c, 10))
   caseworker.send(
     Server.promises.cancel(seen_promise(caseworker, caseworker.send(booking(name, :c, 10))))
+  )
+  caseworker.send(
+    handing(caseworker, caseworker.send(booking(name, :c, 1)), donate(volunteer, :c, 0))
   )
   Customer {
     people: [copy volunteer, copy caseworker],

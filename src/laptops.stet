@@ -26,10 +26,10 @@ pub data ListedLaptop {
 pub ListedLaptop is fields.Fields
 
 pub table stage_of(whereabouts: state.Whereabouts, minutes_left: Int) -> Stage {
-  :in_stock    | 0 => :finished
-  :in_stock    | _ => :in_repair
-  :scrapped    | _ => :scrapped
-  :handed_over | _ => :handed_over
+  :in_stock       | 0 => :finished
+  :in_stock       | _ => :in_repair
+  :scrapped       | _ => :scrapped
+  :handed_over(_) | _ => :handed_over
 }
 
 pub fn ListedLaptop.new(number: Int, laptop: Laptop, ready_on: Date? = none) -> ListedLaptop {

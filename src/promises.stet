@@ -83,6 +83,7 @@ pub data PromiseRecord {
   agreement: Agreement,
   family: FamilyDetails,
   booked_on: Date,
+  closed_on: Date?,
 }
 
 export query one(user: User, db: State, now: Now, number: Int) -> PromiseRecord {
@@ -92,6 +93,7 @@ export query one(user: User, db: State, now: Now, number: Int) -> PromiseRecord 
     agreement: Agreement(number, promise),
     family: access.family(db, user, number),
     booked_on: db.local_time(promise.booked_at).date,
+    closed_on: promise.closed_at.map(at => db.local_time(at).date),
   }
 }
 
@@ -119,7 +121,7 @@ pub fn as_seen(db: State, user: User, seen: Seen<Agreement>) -> Promise {
   promise
 }
 
-export mutation cancel(user: User, edit db: State, seen: Seen<Agreement>) {
+export mutation cancel(user: User, edit db: State, now: Now, seen: Seen<Agreement>) {
   promise = as_seen(db, user, seen)
-  db.promises.put(seen.value.number, Promise { ..promise, outcome: :canceled })
+  db.promises.put(seen.value.number, Promise { ..promise, outcome: :canceled, closed_at: now })
 }

@@ -4,6 +4,7 @@ import server/http
 import ./account
 import ./account_mail
 import ./booking
+import ./handover
 import ./laptops
 import ./people
 import ./promises
@@ -24,6 +25,7 @@ pub fn config() -> http.Config {
 pub fn add(edit router: backend.Router) {
   account.add_routes(edit router)
   booking.add_routes(edit router)
+  handover.add_routes(edit router)
   laptops.add_routes(edit router)
   people.add_routes(edit router)
   promises.add_routes(edit router)

@@ -24,8 +24,15 @@ pub State is saved_state.Stored {
       only_own_name or may(tx, :coordinate),
     )
 
-    by_repairer = laptops.all_changes(before.laptops, (_, _, _) => may(tx, :repair))
-    kept_by_repairer = tx.keeps_rule("only someone who repairs can change a laptop", by_repairer)
+    by_repairer = laptops.all_changes(before.laptops, (label, was, now) => match now?.whereabouts {
+      some(:handed_over(number)) => is_handover(before, after, number, label)
+      else => may(tx, :repair) and was?.whereabouts is not some(:handed_over(_))
+    })
+
+    kept_by_repairer = tx.keeps_rule(
+      "only someone who repairs can change a laptop, until it's handed over",
+      by_repairer,
+    )
     proved require kept_by_repairer
 
     // A new laptop's number comes from the size of the table, so this keeps the numbers apart too.
@@ -78,6 +85,15 @@ pub State is saved_state.Stored {
     kept_fair =
       tx.keeps_rule("a day is promised only if there's a laptop, and nobody is harmed", are_fair)
     proved require kept_fair
+
+    get_laptops = promises.all_changes(before.promises, (number, _, now) => {
+      some(:collected(label)) = now?.outcome else return true
+      is_handover(before, after, number, label) and supply.harms_nobody(before, after, tx.now)
+    })
+
+    kept_get_laptops =
+      tx.keeps_rule("a family collects one suitable laptop that nobody else needs", get_laptops)
+    proved require kept_get_laptops
   }
 }
 
@@ -90,4 +106,16 @@ fn is_shift_change_allowed(tx: Tx, was: Shift?, now: Shift?) -> Bool {
   is_only_canceled =
     shift == Shift { ..earlier, canceled_at: shift.canceled_at } and shift.is_canceled()
   (is_own and earlier.volunteer_id == tx.user_id) or (may(tx, :coordinate) and is_only_canceled)
+}
+
+// An open promise and a finished laptop that's good enough for it now name each other.
+fn is_handover(before: State, after: State, number: Int, label: Int) -> Bool {
+  promise = before.promises.get(number) else return false
+  laptop = before.laptops.get(label) else return false
+  promise.outcome is :open
+    and laptop.whereabouts is :in_stock
+    and laptop.minutes_left == 0
+    and Int(laptop.details.grade) >= Int(promise.terms.grade)
+    and after.promises.get(number)?.outcome == Outcome.collected(label)
+    and after.laptops.get(label) == Laptop { ..laptop, whereabouts: :handed_over(number) }
 }

@@ -43,8 +43,7 @@ fn sample_state() -> State {
 }
 
 // Returns the rule that stops Ann from making this edit at 9:00 on Monday, or "" if none does.
-fn broken_rule(role: Role, make_edit: fn(edit State)) -> Text {
-  before = sample_state()
+fn broken_rule(role: Role, before: State = sample_state(), make_edit: fn(edit State)) -> Text {
   var after = copy before
   var tx = saved_state.fake_tx("ann", march(1).start_of_day() + 9h, role.rank())
   make_edit(edit after)
@@ -62,7 +61,7 @@ test "only a coordinator can set someone else's name" {
 test "only someone who repairs can change a laptop, and nobody can remove one" {
   expect broken_rule(:volunteer, db => db.laptops.put(3, laptop(60))) == ""
   expect broken_rule(each(:waiting, :caseworker), db => db.laptops.put(each(1, 3), laptop(60)))
-    == "only someone who repairs can change a laptop"
+    == "only someone who repairs can change a laptop, until it's handed over"
   expect broken_rule(:coordinator, db => db.laptops.remove(1)) == "a laptop stays on record"
 }
 
@@ -121,4 +120,32 @@ test "a day is promised only if there's a laptop, and nobody is harmed" {
   expect broken_rule(:caseworker, db => {
     for number in [3, 4] { force_promise(edit db, number, :c, 9) }
   }) == rule
+}
+
+fn force_handover(edit db: State, number: Int, label: Int) {
+  end_promise(edit db, number, :collected(label))
+  _ = db.laptops.update(label, laptop => { laptop.whereabouts = :handed_over(number) })
+}
+
+test "a family collects one suitable laptop that nobody else needs" {
+  rule = "a family collects one suitable laptop that nobody else needs"
+  expect broken_rule(:caseworker, db => force_handover(edit db, 2, 1)) == ""
+  expect broken_rule(:caseworker, db => end_promise(edit db, 2, :collected(1))) == rule
+
+  var crowded = sample_state()
+  force_promise(edit crowded, 3, :b, 9)
+  expect broken_rule(:caseworker, before: crowded, db => force_handover(edit db, 3, 1)) == rule
+}
+
+test "a laptop is handed over only if it's finished and good enough, and only once" {
+  rule = "only someone who repairs can change a laptop, until it's handed over"
+  expect broken_rule(:coordinator, db => force_handover(edit db, 2, 2)) == rule
+
+  var later = sample_state()
+  force_promise(edit later, 3, :a, 9)
+  expect broken_rule(:coordinator, before: later, db => force_handover(edit db, 3, 1)) == rule
+  force_promise(edit later, 3, :c, 9)
+  force_handover(edit later, 2, 1)
+  expect broken_rule(:coordinator, before: later, db => force_handover(edit db, 3, 1)) == rule
+  expect broken_rule(:coordinator, before: later, db => db.laptops.put(1, laptop(0))) == rule
 }

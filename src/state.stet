@@ -30,13 +30,18 @@ pub type Minutes = Int where 0 <= it <= 6_000
 
 pub data LaptopDetails { model: Model, grade: Grade, donated_on: Date, note: Note = "" }
 
-pub type Whereabouts = in_stock | scrapped | handed_over
+pub type Whereabouts = in_stock | scrapped | handed_over(promise: Int)
 
 // A laptop is finished when it has no work left.
 pub data Laptop {
   details: LaptopDetails,
   minutes_left: Minutes,
   whereabouts: Whereabouts = :in_stock,
+}
+
+// Whether it could be handed over now, to a family that was promised that grade.
+pub fn Laptop.is_ready_for(self, minimum: Grade) -> Bool {
+  @whereabouts is :in_stock and @minutes_left == 0 and @details.grade.suits(minimum)
 }
 
 pub data LaptopIndexes { in_stock: store.Index<Date> }
@@ -106,7 +111,13 @@ pub data Terms { grade: Grade, day: Date }
 pub type Outcome = open | collected(laptop: Int) | canceled
 
 // Nothing here says who the family is, so the forecast can read it for anyone.
-pub data Promise { terms: Terms, caseworker_id: Text, booked_at: Moment, outcome: Outcome = :open }
+pub data Promise {
+  terms: Terms,
+  caseworker_id: Text,
+  booked_at: Moment,
+  outcome: Outcome = :open,
+  closed_at: Moment? = none,
+}
 
 pub data PromiseIndexes { open: store.Index<Int> }
 

@@ -51,6 +51,11 @@ pub fn may_promise(before: State, after: State, now: Moment, number: Int) -> Boo
     and fairness.may_promise(plan_of(before, clock), plan_of(after, clock), number)
 }
 
+pub fn harms_nobody(before: State, after: State, now: Moment) -> Bool {
+  clock = after.local_time(now)
+  fairness.harms_nobody(plan_of(before, clock), plan_of(after, clock))
+}
+
 // Writes a day for a message, as in "March 9".
 pub fn in_words(day: Date) -> Text { "{time.month_names[day.month - 1]} {day.day}" }
 

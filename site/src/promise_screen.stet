@@ -2,13 +2,16 @@
 import calls
 import editing { Draft }
 import locale
+import time { Date }
 import widgets/dialog { Dialog }
+import ../../share/labels
 import ../../src/promises { Agreement, PromiseRecord }
-import ../../src/state { FamilyDetails }
+import ../../src/state { FamilyDetails, Outcome }
 import ./at_risk { advice }
 import ./badges { StatusBadge }
 import ./days
 import ./family_fields { FamilyFields }
+import ./handover_dialog { HandoverDialog }
 import ./layout { BackLink, DialogButtons, Shell }
 import ./move_dialog { MoveDialog }
 
@@ -29,8 +32,23 @@ view PromiseScreen(number: Int) at "/promises/{number}" in Shell {
   if @promise.status is :at_risk {
     <p class="alert danger">"This day can't be kept as things stand. {advice(@promise)}"</p>
   }
+  if @record.closed_on is some(day) { <Ending outcome={@record.agreement.outcome} day={day}/> }
   <PromiseFigures record={@record}/>
   <FamilySection number={number} family={@record.family}/>
+}
+
+view Ending(outcome: Outcome, day: Date) {
+  if outcome is :collected(number) {
+    <p class="alert success">
+      <span>
+        "They collected "
+        <a href="/laptops/{number}">{labels.laptop(number)}</a>
+        " on {locale.date(day, :long)}."
+      </span>
+    </p>
+  } else {
+    <p class="alert">"This promise was canceled on {locale.date(day, :long)}."</p>
+  }
 }
 
 view PromiseFigures(record: PromiseRecord) {
@@ -50,6 +68,7 @@ view PromiseFigures(record: PromiseRecord) {
 view Decisions(agreement: Agreement) {
   live decision = calls.deciding_on(agreement)
   var is_moving = false
+  var is_handing_over = false
 
   <button
     class="ghost"
@@ -69,6 +88,10 @@ view Decisions(agreement: Agreement) {
     "Cancel promise"
   </button>
   <button on.click={@is_moving = true}>"Move"</button>
+  <button class="primary" on.click={@is_handing_over = true}>"Hand over"</button>
+  if @is_handing_over {
+    <HandoverDialog agreement={agreement} on.close={@is_handing_over = false}/>
+  }
   if @is_moving {
     <MoveDialog agreement={agreement} on.close={@is_moving = false}/>
   }

@@ -1,0 +1,76 @@
+import calls { ExportCall }
+import tasks
+import test_tabs { css }
+import server/scenarios { TestClient }
+import ./booking { Workshop, booking, small_workshop }
+import ./laptops { donate, scrap }
+import ./main { play }
+import ./people { invited }
+import ./promises { families_at_risk, seen_promise }
+import ./work { log_work }
+
+pub fn handing(caseworker: TestClient, number: Int, laptop: Int) -> ExportCall<()> {
+  Server.handover.hand_over(seen_promise(caseworker, number), laptop)
+}
+
+test "a caseworker hands over a laptop, and is offered the lowest grade first"
+    with scenarios, test_tabs {
+  play(() => {
+    Workshop { ann, cy, .. } = small_workshop()
+    _ = (donate(ann, :a, 0, model: "MacBook Air"), donate(ann, :b, 0, model: "HP EliteBook"))
+    tab = cy.open_tab("/promises/{cy.send(booking("Okafor", :b, 1))}")
+    tab.click("Hand over")
+    expect tab.texts(css("dialog label strong")) == ["L-005", "L-004"]
+    tab.click(css("input[value='5']"))
+    tab.click("They have it")
+    expect tab.has_text(css(".alert"), "They collected L-005 on March 1, 2027.")
+    expect not tab.is_visible("Hand over") and cy.send(Server.promises.open()).is_empty()
+
+    expect ann.send(Server.laptops.gone()).map(it => (it.number, it.stage)) == [(5, :handed_over)]
+    expect not ann.open_tab("/laptops/5").is_visible("Log work")
+    expect log_work(ann, 5, 1, 1) fails e and e.message.contains("has been handed over")
+    expect cy.send(handing(cy, 1, 4)) fails e and e.message.contains("already collected")
+  })
+}
+
+test "a laptop that's unfinished, scrapped or of too low a grade isn't handed over" with scenarios {
+  play(() => {
+    Workshop { ann, cy, .. } = small_workshop()
+    scrap(ann, donate(ann, :a, 0))
+    number = cy.send(booking("Okafor", :b, 9))
+    expect cy.send(Server.handover.choices(number)) == Choices { free: [], held: 0 }
+    expect cy.send(handing(cy, number, 1)) fails e and e.message.starts_with("L-001 is of a lower")
+    expect cy.send(handing(cy, number, 2)) fails e and e.message == "L-002 isn't finished."
+    expect cy.send(handing(cy, number, 4)) fails e and e.message == "L-004 has been scrapped."
+    expect ann.send(handing(cy, number, 1)) fails e and e.kind is :forbidden
+  })
+}
+
+test "a family that comes early can't take the laptop of one that's due sooner"
+    with scenarios, test_tabs {
+  play(() => {
+    Workshop { cy, .. } = small_workshop()
+    (early, due) = (cy.send(booking("Okafor", :c, 9)), cy.send(booking("Novak", :c, 2)))
+    tab = cy.open_tab("/promises/{early}")
+    tab.click("Hand over")
+    expect tab.is_visible("1 finished laptop is held for other families.")
+      and tab.is_disabled("They have it")
+    expect cy.send(handing(cy, early, 1)) fails e
+      and e.message == "Another family's promise depends on L-001."
+    cy.send(handing(cy, due, 1))
+    expect families_at_risk(cy).is_empty()
+  })
+}
+
+test "two caseworkers reach for one laptop, and only one family gets it" with scenarios {
+  play(() => {
+    Workshop { cy, .. } = small_workshop()
+    team = [copy cy, invited("di", :caseworker).0]
+    handovers = ["Okafor", "Novak"].map(name => handing(cy, cy.send(booking(name, :c, 9)), 1))
+    simulate(only: [], () => {
+      replies = tasks.map_index(2, i => team[i].post_call(handovers[i]))
+      expect replies.count(reply => reply.status() == 200) == 1
+      expect replies.count(reply => reply.contains("L-001 has gone to another family.")) == 1
+    })
+  })
+}
