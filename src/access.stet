@@ -39,20 +39,25 @@ pub fn laptop_to_change(db: State, user: User, number: Int) -> Laptop {
 
 // ## Shifts
 
-pub fn is_own_shift(user: User, shift: Shift) -> Bool { shift.volunteer_id == user.id }
+pub fn shift(db: State, user: User, id: Str) -> Shift {
+  permit(user, :look)
+  db.shifts.get(id) else fail calls.not_found("There's no such shift.")
+}
 
-pub fn may_cancel(user: User, shift: Shift) -> Bool {
-  (is_own_shift(user, shift) and may(user, :repair)) or may(user, :coordinate)
+pub fn is_own_shift(user: User, saved: Shift) -> Bool { saved.volunteer_id == user.id }
+
+pub fn may_cancel(user: User, saved: Shift) -> Bool {
+  (is_own_shift(user, saved) and may(user, :repair)) or may(user, :coordinate)
 }
 
 pub fn shift_to_cancel(db: State, user: User, id: Str) -> Shift {
   permit(user, :repair)
-  shift = db.shifts.get(id) else fail calls.not_found("There's no such shift.")
-  if not may_cancel(user, shift) {
+  saved = shift(db, user, id)
+  if not may_cancel(user, saved) {
     fail calls.forbidden("Only its volunteer or a coordinator can cancel a shift.")
   }
 
-  shift
+  saved
 }
 
 // ## Promises and families
@@ -78,4 +83,9 @@ pub fn family(db: State, user: User, number: Int) -> FamilyDetails {
   _ = promise(db, user, number)
   sealed = db.families.get(number) else panic("a promise is saved with its family")
   (sealed.read(private_rows.read_as(casework_team)) else panic("`seal` gave it that owner")).details
+}
+
+// For a screen that volunteers use too.
+pub fn family_name(db: State, user: User, number: Int) -> Text? {
+  if may(user, :casework) { family(db, user, number).name } else { none }
 }

@@ -12,6 +12,8 @@ import ./supply
 // `overdue` is for a family that has missed its day, and whose laptop is waiting.
 pub type Status = at_risk | overdue | due_today | on_track | collected | canceled
 
+pub data CanceledShift { volunteer: Text, day: Date }
+
 pub data ListedPromise {
   key number: Int,
   family: Text,
@@ -20,7 +22,8 @@ pub data ListedPromise {
   day: Date,
   caseworker: Text,
   status: Status,
-  later_day: Date?,  // for one that's at risk, the first day that there's a laptop
+  later_day: Date?,       // for one that's at risk, the first day that there's a laptop
+  cause: CanceledShift?,  // and the shift that put it at risk, if one did
 }
 
 pub ListedPromise is fields.Fields
@@ -53,8 +56,14 @@ fn describe(db: State, user: User, now: Moment, rows: [(Int, Promise)]) -> List<
       caseworker: account.name_of(db, promise.caseworker_id),
       status: status_of(promise, at_risk.has(number), clock.date),
       later_day: plan.later_days.get(number).map(day => supply.date_of(day, clock.date)),
+      cause: if at_risk.has(number) { cause_of(db, number) } else { none },
     }
   })
+}
+
+fn cause_of(db: State, number: Int) -> CanceledShift? {
+  shift = try db.shifts.get(try db.setbacks.get(number))
+  CanceledShift { volunteer: account.name_of(db, shift.volunteer_id), day: shift.day }
 }
 
 // The promises that are still to be kept, soonest first.

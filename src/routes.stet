@@ -5,6 +5,7 @@ import ./account
 import ./account_mail
 import ./booking
 import ./handover
+import ./impact
 import ./laptops
 import ./people
 import ./promises
@@ -26,6 +27,7 @@ pub fn add(edit router: backend.Router) {
   account.add_routes(edit router)
   booking.add_routes(edit router)
   handover.add_routes(edit router)
+  impact.add_routes(edit router)
   laptops.add_routes(edit router)
   people.add_routes(edit router)
   promises.add_routes(edit router)

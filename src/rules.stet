@@ -8,9 +8,13 @@ pub State is saved_state.Stored {
   keeps_jobs = true
   staff_role = Role.coordinator.rank()  // The lowest rank for an export that takes `Staff`.
 
+  fn add_to_change(_before: State, edit after: State, edit tx: Tx) {
+    impact.forget_recovered(edit after, tx.now)
+  }
+
   fn rules(before: State, after: State, edit tx: Tx) {
     // A new table won't compile until it's listed here.
-    State { time_zone, names, laptops, work, shifts, promises, families } = after
+    State { time_zone, names, laptops, work, shifts, promises, families, setbacks: _ } = after
 
     is_zone_allowed =
       time_zone == before.time_zone or (may(tx, :coordinate) and tzdata.load(time_zone) is not none)

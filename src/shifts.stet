@@ -5,6 +5,7 @@ import zone { LocalTime }
 import server/backend { Now, Tx, User }
 import ./access
 import ./account
+import ./impact
 import ./state { Shift, State }
 import ./supply
 
@@ -21,6 +22,7 @@ pub data ListedShift {
   is_canceled: Bool,
   is_over: Bool,
   may_cancel: Bool,
+  affected: Int,  // the promises that rely on it, or that its cancellation has left at risk
 }
 
 // The shifts from this week's Monday on, in the order that they start.
@@ -40,6 +42,7 @@ export query rota(user: User, db: State, now: Now) -> Rota {
     is_canceled: shift.is_canceled(),
     is_over: shift.is_over(clock),
     may_cancel: access.may_cancel(user, shift) and shift.is_to_come(clock),
+    affected: impact.affected_by(db, clock, id, shift).size,
   })
 
   shifts.sort_by(shift => (shift.day.day_number(), shift.starts.ms_since_midnight()))
@@ -103,5 +106,6 @@ pub fn cancel_all(edit db: State, volunteer_id: Str, now: Moment) {
 }
 
 fn call_off(edit db: State, id: Str, now: Moment) {
+  for number in impact.relying_on(db, db.local_time(now), id) { db.setbacks.put(number, id) }
   _ = db.shifts.update(id, shift => { shift.canceled_at = now })
 }

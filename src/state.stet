@@ -10,6 +10,7 @@ import server/private_rows { Private }
 import server/saved_state { Tx }
 import server/store
 import ../share/grades { Grade }
+import ./impact
 import ./roles { Duty, Role }
 import ./supply
 
@@ -146,6 +147,9 @@ pub type State {
   // Both are by the promise's number, which is higher for a newer one.
   pub promises: store.Table<Int, Promise, store.InMemory, PromiseIndexes> = store.Table(),
   pub families: store.Table<Int, Private<Family>> = store.Table(),
+
+  // The id of the shift whose cancellation put a promise at risk, by the promise's number.
+  pub setbacks: store.Table<Int, Text> = store.Table(),
 }
 
 pub State is store.Tables

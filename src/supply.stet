@@ -10,11 +10,13 @@ import ./state { Laptop, Promise, Shift, State }
 // A laptop in the workshop, and the day that it's ready if the shifts so far will finish it.
 pub data Expected { number: Int, laptop: Laptop, ready: Day? }
 
-// The laptops in the workshop, oldest first.
-pub fn expected(db: State, clock: LocalTime) -> List<Expected> {
+// The laptops in the workshop, oldest first. To see what would happen if a shift were canceled,
+// pass its id.
+pub fn expected(db: State, clock: LocalTime, without_shift: Str = "") -> List<Expected> {
   stock = db.stock()
   queue = stock.map(((_, laptop)) => Size(laptop.minutes_left))
-  sessions = upcoming_shifts(db, clock).map(((_, shift)) => session(shift, clock.date))
+  shifts = upcoming_shifts(db, clock).filter(((id, _)) => id != without_shift)
+  sessions = shifts.map(((_, shift)) => session(shift, clock.date))
   ready = forecast.ready_days(queue, sessions)
   List.filled_by(stock.size, i => Expected {
     number: stock[i].0,
@@ -31,9 +33,9 @@ fn session(shift: Shift, today: Date) -> Session {
   Session { day: time.days_between(today, shift.day), minutes: shift.minutes_unspent() }
 }
 
-pub fn plan_of(db: State, clock: LocalTime) -> Plan {
-  stock =
-    expected(db, clock).filter_map(it => Slot { grade: it.laptop.details.grade, day: try it.ready })
+pub fn plan_of(db: State, clock: LocalTime, without_shift: Str = "") -> Plan {
+  stock = expected(db, clock, without_shift: without_shift)
+    .filter_map(it => Slot { grade: it.laptop.details.grade, day: try it.ready })
   Plan(stock, db.open_promises().map(((number, promise)) => booking(number, promise, clock.date)))
 }
 

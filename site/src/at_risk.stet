@@ -10,6 +10,13 @@ pub fn advice(promise: ListedPromise) -> Text {
   }
 }
 
+pub fn cause(promise: ListedPromise) -> Text {
+  match promise.cause {
+    some(shift) => "{shift.volunteer}'s shift on {days.short(shift.day)} was canceled."
+    none => "A laptop has changed, or a shift's work hasn't been logged."
+  }
+}
+
 // This draws nothing if all is well.
 pub view AtRisk(open: List<ListedPromise>) {
   live flagged = open.filter(promise => promise.status is :at_risk)
@@ -33,7 +40,9 @@ view RiskRow(promise: ListedPromise) {
       <strong>{promise.family}</strong>
       <small>"Promised {promise.grade.in_a_sentence} for {days.short(promise.day)}"</small>
     </div>
-    <div><span class="advice">{advice(promise)}</span></div>
+    <div>
+      <span class="advice">{advice(promise)}</span><small class="cause">{cause(promise)}</small>
+    </div>
     <a class="button" href="/promises/{promise.number}" aria-label="Review {promise.family}">
       "Review"
     </a>

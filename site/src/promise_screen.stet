@@ -7,7 +7,7 @@ import widgets/dialog { Dialog }
 import ../../share/labels
 import ../../src/promises { Agreement, PromiseRecord }
 import ../../src/state { FamilyDetails, Outcome }
-import ./at_risk { advice }
+import ./at_risk { advice, cause }
 import ./badges { StatusBadge }
 import ./days
 import ./family_fields { FamilyFields }
@@ -30,7 +30,9 @@ view PromiseScreen(number: Int) at "/promises/{number}" in Shell {
     if @record.agreement.outcome is :open { <Decisions agreement={@record.agreement}/> }
   </header>
   if @promise.status is :at_risk {
-    <p class="alert danger">"This day can't be kept as things stand. {advice(@promise)}"</p>
+    <p class="alert danger">
+      "This day can't be kept as things stand. {cause(@promise)} {advice(@promise)}"
+    </p>
   }
   if @record.closed_on is some(day) { <Ending outcome={@record.agreement.outcome} day={day}/> }
   <PromiseFigures record={@record}/>

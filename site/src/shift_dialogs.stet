@@ -4,7 +4,9 @@ import time { Date }
 import widgets/dialog { Dialog }
 import widgets/toasts
 import ../../share/hours
+import ../../src/impact { Affected }
 import ../../src/shifts { ListedShift }
+import ./badges { GradeBadge }
 import ./days
 import ./layout { DialogButtons, Field }
 
@@ -44,6 +46,8 @@ pub view NewShiftDialog(day: Date, on.close) {
 }
 
 pub view ShiftDialog(shift: ListedShift, on.close) {
+  live affected = Server.impact.of_shift(shift.id)
+
   <Dialog aria-label="Shift" class="stack" on.close={on.close()}>
     <hgroup>
       <h2>"{whose(shift)} shift on {days.short(shift.day)}"</h2>
@@ -51,10 +55,11 @@ pub view ShiftDialog(shift: ListedShift, on.close) {
         "{locale.time(shift.starts)} to {locale.time(shift.ends)} · {hours.text(shift.minutes)}"
       </p>
     </hgroup>
-    if shift.is_canceled {
-      <p>"This shift was canceled."</p>
-    } else if shift.is_over {
-      <p>"This shift is over."</p>
+    <p class="alert" class.warning={shift.affected > 0}>{effect_of(shift)}</p>
+    if @affected is some(promises) and not promises.is_empty() {
+      <ul class="list">
+        for promise in promises { <AffectedRow promise={promise}/> }
+      </ul>
     }
     <footer class="row">
       <button class="end" on.click={on.close()}>"Close"</button>
@@ -72,4 +77,31 @@ pub view ShiftDialog(shift: ListedShift, on.close) {
       }
     </footer>
   </Dialog>
+}
+
+fn effect_of(shift: ListedShift) -> Text {
+  promises = shift.affected.with_noun("promise", "promises")
+  match (shift.is_canceled, shift.affected) {
+    (true, 0) => "This shift was canceled, and no promise is at risk because of it."
+    (true, _) => "Its cancellation has left {promises} at risk."
+    (false, 0) if shift.is_over => "This shift is over."
+    (false, 0) => "No promise that's on track depends on this shift."
+    (false, _) => "Canceling it would put {promises} at risk."
+  }
+}
+
+view AffectedRow(promise: Affected) {
+  <li>
+    <GradeBadge grade={promise.grade}/>
+    <div>
+      <strong>
+        if promise.family is some(name) {
+          <a href="/promises/{promise.number}">{name}</a>
+        } else {
+          "A family"
+        }
+      </strong>
+      <small>"Promised {promise.grade.in_a_sentence} for {days.short(promise.day)}"</small>
+    </div>
+  </li>
 }

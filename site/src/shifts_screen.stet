@@ -104,6 +104,12 @@ view ShiftChip(shift: ListedShift, ...button) {
       if shift.is_mine { "You" } else { "{shift.volunteer}" }
     </strong>
     <span>"{locale.time(shift.starts)} · {hours.text(shift.minutes)}"</span>
-    if shift.is_canceled { <small>"Canceled"</small> }
+    if shift.is_canceled and shift.affected > 0 {
+      <small class="danger">"Canceled · {shift.affected} at risk"</small>
+    } else if shift.is_canceled {
+      <small>"Canceled"</small>
+    } else if shift.affected > 0 {
+      <small>{shift.affected.with_noun("promise", "promises")}</small>
+    }
   </button>
 }

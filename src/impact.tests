@@ -1,0 +1,83 @@
+import test_tabs { css }
+import server/scenarios { wait }
+import ./account { signed_in }
+import ./booking { Workshop, booking, small_workshop }
+import ./laptops { scrap }
+import ./main { play }
+import ./people { id_of }
+import ./promises { families_at_risk }
+import ./shifts { add_shift }
+
+// Okafor is promised the A on the 6th, Novak the B on the 3rd, and Diaz the C on the shelf.
+fn booked_workshop() -> Workshop {
+  workshop = small_workshop()
+  for call in [booking("Okafor", :a, 6), booking("Novak", :b, 3), booking("Diaz", :c, 4)] {
+    _ = workshop.cy.send(call)
+  }
+
+  workshop
+}
+
+test "a volunteer sees what depends on a shift before canceling, but no names"
+    with scenarios, test_tabs {
+  play(() => {
+    Workshop { ann, .. } = booked_workshop()
+    _ = add_shift(ann, 9, 2)
+    tab = ann.open_tab("/shifts")
+    expect tab.texts(css(".shift small")) == ["2 promises", "1 promise"]
+    tab.click("Your shift on Tue, Mar 2 at 10:00 AM")
+    expect tab.is_visible("Canceling it would put 2 promises at risk.")
+    expect tab.texts(css("dialog li strong")) == ["A family", "A family"]
+    expect tab.texts(css("dialog li small"))
+      == ["Promised grade A for Sat, Mar 6", "Promised grade B or better for Wed, Mar 3"]
+
+    tab.click("Cancel this shift")
+    expect tab.texts(css(".shift small"))[0] == "Canceled · 2 at risk"
+    tab.click("Your shift on Tue, Mar 9 at 10:00 AM")
+    expect tab.is_visible("No promise that's on track depends on this shift.")
+  })
+}
+
+test "a caseworker sees which families each canceled shift has put at risk"
+    with scenarios, test_tabs {
+  play(() => {
+    Workshop { ann, cy, tuesday, friday } = booked_workshop()
+    for id in [friday, tuesday] { ann.send(Server.shifts.cancel(id)) }
+    tab = cy.open_tab("/promises")
+    expect tab.texts(css(".risk strong")) == ["Novak", "Okafor"]
+    expect tab.texts(css(".risk .cause"))
+      == ["ann's shift on Tue, Mar 2 was canceled.", "ann's shift on Fri, Mar 5 was canceled."]
+
+    tab.click("Shifts")
+    tab.click("Canceled: ann's shift on Fri, Mar 5 at 10:00 AM")
+    expect tab.is_visible("Its cancellation has left 1 promise at risk.")
+    tab.click("Okafor")
+    expect tab.has_text(css(".alert"), "ann's shift on Fri, Mar 5 was canceled.")
+  })
+}
+
+test "a shift isn't blamed for a promise that has recovered since" with scenarios {
+  play(() => {
+    Workshop { ann, cy, friday, .. } = booked_workshop()
+    ann.send(Server.shifts.cancel(friday))
+    _ = add_shift(ann, 4, 3)
+    scrap(ann, 3)
+    expect families_at_risk(cy) == ["Okafor"]
+    expect cy.send(Server.impact.of_shift(friday)).is_empty()
+    expect cy.send(Server.promises.one(1)).listed.cause is none
+  })
+}
+
+test "a volunteer who leaves, or doesn't turn up, puts promises at risk too" with scenarios {
+  play(() => {
+    Workshop { cy, .. } = booked_workshop()
+    if each(true, false) {
+      admin = signed_in("admin")
+      admin.send(Server.people.set_disabled(id_of(admin, "ann"), true))
+    } else {
+      wait(29h)
+    }
+
+    expect families_at_risk(cy) == ["Novak", "Okafor"]
+  })
+}
