@@ -25,7 +25,7 @@ test "each route refuses the roles that it isn't for" with scenarios {
 const for_anyone = "/_calls/account/* /_calls/reset/* /_calls/session /_calls/sign_out"
 const for_lookers = """
   {for_anyone} /_calls/workshop/clock /_calls/laptops/in_stock /_calls/laptops/gone
-  /_calls/laptops/one /_calls/shifts/rota /_calls/work/history /_calls/impact/of_shift
+  /_calls/laptops/one /_calls/shifts/rota /_calls/work/history /_calls/impact/of_shift /_calls/overview/get
   """
 
 const not_for_waiting = "/_calls/* except {for_anyone}"

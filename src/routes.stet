@@ -7,6 +7,7 @@ import ./booking
 import ./handover
 import ./impact
 import ./laptops
+import ./overview
 import ./people
 import ./promises
 import ./reset
@@ -29,6 +30,7 @@ pub fn add(edit router: backend.Router) {
   handover.add_routes(edit router)
   impact.add_routes(edit router)
   laptops.add_routes(edit router)
+  overview.add_routes(edit router)
   people.add_routes(edit router)
   promises.add_routes(edit router)
   reset.add_routes(edit router)

@@ -1,11 +1,48 @@
-// The first screen.
-import ../../src/laptops
+// The first screen: how supply compares with what's been promised.
+import locale
+import ../../share/hours
+import ../../src/overview { Figures }
 import ./layout { Shell }
+import ./stock_chart { StockChart }
 
 view OverviewScreen() at "/" in Shell {
-  live recorded = await Server.laptops.in_stock()
+  live summary = await Server.overview.get()
 
   <title>"Overview"</title>
-  <h1>"Overview"</h1>
-  <dl class="stats"><div><dt>"Laptops"</dt><dd>{@recorded.size}</dd></div></dl>
+  <header>
+    <hgroup><h1>"Overview"</h1><p>{locale.date(@summary.today, :full)}</p></hgroup>
+  </header>
+  <KeyFigures figures={@summary.figures}/>
+  <StockChart series={@summary.series}/>
+}
+
+view KeyFigures(figures: Figures) {
+  <dl class="stats">
+    <div><dt>"On the shelf"</dt><dd>{figures.on_shelf}</dd><dd>"Ready to hand over"</dd></div>
+    <div>
+      <dt>"In repair"</dt>
+      <dd>{figures.in_repair}</dd>
+      <dd>"{hours.text(figures.minutes_of_work)} of work left"</dd>
+    </div>
+    <div>
+      <dt>"Shifts in the next 8 weeks"</dt>
+      <dd>{hours.text(figures.minutes_offered)}</dd>
+      if figures.unscheduled > 0 {
+        <dd class="warning">
+          "{figures.unscheduled.with_noun("laptop needs", "laptops need")} more shifts"
+        </dd>
+      } else {
+        <dd>"Enough for every laptop"</dd>
+      }
+    </div>
+    <div>
+      <dt>"Open promises"</dt>
+      <dd>{figures.promised}</dd>
+      if figures.at_risk > 0 {
+        <dd class="danger">"{figures.at_risk} at risk"</dd>
+      } else {
+        <dd>"None at risk"</dd>
+      }
+    </div>
+  </dl>
 }

@@ -1,0 +1,90 @@
+import test_tabs { BrowserTab, css }
+import server/scenarios
+import ./booking { Workshop, booking, small_workshop }
+import ./laptops { column_texts, donate }
+import ./main { play }
+import ./people { invited }
+import ./shifts { add_shift }
+
+// The small workshop has a second C on the shelf, and a B that no shift reaches. Ann has canceled
+// Friday, so the A that was promised for the 6th waits for her shift on the 7th.
+fn busy_workshop() -> Workshop {
+  workshop = small_workshop()
+  Workshop { ann, cy, friday, .. } = workshop
+  _ = (donate(ann, :c, 0), donate(ann, :b, 2.5))
+  for call in [booking("Okafor", :a, 6), booking("Novak", :b, 4), booking("Diaz", :c, 1)] {
+    _ = cy.send(call)
+  }
+
+  ann.send(Server.shifts.cancel(friday))
+  _ = add_shift(ann, 7, 4)
+  workshop
+}
+
+// Reads how tall one part of the chart is drawn on each of the first eight days, in percent.
+fn heights(tab: BrowserTab, part: Str) -> List<Int> {
+  List.filled_by(8, i => {
+    style = tab.attribute(css(".column:nth-child({i + 1}) {part}"), "style") else panic("no style")
+    number = style.cut(':').1?.cut('%').0.trim() else panic("no height")
+    number.to_float()?.round().to_int() else panic("not a number")
+  })
+}
+
+test "the figures add up the laptops, the hours and the promises" with scenarios, test_tabs {
+  play(() => {
+    Workshop { ann, .. } = busy_workshop()
+    _ = add_shift(ann, 57, 5)  // This is too late for the forecast.
+    expect ann.open_tab("/").texts(css(".stats dd")) == [
+      "2",
+      "Ready to hand over",
+      "3",
+      "8h 30m of work left",
+      "7h",
+      "1 laptop needs more shifts",
+      "3",
+      "1 at risk",
+    ]
+  })
+}
+
+test "the chart draws finished laptops by grade, and promises, day by day"
+    with scenarios, test_tabs {
+  play(() => {
+    tab = busy_workshop().ann.open_tab("/")
+    expect tab.texts(css(".tick")) == ["0", "1", "2", "3", "4"] and tab.count(css(".column")) == 29
+    expect heights(tab, ".grade-c") == [50, 50, 50, 50, 50, 50, 50, 50]
+    expect heights(tab, ".grade-b") == [0, 0, 25, 25, 25, 25, 25, 25]
+    expect heights(tab, ".grade-a") == [0, 0, 0, 0, 0, 0, 0, 25]
+    expect heights(tab, ".promised") == [25, 25, 25, 50, 50, 75, 75, 75]
+    expect tab.count(css(".flag")) == 1 and tab.count(css(".column:nth-child(6) .flag")) == 1
+    tab.hover(css(".column:nth-child(6)"))
+    expect tab.texts(css(".readout"))
+      == ["By Sat, Mar 6: 3 finished, 3 promised, 1 at risk that day"]
+
+    tab.click("B or better")
+    expect heights(tab, ".grade-c") == [0, 0, 0, 0, 0, 0, 0, 0]
+    expect heights(tab, ".promised") == [0, 0, 0, 25, 25, 50, 50, 50]
+    tab.click("8 weeks")
+    expect tab.count(css(".column")) == 57
+  })
+}
+
+test "the chart's numbers can be read as a table" with scenarios, test_tabs {
+  play(() => {
+    tab = busy_workshop().cy.open_tab("/")
+    tab.click("B or better")
+    tab.click("Show as a table")
+    expect column_texts(tab, 1)[0] == "Mon, Mar 1"
+    expect column_texts(tab, 2)[..8] == ["0", "0", "1", "1", "1", "1", "1", "2"]
+    expect column_texts(tab, 3)[..8] == ["0", "0", "0", "1", "1", "2", "2", "2"]
+    expect column_texts(tab, 4)[..8] == ["0", "0", "0", "0", "0", "1", "0", "0"]
+  })
+}
+
+test "a new workshop's chart says what it's waiting for" with scenarios, test_tabs {
+  play(() => {
+    tab = invited("ann").0.open_tab("/")
+    expect tab.texts(css(".stats dd:first-of-type")) == ["0", "0", "0h", "0"]
+    expect tab.has_text(css(".chart"), "Nothing to chart yet.")
+  })
+}
