@@ -1,5 +1,6 @@
 import test_tabs { BrowserTab, css }
-import server/scenarios
+import server/scenarios { wait }
+import ./account { joined, signed_in }
 import ./booking { Workshop, booking, small_workshop }
 import ./laptops { column_texts, donate }
 import ./main { play }
@@ -86,5 +87,37 @@ test "a new workshop's chart says what it's waiting for" with scenarios, test_ta
     tab = invited("ann").0.open_tab("/")
     expect tab.texts(css(".stats dd:first-of-type")) == ["0", "0", "0h", "0"]
     expect tab.has_text(css(".chart"), "Nothing to chart yet.")
+  })
+}
+
+test "each person's overview lists what they have coming up" with scenarios, test_tabs {
+  play(() => {
+    Workshop { ann, cy, .. } = busy_workshop()
+    _ = (add_shift(invited("bo").0, 20, 1), joined("mal"))
+    bench = ann.open_tab("/")
+    expect bench.texts(css(".repairs li a"))
+      == ["L-002 · ThinkPad T480", "L-003 · ThinkPad T480", "L-005 · ThinkPad T480"]
+    expect bench.texts(css(".my-shifts small")) == ["10:00 AM to 1:00 PM", "10:00 AM to 2:00 PM"]
+    expect bench.texts(css(".my-shifts .badge")) == ["Needed for 1 promise"]
+    expect not bench.has_text(css("body"), "Okafor")
+
+    desk = cy.open_tab("/")
+    expect desk.texts(css(".pickups li a")) == ["Diaz", "Novak", "Okafor"]
+    expect desk.texts(css(".risk strong")) == ["Okafor"]
+    expect signed_in("admin").open_tab("/").is_visible("1 person is waiting to be let in.")
+  })
+}
+
+test "a screen that's left open notices when a shift ends with no work logged"
+    with scenarios, test_tabs {
+  play(() => {
+    ((ann, _), (cy, _)) = (invited("ann"), invited("cy", :caseworker))
+    _ = (donate(ann, :b, 1), add_shift(ann, 1, 1), cy.send(booking("Novak", :b, 2)))
+    wait(1h + 55m)
+    tab = cy.open_tab("/")
+    expect tab.count(css(".risk")) == 0
+    wait(7m)
+    expect tab.texts(css(".risk .cause"))
+      == ["A laptop has changed, or a shift's work hasn't been logged."]
   })
 }

@@ -39,6 +39,14 @@ pub view Shell(children: view()) in Layout {
 
   task live { await Server.follow_changes() }
 
+  // The forecast also changes when a shift or a day ends, with nothing having been saved.
+  task keep_time {
+    loop {
+      await sleep(1m)
+      Server.refresh()
+    }
+  }
+
   <div class="shell side">
     <header>
       <a class="brand" href="/"><Icon name={icons.laptop}/>"Pickup Promises"</a>

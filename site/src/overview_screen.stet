@@ -1,19 +1,33 @@
 // The first screen: how supply compares with what's been promised.
+import icons { Icon }
 import locale
 import ../../share/hours
+import ../../src/account
 import ../../src/overview { Figures }
 import ./layout { Shell }
+import ./next_up { MyShifts, Newcomers, NextPickups, NextRepairs, PromisesAtRisk }
 import ./stock_chart { StockChart }
 
 view OverviewScreen() at "/" in Shell {
   live summary = await Server.overview.get()
+  live me = await Server.account.me()
+  live does_casework = @me.duties.has(:casework)
 
   <title>"Overview"</title>
   <header>
     <hgroup><h1>"Overview"</h1><p>{locale.date(@summary.today, :full)}</p></hgroup>
+    if @does_casework {
+      <a class="button primary" href="/promises/new"><Icon name={icons.plus}/>"Book a pickup"</a>
+    }
   </header>
+  if @me.duties.has(:coordinate) { <Newcomers/> }
   <KeyFigures figures={@summary.figures}/>
+  if @does_casework { <PromisesAtRisk/> }
   <StockChart series={@summary.series}/>
+  <div class="columns">
+    if @does_casework { <NextPickups/> } else { <MyShifts/> }
+    <NextRepairs/>
+  </div>
 }
 
 view KeyFigures(figures: Figures) {
