@@ -5,11 +5,14 @@
 
 :root { --radius: 0.625rem }
 
+.flow > .stats, .flow > .alert { max-width: none; margin-bottom: 0.75rem }
+.list small { white-space: normal }
+form > p { margin-block: 0 }
 .capitalized { text-transform: capitalize }
 .note { white-space: pre-line; overflow-wrap: anywhere }
 .back { display: inline-flex; align-items: center; gap: 0.375rem; width: fit-content; text-decoration: none }
 .needs { display: inline-flex; align-items: center; gap: 0.5rem }
-.details { display: grid; grid-template-columns: auto 1fr; gap: 0.5rem 2rem }
+.details { display: grid; grid-template-columns: auto 1fr; gap: 0.5rem 2rem; align-items: baseline }
 .details dt { color: var(--muted-foreground) }
 .details dd { margin: 0 }
 .fields { display: grid; grid-template-columns: repeat(auto-fit, minmax(7.5rem, 1fr)); gap: 1rem; align-items: start }
@@ -21,7 +24,8 @@
 .grade { display: inline-grid; place-items: center; flex: none; width: 1.5rem; height: 1.5rem; border-radius: 0.375rem; background: var(--grade); color: var(--on-grade); font-size: 0.8125rem; font-weight: 700 }
 
 /* The frame */
-.me { flex-wrap: nowrap; color: inherit; text-decoration: none; line-height: 1.25 }
+.me { flex-wrap: nowrap }
+.me > a { display: flex; align-items: center; gap: 0.5rem; min-width: 0; color: inherit; text-decoration: none; line-height: 1.25; overflow-wrap: anywhere }
 .me small { display: block; color: var(--muted-foreground); text-transform: capitalize }
 
 /* Signing in */

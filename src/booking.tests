@@ -160,6 +160,7 @@ test "a promise at risk is moved to a later day, or to a lower grade" with scena
     expect tab.has_text(css(".alert"), "The first day with a laptop is Sat, Mar 6.")
     tab.click("Move")
     expect tab.texts(css(".earliest")) == ["From today", "From Sat, Mar 6", "None free"]
+    expect tab.is_visible("A laptop of grade B or better, on Saturday, March 6, 2027.")
 
     (minimum, day, shown) = each(
       ("B or better", "Saturday, March 6, 2027", "Sat, Mar 6"),

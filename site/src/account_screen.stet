@@ -8,10 +8,7 @@ view AccountScreen() at "/account" in Shell {
   live me = await Server.account.me()
 
   <title>"Your account"</title>
-  <header>
-    <h1>"Your account"</h1>
-    <button on.click={Server.sign_out("/")}>"Sign out"</button>
-  </header>
+  <h1>"Your account"</h1>
   <div class="columns">
     if UserName.of(@me.name) is some(name) { <NameForm name={name}/> }
     <PasswordForm/>

@@ -1,7 +1,7 @@
 // The page. Each screen is a view with an address, in one of the files that's imported here.
 import calls { CallError }
 import site
-import ./layout { Doorway }
+import ./layout { Doorway, Layout }
 import ./account_screen
 import ./book_screen
 import ./laptop_screen
@@ -19,17 +19,19 @@ const config = site.Config {}
 
 // This takes a screen's place if there's no such address, or if a query that the screen awaits is
 // refused.
-view ErrorPage(error: CallError) at else in Doorway {
-  // If a session has just ended, the layout is already offering a sign-in.
-  if error.kind is :signed_out and not Server.session_ended {
-    <SignInForm/>
-  } else {
-    <div class="card stack">
-      <h1>{error.message}</h1>
-      <div class="row">
-        <a class="button primary" href="/">"Go to the overview"</a>
-        <button on.click={Server.sign_out("/")}>"Sign out"</button>
+view ErrorPage(error: CallError) at else in Layout {
+  <Doorway>
+    // If a session has just ended, the layout is already offering a sign-in.
+    if error.kind is :signed_out and not Server.session_ended {
+      <SignInForm/>
+    } else {
+      <div class="card stack">
+        <h1>{error.message}</h1>
+        <div class="row">
+          <a class="button primary" href="/">"Go to the overview"</a>
+          <button on.click={Server.sign_out("/")}>"Sign out"</button>
+        </div>
       </div>
-    </div>
-  }
+    }
+  </Doorway>
 }

@@ -25,12 +25,12 @@ view BookScreen() at "/promises/new" in Shell {
       "Each day on offer has a laptop for this family, after everyone who has been promised one."
     </p>
   </hgroup>
-  <div class="columns">
-    <section class="wide stack">
+  <div class="booking">
+    <div class="card stack">
       <h2>"What do they need, and when?"</h2>
       <TermsPicker offers={@offers} grade={edit @grade} day={edit @day}/>
-    </section>
-    <section class="stack">
+    </div>
+    <div class="card stack">
       <h2>"Who is it for?"</h2>
       // Volunteers may use the same computer, so a family's details aren't kept on it.
       <form
@@ -49,6 +49,6 @@ view BookScreen() at "/promises/new" in Shell {
         <TermsSummary offers={@offers} grade={@grade} day={@day}/>
         <button class="primary" disabled={@terms is none}>"Book it"</button>
       </form>
-    </section>
+    </div>
   </div>
 }

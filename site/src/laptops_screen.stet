@@ -107,7 +107,7 @@ fn columns(shelf: Shelf) -> List<Column> {
   var chosen: List<Column> = [
     column("label", "Laptop"),
     column("model", "Model"),
-    column("grade", "Grade", options: grades),
+    column("grade", "Grade", options: grades, cell_class: "card-top"),
     column("donated_on", "Donated"),
   ]
 

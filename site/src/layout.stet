@@ -22,7 +22,7 @@ pub view Layout(children: view()) {
 }
 
 // Goes around the screens for people who aren't inside yet.
-pub view Doorway(children: view()) in Layout {
+pub view Doorway(children: view()) {
   <div class="doorway">
     <header>
       <Icon name={icons.laptop}/>
@@ -64,10 +64,20 @@ pub view Shell(children: view()) in Layout {
           <NavLink section="settings"><Icon name={icons.settings}/>"Settings"</NavLink>
         }
       </nav>
-      <a class="row me" href="/account" aria-label="Your account">
-        <Avatar name={@me.name}/>
-        <span class="wide-only">{@me.name} <small>{@me.role.name}</small></span>
-      </a>
+      <div class="row me">
+        <a href="/account" aria-label="Your account">
+          <Avatar name={@me.name}/>
+          <span class="wide-only">{@me.name} <small>{@me.role.name}</small></span>
+        </a>
+        <button
+          class="ghost icon end"
+          aria-label="Sign out"
+          title="Sign out"
+          on.click={Server.sign_out("/")}
+        >
+          <Icon name={icons.log_out}/>
+        </button>
+      </div>
     </header>
     <main class="flow">children()</main>
   </div>

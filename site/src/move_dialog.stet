@@ -8,11 +8,11 @@ import ../../src/promises { Agreement }
 import ./days
 import ./terms_picker { TermsPicker, TermsSummary, chosen_terms }
 
-pub view MoveDialog(agreement: Agreement, on.close) {
+pub view MoveDialog(agreement: Agreement, suggestion: Date?, on.close) {
   live decision = calls.deciding_on(agreement)
   live loaded = Server.booking.offers_to_move(agreement.number)
   var grade = agreement.terms.grade
-  var day: Date? = none
+  var day = suggestion
   live terms = if @loaded is some(offers) { chosen_terms(offers, @grade, @day) } else { none }
 
   <Dialog aria-label="Move this promise" class="roomy" on.close={on.close()}>

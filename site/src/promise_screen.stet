@@ -5,7 +5,7 @@ import locale
 import time { Date }
 import widgets/dialog { Dialog }
 import ../../share/labels
-import ../../src/promises { Agreement, PromiseRecord }
+import ../../src/promises { Agreement, ListedPromise, PromiseRecord }
 import ../../src/state { FamilyDetails, Outcome }
 import ./at_risk { advice, cause }
 import ./badges { StatusBadge }
@@ -27,7 +27,9 @@ view PromiseScreen(number: Int) at "/promises/{number}" in Shell {
       <h1>{@promise.family}</h1>
       <p class="row"><StatusBadge status={@promise.status}/><span>"Promise {number}"</span></p>
     </hgroup>
-    if @record.agreement.outcome is :open { <Decisions agreement={@record.agreement}/> }
+    if @record.agreement.outcome is :open {
+      <Decisions agreement={@record.agreement} promise={@promise}/>
+    }
   </header>
   if @promise.status is :at_risk {
     <p class="alert danger">
@@ -67,7 +69,8 @@ view PromiseFigures(record: PromiseRecord) {
   </dl>
 }
 
-view Decisions(agreement: Agreement) {
+view Decisions(agreement: Agreement, promise: ListedPromise) {
+  live is_at_risk = promise.status is :at_risk
   live decision = calls.deciding_on(agreement)
   var is_moving = false
   var is_handing_over = false
@@ -89,13 +92,13 @@ view Decisions(agreement: Agreement) {
   >
     "Cancel promise"
   </button>
-  <button on.click={@is_moving = true}>"Move"</button>
-  <button class="primary" on.click={@is_handing_over = true}>"Hand over"</button>
+  <button class.primary={@is_at_risk} on.click={@is_moving = true}>"Move"</button>
+  <button class.primary={not @is_at_risk} on.click={@is_handing_over = true}>"Hand over"</button>
   if @is_handing_over {
     <HandoverDialog agreement={agreement} on.close={@is_handing_over = false}/>
   }
   if @is_moving {
-    <MoveDialog agreement={agreement} on.close={@is_moving = false}/>
+    <MoveDialog agreement={agreement} suggestion={promise.later_day} on.close={@is_moving = false}/>
   }
 }
 

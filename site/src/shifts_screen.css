@@ -10,7 +10,7 @@
 
 .shift { display: grid; gap: 0; justify-content: stretch; padding: 0.3125rem 0.5rem; border-radius: 0.375rem; background: color-mix(in srgb, var(--primary) 12%, var(--card)); font-size: 0.8125rem; line-height: 1.35; text-align: start }
 .shift:hover { outline: 1px solid var(--primary) }
-.shift strong { overflow: hidden; text-overflow: ellipsis; white-space: nowrap }
+.shift strong { overflow-wrap: anywhere; white-space: normal }
 .shift small { font-size: 0.75rem }
 .shift.mine { background: var(--primary); color: var(--primary-foreground) }
 .shift.over, .shift.canceled { background: var(--muted); color: var(--muted-foreground) }

@@ -1,4 +1,5 @@
 .chart { --promised: light-dark(#c2570c, #fbad5c) }
+.chart h2 { flex: 1 0 auto }
 .readout { color: var(--muted-foreground); font-variant-numeric: tabular-nums }
 
 .plot { position: relative; height: 15rem; margin: 0.5rem 0.5rem 1.75rem 1.75rem }

@@ -37,7 +37,7 @@ pub view StockChart(series: List<Series>) {
   <div class="card stack chart">
     <div class="row">
       <h2>"Finished stock by day"</h2>
-      <div class="segmented end" role="group" aria-label="Grades to count">
+      <div class="segmented" role="group" aria-label="Grades to count">
         for grade in Grade.all key grade {
           <button aria-pressed={grade == @minimum} on.click={@minimum = grade}>
             {grade.as_minimum}

@@ -9,8 +9,14 @@
 
 .calendar { display: grid; grid-template-columns: repeat(7, minmax(0, 1fr)); gap: 0.25rem; text-align: center }
 .calendar > small { color: var(--muted-foreground) }
-.date { display: grid; place-items: center; height: 2.25rem; border-radius: 0.375rem; font-size: 0.875rem; white-space: nowrap }
+.date { display: grid; place-items: center; height: 2.125rem; border-radius: 0.375rem; font-size: 0.875rem; white-space: nowrap }
 .date b { font-size: 0.8125rem }
 .open-day { background: color-mix(in srgb, var(--primary) 12%, var(--card)) }
 .open-day:hover { outline: 1px solid var(--primary) }
 .open-day[aria-pressed=true] { background: var(--primary); color: var(--primary-foreground) }
+
+@media (max-width: 34rem) {
+  .grades { grid-template-columns: minmax(0, 1fr) }
+  .choice { grid-template: auto auto / 1fr auto; align-items: center }
+  .choice small { grid-area: 2 / 1 / auto / -1 }
+}
