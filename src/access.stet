@@ -9,7 +9,7 @@ import ./state { Family, FamilyDetails, Laptop, Promise, Shift, State }
 pub fn may(user: User, duty: Duty) -> Bool { roles.with_rank(user.role).may(duty) }
 
 pub fn permit(user: User, duty: Duty) {
-  if not may(user, :look) { fail calls.forbidden(refusal(:look)) }
+  if not may(user, :look) { fail calls.forbidden(refusal(:look)).with_code("waiting") }
   if not may(user, duty) { fail calls.forbidden(refusal(duty)) }
 }
 

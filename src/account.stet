@@ -22,6 +22,11 @@ export query me(user: User, db: State) -> Me {
   }
 }
 
+// A server that was started with no ADMIN_EMAIL has nobody to let people in.
+export query has_coordinator(_user: User) -> Bool {
+  database.members().list().items.any(it => it.role >= Role.coordinator.rank() and not it.disabled)
+}
+
 export mutation rename(user: User, edit db: State, name: Edit<UserName>) -> UserName {
   new_name = name.over(db.names.get(user.id) else panic("every account has a name"))
   db.names.put(user.id, new_name)

@@ -1,22 +1,41 @@
-// Scenes run the real main on a simulated network, disk and clock. items.tests has examples.
+// Scenes run the real main on a simulated network, disk and clock.
+import test_tabs { css }
 import time { Date }
 import server/scenarios
-import ./account { joined }  // so that stet eval has it
+import ./account { joined, signed_in }
 
-// Starts the server and runs a scene. Put any settings that the server needs here, as in "LIMIT=5".
+// Starts the server and runs a scene.
 pub fn play(scene: fn()) {
-  settings: [Str] = [
-    "ADMIN_EMAIL=admin@example.com",
-    "ADMIN_PASSWORD=a-password",
+  play_with(["ADMIN_EMAIL=admin@example.com", "ADMIN_PASSWORD=a-password"], scene)
+}
+
+fn play_with(admin: [Str], scene: fn()) {
+  mail: [Str] = [
     "SMTP={scenarios.mail_relay_address("smtp")}",
     "MAIL_FROM=app@example.com",
     "SITE_URL=https://app.example",
   ]
 
-  scenarios.run(main, settings: settings, scene)
+  scenarios.run(main, settings: admin + mail, scene)
 }
 
 // A scene starts just after 9:00 on Monday, March 1. A day past the 31st runs on into April.
 pub fn march(day: Int) -> Date {
   Date { year: 2027, month: 3, day: 1 }.plus_days(day - 1) else panic("that's within the calendar")
+}
+
+test "a server with no coordinator tells a newcomer how to get one" with scenarios, test_tabs {
+  play_with([], () => {
+    expect joined("ann").open_tab("/").has_text(css(".alert"), "This site has no coordinator yet.")
+  })
+}
+
+test "each link in the menu opens its screen, and is marked as current" with scenarios, test_tabs {
+  play(() => {
+    tab = signed_in("admin").open_tab("/account")
+    for name in ["Overview", "Promises", "Laptops", "Shifts", "People", "Settings"] {
+      tab.click(css("nav a", text: name))
+      expect tab.texts(css("h1")) == [name] and tab.texts(css("header [aria-current]")) == [name]
+    }
+  })
 }

@@ -1,4 +1,4 @@
-import test_tabs { open_tab }
+import test_tabs { css, open_tab }
 import server/scenarios { TestClient, anonymous, becomes_true, checkpoint }
 import ./account { join_by_form, mailed_code, signed_in }
 import ./main { play }
@@ -46,7 +46,8 @@ test "someone who joins sees nothing until a coordinator lets them in" with scen
   play(() => {
     tab = open_tab("/")
     join_by_form(tab, "ann")
-    expect tab.is_visible("A coordinator has to let you in first.")
+    expect tab.has_text(css("main"), "A coordinator has to let you in first.")
+    expect tab.count(css(".alert")) == 0
 
     office = signed_in("admin").open_tab("/people")
     office.click("Let in ann@example.com")

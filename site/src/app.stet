@@ -14,6 +14,7 @@ import ./reset_screens
 import ./settings_screen
 import ./shifts_screen
 import ./sign_in { SignInForm }
+import ./waiting { Waiting }
 
 const config = site.Config {}
 
@@ -24,13 +25,12 @@ view ErrorPage(error: CallError) at else in Layout {
     // If a session has just ended, the layout is already offering a sign-in.
     if error.kind is :signed_out and not Server.session_ended {
       <SignInForm/>
+    } else if error.code == "waiting" {
+      <Waiting/>
     } else {
       <div class="card stack">
         <h1>{error.message}</h1>
-        <div class="row">
-          <a class="button primary" href="/">"Go to the overview"</a>
-          <button on.click={Server.sign_out("/")}>"Sign out"</button>
-        </div>
+        <a href="/">"Go to the overview"</a>
       </div>
     }
   </Doorway>

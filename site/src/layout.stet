@@ -52,16 +52,16 @@ pub view Shell(children: view()) in Layout {
       <a class="brand" href="/"><Icon name={icons.laptop}/>"Pickup Promises"</a>
       <nav>
         if @me.duties.has(:look) {
-          <NavLink section=""><Icon name={icons.chart_column}/>"Overview"</NavLink>
+          <NavLink href="/"><Icon name={icons.chart_column}/>"Overview"</NavLink>
           if @me.duties.has(:casework) {
-            <NavLink section="promises"><Icon name={icons.calendar_check}/>"Promises"</NavLink>
+            <NavLink href="/promises"><Icon name={icons.calendar_check}/>"Promises"</NavLink>
           }
-          <NavLink section="laptops"><Icon name={icons.wrench}/>"Laptops"</NavLink>
-          <NavLink section="shifts"><Icon name={icons.calendar_days}/>"Shifts"</NavLink>
+          <NavLink href="/laptops"><Icon name={icons.wrench}/>"Laptops"</NavLink>
+          <NavLink href="/shifts"><Icon name={icons.calendar_days}/>"Shifts"</NavLink>
         }
         if @me.duties.has(:coordinate) {
-          <NavLink section="people"><Icon name={icons.users}/>"People"</NavLink>
-          <NavLink section="settings"><Icon name={icons.settings}/>"Settings"</NavLink>
+          <NavLink href="/people"><Icon name={icons.users}/>"People"</NavLink>
+          <NavLink href="/settings"><Icon name={icons.settings}/>"Settings"</NavLink>
         }
       </nav>
       <div class="row me">
@@ -83,10 +83,10 @@ pub view Shell(children: view()) in Layout {
   </div>
 }
 
-view NavLink(section: Str, children: view()) {
-  live is_current = (router.segments().first() else "") == section
+view NavLink(href: Href, children: view()) {
+  live is_current = "/{router.segments().first() else ""}" == "{href}"
 
-  <a href="/{section}" aria-current={if @is_current { "page" }}>
+  <a href={href} aria-current={if @is_current { "page" }}>
     children()
   </a>
 }

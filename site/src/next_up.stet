@@ -5,6 +5,7 @@ import ../../src/laptops
 import ../../src/people
 import ../../src/promises
 import ../../src/shifts
+import ../../src/workshop
 import ./at_risk { AtRisk }
 import ./badges { GradeBadge, StatusBadge }
 import ./days
@@ -27,6 +28,17 @@ pub view Newcomers() {
   if @waiting > 0 {
     <p class="alert">
       <a href="/people">"{@waiting.with_noun("person is", "people are")} waiting to be let in."</a>
+    </p>
+  }
+}
+
+// Until a zone is set, shifts would end and days would begin at the wrong hour.
+pub view TimeZoneReminder() {
+  live clock = Server.workshop.clock()
+
+  if @clock?.time_zone == "UTC" {
+    <p class="alert">
+      <span>"The workshop's clock is on UTC. " <a href="/settings">"Set its time zone."</a></span>
     </p>
   }
 }

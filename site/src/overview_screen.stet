@@ -5,7 +5,7 @@ import ../../share/hours
 import ../../src/account
 import ../../src/overview { Figures }
 import ./layout { Shell }
-import ./next_up { MyShifts, Newcomers, NextPickups, NextRepairs, PromisesAtRisk }
+import ./next_up { MyShifts, Newcomers, NextPickups, NextRepairs, PromisesAtRisk, TimeZoneReminder }
 import ./stock_chart { StockChart }
 
 view OverviewScreen() at "/" in Shell {
@@ -20,7 +20,7 @@ view OverviewScreen() at "/" in Shell {
       <a class="button primary" href="/promises/new"><Icon name={icons.plus}/>"Book a pickup"</a>
     }
   </header>
-  if @me.duties.has(:coordinate) { <Newcomers/> }
+  if @me.duties.has(:coordinate) { <TimeZoneReminder/> <Newcomers/> }
   <KeyFigures figures={@summary.figures}/>
   if @does_casework { <PromisesAtRisk/> }
   <StockChart series={@summary.series}/>
