@@ -31,6 +31,7 @@ pub data Rota { today: Date, time_zone: Text, shifts: List<ListedShift> }
 export query rota(user: User, db: State, now: Now) -> Rota {
   access.permit(user, :look)
   clock = db.local_time(now)
+  flagged = impact.at_risk(db, clock)
   var shifts = db.shifts_from(clock.date.monday()).map(((id, shift)) => ListedShift {
     id,
     volunteer: account.name_of(db, shift.volunteer_id),
@@ -42,7 +43,7 @@ export query rota(user: User, db: State, now: Now) -> Rota {
     is_canceled: shift.is_canceled(),
     is_over: shift.is_over(clock),
     may_cancel: access.may_cancel(user, shift) and shift.is_to_come(clock),
-    affected: impact.affected_by(db, clock, id, shift).size,
+    affected: impact.affected_by(db, clock, flagged, id, shift).size,
   })
 
   shifts.sort_by(shift => (shift.day.day_number(), shift.starts.ms_since_midnight()))
@@ -94,18 +95,22 @@ export mutation cancel(user: User, edit db: State, now: Now, id: Text) {
   shift = access.shift_to_cancel(db, user, id)
   if shift.is_canceled() { return }
   if shift.is_over(db.local_time(now)) { fail calls.invalid("That shift is already over.") }
-  call_off(edit db, id, now)
+  call_off(edit db, id, shift, now)
 }
 
 // For someone who has stopped volunteering, so that nobody counts on their hours.
 pub fn cancel_all(edit db: State, volunteer_id: Str, now: Moment) {
   clock = db.local_time(now)
   for (id, shift) in db.shifts_from(clock.date) {
-    if shift.volunteer_id == volunteer_id and shift.is_to_come(clock) { call_off(edit db, id, now) }
+    if shift.volunteer_id == volunteer_id and shift.is_to_come(clock) {
+      call_off(edit db, id, shift, now)
+    }
   }
 }
 
-fn call_off(edit db: State, id: Str, now: Moment) {
-  for number in impact.relying_on(db, db.local_time(now), id) { db.setbacks.put(number, id) }
-  _ = db.shifts.update(id, shift => { shift.canceled_at = now })
+fn call_off(edit db: State, id: Str, shift: Shift, now: Moment) {
+  clock = db.local_time(now)
+  affected = impact.affected_by(db, clock, impact.at_risk(db, clock), id, shift)
+  for number in affected { db.setbacks.put(number, id) }
+  db.shifts.put(id, Shift { ..shift, canceled_at: now })
 }
