@@ -97,12 +97,14 @@ test "each person's overview lists what they have coming up" with scenarios, tes
     bench = ann.open_tab("/")
     expect bench.texts(css(".repairs li a"))
       == ["L-002 · ThinkPad T480", "L-003 · ThinkPad T480", "L-005 · ThinkPad T480"]
+    expect bench.texts(css(".repairs .number")) == ["3h left", "3h left", "2h 30m left"]
     expect bench.texts(css(".my-shifts small")) == ["10:00 AM to 1:00 PM", "10:00 AM to 2:00 PM"]
     expect bench.texts(css(".my-shifts .badge")) == ["Needed for 1 promise"]
     expect not bench.has_text(css("body"), "Okafor")
 
     desk = cy.open_tab("/")
     expect desk.texts(css(".pickups li a")) == ["Diaz", "Novak", "Okafor"]
+    expect desk.texts(css(".pickups small")) == ["Mon, Mar 1", "Thu, Mar 4", "Sat, Mar 6"]
     expect desk.texts(css(".risk strong")) == ["Okafor"]
     expect signed_in("admin").open_tab("/").is_visible("1 person is waiting to be let in.")
   })

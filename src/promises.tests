@@ -25,12 +25,16 @@ test "the book lists promises by day, and flags the newest when a shift is cance
     wait(5s)
     expect column_texts(tab, 1) == ["Diaz", "Novak", "Okafor"]
     expect column_texts(tab, 2) == ["Mon, Mar 1", "Sun, Mar 7", "Tue, Mar 9"]
+    expect tab.texts(css(".needs .grade")) == ["C", "B", "B"] and tab.is_visible("Open (3)")
     expect column_texts(tab, 4) == ["Due today", "On track", "On track"]
+    expect column_texts(tab, 5) == ["cy", "cy", "cy"]
 
     // Diaz is newer still, but their laptop is on the shelf.
     ann.send(Server.shifts.cancel(friday))
     wait(5s)
     expect column_texts(tab, 4) == ["Due today", "At risk", "On track"]
+    expect tab.is_visible("1 promise is at risk")
+    expect tab.is_visible("Promised grade B or better for Sun, Mar 7")
     expect tab.texts(css(".risk .advice")) == ["No suitable laptop is in the forecast."]
 
     _ = add_shift(ann, 11, 3)

@@ -32,6 +32,8 @@ test "the list says when each laptop will be ready, and follows the shifts"
     scrap(bo, 2)
     wait(5s)
     expect column_texts(tab, 6) == ["Wed, Mar 3", "Wed, Mar 3"]
+    tab.click("L-001")
+    expect tab.texts(css(".stats dd:first-of-type")) == ["A", "3h", "Wed, Mar 3"]
   })
 }
 

@@ -1,7 +1,10 @@
 import test_tabs
-import server/scenarios
+import server/scenarios { wait }
 import ./account { signed_in }
-import ./main { play }
+import ./booking { booking, earliest_days }
+import ./laptops { donate }
+import ./main { march, play }
+import ./shifts { add_shift }
 
 test "a coordinator sets the time zone, which decides what day it is" with scenarios, test_tabs {
   play(() => {
@@ -20,5 +23,19 @@ test "a coordinator sets the time zone, which decides what day it is" with scena
 
     expect admin.send(Server.workshop.set_time_zone("Mars/Olympus")) fails e
       and e.message == "Choose a time zone from the list."
+  })
+}
+
+test "shifts end, and days begin, by the workshop's clock" with scenarios {
+  play(() => {
+    admin = signed_in("admin")
+    _ = (donate(admin, :b, 1), add_shift(admin, 1, 1), donate(admin, :c, 0))
+    expect earliest_days(admin)[..2] == [march(1), march(2)]
+
+    // In Tokyo it's 18:00, and the shift from 10:00 is over.
+    admin.send(Server.workshop.set_time_zone("Asia/Tokyo"))
+    expect earliest_days(admin)[..2] == [march(1), none]
+    wait(6h)
+    expect admin.send(booking("Diaz", :c, 1)) fails e and e.message == "That day has passed."
   })
 }
