@@ -22,13 +22,15 @@ fn busy_workshop() -> Workshop {
   workshop
 }
 
-// Reads how tall one part of the chart is drawn on each of the first eight days, in percent.
+// Reads how tall one part of the chart is drawn on that day in March, in percent.
+fn height(tab: BrowserTab, day: Int, part: Str) -> Int {
+  style = tab.attribute(css(".column:nth-child({day}) {part}"), "style") else panic("no style")
+  number = style.cut(':').1?.cut('%').0.trim() else panic("no height")
+  number.to_float()?.round().to_int() else panic("not a number")
+}
+
 fn heights(tab: BrowserTab, part: Str) -> List<Int> {
-  List.filled_by(8, i => {
-    style = tab.attribute(css(".column:nth-child({i + 1}) {part}"), "style") else panic("no style")
-    number = style.cut(':').1?.cut('%').0.trim() else panic("no height")
-    number.to_float()?.round().to_int() else panic("not a number")
-  })
+  List.filled_by(8, i => height(tab, i + 1, part))
 }
 
 test "the figures add up the laptops, the hours and the promises" with scenarios, test_tabs {
@@ -57,6 +59,8 @@ test "the chart draws finished laptops by grade, and promises, day by day"
     expect heights(tab, ".grade-b") == [0, 0, 25, 25, 25, 25, 25, 25]
     expect heights(tab, ".grade-a") == [0, 0, 0, 0, 0, 0, 0, 25]
     expect heights(tab, ".promised") == [25, 25, 25, 50, 50, 75, 75, 75]
+    expect tab.count(css(".riser")) == 2
+      and [4, 6].map(day => height(tab, day, ".riser")) == [50, 33]
     expect tab.count(css(".flag")) == 1 and tab.count(css(".column:nth-child(6) .flag")) == 1
     tab.hover(css(".column:nth-child(6)"))
     expect tab.texts(css(".readout"))

@@ -28,6 +28,9 @@ test "a volunteer enters a weekly shift, and cancels one week" with scenarios, t
     tab.click("Add it")
     expect tab.texts(css(".week-total")) == ["5h 30m", "3h 30m", "3h 30m", "0h"]
     expect tab.texts(css(".shift strong")) == ["You", "bo", "You", "You"]
+    expect tab.texts(css(".day:has(.shift) .day-name span"))
+      == ["Tue 2", "Wed 3", "Tue 9", "Tue 16"]
+    expect tab.texts(css(".shift span"))[..2] == ["1:00 PM · 3h 30m", "10:00 AM · 2h"]
 
     tab.click("Your shift on Tue, Mar 9 at 1:00 PM")
     tab.click("Cancel this shift")

@@ -75,6 +75,15 @@ test "work that's logged during a shift isn't counted twice" with scenarios {
   })
 }
 
+test "work that's logged before a shift begins leaves the shift whole" with scenarios {
+  play(() => {
+    (ann, _) = invited("ann")
+    _ = (donate(ann, :b, 3), add_shift(ann, 1, 2))
+    log_work(ann, 1, 1, 2)
+    expect ready_dates(ann) == [march(2)]
+  })
+}
+
 test "hours that nobody has logged are dropped when the shift ends" with scenarios {
   play(() => {
     (ann, _) = invited("ann")
