@@ -19,7 +19,7 @@ import ./workshop
 // To keep one user from filling the server, add `calls_per_tenant` (`stet doc OVERLOAD`).
 pub fn config() -> http.Config {
   http.Config {
-    logged_params: ["id"],  // The log shows each mutation's id, so it mustn't be a secret.
+    logged_params: ["id"],  // The log shows these, so none may be a secret or name a family.
   }
 }
 

@@ -21,17 +21,15 @@ const config = site.Config {}
 // This takes a screen's place if there's no such address, or if a query that the screen awaits is
 // refused.
 view ErrorPage(error: CallError) at else in Layout {
-  <Doorway>
-    // If a session has just ended, the layout is already offering a sign-in.
-    if error.kind is :signed_out and not Server.session_ended {
-      <SignInForm/>
-    } else if error.code == "waiting" {
-      <Waiting/>
-    } else {
-      <div class="card stack">
-        <h1>{error.message}</h1>
-        <a href="/">"Go to the overview"</a>
-      </div>
-    }
-  </Doorway>
+  // If a session has just ended, the layout is already offering a sign-in.
+  if error.kind is :signed_out and not Server.session_ended {
+    <Doorway><SignInForm/></Doorway>
+  } else if error.code == "waiting" {
+    <Waiting/>
+  } else {
+    <div class="card stack dead-end">
+      <h1>{error.message}</h1>
+      <a href="/">"Go to the overview"</a>
+    </div>
+  }
 }

@@ -20,7 +20,7 @@ view SettingsScreen() at "/settings" in Shell {
 
   // allow(unchecked-edit): the field starts blank, and the last zone that was chosen wins.
   <form
-    class="card settings"
+    class="card narrow-form"
     on.submit={
       await Server.workshop.set_time_zone(form)
       toasts.show("The time zone has been set.", kind: :success)

@@ -16,15 +16,15 @@ fn finished_of(series: [Series], grade: Grade, at: Int) -> Int {
   days_of(series, grade)[at].finished - better
 }
 
-// The axis has four or five steps of a round size, and reaches at least that high.
+// The axis has three to five steps of a round size, and reaches at least that high.
 fn axis_ticks(highest: Int) -> List<Int> {
   step = [1, 2, 5, 10, 20, 50, 100].first_where(size => size * 5 >= highest)
     else highest.ceil_div(500) * 100
-  List.filled_by(max(4, highest.ceil_div(step)) + 1, i => i * step)
+  List.filled_by(max(highest, 4).ceil_div(step) + 1, i => i * step)
 }
 
 expect axis_ticks(0) == [0, 1, 2, 3, 4] and axis_ticks(21) == [0, 5, 10, 15, 20, 25]
-expect axis_ticks(501) == [0, 200, 400, 600, 800]
+expect axis_ticks(501) == [0, 200, 400, 600]
 
 fn percent(count: Int, top: Int) -> F64 { F64(count) * 100.0 / F64(top) }
 

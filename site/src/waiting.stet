@@ -4,7 +4,7 @@ import ../../src/account
 pub view Waiting() {
   live has_coordinator = Server.account.has_coordinator()
 
-  <div class="card stack">
+  <div class="card stack dead-end">
     <h1>"Thank you for joining"</h1>
     <p>"A coordinator has to let you in first. This page will open by itself when they have."</p>
     if @has_coordinator == false {
@@ -12,6 +12,5 @@ pub view Waiting() {
         "This site has no coordinator yet. Whoever runs it adds one by starting the server with ADMIN_EMAIL and ADMIN_PASSWORD."
       </p>
     }
-    <button on.click={Server.sign_out("/")}>"Sign out"</button>
   </div>
 }
