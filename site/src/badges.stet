@@ -4,7 +4,9 @@ import ../../src/laptops { Stage }
 import ../../src/promises { Status }
 
 pub view GradeBadge(grade: Grade) {
-  <span class="grade grade-{grade.name}" title="Grade {grade.letter}">{grade.letter}</span>
+  <span class="grade grade-{grade.name}" data-tip="Grade {grade.letter}: {grade.summary}">
+    {grade.letter}
+  </span>
 }
 
 pub view StageBadge(stage: Stage) {

@@ -145,7 +145,7 @@ view TotalsTable(shown: List<DayTotals>) {
   ]
   live table = data_table.table(shown, totals => "{totals.day}", @columns, is_paged: false)
 
-  <data_table.Table table={@table} label="Totals by day" cards={false} style.max-height="20rem">
+  <data_table.Table table={@table} label="Totals by day" cards={false} style.max-height="21.5rem">
     view cell(totals, field) {
       if field == "day" { "{days.short(totals.day)}" } else { "{@table.cell_text(totals, field)}" }
     }
