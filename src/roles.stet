@@ -31,3 +31,11 @@ pub table Role.may(self, duty: Duty) -> Bool {
   :caseworker  | :casework => true
   _            | _         => false
 }
+
+// The mutations and the rules both go by that table, so neither would notice a mistake in it.
+claim every role: Role {
+  role.may(:look) == (role is not :waiting)
+    and role.may(:repair) == (role is :volunteer | :coordinator)
+    and role.may(:casework) == (role is :caseworker | :coordinator)
+    and role.may(:coordinate) == (role is :coordinator)
+}
