@@ -28,11 +28,13 @@ Laptops and shifts:
 ## Other rules that you'd notice
 - The grades are A, B and C, and A is the best. Hours of work are entered in quarters of an hour, up to 100.
 - The oldest laptop is the one that was donated first, and then the one that was recorded first. A donation can't be dated in the future.
-- The forecast, and so the offered dates, reach eight weeks ahead. A shift can be entered up to a year ahead, and can repeat weekly.
+- The forecast, and so the offered dates, reach eight weeks ahead. A shift can be entered up to a year ahead, and can repeat weekly from there for up to 12 weeks.
 - Days and times are the workshop's, in the time zone that a coordinator sets. That's UTC at first.
 - A shift can't be entered once it has begun, or canceled once it has ended, and it ends on the day that it starts.
 - A shift counts until it ends. Work that its volunteer logs after it has begun comes off it, so those hours aren't counted twice. Hours that nobody has logged by its end are dropped, which can put a promise at risk until they're logged.
 - When a volunteer is disabled, or given a role that doesn't repair, their upcoming shifts are canceled.
 - A flag goes away by itself when supply comes back. Nothing cancels or moves a promise but a person.
+- A move isn't offered if it would put someone else at risk. That can rule out even a later day, and the family then keeps the day that it has.
+- A promise at risk names the canceled shift that put it there, until it's back on track.
 - A family that misses its day keeps its laptop until a caseworker moves or cancels the promise.
-- A laptop can be handed over early, if that harms nobody.
+- A laptop can be handed over early, if that harms nobody. A handover can't be undone, but a scrapped laptop can be brought back.
