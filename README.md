@@ -20,12 +20,12 @@ Open http://127.0.0.1:8081 and sign in with those, as the first coordinator. Set
 
 ## What's proved
 About the arithmetic, for any lists of laptops, shifts and promises:
-- A laptop is forecast for the first day when earlier shifts cover its work and that of every laptop ahead of it, if that's within eight weeks.
+- A laptop in repair is forecast for the first day when earlier shifts cover its work and that of every laptop ahead of it, if that's within eight weeks.
 - Every promise that isn't flagged can have a suitable laptop of its own by its day. One is flagged only if it can't be kept along with the older ones that aren't, so the newest are flagged first.
 - A booking or a move passes its check exactly when that promise isn't flagged, no other is newly flagged or told to wait longer, and it raises no day's promised total above the suitable finished ones.
 
 About every mutation, including any that's added later:
-- None saves a booking, a move or a handover without that check, or the handover's check that no other family is harmed. The mutations run those checks on every call, inside the transaction.
+- None saves a booking, a move or a handover without that check, or the handover's check that no other family is harmed. None promises a day that has passed. The mutations run those checks on every call, inside the transaction.
 - A family collects one finished laptop of at least the promised grade. No laptop goes to two families, or changes afterward, and a closed promise stays closed.
 - Only the roles in NOTES.md change laptops, shifts, promises and families.
 

@@ -47,6 +47,14 @@ fn booking(number: Int, promise: Promise, today: Date) -> Booking {
 
 // Whether a change may give that promise the terms that it has `after`.
 pub fn may_promise(before: State, after: State, now: Moment, number: Int) -> Bool {
+  // The rules and the mutations both call this, so neither would notice if it skipped the check.
+  spec wall_clock = after.local_time(now)
+  claim if result {
+    fairness.may_promise(plan_of(before, wall_clock), plan_of(after, wall_clock), number)
+      and after.promises.row(number) is some(saved)
+      and time.days_between(wall_clock.date, saved.terms.day) >= 0
+  }
+
   clock = after.local_time(now)
   promise = after.promises.get(number) else return false
   0 <= time.days_between(clock.date, promise.terms.day) <= horizon
@@ -54,6 +62,9 @@ pub fn may_promise(before: State, after: State, now: Moment, number: Int) -> Boo
 }
 
 pub fn harms_nobody(before: State, after: State, now: Moment) -> Bool {
+  spec wall_clock = after.local_time(now)
+  claim result == fairness.harms_nobody(plan_of(before, wall_clock), plan_of(after, wall_clock))
+
   clock = after.local_time(now)
   fairness.harms_nobody(plan_of(before, clock), plan_of(after, clock))
 }
