@@ -126,6 +126,7 @@ test "a promise is made once, even if its reply is lost" with scenarios, test_ta
 
 test "a promise is made once and kept, even if the server crashes or its disk fails"
     with scenarios {
+  set_time_limit(2m)
   play(() => {
     Workshop { cy, .. } = small_workshop()
     same_call = cy.with_header("idempotency-key", "first-promise")
