@@ -1,7 +1,8 @@
 # Notes
 
 ## Open questions
-- **Does a promise at risk still count as promised?** We say yes. It keeps its claim on the next suitable laptop, and it counts against every later day. So a family waiting for a grade A laptop that isn't coming can hold back one of a lower grade, until a caseworker moves or cancels their promise. That's the stricter reading of "never outnumber".
+- **Does a promise at risk still count as promised?** We say yes. It counts against every later day, and no new booking can take the laptop that it's waiting for. So a family waiting for a grade A laptop that isn't coming can hold back one of a lower grade, until a caseworker moves or cancels their promise. That's the stricter reading of "never outnumber".
+- **Can a promise at risk take the laptop of a newer one that's on track?** We say not just to be served late, since that would break two promises in place of one. It waits for the first suitable laptop that no promise on track needs, and no older one at risk. So the oldest family can be left with no day at all while newer ones keep theirs, and the page then says that the laptops are held for others.
 - **Can a laptop be picked up on the day of the shift that finishes it?** We say no. It counts from the next day, or from the moment that someone records it as finished.
 - **Is a promise as new as its booking, or as its last move?** As its booking. A family that was let down once doesn't go to the back of the line.
 

@@ -10,7 +10,7 @@ test "a day isn't offered if it would take the laptop of a later promise" {
   expect Grade.all.map(grade => first_open_day(plan, 2, grade)) == [3, none, none]
 }
 
-test "a family at risk has first claim on the next laptop" {
+test "a new promise can't take the laptop that a family at risk is waiting for" {
   plan = plan_of([(:b, 2), (:b, 3)], [(:b, 1)])
   expect first_open_day(plan, 2, :b) == 3 and first_open_day(plan, 1, :b) == 2
 

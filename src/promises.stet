@@ -6,6 +6,7 @@ import server/backend { Now, User }
 import ../share/grades { Grade }
 import ./access
 import ./account
+import ./forecast { horizon }
 import ./state { FamilyDetails, Outcome, Promise, State, Terms }
 import ./supply
 
@@ -22,8 +23,11 @@ pub data ListedPromise {
   day: Date,
   caseworker: Text,
   status: Status,
-  later_day: Date?,       // for one that's at risk, the first day that there's a laptop
-  cause: CanceledShift?,  // and the shift that put it at risk, if one did
+
+  // The rest is for a promise at risk.
+  later_day: Date?,       // the first day that there's a laptop for it
+  suitable_laptops: Int,  // in the forecast. If there's no later day, other families need them all.
+  cause: CanceledShift?,  // the shift that put it at risk, if one did
 }
 
 pub ListedPromise is fields.Fields
@@ -46,7 +50,7 @@ fn describe(db: State, user: User, now: Moment, rows: [(Int, Promise)]) -> List<
   plan = supply.plan_of(db, clock)
   at_risk = Set.of(plan.at_risk())
   rows.map(((number, promise)) => {
-    family = access.family(db, user, number)
+    (family, is_at_risk) = (access.family(db, user, number), at_risk.has(number))
     ListedPromise {
       number,
       family: family.name,
@@ -54,9 +58,10 @@ fn describe(db: State, user: User, now: Moment, rows: [(Int, Promise)]) -> List<
       grade: promise.terms.grade,
       day: promise.terms.day,
       caseworker: account.name_of(db, promise.caseworker_id),
-      status: status_of(promise, at_risk.has(number), clock.date),
+      status: status_of(promise, is_at_risk, clock.date),
       later_day: plan.later_days.get(number).map(day => supply.date_of(day, clock.date)),
-      cause: if at_risk.has(number) { cause_of(db, number) } else { none },
+      suitable_laptops: if is_at_risk { plan.finished_by(horizon, promise.terms.grade) } else { 0 },
+      cause: if is_at_risk { cause_of(db, number) } else { none },
     }
   })
 }

@@ -1,10 +1,10 @@
 import test_tabs { css }
 import server/scenarios { TestClient, wait }
 import ./booking { Workshop, booking, earliest_days, small_workshop }
-import ./laptops { column_texts, scrap }
+import ./laptops { column_texts, donate, scrap }
 import ./main { march, play }
 import ./people { invited }
-import ./shifts { add_shift }
+import ./shifts { add_shift, at }
 
 pub fn seen_promise(caseworker: TestClient, number: Int) -> Seen<Agreement> {
   Seen.of(caseworker.send(Server.promises.one(number)).agreement)
@@ -35,7 +35,8 @@ test "the book lists promises by day, and flags the newest when a shift is cance
     expect column_texts(tab, 4) == ["Due today", "At risk", "On track"]
     expect tab.is_visible("1 promise is at risk")
     expect tab.is_visible("Promised grade B or better for Sun, Mar 7")
-    expect tab.texts(css(".risk .advice")) == ["No suitable laptop is in the forecast."]
+    expect tab.texts(css(".risk .advice"))
+      == ["The only suitable laptop in the forecast is held for another family."]
 
     _ = add_shift(ann, 11, 3)
     wait(5s)
@@ -44,6 +45,33 @@ test "the book lists promises by day, and flags the newest when a shift is cance
     wait(5s)
     expect column_texts(tab, 4) == ["Due today", "On track", "On track"]
       and tab.count(css(".risk")) == 0
+  })
+}
+
+test "a promise at risk doesn't take the laptop of a newer one that's on track"
+    with scenarios, test_tabs {
+  play(() => {
+    ((ann, _), (cy, _)) = (invited("ann"), invited("cy", :caseworker))
+    ann.send(Server.shifts.add(march(2), at(10), at(14), 8))
+    for week in 0..8 {
+      _ = (donate(ann, :b, 4), cy.send(booking("Family {week + 1}", :b, 3 + 7 * week)))
+    }
+
+    ann.send(Server.shifts.cancel(ann.send(Server.shifts.rota()).shifts[0].id))
+    expect families_at_risk(cy) == ["Family 1"]
+    expect cy.open_tab("/promises").texts(css(".risk .advice"))
+      == ["The 7 suitable laptops in the forecast are held for other families."]
+  })
+}
+
+test "a caseworker is told when no laptop in the forecast is good enough"
+    with scenarios, test_tabs {
+  play(() => {
+    Workshop { ann, cy, friday, .. } = small_workshop()
+    _ = cy.send(booking("Okafor", :a, 9))
+    ann.send(Server.shifts.cancel(friday))
+    expect cy.open_tab("/promises").texts(css(".risk .advice"))
+      == ["No suitable laptop is in the forecast."]
   })
 }
 
