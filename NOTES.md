@@ -19,11 +19,12 @@ Promises:
 - When supply falls, the newest affected promises are flagged first. A promise is flagged only if it can't be kept along with the older ones that can.
 - Nobody is promised a day that has passed.
 - A family gets one finished laptop of at least the promised grade, and no laptop goes to two families.
-- A promise that was collected or canceled stays that way.
+- A promise that was collected or canceled stays that way, and every promise keeps its family.
 
 Laptops and shifts:
 - Shift hours go to the oldest laptops first.
 - Nobody is on two shifts at once.
+- A shift's day and times never change, and one that was canceled stays canceled.
 - A laptop that has been handed over can't be changed.
 
 ## Other rules that you'd notice

@@ -54,6 +54,12 @@ pub State is saved_state.Stored {
     )
     proved require kept_own_shifts
 
+    kept_as_entered = tx.keeps_rule(
+      "a shift keeps its times and its logged work, and stays canceled",
+      shifts.all_changes(before.shifts, (_, was, now) => stays_as_entered(was, now)),
+    )
+    proved require kept_as_entered
+
     tx.guard_rule(
       "nobody is on two shifts at once",
       shifts.all_changes(before.shifts, (id, _, _) => overlaps_no_other(after, id)),
@@ -71,6 +77,17 @@ pub State is saved_state.Stored {
       promises.all_changes(before.promises, (number, _, _) => is_in_order(before, after, number)),
     )
     proved require kept_in_order
+
+    kept_families = tx.keeps_rule(
+      "each promise has a family, and each family a promise",
+      promises.all_changes(before.promises, (number, was, _) => {
+        was is not none or families.has(number)
+      })
+        and families.all_changes(before.families, (number, _, now) => {
+          now is not none and promises.has(number)
+        }),
+    )
+    proved require kept_families
 
     kept_fair = tx.keeps_rule(
       "a day is promised only if there's a laptop, and nobody is harmed",
@@ -119,6 +136,14 @@ fn may_change_shift(tx: Tx, was: Shift?, now: Shift?) -> Bool {
   (is_own and earlier.volunteer_id == tx.user_id) or (may(tx, :coordinate) and is_only_canceled)
 }
 
+fn stays_as_entered(was: Shift?, now: Shift?) -> Bool {
+  earlier = was else return true
+  shift = now else return false
+  not earlier.is_canceled()
+    and (shift.day, shift.starts, shift.ends) == (earlier.day, earlier.starts, earlier.ends)
+    and shift.minutes_logged >= earlier.minutes_logged
+}
+
 fn overlaps_no_other(db: State, id: Str) -> Bool {
   shift = db.shifts.get(id) else return true
   same_day = db.shifts_on(shift.volunteer_id, shift.day)
@@ -126,10 +151,11 @@ fn overlaps_no_other(db: State, id: Str) -> Bool {
     or same_day.all(((other_id, other)) => other_id == id or not other.overlaps(shift))
 }
 
+// A promise's number is its place in line. A gap would let the next one in ahead of it.
 fn is_in_order(before: State, after: State, number: Int) -> Bool {
   promise = after.promises.get(number) else return false
   if before.promises.get(number) is some(earlier) { return earlier.outcome is :open }
-  number > before.promises.size() and promise.outcome is :open and after.families.has(number)
+  before.promises.size() < number <= after.promises.size() and promise.outcome is :open
 }
 
 // An open promise and a finished laptop that's good enough for it now name each other.

@@ -92,6 +92,20 @@ test "a shift is its volunteer's, though a coordinator can cancel it" {
   expect broken_rule(:coordinator, db => db.shifts.put("bo", canceled)) == ""
 }
 
+test "a shift keeps its times and its logged work, and stays canceled" {
+  rule = "a shift keeps its times and its logged work, and stays canceled"
+  planned = shift("ann", 10, 12)
+  worked = Shift { ..planned, minutes_logged: 60 }
+  expect broken_rule(:volunteer, db => db.shifts.put("ann", worked)) == ""
+
+  moved = each(shift("ann", 9, 12), shift("ann", 10, 13), Shift { ..planned, day: march(3) })
+  expect broken_rule(:volunteer, db => db.shifts.put("ann", moved)) == rule
+
+  var later = sample_state()
+  later.shifts.put("ann", each(worked, Shift { ..planned, canceled_at: Moment.epoch() }))
+  expect broken_rule(:volunteer, before: later, db => db.shifts.put("ann", planned)) == rule
+}
+
 test "nobody is on two shifts at once" {
   expect broken_rule(:volunteer, db => db.shifts.put("new", shift("ann", 11, 14)))
     == "nobody is on two shifts at once"
@@ -106,9 +120,21 @@ test "only someone who does casework can change a promise or a family" {
 test "a promise starts at the back of the line, and ends once" {
   rule = "a promise starts at the back of the line, and ends once"
   expect broken_rule(:caseworker, db => end_promise(edit db, 2, :canceled)) == ""
-  expect broken_rule(:caseworker, db => force_promise(edit db, 0, :b, 3)) == rule
+  expect broken_rule(:caseworker, db => force_promise(edit db, each(0, 4), :b, 3)) == rule
   expect broken_rule(:caseworker, db => end_promise(edit db, 1, :open)) == rule
   expect broken_rule(:caseworker, db => db.promises.remove(2)) == rule
+}
+
+test "each promise has a family, and each family a promise" {
+  rule = "each promise has a family, and each family a promise"
+  novak = access.seal(FamilyDetails { name: "Novak" })
+  expect broken_rule(:caseworker, db => db.families.put(2, novak)) == ""
+  expect broken_rule(:caseworker, db => db.families.remove(each(1, 2))) == rule
+  expect broken_rule(:caseworker, db => db.families.put(3, novak)) == rule
+  expect broken_rule(:caseworker, db => {
+    force_promise(edit db, 3, :b, 3)
+    db.families.remove(3)
+  }) == rule
 }
 
 test "a day is promised only if there's a laptop, and nobody is harmed" {
