@@ -60,10 +60,10 @@ pub State is saved_state.Stored {
     )
     proved require kept_as_entered
 
-    tx.guard_rule(
-      "nobody is on two shifts at once",
-      shifts.all_changes(before.shifts, (id, _, _) => overlaps_no_other(after, id)),
-    )
+    // No mutation needs `invariants` to stop it.
+    if not tx.skips_proof {
+      proved require if before.has_no_double_shift() { after.has_no_double_shift() }
+    }
 
     kept_caseworkers = tx.keeps_rule(
       "only someone who does casework can change a promise or a family",
@@ -106,7 +106,47 @@ pub State is saved_state.Stored {
     )
     proved require kept_handovers
   }
+
+  // A new release also tests this on the rows that it finds when it starts.
+  fn invariants(before: State, after: State, edit checks: saved_state.Checks) {
+    checks.guard_rule(
+      "nobody is on two shifts at once",
+      after.shifts.all_changes(before.shifts, (id, _, _) => overlaps_no_other(after, id)),
+    )
+
+    // At a start `before` is empty. The proof needs this plain walk to cover the rows that are
+    // found.
+    checks.guard_rule(
+      "nobody was already on two shifts at once",
+      before.shifts.size() > 0 or has_no_overlaps(after),
+    )
+    proved require if before.has_no_double_shift() and checks.have_passed() {
+      after.has_no_double_shift()
+    }
+  }
 }
+
+// This goes by the rows alone, and not by the index or `Shift.overlaps`, as the code does.
+pub spec fn State.has_no_double_shift(self) -> Bool {
+  every id: Text {
+    every other_id: Text {
+      if id != other_id and @shifts.row(id) is some(one) and @shifts.row(other_id) is some(other) {
+        are_apart(one, other)
+      }
+    }
+  }
+}
+
+spec fn are_apart(one: Shift, other: Shift) -> Bool {
+  one.volunteer_id != other.volunteer_id
+    or one.canceled_at is not none
+    or other.canceled_at is not none
+    or one.day != other.day
+    or one.ends <= other.starts
+    or other.ends <= one.starts
+}
+
+pub proof fn a_new_workshop_has_no_double_shift() { claim State {}.has_no_double_shift() }
 
 fn may(tx: Tx, duty: Duty) -> Bool { roles.with_rank(tx.role).may(duty) }
 
@@ -144,7 +184,25 @@ fn stays_as_entered(was: Shift?, now: Shift?) -> Bool {
     and shift.minutes_logged >= earlier.minutes_logged
 }
 
+fn has_no_overlaps(db: State) -> Bool {
+  claim if result { db.has_no_double_shift() }
+
+  for id in db.shifts.all().keys() {
+    if not overlaps_no_other(db, id) { return false }
+  }
+
+  true
+}
+
 fn overlaps_no_other(db: State, id: Str) -> Bool {
+  claim result == every other_id: Text {
+    if id != other_id
+        and db.shifts.row(id) is some(one)
+        and db.shifts.row(other_id) is some(other) {
+      are_apart(one, other)
+    }
+  }
+
   shift = db.shifts.get(id) else return true
   same_day = db.shifts_on(shift.volunteer_id, shift.day)
   shift.is_canceled()

@@ -107,7 +107,8 @@ test "a shift keeps its times and its logged work, and stays canceled" {
 }
 
 test "nobody is on two shifts at once" {
-  expect broken_rule(:volunteer, db => db.shifts.put("new", shift("ann", 11, 14)))
+  (starts, ends) = each((11, 14), (9, 11), (10, 12), (9, 13))
+  expect broken_rule(:volunteer, db => db.shifts.put("new", shift("ann", starts, ends)))
     == "nobody is on two shifts at once"
 }
 

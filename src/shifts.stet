@@ -69,6 +69,8 @@ export mutation add(
 
   check_start(day, starts, db.local_time(tx.now))
   for week in 0..weeks {
+    invariant if (old db).has_no_double_shift() { db.has_no_double_shift() }
+
     repeat_day = day.plus_days(7 * week) else panic("that's within two years of today")
     shift = Shift { volunteer_id: user.id, day: repeat_day, starts, ends }
     if db.shifts_on(user.id, shift.day).any(((_, other)) => other.overlaps(shift)) {

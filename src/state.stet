@@ -170,6 +170,19 @@ pub fn State.shifts_from(self, day: Date) -> List<(Text, Shift)> {
 
 // One volunteer's shifts on one day, apart from those that are canceled.
 pub fn State.shifts_on(self, volunteer_id: Text, day: Date) -> List<(Text, Shift)> {
+  claim every (id, shift) in result {
+    @shifts.row(id) == shift
+      and shift.volunteer_id == volunteer_id
+      and shift.day == day
+      and shift.canceled_at is none
+  }
+
+  claim every id: Text {
+    if @shifts.row(id) is some(shift) and shift.volunteer_id == volunteer_id and shift.day == day {
+      shift.canceled_at is not none or result.has((id, shift))
+    }
+  }
+
   @shifts.all_with_key(it => it.planned, (volunteer_id, day)).to_list()
 }
 
