@@ -123,12 +123,36 @@ pub fn Ledger.hold(edit self, promise: Slot) -> Bool {
 
 // A later day never has less room, so this halves the days until it has the first.
 pub fn Ledger.first_day_with_room(self, grade: Grade) -> Day? {
+  claim every day: Day {
+    (result is some(first) and first <= day) == is_enough(@stock, @held + [Slot { grade, day }])
+  }
+
+  proof waiting_leaves_enough(@stock, @held, grade)
   var low: Day = 0, high: Day = horizon
   if not @has_room_for(Slot { grade, day: high }) { return none }
   while low < high {
+    invariant low <= high and is_enough(@stock, @held + [Slot { grade, day: high }])
+    invariant every day: Day {
+      if day < low { not is_enough(@stock, @held + [Slot { grade, day }]) }
+    }
+
     middle = (low + high) / 2
     if @has_room_for(Slot { grade, day: middle }) { high = middle } else { low = middle + 1 }
   }
 
   high
+}
+
+proof fn waiting_leaves_enough(stock: [Slot], held: [Slot], grade: Grade) {
+  claim every day: Day {
+    every later: Day {
+      if day <= later and is_enough(stock, held + [Slot { grade, day }]) {
+        is_enough(stock, held + [Slot { grade, day: later }])
+      }
+    }
+  }
+}
+
+pub proof fn fewer_promises_leave_enough(stock: [Slot], kept: [Slot], dropped: [Slot], last: Slot) {
+  claim if is_enough(stock, kept + dropped + [last]) { is_enough(stock, kept + [last]) }
 }

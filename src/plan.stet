@@ -20,6 +20,29 @@ spec fn flags_newest_first(stock: [Slot], standings: [Standing]) -> Bool {
   }
 }
 
+// The laptops that are held for those of the promises that have a later day.
+spec fn held_later(standings: [Standing], later_days: Map<Int, Day>) -> [Slot] {
+  standings.flat_map(it => {
+    if later_days.get(it.number) is some(day) { [Slot { grade: it.slot.grade, day }] } else { [] }
+  })
+}
+
+// A promise has a later day only if it's at risk. That's the first day when it fits beside all the
+// promises on track and the later days of the older ones. It has none only if it never fits.
+spec fn waits_least(
+  stock: [Slot],
+  standings: [Standing],
+  later_days: Map<Int, Day>,
+  i: Int,
+) -> Bool {
+  ahead = on_track(standings) + held_later(standings[..i], later_days)
+  it = standings[i]
+  every day: Day {
+    (later_days.get(it.number) is some(first) and first <= day)
+      == (it.is_at_risk and is_enough(stock, ahead + [Slot { grade: it.slot.grade, day }]))
+  }
+}
+
 // The forecast laptops, and how each promise stands, oldest first. `later_days` has the first day
 // that a laptop is held for a promise at risk, if there is such a day.
 pub type Plan {
@@ -29,9 +52,18 @@ pub type Plan {
 }
   claim is_enough(@stock, on_track(@standings))
   claim flags_newest_first(@stock, @standings)
+  claim every i, a in @standings {
+    every j, b in @standings { i == j or a.number != b.number }
+  }
+  claim is_enough(@stock, on_track(@standings) + held_later(@standings, @later_days))
+  claim every i in 0..@standings.size { waits_least(@stock, @standings, @later_days, i) }
 
 // `bookings` are oldest first.
 pub fn Plan.new(stock: [Slot], bookings: [Booking]) -> Plan {
+  proved require every i, a in bookings {
+    every j, b in bookings { i == j or a.number != b.number }
+  }
+
   claim result.stock == stock and result.standings.size == bookings.size
   claim every i, it in result.standings {
     it.number == bookings[i].number and it.slot == bookings[i].slot
@@ -58,15 +90,43 @@ pub fn Plan.new(stock: [Slot], bookings: [Booking]) -> Plan {
 
 // Each promise at risk gets the first day that's still possible, and the oldest chooses first.
 fn hold_for_later(take ledger: Ledger, standings: [Standing]) -> Map<Int, Day> {
+  proved require ledger.held == on_track(standings)
+  proved require every i, a in standings {
+    every j, b in standings { i == j or a.number != b.number }
+  }
+
+  spec stock = old ledger.stock
+  claim is_enough(stock, on_track(standings) + held_later(standings, result))
+  claim every i in 0..standings.size { waits_least(stock, standings, result, i) }
+
   var later_days = Map<Int, Day>()
-  for standing in standings {
+  for done, standing in standings {
+    invariant ledger.stock == stock
+    invariant ledger.held == on_track(standings) + held_later(standings[..done], later_days)
+    invariant every i in done..standings.size { not later_days.has(standings[i].number) }
+    invariant every i in 0..done { waits_least(stock, standings, later_days, i) }
+
     if not standing.is_at_risk { continue }
     day = ledger.first_day_with_room(standing.slot.grade) else continue
     _ = ledger.hold(Slot { grade: standing.slot.grade, day })
+    spec earlier = later_days
     later_days[standing.number] = day
+    prove every i in 0..=done {
+      held_later(standings[..i], later_days) == held_later(standings[..i], earlier)
+    } by {
+      same_days_hold_the_same(standings[..i], later_days, earlier)
+    }
+
+    prove held_later(standings[..done + 1], later_days)
+      == held_later(standings[..done], later_days) + [Slot { grade: standing.slot.grade, day }]
   }
 
   later_days
+}
+
+proof fn same_days_hold_the_same(standings: [Standing], a: Map<Int, Day>, b: Map<Int, Day>) {
+  require every it in standings { a.get(it.number) == b.get(it.number) }
+  claim held_later(standings, a) == held_later(standings, b)
 }
 
 // Every family whose promise isn't flagged can have a suitable laptop of its own by its day. And a
@@ -83,6 +143,34 @@ pub proof fn flags_can_be_trusted(plan: Plan, i: Size) {
     if can_all_be_served(plan.stock, with_it) {
       coverage.serving_everyone_is_enough(plan.stock, with_it)
     }
+  }
+}
+
+// The later days can all be kept, without breaking a promise that's on track. And a later day
+// really is later: nobody is flagged and then told a day that they were already promised.
+pub proof fn later_days_can_be_trusted(plan: Plan, i: Size) {
+  claim can_all_be_served(
+    plan.stock,
+    on_track(plan.standings) + held_later(plan.standings, plan.later_days),
+  )
+  claim if i < plan.standings.size and plan.later_days.get(plan.standings[i].number) is some(day) {
+    plan.standings[i].is_at_risk and day > plan.standings[i].slot.day
+  }
+
+  spec standings = plan.standings
+  coverage.enough_serves_everyone(
+    plan.stock,
+    on_track(standings) + held_later(standings, plan.later_days),
+  )
+  if i < standings.size {
+    prove waits_least(plan.stock, standings, plan.later_days, i)
+    prove on_track(standings) == on_track(standings[..i]) + on_track(standings[i..])
+    coverage.fewer_promises_leave_enough(
+      plan.stock,
+      on_track(standings[..i]),
+      on_track(standings[i..]) + held_later(standings[..i], plan.later_days),
+      standings[i].slot,
+    )
   }
 }
 

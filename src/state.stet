@@ -120,11 +120,11 @@ pub data Promise {
   closed_at: Moment? = none,
 }
 
-pub data PromiseIndexes { open: store.Index<Int> }
+pub data PromiseIndexes { is_open: store.Index<Bool> }
 
 pub PromiseIndexes is store.Indexes<Int, Promise> {
-  fn add_keys(edit self, number: Int, promise: Promise) {
-    if promise.outcome is :open { @open.add(number) }
+  fn add_keys(edit self, _number: Int, promise: Promise) {
+    if promise.outcome is :open { @is_open.add(true) }
   }
 }
 
@@ -188,7 +188,23 @@ pub fn State.shifts_on(self, volunteer_id: Text, day: Date) -> List<(Text, Shift
 
 // The promises that haven't been collected or canceled, oldest first, with their numbers.
 pub fn State.open_promises(self) -> List<(Int, Promise)> {
-  @promises.all_by(it => it.open).to_list()
+  claim result == @promises.entries().filter(((_, promise)) => promise.outcome is :open)
+
+  rows = @promises.all_with_key(it => it.is_open, true).to_list()
+  spec wanted = @promises.entries().filter(((_, promise)) => promise.outcome is :open)
+  prove every i in 0..rows.size {
+    every j in 0..i { rows[j].0 < rows[i].0 }
+  }
+
+  prove every i in 0..wanted.size {
+    every j in 0..i { wanted[j].0 < wanted[i].0 }
+  }
+
+  prove every row in rows { @promises.entries().has(row) }
+  prove every row in rows { wanted.has(row) }
+  prove every row in wanted { rows.has(row) }
+  proof same_members_sorted(rows, wanted, (a, b) => a.0 < b.0)
+  rows
 }
 
 pub const database = saved_state.Database<State>.new()
