@@ -9,7 +9,7 @@ pub type Day = Int where 0 <= it <= horizon
 // Work that someone has yet to do, that many days from today.
 pub data Session { day: Size, minutes: Size }
 
-spec fn minutes_before(sessions: [Session], day: Int) -> Int {
+pub spec fn minutes_before(sessions: [Session], day: Int) -> Int {
   sessions.sum(session => if session.day < day { session.minutes } else { 0 })
 }
 

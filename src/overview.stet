@@ -34,14 +34,12 @@ export query get(user: User, db: State, now: Now) -> Overview {
   access.permit(user, :look)
   clock = db.local_time(now)
   (stock, plan) = (supply.expected(db, clock), supply.plan_of(db, clock))
-  last_day = supply.date_of(horizon, clock.date)
-  shifts = supply.upcoming_shifts(db, clock).filter(((_, shift)) => shift.day < last_day)
   figures = Figures {
     on_shelf: stock.count(it => it.laptop.minutes_left == 0),
     in_repair: stock.count(it => it.laptop.minutes_left > 0),
     minutes_of_work: stock.sum(it => Int(it.laptop.minutes_left)),
     unscheduled: stock.count(it => it.ready is none),
-    minutes_offered: shifts.sum(((_, shift)) => shift.minutes_unspent()),
+    minutes_offered: supply.sessions(db, clock).sum(session => Int(session.minutes)),
     promised: plan.standings.size,
     at_risk: plan.at_risk().size,
   }

@@ -11,6 +11,7 @@ import server/saved_state { Tx }
 import server/store
 import ../share/grades { Grade }
 import ./impact
+import ./meaning
 import ./roles { Duty, Role }
 import ./supply
 
@@ -45,11 +46,12 @@ pub fn Laptop.is_ready_for(self, minimum: Grade) -> Bool {
   @whereabouts is :in_stock and @minutes_left == 0 and @details.grade.suits(minimum)
 }
 
-pub data LaptopIndexes { in_stock: store.Index<Date> }
+// A proof knows that a walk under one key gives each row once. It doesn't know that of `all_by`.
+pub data LaptopIndexes { is_in_stock: store.Index<Bool> }
 
 pub LaptopIndexes is store.Indexes<Int, Laptop> {
   fn add_keys(edit self, _number: Int, laptop: Laptop) {
-    if laptop.whereabouts is :in_stock { @in_stock.add(laptop.details.donated_on) }
+    if laptop.whereabouts is :in_stock { @is_in_stock.add(true) }
   }
 }
 
@@ -161,7 +163,29 @@ pub fn State.local_time(self, now: Moment) -> LocalTime {
 
 // The laptops that are in the workshop, with their numbers. The oldest donation comes first, and
 // then the lowest number.
-pub fn State.stock(self) -> List<(Int, Laptop)> { @laptops.all_by(it => it.in_stock).to_list() }
+pub fn State.stock(self) -> List<(Int, Laptop)> {
+  claim is_permutation(result, meaning.in_stock(self))
+  claim every i in 0..result.size {
+    every j in 0..i { meaning.is_older(result[j], result[i]) }
+  }
+
+  var rows = @laptops.all_with_key(it => it.is_in_stock, true).to_list()
+  prove every row in rows { @laptops.entries().has(row) }
+  proof same_members_sorted(rows, meaning.in_stock(self), (a, b) => a.0 < b.0)
+  rows.sort_by(((_, laptop)) => laptop.details.donated_on.day_number())
+  rows
+}
+
+// Everyone's shifts on one day, with their ids.
+pub fn State.shifts_of_day(self, day: Date) -> List<(Text, Shift)> {
+  claim result == @shifts.entries().filter(((_, shift)) => shift.day == day)
+
+  rows = @shifts.all_with_key(it => it.day, day).to_list()
+  spec wanted = @shifts.entries().filter(((_, shift)) => shift.day == day)
+  prove every row in rows { @shifts.entries().has(row) }
+  proof same_members_sorted(rows, wanted, (a, b) => a.0 < b.0)
+  rows
+}
 
 // Every shift on that day or later, with its id.
 pub fn State.shifts_from(self, day: Date) -> List<(Text, Shift)> {

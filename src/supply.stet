@@ -4,6 +4,7 @@ import zone { LocalTime }
 import ./coverage { Slot }
 import ./fairness
 import ./forecast { Day, Session, horizon }
+import ./meaning
 import ./plan { Booking, Plan }
 import ./state { Laptop, Promise, Shift, State }
 
@@ -12,28 +13,91 @@ pub data Expected { number: Int, laptop: Laptop, ready: Day? }
 
 // The laptops in the workshop, oldest first. To see what would happen if a shift were canceled,
 // pass its id.
-pub fn expected(db: State, clock: LocalTime, without_shift: Str = "") -> List<Expected> {
+pub fn expected(db: State, clock: LocalTime, without_shift: Text? = none) -> List<Expected> {
+  claim is_permutation(result.map(it => (it.number, it.laptop)), meaning.in_stock(db))
+  claim every it in result {
+    every day in 0..=horizon {
+      (it.ready is some(first) and first <= day)
+        == meaning.is_ready_by(db, clock, without_shift, (it.number, it.laptop), day)
+    }
+  }
+
   stock = db.stock()
   queue = stock.map(((_, laptop)) => Size(laptop.minutes_left))
-  shifts = upcoming_shifts(db, clock).filter(((id, _)) => id != without_shift)
-  sessions = shifts.map(((_, shift)) => session(shift, clock.date))
-  ready = forecast.ready_days(queue, sessions)
-  List.filled_by(stock.size, i => Expected {
+  prove every i in 0..stock.size {
+    queue[..i + 1].sum() == meaning.minutes_needed(db, stock[i])
+  } by {
+    older_laptops_come_first(db, stock, i)
+  }
+
+  ready = forecast.ready_days(queue, sessions(db, clock, without_shift))
+  all = List.filled_by(stock.size, i => Expected {
     number: stock[i].0,
     laptop: stock[i].1,
     ready: ready[i],
   })
+
+  prove all.map(it => (it.number, it.laptop)) == stock
+  all
 }
 
-pub fn upcoming_shifts(db: State, clock: LocalTime) -> List<(Text, Shift)> {
-  db.shifts_from(clock.date).filter(((_, shift)) => shift.is_to_come(clock))
+proof fn older_laptops_come_first(db: State, stock: [(Int, Laptop)], at: Int) {
+  require is_permutation(stock, meaning.in_stock(db)) and 0 <= at < stock.size
+  require every i in 0..stock.size {
+    every j in 0..i { meaning.is_older(stock[j], stock[i]) }
+  }
+
+  claim stock[..at + 1].sum(row => row.1.minutes_left) == meaning.minutes_needed(db, stock[at])
+
+  prove stock[..at + 1].sum(other => if meaning.is_older(stock[at], other) {
+    0
+  } else {
+    other.1.minutes_left
+  }) == stock[..at + 1].sum(row => row.1.minutes_left)
+
+  prove stock[at + 1..].sum(other => if meaning.is_older(stock[at], other) {
+    0
+  } else {
+    other.1.minutes_left
+  }) == 0
+
+  prove stock.sum(other => if meaning.is_older(stock[at], other) {
+    0
+  } else {
+    other.1.minutes_left
+  }) == stock[..at + 1].sum(row => row.1.minutes_left)
 }
 
-fn session(shift: Shift, today: Date) -> Session {
-  Session { day: time.days_between(today, shift.day), minutes: shift.minutes_unspent() }
+// The work that's still to be done on each day that the forecast reaches.
+pub fn sessions(db: State, clock: LocalTime, without_shift: Text? = none) -> List<Session> {
+  claim every day in 0..=horizon {
+    forecast.minutes_before(result, day) == meaning.minutes_offered(db, clock, without_shift, day)
+  }
+
+  var all = List<Session>()
+  for day in 0..horizon {
+    invariant every d in 0..=horizon {
+      forecast.minutes_before(all, d)
+        == meaning.minutes_offered(db, clock, without_shift, min(d, day))
+    }
+
+    all.push(Session { day, minutes: minutes_on(db, clock, without_shift, day) })
+  }
+
+  all
 }
 
-pub fn plan_of(db: State, clock: LocalTime, without_shift: Str = "") -> Plan {
+fn minutes_on(db: State, clock: LocalTime, without_shift: Text?, day: Day) -> Int {
+  claim result
+    == meaning.minutes_offered(db, clock, without_shift, day + 1)
+      - meaning.minutes_offered(db, clock, without_shift, day)
+
+  db.shifts_of_day(date_of(day, clock.date)).sum(((id, shift)) => {
+    if shift.is_to_come(clock) and without_shift != id { shift.minutes_unspent() } else { 0 }
+  })
+}
+
+pub fn plan_of(db: State, clock: LocalTime, without_shift: Text? = none) -> Plan {
   stock = expected(db, clock, without_shift: without_shift)
     .filter_map(it => Slot { grade: it.laptop.details.grade, day: try it.ready })
   Plan(stock, db.open_promises().map(((number, promise)) => booking(number, promise, clock.date)))
@@ -73,5 +137,7 @@ pub fn harms_nobody(before: State, after: State, now: Moment) -> Bool {
 pub fn in_words(day: Date) -> Text { "{time.month_names[day.month - 1]} {day.day}" }
 
 pub fn date_of(day: Day, today: Date) -> Date {
+  claim time.days_between(today, result) == day
+
   today.plus_days(day) else panic("today is far from the end of the calendar")
 }
