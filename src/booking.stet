@@ -5,7 +5,8 @@ import server/backend { Now, Tx, User }
 import ../share/grades { Grade }
 import ./access
 import ./fairness
-import ./forecast { horizon }
+import ./forecast { Day, horizon }
+import ./meaning
 import ./promises { Agreement }
 import ./state { FamilyDetails, Promise, State, Terms }
 import ./supply
@@ -47,6 +48,25 @@ export mutation book(
   terms: Terms,
   family: FamilyDetails,
 ) -> Int {
+  // It saves the terms that were asked for, and leaves every other promise alone.
+  claim if succeeds {
+    db.promises.row(result) == Promise { terms, caseworker_id: user.id, booked_at: tx.now }
+      and (old db).promises.row(result) is none
+      and db.promises.differs_only_at((old db).promises, result)
+  }
+
+  // On its day and every later one, promised laptops don't outnumber suitable finished ones.
+  spec clock = (old db).local_time((old tx).now)
+  claim if succeeds {
+    every day: Day {
+      every minimum: Grade {
+        if time.days_between(clock.date, terms.day) <= day and terms.grade.suits(minimum) {
+          meaning.is_covered(db, clock, day, minimum)
+        }
+      }
+    }
+  }
+
   access.permit(user, :casework)
   before = copy db
   number = next_number(db)
@@ -56,10 +76,24 @@ export mutation book(
     fail refusal(before, tx.now, number, terms)
   }
 
+  prove every day: Day {
+    every minimum: Grade {
+      if time.days_between(clock.date, terms.day) <= day and terms.grade.suits(minimum) {
+        meaning.promised_by(db, clock, day, minimum)
+          > meaning.promised_by(before, clock, day, minimum)
+      }
+    }
+  }
+
   number
 }
 
 export mutation move(user: User, edit db: State, edit tx: Tx, seen: Seen<Agreement>, terms: Terms) {
+  claim if succeeds and (old db).promises.row(seen.value.number) is some(was) {
+    db.promises.row(seen.value.number) == Promise { ..was, terms }
+      and db.promises.differs_only_at((old db).promises, seen.value.number)
+  }
+
   (number, promise) = (seen.value.number, promises.as_seen(db, user, seen))
   before = copy db
   db.promises.put(number, Promise { ..promise, terms })

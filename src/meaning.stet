@@ -5,7 +5,8 @@
 import time { Date, days_between }
 import zone { LocalTime }
 import ../share/grades { Grade }
-import ./state { Laptop, Shift, State }
+import ./forecast { horizon }
+import ./state { Laptop, Promise, Shift, State }
 
 // A shift counts until it ends, less the work that has been logged during it.
 pub spec fn minutes_to_give(shift: Shift, clock: LocalTime) -> Int {
@@ -47,4 +48,39 @@ pub spec fn is_ready_by(
   day: Int,
 ) -> Bool {
   row.1.minutes_left == 0 or minutes_needed(db, row) <= minutes_offered(db, clock, without, day)
+}
+
+// How many laptops of that grade or better are ready by that day.
+pub spec fn finished_by(
+  db: State,
+  clock: LocalTime,
+  without: Text?,
+  day: Int,
+  minimum: Grade,
+) -> Int {
+  in_stock(db).count(row => {
+    Int(row.1.details.grade) >= Int(minimum) and is_ready_by(db, clock, without, row, day)
+  })
+}
+
+// Oldest first, since a table is in the order of its keys.
+pub spec fn open_promises(db: State) -> [(Int, Promise)] {
+  db.promises.entries().filter(((_, promise)) => promise.outcome is :open)
+}
+
+// A promise whose day has passed is due today. A change of time zone can leave one just past the
+// horizon, and it's then due on the last day.
+pub spec fn due(promise: Promise, clock: LocalTime) -> Int {
+  min(max(0, days_between(clock.date, promise.terms.day)), horizon)
+}
+
+// How many open promises need a laptop of that grade or better by that day.
+pub spec fn promised_by(db: State, clock: LocalTime, day: Int, minimum: Grade) -> Int {
+  open_promises(db).count(((_, promise)) => {
+    Int(promise.terms.grade) >= Int(minimum) and due(promise, clock) <= day
+  })
+}
+
+pub spec fn is_covered(db: State, clock: LocalTime, day: Int, minimum: Grade) -> Bool {
+  promised_by(db, clock, day, minimum) <= finished_by(db, clock, none, day, minimum)
 }

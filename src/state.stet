@@ -212,10 +212,10 @@ pub fn State.shifts_on(self, volunteer_id: Text, day: Date) -> List<(Text, Shift
 
 // The promises that haven't been collected or canceled, oldest first, with their numbers.
 pub fn State.open_promises(self) -> List<(Int, Promise)> {
-  claim result == @promises.entries().filter(((_, promise)) => promise.outcome is :open)
+  claim result == meaning.open_promises(self)
 
   rows = @promises.all_with_key(it => it.is_open, true).to_list()
-  spec wanted = @promises.entries().filter(((_, promise)) => promise.outcome is :open)
+  spec wanted = meaning.open_promises(self)
   prove every i in 0..rows.size {
     every j in 0..i { rows[j].0 < rows[i].0 }
   }

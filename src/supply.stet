@@ -1,6 +1,7 @@
 // Turns the saved laptops, shifts and promises into a forecast and a plan.
 import time { Date }
 import zone { LocalTime }
+import ../share/grades { Grade }
 import ./coverage { Slot }
 import ./fairness
 import ./forecast { Day, Session, horizon }
@@ -98,9 +99,80 @@ fn minutes_on(db: State, clock: LocalTime, without_shift: Text?, day: Day) -> In
 }
 
 pub fn plan_of(db: State, clock: LocalTime, without_shift: Text? = none) -> Plan {
-  stock = expected(db, clock, without_shift: without_shift)
-    .filter_map(it => Slot { grade: it.laptop.details.grade, day: try it.ready })
-  Plan(stock, db.open_promises().map(((number, promise)) => booking(number, promise, clock.date)))
+  // A plan's laptops have only a grade and a day, so these totals say just which it has.
+  claim every day: Day {
+    every minimum: Grade {
+      plan.total(result.stock, day, minimum)
+          == meaning.finished_by(db, clock, without_shift, day, minimum)
+        and plan.total(plan.promised(result), day, minimum)
+          == meaning.promised_by(db, clock, day, minimum)
+    }
+  }
+
+  // It has each open promise, oldest first, and no other.
+  spec open = meaning.open_promises(db)
+  claim result.standings.size == open.size
+  claim every i, (number, promise) in open {
+    result.standings[i].number == number
+      and result.standings[i].slot.grade == promise.terms.grade
+      and result.standings[i].slot.day == meaning.due(promise, clock)
+  }
+
+  bookings = db.open_promises().map(((number, promise)) => booking(number, promise, clock.date))
+  made = Plan(forecast_stock(db, clock, without_shift), bookings)
+  prove plan.promised(made) == open.map(((_, promise)) => Slot {
+    grade: promise.terms.grade,
+    day: meaning.due(promise, clock),
+  })
+
+  made
+}
+
+fn forecast_stock(db: State, clock: LocalTime, without_shift: Text?) -> List<Slot> {
+  claim every day: Day {
+    every minimum: Grade {
+      plan.total(result, day, minimum)
+        == meaning.finished_by(db, clock, without_shift, day, minimum)
+    }
+  }
+
+  laptops = expected(db, clock, without_shift: without_shift)
+  slots = slots_of(laptops)
+  prove every day: Day {
+    every minimum: Grade {
+      plan.total(slots, day, minimum) == meaning.finished_by(db, clock, without_shift, day, minimum)
+    }
+  } by {
+    prove plan.total(slots, day, minimum) == laptops.count(
+      it => Int(it.laptop.details.grade) >= Int(minimum)
+        and meaning.is_ready_by(db, clock, without_shift, (it.number, it.laptop), day)
+    )
+    prove plan.total(slots, day, minimum) == laptops
+      .map(it => (it.number, it.laptop))
+      .count(
+        row => Int(row.1.details.grade) >= Int(minimum)
+          and meaning.is_ready_by(db, clock, without_shift, row, day)
+      )
+  }
+
+  slots
+}
+
+fn slots_of(laptops: [Expected]) -> List<Slot> {
+  claim every day: Day {
+    every minimum: Grade {
+      plan.total(result, day, minimum) == laptops.count(
+        it => it.laptop.details.grade.suits(minimum) and it.ready is some(first) and first <= day
+      )
+    }
+  }
+
+  var slots = List<Slot>()
+  for it in laptops {
+    if it.ready is some(day) { slots.push(Slot { grade: it.laptop.details.grade, day }) }
+  }
+
+  slots
 }
 
 // A family that has missed its day may come at any time, so its promise is due today.
@@ -113,10 +185,20 @@ fn booking(number: Int, promise: Promise, today: Date) -> Booking {
 pub fn may_promise(before: State, after: State, now: Moment, number: Int) -> Bool {
   // The rules and the mutations both call this, so neither would notice if it skipped the check.
   spec wall_clock = after.local_time(now)
+  claim result
+    == (after.promises.row(number) is some(saved)
+      and 0 <= time.days_between(wall_clock.date, saved.terms.day) <= horizon
+      and fairness.may_promise(plan_of(before, wall_clock), plan_of(after, wall_clock), number))
+
+  // The brief's rule, on the saved rows: a day's promised total rises only if laptops cover it.
   claim if result {
-    fairness.may_promise(plan_of(before, wall_clock), plan_of(after, wall_clock), number)
-      and after.promises.row(number) is some(saved)
-      and time.days_between(wall_clock.date, saved.terms.day) >= 0
+    every day: Day {
+      every minimum: Grade {
+        meaning.promised_by(after, wall_clock, day, minimum)
+            <= meaning.promised_by(before, wall_clock, day, minimum)
+          or meaning.is_covered(after, wall_clock, day, minimum)
+      }
+    }
   }
 
   clock = after.local_time(now)
