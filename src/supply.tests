@@ -1,0 +1,328 @@
+// These tests take a random mix of steps on the real server and on the plain workshop in
+// model.tests. The two have to accept the same steps, save the same rows and show the same things.
+import calls { Edit, ExportCall, Seen }
+import json
+import random { Rng }
+import server/scenarios { TestClient, kill, start, stored_rows, wait }
+import ../share/hours { Hours }
+import ./account { signed_in }
+import ./booking
+import ./handover { handing }
+import ./impact
+import ./laptops
+import ./main { march, play }
+import ./model { Model, Rows }
+import ./overview
+import ./people { invited }
+import ./promises { seen_promise }
+import ./shifts { at }
+import ./state { FamilyDetails, LaptopDetails, Terms }
+import ./work
+import ./workshop
+
+data Trial {
+  admin: TestClient,
+  cy: TestClient,
+  volunteers: List<(TestClient, Text)>,
+  rng: Rng,
+  model: Model = Model {},
+}
+
+// A step is drawn this many times in a hundred.
+table Step      | weight: F64 {
+  donate        | 8
+  correct       | 4
+  scrap         | 5
+  log_work      | 8
+  add_shift     | 10
+  cancel_shift  | 8
+  stop_helping  | 1
+  book          | 25
+  move          | 12
+  cancel        | 2
+  hand_over     | 8
+  pass_time     | 6
+  set_time_zone | 2
+  restart       | 1
+}
+
+test "the server agrees with a plain workshop, through any mix of steps" (seed: u32)
+    with scenarios {
+  set_time_limit(5m)
+  play(() => {
+    var trial = Trial {
+      admin: signed_in("admin"),
+      cy: invited("cy", :caseworker).0,
+      volunteers: [invited("ann"), invited("bo")],
+      rng: random.new(seed),
+    }
+
+    for _ in 0..3 {
+      for step in [Step.donate, :add_shift, :donate, :book] { trial.take_step(step) }
+    }
+
+    for _ in 0..60 {
+      trial.take_step(Step.all[trial.rng.weighted(Step.all.map(it => it.weight)) else never])
+      expect saved_rows() == trial.model.rows
+      trial.compare_screens()
+    }
+  })
+}
+
+// ## The steps
+
+fn Trial.take_step(edit self, step: Step) {
+  match step {
+    :donate => @donate()
+    :correct => @correct()
+    :scrap => @scrap()
+    :log_work => @log_work()
+    :add_shift => @add_shift()
+    :cancel_shift => @cancel_shift()
+    :stop_helping => @stop_helping()
+    :book => @book()
+    :move => @move()
+    :cancel => @cancel()
+    :hand_over => @hand_over()
+    :pass_time => {
+      hours = @one_of([1, 2, 5, 24])
+      wait(1h * hours)
+      @model.hours_since_march += hours
+    }
+    :set_time_zone => {
+      (name, offset) = @one_of([("UTC", 0), ("Asia/Tokyo", 9), ("Pacific/Honolulu", -10)])
+      @admin.send(Server.workshop.set_time_zone(name))
+      @model.zone_offset = offset
+    }
+    :restart => {
+      kill()
+      start([])
+    }
+  }
+}
+
+fn Trial.one_of<T: Copy>(edit self, choices: [T]) -> T { @rng.choice(choices) else never }
+
+// Most days are close together, so that promises compete. The rest are at the edges.
+fn Trial.some_day(edit self) -> Int {
+  @model.today() + @one_of([-1, 0, 0, 1, 1, 2, 2, 3, 3, 4, 5, 6, 9, 55, 56, 57])
+}
+
+// The server has to accept the call just if the model did, and a refusal mustn't be a crash.
+fn Trial.attempt<T: Owned>(edit self, client: TestClient, call: ExportCall<T>, after: Model?) {
+  if after is some(changed) {
+    _ = client.send(call)
+    @model = changed
+  } else {
+    expect client.send(call) fails e and e.kind is :invalid
+  }
+}
+
+fn in_hours(count: Int) -> Hours { Hours.units(count * 100) }
+
+fn Trial.donate(edit self) {
+  (grade, donated) = (@one_of(Grade.all), @model.today() - @rng.below(3))
+  hours = @one_of([0, 0, 1, 2, 2, 3, 5])
+  details = LaptopDetails { model: "T480", grade, donated_on: march(donated) }
+  _ = @admin.send(Server.laptops.add(details, in_hours(hours)))
+  @model.rows.laptops.push(model.Laptop { grade, donated, hours })
+}
+
+fn Trial.some_laptop(edit self) -> Int { @rng.between(1, @model.rows.laptops.size) }
+
+fn Trial.editing(self, label: Int, change: fn(edit model.Laptop)) -> Model? {
+  if @model.rows.laptops[label - 1].place is :handed_over(_) { return none }
+  var after = copy @model
+  change(edit after.rows.laptops[label - 1])
+  after
+}
+
+fn Trial.correct(edit self) {
+  (label, grade, donated) = (@some_laptop(), @one_of(Grade.all), @model.today() - @rng.below(4))
+  was = @admin.send(Server.laptops.one(label)).details
+  change = Edit.of(was, LaptopDetails { ..was, grade, donated_on: march(donated) })
+  after = @editing(label, it => it = model.Laptop { ..it, grade, donated })
+  @attempt(copy @admin, Server.laptops.correct(label, change), after)
+}
+
+// Brings the laptop back if it was scrapped.
+fn Trial.scrap(edit self) {
+  label = @some_laptop()
+  is_scrapped = @model.rows.laptops[label - 1].place is not :scrapped
+  seen = Seen.of(@admin.send(Server.laptops.one(label)).condition)
+  after = @editing(label, it => it.place = if is_scrapped { :scrapped } else { :in_stock })
+  @attempt(copy @admin, Server.laptops.set_scrapped(seen, is_scrapped), after)
+}
+
+fn Trial.log_work(edit self) {
+  ((client, id), label) = (@one_of(copy @volunteers), @some_laptop())
+  (worked, left) = (@rng.between(1, 3), @one_of([0, 0, 0, 1, 4]))
+  var after = @editing(label, it => it.hours = left)
+  if @model.rows.laptops[label - 1].place is :scrapped { after = none }
+  if edit after is some(changed) {
+    for edit it in changed.rows.shifts {
+      is_under_way = @model.has_passed(it.day, it.starts) and not @model.has_passed(it.day, it.ends)
+      if it.volunteer == id and is_under_way and not it.is_canceled { it.logged += worked }
+    }
+  }
+
+  seen = Seen.of(client.send(Server.laptops.one(label)).condition)
+  @attempt(client, Server.work.log(seen, in_hours(worked), in_hours(left)), after)
+}
+
+fn Trial.add_shift(edit self) {
+  ((client, volunteer), day) = (@one_of(copy @volunteers), @some_day())
+  starts = min(@model.hour() + @rng.between(0, 2), 19)
+  (ends, weeks) = (starts + @rng.between(1, 4), @one_of([1, 1, 2]))
+  var after = copy @model, is_refused = @model.has_passed(day, starts)
+  for week in 0..weeks {
+    new = model.Shift { volunteer, day: day + 7 * week, starts, ends }
+    same_day = @model.rows.shifts.filter(it => it.volunteer == volunteer and it.day == new.day)
+    if same_day.any(it => not it.is_canceled and max(it.starts, starts) < min(it.ends, ends)) {
+      is_refused = true
+    }
+
+    after.rows.shifts.push(new)
+  }
+
+  call = Server.shifts.add(march(day), at(starts), at(ends), weeks)
+  @attempt(client, call, if is_refused { none } else { after })
+}
+
+// The same promises have to be named beforehand as a warning, and afterward as the damage.
+fn Trial.cancel_shift(edit self) {
+  if @model.rows.shifts.is_empty() { return }
+  i = @rng.below(@model.rows.shifts.size)
+  (id, shift) = (copy stored_rows("shifts")[i].key, copy @model.rows.shifts[i])
+  if shift.is_canceled { return }
+  var after = copy @model
+  after.rows.shifts[i].is_canceled = true
+  flagged = @model.at_risk()
+  affected = after.at_risk().keys().filter(number => not flagged.has(number))
+
+  expect @cy.send(Server.impact.of_shift(id)).map(it => it.number) == affected
+  is_over = @model.has_passed(shift.day, shift.ends)
+  @attempt(copy @admin, Server.shifts.cancel(id), if is_over { none } else { after })
+  expect @cy.send(Server.impact.of_shift(id)).map(it => it.number) == affected
+}
+
+// They come back at once, but their shifts don't.
+fn Trial.stop_helping(edit self) {
+  (_, id) = @one_of(copy @volunteers)
+  @admin.send(Server.people.set_role(id, :waiting))
+  @admin.send(Server.people.set_role(id, :volunteer))
+  before = copy @model
+  for edit it in @model.rows.shifts {
+    if it.volunteer == id and not before.has_passed(it.day, it.ends) { it.is_canceled = true }
+  }
+}
+
+fn Trial.book(edit self) {
+  (number, grade, day) = (@model.rows.promises.size + 1, @one_of(Grade.all), @some_day())
+  after = @model.promising(number, model.Promise { grade, day })
+  expect is_offered(@cy.send(Server.booking.offers()), grade, day) == (after is not none)
+  @attempt(copy @cy, booking.booking("Family {number}", grade, day), after)
+}
+
+fn Trial.some_promise(edit self) -> Int? {
+  if @model.rows.promises.is_empty() { none } else { @rng.between(1, @model.rows.promises.size) }
+}
+
+fn Trial.move(edit self) {
+  number = @some_promise() else return
+  (grade, day) = (@one_of(Grade.all), @some_day())
+  after = @model.promising(number, model.Promise { grade, day })
+  if @model.rows.promises[number - 1].ending is :open {
+    offers = @cy.send(Server.booking.offers_to_move(number))
+    expect is_offered(offers, grade, day) == (after is not none)
+  }
+
+  call = Server.booking.move(seen_promise(@cy, number), Terms { grade, day: march(day) })
+  @attempt(copy @cy, call, after)
+}
+
+fn is_offered(offers: booking.Offers, grade: Grade, day: Int) -> Bool {
+  offers.by_grade.any(it => it.grade == grade and it.days.has(march(day)))
+}
+
+fn Trial.cancel(edit self) {
+  number = @some_promise() else return
+  var after = copy @model
+  was = replace(edit after.rows.promises[number - 1].ending, :canceled)
+  call = Server.promises.cancel(seen_promise(@cy, number))
+  @attempt(copy @cy, call, if was is :open { after } else { none })
+}
+
+fn Trial.hand_over(edit self) {
+  number = @some_promise() else return
+  labels = List.filled_by(@model.rows.laptops.size, i => i + 1)
+  free = labels.filter(label => @model.handing_over(number, label) is not none)
+  if @model.rows.promises[number - 1].ending is :open {
+    expect @cy.send(Server.handover.choices(number)).free.map(it => it.number).sorted() == free
+  }
+
+  label = @one_of(if free.is_empty() or @rng.chance(0.4) { labels } else { free })
+  @attempt(copy @cy, handing(@cy, number, label), @model.handing_over(number, label))
+}
+
+// ## What the server has
+
+fn Trial.compare_screens(self) {
+  expect @cy.send(Server.laptops.in_stock()).map(it => (it.number, it.ready_on))
+    == @model.forecast().map(((label, day)) => (label, day.map(it => march(it))))
+
+  (open, at_risk) = (@cy.send(Server.promises.open()), @model.at_risk())
+  expect open.size == @model.rows.promises.count(it => it.ending is :open)
+  for it in open {
+    promise = @model.rows.promises[it.number - 1]
+    expect (it.family, it.grade, it.day)
+      == ("Family {it.number}", promise.grade, march(promise.day))
+    expect (it.status is :at_risk) == at_risk.has(it.number)
+    expect it.later_day == (at_risk.get(it.number) else none).map(day => march(day))
+  }
+
+  for series in @cy.send(Server.overview.get()).series {
+    expect series.days[0].day == march(@model.today())
+    expect series.days.map(it => (it.finished, it.promised)) == @model.totals(series.minimum)
+  }
+}
+
+// Reads the tables from the disk, with none of the server's code.
+fn saved_rows() -> Rows {
+  Rows {
+    laptops: saved("laptops", row => model.Laptop {
+      grade: grade_in(row.at("details")),
+      donated: day_in(row.at("details").at("donated_on")),
+      hours: row.at("minutes_left").int() / 60,
+      place: match row.at("whereabouts").as_text() {
+        some("in_stock") => :in_stock
+        some("scrapped") => :scrapped
+        else => :handed_over(row.at("whereabouts").at("handed_over").int())
+      },
+    }),
+    shifts: saved("shifts", row => model.Shift {
+      volunteer: row.at("volunteer_id").text(),
+      day: day_in(row.at("day")),
+      starts: row.at("starts").int() / 3_600_000,
+      ends: row.at("ends").int() / 3_600_000,
+      logged: row.at("minutes_logged").int() / 60,
+      is_canceled: row.at("canceled_at").opt_int() is not none,
+    }),
+    promises: saved("promises", row => model.Promise {
+      grade: grade_in(row.at("terms")),
+      day: day_in(row.at("terms").at("day")),
+      ending: match row.at("outcome").as_text() {
+        some("open") => :open
+        some("canceled") => :canceled
+        else => :collected(row.at("outcome").at("collected").int())
+      },
+    }),
+  }
+}
+
+fn saved<T: Owned>(table_name: Str, decode: fn(json.Node) -> T fails json.Error) -> List<T> {
+  stored_rows(table_name).map(row => decode(json.parse(row.value).root()))
+}
+
+fn grade_in(node: json.Node) -> Grade { Grade.from_name(node.at("grade").text()) else never }
+fn day_in(node: json.Node) -> Int { node.int() - march(0).day_number() }
