@@ -55,6 +55,10 @@ export mutation book(
       and db.promises.differs_only_at((old db).promises, result)
   }
 
+  // So who the family is goes nowhere but in `families`.
+  claim identical(db, State { ..old db, promises: db.promises, families: db.families })
+  claim identical(tx, old tx)
+
   // On its day and every later one, promised laptops don't outnumber suitable finished ones.
   spec clock = (old db).local_time((old tx).now)
   claim if succeeds {

@@ -13,12 +13,25 @@ import server/http
 import server/private_rows
 import server/saved_state
 import ./access
+import ./impact
 import ./people
+import ./privacy
+import ./promises
 import ./routes
 import ./state { database }
 
 // Only access.family can look inside a saved family, and it refuses volunteers.
 claim never uses private_rows.read_as except [access.family]
+
+// The only mutation that reads one is the one that corrects it. So no other can copy a name to
+// where a volunteer would see it.
+claim never uses access.family except [
+  impact.of_shift,
+  promises.open,
+  promises.closed,
+  promises.one,
+  promises.correct_family,
+]
 
 fn main() {
   system.private_file_modes()  // so that this machine's other users can't read what it saves

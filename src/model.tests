@@ -67,7 +67,8 @@ fn total(pickups: [Pickup], day: Int, minimum: Grade) -> Int {
 
 // The finished laptops and the promised ones, by each day that the forecast reaches.
 pub fn Model.totals(self, minimum: Grade) -> List<(Int, Int)> {
-  (coming, needs) = (@coming(), @rows.promises.filter(it => it.ending is :open).map(it => @need(it)))
+  (coming, needs) =
+    (@coming(), @rows.promises.filter(it => it.ending is :open).map(it => @need(it)))
   List.filled_by(@last_day() - @today() + 1, i => {
     (total(coming, @today() + i, minimum), total(needs, @today() + i, minimum))
   })
@@ -99,7 +100,8 @@ pub fn Model.at_risk(self) -> Map<Int, Int?> {
   var told = Map<Int, Int?>()
   for number in flagged {
     grade = @rows.promises[number - 1].grade
-    later = coming.map(it => it.0).sorted().first_where(day => serves_all(coming, held + [(day, grade)]))
+    later =
+      coming.map(it => it.0).sorted().first_where(day => serves_all(coming, held + [(day, grade)]))
     told[number] = later
     if later is some(day) { held.push((day, grade)) }
   }

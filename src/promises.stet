@@ -117,6 +117,8 @@ export mutation correct_family(
   number: Int,
   details: Edit<FamilyDetails>,
 ) -> FamilyDetails {
+  claim identical(db, State { ..old db, families: db.families })
+
   corrected = details.over(access.family(db, user, number))
   db.families.put(number, access.seal(corrected))
   corrected

@@ -1,0 +1,120 @@
+// Proves that replacing all of the families changes no query's reply or refusal, unless it's for a
+// caseworker or a coordinator. Nothing calls this code. Add a line for each new query that takes
+// `db`.
+import server/backend { Now, User }
+import server/private_rows { Private }
+import server/store
+import ./account
+import ./booking
+import ./handover
+import ./impact
+import ./laptops
+import ./overview
+import ./promises
+import ./roles { Role }
+import ./shifts
+import ./state { Family, State }
+import ./work
+import ./workshop
+
+pub type Families = store.Table<Int, Private<Family>>
+
+// This doesn't ask access.stet, or a mistake there would change the rule along with the code.
+fn may_know_families(user: User) -> Bool {
+  user.role == Role.caseworker.rank() or user.role >= Role.coordinator.rank()
+}
+
+pub fn totals_hide_families(
+  user: User,
+  db: State,
+  take others: Families,
+  now: Now,
+) -> ProofOnly<Bool> fails nothing {
+  claim result
+
+  if may_know_families(user) { return proof_only(true) }
+  other = State { ..copy db, families: others }
+  agree(
+    db,
+    other,
+    it => (
+      outcome(() => account.me(user, it)),
+      outcome(() => workshop.clock(user, it, now)),
+      outcome(() => overview.get(user, it, now)),
+      outcome(() => shifts.rota(user, it, now)),
+    ),
+  )
+}
+
+pub fn laptops_hide_families(
+  user: User,
+  db: State,
+  take others: Families,
+  now: Now,
+  number: Int,
+) -> ProofOnly<Bool> fails nothing {
+  claim result
+
+  if may_know_families(user) { return proof_only(true) }
+  other = State { ..copy db, families: others }
+  agree(
+    db,
+    other,
+    it => (
+      outcome(() => laptops.in_stock(user, it, now)),
+      outcome(() => laptops.gone(user, it)),
+      outcome(() => laptops.one(user, it, now, number)),
+      outcome(() => work.history(user, it, number)),
+    ),
+  )
+}
+
+pub fn warnings_hide_families(
+  user: User,
+  db: State,
+  take others: Families,
+  now: Now,
+  id: Text,
+) -> ProofOnly<Bool> fails nothing {
+  claim result
+
+  if may_know_families(user) { return proof_only(true) }
+  other = State { ..copy db, families: others }
+  agree(db, other, it => impact.of_shift(user, it, now, id))
+}
+
+pub fn refusals_hide_families(
+  user: User,
+  db: State,
+  take others: Families,
+  now: Now,
+  number: Int,
+) -> ProofOnly<Bool> fails nothing {
+  claim result
+
+  if may_know_families(user) { return proof_only(true) }
+  other = State { ..copy db, families: others }
+  agree(
+    db,
+    other,
+    it => (
+      outcome(() => booking.offers(user, it, now)),
+      outcome(() => booking.offers_to_move(user, it, now, number)),
+      outcome(() => promises.open(user, it, now)),
+      outcome(() => promises.closed(user, it, now)),
+      outcome(() => promises.one(user, it, now, number)),
+      outcome(() => handover.choices(user, it, now, number)),
+    ),
+  )
+}
+
+fn agree<T, E>(one: State, other: State, ask: fn(State) -> T fails E) -> ProofOnly<Bool> {
+  (first, second) = (outcome(() => ask(one)), outcome(() => ask(other)))
+  proof_only(identical(first, second))
+}
+
+type Outcome<T, E> = replied(T) | refused(E)
+
+fn outcome<T, E>(ask: fn() -> T fails E) -> Outcome<T, E> {
+  :replied(ask() catch refusal { return :refused(refusal) })
+}
