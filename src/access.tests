@@ -1,9 +1,12 @@
+import calls { Edit }
 import server/access_test { Customer }
-import server/scenarios { anonymous }
+import server/scenarios { Reply, TestClient, anonymous, checkpoint }
 import server/two_worlds
+import ../share/grades { Grade }
 import ./account { joined, signed_in }
-import ./booking { Workshop, booking, small_workshop }
+import ./booking { Workshop, booking, moving, small_workshop }
 import ./handover { handing }
+import ./impact
 import ./laptops { donate, scrap }
 import ./main { march, play }
 import ./people { invited }
@@ -85,12 +88,13 @@ test "only a coordinator can tell what a member's email address is" with scenari
   })
 }
 
+const okafor = FamilyDetails { name: "Okafor", contact: "555 0142", note: "Two children" }
+
 test "nothing that a volunteer reads or does tells them who a family is" with scenarios {
   set_time_limit(5m)
   two_worlds.run(play, worlds => {
     Workshop { ann, cy, friday, .. } = small_workshop()
     terms = Terms { grade: :a, day: march(6) }
-    okafor = FamilyDetails { name: "Okafor", contact: "555 0142", note: "Two children" }
     _ = worlds.secretly_either(
       owner: cy,
       outsiders: [ann, joined("mal"), anonymous()],
@@ -100,5 +104,63 @@ test "nothing that a volunteer reads or does tells them who a family is" with sc
 
     expect ann.send(booking("Okafor", :c, 9)) fails _
     ann.send(Server.shifts.cancel(friday))
+  })
+}
+
+// Gives those details to seven families. Three were booked under another name, and are corrected:
+// one is open, one has collected and one was canceled. The other four are new.
+fn name_the_families(caseworker: TestClient, details: FamilyDetails) -> Reply {
+  for number in 1..=3 {
+    was = caseworker.send(Server.promises.one(number)).family
+    _ = caseworker.send(Server.promises.correct_family(number, Edit.of(was, details)))
+  }
+
+  for grade in [Grade.c, :c, :b] {
+    _ = caseworker.send(Server.booking.book(Terms { grade, day: march(9) }, details))
+  }
+
+  caseworker.post_call(Server.booking.book(Terms { grade: :a, day: march(9) }, details))
+}
+
+// `name_them` has to call `name_the_families`. Of its new promises, one is then collected, one is
+// canceled, one is moved, and one is put at risk.
+fn live_through_promises(name_them: fn(Workshop)) {
+  workshop = small_workshop()
+  Workshop { ann, cy, friday, .. } = workshop
+  shelved = List.filled_by(3, _ => donate(ann, :c, 0))
+  for _ in 1..=3 { _ = cy.send(booking("Diaz", :c, 9)) }
+  cy.send(handing(cy, 2, shelved[0]))
+  cy.send(Server.promises.cancel(seen_promise(cy, 3)))
+
+  name_them(workshop)
+  cy.send(handing(cy, 4, shelved[1]))
+  cy.send(Server.promises.cancel(seen_promise(cy, 5)))
+  cy.send(moving(cy, 6, :b, 4))
+  ann.send(Server.shifts.cancel(friday))
+  expect ann.send(Server.impact.of_shift(friday)).map(it => it.number) == [7]
+  expect ann.send(Server.impact.of_shift(workshop.tuesday)).map(it => it.number) == [6]
+}
+
+test "a family stays hidden when it's corrected, moved, given its laptop or canceled"
+    with scenarios {
+  set_time_limit(5m)
+  two_worlds.run(play, worlds => live_through_promises(workshop => {
+    _ = worlds.secretly_either(
+      owner: workshop.cy,
+      outsiders: [copy workshop.ann, joined("mal"), anonymous()],
+      () => name_the_families(workshop.cy, okafor),
+      () => name_the_families(workshop.cy, FamilyDetails { name: "Novak" }),
+    )
+    expect workshop.ann.send(booking("Okafor", :c, 9)) fails _
+  }))
+}
+
+test "a family's details never reach the log or a mail" with scenarios {
+  play(() => {
+    since = checkpoint()
+    live_through_promises(workshop => { _ = name_the_families(workshop.cy, okafor) })
+    for text in [okafor.name, okafor.contact, okafor.note] {
+      expect since.places_reached(text).is_empty()
+    }
   })
 }

@@ -148,7 +148,7 @@ test "a volunteer can't book, by the page or without it" with scenarios, test_ta
 
 // ## Moving a promise
 
-fn moving(caseworker: TestClient, number: Int, grade: Grade, day: Int) -> ExportCall<()> {
+pub fn moving(caseworker: TestClient, number: Int, grade: Grade, day: Int) -> ExportCall<()> {
   Server.booking.move(seen_promise(caseworker, number), Terms { grade, day: march(day) })
 }
 
