@@ -35,8 +35,8 @@ Laptops and shifts:
 - A shift can't be entered once it has begun, or canceled once it has ended, and it ends on the day that it starts.
 - A shift counts until it ends. Work that its volunteer logs after it has begun comes off it, so those hours aren't counted twice. Hours that nobody has logged by its end are dropped, which can put a promise at risk until they're logged.
 - When a volunteer is disabled, or given a role that doesn't repair, their upcoming shifts are canceled.
-- A flag goes away by itself when supply comes back. Nothing cancels or moves a promise but a person.
+- A flag goes away by itself when supply comes back, and that family may then need the laptop of a newer promise, which is flagged in its place. Nothing cancels or moves a promise but a person.
 - A move isn't offered if it would put someone else at risk. That can rule out even a later day, and the family then keeps the day that it has.
-- A promise at risk names the canceled shift that put it there, until it's back on track.
+- A promise at risk names the canceled shift that put it there, until it's back on track. If passing time alone rescues it and then flags it again, with nothing saved in between, it still names that shift.
 - A family that misses its day keeps its laptop until a caseworker moves or cancels the promise.
 - A laptop can be handed over early, if that harms nobody. A handover can't be undone, but a scrapped laptop can be brought back.

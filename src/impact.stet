@@ -27,12 +27,15 @@ pub fn affected_by(
   supply.plan_of(db, clock, without_shift: id).at_risk().filter(number => not flagged.has(number))
 }
 
-// Once a promise is back on track, a later flag mustn't be blamed on the same shift.
-pub fn forget_recovered(edit db: State, now: Moment) {
+// Once a promise is back on track, a later flag mustn't be blamed on the same shift. Passing time
+// can put it back on track with nothing having been saved, so this looks before the change too.
+pub fn forget_recovered(before: State, edit db: State, now: Moment) {
   if db.setbacks.size() == 0 { return }
+  was_flagged = at_risk(before, before.local_time(now))
   flagged = at_risk(db, db.local_time(now))
-  for number in db.setbacks.all().keys() {
-    if not flagged.has(number) { db.setbacks.remove(number) }
+  for (number, id) in db.setbacks.all().to_list() {
+    had_recovered = before.setbacks.get(number) == id and not was_flagged.has(number)
+    if had_recovered or not flagged.has(number) { db.setbacks.remove(number) }
   }
 }
 

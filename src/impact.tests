@@ -2,9 +2,9 @@ import test_tabs { css }
 import server/scenarios { wait }
 import ./account { signed_in }
 import ./booking { Workshop, booking, small_workshop }
-import ./laptops { scrap }
+import ./laptops { donate, scrap }
 import ./main { play }
-import ./people { id_of }
+import ./people { id_of, invited }
 import ./promises { families_at_risk }
 import ./shifts { add_shift }
 
@@ -65,6 +65,40 @@ test "a shift isn't blamed for a promise that has recovered since" with scenario
     expect families_at_risk(cy) == ["Okafor"]
     expect cy.send(Server.impact.of_shift(friday)).is_empty()
     expect cy.send(Server.promises.one(1)).listed.cause is none
+  })
+}
+
+// Okafor is promised a laptop on the 3rd and Novak on the 9th, but a canceled shift has left just
+// one in the forecast. It's Okafor's if Tuesday's shift finishes it, and Novak's if Friday's does.
+fn one_laptop_for_two() -> Workshop {
+  ((ann, _), (cy, _)) = (invited("ann"), invited("cy", :caseworker))
+  _ = (donate(ann, :b, 3), donate(ann, :b, 6))
+  (tuesday, friday, saturday) = (add_shift(ann, 2, 3), add_shift(ann, 5, 3), add_shift(ann, 6, 3))
+  _ = (cy.send(booking("Okafor", :b, 3)), cy.send(booking("Novak", :b, 9)))
+  ann.send(Server.shifts.cancel(saturday))
+  expect families_at_risk(cy) == ["Novak"]
+  Workshop { ann, cy, tuesday, friday }
+}
+
+test "a shift isn't blamed for a promise that recovered while nothing was saved" with scenarios {
+  play(() => {
+    Workshop { ann, cy, .. } = one_laptop_for_two()
+    wait(29h)
+    expect families_at_risk(cy) == ["Okafor"]
+    scrap(ann, 1)
+    expect families_at_risk(cy) == ["Okafor", "Novak"]
+    expect cy.send(Server.promises.one(2)).listed.cause is none
+  })
+}
+
+test "an older promise that's back on track can put a newer one at risk" with scenarios, test_tabs {
+  play(() => {
+    Workshop { ann, cy, tuesday, .. } = one_laptop_for_two()
+    ann.send(Server.shifts.cancel(tuesday))
+    expect families_at_risk(cy) == ["Okafor"]
+    _ = add_shift(ann, 2, 3)
+    expect families_at_risk(cy) == ["Novak"]
+    expect cy.open_tab("/promises").has_text(css(".risk .cause"), "an older promise needs")
   })
 }
 

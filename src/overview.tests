@@ -123,7 +123,8 @@ test "a screen that's left open notices when a shift ends with no work logged"
     tab = cy.open_tab("/")
     expect tab.count(css(".risk")) == 0
     wait(7m)
-    expect tab.texts(css(".risk .cause"))
-      == ["A laptop has changed, or a shift's work hasn't been logged."]
+    expect tab.texts(css(".risk .cause")) == [
+      "A laptop has changed, a shift's work hasn't been logged, or an older promise needs the laptop.",
+    ]
   })
 }

@@ -8,8 +8,8 @@ pub State is saved_state.Stored {
   keeps_jobs = true
   staff_role = Role.coordinator.rank()  // The lowest rank for an export that takes `Staff`.
 
-  fn add_to_change(_before: State, edit after: State, edit tx: Tx) {
-    impact.forget_recovered(edit after, tx.now)
+  fn add_to_change(before: State, edit after: State, edit tx: Tx) {
+    impact.forget_recovered(before, edit after, tx.now)
   }
 
   fn rules(before: State, after: State, edit tx: Tx) {

@@ -15,7 +15,7 @@ pub fn advice(promise: ListedPromise) -> Text {
 pub fn cause(promise: ListedPromise) -> Text {
   match promise.cause {
     some(shift) => "{shift.volunteer}'s shift on {days.short(shift.day)} was canceled."
-    none => "A laptop has changed, or a shift's work hasn't been logged."
+    none => "A laptop has changed, a shift's work hasn't been logged, or an older promise needs the laptop."
   }
 }
 
