@@ -186,6 +186,23 @@ test "a move can't take a newer family's laptop, and keeps its place in line" wi
   })
 }
 
+test "a move and a booking reach for one laptop together, and only one gets it" with scenarios {
+  play(() => {
+    Workshop { cy, .. } = small_workshop()
+    (di, _) = invited("di", :caseworker)
+    sooner = moving(cy, cy.send(booking("Okafor", :b, 9)), :b, 3)
+    simulate(only: [], () => {
+      replies = tasks.map_index(2, i => {
+        if i == 0 { cy.post_call(sooner) } else { di.post_call(booking("Novak", :b, 3)) }
+      })
+
+      expect replies.count(reply => reply.status() == 200) == 1
+      expect replies.count(reply => reply.contains("no longer a laptop")) == 1
+      expect cy.send(Server.promises.open()).count(it => it.day == march(3)) == 1
+    })
+  })
+}
+
 test "a new family can't jump ahead of one that's at risk" with scenarios {
   play(() => {
     Workshop { ann, cy, tuesday, .. } = small_workshop()
