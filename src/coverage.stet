@@ -143,6 +143,7 @@ pub fn Ledger.first_day_with_room(self, grade: Grade) -> Day? {
   high
 }
 
+// A promise that fits on one day fits on any later one.
 proof fn waiting_leaves_enough(stock: [Slot], held: [Slot], grade: Grade) {
   claim every day: Day {
     every later: Day {

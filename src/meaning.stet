@@ -35,9 +35,13 @@ pub spec fn in_stock(db: State) -> [(Int, Laptop)] {
   db.laptops.entries().filter(((_, laptop)) => laptop.whereabouts is :in_stock)
 }
 
-// The work that's left on that laptop, and on every older one.
+// A laptop waits for its own work, and for that of every older one.
+pub spec fn minutes_behind(row: (Int, Laptop), other: (Int, Laptop)) -> Int {
+  if is_older(row, other) { 0 } else { other.1.minutes_left }
+}
+
 pub spec fn minutes_needed(db: State, row: (Int, Laptop)) -> Int {
-  in_stock(db).sum(other => if is_older(row, other) { 0 } else { other.1.minutes_left })
+  in_stock(db).sum(other => minutes_behind(row, other))
 }
 
 pub spec fn is_ready_by(

@@ -163,7 +163,6 @@ pub proof fn later_days_can_be_trusted(plan: Plan, i: Size) {
     on_track(standings) + held_later(standings, plan.later_days),
   )
   if i < standings.size {
-    prove waits_least(plan.stock, standings, plan.later_days, i)
     prove on_track(standings) == on_track(standings[..i]) + on_track(standings[i..])
     coverage.fewer_promises_leave_enough(
       plan.stock,

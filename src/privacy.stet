@@ -1,6 +1,5 @@
 // Proves that replacing all of the families changes no query's reply or refusal, unless it's for a
-// caseworker or a coordinator. Nothing calls this code. Add a line for each new query that takes
-// `db`.
+// caseworker or a coordinator. Nothing calls this code. Add each new query that takes `db`.
 import server/backend { Now, User }
 import server/private_rows { Private }
 import server/store

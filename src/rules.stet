@@ -114,8 +114,7 @@ pub State is saved_state.Stored {
       after.shifts.all_changes(before.shifts, (id, _, _) => overlaps_no_other(after, id)),
     )
 
-    // At a start `before` is empty. The proof needs this plain walk to cover the rows that are
-    // found.
+    // At a start, `before` is empty. The proof can only follow a plain walk of the rows then.
     checks.guard_rule(
       "nobody was already on two shifts at once",
       before.shifts.size() > 0 or has_no_overlaps(after),

@@ -215,19 +215,8 @@ pub fn State.open_promises(self) -> List<(Int, Promise)> {
   claim result == meaning.open_promises(self)
 
   rows = @promises.all_with_key(it => it.is_open, true).to_list()
-  spec wanted = meaning.open_promises(self)
-  prove every i in 0..rows.size {
-    every j in 0..i { rows[j].0 < rows[i].0 }
-  }
-
-  prove every i in 0..wanted.size {
-    every j in 0..i { wanted[j].0 < wanted[i].0 }
-  }
-
   prove every row in rows { @promises.entries().has(row) }
-  prove every row in rows { wanted.has(row) }
-  prove every row in wanted { rows.has(row) }
-  proof same_members_sorted(rows, wanted, (a, b) => a.0 < b.0)
+  proof same_members_sorted(rows, meaning.open_promises(self), (a, b) => a.0 < b.0)
   rows
 }
 

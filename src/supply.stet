@@ -1,4 +1,5 @@
-// Turns the saved laptops, shifts and promises into a forecast and a plan.
+// Turns the saved laptops, shifts and promises into a forecast and a plan. The claims tie each step
+// to meaning.stet.
 import time { Date }
 import zone { LocalTime }
 import ../share/grades { Grade }
@@ -32,14 +33,11 @@ pub fn expected(db: State, clock: LocalTime, without_shift: Text? = none) -> Lis
   }
 
   ready = forecast.ready_days(queue, sessions(db, clock, without_shift))
-  all = List.filled_by(stock.size, i => Expected {
+  List.filled_by(stock.size, i => Expected {
     number: stock[i].0,
     laptop: stock[i].1,
     ready: ready[i],
   })
-
-  prove all.map(it => (it.number, it.laptop)) == stock
-  all
 }
 
 proof fn older_laptops_come_first(db: State, stock: [(Int, Laptop)], at: Int) {
@@ -50,23 +48,9 @@ proof fn older_laptops_come_first(db: State, stock: [(Int, Laptop)], at: Int) {
 
   claim stock[..at + 1].sum(row => row.1.minutes_left) == meaning.minutes_needed(db, stock[at])
 
-  prove stock[..at + 1].sum(other => if meaning.is_older(stock[at], other) {
-    0
-  } else {
-    other.1.minutes_left
-  }) == stock[..at + 1].sum(row => row.1.minutes_left)
-
-  prove stock[at + 1..].sum(other => if meaning.is_older(stock[at], other) {
-    0
-  } else {
-    other.1.minutes_left
-  }) == 0
-
-  prove stock.sum(other => if meaning.is_older(stock[at], other) {
-    0
-  } else {
-    other.1.minutes_left
-  }) == stock[..at + 1].sum(row => row.1.minutes_left)
+  prove stock[..at + 1].sum(other => meaning.minutes_behind(stock[at], other))
+    == stock[..at + 1].sum(row => row.1.minutes_left)
+  prove stock[at + 1..].sum(other => meaning.minutes_behind(stock[at], other)) == 0
 }
 
 // The work that's still to be done on each day that the forecast reaches.
