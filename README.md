@@ -19,32 +19,49 @@ Open http://127.0.0.1:8081 and sign in with those, as the first coordinator. Set
     stet accept                       # records the saved types, after they change
 
 ## What's proved
-About the arithmetic, for any lists of laptops, shifts and promises:
-- A laptop in repair is forecast for the first day when earlier shifts cover its work and that of every laptop ahead of it, if that's within eight weeks.
-- Every promise that isn't flagged can have a suitable laptop of its own by its day. One is flagged only if it can't be kept along with the older ones that aren't, so the newest are flagged first.
-- A booking or a move passes its check exactly when that promise isn't flagged, no other is newly flagged or told to wait longer, and it raises no day's promised total above the suitable finished ones.
+About the forecast and the flags, for any saved laptops, shifts and promises:
+- A laptop in repair is forecast for the first day when earlier shifts cover its work and that of every older laptop, if that's within eight weeks. Every laptop in the workshop counts, and so does every shift that isn't over or canceled, on its own day and less the work logged on it.
+- Every open promise counts, oldest first. Each one that isn't flagged can have a suitable laptop of its own by its day. One is flagged only if it can't be kept along with the older ones that aren't, so the newest are flagged first.
+- A promise at risk is given the first later day that fits beside the promises on track and the older ones at risk, or none if no day fits. All of those days can be kept together.
+- A booking or a move passes its check exactly when its day is within the next eight weeks, that promise isn't flagged, no other is newly flagged or has to wait longer, and it raises no day's promised total above the suitable finished ones.
+- Booking and moving save the terms that were asked for, and change no other promise. After a booking, the promised laptops that it adds to don't outnumber the suitable finished ones, on its day or any later one.
 
 About every mutation, including any that's added later:
-- None saves a booking, a move or a handover without that check, or the handover's check that no other family is harmed. None promises a day that has passed. The mutations run those checks on every call, inside the transaction.
-- A family collects one finished laptop of at least the promised grade. No laptop goes to two families, or changes afterward, and a closed promise stays closed.
-- Only the roles in NOTES.md change laptops, shifts, promises and families.
+- None saves a booking, a move or a handover without that check, or the handover's check that no other family is harmed. The mutations run those checks on every call, inside the transaction.
+- A family collects one finished laptop of at least the promised grade. No laptop goes to two families, or changes afterward.
+- A new promise goes to the back of the line, a closed one stays closed, and no promise loses its family.
+- None puts anyone on two shifts at once, changes a shift's day or times, or brings back a canceled shift.
+- Only the roles in NOTES.md change laptops, shifts, promises, families and the time zone.
 
-Only one function can read a saved family, and it's proved to refuse everyone but caseworkers and coordinators.
+About the families:
+- Only one function can read a saved family, and it refuses everyone but caseworkers and coordinators. The only mutation that calls it is the one that corrects a family. That one and booking put the details in no other table of ours.
+- For anyone else, replacing all of the families changes no reply or refusal of the queries in src/privacy.stet. Those are all that read laptops, shifts or promises, but a new one has to be added by hand.
 
-The proofs take the word of Stet's store, which makes changes one at a time, and of its sign-in.
+Where the proofs stop:
+- They take the word of Stet's store, which makes changes one at a time, and of its sign-in. They say nothing of a call that panics, or of how long one takes.
+- They start from the workshop's date and time. Working those out from the time zone is only tested.
+- The rules about mutations cover this release's changes, and not rows that another one saved. Of those rows, a new release only checks that nobody is on two shifts at once, and won't start if someone is.
+
+## What's checked as it runs
+Only a coordinator can set someone else's name. That's checked on every change, and isn't proved. The proved rules about mutations are checked on every change too.
 
 ## What's only tested
-- Making those lists from the saved rows: their order, the workshop's clock, and the hours that a shift has left.
-- The days and the laptops that are offered, the later day that a family at risk is told, and which shift is named as the cause.
-- That nobody is on two shifts at once, which is also checked on every change.
-- That nothing sent to a volunteer depends on who a family is. Nothing stops a coordinator from typing a name into a laptop's note.
-- Caseworkers who book together, lost replies, crashes, and screens that are out of date. test/busy_workshop.py also races bookings on the built server, with 600 laptops.
+src/supply.tests takes random mixes of bookings, moves, handovers, repairs, canceled shifts, passing time and restarts, on the real server and on a plain model of the rules. It compares the rows on the disk after each step, and covers these:
+- That a valid booking, move or handover is accepted, and which days and laptops are offered.
+- That the lists and the chart are sent the proved forecast, flags and later days, and which promises a canceled shift is said to affect.
+- Taking logged work off a shift, canceling the shifts of someone who stops volunteering, and refusing to enter a shift that has begun or cancel one that's over.
+
+Other tests cover the rest:
+- Which shift is named as the cause of a flag, and why a family has no later day.
+- That each query refuses the roles that it isn't for, and that only a coordinator gives out roles.
+- That a volunteer's own changes tell them nothing about a family, whether it was corrected, moved, given its laptop or canceled, and that its details stay out of the log. Nothing stops a coordinator from typing a name into a laptop's note.
+- Caseworkers who act together, lost replies, crashes, and screens that are out of date. The simulated races try only a few orders each. test/busy_workshop.py also races bookings on the built server, with 600 laptops.
 - Everything on the page.
 
 ## Finding your way
 - src/state.stet has the saved data, src/rules.stet has what every change must follow, and src/access.stet says who may do what.
-- The arithmetic is in src/forecast.stet, coverage.stet, plan.stet and fairness.stet, in that order, and supply.stet feeds it. matching.stet is only a proof.
-- The other files in src/ export what the screens in site/src/ call. Each .tests file tests the file beside it.
+- The arithmetic is in src/forecast.stet, coverage.stet, plan.stet and fairness.stet, in that order, and supply.stet feeds it. meaning.stet says what the saved rows mean, and it, matching.stet and privacy.stet are only for proofs.
+- The other files in src/ export what the screens in site/src/ call. Each .tests file tests the file beside it, apart from model.tests, which is the plain model.
 
 The page uses Stet's look, data tables, dialogs, tabs, toasts, tooltips, combobox and icons. The chart and the two calendars are drawn by hand, since Stet has no part for them here. The chart's totals go in a line above it and not in a tooltip, which would cover the bars. An account's actions are in a dialog and not a menu, so that each role can be explained.
 
