@@ -1,3 +1,4 @@
+import tasks
 import test_tabs { css }
 import server/scenarios { TestClient, wait }
 import ./account { signed_in }
@@ -103,5 +104,23 @@ test "someone who stops volunteering loses their upcoming shifts" with scenarios
     }
 
     expect canceled_days(admin) == [march(2)]
+  })
+}
+
+test "a shift that's sent as its volunteer becomes a caseworker isn't counted on" with scenarios {
+  play(() => {
+    ((ann, ann_id), admin) = (invited("ann"), signed_in("admin"))
+    simulate(only: [], () => {
+      replies = tasks.map_index(2, i => {
+        if i == 0 {
+          return admin.post_call(Server.people.set_role(ann_id, :caseworker))
+        }
+
+        ann.post_call(Server.shifts.add(march(3), at(10), at(12)))
+      })
+
+      expect replies[0].status() == 200 and replies[1].status() is 200 | 403
+      expect admin.send(Server.shifts.rota()).shifts.all(it => it.is_canceled)
+    })
   })
 }
