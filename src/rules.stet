@@ -54,6 +54,12 @@ pub State is saved_state.Stored {
     )
     proved require kept_own_shifts
 
+    kept_volunteers = tx.keeps_rule(
+      "nobody gets a new shift once they've stopped repairing",
+      shifts.all_changes(before.shifts, (_, was, _) => was is not none or not has_stopped(tx)),
+    )
+    proved require kept_volunteers
+
     kept_as_entered = tx.keeps_rule(
       "a shift keeps its times and its logged work, and stays canceled",
       shifts.all_changes(before.shifts, (_, was, now) => stays_as_entered(was, now)),
@@ -173,6 +179,11 @@ fn may_change_shift(tx: Tx, was: Shift?, now: Shift?) -> Bool {
   is_only_canceled =
     shift == Shift { ..earlier, canceled_at: shift.canceled_at } and shift.is_canceled()
   (is_own and earlier.volunteer_id == tx.user_id) or (may(tx, :coordinate) and is_only_canceled)
+}
+
+// `tx.role` is the role that the request arrived with, and the saved one may have changed since.
+fn has_stopped(tx: Tx) -> Bool {
+  tx.members.get(tx.user_id) is some(member) and not roles.with_rank(member.role).may(:repair)
 }
 
 fn stays_as_entered(was: Shift?, now: Shift?) -> Bool {

@@ -92,6 +92,26 @@ test "a shift is its volunteer's, though a coordinator can cancel it" {
   expect broken_rule(:coordinator, db => db.shifts.put("bo", canceled)) == ""
 }
 
+test "nobody gets a new shift once they've stopped repairing" {
+  now = march(1).start_of_day() + 9h
+  var office = saved_state.fake_tx("admin", now, Role.coordinator.rank())
+  ann = members.add_account(edit office, "ann@example.com", members.no_password(), database)
+  role = each(Role.waiting, :volunteer, :caseworker, :coordinator)
+  members.set_role(edit office, ann.id, role.rank(), members.allowed_by_app(), database)
+
+  // Her request arrived while she was still a volunteer.
+  var tx = saved_state.fake_tx(ann.id, now, Role.volunteer.rank()), after = State {}
+  tx.members = office.members
+  after.shifts.insert("new", shift(ann.id, 10, 12))
+  saved_state.run_rules(State {}, after, edit tx)
+  expect tx.broken_rule.map(rule => "{rule.text()}")
+    == if role is :waiting | :caseworker {
+      some("nobody gets a new shift once they've stopped repairing")
+    } else {
+      none
+    }
+}
+
 test "a shift keeps its times and its logged work, and stays canceled" {
   rule = "a shift keeps its times and its logged work, and stays canceled"
   planned = shift("ann", 10, 12)
