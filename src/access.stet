@@ -1,7 +1,7 @@
 // Who may see and do what. Queries and mutations ask these functions, and don't test the user
 // themselves.
 import calls
-import server/backend { User }
+import server/backend { Tx, User }
 import server/private_rows { Private }
 import ./roles { Duty, Role }
 import ./state { Family, FamilyDetails, Laptop, Promise, Shift, State }
@@ -38,6 +38,14 @@ pub fn laptop_to_change(db: State, user: User, number: Int) -> Laptop {
 }
 
 // ## Shifts
+
+// Their role may have changed, and their other shifts been canceled, since the request arrived. The
+// store only notices that if the new rank is lower, and a caseworker's isn't.
+pub fn permit_new_shift(user: User, tx: Tx) {
+  permit(user, :repair)
+  member = tx.members.get(user.id) else panic("the store turns away a member who was removed")
+  if not roles.with_rank(member.role).may(:repair) { fail calls.forbidden(refusal(:repair)) }
+}
 
 pub fn shift(db: State, user: User, id: Str) -> Shift {
   permit(user, :look)

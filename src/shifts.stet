@@ -62,7 +62,7 @@ export mutation add(
   ends: TimeOfDay,
   weeks: Weeks = 1,
 ) {
-  access.permit(user, :repair)
+  access.permit_new_shift(user, tx)
   if ends <= starts {
     fail calls.invalid("A shift has to end after it starts.", field: "ends")
   }
