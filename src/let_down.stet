@@ -1,0 +1,1 @@
+// Promises that were still at risk when their day had passed.
