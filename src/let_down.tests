@@ -1,8 +1,11 @@
-import server/scenarios { wait }
+import random { Rng }
+import server/scenarios { TestClient, wait }
+import ../share/grades { Grade }
+import ../share/hours { Hours }
 import ./booking { Workshop, booking }
 import ./handover { handing }
 import ./laptops { donate }
-import ./main { play }
+import ./main { march, play }
 import ./people { invited }
 import ./promises { families_at_risk }
 import ./shifts { add_shift }
@@ -29,5 +32,83 @@ test "a family whose day has passed doesn't take the laptop of one that's on tra
     expect cy.send(handing(cy, 1, 1)) fails e
       and e.message == "Another family's promise depends on L-001."
     cy.send(handing(cy, 2, 1))
+  })
+}
+
+// ## Living through the forecast
+
+// Shifts are on even days and pickups on odd ones, since a laptop that's finished on a family's own
+// day rightly goes to them ahead of a newer one (NOTES.md). Returns the days of the shifts that are
+// left after some have been canceled.
+fn draw_workshop(ann: TestClient, cy: TestClient, edit rng: Rng) -> List<Int> {
+  shifts = [2, 4, 6, 8, 10].map(day => (day, add_shift(ann, day, 3)))
+  for _ in 0..7 {
+    _ = donate(ann, Grade.all[rng.below(3)], Hours.units(rng.below(4) * 100))
+  }
+
+  for _ in 0..9 {
+    offer = copy cy.send(Server.booking.offers()).by_grade[rng.below(3)]
+    soonest = [1, 3, 5, 7, 9, 11].filter(day => offer.days.has(march(day)))
+    day = soonest.get(rng.below(2)) else continue
+    _ = cy.send(booking("Family", offer.grade, day))
+  }
+
+  var days = List<Int>()
+  for (day, id) in shifts {
+    if rng.chance(0.35) { ann.send(Server.shifts.cancel(id)) } else { days.push(day) }
+  }
+
+  days
+}
+
+fn repair_the_oldest(volunteer: TestClient, hours: Int) {
+  var unspent = hours
+  for laptop in volunteer.send(Server.laptops.in_stock()) {
+    needed = laptop.minutes_left / 60
+    worked = min(unspent, needed)
+    if worked == 0 { continue }
+    log_work(
+      volunteer,
+      laptop.number,
+      Hours.units(worked * 100),
+      Hours.units((needed - worked) * 100),
+    )
+    unspent -= worked
+  }
+}
+
+// Everyone whose day has come asks for a laptop, in any order, and takes any that's offered.
+fn serve_whoever_comes(caseworker: TestClient, today: Int, edit rng: Rng) {
+  var waiting = caseworker.send(Server.promises.open()).filter(it => it.day <= march(today))
+  rng.shuffle(edit waiting)
+  for promise in waiting {
+    free = caseworker.send(Server.handover.choices(promise.number)).free
+    laptop = rng.choice(free) else continue
+    caseworker.send(handing(caseworker, promise.number, laptop.number))
+  }
+}
+
+test "if the shifts go as forecast, each family has a laptop by the day that it was told" (
+  seed: u32,
+) with scenarios {
+  set_time_limit(5m)
+  play(() => {
+    ((ann, _), (cy, _)) = (invited("ann"), invited("cy", :caseworker))
+    var rng = random.new(seed)
+    shift_days = draw_workshop(ann, cy, edit rng)
+    told = Map.of(cy.send(Server.promises.open()), it => {
+      (it.number, if it.status is :at_risk { it.later_day } else { some(it.day) })
+    })
+
+    wait(3h)
+    for today in 1..=11 {
+      if shift_days.has(today) { repair_the_oldest(ann, 3) }
+      serve_whoever_comes(cy, today, edit rng)
+      for unserved in cy.send(Server.promises.open()) {
+        if told[unserved.number] is some(day) { expect march(today) < day }
+      }
+
+      wait(24h)
+    }
   })
 }
