@@ -2,7 +2,7 @@
 
 ## Open questions
 - **Does a promise at risk still count as promised?** We say yes. It counts against every later day, and no new booking can take the laptop that it's waiting for. So a family waiting for a grade A laptop that isn't coming can hold back one of a lower grade, until a caseworker moves or cancels their promise. That's the stricter reading of "never outnumber".
-- **Can a promise at risk take the laptop of a newer one that's on track?** We say not just to be served late, since that would break two promises in place of one. It waits for the first suitable laptop that no promise on track needs, and no older one at risk. So the oldest family can be left with no day at all while newer ones keep theirs, and the page then says that the laptops are held for others.
+- **Can a promise at risk take the laptop of a newer one that's on track?** We say not just to be served late, since that would break two promises in place of one. It waits for the first suitable laptop that no promise on track needs, and no older one at risk. So the oldest family can be left with no day at all while newer ones keep theirs, and the page then says that the laptops are held for others. The alternative is that it takes the next laptop, and each newer family slips back one, with all of them flagged.
 - **Can a laptop be picked up on the day of the shift that finishes it?** We say no. It counts from the next day, or from the moment that someone records it as finished.
 - **Is a promise as new as its booking, or as its last move?** As its booking. A family that was let down once doesn't go to the back of the line.
 
@@ -16,7 +16,8 @@ Who may see and do what:
 Promises:
 - A new promise never makes promised laptops outnumber suitable finished ones on any day, even when two caseworkers book together. A suitable laptop has the promised grade or a better one.
 - No booking, move or handover puts another family's promise at risk, or makes one that's at risk wait longer.
-- When supply falls, the newest affected promises are flagged first. A promise is flagged only if it can't be kept along with the older ones that can.
+- When supply falls, the newest affected promises are flagged first. A promise is flagged only if it can't be kept along with the older ones that can, or if it was let down.
+- A promise that's at risk after its day has passed has been let down. It stays flagged until a laptop is free for it that no promise on track needs, and no older one at risk.
 - Nobody is promised a day that has passed.
 - A family gets one finished laptop of at least the promised grade, and no laptop goes to two families.
 - A promise that was collected or canceled stays that way, and every promise keeps its family.
@@ -34,9 +35,9 @@ Laptops and shifts:
 - Days and times are the workshop's, in the time zone that a coordinator sets. That's UTC at first.
 - A shift can't be entered once it has begun, or canceled once it has ended, and it ends on the day that it starts.
 - A shift counts until it ends. Work that its volunteer logs after it has begun comes off it, so those hours aren't counted twice. Hours that nobody has logged by its end are dropped, which can put a promise at risk until they're logged.
-- When a volunteer is disabled, or given a role that doesn't repair, their upcoming shifts are canceled.
-- A flag goes away by itself when supply comes back, and that family may then need the laptop of a newer promise, which is flagged in its place. Nothing cancels or moves a promise but a person.
+- When a volunteer is disabled, or given a role that doesn't repair, their upcoming shifts are canceled, and one that's still on its way is refused.
+- A flag goes away by itself when supply comes back by the promised day, even if that's a laptop that's finished on the day itself. That family may then need the laptop of a newer promise, which is flagged in its place. Nothing cancels or moves a promise but a person.
 - A move isn't offered if it would put someone else at risk. That can rule out even a later day, and the family then keeps the day that it has.
 - A promise at risk names the canceled shift that put it there, until it's back on track. If passing time alone rescues it and then flags it again, with nothing saved in between, it still names that shift.
-- A family that misses its day keeps its laptop until a caseworker moves or cancels the promise.
+- A family that doesn't come on its day keeps its laptop, and its place in line, until a caseworker moves or cancels the promise.
 - A laptop can be handed over early, if that harms nobody. A handover can't be undone, but a scrapped laptop can be brought back.

@@ -21,7 +21,7 @@ Open http://127.0.0.1:8081 and sign in with those, as the first coordinator. Set
 ## What's proved
 About the forecast and the flags, for any saved laptops, shifts and promises:
 - A laptop in repair is forecast for the first day when earlier shifts cover its work and that of every older laptop, if that's within eight weeks. Every laptop in the workshop counts, and so does every shift that isn't over or canceled, on its own day and less the work logged on it.
-- Every open promise counts, oldest first. Each one that isn't flagged can have a suitable laptop of its own by its day. One is flagged only if it can't be kept along with the older ones that aren't, so the newest are flagged first.
+- Every open promise counts, oldest first. Each one that isn't flagged can have a suitable laptop of its own by its day. One is flagged only if it can't be kept along with the older ones that aren't, so the newest are flagged first, or if it's listed as let down (NOTES.md). Keeping that list is only tested.
 - A promise at risk is given the first later day that fits beside the promises on track and the older ones at risk, or none if no day fits. All of those days can be kept together.
 - A booking or a move passes its check exactly when its day is within the next eight weeks, that promise isn't flagged, no other is newly flagged or has to wait longer, and it raises no day's promised total above the suitable finished ones.
 - Booking and moving save the terms that were asked for, and change no other promise. After a booking, the promised laptops that it adds to don't outnumber the suitable finished ones, on its day or any later one.
@@ -30,7 +30,7 @@ About every mutation, including any that's added later:
 - None saves a booking, a move or a handover without that check, or the handover's check that no other family is harmed. The mutations run those checks on every call, inside the transaction.
 - A family collects one finished laptop of at least the promised grade. No laptop goes to two families, or changes afterward.
 - A new promise goes to the back of the line, a closed one stays closed, and no promise loses its family.
-- None puts anyone on two shifts at once, changes a shift's day or times, or brings back a canceled shift.
+- None adds a shift for someone whose saved role doesn't repair, puts anyone on two shifts at once, changes a shift's day or times, or brings back a canceled shift.
 - Only the roles in NOTES.md change laptops, shifts, promises, families and the time zone.
 
 About the families:
@@ -52,6 +52,7 @@ src/supply.tests takes random mixes of bookings, moves, handovers, repairs, canc
 - Taking logged work off a shift, canceling the shifts of someone who stops volunteering, and refusing to enter a shift that has begun or cancel one that's over.
 
 Other tests cover the rest:
+- That if the shifts go as forecast, each family has its laptop by the day that it was told, even after others were let down. That test has no shifts on pickup days. The proofs are each about one moment.
 - Which shift is named as the cause of a flag, and why a family has no later day.
 - That each query refuses the roles that it isn't for, and that only a coordinator gives out roles.
 - That a volunteer's own changes tell them nothing about a family, whether it was corrected, moved, given its laptop or canceled, and that its details stay out of the log. Nothing stops a coordinator from typing a name into a laptop's note.
@@ -60,7 +61,7 @@ Other tests cover the rest:
 
 ## Finding your way
 - src/state.stet has the saved data, src/rules.stet has what every change must follow, and src/access.stet says who may do what.
-- The arithmetic is in src/forecast.stet, coverage.stet, plan.stet and fairness.stet, in that order, and supply.stet feeds it. meaning.stet says what the saved rows mean, and it, matching.stet and privacy.stet are only for proofs.
+- The arithmetic is in src/forecast.stet, coverage.stet, plan.stet and fairness.stet, in that order, and supply.stet feeds it. let_down.stet remembers which promises are too late to keep. meaning.stet says what the saved rows mean, and it, matching.stet and privacy.stet are only for proofs.
 - The other files in src/ export what the screens in site/src/ call. Each .tests file tests the file beside it, apart from model.tests, which is the plain model.
 
 The page uses Stet's look, data tables, dialogs, tabs, toasts, tooltips, combobox and icons. The chart and the two calendars are drawn by hand, since Stet has no part for them here. The chart's totals go in a line above it and not in a tooltip, which would cover the bars. An account's actions are in a dialog and not a menu, so that each role can be explained.

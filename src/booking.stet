@@ -6,6 +6,7 @@ import ../share/grades { Grade }
 import ./access
 import ./fairness
 import ./forecast { Day, horizon }
+import ./let_down
 import ./meaning
 import ./promises { Agreement }
 import ./state { FamilyDetails, Promise, State, Terms }
@@ -30,7 +31,9 @@ fn next_number(db: State) -> Int { db.promises.size() + 1 }
 
 fn offers_for(db: State, now: Moment, number: Int) -> Offers {
   clock = db.local_time(now)
-  plan = supply.plan_of(db, clock)
+
+  // A move first notes who has been let down since the last change, so its offers have to too.
+  plan = supply.plan_of(State { ..copy db, let_down: let_down.numbers(db, now) }, clock)
   by_grade = Grade.all.map(grade => {
     days = fairness.open_days(plan, number, grade).map(day => supply.date_of(day, clock.date))
     Offer { grade, days }
@@ -101,6 +104,7 @@ export mutation move(user: User, edit db: State, edit tx: Tx, seen: Seen<Agreeme
   (number, promise) = (seen.value.number, promises.as_seen(db, user, seen))
   before = copy db
   db.promises.put(number, Promise { ..promise, terms })
+  let_down.update(before, edit db, tx.now)
   if not supply.may_promise(before, db, tx.now, number) {
     fail refusal(before, tx.now, number, terms)
   }

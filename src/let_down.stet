@@ -1,1 +1,30 @@
-// Promises that were still at risk when their day had passed.
+// Promises that are still at risk when their day has passed.
+//
+// Such a promise counts as due today, like one whose family didn't come. If the two weren't told
+// apart, it would take the next laptop to be finished, even from a family that's on track.
+import ./impact
+import ./state { State }
+import ./supply
+
+// `db.let_down` has those as of the last change, and more days may have passed since.
+pub fn numbers(db: State, now: Moment) -> List<Int> {
+  clock = db.local_time(now)
+  passed = db.open_promises().filter(((_, promise)) => promise.terms.day < clock.date)
+  if passed.is_empty() { return [] }
+  flagged = impact.at_risk(db, clock)
+  passed.map(((number, _)) => number).filter(number => flagged.has(number))
+}
+
+// Whoever was let down `before` a change stays so, unless it gives them new terms, or leaves a
+// laptop free for them today.
+pub fn update(before: State, edit db: State, now: Moment) {
+  claim identical(db, State { ..old db, let_down: db.let_down })
+
+  db.let_down = numbers(before, now).filter(number => {
+    db.promises.get(number)?.terms == before.promises.get(number)?.terms
+  })
+
+  if db.let_down.is_empty() { return }
+  plan = supply.plan_of(db, db.local_time(now))
+  db.let_down.retain(number => plan.later_days.get(number) != 0)
+}

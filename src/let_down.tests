@@ -2,12 +2,12 @@ import random { Rng }
 import server/scenarios { TestClient, wait }
 import ../share/grades { Grade }
 import ../share/hours { Hours }
-import ./booking { Workshop, booking }
+import ./booking { Workshop, booking, moving, small_workshop }
 import ./handover { handing }
-import ./laptops { donate }
+import ./laptops { donate, scrap }
 import ./main { march, play }
 import ./people { invited }
-import ./promises { families_at_risk }
+import ./promises { families_at_risk, seen_promise }
 import ./shifts { add_shift }
 import ./work { log_work }
 
@@ -32,6 +32,34 @@ test "a family whose day has passed doesn't take the laptop of one that's on tra
     expect cy.send(handing(cy, 1, 1)) fails e
       and e.message == "Another family's promise depends on L-001."
     cy.send(handing(cy, 2, 1))
+  })
+}
+
+test "a family that was let down is back on track once a laptop is free for it" with scenarios {
+  play(() => {
+    Workshop { ann, cy, .. } = okafor_is_let_down()
+    log_work(ann, 1, 3, 0)
+    match each("repair", "cancel", "move") {
+      "repair" => log_work(ann, 2, 3, 0)
+      "cancel" => cy.send(Server.promises.cancel(seen_promise(cy, 2)))
+      else => {
+        _ = donate(ann, :c, 0)
+        cy.send(moving(cy, 2, :c, 6))
+      }
+    }
+
+    expect families_at_risk(cy).is_empty()
+    cy.send(handing(cy, 1, 1))
+  })
+}
+
+test "a family that didn't come isn't flagged ahead of a newer one" with scenarios {
+  play(() => {
+    Workshop { ann, cy, .. } = small_workshop()
+    _ = (cy.send(booking("Diaz", :c, 1)), cy.send(booking("Novak", :c, 9)))
+    wait(24h)
+    for number in [2, 3] { scrap(ann, number) }
+    expect families_at_risk(cy) == ["Novak"]
   })
 }
 

@@ -23,7 +23,12 @@ pub data Shift {
 pub data Rows { laptops: List<Laptop> = [], shifts: List<Shift> = [], promises: List<Promise> = [] }
 
 // The workshop's clock is always a little past the hour.
-pub data Model { rows: Rows = Rows {}, hours_since_march: Int = 9, zone_offset: Int = 0 }
+pub data Model {
+  rows: Rows = Rows {},
+  hours_since_march: Int = 9,
+  zone_offset: Int = 0,
+  let_down: Set<Int> = Set(),
+}
 
 pub fn Model.today(self) -> Int { (@hours_since_march + @zone_offset).floor_div(24) + 1 }
 pub fn Model.hour(self) -> Int { (@hours_since_march + @zone_offset).floor_mod(24) }
@@ -94,7 +99,11 @@ pub fn Model.at_risk(self) -> Map<Int, Int?> {
   for i, promise in @rows.promises {
     if promise.ending is not :open { continue }
     need = @need(promise)
-    if serves_all(coming, held + [need]) { held.push(need) } else { flagged.push(i + 1) }
+    if not @let_down.has(i + 1) and serves_all(coming, held + [need]) {
+      held.push(need)
+    } else {
+      flagged.push(i + 1)
+    }
   }
 
   var told = Map<Int, Int?>()
@@ -107,6 +116,16 @@ pub fn Model.at_risk(self) -> Map<Int, Int?> {
   }
 
   told
+}
+
+// A family whose day has passed, and that was at risk `before` this step, stays at risk until a
+// laptop is free for it today.
+pub fn Model.settle(edit self, before: Model) {
+  @let_down =
+    Set.of(before.at_risk().keys().filter(number => @rows.promises[number - 1].day < @today()))
+  for number, later in @at_risk() {
+    if later == @today() { _ = @let_down.swap_remove(number) }
+  }
 }
 
 // ## What may be saved
@@ -143,6 +162,7 @@ pub fn Model.promising(self, number: Int, promise: Promise) -> Model? {
     after.rows.promises[number - 1] = promise
   }
 
+  after.settle(self)
   if after.at_risk().has(number) or harms_a_family(self, after) or overpromises(self, after) {
     return none
   }

@@ -3,20 +3,20 @@ import ../share/grades { Grade }
 import ./coverage { Ledger, Slot, can_all_be_served, is_enough }
 import ./forecast { Day }
 
-// An open promise, by its number.
-pub data Booking { number: Int, slot: Slot }
+// An open promise, by its number. One that was let down is too late to keep (let_down.stet).
+pub data Booking { number: Int, slot: Slot, is_let_down: Bool = false }
 
-pub data Standing { number: Int, slot: Slot, is_at_risk: Bool }
+pub data Standing { number: Int, slot: Slot, is_let_down: Bool, is_at_risk: Bool }
 
 spec fn on_track(standings: [Standing]) -> [Slot] {
   standings.filter(it => not it.is_at_risk).map(it => it.slot)
 }
 
-// A promise is flagged just when it doesn't fit beside the older ones that aren't. So a newer
-// promise never decides what happens to an older one.
+// A promise is flagged just when it was let down, or doesn't fit beside the older ones that aren't
+// flagged. So a newer promise never decides whether an older one is kept on time.
 spec fn flags_newest_first(stock: [Slot], standings: [Standing]) -> Bool {
   every i, it in standings {
-    it.is_at_risk == not is_enough(stock, on_track(standings[..i]) + [it.slot])
+    it.is_at_risk == (it.is_let_down or not is_enough(stock, on_track(standings[..i]) + [it.slot]))
   }
 }
 
@@ -66,7 +66,9 @@ pub fn Plan.new(stock: [Slot], bookings: [Booking]) -> Plan {
 
   claim result.stock == stock and result.standings.size == bookings.size
   claim every i, it in result.standings {
-    it.number == bookings[i].number and it.slot == bookings[i].slot
+    it.number == bookings[i].number
+      and it.slot == bookings[i].slot
+      and it.is_let_down == bookings[i].is_let_down
   }
 
   var ledger = Ledger(stock), standings = List<Standing>()
@@ -75,13 +77,16 @@ pub fn Plan.new(stock: [Slot], bookings: [Booking]) -> Plan {
       and ledger.held == on_track(standings)
       and standings.size == done
     invariant every i, it in standings {
-      it.number == bookings[i].number and it.slot == bookings[i].slot
+      it.number == bookings[i].number
+        and it.slot == bookings[i].slot
+        and it.is_let_down == bookings[i].is_let_down
     }
 
     invariant flags_newest_first(stock, standings)
 
-    is_at_risk = not ledger.hold(booking.slot)
-    standings.push(Standing { number: booking.number, slot: booking.slot, is_at_risk })
+    Booking { number, slot, is_let_down } = booking
+    is_at_risk = is_let_down or not ledger.hold(slot)
+    standings.push(Standing { number, slot, is_let_down, is_at_risk })
   }
 
   later_days = hold_for_later(ledger, standings)
@@ -130,10 +135,13 @@ proof fn same_days_hold_the_same(standings: [Standing], a: Map<Int, Day>, b: Map
 }
 
 // Every family whose promise isn't flagged can have a suitable laptop of its own by its day. And a
-// flag is never needless: that family can't have one without an older promise being broken.
+// flag is never needless: that family has been let down already, or can't have one without an
+// older promise being broken.
 pub proof fn flags_can_be_trusted(plan: Plan, i: Size) {
   claim can_all_be_served(plan.stock, on_track(plan.standings))
-  claim if i < plan.standings.size and plan.standings[i].is_at_risk {
+  claim if i < plan.standings.size
+      and plan.standings[i].is_at_risk
+      and not plan.standings[i].is_let_down {
     not can_all_be_served(plan.stock, on_track(plan.standings[..i]) + [plan.standings[i].slot])
   }
 
@@ -147,14 +155,16 @@ pub proof fn flags_can_be_trusted(plan: Plan, i: Size) {
 }
 
 // The later days can all be kept, without breaking a promise that's on track. And a later day
-// really is later: nobody is flagged and then told a day that they were already promised.
+// really is later: nobody is flagged and then told a day that they were already promised. For a
+// family that was let down, even today is later.
 pub proof fn later_days_can_be_trusted(plan: Plan, i: Size) {
   claim can_all_be_served(
     plan.stock,
     on_track(plan.standings) + held_later(plan.standings, plan.later_days),
   )
   claim if i < plan.standings.size and plan.later_days.get(plan.standings[i].number) is some(day) {
-    plan.standings[i].is_at_risk and day > plan.standings[i].slot.day
+    plan.standings[i].is_at_risk
+      and (day > plan.standings[i].slot.day or plan.standings[i].is_let_down)
   }
 
   spec standings = plan.standings
@@ -205,7 +215,7 @@ pub fn Plan.promised_by(self, day: Int, minimum: Grade) -> Int {
 }
 
 pub fn Plan.bookings(self) -> List<Booking> {
-  @standings.map(it => Booking { number: it.number, slot: it.slot })
+  @standings.map(it => Booking { number: it.number, slot: it.slot, is_let_down: it.is_let_down })
 }
 
 // The plan as it would be with that promise moved, or added as the newest.

@@ -9,12 +9,23 @@ pub State is saved_state.Stored {
   staff_role = Role.coordinator.rank()  // The lowest rank for an export that takes `Staff`.
 
   fn add_to_change(before: State, edit after: State, edit tx: Tx) {
+    if not was_checked_for_harm(before, after) { let_down.update(before, edit after, tx.now) }
     impact.forget_recovered(before, edit after, tx.now)
   }
 
   fn rules(before: State, after: State, edit tx: Tx) {
-    // A new table won't compile until it's listed here. `setbacks` only explains a flag.
-    State { time_zone: _, names, laptops, work, shifts, promises, families, setbacks: _ } = after
+    // A new table won't compile until it's listed here. `add_to_change` looks after the last two.
+    State {
+      time_zone: _,
+      names,
+      laptops,
+      work,
+      shifts,
+      promises,
+      families,
+      setbacks: _,
+      let_down: _,
+    } = after
 
     own_name =
       names.all_changes(before.names, (id, _, _) => id == tx.user_id or may(tx, :coordinate))
@@ -152,6 +163,14 @@ spec fn are_apart(one: Shift, other: Shift) -> Bool {
 }
 
 pub proof fn a_new_workshop_has_no_double_shift() { claim State {}.has_no_double_shift() }
+
+// A booking, a move or a handover has to be saved just as it was checked.
+fn was_checked_for_harm(before: State, after: State) -> Bool {
+  if after.promises.size() > before.promises.size() { return true }
+  not after.promises.all_changes(before.promises, (_, was, now) => {
+    was?.terms == now?.terms and now?.outcome is not some(:collected(_))
+  })
+}
 
 fn may(tx: Tx, duty: Duty) -> Bool { roles.with_rank(tx.role).may(duty) }
 

@@ -11,6 +11,7 @@ import server/saved_state { Tx }
 import server/store
 import ../share/grades { Grade }
 import ./impact
+import ./let_down
 import ./meaning
 import ./roles { Duty, Role }
 import ./supply
@@ -152,6 +153,9 @@ pub type State {
 
   // The id of the shift whose cancellation put a promise at risk, by the promise's number.
   pub setbacks: store.Table<Int, Text> = store.Table(),
+
+  // The numbers of the promises that are waiting for a laptop after their day (let_down.stet).
+  pub let_down: List<Int> = [],
 }
 
 pub State is store.Tables

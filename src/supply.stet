@@ -100,9 +100,10 @@ pub fn plan_of(db: State, clock: LocalTime, without_shift: Text? = none) -> Plan
     result.standings[i].number == number
       and result.standings[i].slot.grade == promise.terms.grade
       and result.standings[i].slot.day == meaning.due(promise, clock)
+      and result.standings[i].is_let_down == db.let_down.has(number)
   }
 
-  bookings = db.open_promises().map(((number, promise)) => booking(number, promise, clock.date))
+  bookings = db.open_promises().map(((number, promise)) => booking(db, number, promise, clock.date))
   made = Plan(forecast_stock(db, clock, without_shift), bookings)
   prove plan.promised(made) == open.map(((_, promise)) => Slot {
     grade: promise.terms.grade,
@@ -160,9 +161,13 @@ fn slots_of(laptops: [Expected]) -> List<Slot> {
 }
 
 // A family that has missed its day may come at any time, so its promise is due today.
-fn booking(number: Int, promise: Promise, today: Date) -> Booking {
+fn booking(db: State, number: Int, promise: Promise, today: Date) -> Booking {
   day = time.days_between(today, promise.terms.day).clamp(0, horizon)
-  Booking { number, slot: Slot { grade: promise.terms.grade, day } }
+  Booking {
+    number,
+    slot: Slot { grade: promise.terms.grade, day },
+    is_let_down: db.let_down.has(number),
+  }
 }
 
 // Whether a change may give that promise the terms that it has `after`.

@@ -72,6 +72,7 @@ test "the server agrees with a plain workshop, through any mix of steps" (seed: 
 // ## The steps
 
 fn Trial.take_step(edit self, step: Step) {
+  before = copy @model
   match step {
     :donate => @donate()
     :correct => @correct()
@@ -99,6 +100,8 @@ fn Trial.take_step(edit self, step: Step) {
       start([])
     }
   }
+
+  @model.settle(before)
 }
 
 fn Trial.one_of<T: Copy>(edit self, choices: [T]) -> T { @rng.choice(choices) else never }
