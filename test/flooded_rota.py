@@ -1,5 +1,8 @@
 #!/usr/bin/env python3
-"""One volunteer enters far too many shifts, and a coordinator has to be able to disable them."""
+"""Volunteers enter some 40,000 shifts, which takes them a few seconds.
+
+Every screen still has to answer, and a coordinator has to be able to disable them.
+"""
 import json
 import os
 import re
@@ -8,9 +11,11 @@ import time
 import urllib.request
 from datetime import date, timedelta
 from http.cookiejar import CookieJar
+from itertools import accumulate, product
 
 URL = os.environ["URL"]
 PASSWORD = "a-password"
+MAX_SECONDS = 10  # far more than any call needs, to allow for a slow machine
 
 
 def new_browser():
@@ -53,14 +58,55 @@ def add_shifts(volunteer, day, starts, ends):
     call(volunteer, "shifts/add", day=str(day), starts=starts, ends=ends, weeks=12)
 
 
+# Each of these gives one day's shifts, as their lengths in seconds.
+FLOODS = {
+    "ann": [60] * 220,
+    "bo": [60 * minutes for minutes in range(1, 53)],
+    "cy": [1] * 220,
+}
+
+SCREENS = ["overview/get", "booking/offers", "promises/open", "laptops/in_stock", "shifts/rota"]
+
+
+def promptly(browser, export, **arguments):
+    start = time.monotonic()
+    reply = call(browser, export, **arguments)
+    seconds = time.monotonic() - start
+    print(f"{export}: {seconds * 1000:.0f} ms")
+    assert seconds < MAX_SECONDS, f"{export} took {seconds:.0f} s"
+    return reply
+
+
+def promise_some_laptops(admin, today):
+    for i in range(90):
+        details = {"model": f"Model {i}", "grade": "cba"[i % 3], "donated_on": str(today)}
+        call(admin, "laptops/add", details=details, hours_left=10)
+    for i in range(60):
+        offer = call(admin, "booking/offers")["by_grade"][i % 3]
+        terms = {"grade": offer["grade"], "day": offer["days"][0]}
+        call(admin, "booking/book", terms=terms, family={"name": f"Family {i}"})
+
+
 def run():
     admin = signed_in("admin")
     today = date.fromisoformat(call(admin, "workshop/clock")["today"])
-    ann, ann_id = invited(admin, "ann")
-    for i in range(1500):
-        add_shifts(ann, today + timedelta(2 + i % 7), i // 7 * 60, i // 7 * 60 + 60)
-    call(admin, "people/set_disabled", id=ann_id, is_disabled=True)
-    assert all(it["is_canceled"] for it in call(admin, "shifts/rota")["shifts"])
+    ids = []
+    for name, lengths in FLOODS.items():
+        volunteer, its_id = invited(admin, name)
+        ids.append(its_id)
+
+        # These start in two days, so that none of them begins while the script runs.
+        for day, (ends, length) in product(range(2, 9), zip(accumulate(lengths), lengths)):
+            add_shifts(volunteer, today + timedelta(day), ends - length, ends)
+    promise_some_laptops(admin, today)
+
+    for its_id in ids:
+        for export in SCREENS:
+            promptly(admin, export)
+        promptly(admin, "people/set_disabled", id=its_id, is_disabled=True)
+
+    assert all(it["is_canceled"] for it in promptly(admin, "shifts/rota")["shifts"])
+    assert all(it["status"] == "at_risk" and it["cause"] for it in promptly(admin, "promises/open"))
 
 
 settings = {"ADMIN_EMAIL": "admin@example.com", "ADMIN_PASSWORD": PASSWORD, "SMTP": "log"}
