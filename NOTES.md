@@ -35,7 +35,7 @@ Laptops and shifts:
 - Days and times are the workshop's, in the time zone that a coordinator sets. That's UTC at first.
 - A shift can't be entered once it has begun, or canceled once it has ended, and it ends on the day that it starts.
 - A shift counts until it ends. Work that its volunteer logs after it has begun comes off it, so those hours aren't counted twice. Hours that nobody has logged by its end are dropped, which can put a promise at risk until they're logged.
-- When a volunteer is disabled, or given a role that doesn't repair, their upcoming shifts are canceled, and one that's still on its way is refused.
+- When a volunteer is disabled, or given a role that doesn't repair, their upcoming shifts are canceled, and one that's still on its way is refused. If they had several on one day, the last that they entered is named as the cause of that day's flags.
 - A flag goes away by itself when supply comes back by the promised day, even if that's a laptop that's finished on the day itself. That family may then need the laptop of a newer promise, which is flagged in its place. Nothing cancels or moves a promise but a person.
 - A move isn't offered if it would put someone else at risk. That can rule out even a later day, and the family then keeps the day that it has.
 - A promise at risk names the canceled shift that put it there, until it's back on track. If passing time alone rescues it and then flags it again, with nothing saved in between, it still names that shift.

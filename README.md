@@ -57,6 +57,7 @@ Other tests cover the rest:
 - That each query refuses the roles that it isn't for, and that only a coordinator gives out roles.
 - That a volunteer's own changes tell them nothing about a family, whether it was corrected, moved, given its laptop or canceled, and that its details stay out of the log. Nothing stops a coordinator from typing a name into a laptop's note.
 - Caseworkers who act together, lost replies, crashes, and screens that are out of date. The simulated races try only a few orders each. test/busy_workshop.py also races bookings on the built server, with 600 laptops.
+- That the screens still answer, and a volunteer can still be disabled, after test/flooded_rota.py has entered 40,000 shifts.
 - Everything on the page.
 
 ## Finding your way

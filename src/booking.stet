@@ -1,6 +1,7 @@
 // Offering days, and promising one to a family.
 import calls { Seen }
 import time { Date }
+import zone { LocalTime }
 import server/backend { Now, Tx, User }
 import ../share/grades { Grade }
 import ./access
@@ -83,16 +84,24 @@ export mutation book(
     fail refusal(before, tx.now, number, terms)
   }
 
-  prove every day: Day {
+  proof new_promise_counts(before, db, clock, number)
+  number
+}
+
+proof fn new_promise_counts(before: State, after: State, clock: LocalTime, number: Int) {
+  require before.promises.row(number) is none
+    and after.promises.differs_only_at(before.promises, number)
+  claim every day: Day {
     every minimum: Grade {
-      if time.days_between(clock.date, terms.day) <= day and terms.grade.suits(minimum) {
-        meaning.promised_by(db, clock, day, minimum)
+      if after.promises.row(number) is some(new)
+          and new.outcome is :open
+          and time.days_between(clock.date, new.terms.day) <= day
+          and new.terms.grade.suits(minimum) {
+        meaning.promised_by(after, clock, day, minimum)
           > meaning.promised_by(before, clock, day, minimum)
       }
     }
   }
-
-  number
 }
 
 export mutation move(user: User, edit db: State, edit tx: Tx, seen: Seen<Agreement>, terms: Terms) {

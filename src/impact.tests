@@ -3,10 +3,10 @@ import server/scenarios { wait }
 import ./account { signed_in }
 import ./booking { Workshop, booking, small_workshop }
 import ./laptops { donate, scrap }
-import ./main { play }
+import ./main { march, play }
 import ./people { id_of, invited }
 import ./promises { families_at_risk }
-import ./shifts { add_shift }
+import ./shifts { add_shift, at }
 
 // Okafor is promised the A on the 6th, Novak the B on the 3rd, and Diaz the C on the shelf.
 fn booked_workshop() -> Workshop {
@@ -99,6 +99,20 @@ test "an older promise that's back on track can put a newer one at risk" with sc
     _ = add_shift(ann, 2, 3)
     expect families_at_risk(cy) == ["Novak"]
     expect cy.open_tab("/promises").has_text(css(".risk .cause"), "an older promise needs")
+  })
+}
+
+test "when a volunteer leaves, each promise names the day that put it at risk" with scenarios {
+  play(() => {
+    (Workshop { ann, cy, .. }, admin) = (small_workshop(), signed_in("admin"))
+    ann.send(Server.shifts.add(march(2), at(14), at(15)))
+    _ = (cy.send(booking("Okafor", :b, 3)), cy.send(booking("Novak", :c, 1)))
+    _ = add_shift(ann, 7, 6)
+    _ = cy.send(booking("Diaz", :a, 9))
+    admin.send(Server.people.set_disabled(id_of(admin, "ann"), true))
+    expect cy.send(Server.promises.open()).map(it => (it.family, it.cause?.day))
+      == [("Novak", none), ("Okafor", march(2)), ("Diaz", march(7))]
+    expect cy.send(Server.shifts.rota()).shifts.map(it => it.affected) == [0, 1, 0, 1]
   })
 }
 

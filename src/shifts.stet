@@ -31,19 +31,23 @@ pub data Rota { today: Date, time_zone: Text, shifts: List<ListedShift> }
 export query rota(user: User, db: State, now: Now) -> Rota {
   access.permit(user, :look)
   clock = db.local_time(now)
-  flagged = impact.at_risk(db, clock)
-  var shifts = db.shifts_from(clock.date.monday()).map(((id, shift)) => ListedShift {
-    id,
-    volunteer: account.name_of(db, shift.volunteer_id),
-    day: shift.day,
-    starts: shift.starts,
-    ends: shift.ends,
-    minutes: shift.length(),
-    is_mine: access.is_own_shift(user, shift),
-    is_canceled: shift.is_canceled(),
-    is_over: shift.is_over(clock),
-    may_cancel: access.may_cancel(user, shift) and shift.is_to_come(clock),
-    affected: impact.affected_by(db, clock, flagged, id, shift).size,
+  rows = db.shifts_from(clock.date.monday())
+  affected = impact.affected_by(db, clock, rows)
+  var shifts = List.filled_by(rows.size, i => {
+    (id, shift) = rows[i]
+    ListedShift {
+      id,
+      volunteer: account.name_of(db, shift.volunteer_id),
+      day: shift.day,
+      starts: shift.starts,
+      ends: shift.ends,
+      minutes: shift.length(),
+      is_mine: access.is_own_shift(user, shift),
+      is_canceled: shift.is_canceled(),
+      is_over: shift.is_over(clock),
+      may_cancel: access.may_cancel(user, shift) and shift.is_to_come(clock),
+      affected: affected[i].size,
+    }
   })
 
   shifts.sort_by(shift => (shift.day.day_number(), shift.starts.ms_since_midnight()))
@@ -96,23 +100,28 @@ fn check_start(day: Date, starts: TimeOfDay, clock: LocalTime) {
 export mutation cancel(user: User, edit db: State, now: Now, id: Text) {
   shift = access.shift_to_cancel(db, user, id)
   if shift.is_canceled() { return }
-  if shift.is_over(db.local_time(now)) { fail calls.invalid("That shift is already over.") }
-  call_off(edit db, id, shift, now)
+  clock = db.local_time(now)
+  if shift.is_over(clock) { fail calls.invalid("That shift is already over.") }
+  flagged = impact.at_risk(db, clock)
+  db.shifts.put(id, Shift { ..shift, canceled_at: now })
+  _ = impact.blame(edit db, clock, id, flagged)
 }
 
-// For someone who has stopped volunteering, so that nobody counts on their hours.
+// For someone who has stopped volunteering, so that nobody counts on their hours. However many
+// shifts they have, this has to finish, so a day's last shift takes the blame for all of that
+// day's.
 pub fn cancel_all(edit db: State, volunteer_id: Str, now: Moment) {
   clock = db.local_time(now)
-  for (id, shift) in db.shifts_from(clock.date) {
-    if shift.volunteer_id == volunteer_id and shift.is_to_come(clock) {
-      call_off(edit db, id, shift, now)
+  theirs = db.shifts_from(clock.date).filter(((_, shift)) => {
+    shift.volunteer_id == volunteer_id and shift.is_to_come(clock)
+  })
+
+  var flagged = impact.at_risk(db, clock)
+  for i, (id, shift) in theirs {
+    db.shifts.put(id, Shift { ..shift, canceled_at: now })
+    is_last_that_day = i + 1 == theirs.size or theirs[i + 1].1.day != shift.day
+    if is_last_that_day and impact.is_in_forecast(shift, clock) {
+      flagged = impact.blame(edit db, clock, id, flagged)
     }
   }
-}
-
-fn call_off(edit db: State, id: Str, shift: Shift, now: Moment) {
-  clock = db.local_time(now)
-  affected = impact.affected_by(db, clock, impact.at_risk(db, clock), id, shift)
-  for number in affected { db.setbacks.put(number, id) }
-  db.shifts.put(id, Shift { ..shift, canceled_at: now })
 }

@@ -13,9 +13,18 @@ import ./state { Laptop, Promise, Shift, State }
 // A laptop in the workshop, and the day that it's ready if the shifts so far will finish it.
 pub data Expected { number: Int, laptop: Laptop, ready: Day? }
 
-// The laptops in the workshop, oldest first. To see what would happen if a shift were canceled,
-// pass its id.
-pub fn expected(db: State, clock: LocalTime, without_shift: Text? = none) -> List<Expected> {
+// The laptops in the workshop, oldest first.
+pub fn expected(db: State, clock: LocalTime) -> List<Expected> {
+  expected_from(db, clock, none, sessions(db, clock))
+}
+
+fn expected_from(
+  db: State,
+  clock: LocalTime,
+  without_shift: Text?,
+  work: [Session],
+) -> List<Expected> {
+  proved require is_work(db, clock, without_shift, work)
   claim is_permutation(result.map(it => (it.number, it.laptop)), meaning.in_stock(db))
   claim every it in result {
     every day in 0..=horizon {
@@ -32,7 +41,7 @@ pub fn expected(db: State, clock: LocalTime, without_shift: Text? = none) -> Lis
     older_laptops_come_first(db, stock, i)
   }
 
-  ready = forecast.ready_days(queue, sessions(db, clock, without_shift))
+  ready = forecast.ready_days(queue, work)
   List.filled_by(stock.size, i => Expected {
     number: stock[i].0,
     laptop: stock[i].1,
@@ -53,23 +62,64 @@ proof fn older_laptops_come_first(db: State, stock: [(Int, Laptop)], at: Int) {
   prove stock[at + 1..].sum(other => meaning.minutes_behind(stock[at], other)) == 0
 }
 
-// The work that's still to be done on each day that the forecast reaches.
-pub fn sessions(db: State, clock: LocalTime, without_shift: Text? = none) -> List<Session> {
-  claim every day in 0..=horizon {
-    forecast.minutes_before(result, day) == meaning.minutes_offered(db, clock, without_shift, day)
+// Whether that's the work of all the shifts, apart from any that has the id `without_shift`.
+spec fn is_work(db: State, clock: LocalTime, without_shift: Text?, work: [Session]) -> Bool {
+  every day in 0..=horizon {
+    forecast.minutes_before(work, day) == meaning.minutes_offered(db, clock, without_shift, day)
   }
+}
+
+// The work that's still to be done on each day that the forecast reaches.
+pub fn sessions(db: State, clock: LocalTime) -> List<Session> {
+  claim is_work(db, clock, none, result)
 
   var all = List<Session>()
   for day in 0..horizon {
     invariant every d in 0..=horizon {
-      forecast.minutes_before(all, d)
-        == meaning.minutes_offered(db, clock, without_shift, min(d, day))
+      forecast.minutes_before(all, d) == meaning.minutes_offered(db, clock, none, min(d, day))
     }
 
-    all.push(Session { day, minutes: minutes_on(db, clock, without_shift, day) })
+    all.push(Session { day, minutes: minutes_on(db, clock, none, day) })
   }
 
   all
+}
+
+// This reads only that shift's day again.
+fn sessions_without(db: State, clock: LocalTime, all: [Session], id: Text) -> List<Session> {
+  proved require is_work(db, clock, none, all)
+  claim is_work(db, clock, id, result)
+
+  its_day = db.shifts.get(id).map(shift => time.days_between(clock.date, shift.day))
+  var left = List<Session>()
+  for day in 0..horizon {
+    invariant every d in 0..=horizon {
+      forecast.minutes_before(left, d) == meaning.minutes_offered(db, clock, id, min(d, day))
+    }
+
+    minutes = if its_day == day {
+      minutes_on(db, clock, id, day)
+    } else {
+      all.sum(session => if session.day == day { Int(session.minutes) } else { 0 })
+    }
+
+    if its_day != day {
+      prove minutes == forecast.minutes_before(all, day + 1) - forecast.minutes_before(all, day)
+      proof other_days_are_whole(db, clock, id, day)
+    }
+
+    left.push(Session { day, minutes })
+  }
+
+  left
+}
+
+proof fn other_days_are_whole(db: State, clock: LocalTime, id: Text, day: Int) {
+  require if db.shifts.row(id) is some(shift) { time.days_between(clock.date, shift.day) != day }
+  claim meaning.minutes_offered(db, clock, id, day + 1)
+      - meaning.minutes_offered(db, clock, id, day)
+    == meaning.minutes_offered(db, clock, none, day + 1)
+      - meaning.minutes_offered(db, clock, none, day)
 }
 
 fn minutes_on(db: State, clock: LocalTime, without_shift: Text?, day: Day) -> Int {
@@ -82,7 +132,21 @@ fn minutes_on(db: State, clock: LocalTime, without_shift: Text?, day: Day) -> In
   })
 }
 
-pub fn plan_of(db: State, clock: LocalTime, without_shift: Text? = none) -> Plan {
+pub fn plan_of(db: State, clock: LocalTime) -> Plan {
+  plan_from(db, clock, none, sessions(db, clock))
+}
+
+// The plan as it would be if that shift were canceled. `all` is what `sessions` returns, which a
+// caller with many shifts works out once.
+pub fn plan_without(db: State, clock: LocalTime, all: [Session], id: Text) -> Plan {
+  proved require is_work(db, clock, none, all)
+
+  plan_from(db, clock, id, sessions_without(db, clock, all, id))
+}
+
+fn plan_from(db: State, clock: LocalTime, without_shift: Text?, work: [Session]) -> Plan {
+  proved require is_work(db, clock, without_shift, work)
+
   // A plan's laptops have only a grade and a day, so these totals say just which it has.
   claim every day: Day {
     every minimum: Grade {
@@ -104,7 +168,7 @@ pub fn plan_of(db: State, clock: LocalTime, without_shift: Text? = none) -> Plan
   }
 
   bookings = db.open_promises().map(((number, promise)) => booking(db, number, promise, clock.date))
-  made = Plan(forecast_stock(db, clock, without_shift), bookings)
+  made = Plan(forecast_stock(db, clock, without_shift, work), bookings)
   prove plan.promised(made) == open.map(((_, promise)) => Slot {
     grade: promise.terms.grade,
     day: meaning.due(promise, clock),
@@ -113,7 +177,13 @@ pub fn plan_of(db: State, clock: LocalTime, without_shift: Text? = none) -> Plan
   made
 }
 
-fn forecast_stock(db: State, clock: LocalTime, without_shift: Text?) -> List<Slot> {
+fn forecast_stock(
+  db: State,
+  clock: LocalTime,
+  without_shift: Text?,
+  work: [Session],
+) -> List<Slot> {
+  proved require is_work(db, clock, without_shift, work)
   claim every day: Day {
     every minimum: Grade {
       plan.total(result, day, minimum)
@@ -121,7 +191,7 @@ fn forecast_stock(db: State, clock: LocalTime, without_shift: Text?) -> List<Slo
     }
   }
 
-  laptops = expected(db, clock, without_shift: without_shift)
+  laptops = expected_from(db, clock, without_shift, work)
   slots = slots_of(laptops)
   prove every day: Day {
     every minimum: Grade {

@@ -192,6 +192,14 @@ fn Trial.add_shift(edit self) {
   @attempt(client, call, if is_refused { none } else { after })
 }
 
+// The promises that are on track, and wouldn't be without that shift.
+fn Trial.relying_on(self, i: Int) -> List<Int> {
+  var without = copy @model
+  without.rows.shifts[i].is_canceled = true
+  flagged = @model.at_risk()
+  without.at_risk().keys().filter(number => not flagged.has(number))
+}
+
 // The same promises have to be named beforehand as a warning, and afterward as the damage.
 fn Trial.cancel_shift(edit self) {
   if @model.rows.shifts.is_empty() { return }
@@ -200,8 +208,12 @@ fn Trial.cancel_shift(edit self) {
   if shift.is_canceled { return }
   var after = copy @model
   after.rows.shifts[i].is_canceled = true
-  flagged = @model.at_risk()
-  affected = after.at_risk().keys().filter(number => not flagged.has(number))
+  affected = @relying_on(i)
+
+  ids = stored_rows("shifts").map(row => copy row.key)
+  for listed in @cy.send(Server.shifts.rota()).shifts.filter(it => not it.is_canceled) {
+    expect listed.affected == @relying_on(ids.find(listed.id) else never).size
+  }
 
   expect @cy.send(Server.impact.of_shift(id)).map(it => it.number) == affected
   is_over = @model.has_passed(shift.day, shift.ends)
