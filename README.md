@@ -34,7 +34,7 @@ About every mutation, including any that's added later:
 - Only the roles in NOTES.md change laptops, shifts, promises, families and the time zone.
 
 About the families:
-- Only one function can read a saved family, and it refuses everyone but caseworkers and coordinators. The only mutation that calls it is the one that corrects a family. That one and booking put the details in no other table of ours.
+- Only one function can read a saved family, and it refuses everyone but caseworkers and coordinators. The only mutation that reaches it, even by way of a query, is the one that corrects a family, though a new one in src/promises.stet or src/impact.stet has to claim that itself. That one and booking put the details in no other table of ours.
 - For anyone else, replacing all of the families changes no reply or refusal of the queries in src/privacy.stet. Those are all that read laptops, shifts or promises, but a new one has to be added by hand.
 
 Where the proofs stop:

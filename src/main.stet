@@ -33,6 +33,10 @@ claim never uses access.family except [
   promises.correct_family,
 ]
 
+// Nor can a mutation get one by calling those. This lets off the routes of two files, so a mutation
+// in either has to make the claim itself, as promises.cancel does.
+claim never uses access.family except [impact.add_routes, promises.add_routes]
+
 fn main() {
   system.private_file_modes()  // so that this machine's other users can't read what it saves
   host = settings.host("HOST") else "127.0.0.1"

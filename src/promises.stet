@@ -138,6 +138,8 @@ pub fn as_seen(db: State, user: User, seen: Seen<Agreement>) -> Promise {
 }
 
 export mutation cancel(user: User, edit db: State, now: Now, seen: Seen<Agreement>) {
+  claim never uses access.family
+
   promise = as_seen(db, user, seen)
   db.promises.put(seen.value.number, Promise { ..promise, outcome: :canceled, closed_at: now })
 }
