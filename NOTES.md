@@ -3,6 +3,10 @@
 ## Open questions
 - **Does a promise at risk still count as promised?** We say yes. It counts against every later day, and no new booking can take the laptop that it's waiting for. So a family waiting for a grade A laptop that isn't coming can hold back one of a lower grade, until a caseworker moves or cancels their promise. That's the stricter reading of "never outnumber".
 - **Can a promise at risk take the laptop of a newer one that's on track?** We say not just to be served late, since that would break two promises in place of one. It waits for the first suitable laptop that no promise on track needs, and no older one at risk. So the oldest family can be left with no day at all while newer ones keep theirs, and the page then says that the laptops are held for others. The alternative is that it takes the next laptop, and each newer family slips back one, with all of them flagged.
+- **Who gets a laptop that's finished on the day of an older promise at risk?** We say that older family, since its day can still be kept. The newer one that it was forecast for is then flagged at short notice, though no shift was missed. The alternative is to give up on a promise that's still at risk on the morning of its day.
+- **Does a shift that's under way count in full?** We say yes, less what has been logged, since people log their work at the end. So five minutes before the end of a shift that nobody came to, its laptops can still be promised for tomorrow, and are flagged when it ends. The alternative is to book only on the hours that are left.
+- **How long is a canceled shift the cause of a flag?** We say until the promise is first seen to be back on track, however briefly. Logging another shift's work a few minutes late can do that, and the canceled shift then says that no promise is at risk because of it. If nothing is saved in that time, it's still named. The flags are right either way. The alternative is to name it for as long as the promise is open and flagged.
+- **Should there be a limit on one person's shifts?** There's none. The server copes with tens of thousands, but they all go to the Shifts screen, canceled or not, until their week has passed.
 - **Can a laptop be picked up on the day of the shift that finishes it?** We say no. It counts from the next day, or from the moment that someone records it as finished.
 - **Is a promise as new as its booking, or as its last move?** As its booking. A family that was let down once doesn't go to the back of the line.
 
@@ -34,10 +38,11 @@ Laptops and shifts:
 - The forecast, and so the offered dates, reach eight weeks ahead. A shift can be entered up to a year ahead, and can repeat weekly from there for up to 12 weeks.
 - Days and times are the workshop's, in the time zone that a coordinator sets. That's UTC at first.
 - A shift can't be entered once it has begun, or canceled once it has ended, and it ends on the day that it starts.
+- A shift's length is what the wall clock shows, even on a night when the clocks change.
 - A shift counts until it ends. Work that its volunteer logs after it has begun comes off it, so those hours aren't counted twice. Hours that nobody has logged by its end are dropped, which can put a promise at risk until they're logged.
 - When a volunteer is disabled, or given a role that doesn't repair, their upcoming shifts are canceled, and one that's still on its way is refused. If they had several on one day, the last that they entered is named as the cause of that day's flags.
 - A flag goes away by itself when supply comes back by the promised day, even if that's a laptop that's finished on the day itself. That family may then need the laptop of a newer promise, which is flagged in its place. Nothing cancels or moves a promise but a person.
 - A move isn't offered if it would put someone else at risk. That can rule out even a later day, and the family then keeps the day that it has.
-- A promise at risk names the canceled shift that put it there, until it's back on track. If passing time alone rescues it and then flags it again, with nothing saved in between, it still names that shift.
+- A promise at risk names the canceled shift that put it there, until it's back on track.
 - A family that doesn't come on its day keeps its laptop, and its place in line, until a caseworker moves or cancels the promise.
 - A laptop can be handed over early, if that harms nobody. A handover can't be undone, but a scrapped laptop can be brought back.

@@ -39,6 +39,7 @@ About the families:
 
 Where the proofs stop:
 - They take the word of Stet's store, which makes changes one at a time, and of its sign-in. They say nothing of a call that panics, or of how long one takes.
+- Apart from adding a shift, they go by the role that a request arrived with.
 - They start from the workshop's date and time. Working those out from the time zone is only tested.
 - The rules about mutations cover this release's changes, and not rows that another one saved. Of those rows, a new release only checks that nobody is on two shifts at once, and won't start if someone is.
 
