@@ -27,6 +27,7 @@ fn okafor_is_let_down() -> Workshop {
 test "a family whose day has passed doesn't take the laptop of one that's on track" with scenarios {
   play(() => {
     Workshop { ann, cy, .. } = okafor_is_let_down()
+    if each(false, true) { wait(2h) }  // Ann's shift ends before she logs her work.
     log_work(ann, 1, 3, 0)
     expect families_at_risk(cy) == ["Okafor"]
     expect cy.send(handing(cy, 1, 1)) fails e
@@ -60,6 +61,18 @@ test "a family that didn't come isn't flagged ahead of a newer one" with scenari
     wait(24h)
     for number in [2, 3] { scrap(ann, number) }
     expect families_at_risk(cy) == ["Novak"]
+  })
+}
+
+test "a family that didn't come, and is then flagged, counts as let down" with scenarios {
+  play(() => {
+    ((ann, _), (cy, _)) = (invited("ann"), invited("cy", :caseworker))
+    _ = (donate(ann, :b, 0), donate(ann, :b, 0))
+    _ = (cy.send(booking("Diaz", :b, 1)), cy.send(booking("Novak", :b, 9)))
+    wait(24h)
+    for number in [1, 2] { scrap(ann, number) }
+    _ = donate(ann, :b, 0)
+    expect families_at_risk(cy) == ["Diaz"]
   })
 }
 
