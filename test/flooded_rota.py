@@ -31,11 +31,12 @@ def call(browser, export, **arguments):
         return json.load(reply)
 
 
-def wait_for_log(pattern):
+def wait_for_log(pattern, offset=0):
     for _ in range(300):
         with open("flooded.log") as log:
+            log.seek(offset)
             if found := re.findall(pattern, log.read()):
-                return found[-1]
+                return found[0]
         time.sleep(0.1)
     raise SystemExit(f"the server never logged {pattern}")
 
@@ -47,8 +48,10 @@ def signed_in(name):
 
 
 def invited(admin, name):
+    logged_so_far = os.path.getsize("flooded.log")
     call(admin, "people/invite", name=name, email=f"{name}@example.com", role="volunteer")
-    call(new_browser(), "reset/set_password", code=wait_for_log(r"reset#([\w.-]+)"), password=PASSWORD)
+    code = wait_for_log(r"reset#([\w.-]+)[^\w.-]", logged_so_far)
+    call(new_browser(), "reset/set_password", code=code, password=PASSWORD)
     return signed_in(name), next(it["id"] for it in call(admin, "people/list") if it["name"] == name)
 
 
