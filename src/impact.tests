@@ -1,12 +1,13 @@
 import test_tabs { css }
-import server/scenarios { wait }
+import server/scenarios { TestClient, wait }
 import ./account { signed_in }
-import ./booking { Workshop, booking, small_workshop }
+import ./booking { Workshop, booking, moving, small_workshop }
 import ./laptops { donate, scrap }
 import ./main { march, play }
 import ./people { id_of, invited }
 import ./promises { families_at_risk }
 import ./shifts { add_shift, at }
+import ./work { log_work }
 
 // Okafor is promised the A on the 6th, Novak the B on the 3rd, and Diaz the C on the shelf.
 fn booked_workshop() -> Workshop {
@@ -80,14 +81,100 @@ fn one_laptop_for_two() -> Workshop {
   Workshop { ann, cy, tuesday, friday }
 }
 
-test "a shift isn't blamed for a promise that recovered while nothing was saved" with scenarios {
+// Each family at risk, and the day of the shift that it names.
+fn causes(caseworker: TestClient) -> List<(Text, Date?)> {
+  flagged = caseworker.send(Server.promises.open()).filter(it => it.status is :at_risk)
+  flagged.map(it => (it.family, it.cause?.day))
+}
+
+// The day of each canceled shift, and how many promises it says that it has left at risk.
+fn damage(client: TestClient) -> List<(Date, Int)> {
+  canceled = client.send(Server.shifts.rota()).shifts.filter(it => it.is_canceled)
+  canceled.map(it => (it.day, it.affected))
+}
+
+// From the start of a scene.
+const until_tuesday_shift_ends = 28h
+
+test "a canceled shift is named whether other work is logged early or late"
+    with scenarios, test_tabs {
+  play(() => {
+    Workshop { ann, cy, .. } = one_laptop_for_two()
+    wait(each(until_tuesday_shift_ends - 5m, until_tuesday_shift_ends + 5m))
+    log_work(ann, 1, 3, 0)
+    expect causes(cy) == [("Novak", march(6))]
+    tab = cy.open_tab("/shifts")
+    tab.click("Canceled: ann's shift on Sat, Mar 6 at 10:00 AM")
+    expect tab.is_visible("Its cancellation has left 1 promise at risk.")
+    expect tab.texts(css("dialog li strong")) == ["Novak"]
+  })
+}
+
+test "a change that finds a promise on track doesn't make it forget its shift" with scenarios {
+  play(() => {
+    Workshop { ann, cy, .. } = one_laptop_for_two()
+    wait(until_tuesday_shift_ends + 2m)
+    _ = add_shift(ann, 29, 3)
+    expect causes(cy) == [("Okafor", none)] and damage(cy) == [(march(6), 0)]
+    wait(3m)
+    log_work(ann, 1, 3, 0)
+    expect causes(cy) == [("Novak", march(6))] and damage(cy) == [(march(6), 1)]
+  })
+}
+
+test "a promise forgets its shift when a change rescues it" with scenarios {
+  play(() => {
+    Workshop { ann, cy, .. } = one_laptop_for_two()
+    wait(until_tuesday_shift_ends + 5m)
+    log_work(ann, 1, 3, 0)
+    _ = add_shift(ann, 7, 3)
+    expect causes(cy).is_empty()
+    scrap(ann, 2)
+    expect causes(cy) == [("Novak", none)] and damage(cy) == [(march(6), 0)]
+  })
+}
+
+test "a promise that recovered while nothing was saved still names its shift" with scenarios {
   play(() => {
     Workshop { ann, cy, .. } = one_laptop_for_two()
     wait(29h)
     expect families_at_risk(cy) == ["Okafor"]
     scrap(ann, 1)
-    expect families_at_risk(cy) == ["Okafor", "Novak"]
-    expect cy.send(Server.promises.one(2)).listed.cause is none
+    expect causes(cy) == [("Okafor", none), ("Novak", march(6))]
+  })
+}
+
+test "a promise on track forgets its shift when it's given another day or grade" with scenarios {
+  play(() => {
+    Workshop { ann, cy, .. } = one_laptop_for_two()
+    wait(29h)
+    (grade, day, cause) = each((Grade.b, 9, some(march(6))), (:b, 10, none), (:c, 9, none))
+    cy.send(moving(cy, 2, grade, day))
+    scrap(ann, 1)
+    expect causes(cy) == [("Okafor", none), ("Novak", cause)]
+  })
+}
+
+// Novak would be on track without Tuesday's shift, and at risk again without Friday's too.
+test "a volunteer's leaving isn't blamed for a promise that was already at risk" with scenarios {
+  play(() => {
+    (Workshop { cy, .. }, admin) = (one_laptop_for_two(), signed_in("admin"))
+    admin.send(Server.people.set_disabled(id_of(admin, "ann"), true))
+    expect causes(cy) == [("Okafor", march(2)), ("Novak", march(6))]
+  })
+}
+
+// Novak would be at risk without Ann's first shift, but is on track without both.
+test "a volunteer's leaving isn't remembered by a promise that it left on track" with scenarios {
+  play(() => {
+    ((ann, ann_id), admin) = (invited("ann"), signed_in("admin"))
+    _ = (donate(ann, :b, 3), donate(ann, :b, 6))
+    _ = (add_shift(ann, 2, 3), add_shift(ann, 3, 3), add_shift(admin, 5, 3))
+    _ = (admin.send(booking("Okafor", :b, 4)), admin.send(booking("Novak", :b, 9)))
+    admin.send(Server.people.set_disabled(ann_id, true))
+    expect causes(admin) == [("Okafor", march(3))]
+    scrap(admin, 1)
+    expect causes(admin) == [("Okafor", march(3)), ("Novak", none)]
   })
 }
 
