@@ -28,6 +28,7 @@ pub data Model {
   hours_since_march: Int = 9,
   zone_offset: Int = 0,
   let_down: Set<Int> = Set(),
+  remembered: Map<Int, Int> = Map(),  // a shift's position, by the number of a promise
 }
 
 pub fn Model.today(self) -> Int { (@hours_since_march + @zone_offset).floor_div(24) + 1 }
@@ -126,6 +127,38 @@ pub fn Model.settle(edit self, before: Model) {
   for number, later in @at_risk() {
     if later == @today() { _ = @let_down.swap_remove(number) }
   }
+}
+
+// ## The cause of a flag
+
+// Follows a change that was saved. Passing time isn't one.
+pub fn Model.remember(edit self, before: Model) {
+  (was_flagged, flagged) = (before.at_risk(), @at_risk())
+  for i, promise in before.rows.promises {
+    number = i + 1
+    is_rescued = was_flagged.has(number) and not flagged.has(number)
+    if is_rescued or @rows.promises[i] != promise { _ = @remembered.swap_remove(number) }
+    if flagged.has(number) and not was_flagged.has(number) {
+      if @shift_that_flagged(number, before) is some(shift) { @remembered[number] = shift }
+    }
+  }
+}
+
+// Brings back the shifts that have just been canceled, a day at a time and the latest first, until
+// the promise is on track. That day's last shift is the one.
+fn Model.shift_that_flagged(self, number: Int, before: Model) -> Int? {
+  canceled = List.filled_by(before.rows.shifts.size, i => i).filter(i => {
+    @rows.shifts[i].is_canceled and not before.rows.shifts[i].is_canceled
+  })
+
+  var undone = copy self
+  for day in canceled.map(i => @rows.shifts[i].day).sorted().reversed() {
+    that_day = canceled.filter(i => @rows.shifts[i].day == day)
+    for i in that_day { undone.rows.shifts[i].is_canceled = false }
+    if not undone.at_risk().has(number) { return that_day.last() }
+  }
+
+  none
 }
 
 // ## What may be saved

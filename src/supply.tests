@@ -28,45 +28,85 @@ data Trial {
   model: Model = Model {},
 }
 
-// A step is drawn this many times in a hundred.
-table Step      | weight: F64 {
-  donate        | 8
-  correct       | 4
-  scrap         | 5
-  log_work      | 8
-  add_shift     | 10
-  cancel_shift  | 8
-  stop_helping  | 1
-  book          | 25
-  move          | 12
-  cancel        | 2
-  hand_over     | 8
-  pass_time     | 6
-  set_time_zone | 2
-  restart       | 1
+fn Trial.new(seed: u32) -> Trial {
+  Trial {
+    admin: signed_in("admin"),
+    cy: invited("cy", :caseworker).0,
+    volunteers: [invited("ann"), invited("bo")],
+    rng: random.new(seed),
+  }
+}
+
+// A step is drawn this many times in a hundred, in each of the two tests.
+table Step      | weight: F64 | when_booked_up: F64 {
+  donate        | 8           | 2
+  correct       | 4           | 2
+  scrap         | 5           | 12
+  log_work      | 8           | 12
+  add_shift     | 10          | 12
+  cancel_shift  | 8           | 16
+  stop_helping  | 1           | 4
+  book          | 25          | 4
+  move          | 12          | 10
+  cancel        | 2           | 2
+  hand_over     | 8           | 2
+  pass_time     | 6           | 22
+  set_time_zone | 2           | 0
+  restart       | 1           | 0
 }
 
 test "the server agrees with a plain workshop, through any mix of steps" (seed: u32)
     with scenarios {
   set_time_limit(5m)
   play(() => {
-    var trial = Trial {
-      admin: signed_in("admin"),
-      cy: invited("cy", :caseworker).0,
-      volunteers: [invited("ann"), invited("bo")],
-      rng: random.new(seed),
-    }
-
+    var trial = Trial(seed)
     for _ in 0..3 {
       for step in [Step.donate, :add_shift, :donate, :book] { trial.take_step(step) }
     }
 
-    for _ in 0..60 {
-      trial.take_step(Step.all[trial.rng.weighted(Step.all.map(it => it.weight)) else never])
-      expect saved_rows() == trial.model.rows
-      trial.compare_screens()
-    }
+    for _ in 0..60 { trial.check_step(trial.some_step(it => it.weight)) }
   })
+}
+
+// With no laptop to spare, one family's loss is often another's gain, even as time passes.
+test "the server agrees with a plain workshop that's booked up, as things go wrong" (seed: u32)
+    with scenarios {
+  set_time_limit(5m)
+  play(() => {
+    var trial = Trial(seed)
+    trial.book_up()
+    for step in [Step.cancel_shift, :pass_time] { trial.check_step(step) }
+    for _ in 0..16 { trial.check_step(trial.some_step(it => it.when_booked_up)) }
+  })
+}
+
+fn Trial.some_step(edit self, weight_of: fn(Step) -> F64) -> Step {
+  Step.all[@rng.weighted(Step.all.map(it => weight_of(it))) else never]
+}
+
+fn Trial.check_step(edit self, step: Step) {
+  @take_step(step)
+  expect saved_rows() == @model.rows
+  @compare_screens()
+  @compare_causes()
+}
+
+// Each of four shifts finishes a laptop, and up to two are on the shelf. Every one is promised for
+// about the day that it's ready, in any order.
+fn Trial.book_up(edit self) {
+  grades = [Grade.b, :b, @one_of(Grade.all)]
+  for _ in 0..@rng.below(3) { @record(@one_of(grades), 1, 0) }
+  for day in 1..=4 {
+    @record(@one_of(grades), 1, 1)
+    @enter_shift(day, 10, 11, 1)
+  }
+
+  var coming = @model.forecast()
+  @rng.shuffle(edit coming)
+  for (label, ready) in coming {
+    grade = @one_of([@model.rows.laptops[label - 1].grade, :c])
+    @book_for(grade, (ready else never) + @one_of([0, 0, 1, 4]))
+  }
 }
 
 // ## The steps
@@ -81,7 +121,7 @@ fn Trial.take_step(edit self, step: Step) {
     :add_shift => @add_shift()
     :cancel_shift => @cancel_shift()
     :stop_helping => @stop_helping()
-    :book => @book()
+    :book => @book_for(@one_of(Grade.all), @some_day())
     :move => @move()
     :cancel => @cancel()
     :hand_over => @hand_over()
@@ -102,6 +142,7 @@ fn Trial.take_step(edit self, step: Step) {
   }
 
   @model.settle(before)
+  if step is not :pass_time { @model.remember(before) }
 }
 
 fn Trial.one_of<T: Copy>(edit self, choices: [T]) -> T { @rng.choice(choices) else never }
@@ -125,7 +166,10 @@ fn in_hours(count: Int) -> Hours { Hours.units(count * 100) }
 
 fn Trial.donate(edit self) {
   (grade, donated) = (@one_of(Grade.all), @model.today() - @rng.below(3))
-  hours = @one_of([0, 0, 1, 2, 2, 3, 5])
+  @record(grade, donated, @one_of([0, 0, 1, 2, 2, 3, 5]))
+}
+
+fn Trial.record(edit self, grade: Grade, donated: Int, hours: Int) {
   details = LaptopDetails { model: "T480", grade, donated_on: march(donated) }
   _ = @admin.send(Server.laptops.add(details, in_hours(hours)))
   @model.rows.laptops.push(model.Laptop { grade, donated, hours })
@@ -174,9 +218,12 @@ fn Trial.log_work(edit self) {
 }
 
 fn Trial.add_shift(edit self) {
-  ((client, volunteer), day) = (@one_of(copy @volunteers), @some_day())
   starts = min(@model.hour() + @rng.between(0, 2), 19)
-  (ends, weeks) = (starts + @rng.between(1, 4), @one_of([1, 1, 2]))
+  @enter_shift(@some_day(), starts, starts + @rng.between(1, 4), @one_of([1, 1, 2]))
+}
+
+fn Trial.enter_shift(edit self, day: Int, starts: Int, ends: Int, weeks: Int) {
+  (client, volunteer) = @one_of(copy @volunteers)
   var after = copy @model, is_refused = @model.has_passed(day, starts)
   for week in 0..weeks {
     new = model.Shift { volunteer, day: day + 7 * week, starts, ends }
@@ -232,8 +279,8 @@ fn Trial.stop_helping(edit self) {
   }
 }
 
-fn Trial.book(edit self) {
-  (number, grade, day) = (@model.rows.promises.size + 1, @one_of(Grade.all), @some_day())
+fn Trial.book_for(edit self, grade: Grade, day: Int) {
+  number = @model.rows.promises.size + 1
   after = @model.promising(number, model.Promise { grade, day })
   expect is_offered(@cy.send(Server.booking.offers()), grade, day) == (after is not none)
   @attempt(copy @cy, booking.booking("Family {number}", grade, day), after)
@@ -299,6 +346,21 @@ fn Trial.compare_screens(self) {
   for series in @cy.send(Server.overview.get()).series {
     expect series.days[0].day == march(@model.today())
     expect series.days.map(it => (it.finished, it.promised)) == @model.totals(series.minimum)
+  }
+}
+
+// Each promise at risk names the shift that it remembers, and each canceled shift counts those.
+fn Trial.compare_causes(self) {
+  at_risk = @model.at_risk()
+  for it in @cy.send(Server.promises.open()) {
+    named = if at_risk.has(it.number) { @model.remembered.get(it.number) } else { none }
+    expect it.cause?.day == named.map(i => march(@model.rows.shifts[i].day))
+  }
+
+  ids = stored_rows("shifts").map(row => copy row.key)
+  for listed in @cy.send(Server.shifts.rota()).shifts.filter(it => it.is_canceled) {
+    expect listed.affected
+      == @model.remembered.count((number, i) => at_risk.has(number) and ids[i] == listed.id)
   }
 }
 
