@@ -5,7 +5,6 @@
 - **Can a promise at risk take the laptop of a newer one that's on track?** We say not just to be served late, since that would break two promises in place of one. It waits for the first suitable laptop that no promise on track needs, and no older one at risk. So the oldest family can be left with no day at all while newer ones keep theirs, and the page then says that the laptops are held for others. The alternative is that it takes the next laptop, and each newer family slips back one, with all of them flagged.
 - **Who gets a laptop that's finished on the day of an older promise at risk?** We say that older family, since its day can still be kept. The newer one that it was forecast for is then flagged at short notice, though no shift was missed. The alternative is to give up on a promise that's still at risk on the morning of its day.
 - **Does a shift that's under way count in full?** We say yes, less what has been logged, since people log their work at the end. So five minutes before the end of a shift that nobody came to, its laptops can still be promised for tomorrow, and are flagged when it ends. The alternative is to book only on the hours that are left.
-- **How long is a canceled shift the cause of a flag?** We say until the promise is first seen to be back on track, however briefly. Logging another shift's work a few minutes late can do that, and the canceled shift then says that no promise is at risk because of it. If nothing is saved in that time, it's still named. The flags are right either way. The alternative is to name it for as long as the promise is open and flagged.
 - **Should there be a limit on one person's shifts?** There's none. The server copes with tens of thousands, but they all go to the Shifts screen, canceled or not, until their week has passed.
 - **Can a laptop be picked up on the day of the shift that finishes it?** We say no. It counts from the next day, or from the moment that someone records it as finished.
 - **Is a promise as new as its booking, or as its last move?** As its booking. A family that was let down once doesn't go to the back of the line.
@@ -22,6 +21,7 @@ Promises:
 - No booking, move or handover puts another family's promise at risk, or makes one that's at risk wait longer.
 - When supply falls, the newest affected promises are flagged first. A promise is flagged only if it can't be kept along with the older ones that can, or if it was let down.
 - A promise that's at risk after its day has passed has been let down. It stays flagged until a laptop is free for it that no promise on track needs, and no older one at risk.
+- A promise at risk names the canceled shift that last flagged it, unless someone has since moved it or saved a change that rescued it.
 - Nobody is promised a day that has passed.
 - A family gets one finished laptop of at least the promised grade, and no laptop goes to two families.
 - A promise that was collected or canceled stays that way, and every promise keeps its family.
@@ -40,9 +40,9 @@ Laptops and shifts:
 - A shift can't be entered once it has begun, or canceled once it has ended, and it ends on the day that it starts.
 - A shift's length is what the wall clock shows, even on a night when the clocks change.
 - A shift counts until it ends. Work that its volunteer logs after it has begun comes off it, so those hours aren't counted twice. Hours that nobody has logged by its end are dropped, which can put a promise at risk until they're logged.
-- When a volunteer is disabled, or given a role that doesn't repair, their upcoming shifts are canceled, and one that's still on its way is refused. If they had several on one day, the last that they entered is named as the cause of that day's flags.
+- When a volunteer is disabled, or given a role that doesn't repair, their upcoming shifts are canceled, and one that's still on its way is refused. If they had several on one day, the last that they entered is named as the cause of that day's flags. That's all one change, so a promise that was already at risk keeps the cause that it had.
 - A flag goes away by itself when supply comes back by the promised day, even if that's a laptop that's finished on the day itself. That family may then need the laptop of a newer promise, which is flagged in its place. Nothing cancels or moves a promise but a person.
 - A move isn't offered if it would put someone else at risk. That can rule out even a later day, and the family then keeps the day that it has.
-- A promise at risk names the canceled shift that put it there, until it's back on track.
+- A promise forgets its canceled shift only when a saved change takes it from at risk to on track, or when it's moved or closed. Passing time never makes it forget, and nor does another change that finds it on track. Saving the day and grade that it already has isn't a move.
 - A family that doesn't come on its day keeps its laptop, and its place in line, until a caseworker moves or cancels the promise. But if supply falls and flags it meanwhile, even briefly, it counts as let down, and a newer family whose day can still be kept then comes first.
 - A laptop can be handed over early, if that harms nobody. A handover can't be undone, but a scrapped laptop can be brought back.

@@ -6,6 +6,8 @@ A charity's pickup book, which gives a family a date while its laptop is still b
 - **Caseworkers** choose a minimum grade and book one of the days on offer. They see which promises a canceled shift puts at risk, move them, and hand laptops over.
 - **Coordinators** do both jobs, and let people in. Any coordinator can demote or disable another.
 
+A promise at risk may name a canceled shift. The name says which cancellation flagged the promise, and not that those hours would still rescue it.
+
 [NOTES.md](NOTES.md) has the rules, and the questions that the brief leaves open.
 
 ## Starting it
@@ -49,12 +51,13 @@ Only a coordinator can set someone else's name. That's checked on every change, 
 ## What's only tested
 src/supply.tests takes random mixes of bookings, moves, handovers, repairs, canceled shifts, passing time and restarts, on the real server and on a plain model of the rules. It compares the rows on the disk after each step, and covers these:
 - That a valid booking, move or handover is accepted, and which days and laptops are offered.
-- That the lists and the chart are sent the proved forecast, flags and later days, and which promises a canceled shift is said to affect.
+- That the lists and the chart are sent the proved forecast, flags and later days.
+- Which shift is named as the cause of a flag, and which promises a shift is said to affect.
 - Taking logged work off a shift, canceling the shifts of someone who stops volunteering, and refusing to enter a shift that has begun or cancel one that's over.
 
 Other tests cover the rest:
 - That if the shifts go as forecast, each family has its laptop by the day that it was told, even after others were let down. That test has no shifts on pickup days. The proofs are each about one moment.
-- Which shift is named as the cause of a flag, and why a family has no later day.
+- Why a family has no later day.
 - That each query refuses the roles that it isn't for, and that only a coordinator gives out roles.
 - That a volunteer's own changes tell them nothing about a family, whether it was corrected, moved, given its laptop or canceled, and that its details stay out of the log. Nothing stops a coordinator from typing a name into a laptop's note.
 - Caseworkers who act together, lost replies, crashes, and screens that are out of date. The simulated races try only a few orders each. test/busy_workshop.py also races bookings on the built server, with 600 laptops.

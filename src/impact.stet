@@ -11,7 +11,7 @@ import ./supply
 pub fn at_risk(db: State, clock: LocalTime) -> List<Int> { supply.plan_of(db, clock).at_risk() }
 
 // The promises that each of those shifts affects. For one that's to come, they're on track but
-// wouldn't be without it. For a canceled one, it put them at risk and they still are.
+// wouldn't be without it. For a canceled one, they're at risk and name it as the cause.
 pub fn affected_by(db: State, clock: LocalTime, shifts: [(Text, Shift)]) -> List<List<Int>> {
   (flagged, work) = (at_risk(db, clock), supply.sessions(db, clock))
   var blamed = Map<Text, List<Int>>()
@@ -44,28 +44,16 @@ pub fn is_in_forecast(shift: Shift, clock: LocalTime) -> Bool {
   shift.is_to_come(clock) and time.days_between(clock.date, shift.day) < horizon
 }
 
-// Names that canceled shift as the cause of each flag but those that were there `earlier`. Returns
-// the promises that are now at risk.
-pub fn blame(edit db: State, clock: LocalTime, id: Str, earlier: [Int]) -> List<Int> {
-  claim identical(db, State { ..old db, setbacks: db.setbacks })
-
-  flagged = at_risk(db, clock)
-  for number in flagged {
-    if not earlier.has(number) { db.setbacks.put(number, id) }
-  }
-
-  flagged
-}
-
-// Once a promise is back on track, a later flag mustn't be blamed on the same shift. Passing time
-// can put it back on track with nothing having been saved, so this looks before the change too.
-pub fn forget_recovered(before: State, edit db: State, now: Moment) {
+// A promise forgets the shift that flagged it when a change rescues it, moves it or closes it. One
+// that passing time has put back on track doesn't, since that may last only until work is logged.
+pub fn forget_causes(before: State, edit db: State, now: Moment) {
   if db.setbacks.size() == 0 { return }
   was_flagged = at_risk(before, before.local_time(now))
   flagged = at_risk(db, db.local_time(now))
-  for (number, id) in db.setbacks.all().to_list() {
-    had_recovered = before.setbacks.get(number) == id and not was_flagged.has(number)
-    if had_recovered or not flagged.has(number) { db.setbacks.remove(number) }
+  for number in db.setbacks.all().keys() {
+    is_rescued = was_flagged.has(number) and not flagged.has(number)
+    is_moved_or_closed = db.promises.get(number) != before.promises.get(number)
+    if is_rescued or is_moved_or_closed { db.setbacks.remove(number) }
   }
 }
 

@@ -10,7 +10,7 @@ pub State is saved_state.Stored {
 
   fn add_to_change(before: State, edit after: State, edit tx: Tx) {
     if not was_checked_for_harm(before, after) { let_down.update(before, edit after, tx.now) }
-    impact.forget_recovered(before, edit after, tx.now)
+    impact.forget_causes(before, edit after, tx.now)
   }
 
   fn rules(before: State, after: State, edit tx: Tx) {

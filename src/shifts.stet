@@ -100,28 +100,37 @@ fn check_start(day: Date, starts: TimeOfDay, clock: LocalTime) {
 export mutation cancel(user: User, edit db: State, now: Now, id: Text) {
   shift = access.shift_to_cancel(db, user, id)
   if shift.is_canceled() { return }
-  clock = db.local_time(now)
-  if shift.is_over(clock) { fail calls.invalid("That shift is already over.") }
-  flagged = impact.at_risk(db, clock)
-  db.shifts.put(id, Shift { ..shift, canceled_at: now })
-  _ = impact.blame(edit db, clock, id, flagged)
+  if shift.is_over(db.local_time(now)) { fail calls.invalid("That shift is already over.") }
+  cancel_together(edit db, [(id, shift)], now)
 }
 
-// For someone who has stopped volunteering, so that nobody counts on their hours. However many
-// shifts they have, this has to finish, so a day's last shift takes the blame for all of that
-// day's.
+// For someone who has stopped volunteering, so that nobody counts on their hours.
 pub fn cancel_all(edit db: State, volunteer_id: Str, now: Moment) {
   clock = db.local_time(now)
   theirs = db.shifts_from(clock.date).filter(((_, shift)) => {
     shift.volunteer_id == volunteer_id and shift.is_to_come(clock)
   })
 
-  var flagged = impact.at_risk(db, clock)
-  for i, (id, shift) in theirs {
+  cancel_together(edit db, theirs, now)
+}
+
+// Each promise that this takes from on track to at risk remembers one of the shifts, which are in
+// order of their days. However many there are, this has to finish, so a day's last shift takes the
+// blame for all of that day's.
+fn cancel_together(edit db: State, rows: [(Text, Shift)], now: Moment) {
+  claim identical(db, State { ..old db, shifts: db.shifts, setbacks: db.setbacks })
+
+  clock = db.local_time(now)
+  already = impact.at_risk(db, clock)
+  var causes = Map<Int, Text>()
+  for i, (id, shift) in rows {
     db.shifts.put(id, Shift { ..shift, canceled_at: now })
-    is_last_that_day = i + 1 == theirs.size or theirs[i + 1].1.day != shift.day
+    is_last_that_day = i + 1 == rows.size or rows[i + 1].1.day != shift.day
     if is_last_that_day and impact.is_in_forecast(shift, clock) {
-      flagged = impact.blame(edit db, clock, id, flagged)
+      flagged = impact.at_risk(db, clock).filter(number => not already.has(number))
+      causes = Map.of(flagged, number => (number, causes.get(number) else id))
     }
   }
+
+  for number, id in causes { db.setbacks.put(number, id) }
 }

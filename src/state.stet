@@ -151,7 +151,8 @@ pub type State {
   pub promises: store.Table<Int, Promise, store.InMemory, PromiseIndexes> = store.Table(),
   pub families: store.Table<Int, Private<Family>> = store.Table(),
 
-  // The id of the shift whose cancellation put a promise at risk, by the promise's number.
+  // The id of the shift whose cancellation last flagged a promise, by the promise's number. The
+  // promise may be on track for now (impact.forget_causes).
   pub setbacks: store.Table<Int, Text> = store.Table(),
 
   // The numbers of the promises that are waiting for a laptop after their day (let_down.stet).
