@@ -76,6 +76,31 @@ test "a family that didn't come, and is then flagged, counts as let down" with s
   })
 }
 
+// ## Days when nothing is saved
+
+// Without the shift of the 4th, the A is too late for Haddad and can go to Diaz. That frees the C
+// on the shelf, which goes to Novak, since Okafor has been let down by then.
+test "a shift isn't said to harm a family whose laptop is safe from one that was let down"
+    with scenarios {
+  play(() => {
+    ((ann, _), (cy, _)) = (invited("ann"), invited("cy", :caseworker))
+    _ = (donate(ann, :c, 0), donate(ann, :c, 0), donate(ann, :a, 3), donate(ann, :c, 6))
+    (thursday, _, _) = (add_shift(ann, 4, 3), add_shift(ann, 6, 3), add_shift(ann, 9, 3))
+    _ = (cy.send(booking("Haddad", :a, 5)), cy.send(booking("Diaz", :c, 8)))
+    _ = (cy.send(booking("Okafor", :c, 2)), cy.send(booking("Novak", :c, 12)))
+    scrap(ann, 2)
+    wait(48h)
+    expect families_at_risk(cy) == ["Okafor"]
+    expect cy.send(Server.impact.of_shift(thursday)).map(it => it.family) == ["Haddad"]
+
+    ann.send(Server.shifts.cancel(thursday))
+    expect families_at_risk(cy) == ["Okafor", "Haddad"]
+    scrap(ann, 1)
+    novak = cy.send(Server.promises.one(4)).listed
+    expect novak.status is :at_risk and novak.cause is none
+  })
+}
+
 // ## Living through the forecast
 
 // Shifts are on even days and pickups on odd ones, since a laptop that's finished on a family's own
