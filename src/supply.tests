@@ -37,7 +37,7 @@ fn Trial.new(seed: u32) -> Trial {
   }
 }
 
-// A step is drawn this many times in a hundred, in each of the two tests.
+// A step is drawn this many times in a hundred.
 table Step      | weight: F64 | when_booked_up: F64 {
   donate        | 8           | 2
   correct       | 4           | 2
@@ -50,7 +50,8 @@ table Step      | weight: F64 | when_booked_up: F64 {
   move          | 12          | 10
   cancel        | 2           | 2
   hand_over     | 8           | 2
-  pass_time     | 6           | 22
+  pass_time     | 6           | 20
+  pass_days     | 0           | 2
   set_time_zone | 2           | 0
   restart       | 1           | 0
 }
@@ -77,6 +78,22 @@ test "the server agrees with a plain workshop that's booked up, as things go wro
     trial.book_up()
     for step in [Step.cancel_shift, :pass_time] { trial.check_step(step) }
     for _ in 0..16 { trial.check_step(trial.some_step(it => it.when_booked_up)) }
+  })
+}
+
+// What's saved is then out of date, and the next change is the first to notice.
+test "the server agrees with a plain workshop after days when nothing is saved" (seed: u32)
+    with scenarios {
+  set_time_limit(5m)
+  play(() => {
+    var trial = Trial(seed)
+    if trial.rng.chance(0.25) { trial.book_a_chain() } else { trial.book_up() }
+    trial.check_step(trial.one_of([Step.scrap, :scrap, :cancel_shift]))
+    for _ in 0..2 {
+      trial.check_step(:pass_days)
+      trial.compare_warnings()
+      trial.check_step(trial.some_step(it => it.when_booked_up))
+    }
   })
 }
 
@@ -109,6 +126,14 @@ fn Trial.book_up(edit self) {
   }
 }
 
+// If the A is late for the first family it can go to the second, which frees a laptop on the shelf.
+// `book_up` seldom draws that.
+fn Trial.book_a_chain(edit self) {
+  for (grade, hours) in [(Grade.c, 0), (:c, 0), (:a, 1), (:c, 2)] { @record(grade, 1, hours) }
+  for day in [11, 13, 16] { @enter_shift(day, 10, 11, 1) }
+  for (grade, day) in [(Grade.a, 12), (:c, 15), (:c, 1), (:c, 19)] { @book_for(grade, day) }
+}
+
 // ## The steps
 
 fn Trial.take_step(edit self, step: Step) {
@@ -125,11 +150,8 @@ fn Trial.take_step(edit self, step: Step) {
     :move => @move()
     :cancel => @cancel()
     :hand_over => @hand_over()
-    :pass_time => {
-      hours = @one_of([1, 2, 5, 24])
-      wait(1h * hours)
-      @model.hours_since_march += hours
-    }
+    :pass_time => @pass_hours(@one_of([1, 2, 5, 24]))
+    :pass_days => @pass_hours(24 * @rng.between(1, 3))
     :set_time_zone => {
       (name, offset) = @one_of([("UTC", 0), ("Asia/Tokyo", 9), ("Pacific/Honolulu", -10)])
       @admin.send(Server.workshop.set_time_zone(name))
@@ -142,7 +164,12 @@ fn Trial.take_step(edit self, step: Step) {
   }
 
   @model.settle(before)
-  if step is not :pass_time { @model.remember(before) }
+  if step is not :pass_time | :pass_days { @model.remember(before) }
+}
+
+fn Trial.pass_hours(edit self, hours: Int) {
+  wait(1h * hours)
+  @model.hours_since_march += hours
 }
 
 fn Trial.one_of<T: Copy>(edit self, choices: [T]) -> T { @rng.choice(choices) else never }
@@ -243,6 +270,7 @@ fn Trial.enter_shift(edit self, day: Int, starts: Int, ends: Int, weeks: Int) {
 fn Trial.relying_on(self, i: Int) -> List<Int> {
   var without = copy @model
   without.rows.shifts[i].is_canceled = true
+  without.settle(@model)
   flagged = @model.at_risk()
   without.at_risk().keys().filter(number => not flagged.has(number))
 }
@@ -257,11 +285,7 @@ fn Trial.cancel_shift(edit self) {
   after.rows.shifts[i].is_canceled = true
   affected = @relying_on(i)
 
-  ids = stored_rows("shifts").map(row => copy row.key)
-  for listed in @cy.send(Server.shifts.rota()).shifts.filter(it => not it.is_canceled) {
-    expect listed.affected == @relying_on(ids.find(listed.id) else never).size
-  }
-
+  @compare_warnings()
   expect @cy.send(Server.impact.of_shift(id)).map(it => it.number) == affected
   is_over = @model.has_passed(shift.day, shift.ends)
   @attempt(copy @admin, Server.shifts.cancel(id), if is_over { none } else { after })
@@ -346,6 +370,13 @@ fn Trial.compare_screens(self) {
   for series in @cy.send(Server.overview.get()).series {
     expect series.days[0].day == march(@model.today())
     expect series.days.map(it => (it.finished, it.promised)) == @model.totals(series.minimum)
+  }
+}
+
+fn Trial.compare_warnings(self) {
+  ids = stored_rows("shifts").map(row => copy row.key)
+  for listed in @cy.send(Server.shifts.rota()).shifts.filter(it => not it.is_canceled) {
+    expect listed.affected == @relying_on(ids.find(listed.id) else never).size
   }
 }
 
