@@ -5,6 +5,7 @@ import server/backend { Now, User }
 import ../share/grades { Grade }
 import ./access
 import ./forecast { horizon }
+import ./let_down
 import ./state { Shift, State }
 import ./supply
 
@@ -12,8 +13,9 @@ pub fn at_risk(db: State, clock: LocalTime) -> List<Int> { supply.plan_of(db, cl
 
 // The promises that each of those shifts affects. For one that's to come, they're on track but
 // wouldn't be without it. For a canceled one, they're at risk and name it as the cause.
-pub fn affected_by(db: State, clock: LocalTime, shifts: [(Text, Shift)]) -> List<List<Int>> {
-  (flagged, work) = (at_risk(db, clock), supply.sessions(db, clock))
+pub fn affected_by(db: State, now: Moment, shifts: [(Text, Shift)]) -> List<List<Int>> {
+  (clock, noted) = (db.local_time(now), let_down.noted(db, now))
+  (flagged, work) = (at_risk(db, clock), supply.sessions(noted, clock))
   var blamed = Map<Text, List<Int>>()
   for number in flagged {
     if db.setbacks.get(number) is some(id) { blamed.get_or_insert(id, []).push(number) }
@@ -30,7 +32,7 @@ pub fn affected_by(db: State, clock: LocalTime, shifts: [(Text, Shift)]) -> List
 
     gift = (shift.day, shift.minutes_unspent())
     if not relying.has(gift) {
-      without_it = supply.plan_without(db, clock, work, id).at_risk()
+      without_it = supply.plan_without(noted, clock, work, id).at_risk()
       relying[gift] = without_it.filter(number => not flagged.has(number))
     }
 
@@ -62,8 +64,7 @@ pub data Affected { key number: Int, grade: Grade, day: Date, family: Text? }
 
 export query of_shift(user: User, db: State, now: Now, id: Text) -> List<Affected> {
   shift = access.shift(db, user, id)
-  clock = db.local_time(now)
-  affected_by(db, clock, [(id, shift)])[0].map(number => {
+  affected_by(db, now, [(id, shift)])[0].map(number => {
     terms = (db.promises.get(number) else panic("the plan has only saved promises")).terms
     Affected {
       number,

@@ -15,6 +15,18 @@ pub fn numbers(db: State, now: Moment) -> List<Int> {
   passed.map(((number, _)) => number).filter(number => flagged.has(number))
 }
 
+// A change first notes who has been let down, so a warning of what it would do starts from this.
+// It has just what a plan is made from, which lets privacy.stet see that no family is read.
+pub fn noted(db: State, now: Moment) -> State {
+  State {
+    time_zone: db.time_zone,
+    laptops: copy db.laptops,
+    shifts: copy db.shifts,
+    promises: copy db.promises,
+    let_down: numbers(db, now),
+  }
+}
+
 // Whoever was let down `before` a change stays so, unless it gives them new terms, or leaves a
 // laptop free for them today.
 pub fn update(before: State, edit db: State, now: Moment) {

@@ -6,6 +6,7 @@ import server/backend { Now, Tx, User }
 import ./access
 import ./account
 import ./impact
+import ./let_down
 import ./state { Shift, State }
 import ./supply
 
@@ -32,7 +33,7 @@ export query rota(user: User, db: State, now: Now) -> Rota {
   access.permit(user, :look)
   clock = db.local_time(now)
   rows = db.shifts_from(clock.date.monday())
-  affected = impact.affected_by(db, clock, rows)
+  affected = impact.affected_by(db, now, rows)
   var shifts = List.filled_by(rows.size, i => {
     (id, shift) = rows[i]
     ListedShift {
@@ -118,10 +119,16 @@ pub fn cancel_all(edit db: State, volunteer_id: Str, now: Moment) {
 // order of their days. However many there are, this has to finish, so a day's last shift takes the
 // blame for all of that day's.
 fn cancel_together(edit db: State, rows: [(Text, Shift)], now: Moment) {
-  claim identical(db, State { ..old db, shifts: db.shifts, setbacks: db.setbacks })
+  claim identical(db, State {
+    ..old db,
+    shifts: db.shifts,
+    setbacks: db.setbacks,
+    let_down: db.let_down,
+  })
 
   clock = db.local_time(now)
   already = impact.at_risk(db, clock)
+  db.let_down = let_down.numbers(db, now)  // so that the flags below are those that will be saved
   var causes = Map<Int, Text>()
   for i, (id, shift) in rows {
     db.shifts.put(id, Shift { ..shift, canceled_at: now })
