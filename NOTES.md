@@ -22,6 +22,7 @@ Promises:
 - When supply falls, the newest affected promises are flagged first. A promise is flagged only if it can't be kept along with the older ones that can, or if it was let down.
 - A promise that's at risk after its day has passed has been let down. It stays flagged until a laptop is free for it that no promise on track needs, and no older one at risk.
 - A promise at risk names the canceled shift that last flagged it, unless someone has since moved it or saved a change that rescued it.
+- A day is offered for a move exactly when that move would be accepted.
 - Nobody is promised a day that has passed.
 - A family gets one finished laptop of at least the promised grade, and no laptop goes to two families.
 - A promise that was collected or canceled stays that way, and every promise keeps its family.

@@ -78,6 +78,24 @@ test "a family that didn't come, and is then flagged, counts as let down" with s
 
 // ## Days when nothing is saved
 
+test "a move is offered every day that it can have, once another family has been let down"
+    with scenarios {
+  play(() => {
+    ((ann, _), (cy, _)) = (invited("ann"), invited("cy", :caseworker))
+    _ = (donate(ann, :b, 0), donate(ann, :b, 0), donate(ann, :b, 3), add_shift(ann, 7, 3))
+    for call in [booking("Diaz", :b, 5), booking("Okafor", :b, 3), booking("Novak", :b, 9)] {
+      _ = cy.send(call)
+    }
+
+    scrap(ann, 2)
+    wait(72h)
+    offer = cy.send(Server.booking.offers_to_move(1)).by_grade[Int(Grade.b)]
+    expect offer.days == List.filled_by(56, i => march(5 + i))
+    cy.send(moving(cy, 1, :b, 10))
+    expect families_at_risk(cy) == ["Okafor"]
+  })
+}
+
 // Without the shift of the 4th, the A is too late for Haddad and can go to Diaz. That frees the C
 // on the shelf, which goes to Novak, since Okafor has been let down by then.
 test "a shift isn't said to harm a family whose laptop is safe from one that was let down"

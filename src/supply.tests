@@ -38,22 +38,24 @@ fn Trial.new(seed: u32) -> Trial {
 }
 
 // A step is drawn this many times in a hundred.
-table Step      | weight: F64 | when_booked_up: F64 {
-  donate        | 8           | 2
-  correct       | 4           | 2
-  scrap         | 5           | 12
-  log_work      | 8           | 12
-  add_shift     | 10          | 12
-  cancel_shift  | 8           | 16
-  stop_helping  | 1           | 4
-  book          | 25          | 4
-  move          | 12          | 10
-  cancel        | 2           | 2
-  hand_over     | 8           | 2
-  pass_time     | 6           | 20
-  pass_days     | 0           | 2
-  set_time_zone | 2           | 0
-  restart       | 1           | 0
+table Step         | weight: F64 | when_booked_up: F64 {
+  donate           | 8           | 2
+  correct          | 4           | 2
+  scrap            | 5           | 12
+  scrap_the_oldest | 0           | 0
+  log_work         | 8           | 12
+  add_shift        | 10          | 12
+  cancel_shift     | 8           | 16
+  stop_helping     | 1           | 4
+  book             | 25          | 4
+  move             | 12          | 6
+  put_off          | 0           | 4
+  cancel           | 2           | 2
+  hand_over        | 8           | 2
+  pass_time        | 6           | 20
+  pass_days        | 0           | 2
+  set_time_zone    | 2           | 0
+  restart          | 1           | 0
 }
 
 test "the server agrees with a plain workshop, through any mix of steps" (seed: u32)
@@ -75,7 +77,7 @@ test "the server agrees with a plain workshop that's booked up, as things go wro
   set_time_limit(5m)
   play(() => {
     var trial = Trial(seed)
-    trial.book_up()
+    trial.book_up(trial.rng.below(3), 1)
     for step in [Step.cancel_shift, :pass_time] { trial.check_step(step) }
     for _ in 0..16 { trial.check_step(trial.some_step(it => it.when_booked_up)) }
   })
@@ -87,12 +89,19 @@ test "the server agrees with a plain workshop after days when nothing is saved" 
   set_time_limit(5m)
   play(() => {
     var trial = Trial(seed)
-    if trial.rng.chance(0.25) { trial.book_a_chain() } else { trial.book_up() }
-    trial.check_step(trial.one_of([Step.scrap, :scrap, :cancel_shift]))
+    if trial.rng.chance(0.2) {
+      trial.book_a_chain()
+    } else {
+      trial.book_up(trial.rng.between(2, 4), trial.rng.between(2, 6))
+    }
+
+    trial.check_step(:scrap_the_oldest)
     for _ in 0..2 {
       trial.check_step(:pass_days)
       trial.compare_warnings()
-      trial.check_step(trial.some_step(it => it.when_booked_up))
+      trial.compare_offers()
+      other = trial.some_step(it => it.when_booked_up)
+      trial.check_step(trial.one_of([Step.put_off, :put_off, :put_off, :hand_over, other, other]))
     }
   })
 }
@@ -108,12 +117,12 @@ fn Trial.check_step(edit self, step: Step) {
   @compare_causes()
 }
 
-// Each of four shifts finishes a laptop, and up to two are on the shelf. Every one is promised for
+// Each of four shifts finishes a laptop, and some are on the shelf. Every one is promised for
 // about the day that it's ready, in any order.
-fn Trial.book_up(edit self) {
+fn Trial.book_up(edit self, on_shelf: Int, first_shift: Int) {
   grades = [Grade.b, :b, @one_of(Grade.all)]
-  for _ in 0..@rng.below(3) { @record(@one_of(grades), 1, 0) }
-  for day in 1..=4 {
+  for _ in 0..on_shelf { @record(@one_of(grades), 1, 0) }
+  for day in first_shift..first_shift + 4 {
     @record(@one_of(grades), 1, 1)
     @enter_shift(day, 10, 11, 1)
   }
@@ -122,7 +131,7 @@ fn Trial.book_up(edit self) {
   @rng.shuffle(edit coming)
   for (label, ready) in coming {
     grade = @one_of([@model.rows.laptops[label - 1].grade, :c])
-    @book_for(grade, (ready else never) + @one_of([0, 0, 1, 4]))
+    @book_for(grade, (ready else never) + @one_of([0, 0, 1, 4, 9]))
   }
 }
 
@@ -141,13 +150,15 @@ fn Trial.take_step(edit self, step: Step) {
   match step {
     :donate => @donate()
     :correct => @correct()
-    :scrap => @scrap()
+    :scrap => @scrap(@some_laptop())
+    :scrap_the_oldest => @scrap(1)
     :log_work => @log_work()
     :add_shift => @add_shift()
     :cancel_shift => @cancel_shift()
     :stop_helping => @stop_helping()
     :book => @book_for(@one_of(Grade.all), @some_day())
     :move => @move()
+    :put_off => @put_off()
     :cancel => @cancel()
     :hand_over => @hand_over()
     :pass_time => @pass_hours(@one_of([1, 2, 5, 24]))
@@ -220,8 +231,7 @@ fn Trial.correct(edit self) {
 }
 
 // Brings the laptop back if it was scrapped.
-fn Trial.scrap(edit self) {
-  label = @some_laptop()
+fn Trial.scrap(edit self, label: Int) {
   is_scrapped = @model.rows.laptops[label - 1].place is not :scrapped
   seen = Seen.of(@admin.send(Server.laptops.one(label)).condition)
   after = @editing(label, it => it.place = if is_scrapped { :scrapped } else { :in_stock })
@@ -316,7 +326,16 @@ fn Trial.some_promise(edit self) -> Int? {
 
 fn Trial.move(edit self) {
   number = @some_promise() else return
-  (grade, day) = (@one_of(Grade.all), @some_day())
+  @move_to(number, @one_of(Grade.all), @some_day())
+}
+
+// Moves one of the oldest promises to the last day, which may free its laptop for a newer one.
+fn Trial.put_off(edit self) {
+  number = min(@some_promise() else return, @rng.between(1, 3))
+  @move_to(number, @model.rows.promises[number - 1].grade, @model.last_day())
+}
+
+fn Trial.move_to(edit self, number: Int, grade: Grade, day: Int) {
   after = @model.promising(number, model.Promise { grade, day })
   if @model.rows.promises[number - 1].ending is :open {
     offers = @cy.send(Server.booking.offers_to_move(number))
@@ -339,15 +358,16 @@ fn Trial.cancel(edit self) {
   @attempt(copy @cy, call, if was is :open { after } else { none })
 }
 
+fn Trial.free_for(self, number: Int) -> List<Int> {
+  labels = List.filled_by(@model.rows.laptops.size, i => i + 1)
+  labels.filter(label => @model.handing_over(number, label) is not none)
+}
+
 fn Trial.hand_over(edit self) {
   number = @some_promise() else return
-  labels = List.filled_by(@model.rows.laptops.size, i => i + 1)
-  free = labels.filter(label => @model.handing_over(number, label) is not none)
-  if @model.rows.promises[number - 1].ending is :open {
-    expect @cy.send(Server.handover.choices(number)).free.map(it => it.number).sorted() == free
-  }
-
-  label = @one_of(if free.is_empty() or @rng.chance(0.4) { labels } else { free })
+  if @model.rows.promises[number - 1].ending is :open { @compare_choices(number) }
+  free = @free_for(number)
+  label = if free.is_empty() or @rng.chance(0.4) { @some_laptop() } else { @one_of(free) }
   @attempt(copy @cy, handing(@cy, number, label), @model.handing_over(number, label))
 }
 
@@ -371,6 +391,30 @@ fn Trial.compare_screens(self) {
     expect series.days[0].day == march(@model.today())
     expect series.days.map(it => (it.finished, it.promised)) == @model.totals(series.minimum)
   }
+}
+
+// What's on offer for a new promise, and for each one that's open.
+fn Trial.compare_offers(self) {
+  @compare_days(@model.rows.promises.size + 1, @cy.send(Server.booking.offers()))
+  for i, promise in @model.rows.promises {
+    if promise.ending is not :open { continue }
+    @compare_days(i + 1, @cy.send(Server.booking.offers_to_move(i + 1)))
+    @compare_choices(i + 1)
+  }
+}
+
+// The model is too slow to try every day, so this tries the coming week and the last day.
+fn Trial.compare_days(self, number: Int, offers: booking.Offers) {
+  days = List.filled_by(7, i => @model.today() + i) + [@model.last_day()]
+  for grade in Grade.all {
+    expect days.filter(day => is_offered(offers, grade, day))
+      == days.filter(day => @model.promising(number, model.Promise { grade, day }) is not none)
+  }
+}
+
+fn Trial.compare_choices(self, number: Int) {
+  offered = @cy.send(Server.handover.choices(number)).free
+  expect offered.map(it => it.number).sorted() == @free_for(number)
 }
 
 fn Trial.compare_warnings(self) {
