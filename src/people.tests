@@ -1,10 +1,14 @@
 import test_tabs { css, open_tab }
 import server/scenarios { TestClient, anonymous, becomes_true, checkpoint }
 import ./account { join_by_form, mailed_code, signed_in }
-import ./main { play }
+import ./booking { booking }
+import ./laptops { donate }
+import ./main { march, play }
 import ./people
+import ./promises { families_at_risk }
 import ./reset
 import ./roles { Role }
+import ./shifts { add_shift, canceled_days }
 
 // Returns someone whom the admin has invited, and their account's id.
 pub fn invited(name: Str, role: Role = :volunteer) -> (TestClient, Text) {
@@ -71,5 +75,53 @@ test "a coordinator can disable another, even the first, but not themselves" wit
     ann.send(Server.people.set_disabled(id_of(ann, "admin"), true))
     expect first.send(Server.people.list()) fails e and e.kind is :signed_out
     expect ann.send(Server.people.set_disabled(ann_id, true)) fails e and e.kind is :forbidden
+  })
+}
+
+// ## Asking before shifts are canceled
+
+// Either of Ann's two shifts would finish Okafor's laptop in time. Returns the admin and Ann.
+fn okafor_relies_on_ann() -> (TestClient, TestClient) {
+  (admin, (ann, _)) = (signed_in("admin"), invited("ann"))
+  _ = (donate(ann, :b, 3), add_shift(ann, 2, 3), add_shift(ann, 5, 3))
+  _ = admin.send(booking("Okafor", :b, 6))
+  (admin, ann)
+}
+
+test "a coordinator is warned before someone's shifts are canceled, and can back out"
+    with scenarios, test_tabs {
+  play(() => {
+    ((admin, ann), button) = (okafor_relies_on_ann(), each("Disable", "Make caseworker"))
+    office = admin.open_tab("/people")
+    office.click("Manage ann@example.com")
+    office.click(button)
+    expect office.is_visible(
+      "2 shifts will be canceled, and that can't be undone. 1 promise that's on track would then be at risk."
+    )
+
+    office.click("Go back")
+    expect signed_in("ann").send(Server.account.me()).role is :volunteer
+    expect canceled_days(ann).is_empty() and families_at_risk(admin).is_empty()
+
+    office.click(button)
+    office.click("Cancel shifts and continue")
+    expect canceled_days(admin) == [march(2), march(5)] and families_at_risk(admin) == ["Okafor"]
+    badge = if button == "Disable" { "disabled" } else { "caseworker" }
+    expect office.is_visible(css(".badge", text: badge)) and office.count(css("dialog")) == 0
+  })
+}
+
+test "a change that cancels no shift takes one click" with scenarios, test_tabs {
+  play(() => {
+    ((admin, ann), (bo, _)) = (okafor_relies_on_ann(), invited("bo"))
+    bo.send(Server.shifts.cancel(add_shift(bo, 3, 3)))
+    office = admin.open_tab("/people")
+    office.click("Manage ann@example.com")
+    office.click("Make coordinator")
+    expect ann.send(Server.account.me()).role is :coordinator
+    office.click("Manage bo@example.com")
+    office.click("Disable")
+    expect bo.send(Server.account.me()) fails e and e.kind is :signed_out
+    expect canceled_days(admin) == [march(3)]
   })
 }

@@ -14,7 +14,7 @@ pub fn add_shift(volunteer: TestClient, day: Int, hours: Int) -> Text {
   copy (shifts.last_where(it => it.is_mine and it.day == march(day)) else panic("not listed")).id
 }
 
-fn canceled_days(client: TestClient) -> List<Date> {
+pub fn canceled_days(client: TestClient) -> List<Date> {
   client.send(Server.shifts.rota()).shifts.filter(it => it.is_canceled).map(it => it.day)
 }
 
