@@ -1,5 +1,6 @@
+import random { Rng }
 import test_tabs { css, open_tab }
-import server/scenarios { TestClient, anonymous, becomes_true, checkpoint }
+import server/scenarios { TestClient, anonymous, becomes_true, checkpoint, wait }
 import ./account { join_by_form, mailed_code, signed_in }
 import ./booking { booking }
 import ./laptops { donate }
@@ -123,5 +124,54 @@ test "a change that cancels no shift takes one click" with scenarios, test_tabs 
     office.click("Disable")
     expect bo.send(Server.account.me()) fails e and e.kind is :signed_out
     expect canceled_days(admin) == [march(3)]
+  })
+}
+
+// Some of Ann's shifts are canceled, over, under way or too far off for the forecast, and some
+// promises are already at risk.
+fn draw_shifts_and_promises(admin: TestClient, ann: TestClient, edit rng: Rng) {
+  days = [1, 2, 4, 5, 90].filter(_ => rng.chance(0.6))
+  ids = days.map(day => add_shift(ann, day, 3)) + [add_shift(admin, 3, 3)]
+  for _ in 0..3 {
+    _ = donate(admin, :b, 3)
+    _ = admin.post_call(booking("Family", :b, rng.between(3, 7)))
+  }
+
+  for id in ids {
+    if rng.chance(0.25) { admin.send(Server.shifts.cancel(id)) }
+  }
+
+  wait(2h * rng.below(3))
+}
+
+// It finds the buttons by itself, so it covers any that's added later.
+test "no button cancels a shift without asking, and the question says just what it does" (seed: u32)
+    with scenarios, test_tabs {
+  set_time_limit(5m)
+  play(() => {
+    var rng = random.new(seed)
+    (admin, (ann, _)) =
+      (signed_in("admin"), invited("ann", [Role.volunteer, :coordinator][rng.below(2)]))
+    draw_shifts_and_promises(admin, ann, edit rng)
+    (canceled, was_open) = (canceled_days(admin), admin.send(Server.promises.open()))
+
+    office = admin.open_tab("/people")
+    office.click("Manage ann@example.com")
+    buttons = office.texts(css("dialog button"))
+    office.click(buttons[rng.below(buttons.size)])
+    expect canceled_days(admin) == canceled
+    if not office.is_visible("Go back") { return }
+
+    question = office.screen()
+    office.click("Cancel shifts and continue")
+    shifts_lost = canceled_days(admin).size - canceled.size
+    flagged = admin.send(Server.promises.open()).count(it => {
+      it.status is :at_risk
+        and was_open.any(was => was.number == it.number and was.status is not :at_risk)
+    })
+
+    expect shifts_lost > 0
+    expect question.contains("{shifts_lost.with_noun("shift", "shifts")} will be canceled")
+    expect question.contains("{flagged.with_noun("promise that's", "promises that are")} on track")
   })
 }
