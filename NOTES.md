@@ -31,6 +31,7 @@ Laptops and shifts:
 - Shift hours go to the oldest laptops first.
 - Nobody is on two shifts at once.
 - A shift's day and times never change, and one that was canceled stays canceled.
+- The page asks before it disables someone or changes their role, if that would cancel any shifts. If nothing else changes meanwhile, its two numbers are exactly what confirming does: the shifts canceled, and the promises that go from on track to at risk.
 - A laptop that has been handed over can't be changed.
 
 ## Other rules that you'd notice
@@ -42,6 +43,7 @@ Laptops and shifts:
 - A shift's length is what the wall clock shows, even on a night when the clocks change.
 - A shift counts until it ends. Work that its volunteer logs after it has begun comes off it, so those hours aren't counted twice. Hours that nobody has logged by its end are dropped, which can put a promise at risk until they're logged.
 - When a volunteer is disabled, or given a role that doesn't repair, their upcoming shifts are canceled, and one that's still on its way is refused. If they had several on one day, the last that they entered is named as the cause of that day's flags. That's all one change, so a promise that was already at risk keeps the cause that it had.
+- That warning is worked out when the button is pressed. A shift that's entered after that is canceled along with the rest.
 - A flag goes away by itself when supply comes back by the promised day, even if that's a laptop that's finished on the day itself. That family may then need the laptop of a newer promise, which is flagged in its place. Nothing cancels or moves a promise but a person.
 - A move isn't offered if it would put someone else at risk. That can rule out even a later day, and the family then keeps the day that it has.
 - A promise forgets its canceled shift only when a saved change takes it from at risk to on track, or when it's moved or closed. Passing time never makes it forget, and nor does another change that finds it on track. Saving the day and grade that it already has isn't a move.

@@ -53,7 +53,7 @@ src/supply.tests takes random mixes of bookings, moves, handovers, repairs, canc
 - That a valid booking, move or handover is accepted, and which days and laptops are offered, even after days when nothing was saved.
 - That the lists and the chart are sent the proved forecast, flags and later days.
 - Which shift is named as the cause of a flag, and which promises a shift is said to affect.
-- Taking logged work off a shift, canceling the shifts of someone who stops volunteering, and refusing to enter a shift that has begun or cancel one that's over.
+- Taking logged work off a shift, canceling the shifts of someone who stops volunteering, the two numbers in the warning about that, and refusing to enter a shift that has begun or cancel one that's over.
 
 Other tests cover the rest:
 - That if the shifts go as forecast, each family has its laptop by the day that it was told, even after others were let down. That test has no shifts on pickup days. The proofs are each about one moment.
@@ -61,7 +61,7 @@ Other tests cover the rest:
 - That each query refuses the roles that it isn't for, and that only a coordinator gives out roles.
 - That a volunteer's own changes tell them nothing about a family, whether it was corrected, moved, given its laptop or canceled, and that its details stay out of the log. Nothing stops a coordinator from typing a name into a laptop's note.
 - Caseworkers who act together, lost replies, crashes, and screens that are out of date. The simulated races try only a few orders each. test/busy_workshop.py also races bookings on the built server, with 600 laptops.
-- That the screens still answer, and a volunteer can still be disabled, after test/flooded_rota.py has entered 40,000 shifts.
+- That the screens still answer, and a volunteer can still be disabled, with a true warning, after test/flooded_rota.py has given them 40,000 shifts.
 - Everything on the page.
 
 ## Finding your way

@@ -2,11 +2,12 @@ import random { Rng }
 import server/scenarios { TestClient, wait }
 import ../share/grades { Grade }
 import ../share/hours { Hours }
+import ./account { signed_in }
 import ./booking { Workshop, booking, moving, small_workshop }
 import ./handover { handing }
 import ./laptops { donate, scrap }
 import ./main { march, play }
-import ./people { invited }
+import ./people { id_of, invited }
 import ./promises { families_at_risk, seen_promise }
 import ./shifts { add_shift }
 import ./work { log_work }
@@ -103,13 +104,15 @@ test "a shift isn't said to harm a family whose laptop is safe from one that was
   play(() => {
     ((ann, _), (cy, _)) = (invited("ann"), invited("cy", :caseworker))
     _ = (donate(ann, :c, 0), donate(ann, :c, 0), donate(ann, :a, 3), donate(ann, :c, 6))
-    (thursday, _, _) = (add_shift(ann, 4, 3), add_shift(ann, 6, 3), add_shift(ann, 9, 3))
+    admin = signed_in("admin")
+    (thursday, _, _) = (add_shift(ann, 4, 3), add_shift(admin, 6, 3), add_shift(admin, 9, 3))
     _ = (cy.send(booking("Haddad", :a, 5)), cy.send(booking("Diaz", :c, 8)))
     _ = (cy.send(booking("Okafor", :c, 2)), cy.send(booking("Novak", :c, 12)))
     scrap(ann, 2)
     wait(48h)
     expect families_at_risk(cy) == ["Okafor"]
     expect cy.send(Server.impact.of_shift(thursday)).map(it => it.family) == ["Haddad"]
+    expect admin.send(Server.people.loss_if_disabled(id_of(admin, "ann"))).promises == 1
 
     ann.send(Server.shifts.cancel(thursday))
     expect families_at_risk(cy) == ["Okafor", "Haddad"]

@@ -4,15 +4,16 @@
 // Nothing here sets a password or an address, since whoever can do that can sign in as anyone, and
 // read what's private to them. People choose their own passwords, by a link that's mailed to them.
 import fields
-import server/backend { After, Staff, Tx }
+import server/backend { After, Now, Staff, Tx, User }
 import server/members
 import server/password_reset
+import ./access
 import ./account
 import ./account { UserName }
 import ./account_mail
 import ./roles
 import ./roles { Role }
-import ./shifts
+import ./shifts { Loss }
 import ./state { database, State }
 
 // If the role went to whoever joined first, a stranger could take over a new server. If no
@@ -80,6 +81,12 @@ export mutation set_role(staff: Staff, edit db: State, edit tx: Tx, id: Text, ro
   if not role.may(:repair) { shifts.cancel_all(edit db, id, tx.now) }
 }
 
+// What `set_role` would cancel, so that the page can ask first.
+export query loss_if_made(user: User, db: State, now: Now, id: Text, role: Role) -> Loss {
+  access.permit(user, :coordinate)
+  if role.may(:repair) { Loss { shifts: 0, promises: 0 } } else { shifts.loss_of_all(db, id, now) }
+}
+
 // For someone who has left. They're signed out and can't sign in, and their rows stay.
 export mutation set_disabled(
   staff: Staff,
@@ -94,4 +101,9 @@ export mutation set_disabled(
   } else {
     members.enable(edit tx, id, members.as_staff(staff), database)
   }
+}
+
+export query loss_if_disabled(user: User, db: State, now: Now, id: Text) -> Loss {
+  access.permit(user, :coordinate)
+  shifts.loss_of_all(db, id, now)
 }

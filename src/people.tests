@@ -127,6 +127,21 @@ test "a change that cancels no shift takes one click" with scenarios, test_tabs 
   })
 }
 
+test "confirming doesn't enable someone whom another coordinator has just disabled"
+    with scenarios, test_tabs {
+  play(() => {
+    ((admin, _), (bo, _)) = (okafor_relies_on_ann(), invited("bo", :coordinator))
+    office = admin.open_tab("/people")
+    office.click("Manage ann@example.com")
+    office.click("Disable")
+    bo.send(Server.people.set_disabled(id_of(bo, "ann"), true))
+    wait(5s)
+    office.click("Cancel shifts and continue")
+    expect admin.send(Server.people.list()).filter(it => it.is_disabled).map(it => it.name)
+      == ["ann"]
+  })
+}
+
 // Some of Ann's shifts are canceled, over, under way or too far off for the forecast, and some
 // promises are already at risk.
 fn draw_shifts_and_promises(admin: TestClient, ann: TestClient, edit rng: Rng) {

@@ -9,6 +9,7 @@ import ./handover
 import ./impact
 import ./laptops
 import ./overview
+import ./people
 import ./promises
 import ./roles { Role }
 import ./shifts
@@ -103,6 +104,28 @@ pub fn refusals_hide_families(
       outcome(() => promises.closed(user, it, now)),
       outcome(() => promises.one(user, it, now, number)),
       outcome(() => handover.choices(user, it, now, number)),
+    ),
+  )
+}
+
+pub fn losses_hide_families(
+  user: User,
+  db: State,
+  take others: Families,
+  now: Now,
+  id: Text,
+  role: Role,
+) -> ProofOnly<Bool> fails nothing {
+  claim result
+
+  if may_know_families(user) { return proof_only(true) }
+  other = State { ..copy db, families: others }
+  agree(
+    db,
+    other,
+    it => (
+      outcome(() => people.loss_if_made(user, it, now, id, role)),
+      outcome(() => people.loss_if_disabled(user, it, now, id)),
     ),
   )
 }

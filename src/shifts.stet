@@ -105,14 +105,31 @@ export mutation cancel(user: User, edit db: State, now: Now, id: Text) {
   cancel_together(edit db, [(id, shift)], now)
 }
 
-// For someone who has stopped volunteering, so that nobody counts on their hours.
-pub fn cancel_all(edit db: State, volunteer_id: Str, now: Moment) {
-  clock = db.local_time(now)
-  theirs = db.shifts_from(clock.date).filter(((_, shift)) => {
+fn upcoming(db: State, volunteer_id: Str, clock: LocalTime) -> List<(Text, Shift)> {
+  db.shifts_from(clock.date).filter(((_, shift)) => {
     shift.volunteer_id == volunteer_id and shift.is_to_come(clock)
   })
+}
 
+// For someone who has stopped volunteering, so that nobody counts on their hours.
+pub fn cancel_all(edit db: State, volunteer_id: Str, now: Moment) {
+  theirs = upcoming(db, volunteer_id, db.local_time(now))
   cancel_together(edit db, theirs, now)
+}
+
+// How many shifts would be canceled, and how many promises on track would then be at risk.
+pub data Loss { shifts: Int, promises: Int }
+
+// What `cancel_all` would do.
+pub fn loss_of_all(db: State, volunteer_id: Str, now: Moment) -> Loss {
+  clock = db.local_time(now)
+  (theirs, already) = (upcoming(db, volunteer_id, clock), impact.at_risk(db, clock))
+  var after = let_down.noted(db, now)
+
+  // allow(lost-edit): this is a dry run.
+  for (id, _) in theirs { after.shifts.remove(id) }
+  flagged = impact.at_risk(after, clock)
+  Loss { shifts: theirs.size, promises: flagged.count(number => not already.has(number)) }
 }
 
 // Each promise that this takes from on track to at risk remembers one of the shifts, which are in

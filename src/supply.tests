@@ -305,12 +305,19 @@ fn Trial.cancel_shift(edit self) {
 // They come back at once, but their shifts don't.
 fn Trial.stop_helping(edit self) {
   (_, id) = @one_of(copy @volunteers)
+  warning = @admin.send(Server.people.loss_if_made(id, :waiting))
   @admin.send(Server.people.set_role(id, :waiting))
   @admin.send(Server.people.set_role(id, :volunteer))
   before = copy @model
   for edit it in @model.rows.shifts {
     if it.volunteer == id and not before.has_passed(it.day, it.ends) { it.is_canceled = true }
   }
+
+  @model.settle(before)
+  expect warning.shifts
+    == @model.rows.shifts.count(it => it.is_canceled)
+      - before.rows.shifts.count(it => it.is_canceled)
+  expect warning.promises == @model.at_risk().count((number, _) => not before.at_risk().has(number))
 }
 
 fn Trial.book_for(edit self, grade: Grade, day: Int) {

@@ -1,7 +1,7 @@
 #!/usr/bin/env python3
-"""Volunteers enter some 40,000 shifts, which takes them a few seconds.
+"""One volunteer enters over 40,000 shifts and two more enter thousands, all in a few seconds.
 
-Every screen still has to answer, and a coordinator has to be able to disable them.
+Every screen still has to answer, and a coordinator has to be warned and able to disable them.
 """
 import json
 import os
@@ -63,7 +63,7 @@ def add_shifts(volunteer, day, starts, ends):
 
 # Each of these gives one day's shifts, as their lengths in seconds.
 FLOODS = {
-    "ann": [60] * 220,
+    "ann": [60] * 480,
     "bo": [60 * minutes for minutes in range(1, 53)],
     "cy": [1] * 220,
 }
@@ -90,6 +90,21 @@ def promise_some_laptops(admin, today):
         call(admin, "booking/book", terms=terms, family={"name": f"Family {i}"})
 
 
+def damage(admin):
+    """Returns the canceled shifts and the promises at risk."""
+    shifts = {it["id"] for it in call(admin, "shifts/rota")["shifts"] if it["is_canceled"]}
+    return shifts, {it["number"] for it in call(admin, "promises/open") if it["status"] == "at_risk"}
+
+
+def disable_as_warned(admin, its_id):
+    warning = promptly(admin, "people/loss_if_disabled", id=its_id)
+    assert promptly(admin, "people/loss_if_made", id=its_id, role="caseworker") == warning
+    before = damage(admin)
+    promptly(admin, "people/set_disabled", id=its_id, is_disabled=True)
+    shifts, promises = (len(now - was) for now, was in zip(damage(admin), before))
+    assert warning == {"shifts": shifts, "promises": promises}, warning
+
+
 def run():
     admin = signed_in("admin")
     today = date.fromisoformat(call(admin, "workshop/clock")["today"])
@@ -106,7 +121,7 @@ def run():
     for its_id in ids:
         for export in SCREENS:
             promptly(admin, export)
-        promptly(admin, "people/set_disabled", id=its_id, is_disabled=True)
+        disable_as_warned(admin, its_id)
 
     assert all(it["is_canceled"] for it in promptly(admin, "shifts/rota")["shifts"])
     assert all(it["status"] == "at_risk" and it["cause"] for it in promptly(admin, "promises/open"))

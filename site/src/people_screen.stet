@@ -5,6 +5,7 @@ import widgets/dialog { Dialog }
 import widgets/toasts
 import ../../src/people { Person }
 import ../../src/roles { Role }
+import ../../src/shifts { Loss }
 import ./layout { DialogButtons, Field, Shell }
 
 const working_roles: List<Role> = [:volunteer, :caseworker, :coordinator]
@@ -70,6 +71,20 @@ view ManageButton(person: Person, ...button) {
   }
 }
 
+// Asks only if some shifts would be canceled.
+fn is_accepted(question: Str, loss: Loss) -> Bool {
+  if loss.shifts == 0 { return true }
+  canceled = loss.shifts.with_noun("shift", "shifts")
+  flagged = loss.promises.with_noun("promise that's", "promises that are")
+  await dialog.confirm(
+    question,
+    detail: "{canceled} will be canceled, and that can't be undone. {flagged} on track would then be at risk.",
+    accept: "Cancel shifts and continue",
+    decline: "Go back",
+    is_destructive: true,
+  )
+}
+
 view ManageDialog(person: Person, on.close) {
   <Dialog aria-label="Manage {person.name}" class="stack" on.close={on.close()}>
     <hgroup><h2>{person.name}</h2><p>{person.email}</p></hgroup>
@@ -82,6 +97,8 @@ view ManageDialog(person: Person, on.close) {
           } else {
             <button
               on.click={
+                loss = await Server.people.loss_if_made(person.id, role)
+                if not await is_accepted("Make {person.name} a {role.name}?", loss) { return }
                 await Server.people.set_role(person.id, role)
                 await on.close()
               }
@@ -95,7 +112,13 @@ view ManageDialog(person: Person, on.close) {
     <footer class="row">
       <button
         on.click={
-          await Server.people.set_disabled(person.id, not person.is_disabled)
+          is_disabling = not person.is_disabled
+          if is_disabling {
+            loss = await Server.people.loss_if_disabled(person.id)
+            if not await is_accepted("Disable {person.name}?", loss) { return }
+          }
+
+          await Server.people.set_disabled(person.id, is_disabling)
           await on.close()
         }
       >
