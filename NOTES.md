@@ -1,13 +1,7 @@
 # Notes
 
 ## Open questions
-- **Does a promise at risk still count as promised?** We say yes. It counts against every later day, and no new booking can take the laptop that it's waiting for. So a family waiting for a grade A laptop that isn't coming can hold back one of a lower grade, until a caseworker moves or cancels their promise. That's the stricter reading of "never outnumber".
-- **Can a promise at risk take the laptop of a newer one that's on track?** We say not just to be served late, since that would break two promises in place of one. It waits for the first suitable laptop that no promise on track needs, and no older one at risk. So the oldest family can be left with no day at all while newer ones keep theirs, and the page then says that the laptops are held for others. The alternative is that it takes the next laptop, and each newer family slips back one, with all of them flagged.
-- **Who gets a laptop that's finished on the day of an older promise at risk?** We say that older family, since its day can still be kept. The newer one that it was forecast for is then flagged at short notice, though no shift was missed. The alternative is to give up on a promise that's still at risk on the morning of its day.
-- **Does a shift that's under way count in full?** We say yes, less what has been logged, since people log their work at the end. So five minutes before the end of a shift that nobody came to, its laptops can still be promised for tomorrow, and are flagged when it ends. The alternative is to book only on the hours that are left.
-- **Should there be a limit on one person's shifts?** There's none. The server copes with tens of thousands, but they all go to the Shifts screen, canceled or not, until their week has passed.
-- **Can a laptop be picked up on the day of the shift that finishes it?** We say no. It counts from the next day, or from the moment that someone records it as finished.
-- **Is a promise as new as its booking, or as its last move?** As its booking. A family that was let down once doesn't go to the back of the line.
+There are none.
 
 ## Rules that always hold
 Who may see and do what:
@@ -19,7 +13,10 @@ Who may see and do what:
 Promises:
 - A new promise never makes promised laptops outnumber suitable finished ones on any day, even when two caseworkers book together. A suitable laptop has the promised grade or a better one.
 - No booking, move or handover puts another family's promise at risk, or makes one that's at risk wait longer.
+- A promise at risk still counts as promised, against its day and every later one, and no new booking can take the laptop that it's waiting for. So a family waiting for a grade A laptop that isn't coming can hold back one of a lower grade, until a caseworker moves or cancels their promise.
+- A promise at risk doesn't take the laptop of a newer one that's on track just to be served late. It waits for the first suitable laptop that no promise on track needs, and no older one at risk. So the oldest family can be left with no day while newer ones keep theirs.
 - When supply falls, the newest affected promises are flagged first. A promise is flagged only if it can't be kept along with the older ones that can, or if it was let down.
+- A promise is as new as its booking, however often it's moved.
 - A promise that's at risk after its day has passed has been let down. It stays flagged until a laptop is free for it that no promise on track needs, and no older one at risk.
 - A promise at risk names the canceled shift that last flagged it, unless someone has since moved it or saved a change that rescued it.
 - A day is offered for a move exactly when that move would be accepted.
@@ -29,6 +26,7 @@ Promises:
 
 Laptops and shifts:
 - Shift hours go to the oldest laptops first.
+- A laptop counts from the day after the shift that finishes it, or from the moment that someone records it as finished.
 - Nobody is on two shifts at once.
 - A shift's day and times never change, and one that was canceled stays canceled.
 - The page asks before it disables someone or changes their role, if that would cancel any shifts. If nothing else changes meanwhile, its two numbers are exactly what confirming does: the shifts canceled, and the promises that go from on track to at risk.
@@ -38,13 +36,15 @@ Laptops and shifts:
 - The grades are A, B and C, and A is the best. Hours of work are entered in quarters of an hour, up to 100.
 - The oldest laptop is the one that was donated first, and then the one that was recorded first. A donation can't be dated in the future.
 - The forecast, and so the offered dates, reach eight weeks ahead. A shift can be entered up to a year ahead, and can repeat weekly from there for up to 12 weeks.
+- There's no limit on one person's shifts. They all go to the Shifts screen, canceled or not, until their week has passed.
 - Days and times are the workshop's, in the time zone that a coordinator sets. That's UTC at first.
 - A shift can't be entered once it has begun, or canceled once it has ended, and it ends on the day that it starts.
 - A shift's length is what the wall clock shows, even on a night when the clocks change.
-- A shift counts until it ends. Work that its volunteer logs after it has begun comes off it, so those hours aren't counted twice. Hours that nobody has logged by its end are dropped, which can put a promise at risk until they're logged.
+- A shift counts in full until it ends, so even one that nobody came to can be booked against until its last minute. Work that its volunteer logs after it has begun comes off it, so those hours aren't counted twice. Hours that nobody has logged by its end are dropped, which can put a promise at risk until they're logged.
 - When a volunteer is disabled, or given a role that doesn't repair, their upcoming shifts are canceled, and one that's still on its way is refused. If they had several on one day, the last that they entered is named as the cause of that day's flags. That's all one change, so a promise that was already at risk keeps the cause that it had.
 - That warning is worked out when the button is pressed. A shift that's entered after that is canceled along with the rest.
-- A flag goes away by itself when supply comes back by the promised day, even if that's a laptop that's finished on the day itself. That family may then need the laptop of a newer promise, which is flagged in its place. Nothing cancels or moves a promise but a person.
+- A flag goes away by itself when supply comes back by the promised day, even if that's a laptop that's finished on the day itself. That family may then need the laptop of a newer promise, which is flagged in its place, at short notice. Nothing cancels or moves a promise but a person.
+- When a grade has no day on offer, but would have one without the promises at risk, the page says that they're the reason. It counts all of them, whatever their grades, and links to them. Otherwise it says just that it takes more laptops or shifts. For a move, the promise that's being moved is neither left out nor counted.
 - A move isn't offered if it would put someone else at risk. That can rule out even a later day, and the family then keeps the day that it has.
 - A promise forgets its canceled shift only when a saved change takes it from at risk to on track, or when it's moved or closed. Passing time never makes it forget, and nor does another change that finds it on track. Saving the day and grade that it already has isn't a move.
 - A family that doesn't come on its day keeps its laptop, and its place in line, until a caseworker moves or cancels the promise. But if supply falls and flags it meanwhile, even briefly, it counts as let down, and a newer family whose day can still be kept then comes first.
