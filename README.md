@@ -51,6 +51,7 @@ Only a coordinator can set someone else's name. That's checked on every change, 
 ## What's only tested
 src/supply.tests takes random mixes of bookings, moves, handovers, repairs, canceled shifts, passing time and restarts, on the real server and on a plain model of the rules. It compares the rows on the disk after each step, and covers these:
 - That a valid booking, move or handover is accepted, and which days and laptops are offered, even after days when nothing was saved.
+- Whether the promises at risk are the reason that a grade has no day.
 - That the lists and the chart are sent the proved forecast, flags and later days.
 - Which shift is named as the cause of a flag, and which promises a shift is said to affect.
 - Taking logged work off a shift, canceling the shifts of someone who stops volunteering, the two numbers in the warning about that, and refusing to enter a shift that has begun or cancel one that's over.

@@ -13,10 +13,11 @@ import ./promises { Agreement }
 import ./state { FamilyDetails, Promise, State, Terms }
 import ./supply
 
-// The days that can be promised for a laptop of at least that grade, in order.
-pub data Offer { key grade: Grade, days: List<Date> }
+// The days that can be promised for a laptop of at least that grade, in order. It's held back if
+// there are none, and other promises at risk are the reason.
+pub data Offer { key grade: Grade, days: List<Date>, is_held_back: Bool }
 
-pub data Offers { today: Date, last_day: Date, by_grade: List<Offer> }
+pub data Offers { today: Date, last_day: Date, by_grade: List<Offer>, others_at_risk: Int }
 
 export query offers(user: User, db: State, now: Now) -> Offers {
   access.permit(user, :casework)
@@ -37,10 +38,16 @@ fn offers_for(db: State, now: Moment, number: Int) -> Offers {
   plan = supply.plan_of(State { ..copy db, let_down: let_down.numbers(db, now) }, clock)
   by_grade = Grade.all.map(grade => {
     days = fairness.open_days(plan, number, grade).map(day => supply.date_of(day, clock.date))
-    Offer { grade, days }
+    is_held_back = days.is_empty() and fairness.has_day_but_for_risks(plan, number, grade)
+    Offer { grade, days, is_held_back }
   })
 
-  Offers { today: clock.date, last_day: supply.date_of(horizon, clock.date), by_grade }
+  Offers {
+    today: clock.date,
+    last_day: supply.date_of(horizon, clock.date),
+    by_grade,
+    others_at_risk: plan.at_risk().count(it => it != number),
+  }
 }
 
 // Changes take effect one at a time, so of two caseworkers who were offered the same laptop, the

@@ -2,7 +2,7 @@ import calls { ExportCall }
 import tasks
 import test_tabs { BrowserTab, css }
 import server/scenarios { TestClient, kill, start, wait }
-import ./laptops { donate }
+import ./laptops { donate, scrap }
 import ./main { march, play }
 import ./people { invited }
 import ./promises { families_at_risk, seen_promise }
@@ -55,6 +55,30 @@ test "with no laptops, a caseworker is told why there's nothing to book" with sc
     tab = invited("cy", :caseworker).0.open_tab("/promises/new")
     expect tab.texts(css(".earliest")) == ["None free", "None free", "None free"]
     expect tab.has_text(css(".empty"), "No day can be promised")
+  })
+}
+
+const no_day = "No day can be promised for this grade in the next eight weeks."
+
+test "a caseworker is told when a promise at risk holds a laptop back" with scenarios, test_tabs {
+  play(() => {
+    ((ann, _), (cy, _)) = (invited("ann"), invited("cy", :caseworker))
+    _ = (donate(ann, :a, 0), cy.send(booking("Okafor", :a, 3)))
+    scrap(ann, 1)
+    _ = donate(ann, :c, 0)
+    tab = cy.open_tab("/promises/new")
+    expect tab.texts(css(".earliest")) == ["None free", "None free", "None free"]
+    tab.click("B or better")
+    expect tab.texts(css(".empty")) == ["{no_day} That takes more laptops or more shifts."]
+    tab.click("Any grade")
+    expect tab.texts(css(".empty"))
+      == ["{no_day} The reason is 1 promise at risk. Moving or canceling one may free a laptop."]
+
+    tab.click("1 promise at risk")
+    expect tab.texts(css(".risk strong")) == ["Okafor"]
+    cy.send(Server.promises.cancel(seen_promise(cy, 1)))
+    tab.click("Book a pickup")
+    expect tab.texts(css(".earliest")) == ["From today", "None free", "None free"]
   })
 }
 
@@ -172,6 +196,19 @@ test "a promise at risk is moved to a later day, or to a lower grade" with scena
     tab.click("Move it")
     expect tab.texts(css(".stats dd:first-of-type"))[..2] == [shown, minimum]
     expect tab.is_visible("On track")
+  })
+}
+
+test "a promise that's being moved isn't said to hold itself back" with scenarios, test_tabs {
+  play(() => {
+    ((ann, _), (cy, _)) = (invited("ann"), invited("cy", :caseworker))
+    _ = (donate(ann, :b, 0), donate(ann, :b, 0), donate(ann, :b, 3), add_shift(ann, 5, 3))
+    _ = (cy.send(booking("Okafor", :b, 3)), cy.send(booking("Novak", :b, 3)))
+    for number in [1, 2] { scrap(ann, number) }
+    expect cy.open_tab("/promises/new").is_visible("2 promises at risk")
+    tab = cy.open_tab("/promises/2")
+    tab.click("Move")
+    expect tab.has_text(css(".empty"), "The reason is 1 other promise at risk.")
   })
 }
 

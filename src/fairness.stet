@@ -92,6 +92,16 @@ pub fn open_days(plan: Plan, number: Int, grade: Grade) -> List<Day> {
   days
 }
 
+// Whether some day could be offered if the other promises at risk were left out. With those gone a
+// later day never has less room, so the last one decides.
+pub fn has_day_but_for_risks(plan: Plan, number: Int, grade: Grade) -> Bool {
+  flagged = plan.at_risk()
+  kept = plan.bookings().filter(it => it.number == number or not flagged.has(it.number))
+  rest = Plan(plan.stock, kept)
+  latest = Booking { number, slot: Slot { grade, day: horizon } }
+  may_promise(rest, rest.with_booking(latest), number)
+}
+
 // Whether that family may take a finished laptop of that grade today.
 pub fn may_take(plan: Plan, number: Int, grade: Grade) -> Bool {
   shelved = plan.stock.find(Slot { grade, day: 0 }) else return false

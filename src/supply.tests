@@ -413,9 +413,16 @@ fn Trial.compare_offers(self) {
 // The model is too slow to try every day, so this tries the coming week and the last day.
 fn Trial.compare_days(self, number: Int, offers: booking.Offers) {
   days = List.filled_by(7, i => @model.today() + i) + [@model.last_day()]
-  for grade in Grade.all {
+  others = @model.at_risk().keys().filter(it => it != number)
+  var without = copy @model
+  for other in others { without.rows.promises[other - 1].ending = :canceled }
+  expect offers.others_at_risk == others.size
+
+  for i, grade in Grade.all {
     expect days.filter(day => is_offered(offers, grade, day))
       == days.filter(day => @model.promising(number, model.Promise { grade, day }) is not none)
+    expect offers.by_grade[i].is_held_back == (offers.by_grade[i].days.is_empty()
+      and days.any(day => without.promising(number, model.Promise { grade, day }) is not none))
   }
 }
 

@@ -29,7 +29,7 @@ pub view MoveDialog(agreement: Agreement, suggestion: Date?, on.close) {
         <p>"It's now for {days.short(agreement.terms.day)}. The family keeps its place in line."</p>
       </hgroup>
       if @loaded is some(offers) {
-        <TermsPicker offers={offers} grade={edit @grade} day={edit @day}/>
+        <TermsPicker offers={offers} grade={edit @grade} day={edit @day} is_move={true}/>
         <TermsSummary offers={offers} grade={@grade} day={@day}/>
       } else {
         <p class="empty">"Finding days…"</p>

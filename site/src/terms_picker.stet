@@ -18,7 +18,7 @@ pub fn chosen_terms(offers: Offers, grade: Grade, day: Date?) -> Terms? {
   if offered_days(offers, grade).has(chosen) { Terms { grade, day: chosen } } else { none }
 }
 
-pub view TermsPicker(offers: Offers, edit grade: Grade, edit day: Date?) {
+pub view TermsPicker(offers: Offers, edit grade: Grade, edit day: Date?, is_move: Bool = false) {
   live offered = offered_days(offers, @grade)
 
   <div class="grades" role="group" aria-label="Minimum grade">
@@ -32,12 +32,27 @@ pub view TermsPicker(offers: Offers, edit grade: Grade, edit day: Date?) {
     }
   </div>
   if @offered.is_empty() {
-    <p class="empty">
-      "No day can be promised for this grade in the next eight weeks. That takes more laptops or more shifts, and any family at risk comes first."
-    </p>
+    <NoDays offers={offers} grade={@grade} is_move={is_move}/>
   } else {
     <Calendar offers={offers} offered={@offered} day={edit @day}/>
   }
+}
+
+view NoDays(offers: Offers, grade: Grade, is_move: Bool) {
+  live noun = if is_move { "other promise" } else { "promise" }
+
+  <p class="empty">
+    <span>
+      "No day can be promised for this grade in the next eight weeks. "
+      if offers.by_grade.any(offer => offer.grade == grade and offer.is_held_back) {
+        "The reason is "
+        <a href="/promises">"{offers.others_at_risk.with_noun(@noun, "{@noun}s")} at risk"</a>
+        ". Moving or canceling one may free a laptop."
+      } else {
+        "That takes more laptops or more shifts."
+      }
+    </span>
+  </p>
 }
 
 view GradeChoice(offer: Offer, today: Date, ...button) {
