@@ -1,7 +1,9 @@
 # Notes
 
 ## Open questions
-There are none.
+Each is a rare exception to a rule below. Mending it would change which promises are flagged or which days are offered, and the owner has asked for those to stay as they are.
+- **Should a family count as let down even if nothing is saved while it's at risk after its day?** Today that's only noted at the next save. If a missed shift frees a finished laptop before then, that family takes it, and a newer one that was on track is flagged. With any save in between, the newer one keeps it. The alternative is to go back over the hours since the last save.
+- **Is a family still let down if a change of time zone brings its day back?** Today it is until the next save, but its offers already say that it isn't. So until then it can be offered a move that's refused. The alternative is to release it at once, which may flag a newer family.
 
 ## Rules that always hold
 Who may see and do what:

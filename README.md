@@ -8,7 +8,7 @@ A charity's pickup book, which gives a family a date while its laptop is still b
 
 A promise at risk may name a canceled shift. The name says which cancellation flagged the promise, and not that those hours would still rescue it.
 
-[NOTES.md](NOTES.md) has the rules, and the questions that the brief leaves open.
+[NOTES.md](NOTES.md) has the rules, and the questions that are still open.
 
 ## Starting it
 
