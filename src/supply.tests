@@ -421,8 +421,9 @@ fn Trial.compare_days(self, number: Int, offers: booking.Offers) {
   for i, grade in Grade.all {
     expect days.filter(day => is_offered(offers, grade, day))
       == days.filter(day => @model.promising(number, model.Promise { grade, day }) is not none)
-    expect offers.by_grade[i].is_held_back == (offers.by_grade[i].days.is_empty()
-      and days.any(day => without.promising(number, model.Promise { grade, day }) is not none))
+    expect offers.by_grade[i].is_held_back
+      == (offers.by_grade[i].days.is_empty()
+        and days.any(day => without.promising(number, model.Promise { grade, day }) is not none))
   }
 }
 
