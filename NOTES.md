@@ -1,15 +1,13 @@
 # Notes
 
 ## Open questions
-Each is a rare exception to a rule below. Mending it would change which promises are flagged or which days are offered, and the owner has asked for those to stay as they are.
-- **Should a family count as let down even if nothing is saved while it's at risk after its day?** Today that's only noted at the next save. If a missed shift frees a finished laptop before then, that family takes it, and a newer one that was on track is flagged. With any save in between, the newer one keeps it. The alternative is to go back over the hours since the last save.
-- **Is a family still let down if a change of time zone brings its day back?** Today it is until the next save, but its offers already say that it isn't. So until then it can be offered a move that's refused. The alternative is to release it at once, which may flag a newer family.
+None.
 
 ## Rules that always hold
 Who may see and do what:
 - Someone who has just joined sees nothing until a coordinator gives them a role.
-- Volunteers record laptops and the work on them, and enter and cancel their own shifts. They see how many laptops are promised for each day, but never a family's name, contact details or notes.
-- Caseworkers book, move and cancel any promise, and hand laptops over. They see the laptops and the shifts, and can't otherwise change them.
+- Volunteers record laptops and the work on them, and enter and cancel their own shifts. They see how many laptops are promised for each day, but never a family's name, contact details or notes. Of the waiting list they see just how many wait for each grade, paused or not.
+- Caseworkers book, move and cancel any promise, keep the waiting list, and hand laptops over. They see the laptops and the shifts, and can't otherwise change them.
 - Coordinators do all of that, and also cancel anyone's shift, give out roles and set the time zone.
 
 Promises:
@@ -20,11 +18,23 @@ Promises:
 - When supply falls, the newest affected promises are flagged first. A promise is flagged only if it can't be kept along with the older ones that can, or if it was let down.
 - A promise is as new as its booking, however often it's moved.
 - A promise that's at risk after its day has passed has been let down. It stays flagged until a laptop is free for it that no promise on track needs, and no older one at risk.
+- Being let down is noted only at the next save. If a missed shift frees a finished laptop before then, that family takes it, even from a newer one that was on track.
+- A change of time zone that brings a let-down family's day back releases it at once, even if that flags a newer family.
 - A promise at risk names the canceled shift that last flagged it, unless someone has since moved it or saved a change that rescued it.
 - A day is offered for a move exactly when that move would be accepted.
 - Nobody is promised a day that has passed.
 - A family gets one finished laptop of at least the promised grade, and no laptop goes to two families.
 - A promise that was collected or canceled stays that way, and every promise keeps its family.
+
+The waiting list:
+- A family joins at the back, even if days are on offer. It keeps its place when its details or grade are changed, or when it's paused and resumed.
+- Going down the list, a family's earliest day is the first that a new promise of its grade could have, if each family ahead had been booked for its own earliest day. A family that's paused, or for which there's no such day, has none and holds nobody back.
+- Earliest days aren't promises. Nobody is booked automatically, and they count in no chart, flag or shift's warning.
+- No booking delays or takes away the earliest day of a family ahead on the list, even when two caseworkers act together. For a family that isn't on the list, everyone on it is ahead.
+- A booking is offered and accepted exactly when it keeps that rule and the rules for promises.
+- Promises come first: a move or a handover is judged without the list, whatever it does to earliest days.
+- A waiting family leaves the list only by being removed, or by getting exactly one promise, which is as new as that booking. Either is final, even if that promise is canceled.
+- A waiting family's details are as private as a promised family's.
 
 Laptops and shifts:
 - Shift hours go to the oldest laptops first.
@@ -46,8 +56,13 @@ Laptops and shifts:
 - When a volunteer is disabled, or given a role that doesn't repair, their upcoming shifts are canceled, and one that's still on its way is refused. If they had several on one day, the last that they entered is named as the cause of that day's flags. That's all one change, so a promise that was already at risk keeps the cause that it had.
 - That warning is worked out when the button is pressed. A shift that's entered after that is canceled along with the rest.
 - A flag goes away by itself when supply comes back by the promised day, even if that's a laptop that's finished on the day itself. That family may then need the laptop of a newer promise, which is flagged in its place, at short notice. Nothing cancels or moves a promise but a person.
-- When a grade has no day on offer, but would have one without the promises at risk, the page says that they're the reason. It counts all of them, whatever their grades, and links to them. Otherwise it says just that it takes more laptops or shifts. For a move, the promise that's being moved is neither left out nor counted.
+- Whenever the waiting list takes days off offer for a grade, the page says so and links to the list. A refusal says so too, and tells a day that the list holds from one that has no laptop anyway.
+- When a grade would have no day on offer even without the list, but would have one without the promises at risk too, the page says that they're the reason. It counts all of them, whatever their grades, and links to them. Otherwise it says just that it takes more laptops or shifts. For a move, the promise that's being moved is neither left out nor counted.
 - A move isn't offered if it would put someone else at risk. That can rule out even a later day, and the family then keeps the day that it has.
 - A promise forgets its canceled shift only when a saved change takes it from at risk to on track, or when it's moved or closed. Passing time never makes it forget, and nor does another change that finds it on track. Saving the day and grade that it already has isn't a move.
 - A family that doesn't come on its day keeps its laptop, and its place in line, until a caseworker moves or cancels the promise. But if supply falls and flags it meanwhile, even briefly, it counts as let down, and a newer family whose day can still be kept then comes first.
 - A laptop can be handed over early, if that harms nobody. A handover can't be undone, but a scrapped laptop can be brought back.
+- A family's place counts everyone who is still waiting, paused or not, and so does the overview's number of those who wait. Those that "can be booked" are the ones with an earliest day, though a paused family can be booked too.
+- A waiting family can be booked for any grade and any day that it's offered, even if that delays a family behind it.
+- Removing a family from the list takes its details off the record. Booking it moves them to its promise.
+- Nothing checks whether a family is on the list twice, or already has a promise.
