@@ -27,16 +27,18 @@ pub fn noted(db: State, now: Moment) -> State {
   }
 }
 
-// Whoever was let down `before` a change stays so, unless it gives them new terms, or leaves a
-// laptop free for them today.
+// Whoever was let down `before` a change stays so, unless it gives them new terms, brings their day
+// back by setting the time zone, or leaves a laptop free for them today.
 pub fn update(before: State, edit db: State, now: Moment) {
   claim identical(db, State { ..old db, let_down: db.let_down })
 
+  clock = db.local_time(now)
   db.let_down = numbers(before, now).filter(number => {
-    db.promises.get(number)?.terms == before.promises.get(number)?.terms
+    terms = db.promises.get(number)?.terms else return false
+    before.promises.get(number)?.terms == terms and terms.day < clock.date
   })
 
   if db.let_down.is_empty() { return }
-  plan = supply.plan_of(db, db.local_time(now))
+  plan = supply.plan_of(db, clock)
   db.let_down.retain(number => plan.later_days.get(number) != 0)
 }

@@ -11,6 +11,7 @@ import ./people { id_of, invited }
 import ./promises { families_at_risk, seen_promise }
 import ./shifts { add_shift }
 import ./work { log_work }
+import ./workshop
 
 // Okafor was promised a laptop on the 3rd and Novak on the 6th, but Tuesday's shift was canceled.
 // It's now Friday at noon, and Ann is about to finish the one that's been held for Novak.
@@ -74,6 +75,23 @@ test "a family that didn't come, and is then flagged, counts as let down" with s
     for number in [1, 2] { scrap(ann, number) }
     _ = donate(ann, :b, 0)
     expect families_at_risk(cy) == ["Diaz"]
+  })
+}
+
+test "a change of time zone that brings a family's day back releases it at once" with scenarios {
+  play(() => {
+    ((ann, _), (cy, _)) = (invited("ann"), invited("cy", :caseworker))
+    _ = (donate(ann, :b, 0), donate(ann, :b, 3), add_shift(ann, 7, 3))
+    _ = (cy.send(booking("Okafor", :b, 3)), cy.send(booking("Novak", :b, 9)))
+    scrap(ann, 1)
+    wait(64h)  // until 1:00 on the 4th
+    log_work(ann, 2, 3, 0)
+    expect families_at_risk(cy) == ["Okafor"]
+
+    signed_in("admin").send(Server.workshop.set_time_zone("America/Los_Angeles"))
+    expect families_at_risk(cy) == ["Novak"]
+    expect cy.send(Server.booking.offers_to_move(1)).by_grade[Int(Grade.b)].days.has(march(4))
+    cy.send(moving(cy, 1, :b, 4))
   })
 }
 
