@@ -8,7 +8,9 @@ A charity's pickup book, which gives a family a date while its laptop is still b
 
 A promise at risk may name a canceled shift. The name says which cancellation flagged the promise, and not that those hours would still rescue it.
 
-[NOTES.md](NOTES.md) has the rules, and the questions that are still open.
+A family that's at risk after its day has been let down, and no longer comes before newer ones that are on track. That's noted only at the next save, by anyone. So if nothing is saved, and a missed shift frees a finished laptop meanwhile, that family takes it and a newer one can be flagged.
+
+[NOTES.md](NOTES.md) has the rules.
 
 ## Starting it
 

@@ -67,7 +67,13 @@ export mutation book(
   }
 
   // So who the family is goes nowhere but in `families`.
-  claim identical(db, State { ..old db, promises: db.promises, families: db.families })
+  claim identical(db, State {
+    ..old db,
+    promises: db.promises,
+    families: db.families,
+    let_down: db.let_down,
+  })
+
   claim identical(tx, old tx)
 
   // On its day and every later one, promised laptops don't outnumber suitable finished ones.
@@ -87,6 +93,7 @@ export mutation book(
   number = next_number(db)
   db.promises.insert(number, Promise { terms, caseworker_id: user.id, booked_at: tx.now })
   db.families.insert(number, access.seal(family))
+  let_down.update(before, edit db, tx.now)
   if not supply.may_promise(before, db, tx.now, number) {
     fail refusal(before, tx.now, number, terms)
   }

@@ -6,6 +6,7 @@ import ../share/labels
 import ./access
 import ./fairness
 import ./laptops { ListedLaptop }
+import ./let_down
 import ./promises { Agreement }
 import ./state { Laptop, Promise, State }
 import ./supply
@@ -48,6 +49,8 @@ export mutation hand_over(
     closed_at: tx.now,
   })
 
+  // This notes only those who are still at risk afterward, so it never decides the check below.
+  let_down.update(copy db, edit db, tx.now)
   if not supply.harms_nobody(before, db, tx.now) {
     fail calls.invalid("Another family's promise depends on {label}.")
   }

@@ -140,6 +140,34 @@ test "a shift isn't said to harm a family whose laptop is safe from one that was
   })
 }
 
+// Nobody comes to the shift of the 4th, which frees the C on the shelf in the same way. Okafor has
+// been at risk after their day since the 3rd.
+test "a family is noted as let down by the next save of any kind, and no sooner" with scenarios {
+  play(() => {
+    ((ann, _), (cy, _)) = (invited("ann"), invited("cy", :caseworker))
+    _ = (donate(ann, :c, 0), donate(ann, :c, 0), donate(ann, :a, 3), donate(ann, :c, 6))
+    for day in [4, 6, 9, 20, 21] { _ = add_shift(ann, day, 3) }
+    _ = (donate(ann, :b, 0), donate(ann, :c, 1), donate(ann, :c, 1), cy.send(booking("Ito", :b, 1)))
+    _ = (cy.send(booking("Haddad", :a, 5)), cy.send(booking("Diaz", :c, 8)))
+    _ = (cy.send(booking("Okafor", :c, 2)), cy.send(booking("Novak", :c, 12)))
+    scrap(ann, 2)
+    wait(48h)
+    expect families_at_risk(cy) == ["Okafor"]
+
+    save = each("nothing", "a shift", "a booking", "a handover")
+    match save {
+      "a shift" => _ = add_shift(ann, 30, 3)
+      "a booking" => _ = cy.send(booking("Silva", :c, 40))
+      "a handover" => cy.send(handing(cy, 1, 5))
+      else => {}
+    }
+
+    wait(30h)
+    expect families_at_risk(cy)
+      == if save == "nothing" { ["Haddad", "Novak"] } else { ["Okafor", "Haddad"] }
+  })
+}
+
 // ## Living through the forecast
 
 // Shifts are on even days and pickups on odd ones, since a laptop that's finished on a family's own

@@ -119,11 +119,11 @@ pub fn Model.at_risk(self) -> Map<Int, Int?> {
   told
 }
 
-// A family whose day has passed, and that was at risk `before` this step, stays at risk until a
-// laptop is free for it today.
+// Follows a change that was saved. Passing time isn't one. A family that was at risk after its day
+// `before` it stays at risk, until a laptop is free for it today or its day is no longer past.
 pub fn Model.settle(edit self, before: Model) {
   @let_down =
-    Set.of(before.at_risk().keys().filter(number => @rows.promises[number - 1].day < @today()))
+    Set.of(before.at_risk().keys().filter(number => @rows.promises[number - 1].day < min(before.today(), @today())))
   for number, later in @at_risk() {
     if later == @today() { _ = @let_down.swap_remove(number) }
   }

@@ -164,7 +164,8 @@ spec fn are_apart(one: Shift, other: Shift) -> Bool {
 
 pub proof fn a_new_workshop_has_no_double_shift() { claim State {}.has_no_double_shift() }
 
-// A booking, a move or a handover has to be saved just as it was checked.
+// A booking, a move or a handover has to be saved just as it was checked, so each notes who has been
+// let down before its check.
 fn was_checked_for_harm(before: State, after: State) -> Bool {
   if after.promises.size() > before.promises.size() { return true }
   not after.promises.all_changes(before.promises, (_, was, now) => {

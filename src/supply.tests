@@ -54,7 +54,7 @@ table Step         | weight: F64 | when_booked_up: F64 {
   hand_over        | 8           | 2
   pass_time        | 6           | 20
   pass_days        | 0           | 2
-  set_time_zone    | 2           | 0
+  set_time_zone    | 2           | 4
   restart          | 1           | 0
 }
 
@@ -146,7 +146,6 @@ fn Trial.book_a_chain(edit self) {
 // ## The steps
 
 fn Trial.take_step(edit self, step: Step) {
-  before = copy @model
   match step {
     :donate => @donate()
     :correct => @correct()
@@ -166,16 +165,20 @@ fn Trial.take_step(edit self, step: Step) {
     :set_time_zone => {
       (name, offset) = @one_of([("UTC", 0), ("Asia/Tokyo", 9), ("Pacific/Honolulu", -10)])
       @admin.send(Server.workshop.set_time_zone(name))
-      @model.zone_offset = offset
+      @save(Model { ..copy @model, zone_offset: offset })
     }
     :restart => {
       kill()
       start([])
     }
   }
+}
 
+// The model follows a change that the server has saved.
+fn Trial.save(edit self, take after: Model) {
+  before = replace(edit @model, after)
   @model.settle(before)
-  if step is not :pass_time | :pass_days { @model.remember(before) }
+  @model.remember(before)
 }
 
 fn Trial.pass_hours(edit self, hours: Int) {
@@ -194,7 +197,7 @@ fn Trial.some_day(edit self) -> Int {
 fn Trial.attempt<T: Owned>(edit self, client: TestClient, call: ExportCall<T>, after: Model?) {
   if after is some(changed) {
     _ = client.send(call)
-    @model = changed
+    @save(changed)
   } else {
     expect client.send(call) fails e and e.kind is :invalid
   }
@@ -210,7 +213,9 @@ fn Trial.donate(edit self) {
 fn Trial.record(edit self, grade: Grade, donated: Int, hours: Int) {
   details = LaptopDetails { model: "T480", grade, donated_on: march(donated) }
   _ = @admin.send(Server.laptops.add(details, in_hours(hours)))
-  @model.rows.laptops.push(model.Laptop { grade, donated, hours })
+  var after = copy @model
+  after.rows.laptops.push(model.Laptop { grade, donated, hours })
+  @save(after)
 }
 
 fn Trial.some_laptop(edit self) -> Int { @rng.between(1, @model.rows.laptops.size) }
@@ -307,17 +312,19 @@ fn Trial.stop_helping(edit self) {
   (_, id) = @one_of(copy @volunteers)
   warning = @admin.send(Server.people.loss_if_made(id, :waiting))
   @admin.send(Server.people.set_role(id, :waiting))
-  @admin.send(Server.people.set_role(id, :volunteer))
   before = copy @model
-  for edit it in @model.rows.shifts {
+  var after = copy @model
+  for edit it in after.rows.shifts {
     if it.volunteer == id and not before.has_passed(it.day, it.ends) { it.is_canceled = true }
   }
 
-  @model.settle(before)
+  @save(after)
   expect warning.shifts
     == @model.rows.shifts.count(it => it.is_canceled)
       - before.rows.shifts.count(it => it.is_canceled)
   expect warning.promises == @model.at_risk().count((number, _) => not before.at_risk().has(number))
+  @admin.send(Server.people.set_role(id, :volunteer))
+  @save(copy @model)
 }
 
 fn Trial.book_for(edit self, grade: Grade, day: Int) {
