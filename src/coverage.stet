@@ -56,16 +56,21 @@ pub type Ledger {
       and it.c == surplus(@stock, @held, :c, day)
   }
 
-pub fn Ledger.new(stock: [Slot]) -> Ledger {
-  claim result.stock == stock and result.held.is_empty()
+pub fn Ledger.new(stock: [Slot], held: [Slot] = []) -> Ledger {
+  proved require is_enough(stock, held)
+  claim result.stock == stock and result.held == held
 
   by_day = List.filled_by(horizon + 1, day => Surpluses {
-    a: stock.count(it => it.grade == :a and it.day <= day),
-    b: stock.count(it => it.grade == :b and it.day <= day),
-    c: stock.count(it => it.grade == :c and it.day <= day),
+    a: count_by(stock, :a, day) - count_by(held, :a, day),
+    b: count_by(stock, :b, day) - count_by(held, :b, day),
+    c: count_by(stock, :c, day) - count_by(held, :c, day),
   })
 
-  Ledger { stock, held: [], by_day }
+  Ledger { stock, held, by_day }
+}
+
+fn count_by(slots: [Slot], grade: Grade, day: Int) -> Int {
+  slots.count(it => it.grade == grade and it.day <= day)
 }
 
 // What's left of one day's surpluses once that promise is held too.

@@ -34,7 +34,7 @@ test "a family can't take the laptop that another needs" {
   expect not may_take(plan, 3, :c)
 }
 
-fn small_plan(stock: [(Grade, Soon)], promised: [(Grade, Soon)]) -> Plan {
+pub fn small_plan(stock: [(Grade, Soon)], promised: [(Grade, Soon)]) -> Plan {
   plan_of(stock[..min(stock.size, 7)], promised[..min(promised.size, 6)])
 }
 

@@ -192,6 +192,23 @@ pub fn Plan.at_risk(self) -> List<Int> {
   @standings.filter(it => it.is_at_risk).map(it => it.number)
 }
 
+// The laptops that are held for the promises on track, and for those at risk on their later days.
+pub spec fn held(plan: Plan) -> [Slot] {
+  on_track(plan.standings) + held_later(plan.standings, plan.later_days)
+}
+
+// What's left for new promises.
+pub fn Plan.ledger(self) -> Ledger {
+  claim result.stock == @stock and result.held == held(self)
+
+  var slots = @standings.filter(it => not it.is_at_risk).map(it => it.slot)
+  for it in @standings {
+    if @later_days.get(it.number) is some(day) { slots.push(Slot { grade: it.slot.grade, day }) }
+  }
+
+  Ledger(@stock, held: slots)
+}
+
 // How many have that grade or a better one, and that day or an earlier one.
 pub spec fn total(slots: [Slot], day: Int, minimum: Grade) -> Int {
   slots.count(it => it.grade.suits(minimum) and it.day <= day)

@@ -1,0 +1,94 @@
+// The earliest day of each family on the waiting list.
+//
+// Making a new plan for each family and day would take seconds. But a new promise is the newest, so
+// it flags nobody, and `fairness.may_promise` comes down to `fits`. turns.tests compares the two.
+import ../share/grades { Grade }
+import ./coverage { Ledger, Slot, is_enough }
+import ./forecast { Day, horizon }
+import ./plan { Plan, held, promised, total }
+
+// A family on the list, by its number, which is lower for one that has waited longer.
+pub data Need { number: Int, grade: Grade, is_paused: Bool = false }
+
+pub data Turn { need: Need, earliest: Day? }
+
+// The promises that those families would have, if each were booked for its earliest day.
+spec fn booked(turns: [Turn]) -> [Slot] {
+  turns.flat_map(it => {
+    if it.earliest is some(day) { [Slot { grade: it.need.grade, day }] } else { [] }
+  })
+}
+
+// A laptop is to spare in each total that one more promise adds to.
+spec fn is_covered(stock: [Slot], due: [Slot], new: Slot) -> Bool {
+  every day in new.day..=horizon {
+    every minimum: Grade {
+      if new.grade.suits(minimum) { total(due, day, minimum) < total(stock, day, minimum) }
+    }
+  }
+}
+
+// Whether there's room for a new promise, after the plan's own and those `ahead`.
+spec fn fits(plan: Plan, ahead: [Slot], new: Slot) -> Bool {
+  is_enough(plan.stock, held(plan) + ahead + [new])
+    and is_covered(plan.stock, promised(plan) + ahead, new)
+}
+
+// How many more are finished than promised by one day, of each grade or better.
+data Spare { a: Int, b: Int, c: Int }
+
+fn Spare.has_one_for(self, grade: Grade) -> Bool {
+  @c > 0 and (@b > 0 or not grade.suits(:b)) and (@a > 0 or not grade.suits(:a))
+}
+
+fn Spare.less(self, grade: Grade) -> Spare {
+  match grade {
+    :a => Spare { a: @a - 1, b: @b - 1, c: @c - 1 }
+    :b => Spare { ..self, b: @b - 1, c: @c - 1 }
+    :c => Spare { ..self, c: @c - 1 }
+  }
+}
+
+// The first day when there's room for a new promise, and its totals are covered from then on.
+fn first_day(ledger: Ledger, spares: [Spare], grade: Grade) -> Day? {
+  with_room = try ledger.first_day_with_room(grade)
+  last_short = spares.find_last_where(spare => not spare.has_one_for(grade)) else return with_room
+  Day.of(max(Int(with_room), last_short + 1))
+}
+
+// `line` has the longest waiting first.
+pub fn of(plan: Plan, line: [Need]) -> List<Turn> {
+  claim result.size == line.size
+  claim every i, it in result { it.need == line[i] and waits_least(plan, result[..i], it) }
+
+  var ledger = plan.ledger(), turns = List<Turn>()
+  var spares = List.filled_by(horizon + 1, day => Spare {
+    a: plan.finished_by(day, :a) - plan.promised_by(day, :a),
+    b: plan.finished_by(day, :b) - plan.promised_by(day, :b),
+    c: plan.finished_by(day, :c) - plan.promised_by(day, :c),
+  })
+
+  for need in line {
+    earliest = if need.is_paused { none } else { first_day(ledger, spares, need.grade) }
+    if earliest is some(first) {
+      _ = ledger.hold(Slot { grade: need.grade, day: first })
+      spares = List.filled_by(horizon + 1, day => {
+        if day < first { spares[day] } else { spares[day].less(need.grade) }
+      })
+    }
+
+    turns.push(Turn { need, earliest })
+  }
+
+  turns
+}
+
+// A family's earliest day is the first that fits after those ahead. It has none only if it's
+// paused, or if no day fits.
+spec fn waits_least(plan: Plan, ahead: [Turn], turn: Turn) -> Bool {
+  every day: Day {
+    (turn.earliest is some(first) and first <= day)
+      == (not turn.need.is_paused
+        and fits(plan, booked(ahead), Slot { grade: turn.need.grade, day }))
+  }
+}

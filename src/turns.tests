@@ -1,0 +1,54 @@
+import ./coverage { Soon }
+import ./fairness { small_plan }
+import ./plan { Booking, plan_of }
+
+// The families are numbered from 1, and a true pauses one.
+fn line_of(families: [(Grade, Bool)]) -> List<Need> {
+  List.filled_by(min(families.size, 5), i => Need {
+    number: i + 1,
+    grade: families[i].0,
+    is_paused: families[i].1,
+  })
+}
+
+fn earliest(plan: Plan, grades: [Grade]) -> List<Day?> {
+  of(plan, line_of(grades.map(grade => (grade, false)))).map(it => it.earliest)
+}
+
+test "each family gets the first day that those ahead leave, and one with none holds nobody back" {
+  expect earliest(plan_of([(:b, 1), (:b, 3)], []), [:a, :b, :c, :c]) == [none, 1, 3, none]
+  expect earliest(plan_of([(:a, 0), (:c, 2)], []), [:c, :a, :c]) == [0, none, 2]
+  expect earliest(plan_of([], []), [:c]) == [none]
+}
+
+test "a family that's paused has no day, and holds nobody back" {
+  line = line_of([(:b, true), (:b, false)])
+  expect of(plan_of([(:b, 1)], []), line).map(it => it.earliest) == [none, 1]
+}
+
+test "promises come before the list, even those at risk" {
+  expect earliest(plan_of([(:b, 2), (:b, 3)], [(:b, 1)]), [:b, :b]) == [3, none]
+
+  // No A is coming, but that promise still counts against the C.
+  expect earliest(plan_of([(:c, 0), (:c, 3)], [(:a, 2)]), [:c, :c]) == [3, none]
+}
+
+test "an earliest day is the first on offer, once each family ahead is booked for its own" (
+  stock: List<(Grade, Soon)>,
+  promised: List<(Grade, Soon)>,
+  let_down: Set<Soon>,
+  families: List<(Grade, Bool)>,
+) {
+  drawn = small_plan(stock, promised)
+  var plan = Plan(drawn.stock, drawn.bookings()
+    .map(it => Booking { ..it, is_let_down: it.slot.day == 0 and let_down.has(it.number % 4) }))
+
+  for Turn { need, earliest: first } in of(plan, line_of(families)) {
+    number = 100 + need.number
+    offered = if need.is_paused { [] } else { fairness.open_days(plan, number, need.grade) }
+    expect first == offered.first()
+    day = first else continue
+    expect offered.size == horizon + 1 - day
+    plan = plan.with_booking(Booking { number, slot: Slot { grade: need.grade, day } })
+  }
+}
