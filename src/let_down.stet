@@ -32,13 +32,16 @@ pub fn noted(db: State, now: Moment) -> State {
 pub fn update(before: State, edit db: State, now: Moment) {
   claim identical(db, State { ..old db, let_down: db.let_down })
 
-  clock = db.local_time(now)
   db.let_down = numbers(before, now).filter(number => {
-    terms = db.promises.get(number)?.terms else return false
-    before.promises.get(number)?.terms == terms and terms.day < clock.date
+    db.promises.get(number)?.terms == before.promises.get(number)?.terms
   })
 
   if db.let_down.is_empty() { return }
+  clock = db.local_time(now)
+  db.let_down = db.let_down.filter(number => {
+    db.promises.get(number) is some(promise) and promise.terms.day < clock.date
+  })
+
   plan = supply.plan_of(db, clock)
   db.let_down.retain(number => plan.later_days.get(number) != 0)
 }
