@@ -4,7 +4,7 @@ import calls
 import server/backend { Tx, User }
 import server/private_rows { Private }
 import ./roles { Duty, Role }
-import ./state { Family, FamilyDetails, Laptop, Promise, Shift, State }
+import ./state { Entry, Family, FamilyDetails, Laptop, Promise, Shift, State }
 
 pub fn may(user: User, duty: Duty) -> Bool { roles.with_rank(user.role).may(duty) }
 
@@ -82,7 +82,7 @@ pub fn seal(details: FamilyDetails) -> Private<Family> {
   Private(casework_team, Family { details })
 }
 
-// This is the only way to look inside a saved family.
+// This and `waiting_family` are the only ways to look inside a saved family.
 pub fn family(db: State, user: User, number: Int) -> FamilyDetails {
   claim if succeeds {
     user.role == Role.caseworker.rank() or user.role >= Role.coordinator.rank()
@@ -96,4 +96,27 @@ pub fn family(db: State, user: User, number: Int) -> FamilyDetails {
 // For a screen that volunteers use too.
 pub fn family_name(db: State, user: User, number: Int) -> Text? {
   if may(user, :casework) { family(db, user, number).name } else { none }
+}
+
+// ## The waiting list
+
+pub fn entry(db: State, user: User, number: Int) -> Entry {
+  permit(user, :casework)
+  db.waiting_list.get(number) else fail calls.not_found("No family on the list has that number.")
+}
+
+pub fn entry_to_change(db: State, user: User, number: Int) -> Entry {
+  saved = entry(db, user, number)
+  if saved.progress is not :waiting { fail calls.invalid("That family is no longer waiting.") }
+  saved
+}
+
+pub fn waiting_family(db: State, user: User, number: Int) -> FamilyDetails {
+  claim if succeeds {
+    user.role == Role.caseworker.rank() or user.role >= Role.coordinator.rank()
+  }
+
+  _ = entry_to_change(db, user, number)
+  sealed = db.waiting_families.get(number) else panic("a family is saved while it waits")
+  (sealed.read(private_rows.read_as(casework_team)) else panic("`seal` gave it that owner")).details
 }

@@ -13,6 +13,7 @@ import ./people { invited }
 import ./promises { seen_promise }
 import ./shifts { add_shift }
 import ./state { FamilyDetails, Terms }
+import ./waiting_list { joining }
 import ./work { log_work }
 import ./workshop
 
@@ -36,8 +37,10 @@ const not_for_waiting = "/_calls/* except {for_anyone}"
 const not_for_volunteers =
   "/_calls/* except {for_lookers} /_calls/laptops/* /_calls/shifts/* /_calls/work/*"
 
-const not_for_caseworkers =
-  "/_calls/* except {for_lookers} /_calls/booking/* /_calls/handover/* /_calls/promises/*"
+const not_for_caseworkers = """
+  /_calls/* except {for_lookers} /_calls/booking/* /_calls/handover/* /_calls/promises/*
+  /_calls/waiting_list/*
+  """
 
 // This is called twice on one server. If the test can't make an export work, it prints a line to
 // add here.
@@ -58,6 +61,7 @@ fn set_up_users(name: Str) -> Customer {
   caseworker.send(
     handing(caseworker, caseworker.send(booking(name, :c, 1)), donate(volunteer, :c, 0))
   )
+  _ = caseworker.send(joining(name, :c))
   Customer {
     people: [copy volunteer, copy caseworker],
     staff: [admin],

@@ -19,9 +19,10 @@ import ./privacy
 import ./promises
 import ./routes
 import ./state { database }
+import ./waiting_list
 
-// Only access.family can look inside a saved family, and it refuses volunteers.
-claim never uses private_rows.read_as except [access.family]
+// Only these two can look inside a saved family, and they refuse volunteers.
+claim never uses private_rows.read_as except [access.family, access.waiting_family]
 
 // The only mutation that reads one is the one that corrects it. So no other can copy a name to
 // where a volunteer would see it.
@@ -36,6 +37,10 @@ claim never uses access.family except [
 // Nor can a mutation get one by calling those. This lets off the routes of two files, so a mutation
 // in either has to make the claim itself, as promises.cancel does.
 claim never uses access.family except [impact.add_routes, promises.add_routes]
+
+// The same goes for a family that's waiting, and for the mutations in waiting_list.stet.
+claim never uses access.waiting_family except [waiting_list.all]
+claim never uses access.waiting_family except [waiting_list.add_routes]
 
 fn main() {
   system.private_file_modes()  // so that this machine's other users can't read what it saves

@@ -6,7 +6,7 @@ import time { Date, days_between }
 import zone { LocalTime }
 import ../share/grades { Grade }
 import ./forecast { horizon }
-import ./state { Laptop, Promise, Shift, State }
+import ./state { Entry, Laptop, Promise, Shift, State }
 
 // A shift counts until it ends, less the work that has been logged during it.
 pub spec fn minutes_to_give(shift: Shift, clock: LocalTime) -> Int {
@@ -87,4 +87,9 @@ pub spec fn promised_by(db: State, clock: LocalTime, day: Int, minimum: Grade) -
 
 pub spec fn is_covered(db: State, clock: LocalTime, day: Int, minimum: Grade) -> Bool {
   promised_by(db, clock, day, minimum) <= finished_by(db, clock, none, day, minimum)
+}
+
+// The longest waiting first.
+pub spec fn still_waiting(db: State) -> [(Int, Entry)] {
+  db.waiting_list.entries().filter(((_, entry)) => entry.progress is :waiting)
 }

@@ -1,5 +1,6 @@
-// Proves that replacing all of the families changes no query's reply or refusal, unless it's for a
-// caseworker or a coordinator. Nothing calls this code. Add each new query that takes `db`.
+// Proves that replacing all of the families, promised or waiting, changes no query's reply or
+// refusal, unless it's for a caseworker or a coordinator. Nothing calls this code. Add each new
+// query that takes `db`.
 import server/backend { Now, User }
 import server/private_rows { Private }
 import server/store
@@ -14,10 +15,19 @@ import ./promises
 import ./roles { Role }
 import ./shifts
 import ./state { Family, State }
+import ./waiting_list
 import ./work
 import ./workshop
 
-pub type Families = store.Table<Int, Private<Family>>
+pub data Families {
+  promised: store.Table<Int, Private<Family>>,
+  waiting: store.Table<Int, Private<Family>>,
+}
+
+fn with_families(db: State, take others: Families) -> State {
+  Families { promised, waiting } = take others
+  State { ..copy db, families: promised, waiting_families: waiting }
+}
 
 // This doesn't ask access.stet, or a mistake there would change the rule along with the code.
 fn may_know_families(user: User) -> Bool {
@@ -33,7 +43,7 @@ pub fn totals_hide_families(
   claim result
 
   if may_know_families(user) { return proof_only(true) }
-  other = State { ..copy db, families: others }
+  other = with_families(db, others)
   agree(
     db,
     other,
@@ -56,7 +66,7 @@ pub fn laptops_hide_families(
   claim result
 
   if may_know_families(user) { return proof_only(true) }
-  other = State { ..copy db, families: others }
+  other = with_families(db, others)
   agree(
     db,
     other,
@@ -79,7 +89,7 @@ pub fn warnings_hide_families(
   claim result
 
   if may_know_families(user) { return proof_only(true) }
-  other = State { ..copy db, families: others }
+  other = with_families(db, others)
   agree(db, other, it => impact.of_shift(user, it, now, id))
 }
 
@@ -93,7 +103,7 @@ pub fn refusals_hide_families(
   claim result
 
   if may_know_families(user) { return proof_only(true) }
-  other = State { ..copy db, families: others }
+  other = with_families(db, others)
   agree(
     db,
     other,
@@ -104,6 +114,7 @@ pub fn refusals_hide_families(
       outcome(() => promises.closed(user, it, now)),
       outcome(() => promises.one(user, it, now, number)),
       outcome(() => handover.choices(user, it, now, number)),
+      outcome(() => waiting_list.all(user, it, now)),
     ),
   )
 }
@@ -119,7 +130,7 @@ pub fn losses_hide_families(
   claim result
 
   if may_know_families(user) { return proof_only(true) }
-  other = State { ..copy db, families: others }
+  other = with_families(db, others)
   agree(
     db,
     other,

@@ -13,6 +13,7 @@ import ./promises
 import ./reset
 import ./shifts
 import ./state { database }
+import ./waiting_list
 import ./work
 import ./workshop
 
@@ -35,6 +36,7 @@ pub fn add(edit router: backend.Router) {
   promises.add_routes(edit router)
   reset.add_routes(edit router)
   shifts.add_routes(edit router)
+  waiting_list.add_routes(edit router)
   work.add_routes(edit router)
   workshop.add_routes(edit router)
   backend.add_sign_out(edit router, database)

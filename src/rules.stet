@@ -23,6 +23,8 @@ pub State is saved_state.Stored {
       shifts,
       promises,
       families,
+      waiting_list,
+      waiting_families,
       setbacks: _,
       let_down: _,
     } = after
@@ -122,6 +124,34 @@ pub State is saved_state.Stored {
       }),
     )
     proved require kept_handovers
+
+    kept_list_keepers = tx.keeps_rule(
+      "only someone who does casework can change the waiting list",
+      waiting_list.all_changes(before.waiting_list, (_, _, _) => may(tx, :casework))
+        and waiting_families.all_changes(before.waiting_families, (_, _, _) => may(tx, :casework)),
+    )
+    proved require kept_list_keepers
+
+    kept_places = tx.keeps_rule(
+      "a family joins at the back of the list, keeps its place, and leaves once",
+      waiting_list.all_changes(
+        before.waiting_list,
+        (number, _, _) => keeps_its_place(before, after, number),
+      ),
+    )
+    proved require kept_places
+
+    kept_details = tx.keeps_rule(
+      "the list has a family's details for just as long as it waits",
+      waiting_list.all_changes(before.waiting_list, (number, was, now) => {
+        was?.progress == now?.progress or has_details_if_waiting(after, number)
+      })
+        and waiting_families.all_changes(
+          before.waiting_families,
+          (number, _, _) => has_details_if_waiting(after, number),
+        ),
+    )
+    proved require kept_details
   }
 
   // A new release also tests this on the rows that it finds when it starts.
@@ -164,8 +194,8 @@ spec fn are_apart(one: Shift, other: Shift) -> Bool {
 
 pub proof fn a_new_workshop_has_no_double_shift() { claim State {}.has_no_double_shift() }
 
-// A booking, a move or a handover has to be saved just as it was checked, so each notes who has been
-// let down before its check.
+// A booking, a move or a handover has to be saved just as it was checked, so each notes who has
+// been let down before its check.
 fn was_checked_for_harm(before: State, after: State) -> Bool {
   if after.promises.size() > before.promises.size() { return true }
   not after.promises.all_changes(before.promises, (_, was, now) => {
@@ -256,4 +286,18 @@ fn is_handover(before: State, after: State, number: Int, label: Int) -> Bool {
     and Int(laptop.details.grade) >= Int(promise.terms.grade)
     and after.promises.get(number)?.outcome == Outcome.collected(label)
     and after.laptops.get(label) == Laptop { ..laptop, whereabouts: :handed_over(number) }
+}
+
+// An entry's number is its place on the list.
+fn keeps_its_place(before: State, after: State, number: Int) -> Bool {
+  entry = after.waiting_list.get(number) else return false
+  if before.waiting_list.get(number) is some(earlier) {
+    return earlier.progress is :waiting and entry.joined_at == earlier.joined_at
+  }
+
+  before.waiting_list.size() < number <= after.waiting_list.size() and entry.progress is :waiting
+}
+
+fn has_details_if_waiting(db: State, number: Int) -> Bool {
+  db.waiting_families.has(number) == (db.waiting_list.get(number)?.progress is some(:waiting))
 }

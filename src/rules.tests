@@ -196,3 +196,57 @@ test "a laptop is handed over only if it's finished and good enough, and only on
   expect broken_rule(:coordinator, before: later, db => force_handover(edit db, 3, 1)) == rule
   expect broken_rule(:coordinator, before: later, db => db.laptops.put(1, laptop(0))) == rule
 }
+
+// ## The waiting list
+
+fn force_entry(edit db: State, number: Int, grade: Grade) {
+  db.waiting_list.put(number, Entry { grade, joined_at: Moment.epoch() })
+  db.waiting_families.put(number, access.seal(FamilyDetails { name: "Novak" }))
+}
+
+fn end_entry(edit db: State, number: Int, progress: Progress) {
+  _ = db.waiting_list.update(number, entry => { entry.progress = progress })
+  db.waiting_families.remove(number)
+}
+
+// Family 1 was removed. Families 2 and 3 wait for a B, and family 2 has laptop 2 on Wednesday.
+fn sample_list() -> State {
+  var sample = sample_state()
+  for number in 1..=3 { force_entry(edit sample, number, :b) }
+  end_entry(edit sample, 1, :removed)
+  sample
+}
+
+fn broken_list_rule(role: Role, make_edit: fn(edit State)) -> Text {
+  broken_rule(role, before: sample_list(), make_edit)
+}
+
+test "only someone who does casework can change the waiting list" {
+  rule = "only someone who does casework can change the waiting list"
+  diaz = access.seal(FamilyDetails { name: "Diaz" })
+  expect broken_list_rule(:caseworker, db => force_entry(edit db, each(2, 4), :a)) == ""
+  expect broken_list_rule(:volunteer, db => db.waiting_families.put(2, diaz)) == rule
+  expect broken_list_rule(:volunteer, db => {
+    _ = db.waiting_list.update(2, entry => { entry.is_paused = true })
+  }) == rule
+}
+
+test "a family joins at the back of the list, keeps its place, and leaves once" {
+  rule = "a family joins at the back of the list, keeps its place, and leaves once"
+  expect broken_list_rule(:caseworker, db => end_entry(edit db, 2, :removed)) == ""
+  expect broken_list_rule(:caseworker, db => force_entry(edit db, each(0, 1, 5), :b)) == rule
+  expect broken_list_rule(:caseworker, db => db.waiting_list.remove(2)) == rule
+  expect broken_list_rule(:caseworker, db => {
+    _ = db.waiting_list.update(2, entry => { entry.joined_at += 1h })
+  }) == rule
+}
+
+test "the list has a family's details for just as long as it waits" {
+  rule = "the list has a family's details for just as long as it waits"
+  diaz = access.seal(FamilyDetails { name: "Diaz" })
+  expect broken_list_rule(:caseworker, db => db.waiting_families.remove(2)) == rule
+  expect broken_list_rule(:caseworker, db => db.waiting_families.put(each(1, 4), diaz)) == rule
+  expect broken_list_rule(:caseworker, db => {
+    _ = db.waiting_list.update(2, entry => { entry.progress = :removed })
+  }) == rule
+}

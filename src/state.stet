@@ -136,6 +136,26 @@ pub type Contact = Text where it.char_count() <= 200, "Keep this to 200 characte
 pub data FamilyDetails { name: Name, contact: Contact = "", note: Note = "" }
 pub data Family { details: FamilyDetails }
 
+// ## The waiting list
+
+pub type Progress = waiting | removed
+
+// A family's place on the list. Nothing here says who the family is.
+pub data Entry {
+  grade: Grade,
+  joined_at: Moment,
+  is_paused: Bool = false,
+  progress: Progress = :waiting,
+}
+
+pub data EntryIndexes { is_waiting: store.Index<Bool> }
+
+pub EntryIndexes is store.Indexes<Int, Entry> {
+  fn add_keys(edit self, _number: Int, entry: Entry) {
+    if entry.progress is :waiting { @is_waiting.add(true) }
+  }
+}
+
 // ## The whole state
 
 pub type State {
@@ -150,6 +170,11 @@ pub type State {
   // Both are by the promise's number, which is higher for a newer one.
   pub promises: store.Table<Int, Promise, store.InMemory, PromiseIndexes> = store.Table(),
   pub families: store.Table<Int, Private<Family>> = store.Table(),
+
+  // Both are by the entry's number, which is higher for a family that joined later. An entry stays
+  // when its family leaves, so that no other gets its number, but the family's details don't.
+  pub waiting_list: store.Table<Int, Entry, store.InMemory, EntryIndexes> = store.Table(),
+  pub waiting_families: store.Table<Int, Private<Family>> = store.Table(),
 
   // The id of the shift whose cancellation last flagged a promise, by the promise's number. The
   // promise may be on track for now (impact.forget_causes).
@@ -222,6 +247,16 @@ pub fn State.open_promises(self) -> List<(Int, Promise)> {
   rows = @promises.all_with_key(it => it.is_open, true).to_list()
   prove every row in rows { @promises.entries().has(row) }
   proof same_members_sorted(rows, meaning.open_promises(self), (a, b) => a.0 < b.0)
+  rows
+}
+
+// The families that are still on the list, the longest waiting first, with their numbers.
+pub fn State.still_waiting(self) -> List<(Int, Entry)> {
+  claim result == meaning.still_waiting(self)
+
+  rows = @waiting_list.all_with_key(it => it.is_waiting, true).to_list()
+  prove every row in rows { @waiting_list.entries().has(row) }
+  proof same_members_sorted(rows, meaning.still_waiting(self), (a, b) => a.0 < b.0)
   rows
 }
 

@@ -9,6 +9,7 @@ import ./forecast { Day, Session, horizon }
 import ./meaning
 import ./plan { Booking, Plan }
 import ./state { Laptop, Promise, Shift, State }
+import ./turns { Need, Turn }
 
 // A laptop in the workshop, and the day that it's ready if the shifts so far will finish it.
 pub data Expected { number: Int, laptop: Laptop, ready: Day? }
@@ -272,6 +273,22 @@ pub fn harms_nobody(before: State, after: State, now: Moment) -> Bool {
 
   clock = after.local_time(now)
   fairness.harms_nobody(plan_of(before, clock), plan_of(after, clock))
+}
+
+// Each family that's waiting, the longest first.
+pub fn line_of(db: State) -> List<Need> {
+  spec waiting = meaning.still_waiting(db)
+  claim result.size == waiting.size
+  claim every i, (number, entry) in waiting {
+    result[i] == Need { number, grade: entry.grade, is_paused: entry.is_paused }
+  }
+
+  db.still_waiting().map(((number, entry)) => Need { number, grade: entry.grade, is_paused: entry.is_paused })
+}
+
+pub fn turns_of(db: State, clock: LocalTime) -> List<Turn> {
+  line = line_of(db)
+  if line.is_empty() { [] } else { turns.of(plan_of(db, clock), line) }
 }
 
 // Writes a day for a message, as in "March 9".

@@ -1,0 +1,69 @@
+import calls { ExportCall }
+import tasks
+import server/scenarios { TestClient, kill, start, wait }
+import ./booking { booking, moving }
+import ./handover { handing }
+import ./laptops { donate }
+import ./main { march, play }
+import ./people { invited }
+import ./shifts { add_shift }
+
+pub fn joining(name: Str, grade: Grade) -> ExportCall<Int> {
+  Server.waiting_list.join(grade, FamilyDetails { name })
+}
+
+// Each family on the list, in order, and its earliest day in March.
+pub fn line(caseworker: TestClient) -> List<(Text, Int?)> {
+  caseworker.send(Server.waiting_list.all()).map(it => {
+    (it.family, it.earliest.map(day => time.days_between(march(0), day)))
+  })
+}
+
+// Three Bs will be ready on March 3, 6 and 9. Okafor and then Novak wait for a B or better. Returns
+// Ann, Cy and the id of Ann's shift on the 5th.
+pub fn two_are_waiting() -> (TestClient, TestClient, Text) {
+  ((ann, _), (cy, _)) = (invited("ann"), invited("cy", :caseworker))
+  for _ in 0..3 { _ = donate(ann, :b, 3) }
+  (_, friday, _) = (add_shift(ann, 2, 3), add_shift(ann, 5, 3), add_shift(ann, 8, 3))
+  _ = (cy.send(joining("Okafor", :b)), cy.send(joining("Novak", :b)))
+  (ann, cy, friday)
+}
+
+test "families get their earliest days in the order that they joined, also after a restart"
+    with scenarios {
+  play(() => {
+    (_, cy, _) = two_are_waiting()
+    expect line(cy) == [("Okafor", 3), ("Novak", 6)]
+    kill()
+    start([])
+    expect line(cy) == [("Okafor", 3), ("Novak", 6)]
+  })
+}
+
+test "a handover or a move comes before the list, whose days follow it and passing time"
+    with scenarios {
+  play(() => {
+    ((ann, _), (cy, _)) = (invited("ann"), invited("cy", :caseworker))
+    _ = (donate(ann, :b, 0), donate(ann, :b, 3), add_shift(ann, 5, 3), add_shift(ann, 8, 3))
+    _ = (cy.send(booking("Diaz", :b, 6)), cy.send(joining("Okafor", :b)))
+    expect line(cy) == [("Okafor", 1)]
+    cy.send(if each(true, false) { handing(cy, 1, 1) } else { moving(cy, 1, :b, 2) })
+    expect line(cy) == [("Okafor", 6)]
+
+    wait(24h * 4 + 3h + 55m)
+    expect line(cy) == [("Okafor", 6)]
+    wait(10m)  // Ann's shift has now ended, with nothing logged.
+    expect line(cy) == [("Okafor", 9)]
+  })
+}
+
+test "families that join together each get a place of their own" with scenarios {
+  play(() => {
+    team = ["cy", "di", "ed"].map(name => invited(name, :caseworker).0)
+    simulate(only: [], () => {
+      numbers = tasks.map_index(team.size, i => team[i].send(joining("Family {i}", :b)))
+      expect numbers.sorted() == [1, 2, 3]
+      for i, number in numbers { expect line(team[0])[number - 1].0 == "Family {i}" }
+    })
+  })
+}
