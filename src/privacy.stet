@@ -115,6 +115,7 @@ pub fn refusals_hide_families(
       outcome(() => promises.one(user, it, now, number)),
       outcome(() => handover.choices(user, it, now, number)),
       outcome(() => waiting_list.all(user, it, now)),
+      outcome(() => waiting_list.one(user, it, now, number)),
     ),
   )
 }

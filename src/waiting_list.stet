@@ -1,10 +1,11 @@
 // The families that are waiting for their turn to be booked.
+import calls { Edit, Seen }
 import fields
 import time { Date }
 import server/backend { Now, Tx, User }
 import ../share/grades { Grade }
 import ./access
-import ./state { Entry, FamilyDetails, State }
+import ./state { Entry, FamilyDetails, Progress, State }
 import ./supply
 import ./turns { Turn }
 
@@ -46,6 +47,33 @@ export query all(user: User, db: State, now: Now) -> List<ListedFamily> {
   List.filled_by(line.size, i => describe(db, user, clock.date, i, line[i]))
 }
 
+// What a caseworker can change about a family that's waiting.
+pub data Request { grade: Grade, family: FamilyDetails }
+
+// What a caseworker goes by when they pause a family, resume it or remove it.
+pub data Situation { number: Int, grade: Grade, is_paused: Bool }
+
+fn Situation.new(number: Int, entry: Entry) -> Situation {
+  Situation { number, grade: entry.grade, is_paused: entry.is_paused }
+}
+
+pub data WaitingRecord { listed: ListedFamily, request: Request, situation: Situation }
+
+// `waiting` is none once the family has left the list.
+pub data EntryRecord { progress: Progress, waiting: WaitingRecord? }
+
+export query one(user: User, db: State, now: Now, number: Int) -> EntryRecord {
+  (entry, clock) = (access.entry(db, user, number), db.local_time(now))
+  line = supply.turns_of(db, clock)
+  waiting = line.find_where(it => it.need.number == number).map(i => WaitingRecord {
+    listed: describe(db, user, clock.date, i, line[i]),
+    request: Request { grade: entry.grade, family: access.waiting_family(db, user, number) },
+    situation: Situation(number, entry),
+  })
+
+  EntryRecord { progress: entry.progress, waiting }
+}
+
 // Returns the family's number on the list.
 export mutation join(
   user: User,
@@ -75,4 +103,41 @@ export mutation join(
   db.waiting_list.insert(number, Entry { grade, joined_at: tx.now })
   db.waiting_families.insert(number, access.seal(family))
   number
+}
+
+export mutation correct(user: User, edit db: State, number: Int, change: Edit<Request>) -> Request {
+  claim identical(db, State {
+    ..old db,
+    waiting_list: db.waiting_list,
+    waiting_families: db.waiting_families,
+  })
+
+  entry = access.entry_to_change(db, user, number)
+  request =
+    change.over(Request { grade: entry.grade, family: access.waiting_family(db, user, number) })
+  db.waiting_list.put(number, Entry { ..entry, grade: request.grade })
+  db.waiting_families.put(number, access.seal(request.family))
+  request
+}
+
+// Returns the entry that the caseworker saw, if it's still waiting and still as they saw it.
+fn as_seen(db: State, user: User, seen: Seen<Situation>) -> Entry {
+  entry = access.entry_to_change(db, user, seen.value.number)
+  seen.check_unchanged(Situation(seen.value.number, entry))
+  entry
+}
+
+export mutation set_paused(user: User, edit db: State, seen: Seen<Situation>, is_paused: Bool) {
+  claim never uses access.waiting_family
+
+  entry = as_seen(db, user, seen)
+  db.waiting_list.put(seen.value.number, Entry { ..entry, is_paused })
+}
+
+export mutation remove(user: User, edit db: State, seen: Seen<Situation>) {
+  claim never uses access.waiting_family
+
+  entry = as_seen(db, user, seen)
+  db.waiting_list.put(seen.value.number, Entry { ..entry, progress: :removed })
+  db.waiting_families.remove(seen.value.number)
 }

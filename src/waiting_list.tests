@@ -1,6 +1,6 @@
 import calls { ExportCall }
 import tasks
-import server/scenarios { TestClient, kill, start, wait }
+import server/scenarios { TestClient, kill, start, stored_rows, wait }
 import ./booking { booking, moving }
 import ./handover { handing }
 import ./laptops { donate }
@@ -10,6 +10,28 @@ import ./shifts { add_shift }
 
 pub fn joining(name: Str, grade: Grade) -> ExportCall<Int> {
   Server.waiting_list.join(grade, FamilyDetails { name })
+}
+
+fn record_of(caseworker: TestClient, number: Int) -> WaitingRecord {
+  caseworker.send(Server.waiting_list.one(number)).waiting else panic("that family has left")
+}
+
+pub fn pausing(caseworker: TestClient, number: Int, is_paused: Bool) -> ExportCall<()> {
+  Server.waiting_list.set_paused(Seen.of(record_of(caseworker, number).situation), is_paused)
+}
+
+pub fn removing(caseworker: TestClient, number: Int) -> ExportCall<()> {
+  Server.waiting_list.remove(Seen.of(record_of(caseworker, number).situation))
+}
+
+pub fn correcting(
+  caseworker: TestClient,
+  number: Int,
+  grade: Grade,
+  family: FamilyDetails,
+) -> ExportCall<Request> {
+  was = record_of(caseworker, number).request
+  Server.waiting_list.correct(number, Edit.of(was, Request { grade, family }))
 }
 
 // Each family on the list, in order, and its earliest day in March.
@@ -65,5 +87,42 @@ test "families that join together each get a place of their own" with scenarios 
       expect numbers.sorted() == [1, 2, 3]
       for i, number in numbers { expect line(team[0])[number - 1].0 == "Family {i}" }
     })
+  })
+}
+
+test "a family keeps its place when it's corrected, or paused and resumed" with scenarios {
+  play(() => {
+    (_, cy, _) = two_are_waiting()
+    cy.send(pausing(cy, 1, true))
+    expect line(cy) == [("Okafor", none), ("Novak", 3)]
+    _ = cy.send(correcting(cy, 1, :c, FamilyDetails { name: "Okafor-Bell" }))
+    expect line(cy) == [("Okafor-Bell", none), ("Novak", 3)]
+    cy.send(pausing(cy, 1, false))
+    expect line(cy) == [("Okafor-Bell", 3), ("Novak", 6)]
+  })
+}
+
+test "removing a family is final, and its number and details go to nobody else" with scenarios {
+  play(() => {
+    (_, cy, _) = two_are_waiting()
+    (late_pause, removal) = (pausing(cy, 2, true), removing(cy, 2))
+    late_correction = correcting(cy, 2, :a, FamilyDetails { name: "Novak" })
+    cy.send(removal)
+    expect cy.send(joining("Diaz", :b)) == 3
+    expect cy.send(each(late_pause, removal)) fails e
+      and e.message == "That family is no longer waiting."
+    expect cy.send(late_correction) fails e and e.message == "That family is no longer waiting."
+    expect line(cy) == [("Okafor", 3), ("Diaz", 6)] and record_of(cy, 3).listed.place == 2
+    expect stored_rows("waiting_families").size == 2
+  })
+}
+
+test "a family isn't removed from a screen that's behind" with scenarios {
+  play(() => {
+    (_, cy, _) = two_are_waiting()
+    cy.send(pausing(cy, 1, true))
+    late_removal = removing(cy, 1)
+    cy.send(pausing(cy, 1, false))
+    expect cy.send(late_removal) fails e and e.code == "changed_elsewhere"
   })
 }
