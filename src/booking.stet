@@ -3,6 +3,7 @@ import calls { Seen }
 import time { Date }
 import zone { LocalTime }
 import server/backend { Now, Tx, User }
+import server/private_rows { Private }
 import ../share/grades { Grade }
 import ./access
 import ./fairness
@@ -10,36 +11,54 @@ import ./forecast { Day, horizon }
 import ./let_down
 import ./meaning
 import ./promises { Agreement }
-import ./state { FamilyDetails, Promise, State, Terms }
+import ./state { Entry, Family, FamilyDetails, Promise, State, Terms }
 import ./supply
+import ./turns { Need }
 
-// The days that can be promised for a laptop of at least that grade, in order. It's held back if
-// there are none, and other promises at risk are the reason.
-pub data Offer { key grade: Grade, days: List<Date>, is_held_back: Bool }
+// The days that can be promised for a laptop of at least that grade, in order, and those that could
+// be but for the waiting list. It's held back if there are none of either, and other promises at
+// risk are the reason.
+pub data Offer { key grade: Grade, days: List<Date>, held_for_list: List<Date>, is_held_back: Bool }
 
 pub data Offers { today: Date, last_day: Date, by_grade: List<Offer>, others_at_risk: Int }
 
 export query offers(user: User, db: State, now: Now) -> Offers {
   access.permit(user, :casework)
-  offers_for(db, now, next_number(db))
+  offers_for(db, now, next_number(db), families_ahead(db, none))
+}
+
+export query offers_to_waiting(user: User, db: State, now: Now, entry: Int) -> Offers {
+  _ = access.entry(db, user, entry)
+  offers_for(db, now, next_number(db), families_ahead(db, entry))
 }
 
 export query offers_to_move(user: User, db: State, now: Now, number: Int) -> Offers {
   _ = access.promise(db, user, number)
-  offers_for(db, now, number)
+  offers_for(db, now, number, [])  // Promises come before the waiting list.
 }
 
 fn next_number(db: State) -> Int { db.promises.size() + 1 }
 
-fn offers_for(db: State, now: Moment, number: Int) -> Offers {
+fn families_ahead(db: State, entry: Int?) -> List<Need> {
+  supply.line_of(db).filter(it => it.is_ahead_of(entry))
+}
+
+fn offers_for(db: State, now: Moment, number: Int, ahead: [Need]) -> Offers {
   clock = db.local_time(now)
 
   // A move first notes who has been let down since the last change, so its offers have to too.
   plan = supply.plan_of(State { ..copy db, let_down: let_down.numbers(db, now) }, clock)
   by_grade = Grade.all.map(grade => {
-    days = fairness.open_days(plan, number, grade).map(day => supply.date_of(day, clock.date))
-    is_held_back = days.is_empty() and fairness.has_day_but_for_risks(plan, number, grade)
-    Offer { grade, days, is_held_back }
+    open = fairness.open_days(plan, number, grade)
+    left = turns.days_left(plan, ahead, grade, open)
+    Offer {
+      grade,
+      days: left.map(day => supply.date_of(day, clock.date)),
+      held_for_list: open
+        .filter(day => not left.has(day))
+        .map(day => supply.date_of(day, clock.date)),
+      is_held_back: open.is_empty() and fairness.has_day_but_for_risks(plan, number, grade),
+    }
   })
 
   Offers {
@@ -76,29 +95,72 @@ export mutation book(
 
   claim identical(tx, old tx)
 
-  // On its day and every later one, promised laptops don't outnumber suitable finished ones.
   spec clock = (old db).local_time((old tx).now)
+  claim if succeeds { is_covered_from(db, clock, terms) }
+
+  access.permit(user, :casework)
+  promise = Promise { terms, caseworker_id: user.id, booked_at: tx.now }
+  add_promise(copy db, edit db, promise, access.seal(family))
+}
+
+// The family leaves the list in the same change, so only one of two caseworkers can book it.
+export mutation book_waiting(
+  user: User,
+  edit db: State,
+  edit tx: Tx,
+  entry: Int,
+  terms: Terms,
+) -> Int {
   claim if succeeds {
-    every day: Day {
-      every minimum: Grade {
-        if time.days_between(clock.date, terms.day) <= day and terms.grade.suits(minimum) {
-          meaning.is_covered(db, clock, day, minimum)
-        }
+    db.promises.row(result) == Promise { terms, caseworker_id: user.id, booked_at: tx.now, entry }
+      and (old db).promises.row(result) is none
+      and db.promises.differs_only_at((old db).promises, result)
+      and db.waiting_list.differs_only_at((old db).waiting_list, entry)
+  }
+
+  spec clock = (old db).local_time((old tx).now)
+  claim if succeeds { is_covered_from(db, clock, terms) }
+
+  saved = access.entry_to_change(db, user, entry)
+  sealed = db.waiting_families.get(entry) else panic("a family is saved while it waits")
+  before = copy db
+  db.waiting_list.put(entry, Entry { ..saved, progress: :booked(next_number(db)) })
+  db.waiting_families.remove(entry)
+  promise = Promise { terms, caseworker_id: user.id, booked_at: tx.now, entry }
+  add_promise(before, edit db, promise, sealed)
+}
+
+// On that day and every later one, promised laptops don't outnumber suitable finished ones.
+spec fn is_covered_from(db: State, clock: LocalTime, terms: Terms) -> Bool {
+  every day: Day {
+    every minimum: Grade {
+      if time.days_between(clock.date, terms.day) <= day and terms.grade.suits(minimum) {
+        meaning.is_covered(db, clock, day, minimum)
       }
     }
   }
+}
 
-  access.permit(user, :casework)
-  before = copy db
-  number = next_number(db)
-  db.promises.insert(number, Promise { terms, caseworker_id: user.id, booked_at: tx.now })
-  db.families.insert(number, access.seal(family))
-  let_down.update(before, edit db, tx.now)
-  if not supply.may_promise(before, db, tx.now, number) {
-    fail refusal(before, tx.now, number, terms)
+// This ends a change that began with `before`. Returns the promise's number.
+fn add_promise(
+  before: State,
+  edit db: State,
+  promise: Promise,
+  take family: Private<Family>,
+) -> Int {
+  (number, now) = (next_number(before), promise.booked_at)
+  db.promises.insert(number, promise)
+  db.families.insert(number, family)
+  let_down.update(before, edit db, now)
+  if not supply.may_promise(before, db, now, number)
+      or not supply.keeps_turns(before, db, now, promise.entry) {
+    fail refusal(
+      offers_for(before, now, number, families_ahead(before, promise.entry)),
+      promise.terms,
+    )
   }
 
-  proof new_promise_counts(before, db, clock, number)
+  proof new_promise_counts(before, db, before.local_time(now), number)
   number
 }
 
@@ -129,12 +191,11 @@ export mutation move(user: User, edit db: State, edit tx: Tx, seen: Seen<Agreeme
   db.promises.put(number, Promise { ..promise, terms })
   let_down.update(before, edit db, tx.now)
   if not supply.may_promise(before, db, tx.now, number) {
-    fail refusal(before, tx.now, number, terms)
+    fail refusal(offers_for(before, tx.now, number, []), terms)
   }
 }
 
-fn refusal(db: State, now: Moment, number: Int, terms: Terms) -> calls.CallError {
-  current = offers_for(db, now, number)
+fn refusal(current: Offers, terms: Terms) -> calls.CallError {
   if terms.day < current.today { return calls.invalid("That day has passed.") }
   if terms.day > current.last_day {
     return calls.invalid("Days can be promised up to eight weeks ahead.")
@@ -146,5 +207,11 @@ fn refusal(db: State, now: Moment, number: Int, terms: Terms) -> calls.CallError
     none => "No other day is free for that grade either."
   }
 
-  calls.invalid("There's no longer a laptop to promise for {supply.in_words(terms.day)}. {advice}")
+  asked = supply.in_words(terms.day)
+  if offer.held_for_list.has(terms.day) {
+    return calls.invalid("{asked} is held for families ahead on the waiting list. {advice}")
+  }
+
+  others = if offer.held_for_list.is_empty() { "" } else { " The waiting list holds other days." }
+  calls.invalid("There's no longer a laptop to promise for {asked}.{others} {advice}")
 }

@@ -114,6 +114,26 @@ pub fn refusals_hide_families(
       outcome(() => promises.closed(user, it, now)),
       outcome(() => promises.one(user, it, now, number)),
       outcome(() => handover.choices(user, it, now, number)),
+    ),
+  )
+}
+
+pub fn the_list_hides_families(
+  user: User,
+  db: State,
+  take others: Families,
+  now: Now,
+  number: Int,
+) -> ProofOnly<Bool> fails nothing {
+  claim result
+
+  if may_know_families(user) { return proof_only(true) }
+  other = with_families(db, others)
+  agree(
+    db,
+    other,
+    it => (
+      outcome(() => booking.offers_to_waiting(user, it, now, number)),
       outcome(() => waiting_list.all(user, it, now)),
       outcome(() => waiting_list.one(user, it, now, number)),
     ),

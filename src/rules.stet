@@ -152,6 +152,28 @@ pub State is saved_state.Stored {
         ),
     )
     proved require kept_details
+
+    kept_one_promise = tx.keeps_rule(
+      "a family that's booked from the list leaves it, and gets exactly one promise",
+      waiting_list.all_changes(before.waiting_list, (entry, _, now) => {
+        some(:booked(number)) = now?.progress else return true
+        is_booking_from_list(before, after, entry, number)
+      })
+        and promises.all_changes(before.promises, (number, was, now) => {
+          if was is not none { return was?.entry == now?.entry }
+          entry = now?.entry else return true
+          is_booking_from_list(before, after, entry, number)
+        }),
+    )
+    proved require kept_one_promise
+
+    kept_turns = tx.keeps_rule(
+      "no booking delays a family that's ahead on the list",
+      promises.all_changes(before.promises, (_, was, now) => {
+        was is not none or supply.keeps_turns(before, after, tx.now, now?.entry)
+      }),
+    )
+    proved require kept_turns
   }
 
   // A new release also tests this on the rows that it finds when it starts.
@@ -300,4 +322,13 @@ fn keeps_its_place(before: State, after: State, number: Int) -> Bool {
 
 fn has_details_if_waiting(db: State, number: Int) -> Bool {
   db.waiting_families.has(number) == (db.waiting_list.get(number)?.progress is some(:waiting))
+}
+
+// A family that was waiting and a new promise now name each other, and the promise has its details.
+fn is_booking_from_list(before: State, after: State, entry: Int, number: Int) -> Bool {
+  before.waiting_list.get(entry)?.progress is some(:waiting)
+    and not before.promises.has(number)
+    and after.waiting_list.get(entry)?.progress == Progress.booked(number)
+    and after.promises.get(number)?.entry == entry
+    and after.families.get(number) == before.waiting_families.get(entry)
 }

@@ -250,3 +250,50 @@ test "the list has a family's details for just as long as it waits" {
     _ = db.waiting_list.update(2, entry => { entry.progress = :removed })
   }) == rule
 }
+
+fn force_promise_from_list(edit db: State, entry: Int, number: Int) {
+  force_promise(edit db, number, :b, 3)
+  _ = db.promises.update(number, promise => { promise.entry = entry })
+  db.families.put(number, access.seal(FamilyDetails { name: "Novak" }))
+}
+
+fn force_booking(edit db: State, entry: Int) {
+  force_promise_from_list(edit db, entry, 3)
+  end_entry(edit db, entry, :booked(3))
+}
+
+test "a family that's booked from the list leaves it, and gets exactly one promise" {
+  rule = "a family that's booked from the list leaves it, and gets exactly one promise"
+  expect broken_list_rule(:caseworker, db => force_booking(edit db, 2)) == ""
+  expect broken_list_rule(:caseworker, db => end_entry(edit db, 2, :booked(each(2, 3)))) == rule
+  expect broken_list_rule(:caseworker, db => force_promise_from_list(edit db, each(1, 2), 3))
+    == rule
+  expect broken_list_rule(:caseworker, db => {
+    _ = db.promises.update(2, promise => { promise.entry = 2 })
+  }) == rule
+
+  var stocked = sample_list()
+  stocked.laptops.insert(3, laptop(0))
+  slip = each("two promises", "two families", "other details")
+  expect broken_rule(:caseworker, before: stocked, db => {
+    force_booking(edit db, 2)
+    match slip {
+      "two promises" => force_promise_from_list(edit db, 2, 4)
+      "two families" => end_entry(edit db, 3, :booked(3))
+      else => db.families.put(3, access.seal(FamilyDetails { name: "Diaz" }))
+    }
+  }) == rule
+}
+
+test "no booking delays a family that's ahead on the list" {
+  rule = "no booking delays a family that's ahead on the list"
+  expect broken_list_rule(:caseworker, db => force_promise(edit db, 3, :c, 9)) == rule
+  expect broken_list_rule(:caseworker, db => force_booking(edit db, 3)) == rule
+
+  // With another laptop on the shelf, family 2 has today.
+  var stocked = sample_list()
+  stocked.laptops.insert(3, laptop(0))
+  end_entry(edit stocked, 3, :removed)
+  expect broken_rule(:caseworker, before: stocked, db => force_promise(edit db, 3, :b, 2)) == rule
+  expect broken_rule(:caseworker, before: stocked, db => force_promise(edit db, 3, :b, 3)) == ""
+}

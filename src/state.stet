@@ -121,6 +121,7 @@ pub data Promise {
   booked_at: Moment,
   outcome: Outcome = :open,
   closed_at: Moment? = none,
+  entry: Int? = none,  // its family's number on the waiting list, if it was booked from there
 }
 
 pub data PromiseIndexes { is_open: store.Index<Bool> }
@@ -138,7 +139,7 @@ pub data Family { details: FamilyDetails }
 
 // ## The waiting list
 
-pub type Progress = waiting | removed
+pub type Progress = waiting | removed | booked(promise: Int)
 
 // A family's place on the list. Nothing here says who the family is.
 pub data Entry {

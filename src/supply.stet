@@ -291,6 +291,16 @@ pub fn turns_of(db: State, clock: LocalTime) -> List<Turn> {
   if line.is_empty() { [] } else { turns.of(plan_of(db, clock), line) }
 }
 
+// Whether a change that books a family delays nobody ahead of it on the list. `own` is its number
+// there, if it has one.
+pub fn keeps_turns(before: State, after: State, now: Moment, own: Int?) -> Bool {
+  spec wall_clock = after.local_time(now)
+  claim result == turns.delays_nobody(turns_of(before, wall_clock), turns_of(after, wall_clock), own)
+
+  clock = after.local_time(now)
+  turns.delays_nobody(turns_of(before, clock), turns_of(after, clock), own)
+}
+
 // Writes a day for a message, as in "March 9".
 pub fn in_words(day: Date) -> Text { "{time.month_names[day.month - 1]} {day.day}" }
 

@@ -92,3 +92,34 @@ spec fn waits_least(plan: Plan, ahead: [Turn], turn: Turn) -> Bool {
         and fits(plan, booked(ahead), Slot { grade: turn.need.grade, day }))
   }
 }
+
+// Whether that family is ahead of the one that's being booked, which has the number `own`. If that
+// one isn't on the list, everyone is.
+pub fn Need.is_ahead_of(self, own: Int?) -> Bool { @number < (own else return true) }
+
+// Which of those days a new promise may have, behind the families `ahead`.
+pub fn days_left(plan: Plan, ahead: [Need], grade: Grade, days: [Day]) -> List<Day> {
+  if ahead.is_empty() { return days }
+  first = of(plan, ahead + [Need { number: 0, grade }])[ahead.size].earliest else return []
+  days.filter(day => day >= first)
+}
+
+// No family ahead of `own` has a later earliest day than it had, or has lost it.
+pub fn delays_nobody(before: [Turn], after: [Turn], own: Int?) -> Bool {
+  claim result == every was in before {
+    if (own is none or own is some(number) and was.need.number < number)
+        and was.earliest is some(day) {
+      any it in after {
+        it.need.number == was.need.number and it.earliest is some(new_day) and new_day <= day
+      }
+    }
+  }
+
+  with_days = after.filter(it => it.earliest is not none)
+  before.filter(was => was.need.is_ahead_of(own)).all(was => {
+    day = was.earliest else return true
+    with_days.any(
+      it => it.need.number == was.need.number and it.earliest is some(new_day) and new_day <= day
+    )
+  })
+}

@@ -33,16 +33,21 @@ test "promises come before the list, even those at risk" {
   expect earliest(plan_of([(:c, 0), (:c, 3)], [(:a, 2)]), [:c, :c]) == [3, none]
 }
 
+fn drawn_plan(stock: [(Grade, Soon)], promised: [(Grade, Soon)], let_down: Set<Soon>) -> Plan {
+  drawn = small_plan(stock, promised)
+  bookings = drawn.bookings()
+    .map(it => Booking { ..it, is_let_down: it.slot.day == 0 and let_down.has(it.number % 4) })
+
+  Plan(drawn.stock, bookings)
+}
+
 test "an earliest day is the first on offer, once each family ahead is booked for its own" (
   stock: List<(Grade, Soon)>,
   promised: List<(Grade, Soon)>,
   let_down: Set<Soon>,
   families: List<(Grade, Bool)>,
 ) {
-  drawn = small_plan(stock, promised)
-  var plan = Plan(drawn.stock, drawn.bookings()
-    .map(it => Booking { ..it, is_let_down: it.slot.day == 0 and let_down.has(it.number % 4) }))
-
+  var plan = drawn_plan(stock, promised, let_down)
   for Turn { need, earliest: first } in of(plan, line_of(families)) {
     number = 100 + need.number
     offered = if need.is_paused { [] } else { fairness.open_days(plan, number, need.grade) }
@@ -51,4 +56,23 @@ test "an earliest day is the first on offer, once each family ahead is booked fo
     expect offered.size == horizon + 1 - day
     plan = plan.with_booking(Booking { number, slot: Slot { grade: need.grade, day } })
   }
+}
+
+test "a day is left on offer just when booking it would delay nobody ahead" (
+  stock: List<(Grade, Soon)>,
+  promised: List<(Grade, Soon)>,
+  let_down: Set<Soon>,
+  families: List<(Grade, Bool)>,
+  grade: Grade,
+  own: Soon?,
+) {
+  (plan, line) = (drawn_plan(stock, promised, let_down), line_of(families))
+  number = own.map(it => it + 1)
+  allowed = fairness.open_days(plan, 99, grade).filter(day => day <= 4 or day == horizon)
+  harmless = allowed.filter(day => {
+    after = plan.with_booking(Booking { number: 99, slot: Slot { grade, day } })
+    delays_nobody(of(plan, line), of(after, line.filter(it => it.number != number)), number)
+  })
+
+  expect days_left(plan, line.filter(it => it.is_ahead_of(number)), grade, allowed) == harmless
 }

@@ -1,12 +1,15 @@
 import calls { ExportCall }
 import tasks
 import server/scenarios { TestClient, kill, start, stored_rows, wait }
-import ./booking { booking, moving }
+import ./booking { booking, earliest_days, moving }
 import ./handover { handing }
+import ./impact
 import ./laptops { donate }
 import ./main { march, play }
 import ./people { invited }
+import ./promises { families_at_risk, seen_promise }
 import ./shifts { add_shift }
+import ./state { Terms }
 
 pub fn joining(name: Str, grade: Grade) -> ExportCall<Int> {
   Server.waiting_list.join(grade, FamilyDetails { name })
@@ -124,5 +127,110 @@ test "a family isn't removed from a screen that's behind" with scenarios {
     late_removal = removing(cy, 1)
     cy.send(pausing(cy, 1, false))
     expect cy.send(late_removal) fails e and e.code == "changed_elsewhere"
+  })
+}
+
+// ## Booking
+
+pub fn booking_waiting(entry: Int, grade: Grade, day: Int) -> ExportCall<Int> {
+  Server.booking.book_waiting(entry, Terms { grade, day: march(day) })
+}
+
+test "a booking is offered and accepted only on the days that those ahead leave" with scenarios {
+  play(() => {
+    (_, cy, _) = two_are_waiting()
+    newcomer = cy.send(Server.booking.offers()).by_grade[Int(Grade.b)]
+    expect newcomer.days == march(9).through(march(57))
+    expect newcomer.held_for_list == march(3).through(march(8))
+    expect cy.send(booking("Diaz", :b, 8)) fails e
+      and e.message
+        == "March 8 is held for families ahead on the waiting list. The earliest that's free is March 9."
+    expect cy.send(booking("Diaz", :b, 2)) fails e
+      and e.message.starts_with(
+        "There's no longer a laptop to promise for March 2. The waiting list holds other days."
+      )
+
+    expect cy.send(Server.booking.offers_to_waiting(2)).by_grade[Int(Grade.b)].days
+      == march(6).through(march(57))
+    expect cy.send(booking_waiting(2, :b, 5)) fails e
+      and e.message
+        == "March 5 is held for families ahead on the waiting list. The earliest that's free is March 6."
+    expect line(cy) == [("Okafor", 3), ("Novak", 6)]
+    expect cy.send(booking_waiting(2, :b, 6)) == 1 and line(cy) == [("Okafor", 3)]
+    expect cy.send(Server.promises.open()).map(it => (it.family, it.day)) == [("Novak", march(6))]
+  })
+}
+
+test "a family that's paused, or booked for a later day, leaves its day to the next"
+    with scenarios {
+  play(() => {
+    (_, cy, _) = two_are_waiting()
+    cy.send(pausing(cy, 1, true))
+    expect line(cy) == [("Okafor", none), ("Novak", 3)] and earliest_days(cy)[1] == march(6)
+    if each(true, false) {  // A family that's still paused can be booked too.
+      cy.send(pausing(cy, 1, false))
+      expect line(cy) == [("Okafor", 3), ("Novak", 6)]
+    }
+
+    _ = cy.send(booking_waiting(1, :b, 9))
+    expect line(cy) == [("Novak", 3)] and earliest_days(cy)[1] == march(6)
+  })
+}
+
+test "a promise from the list is as new as its booking, and comes before those who wait"
+    with scenarios {
+  play(() => {
+    (ann, cy, friday) = two_are_waiting()
+    _ = (cy.send(booking_waiting(2, :b, 6)), cy.send(booking_waiting(1, :b, 3)))
+    _ = cy.send(joining("Diaz", :b))
+    expect line(cy) == [("Diaz", 9)] and ann.send(Server.impact.of_shift(friday)).size == 1
+    ann.send(Server.shifts.cancel(friday))
+    expect families_at_risk(cy) == ["Okafor"] and line(cy) == [("Diaz", none)]
+    cy.send(moving(cy, 2, :b, 9))
+    expect families_at_risk(cy).is_empty() and line(cy) == [("Diaz", none)]
+
+    cy.send(Server.promises.cancel(seen_promise(cy, 2)))
+    expect line(cy) == [("Diaz", 9)]
+    expect cy.send(booking_waiting(1, :b, 9)) fails e
+      and e.message == "That family is no longer waiting."
+  })
+}
+
+test "a family that would take any grade can hold the only A, until it's booked" with scenarios {
+  play(() => {
+    ((ann, _), (cy, _)) = (invited("ann"), invited("cy", :caseworker))
+    _ = (donate(ann, :a, 0), donate(ann, :c, 3), add_shift(ann, 2, 3))
+    _ = (cy.send(joining("Okafor", :c)), cy.send(joining("Novak", :a)))
+    expect line(cy) == [("Okafor", 1), ("Novak", none)]
+    expect earliest_days(cy) == [march(3), none, none]
+    _ = cy.send(booking_waiting(1, :c, 3))
+    expect line(cy) == [("Novak", 1)]
+  })
+}
+
+test "caseworkers who act together book a family once, and delay nobody ahead" with scenarios {
+  play(() => {
+    (_, cy, _) = two_are_waiting()
+    team = ["di", "ed", "flo"].map(name => invited(name, :caseworker).0)
+    attempts = [booking_waiting(2, :b, 6), booking_waiting(2, :b, 9), booking("Diaz", :b, 6)]
+    simulate(only: [], () => {
+      replies = tasks.map_index(team.size, i => team[i].post_call(attempts[i]))
+      expect replies.count(reply => reply.contains("That family is no longer waiting.")) == 1
+      expect cy.send(Server.promises.open()).count(it => it.family == "Novak") == 1
+      expect line(cy) == [("Okafor", 3)]
+    })
+  })
+}
+
+test "a family is waiting or has one promise, even if the server crashes as it's booked"
+    with scenarios {
+  set_time_limit(2m)
+  play(() => {
+    (_, cy, _) = two_are_waiting()
+    _ = simulate(() => cy.post_call(booking_waiting(1, :b, 3)))
+    kill()
+    start([])
+    promised = cy.send(Server.promises.open()).map(it => it.family)
+    expect promised + line(cy).map(it => it.0) == ["Okafor", "Novak"]
   })
 }
