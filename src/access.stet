@@ -105,7 +105,7 @@ pub fn entry(db: State, user: User, number: Int) -> Entry {
   db.waiting_list.get(number) else fail calls.not_found("No family on the list has that number.")
 }
 
-pub fn entry_to_change(db: State, user: User, number: Int) -> Entry {
+pub fn waiting_entry(db: State, user: User, number: Int) -> Entry {
   saved = entry(db, user, number)
   if saved.progress is not :waiting { fail calls.invalid("That family is no longer waiting.") }
   saved
@@ -116,7 +116,7 @@ pub fn waiting_family(db: State, user: User, number: Int) -> FamilyDetails {
     user.role == Role.caseworker.rank() or user.role >= Role.coordinator.rank()
   }
 
-  _ = entry_to_change(db, user, number)
+  _ = waiting_entry(db, user, number)
   sealed = db.waiting_families.get(number) else panic("a family is saved while it waits")
   (sealed.read(private_rows.read_as(casework_team)) else panic("`seal` gave it that owner")).details
 }

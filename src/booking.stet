@@ -28,7 +28,7 @@ export query offers(user: User, db: State, now: Now) -> Offers {
 }
 
 export query offers_to_waiting(user: User, db: State, now: Now, entry: Int) -> Offers {
-  _ = access.entry(db, user, entry)
+  _ = access.waiting_entry(db, user, entry)
   offers_for(db, now, next_number(db), families_ahead(db, entry))
 }
 
@@ -121,7 +121,7 @@ export mutation book_waiting(
   spec clock = (old db).local_time((old tx).now)
   claim if succeeds { is_covered_from(db, clock, terms) }
 
-  saved = access.entry_to_change(db, user, entry)
+  saved = access.waiting_entry(db, user, entry)
   sealed = db.waiting_families.get(entry) else panic("a family is saved while it waits")
   before = copy db
   db.waiting_list.put(entry, Entry { ..saved, progress: :booked(next_number(db)) })

@@ -6,10 +6,12 @@ import ../share/grades { Grade }
 
 pub type Place = in_stock | scrapped | handed_over(promise: Int)
 pub type Ending = open | collected(laptop: Int) | canceled
+pub type Stay = waiting | removed | booked(promise: Int)
 
-// Laptops and promises are numbered from 1, in the order that they were saved.
+// Laptops, promises and entries are numbered from 1, in the order that they were saved.
 pub data Laptop { grade: Grade, donated: Int, hours: Int, place: Place = :in_stock }
 pub data Promise { grade: Grade, day: Int, ending: Ending = :open }
+pub data Entry { grade: Grade, is_paused: Bool = false, stay: Stay = :waiting }
 
 pub data Shift {
   volunteer: Text,
@@ -20,7 +22,7 @@ pub data Shift {
   is_canceled: Bool = false,
 }
 
-pub data Rows { laptops: List<Laptop> = [], shifts: List<Shift> = [], promises: List<Promise> = [] }
+pub data Rows { laptops: List<Laptop> = [], shifts: List<Shift> = [], promises: List<Promise> = [], entries: List<Entry> = [] }
 
 // The workshop's clock is always a little past the hour.
 pub data Model {
@@ -184,7 +186,8 @@ fn overpromises(before: Model, after: Model) -> Bool {
   })
 }
 
-// The workshop with that promise moved, or booked if it's the next, or none if that's refused.
+// The workshop with that promise moved, or booked if it's the next, or none if that's refused. This
+// takes no notice of the waiting list.
 pub fn Model.promising(self, number: Int, promise: Promise) -> Model? {
   if not (@today() <= promise.day <= @last_day()) { return none }
   var after = copy self
@@ -211,4 +214,42 @@ pub fn Model.handing_over(self, number: Int, label: Int) -> Model? {
   after.rows.promises[number - 1].ending = :collected(label)
   after.rows.laptops[label - 1].place = :handed_over(number)
   if harms_a_family(self, after) { none } else { after }
+}
+
+// ## The waiting list
+
+// Books each family in turn, on a copy, for the first day that's accepted. That can only be today,
+// or a day when a laptop is ready. Returns the days by the numbers of their entries.
+pub fn Model.earliest_days(self) -> Map<Int, Int> {
+  days = Set.of([@today()] + @coming().map(it => it.0).sorted())
+  var booked = copy self, earliest = Map<Int, Int>()
+  for i, entry in @rows.entries {
+    if entry.stay is not :waiting or entry.is_paused { continue }
+    for day in days {
+      number = booked.rows.promises.size + 1
+      booked = booked.promising(number, Promise { grade: entry.grade, day }) else continue
+      earliest[i + 1] = day
+      break
+    }
+  }
+
+  earliest
+}
+
+// The workshop with a new promise, or none if that's refused. `own` is the family's entry.
+pub fn Model.booking(self, own: Int?, promise: Promise) -> Model? {
+  number = @rows.promises.size + 1
+  var after = try @promising(number, promise)
+  if own is some(entry) {
+    if @rows.entries[entry - 1].stay is not :waiting { return none }
+    after.rows.entries[entry - 1].stay = :booked(number)
+  }
+
+  new_days = after.earliest_days()
+  for entry, day in @earliest_days() {
+    is_ahead = entry < (own else @rows.entries.size + 1)
+    if is_ahead and (try new_days.get(entry)) > day { return none }
+  }
+
+  after
 }

@@ -283,7 +283,8 @@ pub fn line_of(db: State) -> List<Need> {
     result[i] == Need { number, grade: entry.grade, is_paused: entry.is_paused }
   }
 
-  db.still_waiting().map(((number, entry)) => Need { number, grade: entry.grade, is_paused: entry.is_paused })
+  db.still_waiting()
+    .map(((number, entry)) => Need { number, grade: entry.grade, is_paused: entry.is_paused })
 }
 
 pub fn turns_of(db: State, clock: LocalTime) -> List<Turn> {
@@ -295,7 +296,8 @@ pub fn turns_of(db: State, clock: LocalTime) -> List<Turn> {
 // there, if it has one.
 pub fn keeps_turns(before: State, after: State, now: Moment, own: Int?) -> Bool {
   spec wall_clock = after.local_time(now)
-  claim result == turns.delays_nobody(turns_of(before, wall_clock), turns_of(after, wall_clock), own)
+  claim result
+    == turns.delays_nobody(turns_of(before, wall_clock), turns_of(after, wall_clock), own)
 
   clock = after.local_time(now)
   turns.delays_nobody(turns_of(before, clock), turns_of(after, clock), own)

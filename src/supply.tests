@@ -17,6 +17,7 @@ import ./people { invited }
 import ./promises { seen_promise }
 import ./shifts { at }
 import ./state { FamilyDetails, LaptopDetails, Terms }
+import ./waiting_list { booking_waiting, correcting, joining, pausing, removing }
 import ./work
 import ./workshop
 
@@ -37,25 +38,30 @@ fn Trial.new(seed: u32) -> Trial {
   }
 }
 
-// A step is drawn this many times in a hundred.
-table Step         | weight: F64 | when_booked_up: F64 {
-  donate           | 8           | 2
-  correct          | 4           | 2
-  scrap            | 5           | 12
-  scrap_the_oldest | 0           | 0
-  log_work         | 8           | 12
-  add_shift        | 10          | 12
-  cancel_shift     | 8           | 16
-  stop_helping     | 1           | 4
-  book             | 25          | 4
-  move             | 12          | 6
-  put_off          | 0           | 4
-  cancel           | 2           | 2
-  hand_over        | 8           | 2
-  pass_time        | 6           | 20
-  pass_days        | 0           | 2
-  set_time_zone    | 2           | 4
-  restart          | 1           | 0
+// How often a step is drawn, in each kind of trial.
+table Step         | weight: F64 | when_booked_up: F64 | with_a_list: F64 {
+  donate           | 8           | 2                   | 8
+  correct          | 4           | 2                   | 2
+  scrap            | 5           | 12                  | 4
+  scrap_the_oldest | 0           | 0                   | 0
+  log_work         | 8           | 12                  | 4
+  add_shift        | 10          | 12                  | 4
+  cancel_shift     | 8           | 16                  | 4
+  stop_helping     | 1           | 4                   | 0
+  book             | 25          | 4                   | 14
+  move             | 12          | 6                   | 6
+  put_off          | 0           | 4                   | 2
+  cancel           | 2           | 2                   | 4
+  hand_over        | 8           | 2                   | 4
+  pass_time        | 6           | 20                  | 4
+  pass_days        | 0           | 2                   | 4
+  set_time_zone    | 2           | 4                   | 2
+  restart          | 1           | 0                   | 1
+  join             | 0           | 2                   | 8
+  regrade          | 0           | 0                   | 4
+  pause            | 0           | 0                   | 4
+  remove           | 0           | 0                   | 2
+  book_waiting     | 0           | 0                   | 16
 }
 
 test "the server agrees with a plain workshop, through any mix of steps" (seed: u32)
@@ -106,6 +112,24 @@ test "the server agrees with a plain workshop after days when nothing is saved" 
   })
 }
 
+test "the server agrees with a plain workshop that has a waiting list" (seed: u32) with scenarios {
+  set_time_limit(5m)
+  play(() => {
+    var trial = Trial(seed)
+    if trial.rng.chance(0.5) { trial.book_up(trial.rng.below(2), 1) }
+    for day in 2..=5 {
+      trial.record(trial.one_of(Grade.all), 1, trial.one_of([0, 1, 1]))
+      trial.enter_shift(day, 14, 15, 1)
+    }
+
+    for _ in 0..3 { trial.check_step(:join) }
+    for _ in 0..2 {
+      for _ in 0..12 { trial.check_step(trial.some_step(it => it.with_a_list)) }
+      trial.compare_offers()
+    }
+  })
+}
+
 fn Trial.some_step(edit self, weight_of: fn(Step) -> F64) -> Step {
   Step.all[@rng.weighted(Step.all.map(it => weight_of(it))) else never]
 }
@@ -115,6 +139,7 @@ fn Trial.check_step(edit self, step: Step) {
   expect saved_rows() == @model.rows
   @compare_screens()
   @compare_causes()
+  @compare_list()
 }
 
 // Each of four shifts finishes a laptop, and some are on the shelf. Every one is promised for
@@ -160,6 +185,11 @@ fn Trial.take_step(edit self, step: Step) {
     :put_off => @put_off()
     :cancel => @cancel()
     :hand_over => @hand_over()
+    :join => @join()
+    :regrade => @regrade()
+    :pause => @pause()
+    :remove => @remove()
+    :book_waiting => @book_waiting()
     :pass_time => @pass_hours(@one_of([1, 2, 5, 24]))
     :pass_days => @pass_hours(24 * @rng.between(1, 3))
     :set_time_zone => {
@@ -329,7 +359,7 @@ fn Trial.stop_helping(edit self) {
 
 fn Trial.book_for(edit self, grade: Grade, day: Int) {
   number = @model.rows.promises.size + 1
-  after = @model.promising(number, model.Promise { grade, day })
+  after = @model.booking(none, model.Promise { grade, day })
   expect is_offered(@cy.send(Server.booking.offers()), grade, day) == (after is not none)
   @attempt(copy @cy, booking.booking("Family {number}", grade, day), after)
 }
@@ -385,6 +415,63 @@ fn Trial.hand_over(edit self) {
   @attempt(copy @cy, handing(@cy, number, label), @model.handing_over(number, label))
 }
 
+fn Trial.join(edit self) {
+  grade = @one_of(Grade.all)
+  var after = copy @model
+  after.rows.entries.push(model.Entry { grade })
+  @attempt(copy @cy, joining("Entry {after.rows.entries.size}", grade), after)
+}
+
+// The numbers of the families that are on the list.
+fn Trial.waiting(self) -> List<Int> {
+  List
+    .filled_by(@model.rows.entries.size, i => i + 1)
+    .filter(number => @model.rows.entries[number - 1].stay is :waiting)
+}
+
+fn Trial.with_entry(self, number: Int, change: fn(edit model.Entry)) -> Model {
+  var after = copy @model
+  change(edit after.rows.entries[number - 1])
+  after
+}
+
+fn Trial.regrade(edit self) {
+  (number, grade) = (@rng.choice(@waiting()) else return, @one_of(Grade.all))
+  call = correcting(@cy, number, grade, FamilyDetails { name: "Entry {number}" })
+  @attempt(copy @cy, call, @with_entry(number, it => it.grade = grade))
+}
+
+// Resumes the family if it was paused.
+fn Trial.pause(edit self) {
+  number = @rng.choice(@waiting()) else return
+  is_paused = not @model.rows.entries[number - 1].is_paused
+  @attempt(
+    copy @cy,
+    pausing(@cy, number, is_paused),
+    @with_entry(number, it => it.is_paused = is_paused),
+  )
+}
+
+fn Trial.remove(edit self) {
+  number = @rng.choice(@waiting()) else return
+  @attempt(copy @cy, removing(@cy, number), @with_entry(number, it => it.stay = :removed))
+}
+
+// The family may have left the list already.
+fn Trial.book_waiting(edit self) {
+  number = @rng.between(1, @model.rows.entries.size)
+  (grade, day) = (@one_of(Grade.all), @some_day())
+  after = @model.booking(number, model.Promise { grade, day })
+  asking = Server.booking.offers_to_waiting(number)
+  if @waiting().has(number) {
+    expect is_offered(@cy.send(asking), grade, day) == (after is not none)
+  } else {
+    expect @cy.send(asking) fails e and e.message == "That family is no longer waiting."
+  }
+
+  @attempt(copy @cy, booking_waiting(number, grade, day), after)
+}
+
 // ## What the server has
 
 fn Trial.compare_screens(self) {
@@ -395,8 +482,9 @@ fn Trial.compare_screens(self) {
   expect open.size == @model.rows.promises.count(it => it.ending is :open)
   for it in open {
     promise = @model.rows.promises[it.number - 1]
-    expect (it.family, it.grade, it.day)
-      == ("Family {it.number}", promise.grade, march(promise.day))
+    entry = @model.rows.entries.find_where(entry => entry.stay == :booked(it.number))
+    name = if entry is some(i) { "Entry {i + 1}" } else { "Family {it.number}" }
+    expect (it.family, it.grade, it.day) == (name, promise.grade, march(promise.day))
     expect (it.status is :at_risk) == at_risk.has(it.number)
     expect it.later_day == (at_risk.get(it.number) else none).map(day => march(day))
   }
@@ -407,18 +495,47 @@ fn Trial.compare_screens(self) {
   }
 }
 
-// What's on offer for a new promise, and for each one that's open.
+fn Trial.compare_list(self) {
+  (listed, earliest) = (@cy.send(Server.waiting_list.all()), @model.earliest_days())
+  expect listed.map(it => it.number) == @waiting()
+  for i, it in listed {
+    entry = @model.rows.entries[it.number - 1]
+    expect (it.place, it.family, it.grade, it.is_paused)
+      == (i + 1, "Entry {it.number}", entry.grade, entry.is_paused)
+    expect it.earliest == earliest.get(it.number).map(day => march(day))
+  }
+}
+
+// What's on offer for a newcomer, for each family that's waiting, and for each open promise.
 fn Trial.compare_offers(self) {
-  @compare_days(@model.rows.promises.size + 1, @cy.send(Server.booking.offers()))
+  next = @model.rows.promises.size + 1
+  @compare_days(next, @cy.send(Server.booking.offers()), it => @model.booking(none, it))
+  for entry in @waiting() {
+    @compare_days(
+      next,
+      @cy.send(Server.booking.offers_to_waiting(entry)),
+      it => @model.booking(entry, it),
+    )
+  }
+
   for i, promise in @model.rows.promises {
     if promise.ending is not :open { continue }
-    @compare_days(i + 1, @cy.send(Server.booking.offers_to_move(i + 1)))
+    @compare_days(
+      i + 1,
+      @cy.send(Server.booking.offers_to_move(i + 1)),
+      it => @model.promising(i + 1, it),
+    )
     @compare_choices(i + 1)
   }
 }
 
 // The model is too slow to try every day, so this tries the coming week and the last day.
-fn Trial.compare_days(self, number: Int, offers: booking.Offers) {
+fn Trial.compare_days(
+  self,
+  number: Int,
+  offers: booking.Offers,
+  judge: fn(model.Promise) -> Model?,
+) {
   days = List.filled_by(7, i => @model.today() + i) + [@model.last_day()]
   others = @model.at_risk().keys().filter(it => it != number)
   var without = copy @model
@@ -426,10 +543,16 @@ fn Trial.compare_days(self, number: Int, offers: booking.Offers) {
   expect offers.others_at_risk == others.size
 
   for i, grade in Grade.all {
-    expect days.filter(day => is_offered(offers, grade, day))
-      == days.filter(day => @model.promising(number, model.Promise { grade, day }) is not none)
-    expect offers.by_grade[i].is_held_back
-      == (offers.by_grade[i].days.is_empty()
+    accepted = days.filter(day => judge(model.Promise { grade, day }) is not none)
+    but_for_list =
+      days.filter(day => @model.promising(number, model.Promise { grade, day }) is not none)
+    offer = offers.by_grade[i]
+    expect days.filter(day => is_offered(offers, grade, day)) == accepted
+    expect days.filter(day => offer.held_for_list.has(march(day)))
+      == but_for_list.filter(day => not accepted.has(day))
+    expect offer.is_held_back
+      == (offer.days.is_empty()
+        and offer.held_for_list.is_empty()
         and days.any(day => without.promising(number, model.Promise { grade, day }) is not none))
   }
 }
@@ -489,6 +612,15 @@ fn saved_rows() -> Rows {
         some("open") => :open
         some("canceled") => :canceled
         else => :collected(row.at("outcome").at("collected").int())
+      },
+    }),
+    entries: saved("waiting_list", row => model.Entry {
+      grade: grade_in(row),
+      is_paused: row.at("is_paused").bool(),
+      stay: match row.at("progress").as_text() {
+        some("waiting") => :waiting
+        some("removed") => :removed
+        else => :booked(row.at("progress").at("booked").int())
       },
     }),
   }

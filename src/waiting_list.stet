@@ -112,7 +112,7 @@ export mutation correct(user: User, edit db: State, number: Int, change: Edit<Re
     waiting_families: db.waiting_families,
   })
 
-  entry = access.entry_to_change(db, user, number)
+  entry = access.waiting_entry(db, user, number)
   request =
     change.over(Request { grade: entry.grade, family: access.waiting_family(db, user, number) })
   db.waiting_list.put(number, Entry { ..entry, grade: request.grade })
@@ -122,7 +122,7 @@ export mutation correct(user: User, edit db: State, number: Int, change: Edit<Re
 
 // Returns the entry that the caseworker saw, if it's still waiting and still as they saw it.
 fn as_seen(db: State, user: User, seen: Seen<Situation>) -> Entry {
-  entry = access.entry_to_change(db, user, seen.value.number)
+  entry = access.waiting_entry(db, user, seen.value.number)
   seen.check_unchanged(Situation(seen.value.number, entry))
   entry
 }

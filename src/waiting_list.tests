@@ -191,6 +191,7 @@ test "a promise from the list is as new as its booking, and comes before those w
 
     cy.send(Server.promises.cancel(seen_promise(cy, 2)))
     expect line(cy) == [("Diaz", 9)]
+    expect cy.send(Server.booking.offers_to_waiting(1)) fails e and e.kind is :invalid
     expect cy.send(booking_waiting(1, :b, 9)) fails e
       and e.message == "That family is no longer waiting."
   })
