@@ -39,7 +39,12 @@ claim never uses access.family except [
 claim never uses access.family except [impact.add_routes, promises.add_routes]
 
 // The same goes for a family that's waiting, and for the mutations in waiting_list.stet.
-claim never uses access.waiting_family except [waiting_list.all, waiting_list.one, waiting_list.correct]
+claim never uses access.waiting_family except [
+  waiting_list.all,
+  waiting_list.one,
+  waiting_list.correct,
+]
+
 claim never uses access.waiting_family except [waiting_list.add_routes]
 
 fn main() {

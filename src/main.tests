@@ -33,7 +33,9 @@ test "a server with no coordinator tells a newcomer how to get one" with scenari
 test "each link in the menu opens its screen, and is marked as current" with scenarios, test_tabs {
   play(() => {
     tab = signed_in("admin").open_tab("/account")
-    for name in ["Overview", "Promises", "Laptops", "Shifts", "People", "Settings"] {
+    for name in [
+      "Overview", "Promises", "Waiting list", "Laptops", "Shifts", "People", "Settings",
+    ] {
       tab.click(css("nav a", text: name))
       expect tab.texts(css("h1")) == [name] and tab.texts(css("header [aria-current]")) == [name]
     }

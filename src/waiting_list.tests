@@ -1,10 +1,11 @@
 import calls { ExportCall }
 import tasks
+import test_tabs { css }
 import server/scenarios { TestClient, kill, start, stored_rows, wait }
 import ./booking { booking, earliest_days, moving }
 import ./handover { handing }
 import ./impact
-import ./laptops { donate }
+import ./laptops { column_texts, donate }
 import ./main { march, play }
 import ./people { invited }
 import ./promises { families_at_risk, seen_promise }
@@ -233,5 +234,56 @@ test "a family is waiting or has one promise, even if the server crashes as it's
     start([])
     promised = cy.send(Server.promises.open()).map(it => it.family)
     expect promised + line(cy).map(it => it.0) == ["Okafor", "Novak"]
+  })
+}
+
+// ## The screens
+
+test "the list shows each family and its earliest day, and can be searched and narrowed"
+    with scenarios, test_tabs {
+  play(() => {
+    (_, cy, _) = two_are_waiting()
+    _ = cy.send(joining("Haddad", :b))
+    cy.send(removing(cy, 1))
+    cy.send(pausing(cy, 2, true))
+    wait(24h)
+    tab = cy.open_tab("/waiting-list")
+    tab.click("Add a family")
+    tab.type("Minimum grade", "a")
+    tab.type("Family's name", "Diaz")
+    tab.type("Phone or email", "555 0142")
+    tab.type("Notes", "Two children")
+    tab.click("Add to the list")
+    expect List.filled_by(7, i => column_texts(tab, i + 1)) == [
+      ["1", "2", "3"],
+      ["Novak", "Haddad", "Diaz"],
+      ["", "", "555 0142"],
+      ["", "", "Two children"],
+      ["B B or better", "B B or better", "A A only"],
+      ["Mar 1, 2027", "Mar 1, 2027", "Mar 2, 2027"],
+      ["Paused", "Wed, Mar 3", "None yet"],
+    ]
+
+    tab.type(css("input[type=search]"), each("diaz", "0142", "children"))
+    wait(1s)
+    expect column_texts(tab, 1) == ["3"] and tab.address() == "/waiting-list"
+    tab.type(css("input[type=search]"), "")
+    tab.click("Can be booked now (1)")
+    wait(1s)
+    expect column_texts(tab, 1) == ["2"] and column_texts(tab, 2) == ["Haddad"]
+    cy.send(pausing(cy, 3, true))
+    wait(5s)
+    expect tab.is_visible("No family can be booked now.")
+  })
+}
+
+test "an empty list says so, and a volunteer is refused it" with scenarios, test_tabs {
+  play(() => {
+    expect invited("cy", :caseworker).0
+      .open_tab("/waiting-list")
+      .is_visible("No family is waiting.")
+    expect invited("ann").0
+      .open_tab("/waiting-list")
+      .has_text(css("h1"), "Only caseworkers and coordinators")
   })
 }

@@ -15,6 +15,7 @@ import ./settings_screen
 import ./shifts_screen
 import ./sign_in { SignInForm }
 import ./waiting { Waiting }
+import ./waiting_list_screen
 
 const config = site.Config {}
 

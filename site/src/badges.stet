@@ -2,6 +2,8 @@
 import ../../share/grades { Grade }
 import ../../src/laptops { Stage }
 import ../../src/promises { Status }
+import ../../src/waiting_list { ListedFamily }
+import ./days
 
 pub view GradeBadge(grade: Grade) {
   <span class="grade grade-{grade.name}" data-tip="Grade {grade.letter}: {grade.summary}">
@@ -26,5 +28,15 @@ pub view StatusBadge(status: Status) {
     :on_track => <span class="badge success">"On track"</span>
     :collected => <span class="badge primary">"Collected"</span>
     :canceled => <span class="badge">"Canceled"</span>
+  }
+}
+
+pub view EarliestDay(family: ListedFamily) {
+  if family.earliest is some(day) {
+    "{days.short(day)}"
+  } else if family.is_paused {
+    <span class="badge warning">"Paused"</span>
+  } else {
+    <span class="muted">"None yet"</span>
   }
 }

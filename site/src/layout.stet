@@ -57,6 +57,7 @@ pub view Shell(children: view()) in Layout {
           <NavLink href="/"><Icon name={icons.chart_column}/>"Overview"</NavLink>
           if @me.duties.has(:casework) {
             <NavLink href="/promises"><Icon name={icons.calendar_check}/>"Promises"</NavLink>
+            <NavLink href="/waiting-list"><Icon name={icons.list_ordered}/>"Waiting list"</NavLink>
           }
           <NavLink href="/laptops"><Icon name={icons.wrench}/>"Laptops"</NavLink>
           <NavLink href="/shifts"><Icon name={icons.calendar_days}/>"Shifts"</NavLink>
