@@ -287,3 +287,73 @@ test "an empty list says so, and a volunteer is refused it" with scenarios, test
       .has_text(css("h1"), "Only caseworkers and coordinators")
   })
 }
+
+test "a family's screen corrects it, pauses it, and asks before removing it"
+    with scenarios, test_tabs {
+  play(() => {
+    (_, cy, _) = two_are_waiting()
+    tab = cy.open_tab("/waiting-list")
+    tab.click("Novak")
+    expect tab.is_visible("Place 2 on the waiting list")
+    expect tab.texts(css(".stats dd:first-of-type")) == ["Sat, Mar 6", "B or better", "Mar 1, 2027"]
+    tab.click("Edit details")
+    tab.type("Minimum grade", "a")
+    tab.type("Phone or email", "555 0142")
+    tab.click("Save")
+    expect tab.is_visible("555 0142")
+    expect tab.texts(css(".stats dd:first-of-type"))[..2] == ["None yet", "A only"]
+    tab.click("Pause")
+    expect tab.is_visible("Paused")
+    tab.click("Resume")
+    expect tab.is_visible("None yet")
+
+    tab.click("Remove")
+    tab.click("Keep it")
+    expect line(cy).size == 2
+    tab.click("Remove")
+    tab.click("Remove it")
+    expect tab.is_visible("It was removed from the list.") and line(cy) == [("Okafor", 3)]
+  })
+}
+
+test "a family is booked from the list, starting from its own grade and earliest day"
+    with scenarios, test_tabs {
+  play(() => {
+    (_, cy, _) = two_are_waiting()
+    _ = cy.send(correcting(cy, 2, :b, FamilyDetails { name: "Novak", contact: "555 0142" }))
+    tab = cy.open_tab("/waiting-list/2")
+    tab.click("Book")
+    expect tab.is_visible("A laptop of grade B or better, on Saturday, March 6, 2027.")
+    expect tab.is_disabled("Friday, March 5, 2027") and tab.count(css(".open-day")) == 52
+    tab.click("Any grade")
+    tab.click("Monday, April 26, 2027")
+    tab.click("Book it")
+    expect tab.address() == "/promises/1" and tab.is_visible("Novak") and tab.is_visible("555 0142")
+    expect tab.texts(css(".stats dd:first-of-type")) == ["Mon, Apr 26", "Any grade", "cy"]
+    expect tab.texts(css("#notices *")).is_empty()
+    tab.back()
+    expect tab.is_visible("It was booked, as promise 1.")
+  })
+}
+
+test "of two who book a waiting family together, the second is told that it has left"
+    with scenarios, test_tabs {
+  play(() => {
+    ((ann, _), (cy, _), (di, _)) =
+      (invited("ann"), invited("cy", :caseworker), invited("di", :caseworker))
+    _ = (donate(ann, :b, 0), cy.send(joining("Okafor", :b)), cy.send(joining("Diaz", :b)))
+    _ = donate(ann, :b, 0)
+    (first, second) = (cy.open_tab("/waiting-list/1"), di.open_tab("/waiting-list/1"))
+    first.click("Book")
+    second.click("Book")
+    second.set_network(:late_request(2s))
+    second.click("Book it")
+    first.click("Book it")
+    wait(10s)
+    expect second.is_visible("That family is no longer waiting.")
+    expect first.address() == "/promises/1"
+    expect second.texts(css("h1")) == ["That family is no longer waiting"]
+    expect cy.send(Server.promises.open()).map(it => (it.family, it.day)) == [("Okafor", march(1))]
+    expect line(cy) == [("Diaz", 1)]
+  })
+}

@@ -4,6 +4,7 @@ import site
 import ./layout { Doorway, Layout }
 import ./account_screen
 import ./book_screen
+import ./entry_screen
 import ./laptop_screen
 import ./laptops_screen
 import ./overview_screen

@@ -8,3 +8,16 @@ pub view FamilyFields(edit family: Draft<FamilyDetails>) {
   <label>"Notes" <textarea value={edit @family.note}></textarea></label>
   <p class="muted">"Volunteers never see any of this."</p>
 }
+
+pub view FamilyFacts(family: FamilyDetails) {
+  <dl class="details">
+    <dt>"Phone or email"</dt>
+    <dd class="note">
+      if family.contact.is_blank() { "None given" } else { "{family.contact}" }
+    </dd>
+    <dt>"Notes"</dt>
+    <dd class="note">
+      if family.note.is_blank() { "None" } else { "{family.note}" }
+    </dd>
+  </dl>
+}

@@ -10,7 +10,7 @@ import ../../src/state { FamilyDetails, Outcome }
 import ./at_risk { advice, cause }
 import ./badges { StatusBadge }
 import ./days
-import ./family_fields { FamilyFields }
+import ./family_fields { FamilyFacts, FamilyFields }
 import ./handover_dialog { HandoverDialog }
 import ./layout { BackLink, DialogButtons, Shell }
 import ./move_dialog { MoveDialog }
@@ -110,16 +110,7 @@ view FamilySection(number: Int, family: FamilyDetails) {
       <h2>"The family"</h2>
       <button on.click={@is_editing = true}>"Edit details"</button>
     </header>
-    <dl class="details">
-      <dt>"Phone or email"</dt>
-      <dd class="note">
-        if family.contact.is_blank() { "None given" } else { "{family.contact}" }
-      </dd>
-      <dt>"Notes"</dt>
-      <dd class="note">
-        if family.note.is_blank() { "None" } else { "{family.note}" }
-      </dd>
-    </dl>
+    <FamilyFacts family={family}/>
   </section>
   if @is_editing {
     <FamilyDialog number={number} family={family} on.close={@is_editing = false}/>

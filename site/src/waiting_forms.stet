@@ -1,11 +1,14 @@
-// The dialogs that put a family on the waiting list, and change what it has asked for.
+// The dialogs that put a family on the waiting list, change what it has asked for, and book it.
 import editing { Draft }
+import router
 import widgets/dialog { Dialog }
 import widgets/toasts
 import ../../share/grades { Grade }
-import ../../src/waiting_list { Request }
+import ../../src/booking
+import ../../src/waiting_list { ListedFamily, Request }
 import ./family_fields { FamilyFields }
 import ./layout { DialogButtons }
+import ./terms_picker { TermsPicker, TermsSummary, chosen_terms }
 
 pub view JoinDialog(on.close) {
   var draft = Draft<Request>.blank().preset((edit new) => new.grade.set(:c))
@@ -35,6 +38,26 @@ pub fn join(request: Request) -> Int {
   number
 }
 
+pub view RequestDialog(number: Int, request: Request, on.close) {
+  var draft = Draft.of(request)
+
+  <Dialog aria-label="The family's details" on.close={on.close()}>
+    <form
+      data-never-store=""
+      edits={edit @draft}
+      key={number}
+      on.submit={
+        await Server.waiting_list.correct(number, form)
+        await on.close()
+      }
+    >
+      <hgroup><h2>"The family's details"</h2><p>"It keeps its place on the list."</p></hgroup>
+      <RequestFields request={edit @draft}/>
+      <DialogButtons accept="Save" on.cancel={on.close()}/>
+    </form>
+  </Dialog>
+}
+
 view RequestFields(edit request: Draft<Request>) {
   <label>
     "Minimum grade"
@@ -45,4 +68,37 @@ view RequestFields(edit request: Draft<Request>) {
     </select>
   </label>
   <FamilyFields family={edit @request.family}/>
+}
+
+pub view BookingDialog(family: ListedFamily, on.close) {
+  live loaded = Server.booking.offers_to_waiting(family.number)
+  var grade = family.grade
+  var day = family.earliest
+  live terms = if @loaded is some(offers) { chosen_terms(offers, @grade, @day) } else { none }
+
+  <Dialog aria-label="Book this family" class="roomy" on.close={on.close()}>
+    <form
+      on.submit={
+        chosen = @terms else return
+        number = await Server.booking.book_waiting(family.number, chosen)
+        toasts.show("The promise is in the book. Let the family know.", kind: :success)
+        router.push("/promises/{number}")
+      }
+    >
+      <hgroup>
+        <h2>"Book {family.family}"</h2>
+        <p>"The family leaves the waiting list, and gets a promise."</p>
+      </hgroup>
+      if @loaded is some(offers) {
+        <TermsPicker offers={offers} grade={edit @grade} day={edit @day}/>
+        <TermsSummary offers={offers} grade={@grade} day={@day}/>
+      } else {
+        <p class="empty">"Finding days…"</p>
+      }
+      <footer>
+        <button type="button" on.click={on.close()}>"Not now"</button>
+        <button class="primary" disabled={@terms is none}>"Book it"</button>
+      </footer>
+    </form>
+  </Dialog>
 }
