@@ -28,7 +28,7 @@ pub fn earliest_days(caseworker: TestClient) -> List<Date?> {
   caseworker.send(Server.booking.offers()).by_grade.map(offer => offer.days.first())
 }
 
-fn fill_in(tab: BrowserTab, name: Str, minimum: Str, day: Str) {
+pub fn fill_in(tab: BrowserTab, name: Str, minimum: Str, day: Str) {
   tab.click(minimum)
   tab.click(day)
   tab.type("Family's name", name)
@@ -58,7 +58,7 @@ test "with no laptops, a caseworker is told why there's nothing to book" with sc
   })
 }
 
-const no_day = "No day can be promised for this grade in the next eight weeks."
+pub const no_day = "No day can be promised for this grade in the next eight weeks."
 
 test "a caseworker is told when a promise at risk holds a laptop back" with scenarios, test_tabs {
   play(() => {

@@ -22,7 +22,12 @@ pub data Shift {
   is_canceled: Bool = false,
 }
 
-pub data Rows { laptops: List<Laptop> = [], shifts: List<Shift> = [], promises: List<Promise> = [], entries: List<Entry> = [] }
+pub data Rows {
+  laptops: List<Laptop> = [],
+  shifts: List<Shift> = [],
+  promises: List<Promise> = [],
+  entries: List<Entry> = [],
+}
 
 // The workshop's clock is always a little past the hour.
 pub data Model {
@@ -124,8 +129,11 @@ pub fn Model.at_risk(self) -> Map<Int, Int?> {
 // Follows a change that was saved. Passing time isn't one. A family that was at risk after its day
 // `before` it stays at risk, until a laptop is free for it today or its day is no longer past.
 pub fn Model.settle(edit self, before: Model) {
-  @let_down =
-    Set.of(before.at_risk().keys().filter(number => @rows.promises[number - 1].day < min(before.today(), @today())))
+  @let_down = Set.of(
+    before.at_risk()
+      .keys()
+      .filter(number => @rows.promises[number - 1].day < min(before.today(), @today()))
+  )
   for number, later in @at_risk() {
     if later == @today() { _ = @let_down.swap_remove(number) }
   }

@@ -2,7 +2,7 @@ import calls { ExportCall }
 import tasks
 import test_tabs { css }
 import server/scenarios { TestClient, kill, start, stored_rows, wait }
-import ./booking { booking, earliest_days, moving }
+import ./booking { booking, earliest_days, fill_in, moving, no_day }
 import ./handover { handing }
 import ./impact
 import ./laptops { column_texts, donate }
@@ -355,5 +355,92 @@ test "of two who book a waiting family together, the second is told that it has 
     expect second.texts(css("h1")) == ["That family is no longer waiting"]
     expect cy.send(Server.promises.open()).map(it => (it.family, it.day)) == [("Okafor", march(1))]
     expect line(cy) == [("Diaz", 1)]
+  })
+}
+
+// ## Book a pickup
+
+const list_is_why = "{no_day} The reason is the waiting list, where other families are ahead."
+
+test "a family joins from Book a pickup, which then says when the list is why there's no day"
+    with scenarios, test_tabs {
+  play(() => {
+    ((ann, _), (cy, _)) = (invited("ann"), invited("cy", :caseworker))
+    tab = cy.open_tab("/promises/new")
+    tab.click("B or better")
+    tab.click("Add to the waiting list")  // It takes a name, as a booking does.
+    tab.type("Family's name", "Okafor")
+    tab.type("Phone or email", "555 0142")
+    tab.press_in("Phone or email", "enter")  // That only ever books.
+    expect line(cy).is_empty()
+    tab.click("Add to the waiting list")
+    expect tab.address() == "/waiting-list/1"
+      and tab.is_visible("555 0142")
+      and tab.is_visible("B or better")
+    _ = cy.send(joining("Novak", :c))
+    expect line(cy) == [("Okafor", none), ("Novak", none)]
+
+    _ = donate(ann, :c, 0)
+    expect line(cy) == [("Okafor", none), ("Novak", 1)]
+    tab.visit("/promises/new")
+    expect tab.texts(css(".earliest")) == ["None free", "None free", "None free"]
+    expect tab.texts(css(".empty")) == [list_is_why]
+    expect tab.attribute(css(".empty a"), "href") == "/waiting-list"
+    tab.click("B or better")
+    expect tab.texts(css(".empty")) == ["{no_day} That takes more laptops or more shifts."]
+
+    _ = cy.send(correcting(cy, 1, :c, FamilyDetails { name: "Okafor" }))
+    expect line(cy) == [("Okafor", 1), ("Novak", none)]
+    cy.send(removing(cy, 1))
+    expect line(cy) == [("Novak", 1)]
+  })
+}
+
+test "the page says when the list holds earlier days, and a family can join anyway"
+    with scenarios, test_tabs {
+  play(() => {
+    (_, cy, _) = two_are_waiting()
+    tab = cy.open_tab("/waiting-list/1")
+    tab.click("Book")
+    expect tab.count(css(".open-day")) == 55 and tab.count(css(".held")) == 0
+
+    tab.visit("/promises/new")
+    tab.click("B or better")
+    expect tab.texts(css(".earliest")) == ["From Tue, Mar 9", "From Tue, Mar 9", "None free"]
+    expect tab.texts(css(".held"))
+      == ["Earlier days are held for families ahead on the waiting list."]
+    expect tab.attribute(css(".held a"), "href") == "/waiting-list"
+    tab.click("Tuesday, March 9, 2027")
+    tab.type("Family's name", "Diaz")
+    tab.set_network(each(:ok, :lost_request(1), :lost_reply(1)))
+    tab.click("Add to the waiting list")
+    wait(45s)
+    expect line(cy) == [("Okafor", 3), ("Novak", 6), ("Diaz", 9)]
+  })
+}
+
+test "a booking that the list overtakes isn't made, and its family joins without retyping"
+    with scenarios, test_tabs {
+  play(() => {
+    ((ann, _), (cy, _), (di, _)) =
+      (invited("ann"), invited("cy", :caseworker), invited("di", :caseworker))
+    _ = donate(ann, :b, 0)
+    tab = cy.open_tab("/promises/new")
+    fill_in(tab, "Diaz", "B or better", "Monday, March 1, 2027")
+    is_on_its_way = each(true, false)
+    if is_on_its_way {
+      tab.set_network(:late_request(2s))
+      tab.click("Book it")
+    }
+
+    _ = di.send(joining("Okafor", :b))
+    wait(10s)
+    tab.set_network(:ok)
+    expect tab.has_text(css("form"), "March 1 is held for families ahead on the waiting list.")
+      == is_on_its_way
+    expect tab.texts(css(".empty")) == [list_is_why] and tab.is_disabled("Book it")
+    tab.click("Add to the waiting list")
+    expect line(cy) == [("Okafor", 1), ("Diaz", none)]
+      and cy.send(Server.promises.open()).is_empty()
   })
 }

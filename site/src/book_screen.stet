@@ -1,4 +1,4 @@
-// Where a caseworker promises a family a laptop.
+// Where a caseworker promises a family a laptop, or puts it on the waiting list.
 import editing { Draft }
 import router
 import time { Date }
@@ -6,9 +6,13 @@ import widgets/toasts
 import ../../share/grades { Grade }
 import ../../src/booking
 import ../../src/state { FamilyDetails }
+import ../../src/waiting_list { Request }
 import ./family_fields { FamilyFields }
 import ./layout { BackLink, Shell }
 import ./terms_picker { TermsPicker, TermsSummary, chosen_terms }
+import ./waiting_forms
+
+type Choice = book | join
 
 view BookScreen() at "/promises/new" in Shell {
   live offers = await Server.booking.offers()
@@ -16,6 +20,18 @@ view BookScreen() at "/promises/new" in Shell {
   var day: Date? = none
   var family = Draft<FamilyDetails>.blank()
   live terms = chosen_terms(@offers, @grade, @day)
+
+  // Returns the address of what was saved.
+  fn save(choice: Choice, details: FamilyDetails) -> Href? {
+    if choice is :join {
+      entry = await waiting_forms.join(Request { grade: @grade, family: details })
+      return "/waiting-list/{entry}"
+    }
+
+    number = await Server.booking.book(try @terms, details)
+    toasts.show("The promise is in the book.", kind: :success)
+    "/promises/{number}"
+  }
 
   <title>"Book a pickup"</title>
   <BackLink href="/promises">"Promises"</BackLink>
@@ -38,16 +54,17 @@ view BookScreen() at "/promises/new" in Shell {
         edits={edit @family}
         key={1}
         on.submit={
-          chosen = @terms else return
-          number = await Server.booking.book(chosen, form)
+          address = (await save(form)) else return
           form.reset()
-          toasts.show("The promise is in the book.", kind: :success)
-          router.push("/promises/{number}")
+          router.push(address)
         }
       >
         <FamilyFields family={edit @family}/>
         <TermsSummary offers={@offers} grade={@grade} day={@day}/>
-        <button class="primary" disabled={@terms is none}>"Book it"</button>
+        <button class="primary" name="choice" value="book" disabled={@terms is none}>
+          "Book it"
+        </button>
+        <button name="choice" value="join">"Add to the waiting list"</button>
       </form>
     </div>
   </div>

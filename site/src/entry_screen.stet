@@ -74,7 +74,13 @@ view Decisions(record: WaitingRecord) {
     if @is_paused { "Resume" } else { "Pause" }
   </button>
   <button class="primary" on.click={@is_booking = true}>"Book"</button>
-  if @is_booking { <BookingDialog key={record.listed.number} family={record.listed} on.close={@is_booking = false}/> }
+  if @is_booking {
+    <BookingDialog
+      key={record.listed.number}
+      family={record.listed}
+      on.close={@is_booking = false}
+    />
+  }
 }
 
 view FamilySection(record: WaitingRecord) {
@@ -88,6 +94,10 @@ view FamilySection(record: WaitingRecord) {
     <FamilyFacts family={record.request.family}/>
   </section>
   if @is_editing {
-    <RequestDialog number={record.listed.number} request={record.request} on.close={@is_editing = false}/>
+    <RequestDialog
+      number={record.listed.number}
+      request={record.request}
+      on.close={@is_editing = false}
+    />
   }
 }

@@ -11,6 +11,10 @@ fn offered_days(offers: Offers, grade: Grade) -> List<Date> {
   offers.by_grade.first_where(offer => offer.grade == grade)?.days else []
 }
 
+fn is_held_for_list(offers: Offers, grade: Grade) -> Bool {
+  offers.by_grade.any(offer => offer.grade == grade and not offer.held_for_list.is_empty())
+}
+
 // What has been chosen, unless it isn't on offer. The choice is never moved for the person, who may
 // have told the family already.
 pub fn chosen_terms(offers: Offers, grade: Grade, day: Date?) -> Terms? {
@@ -34,6 +38,12 @@ pub view TermsPicker(offers: Offers, edit grade: Grade, edit day: Date?, is_move
   if @offered.is_empty() {
     <NoDays offers={offers} grade={@grade} is_move={is_move}/>
   } else {
+    if is_held_for_list(offers, @grade) {
+      <p class="muted held">
+        "Earlier days are held for families ahead on the "
+        <a href="/waiting-list">"waiting list"</a> "."
+      </p>
+    }
     <Calendar offers={offers} offered={@offered} day={edit @day}/>
   }
 }
@@ -44,7 +54,11 @@ view NoDays(offers: Offers, grade: Grade, is_move: Bool) {
   <p class="empty">
     <span>
       "No day can be promised for this grade in the next eight weeks. "
-      if offers.by_grade.any(offer => offer.grade == grade and offer.is_held_back) {
+      if is_held_for_list(offers, grade) {
+        "The reason is the "
+        <a href="/waiting-list">"waiting list"</a>
+        ", where other families are ahead."
+      } else if offers.by_grade.any(offer => offer.grade == grade and offer.is_held_back) {
         "The reason is "
         <a href="/promises">"{offers.others_at_risk.with_noun(@noun, "{@noun}s")} at risk"</a>
         ". Moving or canceling one may free a laptop."

@@ -25,7 +25,9 @@ view WaitingListScreen(edit bookable: Bool = false) at "/waiting-list" in Shell 
   </header>
   <FamilyTable
     rows={if @bookable { @with_days } else { @everyone }}
-    empty={if @everyone.is_empty() { "No family is waiting." } else { "No family can be booked now." }}
+    empty={
+      if @everyone.is_empty() { "No family is waiting." } else { "No family can be booked now." }
+    }
   >
     <label>
       <input type="checkbox" checked={edit @bookable}/>
