@@ -1,4 +1,4 @@
-import calls { Edit }
+import calls { Edit, Seen }
 import server/access_test { Customer }
 import server/scenarios { Reply, TestClient, anonymous, checkpoint }
 import server/two_worlds
@@ -13,7 +13,7 @@ import ./people { invited }
 import ./promises { seen_promise }
 import ./shifts { add_shift }
 import ./state { FamilyDetails, Terms }
-import ./waiting_list { joining }
+import ./waiting_list { Situation, booking_waiting, correcting, joining, pausing, removing }
 import ./work { log_work }
 import ./workshop
 
@@ -159,10 +159,46 @@ test "a family stays hidden when it's corrected, moved, given its laptop or canc
   }))
 }
 
+// Gives those details to four families on the list. One joined under another name, and is
+// corrected. Of the others, one is removed, one is booked, and one may be paused.
+fn keep_a_list(caseworker: TestClient, details: FamilyDetails, is_paused: Bool) -> Reply {
+  _ = caseworker.send(joining("Diaz", :a))
+  _ = caseworker.send(correcting(caseworker, 1, :a, details))
+  for _ in 2..=4 { _ = caseworker.send(Server.waiting_list.join(:c, details)) }
+  caseworker.send(removing(caseworker, 2))
+  _ = caseworker.send(booking_waiting(3, :c, 9))
+  caseworker.post_call(pausing(caseworker, 4, is_paused))
+}
+
+test "a volunteer can't tell who a waiting family is, or whether it's paused" with scenarios {
+  set_time_limit(5m)
+  two_worlds.run(play, worlds => {
+    Workshop { ann, cy, friday, .. } = small_workshop()
+    _ = worlds.secretly_either(
+      owner: cy,
+      outsiders: [ann, joined("mal"), anonymous()],
+      () => keep_a_list(cy, okafor, true),
+      () => keep_a_list(cy, FamilyDetails { name: "Novak" }, false),
+    )
+
+    guess = Seen.of(Situation { number: 4, grade: :c, is_paused: true })
+    expect ann.send(Server.waiting_list.set_paused(guess, false)) fails _
+    expect ann.send(Server.waiting_list.remove(guess)) fails _
+    expect ann.send(booking_waiting(4, :c, 9)) fails _
+    expect ann.send(joining("Okafor", :c)) fails _
+    ann.send(Server.shifts.cancel(friday))
+  })
+}
+
 test "a family's details never reach the log or a mail" with scenarios {
   play(() => {
     since = checkpoint()
-    live_through_promises(workshop => { _ = name_the_families(workshop.cy, okafor) })
+    if each("promised", "waiting") == "promised" {
+      live_through_promises(workshop => { _ = name_the_families(workshop.cy, okafor) })
+    } else {
+      _ = keep_a_list(small_workshop().cy, okafor, true)
+    }
+
     for text in [okafor.name, okafor.contact, okafor.note] {
       expect since.places_reached(text).is_empty()
     }

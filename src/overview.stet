@@ -8,6 +8,7 @@ import ./forecast { horizon }
 import ./plan { Plan }
 import ./state { State }
 import ./supply
+import ./turns
 
 // The totals up to and including one day, for one grade and those above it. `at_risk` counts just
 // the flagged promises that are due on that day.
@@ -28,7 +29,13 @@ pub data Figures {
   at_risk: Int,
 }
 
-pub data Overview { today: Date, figures: Figures, series: List<Series> }
+// How many families on the waiting list have just that minimum grade, paused or not.
+pub data Demand { key minimum: Grade, families: Int }
+
+// `bookable` counts those that have an earliest day. It's none for a volunteer.
+pub data WaitingTotals { by_grade: List<Demand>, bookable: Int? }
+
+pub data Overview { today: Date, figures: Figures, series: List<Series>, waiting: WaitingTotals }
 
 export query get(user: User, db: State, now: Now) -> Overview {
   access.permit(user, :look)
@@ -45,7 +52,15 @@ export query get(user: User, db: State, now: Now) -> Overview {
   }
 
   series = Grade.all.map(minimum => series_of(plan, minimum, clock.date))
-  Overview { today: clock.date, figures, series }
+  Overview { today: clock.date, figures, series, waiting: waiting_totals(db, user, plan) }
+}
+
+fn waiting_totals(db: State, user: User, plan: Plan) -> WaitingTotals {
+  line = supply.line_of(db)
+  by_grade =
+    Grade.all.map(minimum => Demand { minimum, families: line.count(it => it.grade == minimum) })
+  if not access.may(user, :casework) { return WaitingTotals { by_grade, bookable: none } }
+  WaitingTotals { by_grade, bookable: turns.of(plan, line).count(it => it.earliest is not none) }
 }
 
 fn series_of(plan: Plan, minimum: Grade, today: Date) -> Series {

@@ -6,6 +6,7 @@ import ./laptops { column_texts, donate }
 import ./main { play }
 import ./people { invited }
 import ./shifts { add_shift }
+import ./waiting_list { joining, pausing, removing }
 
 // The small workshop has a second C on the shelf, and a B that no shift reaches. Ann has canceled
 // Friday, so the A that was promised for the 6th waits for her shift on the 7th.
@@ -111,6 +112,33 @@ test "each person's overview lists what they have coming up" with scenarios, tes
     expect desk.texts(css(".pickups small")) == ["Mon, Mar 1", "Thu, Mar 4", "Sat, Mar 6"]
     expect desk.texts(css(".risk strong")) == ["Okafor"]
     expect signed_in("admin").open_tab("/").is_visible("1 person is waiting to be let in.")
+  })
+}
+
+test "the overview counts those who wait, and a volunteer sees just their grades"
+    with scenarios, test_tabs {
+  play(() => {
+    ((ann, _), (cy, _)) = (invited("ann"), invited("cy", :caseworker))
+    (bench, desk) = (ann.open_tab("/"), cy.open_tab("/"))
+    expect bench.is_visible("No family is waiting.") and desk.is_visible("No family is waiting.")
+    _ = (cy.send(joining("Okafor", :b)), cy.send(joining("Novak", :c)), donate(ann, :c, 0))
+    wait(5s)
+    expect desk.texts(css(".waiting-totals p")) == ["2 families wait, and 1 can be booked."]
+    expect bench.texts(css(".waiting-totals p > :last-child"))
+      == ["1 family waits for grade B or better", "1 family waits for any grade"]
+    expect not bench.has_text(css("body"), "Okafor") and not bench.has_text(css("body"), "Novak")
+    seen_by_ann = ann.send(Server.overview.get())
+    expect seen_by_ann.waiting.bookable is none
+    expect seen_by_ann.series.all(series => series.days.all(it => it.promised == 0))
+
+    cy.send(pausing(cy, 2, true))
+    _ = cy.send(joining("Diaz", :a))
+    cy.send(removing(cy, 1))
+    wait(5s)
+    expect bench.texts(css(".waiting-totals p > :last-child"))
+      == ["1 family waits for grade A", "1 family waits for any grade"]
+    desk.click("2 families wait, and 0 can be booked.")
+    expect desk.address() == "/waiting-list"
   })
 }
 

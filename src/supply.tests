@@ -498,6 +498,7 @@ fn Trial.compare_screens(self) {
 fn Trial.compare_list(self) {
   (listed, earliest) = (@cy.send(Server.waiting_list.all()), @model.earliest_days())
   expect listed.map(it => it.number) == @waiting()
+  expect @cy.send(Server.overview.get()).waiting.bookable == earliest.size
   for i, it in listed {
     entry = @model.rows.entries[it.number - 1]
     expect (it.place, it.family, it.grade, it.is_paused)

@@ -49,7 +49,7 @@ pub view NextPickups() {
   <section class="pickups">
     <header><h2>"Next pickups"</h2><a href="/promises">"All promises"</a></header>
     if @open is some(upcoming) {
-      if upcoming.is_empty() { <p class="empty">"No family is waiting for a laptop."</p> }
+      if upcoming.is_empty() { <p class="empty">"No pickups are booked."</p> }
       <ul class="list">
         for promise in first_rows(upcoming) {
           <li>

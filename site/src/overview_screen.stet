@@ -3,7 +3,8 @@ import icons { Icon }
 import locale
 import ../../share/hours
 import ../../src/account
-import ../../src/overview { Figures }
+import ../../src/overview { Figures, WaitingTotals }
+import ./badges { GradeBadge }
 import ./layout { Shell }
 import ./next_up { MyShifts, Newcomers, NextPickups, NextRepairs, PromisesAtRisk, TimeZoneReminder }
 import ./stock_chart { StockChart }
@@ -23,6 +24,7 @@ view OverviewScreen() at "/" in Shell {
   if @me.duties.has(:coordinate) { <TimeZoneReminder/> <Newcomers/> }
   <KeyFigures figures={@summary.figures}/>
   if @does_casework { <PromisesAtRisk/> }
+  <WaitingSummary totals={@summary.waiting}/>
   <StockChart series={@summary.series}/>
   <div class="columns">
     if @does_casework { <NextPickups/> } else { <MyShifts/> }
@@ -59,4 +61,30 @@ view KeyFigures(figures: Figures) {
       }
     </div>
   </dl>
+}
+
+view WaitingSummary(totals: WaitingTotals) {
+  live count = totals.by_grade.sum(it => it.families)
+
+  <div class="card row waiting-totals">
+    <h2>"Waiting list"</h2>
+    if @count == 0 {
+      <p class="muted">"No family is waiting."</p>
+    } else if totals.bookable is some(bookable) {
+      <p>
+        <a href="/waiting-list">
+          "{@count.with_noun("family waits", "families wait")}, and {bookable} can be booked."
+        </a>
+      </p>
+    } else {
+      for it in totals.by_grade.reversed() if it.families > 0 {
+        <p class="needs">
+          <GradeBadge grade={it.minimum}/>
+          <span>
+            "{it.families.with_noun("family waits", "families wait")} for {it.minimum.in_a_sentence}"
+          </span>
+        </p>
+      }
+    }
+  </div>
 }
