@@ -61,10 +61,12 @@ view BookScreen() at "/promises/new" in Shell {
       >
         <FamilyFields family={edit @family}/>
         <TermsSummary offers={@offers} grade={@grade} day={@day}/>
-        <button class="primary" name="choice" value="book" disabled={@terms is none}>
-          "Book it"
-        </button>
-        <button name="choice" value="join">"Add to the waiting list"</button>
+        <div class="row">
+          <button class="primary" name="choice" value="book" disabled={@terms is none}>
+            "Book it"
+          </button>
+          <button name="choice" value="join">"Add to the waiting list"</button>
+        </div>
       </form>
     </div>
   </div>

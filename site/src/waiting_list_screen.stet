@@ -57,7 +57,7 @@ view FamilyTable(rows: List<ListedFamily>, empty: Str, children: view()) {
       view cell(it, field) {
         match field {
           "family" => <a class="row-link" href="/waiting-list/{it.number}">{it.family}</a>
-          "note" => <span class="note">{it.note}</span>
+          "note" => if not it.note.is_blank() { <span class="note">{it.note}</span> }
           "grade" => <span class="needs"><GradeBadge grade={it.grade}/>{it.grade.as_minimum}</span>
           "joined_on" => "{locale.date(it.joined_on)}"
           "earliest" => <EarliestDay family={it}/>
