@@ -1,7 +1,8 @@
 #!/usr/bin/env python3
 """Runs the built server with a workshop far larger than we expect, and caseworkers who race.
 
-It checks the brief's rule with its own arithmetic, and prints how long each screen's query takes.
+It checks the brief's rule with its own arithmetic. It then adds a long waiting list, and checks that
+bookings keep its earliest days, and that each screen's query and each booking takes under a second.
 """
 import json
 import os
@@ -17,6 +18,8 @@ URL = os.environ["URL"]
 GRADES = "cba"
 LAPTOPS = 600
 BOOKING_ATTEMPTS = 700
+PROMISES = 300
+WAITING = 500
 browser = urllib.request.build_opener(
     urllib.request.ProxyHandler({}), urllib.request.HTTPCookieProcessor(CookieJar())
 )
@@ -69,11 +72,71 @@ def check_everyone_can_be_served(promises):
         laptops.remove(ready[0])
 
 
-def time_the_screens():
-    for export in ["overview/get", "booking/offers", "promises/open", "shifts/rota"]:
-        start = time.monotonic()
-        call(export)
-        print(f"{export}: {(time.monotonic() - start) * 1000:.0f} ms")
+def timed(export, **arguments):
+    """Returns the reply, or the message of a refusal."""
+    start = time.monotonic()
+    try:
+        reply = call(export, **arguments)
+    except urllib.error.HTTPError as refusal:
+        assert refusal.code == 400
+        reply = json.load(refusal)["message"]
+    seconds = time.monotonic() - start
+    print(f"{export}: {seconds * 1000:.0f} ms")
+    assert seconds < 1
+    return reply
+
+
+def time_the_screens(*others):
+    screens = ["overview/get", "booking/offers", "promises/open", "laptops/in_stock", "shifts/rota"]
+    for export, arguments in [(screen, {}) for screen in screens] + list(others):
+        assert not isinstance(timed(export, **arguments), str)
+
+
+def start_a_waiting_list():
+    for promise in call("promises/open")[::-1][PROMISES:]:
+        agreement = call("promises/one", number=promise["number"])["agreement"]
+        call("promises/cancel", seen=agreement)
+    for i in range(WAITING):
+        family = {"name": f"Waiting {i}".ljust(100, "n"), "contact": "c" * 200, "note": "n" * 500}
+        call("waiting_list/join", grade=GRADES[i % 3], family=family)
+
+
+def with_days():
+    return [it for it in call("waiting_list/all") if it.get("earliest")]
+
+
+def book_waiting(family):
+    terms = {"grade": family["grade"], "day": family["earliest"]}
+    try:
+        return call("booking/book_waiting", entry=family["number"], terms=terms)
+    except urllib.error.HTTPError as refusal:
+        assert "no longer waiting" in json.load(refusal)["message"]
+
+
+def check_the_waiting_list():
+    bookable = with_days()
+    print(f"{len(call('promises/open'))} promises, {len(bookable)} of {WAITING} can be booked")
+    assert 40 < len(bookable) < WAITING
+    on_track = [it for it in call("promises/open") if it["status"] != "at_risk"]
+    check_everyone_can_be_served(on_track + [it | {"day": it["earliest"]} for it in bookable])
+    time_the_screens(
+        ("waiting_list/all", {}),
+        ("waiting_list/one", {"number": WAITING}),
+        ("booking/offers_to_waiting", {"entry": WAITING}),
+    )
+
+    last = bookable.pop()
+    terms = {"grade": last["grade"], "day": last["earliest"]}
+    assert "waiting list" in timed("booking/book", terms=terms, family={"name": "Newcomer"})
+    assert isinstance(timed("booking/book_waiting", entry=last["number"], terms=terms), int)
+
+    # Two caseworkers reach for each of some families. Everyone else keeps their day.
+    chosen = bookable[::10]
+    with ThreadPoolExecutor(8) as caseworkers:
+        replies = list(caseworkers.map(book_waiting, [it for it in chosen for _ in range(2)]))
+    assert len(set(filter(None, replies))) == replies.count(None) == len(chosen)
+    days = [(it["number"], it["earliest"]) for it in with_days()]
+    assert days == [(it["number"], it["earliest"]) for it in bookable if it not in chosen]
 
 
 def run():
@@ -95,6 +158,9 @@ def run():
     check_everyone_can_be_served(on_track)
     print(f"{len(promises)} promises, {len(promises) - len(on_track)} at risk")
     time_the_screens()
+
+    start_a_waiting_list()
+    check_the_waiting_list()
 
 
 settings = {"ADMIN_EMAIL": "admin@example.com", "ADMIN_PASSWORD": "a-password"}
