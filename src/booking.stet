@@ -100,7 +100,9 @@ export mutation book(
 
   access.permit(user, :casework)
   promise = Promise { terms, caseworker_id: user.id, booked_at: tx.now }
-  add_promise(copy db, edit db, promise, access.seal(family))
+  number = add_promise(copy db, edit db, promise, access.seal(family))
+  proof new_promise_counts(old db, db, clock, number)
+  number
 }
 
 // The family leaves the list in the same change, so only one of two caseworkers can book it.
@@ -127,7 +129,9 @@ export mutation book_waiting(
   db.waiting_list.put(entry, Entry { ..saved, progress: :booked(next_number(db)) })
   db.waiting_families.remove(entry)
   promise = Promise { terms, caseworker_id: user.id, booked_at: tx.now, entry }
-  add_promise(before, edit db, promise, sealed)
+  number = add_promise(before, edit db, promise, sealed)
+  proof new_promise_counts(before, db, clock, number)
+  number
 }
 
 // On that day and every later one, promised laptops don't outnumber suitable finished ones.
@@ -160,7 +164,6 @@ fn add_promise(
     )
   }
 
-  proof new_promise_counts(before, db, before.local_time(now), number)
   number
 }
 

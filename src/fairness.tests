@@ -73,3 +73,21 @@ test "a family that's due today and isn't flagged can always be handed a laptop"
     expect Grade.all.any(grade => grade.suits(it.slot.grade) and may_take(plan, it.number, grade))
   }
 }
+
+// A handover notes them before its check, and the laptops on offer are worked out without that.
+test "noting who has been let down never changes who may take a laptop" (
+  stock: List<(Grade, Soon)>,
+  promised: List<(Grade, Soon)>,
+  has_passed: [Bool; 6],
+  grade: Grade,
+) {
+  plan = small_plan(stock, promised)
+  noted = Plan(plan.stock, plan.bookings().map(it => Booking {
+    ..it,
+    is_let_down: it.slot.day == 0 and has_passed[it.number - 1] and plan.at_risk().has(it.number),
+  }))
+
+  for it in plan.standings.filter(it => grade.suits(it.slot.grade)) {
+    expect may_take(noted, it.number, grade) == may_take(plan, it.number, grade)
+  }
+}

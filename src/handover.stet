@@ -49,8 +49,7 @@ export mutation hand_over(
     closed_at: tx.now,
   })
 
-  // This notes only those who are still at risk afterward, so it never decides the check below.
-  let_down.update(copy db, edit db, tx.now)
+  let_down.update(before, edit db, tx.now)
   if not supply.harms_nobody(before, db, tx.now) {
     fail calls.invalid("Another family's promise depends on {label}.")
   }

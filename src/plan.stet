@@ -202,7 +202,9 @@ pub fn Plan.ledger(self) -> Ledger {
   claim result.stock == @stock and result.held == held(self)
 
   var slots = @standings.filter(it => not it.is_at_risk).map(it => it.slot)
-  for it in @standings {
+  for done, it in @standings {
+    invariant slots == on_track(@standings) + held_later(@standings[..done], @later_days)
+
     if @later_days.get(it.number) is some(day) { slots.push(Slot { grade: it.slot.grade, day }) }
   }
 

@@ -288,17 +288,23 @@ pub fn line_of(db: State) -> List<Need> {
 }
 
 pub fn turns_of(db: State, clock: LocalTime) -> List<Turn> {
-  line = line_of(db)
-  if line.is_empty() { [] } else { turns.of(plan_of(db, clock), line) }
+  turns.of(plan_of(db, clock), line_of(db))
 }
 
 // Whether a change that books a family delays nobody ahead of it on the list. `own` is its number
 // there, if it has one.
 pub fn keeps_turns(before: State, after: State, now: Moment, own: Int?) -> Bool {
-  spec wall_clock = after.local_time(now)
-  claim result
-    == turns.delays_nobody(turns_of(before, wall_clock), turns_of(after, wall_clock), own)
+  claim if meaning.still_waiting(before).is_empty() {
+    result
+  } else {
+    result == turns.delays_nobody(
+      turns.of(plan_of(before, after.local_time(now)), line_of(before)),
+      turns.of(plan_of(after, after.local_time(now)), line_of(after)),
+      own,
+    )
+  }
 
+  if line_of(before).is_empty() { return true }
   clock = after.local_time(now)
   turns.delays_nobody(turns_of(before, clock), turns_of(after, clock), own)
 }

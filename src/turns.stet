@@ -3,7 +3,7 @@
 // Making a new plan for each family and day would take seconds. But a new promise is the newest, so
 // it flags nobody, and `fairness.may_promise` comes down to `fits`. turns.tests compares the two.
 import ../share/grades { Grade }
-import ./coverage { Ledger, Slot, is_enough }
+import ./coverage { Ledger, Slot, can_all_be_served, is_enough }
 import ./forecast { Day, horizon }
 import ./plan { Plan, held, promised, total }
 
@@ -37,6 +37,14 @@ spec fn fits(plan: Plan, ahead: [Slot], new: Slot) -> Bool {
 // How many more are finished than promised by one day, of each grade or better.
 data Spare { a: Int, b: Int, c: Int }
 
+spec fn are_spares(spares: [Spare], stock: [Slot], due: [Slot]) -> Bool {
+  spares.size == horizon + 1 and every day, it in spares {
+    it.a == total(stock, day, :a) - total(due, day, :a)
+      and it.b == total(stock, day, :b) - total(due, day, :b)
+      and it.c == total(stock, day, :c) - total(due, day, :c)
+  }
+}
+
 fn Spare.has_one_for(self, grade: Grade) -> Bool {
   @c > 0 and (@b > 0 or not grade.suits(:b)) and (@a > 0 or not grade.suits(:a))
 }
@@ -49,17 +57,47 @@ fn Spare.less(self, grade: Grade) -> Spare {
   }
 }
 
-// The first day when there's room for a new promise, and its totals are covered from then on.
+fn spares_after(spares: [Spare], new: Slot) -> List<Spare> {
+  List.filled_by(spares.size, day => if day < new.day {
+    spares[day]
+  } else {
+    spares[day].less(new.grade)
+  })
+}
+
+proof fn one_more_is_due(spares: [Spare], stock: [Slot], due: [Slot], new: Slot) {
+  require are_spares(spares, stock, due)
+  claim are_spares(spares_after(spares, new), stock, due + [new])
+}
+
+// The first day when there's room for a new promise, and a laptop to spare from then on.
 fn first_day(ledger: Ledger, spares: [Spare], grade: Grade) -> Day? {
+  claim every day: Day {
+    (result is some(first) and first <= day)
+      == (is_enough(ledger.stock, ledger.held + [Slot { grade, day }])
+        and every later in day..spares.size { spares[later].has_one_for(grade) })
+  }
+
   with_room = try ledger.first_day_with_room(grade)
   last_short = spares.find_last_where(spare => not spare.has_one_for(grade)) else return with_room
   Day.of(max(Int(with_room), last_short + 1))
+}
+
+proof fn spares_cover(spares: [Spare], stock: [Slot], due: [Slot], grade: Grade) {
+  require are_spares(spares, stock, due)
+  claim every day: Day {
+    is_covered(stock, due, Slot { grade, day })
+      == every later in day..spares.size { spares[later].has_one_for(grade) }
+  }
 }
 
 // `line` has the longest waiting first.
 pub fn of(plan: Plan, line: [Need]) -> List<Turn> {
   claim result.size == line.size
   claim every i, it in result { it.need == line[i] and waits_least(plan, result[..i], it) }
+
+  // So all of those days can be kept together, with no harm to any promise.
+  claim can_all_be_served(plan.stock, held(plan) + booked(result))
 
   var ledger = plan.ledger(), turns = List<Turn>()
   var spares = List.filled_by(horizon + 1, day => Spare {
@@ -68,18 +106,27 @@ pub fn of(plan: Plan, line: [Need]) -> List<Turn> {
     c: plan.finished_by(day, :c) - plan.promised_by(day, :c),
   })
 
-  for need in line {
+  for done, need in line {
+    invariant ledger.stock == plan.stock
+      and ledger.held == held(plan) + booked(turns)
+      and turns.size == done
+    invariant are_spares(spares, plan.stock, promised(plan) + booked(turns))
+    invariant every i, it in turns { it.need == line[i] and waits_least(plan, turns[..i], it) }
+
     earliest = if need.is_paused { none } else { first_day(ledger, spares, need.grade) }
-    if earliest is some(first) {
-      _ = ledger.hold(Slot { grade: need.grade, day: first })
-      spares = List.filled_by(horizon + 1, day => {
-        if day < first { spares[day] } else { spares[day].less(need.grade) }
-      })
+    proof spares_cover(spares, plan.stock, promised(plan) + booked(turns), need.grade)
+    prove waits_least(plan, turns, Turn { need, earliest })
+    if earliest is some(day) {
+      new = Slot { grade: need.grade, day }
+      proof one_more_is_due(spares, plan.stock, promised(plan) + booked(turns), new)
+      _ = ledger.hold(new)
+      spares = spares_after(spares, new)
     }
 
     turns.push(Turn { need, earliest })
   }
 
+  proof coverage.enough_serves_everyone(plan.stock, held(plan) + booked(turns))
   turns
 }
 

@@ -106,6 +106,11 @@ export mutation join(
 }
 
 export mutation correct(user: User, edit db: State, number: Int, change: Edit<Request>) -> Request {
+  claim if succeeds and (old db).waiting_list.row(number) is some(was) {
+    db.waiting_list.row(number) == Entry { ..was, grade: result.grade }
+      and db.waiting_list.differs_only_at((old db).waiting_list, number)
+  }
+
   claim identical(db, State {
     ..old db,
     waiting_list: db.waiting_list,
@@ -129,6 +134,10 @@ fn as_seen(db: State, user: User, seen: Seen<Situation>) -> Entry {
 
 export mutation set_paused(user: User, edit db: State, seen: Seen<Situation>, is_paused: Bool) {
   claim never uses access.waiting_family
+  claim if succeeds and (old db).waiting_list.row(seen.value.number) is some(was) {
+    db.waiting_list.row(seen.value.number) == Entry { ..was, is_paused }
+      and db.waiting_list.differs_only_at((old db).waiting_list, seen.value.number)
+  }
 
   entry = as_seen(db, user, seen)
   db.waiting_list.put(seen.value.number, Entry { ..entry, is_paused })
@@ -136,6 +145,7 @@ export mutation set_paused(user: User, edit db: State, seen: Seen<Situation>, is
 
 export mutation remove(user: User, edit db: State, seen: Seen<Situation>) {
   claim never uses access.waiting_family
+  claim db.waiting_list.differs_only_at((old db).waiting_list, seen.value.number)
 
   entry = as_seen(db, user, seen)
   db.waiting_list.put(seen.value.number, Entry { ..entry, progress: :removed })
