@@ -64,5 +64,5 @@ Laptops and shifts:
 - A laptop can be handed over early, if that harms nobody. A handover can't be undone, but a scrapped laptop can be brought back.
 - A family's place counts everyone who is still waiting, paused or not, and so does the overview's number of those who wait. Those that "can be booked" are the ones with an earliest day, though a paused family can be booked too.
 - A waiting family can be booked for any grade and any day that it's offered, even if that delays a family behind it.
-- Removing a family from the list takes its details off the record. Booking it moves them to its promise.
+- Once a family is removed from the list, no screen shows its details. Booking it moves them to its promise.
 - Nothing checks whether a family is on the list twice, or already has a promise.

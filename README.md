@@ -3,7 +3,7 @@
 A charity's pickup book, which gives a family a date while its laptop is still being repaired.
 
 - **Volunteers** record donated laptops, log their work and enter their shifts. The app spends those hours on the oldest laptops first, and charts the finished stock by day.
-- **Caseworkers** choose a minimum grade and book one of the days on offer. They see which promises a canceled shift puts at risk, move them, and hand laptops over.
+- **Caseworkers** choose a minimum grade and book one of the days on offer. They see which promises a canceled shift puts at risk, move them, and hand laptops over. They also keep a waiting list, which gives each family its earliest day in turn. No booking can take that day from a family that's ahead.
 - **Coordinators** do both jobs, and let people in. Any coordinator can demote or disable another.
 
 A promise at risk may name a canceled shift. The name says which cancellation flagged the promise, and not that those hours would still rescue it.
@@ -30,16 +30,24 @@ About the forecast and the flags, for any saved laptops, shifts and promises:
 - A booking or a move passes its check exactly when its day is within the next eight weeks, that promise isn't flagged, no other is newly flagged or has to wait longer, and it raises no day's promised total above the suitable finished ones.
 - Booking and moving save the terms that were asked for, and change no other promise. After a booking, the promised laptops that it adds to don't outnumber the suitable finished ones, on its day or any later one.
 
+About the waiting list, for any saved rows:
+- Going down the list, a family's earliest day is the first with room for it after every promise and every family ahead. It has none only if it's paused, or if no day has room. Room means that it, those ahead, the promises on track and the later days of those at risk can each have a laptop in time, and that no promised total it adds to outnumbers the finished laptops. That this is the first day a new promise could have is only tested.
+- All of the earliest days can be kept together, along with the promises on track and the later days of those at risk.
+- A booking passes the list's check exactly when no family ahead has a later earliest day than it had, or has lost it.
+- Joining, correcting, pausing, removing or booking a family changes no other entry, and only removing and booking take it off the list.
+
 About every mutation, including any that's added later:
 - None saves a booking, a move or a handover without that check, or the handover's check that no other family is harmed. The mutations run those checks on every call, inside the transaction.
+- None saves a booking without the list's check, which also runs on every call.
+- A family joins at the back of the list and keeps its place. It leaves once, either marked as removed or with exactly one new promise, which has its details.
 - A family collects one finished laptop of at least the promised grade. No laptop goes to two families, or changes afterward.
 - A new promise goes to the back of the line, a closed one stays closed, and no promise loses its family.
 - None adds a shift for someone whose saved role doesn't repair, puts anyone on two shifts at once, changes a shift's day or times, or brings back a canceled shift.
-- Only the roles in NOTES.md change laptops, shifts, promises, families and the time zone.
+- Only the roles in NOTES.md change laptops, shifts, promises, families, the waiting list and the time zone.
 
 About the families:
-- Only one function can read a saved family, and it refuses everyone but caseworkers and coordinators. The only mutation that reaches it, even by way of a query, is the one that corrects a family, though a new one in src/promises.stet or src/impact.stet has to claim that itself. That one and booking put the details in no other table of ours.
-- For anyone else, replacing all of the families changes no reply or refusal of the queries in src/privacy.stet. Those are all that read laptops, shifts or promises, but a new one has to be added by hand.
+- Only two functions can read a saved family, one if it's promised and one if it's waiting, and they refuse everyone but caseworkers and coordinators. The only mutations that reach them, even by way of a query, are the two that correct a family, though a new one in src/promises.stet, src/impact.stet or src/waiting_list.stet has to claim that itself. Those two, booking and joining put the details in no other table of ours.
+- For anyone else, replacing all of the families, promised or waiting, changes no reply or refusal of the queries in src/privacy.stet. Those are all that read laptops, shifts, promises or the waiting list, but a new one has to be added by hand.
 
 Where the proofs stop:
 - They take the word of Stet's store, which makes changes one at a time, and of its sign-in. They say nothing of a call that panics, or of how long one takes.
@@ -51,10 +59,12 @@ Where the proofs stop:
 Only a coordinator can set someone else's name. That's checked on every change, and isn't proved. The proved rules about mutations are checked on every change too.
 
 ## What's only tested
-src/supply.tests takes random mixes of bookings, moves, handovers, repairs, canceled shifts, passing time and restarts, on the real server and on a plain model of the rules. It compares the rows on the disk after each step, and covers these:
+src/supply.tests takes random mixes of bookings, moves, handovers, changes to the waiting list, repairs, canceled shifts, passing time and restarts, on the real server and on a plain model of the rules. It compares the rows on the disk after each step, and covers these:
 - That a valid booking, move or handover is accepted, and which days and laptops are offered, even after days when nothing was saved.
-- Whether the promises at risk are the reason that a grade has no day.
-- That the lists and the chart are sent the proved forecast, flags and later days.
+- Whether the promises at risk are the reason that a grade has no day, and which days the waiting list takes off offer.
+- That each earliest day is the first that a new promise could have, once those ahead are booked for theirs. src/turns.tests also compares that with the proved check.
+- Who counts as let down, and from when.
+- That the lists and the chart are sent the proved forecast, flags, later days and earliest days.
 - Which shift is named as the cause of a flag, and which promises a shift is said to affect.
 - Taking logged work off a shift, canceling the shifts of someone who stops volunteering, the two numbers in the warning about that, and refusing to enter a shift that has begun or cancel one that's over.
 
@@ -62,14 +72,15 @@ Other tests cover the rest:
 - That if the shifts go as forecast, each family has its laptop by the day that it was told, even after others were let down. That test has no shifts on pickup days. The proofs are each about one moment.
 - Why a family has no later day.
 - That each query refuses the roles that it isn't for, and that only a coordinator gives out roles.
-- That a volunteer's own changes tell them nothing about a family, whether it was corrected, moved, given its laptop or canceled, and that its details stay out of the log. Nothing stops a coordinator from typing a name into a laptop's note.
+- That a volunteer's own changes tell them nothing about a family, whether it was waiting, corrected, moved, given its laptop or canceled, and that its details stay out of the log. Nor can they tell whether a waiting family is paused. Nothing stops a coordinator from typing a name into a laptop's note.
 - Caseworkers who act together, lost replies, crashes, and screens that are out of date. The simulated races try only a few orders each. test/busy_workshop.py also races bookings on the built server, with 600 laptops.
+- That with those laptops, 300 promises and 500 waiting families, the main screens' queries and a booking each answer within a second.
 - That the screens still answer, and a volunteer can still be disabled, with a true warning, after test/flooded_rota.py has given them 40,000 shifts.
 - Everything on the page.
 
 ## Finding your way
 - src/state.stet has the saved data, src/rules.stet has what every change must follow, and src/access.stet says who may do what.
-- The arithmetic is in src/forecast.stet, coverage.stet, plan.stet and fairness.stet, in that order, and supply.stet feeds it. let_down.stet remembers which promises are too late to keep. meaning.stet says what the saved rows mean, and it, matching.stet and privacy.stet are only for proofs.
+- The arithmetic is in src/forecast.stet, coverage.stet, plan.stet, fairness.stet and turns.stet, in that order, and supply.stet feeds it. let_down.stet remembers which promises are too late to keep. meaning.stet says what the saved rows mean, and it, matching.stet and privacy.stet are only for proofs.
 - The other files in src/ export what the screens in site/src/ call. Each .tests file tests the file beside it, apart from model.tests, which is the plain model.
 
 The page uses Stet's look, data tables, dialogs, tabs, toasts, tooltips, combobox and icons. The chart and the two calendars are drawn by hand, since Stet has no part for them here. The chart's totals go in a line above it and not in a tooltip, which would cover the bars. An account's actions are in a dialog and not a menu, so that each role can be explained.

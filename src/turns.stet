@@ -111,6 +111,8 @@ pub fn of(plan: Plan, line: [Need]) -> List<Turn> {
       and ledger.held == held(plan) + booked(turns)
       and turns.size == done
     invariant are_spares(spares, plan.stock, promised(plan) + booked(turns))
+
+    // A family's day depends only on those ahead, so a later family never changes it.
     invariant every i, it in turns { it.need == line[i] and waits_least(plan, turns[..i], it) }
 
     earliest = if need.is_paused { none } else { first_day(ledger, spares, need.grade) }
