@@ -10,7 +10,7 @@ import ./impact
 import ./laptops { donate, scrap }
 import ./main { march, play }
 import ./people { invited }
-import ./promises { seen_promise }
+import ./promises { Agreement, seen_promise }
 import ./shifts { add_shift }
 import ./state { FamilyDetails, Terms }
 import ./waiting_list { Situation, booking_waiting, correcting, joining, pausing, removing }
@@ -75,6 +75,22 @@ fn set_up_users(name: Str) -> Customer {
   }
 }
 
+// two_worlds can't find arguments for all of these by itself.
+fn try_casework(volunteer: TestClient) {
+  entry = Seen.of(Situation { number: 4, grade: :c, is_paused: true })
+  promise =
+    Seen.of(Agreement { number: 1, terms: Terms { grade: :a, day: march(6) }, outcome: :open })
+  for call in [
+    Server.waiting_list.set_paused(entry, false),
+    Server.waiting_list.remove(entry),
+    Server.handover.hand_over(promise, 1),
+  ] {
+    expect volunteer.send(call) fails e and e.kind is :forbidden
+  }
+
+  expect volunteer.send(booking_waiting(4, :c, 9)) fails e and e.kind is :forbidden
+}
+
 // This plays a scene twice, changing only a secret, and fails if any route then sends an outsider
 // something different.
 test "only a coordinator can tell what a member's email address is" with scenarios {
@@ -89,6 +105,9 @@ test "only a coordinator can tell what a member's email address is" with scenari
       () => admin.post_call(Server.people.invite("Ann", "ann@example.com", :volunteer)),
       () => admin.post_call(Server.people.invite("Ann", "amy@example.com", :volunteer)),
     )
+
+    log_work(bo, donate(bo, :b, 2), 1, 1)
+    try_casework(bo)
   })
 }
 
@@ -107,6 +126,7 @@ test "nothing that a volunteer reads or does tells them who a family is" with sc
     )
 
     expect ann.send(booking("Okafor", :c, 9)) fails _
+    try_casework(ann)
     ann.send(Server.shifts.cancel(friday))
   })
 }
@@ -156,6 +176,7 @@ test "a family stays hidden when it's corrected, moved, given its laptop or canc
       () => name_the_families(workshop.cy, FamilyDetails { name: "Novak" }),
     )
     expect workshop.ann.send(booking("Okafor", :c, 9)) fails _
+    try_casework(workshop.ann)
   }))
 }
 
@@ -181,10 +202,7 @@ test "a volunteer can't tell who a waiting family is, or whether it's paused" wi
       () => keep_a_list(cy, FamilyDetails { name: "Novak" }, false),
     )
 
-    guess = Seen.of(Situation { number: 4, grade: :c, is_paused: true })
-    expect ann.send(Server.waiting_list.set_paused(guess, false)) fails _
-    expect ann.send(Server.waiting_list.remove(guess)) fails _
-    expect ann.send(booking_waiting(4, :c, 9)) fails _
+    try_casework(ann)
     expect ann.send(joining("Okafor", :c)) fails _
     ann.send(Server.shifts.cancel(friday))
   })
