@@ -11,6 +11,8 @@ Who may see and do what:
 - Coordinators do all of that, and also cancel anyone's shift, give out roles and set the time zone.
 
 Promises:
+- A booking is for 1 to 4 laptops, and makes one promise for each, with consecutive numbers and the same grade, day and details. It makes all of them or none, and never makes them twice, even if its reply is lost or the server stops.
+- Promises that were booked together behave just as if they'd been booked one after another, the lowest number first. So a day is offered and accepted for several laptops exactly when each of those bookings would be, and nothing ties the promises together afterward.
 - A new promise never makes promised laptops outnumber suitable finished ones on any day, even when two caseworkers book together. A suitable laptop has the promised grade or a better one.
 - No booking, move or handover puts another family's promise at risk, or makes one that's at risk wait longer.
 - A promise at risk still counts as promised, against its day and every later one, and no new booking can take the laptop that it's waiting for. So a family waiting for a grade A laptop that isn't coming can hold back one of a lower grade, until a caseworker moves or cancels their promise.
@@ -23,11 +25,11 @@ Promises:
 - A promise at risk names the canceled shift that last flagged it, unless someone has since moved it or saved a change that rescued it.
 - A day is offered for a move exactly when that move would be accepted.
 - Nobody is promised a day that has passed.
-- A family gets one finished laptop of at least the promised grade, and no laptop goes to two families.
+- Each promise gets one finished laptop of at least its grade, and no laptop goes to two promises.
 - A promise that was collected or canceled stays that way, and every promise keeps its family.
 
 The waiting list:
-- A family joins at the back, even if days are on offer. It keeps its place when its details or grade are changed, or when it's paused and resumed.
+- A family joins at the back, once and for one laptop, even if days are on offer. It keeps its place when its details or grade are changed, or when it's paused and resumed.
 - Going down the list, a family's earliest day is the first that a new promise of its grade could have, if each family ahead had been booked for its own earliest day. A family that's paused, or for which there's no such day, has none and holds nobody back.
 - Earliest days aren't promises. Nobody is booked automatically, and they count in no chart, flag or shift's warning.
 - No booking delays or takes away the earliest day of a family ahead on the list, even when two caseworkers act together. For a family that isn't on the list, everyone on it is ahead.
@@ -56,6 +58,8 @@ Laptops and shifts:
 - When a volunteer is disabled, or given a role that doesn't repair, their upcoming shifts are canceled, and one that's still on its way is refused. If they had several on one day, the last that they entered is named as the cause of that day's flags. That's all one change, so a promise that was already at risk keeps the cause that it had.
 - That warning is worked out when the button is pressed. A shift that's entered after that is canceled along with the rest.
 - A flag goes away by itself when supply comes back by the promised day, even if that's a laptop that's finished on the day itself. That family may then need the laptop of a newer promise, which is flagged in its place, at short notice. Nothing cancels or moves a promise but a person.
+- "Book a pickup" offers the days for the number of laptops that's entered, and so do its reasons and a refusal's advice. If the chosen day has no room for a new number, it stays chosen but can't be booked.
+- While that number isn't valid, the page gives the limits and nothing can be booked, but the family can still be added to the waiting list.
 - Whenever the waiting list takes days off offer for a grade, the page says so and links to the list. A refusal says so too, and tells a day that the list holds from one that has no laptop anyway.
 - When a grade would have no day on offer even without the list, but would have one without the promises at risk too, the page says that they're the reason. It counts all of them, whatever their grades, and links to them. Otherwise it says just that it takes more laptops or shifts. For a move, the promise that's being moved is neither left out nor counted.
 - A move isn't offered if it would put someone else at risk. That can rule out even a later day, and the family then keeps the day that it has.
