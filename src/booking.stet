@@ -5,6 +5,7 @@ import zone { LocalTime }
 import server/backend { Now, Tx, User }
 import server/private_rows { Private }
 import ../share/grades { Grade }
+import ../share/quantity { Count, Quantity, one_laptop }
 import ./access
 import ./fairness
 import ./forecast { Day, horizon }
@@ -15,16 +16,22 @@ import ./state { Entry, Family, FamilyDetails, Promise, State, Terms }
 import ./supply
 import ./turns { Need }
 
-// The days that can be promised for a laptop of at least that grade, in order, and those that could
+// The days that can be promised for laptops of at least that grade, in order, and those that could
 // be but for the waiting list. It's held back if there are none of either, and other promises at
 // risk are the reason.
 pub data Offer { key grade: Grade, days: List<Date>, held_for_list: List<Date>, is_held_back: Bool }
 
-pub data Offers { today: Date, last_day: Date, by_grade: List<Offer>, others_at_risk: Int }
+pub data Offers {
+  laptops: Count,  // how many each day on offer has room for
+  today: Date,
+  last_day: Date,
+  by_grade: List<Offer>,
+  others_at_risk: Int,
+}
 
-export query offers(user: User, db: State, now: Now) -> Offers {
+export query offers(user: User, db: State, now: Now, laptops: Quantity = one_laptop) -> Offers {
   access.permit(user, :casework)
-  offers_for(db, now, next_number(db), families_ahead(db, none))
+  offers_for(db, now, next_number(db), families_ahead(db, none), count: laptops.count)
 }
 
 export query offers_to_waiting(user: User, db: State, now: Now, entry: Int) -> Offers {
@@ -43,25 +50,26 @@ fn families_ahead(db: State, entry: Int?) -> List<Need> {
   supply.line_of(db).filter(it => it.is_ahead_of(entry))
 }
 
-fn offers_for(db: State, now: Moment, number: Int, ahead: [Need]) -> Offers {
+fn offers_for(db: State, now: Moment, number: Int, ahead: [Need], count: Count = 1) -> Offers {
   clock = db.local_time(now)
 
   // A move first notes who has been let down since the last change, so its offers have to too.
   plan = supply.plan_of(State { ..copy db, let_down: let_down.numbers(db, now) }, clock)
   by_grade = Grade.all.map(grade => {
-    open = fairness.open_days(plan, number, grade)
-    left = turns.days_left(plan, ahead, grade, open)
+    open = fairness.open_days(plan, number, grade, count: count)
+    left = turns.days_left(plan, ahead, grade, count, open)
     Offer {
       grade,
       days: left.map(day => supply.date_of(day, clock.date)),
       held_for_list: open
         .filter(day => not left.has(day))
         .map(day => supply.date_of(day, clock.date)),
-      is_held_back: open.is_empty() and fairness.has_day_but_for_risks(plan, number, grade),
+      is_held_back: open.is_empty() and fairness.has_day_but_for_risks(plan, number, grade, count),
     }
   })
 
   Offers {
+    laptops: count,
     today: clock.date,
     last_day: supply.date_of(horizon, clock.date),
     by_grade,

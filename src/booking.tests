@@ -262,3 +262,18 @@ test "a promise isn't moved or canceled from a screen that's behind" with scenar
     expect cy.send(late_cancel) fails e and e.code == "changed_elsewhere"
   })
 }
+
+// ## Several laptops
+
+test "the days on offer have room for the number of laptops that's asked for" with scenarios {
+  play(() => {
+    Workshop { cy, .. } = small_workshop()
+    (count, earliest) = each(
+      (2, [some(march(3)), march(6), none]),
+      (3, [some(march(6)), none, none]),
+      (4, [none, none, none]),
+    )
+    offered = cy.send(Server.booking.offers(laptops: Quantity { count }))
+    expect offered.by_grade.map(offer => offer.days.first()) == earliest
+  })
+}

@@ -1,5 +1,6 @@
 // Which days may be promised, and which laptops may be handed over, without harm to another family.
 import ../share/grades { Grade }
+import ../share/quantity { Count }
 import ./coverage { Slot }
 import ./forecast { Day, horizon }
 import ./plan { Booking, Plan, promised, total }
@@ -80,13 +81,24 @@ pub proof fn a_new_promise_is_covered(
   prove total(promised(after), day, minimum) == total(promised(before), day, minimum) + 1
 }
 
-// The days that can be offered. If `number` is already in the plan, that promise is being moved,
-// and it keeps its place in line.
-pub fn open_days(plan: Plan, number: Int, grade: Grade) -> List<Day> {
+// Whether that many promises may be made one after another, with the numbers from `first` on.
+fn may_promise_each(plan: Plan, first: Int, slot: Slot, count: Count) -> Bool {
+  var before = copy plan
+  for number in first..first + count {
+    after = before.with_booking(Booking { number, slot })
+    if not may_promise(before, after, number) { return false }
+    before = after
+  }
+
+  true
+}
+
+// The days that can be offered for that many laptops. If `number` is already in the plan, that
+// promise is being moved, and it keeps its place in line.
+pub fn open_days(plan: Plan, number: Int, grade: Grade, count: Count = 1) -> List<Day> {
   var days = List<Day>()
   for day in 0..=horizon {
-    booking = Booking { number, slot: Slot { grade, day } }
-    if may_promise(plan, plan.with_booking(booking), number) { days.push(day) }
+    if may_promise_each(plan, number, Slot { grade, day }, count) { days.push(day) }
   }
 
   days
@@ -94,12 +106,10 @@ pub fn open_days(plan: Plan, number: Int, grade: Grade) -> List<Day> {
 
 // Whether some day could be offered if the other promises at risk were left out. With those gone a
 // later day never has less room, so the last one decides.
-pub fn has_day_but_for_risks(plan: Plan, number: Int, grade: Grade) -> Bool {
+pub fn has_day_but_for_risks(plan: Plan, number: Int, grade: Grade, count: Count) -> Bool {
   flagged = plan.at_risk()
   kept = plan.bookings().filter(it => it.number == number or not flagged.has(it.number))
-  rest = Plan(plan.stock, kept)
-  latest = Booking { number, slot: Slot { grade, day: horizon } }
-  may_promise(rest, rest.with_booking(latest), number)
+  may_promise_each(Plan(plan.stock, kept), number, Slot { grade, day: horizon }, count)
 }
 
 // Whether that family may take a finished laptop of that grade today.

@@ -28,6 +28,12 @@ test "a promise with no laptop in sight still counts, and its family can settle 
   expect first_open_day(plan, 2, :c) is none and first_open_day(plan, 1, :c) == 0
 }
 
+test "several laptops are offered from the day that the last is ready, after a family at risk" {
+  plan = plan_of([(:b, 2), (:a, 2), (:c, 0), (:b, 3)], [(:b, 1)])
+  expect [1, 2, 3].map(count => open_days(plan, 2, :b, count: count).first()) == [2, 3, none]
+  expect has_day_but_for_risks(plan, 2, :b, 3) and not has_day_but_for_risks(plan, 2, :b, 4)
+}
+
 test "a family can't take the laptop that another needs" {
   plan = plan_of([(:a, 0), (:c, 0), (:c, 3)], [(:c, 0), (:a, 1), (:c, 3)])
   expect may_take(plan, 1, :c) and not may_take(plan, 1, :a) and not may_take(plan, 1, :b)
@@ -42,12 +48,13 @@ test "with nothing at risk, a day is offered just when every family can still be
   stock: List<(Grade, Soon)>,
   promised: List<(Grade, Soon)>,
   grade: Grade,
+  count: Count,
 ) {
   all = small_plan(stock, promised)
   plan = Plan(all.stock, all.bookings().filter(it => not all.at_risk().has(it.number)))
-  offered = open_days(plan, 99, grade)
+  offered = open_days(plan, 99, grade, count: count)
   for day in [0, 1, 2, 3, horizon] {
-    wanted = plan.standings.map(it => it.slot) + [Slot { grade, day }]
+    wanted = plan.standings.map(it => it.slot) + List.filled(count, Slot { grade, day })
     expect offered.has(day) == can_serve(plan.stock, wanted)
   }
 }

@@ -4,6 +4,7 @@
 import server/backend { Now, User }
 import server/private_rows { Private }
 import server/store
+import ../share/quantity { Quantity }
 import ./account
 import ./booking
 import ./handover
@@ -99,6 +100,7 @@ pub fn refusals_hide_families(
   take others: Families,
   now: Now,
   number: Int,
+  quantity: Quantity,
 ) -> ProofOnly<Bool> fails nothing {
   claim result
 
@@ -108,7 +110,7 @@ pub fn refusals_hide_families(
     db,
     other,
     it => (
-      outcome(() => booking.offers(user, it, now)),
+      outcome(() => booking.offers(user, it, now, laptops: quantity)),
       outcome(() => booking.offers_to_move(user, it, now, number)),
       outcome(() => promises.open(user, it, now)),
       outcome(() => promises.closed(user, it, now)),

@@ -3,6 +3,7 @@
 // Making a new plan for each family and day would take seconds. But a new promise is the newest, so
 // it flags nobody, and `fairness.may_promise` comes down to `fits`. turns.tests compares the two.
 import ../share/grades { Grade }
+import ../share/quantity { Count }
 import ./coverage { Ledger, Slot, can_all_be_served, is_enough }
 import ./forecast { Day, horizon }
 import ./plan { Plan, held, promised, total }
@@ -146,10 +147,12 @@ spec fn waits_least(plan: Plan, ahead: [Turn], turn: Turn) -> Bool {
 // one isn't on the list, everyone is.
 pub fn Need.is_ahead_of(self, own: Int?) -> Bool { @number < (own else return true) }
 
-// Which of those days a new promise may have, behind the families `ahead`.
-pub fn days_left(plan: Plan, ahead: [Need], grade: Grade, days: [Day]) -> List<Day> {
+// Which of those days that many new promises may have, behind the families `ahead`. If they all
+// joined the line, the last one's earliest day would be the first with room for them together.
+pub fn days_left(plan: Plan, ahead: [Need], grade: Grade, count: Count, days: [Day]) -> List<Day> {
   if ahead.is_empty() { return days }
-  first = of(plan, ahead + [Need { number: 0, grade }])[ahead.size].earliest else return []
+  line = ahead + List.filled(count, Need { number: 0, grade })
+  first = of(plan, line)[line.size - 1].earliest else return []
   days.filter(day => day >= first)
 }
 

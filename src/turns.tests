@@ -74,5 +74,33 @@ test "a day is left on offer just when booking it would delay nobody ahead" (
     delays_nobody(of(plan, line), of(after, line.filter(it => it.number != number)), number)
   })
 
-  expect days_left(plan, line.filter(it => it.is_ahead_of(number)), grade, allowed) == harmless
+  expect days_left(plan, line.filter(it => it.is_ahead_of(number)), grade, 1, allowed) == harmless
+}
+
+// `more` adds to the drawn stock, which seldom has four laptops to spare.
+test "a day is left on offer for several just when booking each in turn would delay nobody" (
+  stock: List<(Grade, Soon)>,
+  more: [(Grade, Soon); 5],
+  promised: List<(Grade, Soon)>,
+  let_down: Set<Soon>,
+  families: List<(Grade, Bool)>,
+  grade: Grade,
+  count: Count,
+) {
+  (drawn, line) = (drawn_plan(stock, promised, let_down), line_of(families))
+  plan = Plan(drawn.stock + plan_of(more, []).stock, drawn.bookings())
+  allowed =
+    fairness.open_days(plan, 99, grade, count: count).filter(day => day <= 4 or day == horizon)
+  harmless = allowed.filter(day => {
+    var before = copy plan
+    for number in 99..99 + count {
+      after = before.with_booking(Booking { number, slot: Slot { grade, day } })
+      if not delays_nobody(of(before, line), of(after, line), none) { return false }
+      before = after
+    }
+
+    true
+  })
+
+  expect days_left(plan, line, grade, count, allowed) == harmless
 }
