@@ -78,19 +78,27 @@ fn offers_for(db: State, now: Moment, number: Int, ahead: [Need], count: Count =
 }
 
 // Changes take effect one at a time, so of two caseworkers who were offered the same laptop, the
-// second is judged with the first one's promise in the book. Returns the promise's number.
+// second is judged with the first one's promise in the book. Each laptop is booked in turn in just
+// that way, and a refusal of any saves none. Returns the first promise's number.
 export mutation book(
   user: User,
   edit db: State,
   edit tx: Tx,
   terms: Terms,
   family: FamilyDetails,
+  laptops: Quantity = one_laptop,
 ) -> Int {
-  // It saves the terms that were asked for, and leaves every other promise alone.
+  // It saves a promise for each laptop, with the terms that were asked for, and leaves every other
+  // promise alone.
   claim if succeeds {
-    db.promises.row(result) == Promise { terms, caseworker_id: user.id, booked_at: tx.now }
-      and (old db).promises.row(result) is none
-      and db.promises.differs_only_at((old db).promises, result)
+    every number: Int {
+      if result <= number < result + laptops.count {
+        db.promises.row(number) == Promise { terms, caseworker_id: user.id, booked_at: tx.now }
+          and (old db).promises.row(number) is none
+      } else {
+        identical(db.promises.row(number), (old db).promises.row(number))
+      }
+    }
   }
 
   // So who the family is goes nowhere but in `families`.
@@ -108,9 +116,14 @@ export mutation book(
 
   access.permit(user, :casework)
   promise = Promise { terms, caseworker_id: user.id, booked_at: tx.now }
-  number = add_promise(copy db, edit db, promise, access.seal(family))
-  proof new_promise_counts(old db, db, clock, number)
-  number
+  before = copy db
+  for _ in 0..laptops.count {
+    if not add_promise(copy db, edit db, promise, access.seal(family)) {
+      fail refusal_to_book(before, promise, laptops.count)
+    }
+  }
+
+  next_number(before)
 }
 
 // The family leaves the list in the same change, so only one of two caseworkers can book it.
@@ -133,11 +146,11 @@ export mutation book_waiting(
 
   saved = access.waiting_entry(db, user, entry)
   sealed = db.waiting_families.get(entry) else panic("a family is saved while it waits")
-  before = copy db
-  db.waiting_list.put(entry, Entry { ..saved, progress: :booked(next_number(db)) })
+  (before, number) = (copy db, next_number(db))
+  db.waiting_list.put(entry, Entry { ..saved, progress: :booked(number) })
   db.waiting_families.remove(entry)
   promise = Promise { terms, caseworker_id: user.id, booked_at: tx.now, entry }
-  number = add_promise(before, edit db, promise, sealed)
+  if not add_promise(before, edit db, promise, sealed) { fail refusal_to_book(before, promise, 1) }
   proof new_promise_counts(before, db, clock, number)
   number
 }
@@ -153,26 +166,23 @@ spec fn is_covered_from(db: State, clock: LocalTime, terms: Terms) -> Bool {
   }
 }
 
-// This ends a change that began with `before`. Returns the promise's number.
+// This ends the booking of one laptop, which began with `before`. Returns whether it may be saved.
 fn add_promise(
   before: State,
   edit db: State,
   promise: Promise,
   take family: Private<Family>,
-) -> Int {
+) -> Bool {
   (number, now) = (next_number(before), promise.booked_at)
   db.promises.insert(number, promise)
   db.families.insert(number, family)
   let_down.update(before, edit db, now)
-  if not supply.may_promise(before, db, now, number)
-      or not supply.keeps_turns(before, db, now, promise.entry) {
-    fail refusal(
-      offers_for(before, now, number, families_ahead(before, promise.entry)),
-      promise.terms,
-    )
-  }
+  supply.may_promise(before, db, now, number) and supply.keeps_turns(before, db, now, promise.entry)
+}
 
-  number
+fn refusal_to_book(db: State, promise: Promise, count: Count) -> calls.CallError {
+  ahead = families_ahead(db, promise.entry)
+  refusal(offers_for(db, promise.booked_at, next_number(db), ahead, count: count), promise.terms)
 }
 
 proof fn new_promise_counts(before: State, after: State, clock: LocalTime, number: Int) {
@@ -213,9 +223,12 @@ fn refusal(current: Offers, terms: Terms) -> calls.CallError {
   }
 
   offer = current.by_grade.first_where(it => it.grade == terms.grade) else never
+  (count, is_one) = (current.laptops, current.laptops == 1)
   advice = match offer.days.first() {
-    some(day) => "The earliest that's free is {supply.in_words(day)}."
-    none => "No other day is free for that grade either."
+    some(day) if is_one => "The earliest that's free is {supply.in_words(day)}."
+    some(day) => "The earliest that's free for {count} laptops is {supply.in_words(day)}."
+    none if is_one => "No other day is free for that grade either."
+    none => "No other day is free for {count} laptops of that grade either."
   }
 
   asked = supply.in_words(terms.day)
@@ -224,5 +237,6 @@ fn refusal(current: Offers, terms: Terms) -> calls.CallError {
   }
 
   others = if offer.held_for_list.is_empty() { "" } else { " The waiting list holds other days." }
-  calls.invalid("There's no longer a laptop to promise for {asked}.{others} {advice}")
+  lack = if is_one { "There's no longer a laptop" } else { "There are no longer {count} laptops" }
+  calls.invalid("{lack} to promise for {asked}.{others} {advice}")
 }

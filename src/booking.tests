@@ -1,15 +1,19 @@
-import calls { ExportCall }
+import calls { Edit, ExportCall }
 import tasks
 import test_tabs { BrowserTab, css }
 import server/scenarios { TestClient, kill, start, wait }
+import ./handover { handing }
+import ./impact
 import ./laptops { donate, scrap }
 import ./main { march, play }
 import ./people { invited }
 import ./promises { families_at_risk, seen_promise }
 import ./shifts { add_shift }
+import ./waiting_list { joining, line }
 
-pub fn booking(name: Str, grade: Grade, day: Int) -> ExportCall<Int> {
-  Server.booking.book(Terms { grade, day: march(day) }, FamilyDetails { name })
+pub fn booking(name: Str, grade: Grade, day: Int, count: Count = 1) -> ExportCall<Int> {
+  terms = Terms { grade, day: march(day) }
+  Server.booking.book(terms, FamilyDetails { name }, laptops: Quantity { count })
 }
 
 // Ann volunteers and Cy is a caseworker. A grade C laptop is finished. Ann's shift on the 2nd
@@ -275,5 +279,127 @@ test "the days on offer have room for the number of laptops that's asked for" wi
     )
     offered = cy.send(Server.booking.offers(laptops: Quantity { count }))
     expect offered.by_grade.map(offer => offer.days.first()) == earliest
+  })
+}
+
+// Returns Cy, a caseworker. L-001 to L-006 are finished Bs.
+fn six_on_the_shelf() -> TestClient {
+  (ann, _) = invited("ann")
+  for _ in 0..6 { _ = donate(ann, :b, 0) }
+  invited("cy", :caseworker).0
+}
+
+fn open_numbers(caseworker: TestClient) -> List<Int> {
+  caseworker.send(Server.promises.open()).map(it => it.number).sorted()
+}
+
+const okafor = FamilyDetails { name: "Okafor", contact: "555 0142", note: "Three at school" }
+
+test "promises that were booked together are each handed over, moved, corrected and canceled alone"
+    with scenarios {
+  play(() => {
+    cy = six_on_the_shelf()
+    terms = Terms { grade: :b, day: march(3) }
+    expect cy.send(Server.booking.book(terms, okafor, laptops: Quantity { count: 3 })) == 1
+    expect cy.send(booking("Novak", :b, 4)) == 4
+
+    cy.send(handing(cy, 1, 1))
+    cy.send(moving(cy, 2, :b, 5))
+    corrected = FamilyDetails { ..okafor, contact: "555 0199" }
+    _ = cy.send(Server.promises.correct_family(3, Edit.of(okafor, corrected)))
+    records = [1, 2, 3].map(number => cy.send(Server.promises.one(number)))
+    expect records.map(it => it.family) == [okafor, okafor, corrected]
+    expect records.map(it => (it.listed.day, it.listed.status))
+      == [(march(3), :collected), (march(5), :on_track), (march(3), :on_track)]
+
+    cy.send(Server.promises.cancel(seen_promise(cy, 3)))
+    expect open_numbers(cy) == [2, 4]
+  })
+}
+
+test "of two promises that were booked together, a canceled shift flags the second" with scenarios {
+  play(() => {
+    ((ann, _), (cy, _)) = (invited("ann"), invited("cy", :caseworker))
+    _ = (donate(ann, :b, 3), donate(ann, :b, 3), add_shift(ann, 2, 3))
+    friday = add_shift(ann, 5, 3)
+    _ = cy.send(booking("Okafor", :b, 6, count: 2))
+    expect ann.send(Server.shifts.rota()).shifts.map(it => it.affected) == [1, 1]
+    expect ann.send(Server.impact.of_shift(friday)).map(it => it.number) == [2]
+
+    ann.send(Server.shifts.cancel(friday))
+    expect cy.send(Server.promises.open()).map(it => (it.number, it.status, it.cause?.day))
+      == [(1, :on_track, none), (2, :at_risk, march(5))]
+  })
+}
+
+test "a call for anything but 1 to 4 laptops is refused with those limits" with scenarios {
+  play(() => {
+    cy = six_on_the_shelf()
+    details = `"terms": {"grade": "b", "day": "2027-03-02"}, "family": {"name": "Diaz"}`
+    for laptops in ["0", "5", "1.5", "-1", "99999999999999999999", `"two"`] {
+      reply = cy.post("/_calls/booking/book", "\{{details}, \"laptops\": {laptops}}")
+      expect reply.status() == 400 and reply.contains("must be a whole number from 1 to 4")
+    }
+
+    expect open_numbers(cy).is_empty()
+    expect cy.post("/_calls/booking/book", "\{{details}, \"laptops\": 4}").status() == 200
+    expect open_numbers(cy) == [1, 2, 3, 4]
+
+    // A page that was opened before an upgrade sends no number.
+    expect cy.post("/_calls/booking/book", "\{{details}}").status() == 200
+    expect open_numbers(cy) == [1, 2, 3, 4, 5]
+  })
+}
+
+test "if there's room for only some of the laptops, none is booked" with scenarios {
+  play(() => {
+    Workshop { cy, .. } = small_workshop()
+    expect cy.send(booking("Okafor", :c, 3, count: 3)) fails e
+      and e.message
+        == "There are no longer 3 laptops to promise for March 3. The earliest that's free for 3 laptops is March 6."
+    expect cy.send(booking("Okafor", :c, 9, count: 4)) fails e
+      and e.message.ends_with("No other day is free for 4 laptops of that grade either.")
+    expect open_numbers(cy).is_empty() and cy.send(booking("Okafor", :c, 6, count: 3)) == 1
+  })
+}
+
+test "not even the last of several laptops can be a waiting family's" with scenarios {
+  play(() => {
+    Workshop { cy, .. } = small_workshop()
+    _ = cy.send(joining("Novak", :b))
+    expect cy.send(booking("Okafor", :c, 3, count: 2)) fails e
+      and e.message
+        == "March 3 is held for families ahead on the waiting list. The earliest that's free for 2 laptops is March 6."
+    expect open_numbers(cy).is_empty() and cy.send(booking("Okafor", :c, 6, count: 2)) == 1
+    expect line(cy) == [("Novak", 3)]
+  })
+}
+
+test "caseworkers who book several laptops together each get all of theirs in a row, or none"
+    with scenarios {
+  play(() => {
+    cy = six_on_the_shelf()
+    team = ["di", "ed", "flo"].map(name => invited(name, :caseworker).0)
+    simulate(only: [], () => {
+      replies = tasks.map_index(3, i => team[i].post_call(booking("{i + 2}", :b, 3, count: i + 2)))
+      booked = cy.send(Server.promises.open()).map(it => it.family).join("")
+      expect ["22333", "33322", "224444", "444422"].has(booked)
+      expect replies.count(reply => reply.status() == 200) == 2
+    })
+  })
+}
+
+test "several promises are all made or none is, and never twice, even if the server crashes"
+    with scenarios {
+  set_time_limit(2m)
+  play(() => {
+    cy = six_on_the_shelf()
+    same_call = cy.with_header("idempotency-key", "two-promises")
+    _ = simulate(() => same_call.post_call(booking("Okafor", :b, 3, count: 2)))
+    kill()
+    start([])
+    saved = open_numbers(cy)
+    expect saved.is_empty() or saved == [1, 2]
+    expect same_call.send(booking("Okafor", :b, 3, count: 2)) == 1 and open_numbers(cy) == [1, 2]
   })
 }
