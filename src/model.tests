@@ -261,3 +261,12 @@ pub fn Model.booking(self, own: Int?, promise: Promise) -> Model? {
 
   after
 }
+
+// ## Several laptops
+
+// The workshop after that many bookings, one after another, or none if any of them is refused.
+pub fn Model.in_turn(self, count: Int, book: fn(Model) -> Model?) -> Model? {
+  var after = copy self
+  for _ in 0..count { after = try book(after) }
+  after
+}

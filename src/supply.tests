@@ -5,6 +5,7 @@ import json
 import random { Rng }
 import server/scenarios { TestClient, kill, start, stored_rows, wait }
 import ../share/hours { Hours }
+import ../share/quantity { Quantity }
 import ./account { signed_in }
 import ./booking
 import ./handover { handing }
@@ -27,6 +28,7 @@ data Trial {
   volunteers: List<(TestClient, Text)>,
   rng: Rng,
   model: Model = Model {},
+  names: Map<Int, Text> = Map(),  // of the families that weren't on the list, by promise
 }
 
 fn Trial.new(seed: u32) -> Trial {
@@ -49,6 +51,7 @@ table Step         | weight: F64 | when_booked_up: F64 | with_a_list: F64 {
   cancel_shift     | 8           | 16                  | 4
   stop_helping     | 1           | 4                   | 0
   book             | 25          | 4                   | 14
+  book_several     | 8           | 2                   | 6
   move             | 12          | 6                   | 6
   put_off          | 0           | 4                   | 2
   cancel           | 2           | 2                   | 4
@@ -130,6 +133,29 @@ test "the server agrees with a plain workshop that has a waiting list" (seed: u3
   })
 }
 
+// The other trials seldom have several laptops to spare. In this one they arrive after supply has
+// fallen, so families may be at risk, let down or waiting.
+test "the server books several laptops as a plain workshop books one after another" (seed: u32)
+    with scenarios {
+  set_time_limit(5m)
+  play(() => {
+    var trial = Trial(seed)
+    trial.book_up(trial.rng.between(1, 2), trial.rng.between(1, 4))
+    for step in [Step.scrap_the_oldest, :cancel_shift] { trial.take_step(step) }
+    for _ in 0..trial.rng.below(3) { trial.take_step(:join) }
+    for _ in 0..3 {
+      for _ in 0..3 {
+        trial.record(trial.one_of(Grade.all), 1, trial.one_of([0, 1, 1]))
+        trial.enter_shift(trial.model.today() + trial.rng.between(1, 5), 14, 15, 1)
+      }
+
+      for step in [Step.pass_days, :book_several, :book_several] { trial.check_step(step) }
+    }
+
+    trial.compare_new_offers(trial.rng.between(2, 4))
+  })
+}
+
 fn Trial.some_step(edit self, weight_of: fn(Step) -> F64) -> Step {
   Step.all[@rng.weighted(Step.all.map(it => weight_of(it))) else never]
 }
@@ -181,6 +207,7 @@ fn Trial.take_step(edit self, step: Step) {
     :cancel_shift => @cancel_shift()
     :stop_helping => @stop_helping()
     :book => @book_for(@one_of(Grade.all), @some_day())
+    :book_several => @book_several()
     :move => @move()
     :put_off => @put_off()
     :cancel => @cancel()
@@ -357,11 +384,30 @@ fn Trial.stop_helping(edit self) {
   @save(copy @model)
 }
 
-fn Trial.book_for(edit self, grade: Grade, day: Int) {
-  number = @model.rows.promises.size + 1
-  after = @model.booking(none, model.Promise { grade, day })
-  expect is_offered(@cy.send(Server.booking.offers()), grade, day) == (after is not none)
-  @attempt(copy @cy, booking.booking("Family {number}", grade, day), after)
+// Few days have room for several, so this often tries the first that does, or the one before it.
+fn Trial.book_several(edit self) {
+  (grade, count, drawn) = (@one_of(Grade.all), @rng.between(2, 4), @some_day())
+  first = List.filled_by(10, i => @model.today() + i).first_where(day => {
+    @model.in_turn(count, it => it.booking(none, model.Promise { grade, day })) is not none
+  }) else drawn
+
+  @book_for(grade, @one_of([first, first, first - 1, drawn]), count: count)
+}
+
+// What's one change for the server is one for each laptop in the model.
+fn Trial.book_for(edit self, grade: Grade, day: Int, count: Int = 1) {
+  (first, promise) = (@model.rows.promises.size + 1, model.Promise { grade, day })
+  is_accepted = @model.in_turn(count, it => it.booking(none, promise)) is not none
+  offers = @cy.send(Server.booking.offers(laptops: Quantity { count }))
+  expect is_offered(offers, grade, day) == is_accepted
+  call = booking.booking("Family {first}", grade, day, count: count)
+  if not is_accepted { return @attempt(copy @cy, call, none) }
+
+  expect @cy.send(call) == first
+  for number in first..first + count {
+    @save(@model.booking(none, promise) else never)
+    @names[number] = "Family {first}"
+  }
 }
 
 fn Trial.some_promise(edit self) -> Int? {
@@ -483,7 +529,7 @@ fn Trial.compare_screens(self) {
   for it in open {
     promise = @model.rows.promises[it.number - 1]
     entry = @model.rows.entries.find_where(entry => entry.stay == :booked(it.number))
-    name = if entry is some(i) { "Entry {i + 1}" } else { "Family {it.number}" }
+    name = if entry is some(i) { "Entry {i + 1}" } else { copy @names[it.number] }
     expect (it.family, it.grade, it.day) == (name, promise.grade, march(promise.day))
     expect (it.status is :at_risk) == at_risk.has(it.number)
     expect it.later_day == (at_risk.get(it.number) else none).map(day => march(day))
@@ -510,10 +556,11 @@ fn Trial.compare_list(self) {
 // What's on offer for a newcomer, for each family that's waiting, and for each open promise.
 fn Trial.compare_offers(self) {
   next = @model.rows.promises.size + 1
-  @compare_days(next, @cy.send(Server.booking.offers()), it => @model.booking(none, it))
+  @compare_new_offers(1)
   for entry in @waiting() {
     @compare_days(
       next,
+      1,
       @cy.send(Server.booking.offers_to_waiting(entry)),
       it => @model.booking(entry, it),
     )
@@ -523,6 +570,7 @@ fn Trial.compare_offers(self) {
     if promise.ending is not :open { continue }
     @compare_days(
       i + 1,
+      1,
       @cy.send(Server.booking.offers_to_move(i + 1)),
       it => @model.promising(i + 1, it),
     )
@@ -530,10 +578,27 @@ fn Trial.compare_offers(self) {
   }
 }
 
+fn Trial.compare_new_offers(self, count: Int) {
+  @compare_days(
+    @model.rows.promises.size + 1,
+    count,
+    @cy.send(Server.booking.offers(laptops: Quantity { count })),
+    promise => @model.in_turn(count, it => it.booking(none, promise)),
+  )
+}
+
+// Whether that many could be promised but for the waiting list, with the numbers from `first` on.
+fn has_room(workshop: Model, first: Int, count: Int, promise: model.Promise) -> Bool {
+  made = workshop.rows.promises.size
+  workshop.in_turn(count, it => it.promising(first + it.rows.promises.size - made, promise))
+    is not none
+}
+
 // The model is too slow to try every day, so this tries the coming week and the last day.
 fn Trial.compare_days(
   self,
   number: Int,
+  count: Int,
   offers: booking.Offers,
   judge: fn(model.Promise) -> Model?,
 ) {
@@ -545,8 +610,7 @@ fn Trial.compare_days(
 
   for i, grade in Grade.all {
     accepted = days.filter(day => judge(model.Promise { grade, day }) is not none)
-    but_for_list =
-      days.filter(day => @model.promising(number, model.Promise { grade, day }) is not none)
+    but_for_list = days.filter(day => has_room(@model, number, count, model.Promise { grade, day }))
     offer = offers.by_grade[i]
     expect days.filter(day => is_offered(offers, grade, day)) == accepted
     expect days.filter(day => offer.held_for_list.has(march(day)))
@@ -554,7 +618,7 @@ fn Trial.compare_days(
     expect offer.is_held_back
       == (offer.days.is_empty()
         and offer.held_for_list.is_empty()
-        and days.any(day => without.promising(number, model.Promise { grade, day }) is not none))
+        and days.any(day => has_room(without, number, count, model.Promise { grade, day })))
   }
 }
 
