@@ -1,11 +1,12 @@
 import calls { Edit, ExportCall }
 import tasks
-import test_tabs { BrowserTab, css }
+import test_tabs { BrowserTab, becomes_true, css }
 import server/scenarios { TestClient, kill, start, wait }
 import ./handover { handing }
 import ./impact
-import ./laptops { donate, scrap }
+import ./laptops { column_texts, donate, scrap }
 import ./main { march, play }
+import ./overview
 import ./people { invited }
 import ./promises { families_at_risk, seen_promise }
 import ./shifts { add_shift }
@@ -401,5 +402,184 @@ test "several promises are all made or none is, and never twice, even if the ser
     saved = open_numbers(cy)
     expect saved.is_empty() or saved == [1, 2]
     expect same_call.send(booking("Okafor", :b, 3, count: 2)) == 1 and open_numbers(cy) == [1, 2]
+  })
+}
+
+// ## Several laptops, on the page
+
+const how_many = "How many laptops"
+
+fn summary(tab: BrowserTab) -> Text { tab.texts(css("form [role=status]")).join(" ") }
+
+fn typed_family(tab: BrowserTab) -> FamilyDetails {
+  FamilyDetails {
+    name: tab.value("Family's name"),
+    contact: tab.value("Phone or email"),
+    note: tab.value("Notes"),
+  }
+}
+
+fn fill_in_okafor(tab: BrowserTab) {
+  fill_in(tab, okafor.name, "B or better", "Wednesday, March 3, 2027")
+  tab.type("Phone or email", okafor.contact)
+  tab.type("Notes", okafor.note)
+}
+
+test "one form books three laptops, and then starts at one again" with scenarios, test_tabs {
+  play(() => {
+    cy = six_on_the_shelf()
+    tab = cy.open_tab("/promises/new")
+    expect tab.value(how_many) == "1"
+    fill_in_okafor(tab)
+    tab.type(how_many, "3")
+    expect typed_family(tab) == okafor
+    expect summary(tab) == "3 laptops of grade B or better, on Wednesday, March 3, 2027."
+    tab.click("Book it")
+    expect tab.address() == "/promises/1" and tab.texts(css("#notices *")).is_empty()
+    expect tab.is_visible("3 laptops were booked, as promises 1, 2 and 3.")
+
+    tab.click(css("nav a", text: "Promises"))
+    expect column_texts(tab, 1) == ["Okafor", "Okafor", "Okafor"]
+    tab.click("Book a pickup")
+    expect tab.value(how_many) == "1"
+    fill_in(tab, "Novak", "B or better", "Thursday, March 4, 2027")
+    tab.click("Book it")
+    expect tab.address() == "/promises/4" and tab.is_visible("The promise is in the book.")
+
+    kill()
+    start([])
+    for number in 1..=3 {
+      record = cy.send(Server.promises.one(number))
+      expect record.family == okafor and record.listed.status is :on_track
+      expect record.agreement.terms == Terms { grade: :b, day: march(3) }
+    }
+
+    totals = cy.send(Server.overview.get())
+    expect totals.series[Int(Grade.b)].days[1..4].map(it => it.promised) == [0, 3, 4]
+    expect totals.figures.promised == 4 and open_numbers(cy) == [1, 2, 3, 4]
+  })
+}
+
+test "the number starts at one after a reload, a link or a save" with scenarios, test_tabs {
+  play(() => {
+    tab = six_on_the_shelf().open_tab("/promises/new")
+    fill_in_okafor(tab)
+    tab.type(how_many, "3")
+    match each("reload", "link", "Book it", "Add to the waiting list") {
+      "reload" => tab.reload()
+      "link" => {
+        tab.click(css("nav a", text: "Promises"))
+        tab.click("Book a pickup")
+      }
+      button => {
+        tab.click(button)
+        tab.back()
+      }
+    }
+
+    expect tab.value(how_many) == "1"
+  })
+}
+
+test "the page refuses anything but 1 to 4 laptops, and keeps what was typed"
+    with scenarios, test_tabs {
+  play(() => {
+    cy = six_on_the_shelf()
+    tab = cy.open_tab("/promises/new")
+    fill_in(tab, "Diaz", "B or better", "Tuesday, March 2, 2027")
+    for wrong in ["0", "5", "1.5", "-1", ""] {
+      tab.type(how_many, wrong)
+      tab.press_in("Family's name", "enter")
+      expect tab.is_visible("Enter a whole number from 1 to 4.") and tab.is_disabled("Book it")
+      expect summary(tab) == "The number of laptops must be a whole number from 1 to 4."
+      expect tab.value(how_many) == wrong and tab.value("Family's name") == "Diaz"
+      expect open_numbers(cy).is_empty()
+    }
+
+    tab.type(how_many, "4")
+    tab.click("Book it")
+    expect tab.is_visible("4 laptops were booked, as promises 1, 2, 3 and 4.")
+    expect open_numbers(cy) == [1, 2, 3, 4]
+  })
+}
+
+test "the calendar follows the number, and never moves the chosen day" with scenarios, test_tabs {
+  play(() => {
+    tab = small_workshop().cy.open_tab("/promises/new")
+    fill_in_okafor(tab)
+    tab.type(how_many, "2")
+    expect tab.texts(css(".earliest")) == ["From Wed, Mar 3", "From Sat, Mar 6", "None free"]
+    expect summary(tab) == "Wed, Mar 3 isn't free for 2 laptops of this grade. Choose another day."
+    expect tab.count(css(".open-day")) == 52 and tab.is_disabled("Book it")
+
+    tab.type(how_many, "3")
+    expect tab.has_text(css(".empty"), "No day can be promised for 3 laptops of this grade")
+    tab.type(how_many, "1")
+    expect summary(tab) == "A laptop of grade B or better, on Wednesday, March 3, 2027."
+
+    // The days for one laptop mustn't pass for those of two.
+    tab.set_network(:late_reply(1s), only: "POST /_calls/booking/offers")
+    tab.type(how_many, "2")
+    expect summary(tab) == "Finding days…" and tab.is_disabled("Book it")
+  })
+}
+
+test "a caseworker who loses one of their laptops to another keeps the form, and books fewer"
+    with scenarios, test_tabs {
+  play(() => {
+    cy = six_on_the_shelf()
+    tab = invited("di", :caseworker).0.open_tab("/promises/new")
+    fill_in_okafor(tab)
+    tab.type(how_many, "3")
+    tab.set_network(:late_request(2s))
+    tab.click("Book it")
+    _ = cy.send(booking("Novak", :b, 3, count: 4))
+    wait(10s)
+    expect tab.has_text(css("form"), "There are no longer 3 laptops to promise for March 3.")
+    expect tab.value(how_many) == "3" and typed_family(tab) == okafor
+
+    tab.type(how_many, "2")
+    tab.click("Book it")
+    expect tab.address() == "/promises/5"
+    expect tab.is_visible("2 laptops were booked, as promises 5 and 6.")
+  })
+}
+
+test "several promises are made once, even if the reply is lost" with scenarios, test_tabs {
+  play(() => {
+    cy = six_on_the_shelf()
+    tab = cy.open_tab("/promises/new")
+    fill_in_okafor(tab)
+    tab.type(how_many, "2")
+    tab.set_network(each(:lost_request(1), :lost_reply(1), :repeat(5s)))
+    tab.click("Book it")
+
+    // The message goes by what was sent.
+    if tab.address() == "/promises/new" { tab.type(how_many, "4") }
+    expect becomes_true(45s, () => tab.is_visible("2 laptops were booked, as promises 1 and 2."))
+    wait(45s)
+    expect open_numbers(cy) == [1, 2]
+  })
+}
+
+test "the waiting list takes a family once, whatever the number" with scenarios, test_tabs {
+  play(() => {
+    cy = six_on_the_shelf()
+    tab = cy.open_tab("/promises/new")
+    reminder = "The waiting list takes a family for one laptop."
+    tab.type("Family's name", "Haddad")
+    expect not tab.is_visible(reminder)
+    tab.type(how_many, each("3", "5"))
+    expect tab.is_visible(reminder)
+    expect (summary(tab) == "Choose a pickup day for 3 laptops.") == (tab.value(how_many) == "3")
+    tab.click("Add to the waiting list")
+    expect tab.is_visible("Place 1 on the waiting list") and line(cy) == [("Haddad", 1)]
+
+    tab.click("Book")
+    expect not tab.is_visible(how_many)
+    tab.click("Book it")
+    expect open_numbers(cy) == [1]
+    tab.click("Move")
+    expect not tab.is_visible(how_many)
   })
 }

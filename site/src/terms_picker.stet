@@ -22,6 +22,11 @@ pub fn chosen_terms(offers: Offers, grade: Grade, day: Date?) -> Terms? {
   if offered_days(offers, grade).has(chosen) { Terms { grade, day: chosen } } else { none }
 }
 
+// What the days are on offer for, in a sentence.
+fn wanted(offers: Offers) -> Text {
+  if offers.laptops == 1 { "this grade" } else { "{offers.laptops} laptops of this grade" }
+}
+
 pub view TermsPicker(offers: Offers, edit grade: Grade, edit day: Date?, is_move: Bool = false) {
   live offered = offered_days(offers, @grade)
 
@@ -53,7 +58,7 @@ view NoDays(offers: Offers, grade: Grade, is_move: Bool) {
 
   <p class="empty">
     <span>
-      "No day can be promised for this grade in the next eight weeks. "
+      "No day can be promised for {wanted(offers)} in the next eight weeks. "
       if is_held_for_list(offers, grade) {
         "The reason is the "
         <a href="/waiting-list">"waiting list"</a>
@@ -110,15 +115,19 @@ view Calendar(offers: Offers, offered: List<Date>, edit day: Date?) {
 
 // Says what's about to be promised, or why nothing can be yet.
 pub view TermsSummary(offers: Offers, grade: Grade, day: Date?) {
+  live laptops = if offers.laptops == 1 { "A laptop" } else { "{offers.laptops} laptops" }
+
   if chosen_terms(offers, grade, day) is some(terms) {
     <p class="alert success" role="status">
-      "A laptop of {grade.in_a_sentence}, on {locale.date(terms.day, :full)}."
+      "{@laptops} of {grade.in_a_sentence}, on {locale.date(terms.day, :full)}."
     </p>
   } else if day is some(chosen) {
     <p class="alert warning" role="status">
-      "{days.short(chosen)} isn't free for this grade. Choose another day."
+      "{days.short(chosen)} isn't free for {wanted(offers)}. Choose another day."
     </p>
   } else {
-    <p class="alert" role="status">"Choose a pickup day."</p>
+    <p class="alert" role="status">
+      if offers.laptops == 1 { "Choose a pickup day." } else { "Choose a pickup day for {@laptops}." }
+    </p>
   }
 }
