@@ -3,6 +3,7 @@
 
 It checks the brief's rule with its own arithmetic. It then adds a long waiting list, and checks that
 bookings keep its earliest days, and that each screen's query and each booking takes under a second.
+Last come bookings of four laptops each, with all of those promises and families ahead of them.
 """
 import json
 import os
@@ -139,6 +140,44 @@ def check_the_waiting_list():
     assert days == [(it["number"], it["earliest"]) for it in bookable if it not in chosen]
 
 
+def book_four(terms, name):
+    try:
+        return call("booking/book", terms=terms, family={"name": name}, laptops=4)
+    except urllib.error.HTTPError as refusal:
+        assert "4 laptops" in json.load(refusal)["message"]
+
+
+def check_bookings_of_four(today):
+    def offered(laptops):
+        return next(it["days"] for it in call("booking/offers", laptops=laptops)["by_grade"] if it["grade"] == "a")
+
+    def donate(count):
+        for _ in range(count):
+            call("laptops/add", details={"model": "Spare", "grade": "a", "donated_on": str(today)}, hours_left=0)
+
+    terms = {"grade": "a", "day": str(today + timedelta(55))}
+    family = {"name": "n" * 100, "contact": "c" * 200, "note": "n" * 500}
+    assert "4 laptops" in timed("booking/book", terms=terms, family=family, laptops=4)
+    while terms["day"] not in offered(1):
+        donate(10)
+    donate(20)
+    days = [(it["number"], it["earliest"]) for it in with_days()]
+    time_the_screens(("booking/offers", {"laptops": 4}))
+    assert isinstance(timed("booking/book", terms=terms, family=family, laptops=4), int)
+
+    names = [f"Four {i}" for i in range(12)]
+    with ThreadPoolExecutor(8) as caseworkers:
+        firsts = list(caseworkers.map(lambda name: book_four(terms, name), names))
+    assert any(firsts) and not all(firsts) and terms["day"] not in offered(4)
+    promises = call("promises/open")
+    for name, first in zip(names, firsts):
+        numbers = sorted(it["number"] for it in promises if it["family"] == name)
+        assert numbers == (list(range(first, first + 4)) if first else [])
+    assert days == [(it["number"], it["earliest"]) for it in with_days()]
+    assert all(it["status"] != "at_risk" for it in promises)
+    check_everyone_can_be_served(promises + [it | {"day": it["earliest"]} for it in with_days()])
+
+
 def run():
     call("account/sign_in", email="admin@example.com", password="a-password")
     today = date.fromisoformat(call("workshop/clock")["today"])
@@ -161,6 +200,7 @@ def run():
 
     start_a_waiting_list()
     check_the_waiting_list()
+    check_bookings_of_four(today)
 
 
 settings = {"ADMIN_EMAIL": "admin@example.com", "ADMIN_PASSWORD": "a-password"}
