@@ -81,16 +81,11 @@ pub proof fn a_new_promise_is_covered(
   prove total(promised(after), day, minimum) == total(promised(before), day, minimum) + 1
 }
 
-// Whether that many promises may be made one after another, with the numbers from `first` on.
+// Whether that many promises may be made one after another, with the numbers from `first` on. The
+// last is flagged if any is, and none undoes another's harm, so one plan stands for them all.
 fn may_promise_each(plan: Plan, first: Int, slot: Slot, count: Count) -> Bool {
-  var before = copy plan
-  for number in first..first + count {
-    after = before.with_booking(Booking { number, slot })
-    if not may_promise(before, after, number) { return false }
-    before = after
-  }
-
-  true
+  after = plan.with_bookings(List.filled_by(count, i => Booking { number: first + i, slot }))
+  may_promise(plan, after, first + count - 1)
 }
 
 // The days that can be offered for that many laptops. If `number` is already in the plan, that

@@ -67,7 +67,7 @@ test "a family at risk can always be moved to the later day that it's been told"
   for it in plan.standings {
     day = plan.later_days.get(it.number) else continue
     moved = Booking { number: it.number, slot: Slot { grade: it.slot.grade, day } }
-    expect may_promise(plan, plan.with_booking(moved), it.number)
+    expect may_promise(plan, plan.with_bookings([moved]), it.number)
   }
 }
 

@@ -237,12 +237,14 @@ pub fn Plan.bookings(self) -> List<Booking> {
   @standings.map(it => Booking { number: it.number, slot: it.slot, is_let_down: it.is_let_down })
 }
 
-// The plan as it would be with that promise moved, or added as the newest.
-pub fn Plan.with_booking(self, booking: Booking) -> Plan {
+// The plan as it would be with each of those promises moved, or added as the newest.
+pub fn Plan.with_bookings(self, changed: [Booking]) -> Plan {
   var bookings = @bookings()
-  match bookings.find_where(it => it.number == booking.number) {
-    some(i) => bookings[i] = booking
-    none => bookings.push(booking)
+  for booking in changed {
+    match bookings.find_where(it => it.number == booking.number) {
+      some(i) => bookings[i] = booking
+      none => bookings.push(booking)
+    }
   }
 
   Plan(@stock, bookings)

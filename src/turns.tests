@@ -54,7 +54,7 @@ test "an earliest day is the first on offer, once each family ahead is booked fo
     expect first == offered.first()
     day = first else continue
     expect offered.size == horizon + 1 - day
-    plan = plan.with_booking(Booking { number, slot: Slot { grade: need.grade, day } })
+    plan = plan.with_bookings([Booking { number, slot: Slot { grade: need.grade, day } }])
   }
 }
 
@@ -70,7 +70,7 @@ test "a day is left on offer just when booking it would delay nobody ahead" (
   number = own.map(it => it + 1)
   allowed = fairness.open_days(plan, 99, grade).filter(day => day <= 4 or day == horizon)
   harmless = allowed.filter(day => {
-    after = plan.with_booking(Booking { number: 99, slot: Slot { grade, day } })
+    after = plan.with_bookings([Booking { number: 99, slot: Slot { grade, day } }])
     delays_nobody(of(plan, line), of(after, line.filter(it => it.number != number)), number)
   })
 
@@ -78,7 +78,7 @@ test "a day is left on offer just when booking it would delay nobody ahead" (
 }
 
 // `more` adds to the drawn stock, which seldom has four laptops to spare.
-test "a day is left on offer for several just when booking each in turn would delay nobody" (
+test "a day is offered for several just when each could be booked in turn, and delay nobody" (
   stock: List<(Grade, Soon)>,
   more: [(Grade, Soon); 5],
   promised: List<(Grade, Soon)>,
@@ -89,18 +89,17 @@ test "a day is left on offer for several just when booking each in turn would de
 ) {
   (drawn, line) = (drawn_plan(stock, promised, let_down), line_of(families))
   plan = Plan(drawn.stock + plan_of(more, []).stock, drawn.bookings())
-  allowed =
-    fairness.open_days(plan, 99, grade, count: count).filter(day => day <= 4 or day == horizon)
-  harmless = allowed.filter(day => {
-    var before = copy plan
+  open = fairness.open_days(plan, 99, grade, count: count)
+  left = days_left(plan, line, grade, count, open)
+  for day in [0, 1, 2, 3, 4, horizon] {
+    var before = copy plan, is_fair = true, keeps_turns = true
     for number in 99..99 + count {
-      after = before.with_booking(Booking { number, slot: Slot { grade, day } })
-      if not delays_nobody(of(before, line), of(after, line), none) { return false }
+      after = before.with_bookings([Booking { number, slot: Slot { grade, day } }])
+      is_fair = is_fair and fairness.may_promise(before, after, number)
+      keeps_turns = keeps_turns and delays_nobody(of(before, line), of(after, line), none)
       before = after
     }
 
-    true
-  })
-
-  expect days_left(plan, line, grade, count, allowed) == harmless
+    expect open.has(day) == is_fair and left.has(day) == (is_fair and keeps_turns)
+  }
 }
