@@ -88,17 +88,11 @@ export mutation book(
   family: FamilyDetails,
   laptops: Quantity = one_laptop,
 ) -> Int {
-  // It saves a promise for each laptop, with the terms that were asked for, and leaves every other
-  // promise alone.
+  // It saves a promise for each laptop, with the terms and details that were given, and leaves
+  // every other promise alone.
+  spec wanted = Promise { terms, caseworker_id: user.id, booked_at: (old tx).now }
   claim if succeeds {
-    every number: Int {
-      if result <= number < result + laptops.count {
-        db.promises.row(number) == Promise { terms, caseworker_id: user.id, booked_at: tx.now }
-          and (old db).promises.row(number) is none
-      } else {
-        identical(db.promises.row(number), (old db).promises.row(number))
-      }
-    }
+    has_added(old db, db, result, result + laptops.count, wanted, family)
   }
 
   // So who the family is goes nowhere but in `families`.
@@ -114,16 +108,69 @@ export mutation book(
   spec clock = (old db).local_time((old tx).now)
   claim if succeeds { is_covered_from(db, clock, terms) }
 
-  access.permit(user, :casework)
-  promise = Promise { terms, caseworker_id: user.id, booked_at: tx.now }
-  before = copy db
-  for _ in 0..laptops.count {
-    if not add_promise(copy db, edit db, promise, access.seal(family)) {
-      fail refusal_to_book(before, promise, laptops.count)
+  // The rules judge the change as a whole, after `impact.forget_causes` has edited `setbacks`.
+  // Promises that pass their checks in turn pass them together too.
+  claim if succeeds {
+    every saved: State {
+      if identical(saved, State { ..db, setbacks: saved.setbacks }) {
+        supply.keeps_turns(old db, saved, tx.now, none)
+          and every number in result..result + laptops.count {
+            supply.may_promise(old db, saved, tx.now, number)
+          }
+      }
     }
   }
 
-  next_number(before)
+  access.permit(user, :casework)
+  promise = Promise { terms, caseworker_id: user.id, booked_at: tx.now }
+  (before, first) = (copy db, next_number(db))
+  for number in first..first + laptops.count {
+    invariant number == next_number(db) and has_added(before, db, first, number, promise, family)
+    invariant supply.differs_only_in_promises(before, db)
+    invariant every made in first..number { supply.may_promise(before, db, tx.now, made) }
+    invariant if number == first {
+      identical(db, before)
+    } else {
+      supply.keeps_turns(before, db, tx.now, none) and is_covered_from(db, clock, terms)
+    }
+
+    so_far = copy db
+    if not add_promise(so_far, edit db, promise, access.seal(family)) {
+      fail refusal_to_book(before, promise, laptops.count)
+    }
+
+    proof new_promise_counts(so_far, db, clock, number)
+    if number > first {
+      proof supply.turns_add_up(before, so_far, db, tx.now)
+      proof supply.promises_add_up(before, so_far, db, tx.now, first, number)
+      prove every made in first..number { supply.may_promise(before, db, tx.now, made) } by {
+        supply.promises_add_up(before, so_far, db, tx.now, made, number)
+      }
+    }
+  }
+
+  first
+}
+
+// The numbers from `first` up to `next` are new, and each has that promise and that family.
+spec fn has_added(
+  before: State,
+  after: State,
+  first: Int,
+  next: Int,
+  promise: Promise,
+  family: FamilyDetails,
+) -> Bool {
+  every number: Int {
+    if first <= number < next {
+      before.promises.row(number) is none
+        and after.promises.row(number) == promise
+        and after.families.row(number) == access.seal(family)
+    } else {
+      identical(after.promises.row(number), before.promises.row(number))
+        and identical(after.families.row(number), before.families.row(number))
+    }
+  }
 }
 
 // The family leaves the list in the same change, so only one of two caseworkers can book it.

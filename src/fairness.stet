@@ -81,6 +81,18 @@ pub proof fn a_new_promise_is_covered(
   prove total(promised(after), day, minimum) == total(promised(before), day, minimum) + 1
 }
 
+// Two bookings that each pass the check also pass it as one change.
+pub proof fn checks_add_up(start: Plan, middle: Plan, end: Plan, earlier: Int, later: Int) {
+  require may_promise(start, middle, earlier) and may_promise(middle, end, later)
+  require every day: Day {
+    every minimum: Grade {
+      total(middle.stock, day, minimum) == total(end.stock, day, minimum)
+    }
+  }
+
+  claim may_promise(start, end, earlier) and may_promise(start, end, later)
+}
+
 // Whether that many promises may be made one after another, with the numbers from `first` on. The
 // last is flagged if any is, and none undoes another's harm, so one plan stands for them all.
 fn may_promise_each(plan: Plan, first: Int, slot: Slot, count: Count) -> Bool {

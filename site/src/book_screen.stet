@@ -20,8 +20,9 @@ view BookScreen() at "/promises/new" in Shell {
   var how_many = "1"
   live laptops = Quantity.read(@how_many.trim())
 
-  // An awaited query can't follow a var, so a second one does. For one laptop they're the same call.
-  // Until a new number's days have come, the calendar keeps the last ones and nothing can be booked.
+  // An awaited query can't follow a var, so a second one does. For one laptop they're the same
+  // call. Until a new number's days have come, the calendar keeps the last ones and nothing can be
+  // booked.
   live for_one = await Server.booking.offers()
   live latest = Server.booking.offers(laptops: @laptops else one_laptop)
   live shown = calls.keep_previous(@latest)

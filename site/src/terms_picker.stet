@@ -127,7 +127,11 @@ pub view TermsSummary(offers: Offers, grade: Grade, day: Date?) {
     </p>
   } else {
     <p class="alert" role="status">
-      if offers.laptops == 1 { "Choose a pickup day." } else { "Choose a pickup day for {@laptops}." }
+      if offers.laptops == 1 {
+        "Choose a pickup day."
+      } else {
+        "Choose a pickup day for {@laptops}."
+      }
     </p>
   }
 }
