@@ -14,7 +14,7 @@ Promises:
 - A booking is for 1 to 4 laptops, and makes one promise for each, with consecutive numbers and the same grade, day and details. It makes all of them or none, and never makes them twice, even if its reply is lost or the server stops.
 - Promises that were booked together behave just as if they'd been booked one after another, the lowest number first. So a day is offered and accepted for several laptops exactly when each of those bookings would be, and nothing ties the promises together afterward.
 - A new promise never makes promised laptops outnumber suitable finished ones on any day, even when two caseworkers book together. A suitable laptop has the promised grade or a better one.
-- No booking, move or handover puts another family's promise at risk, or makes one that's at risk wait longer.
+- No booking, move or handover puts another promise at risk, even the same family's, or makes one that's at risk wait longer.
 - A promise at risk still counts as promised, against its day and every later one, and no new booking can take the laptop that it's waiting for. So a family waiting for a grade A laptop that isn't coming can hold back one of a lower grade, until a caseworker moves or cancels their promise.
 - A promise at risk doesn't take the laptop of a newer one that's on track just to be served late. It waits for the first suitable laptop that no promise on track needs, and no older one at risk. So the oldest family can be left with no day while newer ones keep theirs.
 - When supply falls, the newest affected promises are flagged first. A promise is flagged only if it can't be kept along with the older ones that can, or if it was let down.

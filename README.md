@@ -3,7 +3,7 @@
 A charity's pickup book, which gives a family a date while its laptop is still being repaired.
 
 - **Volunteers** record donated laptops, log their work and enter their shifts. The app spends those hours on the oldest laptops first, and charts the finished stock by day.
-- **Caseworkers** choose a minimum grade and book one of the days on offer. They see which promises a canceled shift puts at risk, move them, and hand laptops over. They also keep a waiting list, which gives each family its earliest day in turn. No booking can take that day from a family that's ahead.
+- **Caseworkers** choose a minimum grade and up to four laptops, and book one of the days on offer. Each laptop gets a promise of its own. They see which promises a canceled shift puts at risk, move them, and hand laptops over. They also keep a waiting list, which gives each family its earliest day in turn. No booking can take that day from a family that's ahead.
 - **Coordinators** do both jobs, and let people in. Any coordinator can demote or disable another.
 
 A promise at risk may name a canceled shift. The name says which cancellation flagged the promise, and not that those hours would still rescue it.
@@ -28,7 +28,8 @@ About the forecast and the flags, for any saved laptops, shifts and promises:
 - Every open promise counts, oldest first. Each one that isn't flagged can have a suitable laptop of its own by its day. One is flagged only if it can't be kept along with the older ones that aren't, so the newest are flagged first, or if it's listed as let down (NOTES.md). Keeping that list is only tested.
 - A promise at risk is given the first later day that fits beside the promises on track and the older ones at risk, or none if no day fits. All of those days can be kept together.
 - A booking or a move passes its check exactly when its day is within the next eight weeks, that promise isn't flagged, no other is newly flagged or has to wait longer, and it raises no day's promised total above the suitable finished ones.
-- Booking and moving save the terms that were asked for, and change no other promise. After a booking, the promised laptops that it adds to don't outnumber the suitable finished ones, on its day or any later one.
+- A booking that's accepted adds exactly one promise for each laptop, with consecutive numbers, and with the terms and details that were given. A move saves the terms that were asked for. Neither changes any other promise. After a booking, the promised laptops that it adds to don't outnumber the suitable finished ones, on its day or any later one.
+- Promises that are booked together are checked one after another, on every call. If each passes, they also pass together, so none of them is flagged and nobody else is harmed or delayed.
 
 About the waiting list, for any saved rows:
 - Going down the list, a family's earliest day is the first with room for it after every promise and every family ahead. It has none only if it's paused, or if no day has room. Room means that it, those ahead, the promises on track and the later days of those at risk can each have a laptop in time, and that no promised total it adds to outnumbers the finished laptops. That this is the first day a new promise could have is only tested.
@@ -40,7 +41,7 @@ About every mutation, including any that's added later:
 - None saves a booking, a move or a handover without that check, or the handover's check that no other family is harmed. The mutations run those checks on every call, inside the transaction.
 - None saves a booking without the list's check, which also runs on every call.
 - A family joins at the back of the list and keeps its place. It leaves once, either marked as removed or with exactly one new promise, which has its details.
-- A family collects one finished laptop of at least the promised grade. No laptop goes to two families, or changes afterward.
+- A promise is collected with one finished laptop of at least its grade. No laptop goes to two promises, or changes afterward.
 - A new promise goes to the back of the line, a closed one stays closed, and no promise loses its family.
 - None adds a shift for someone whose saved role doesn't repair, puts anyone on two shifts at once, changes a shift's day or times, or brings back a canceled shift.
 - Only the roles in NOTES.md change laptops, shifts, promises, families, the waiting list and the time zone.
@@ -50,7 +51,7 @@ About the families:
 - For anyone else, replacing all of the families, promised or waiting, changes no reply or refusal of the queries in src/privacy.stet. Those are all that read laptops, shifts, promises or the waiting list, but a new one has to be added by hand.
 
 Where the proofs stop:
-- They take the word of Stet's store, which makes changes one at a time, and of its sign-in. They say nothing of a call that panics, or of how long one takes.
+- They take the word of Stet's store, which makes changes one at a time and saves all of each or none, and of its sign-in. They say nothing of a call that panics, or of how long one takes.
 - Apart from adding a shift, they go by the role that a request arrived with.
 - They start from the workshop's date and time. Working those out from the time zone is only tested.
 - The rules about mutations cover this release's changes, and not rows that another one saved. Of those rows, a new release only checks that nobody is on two shifts at once, and won't start if someone is.
@@ -61,6 +62,7 @@ Only a coordinator can set someone else's name. That's checked on every change, 
 ## What's only tested
 src/supply.tests takes random mixes of bookings, moves, handovers, changes to the waiting list, repairs, canceled shifts, passing time and restarts, on the real server and on a plain model of the rules. It compares the rows on the disk after each step, and covers these:
 - That a valid booking, move or handover is accepted, and which days and laptops are offered, even after days when nothing was saved.
+- That booking several laptops is offered, accepted and saved just as booking them one after another would be, and that the promises then behave the same. src/turns.tests also compares the days on offer with the proved checks.
 - Whether the promises at risk are the reason that a grade has no day, and which days the waiting list takes off offer.
 - That each earliest day is the first that a new promise could have, once those ahead are booked for theirs. src/turns.tests also compares that with the proved check.
 - Who counts as let down, and from when.
@@ -73,8 +75,9 @@ Other tests cover the rest:
 - Why a family has no later day.
 - That each query refuses the roles that it isn't for, and that only a coordinator gives out roles.
 - That a volunteer's own changes tell them nothing about a family, whether it was waiting, corrected, moved, given its laptop or canceled, and that its details stay out of the log. Nor can they tell whether a waiting family is paused. Nothing stops a coordinator from typing a name into a laptop's note.
-- Caseworkers who act together, lost replies, crashes, and screens that are out of date. The simulated races try only a few orders each. test/busy_workshop.py also races bookings on the built server, with 600 laptops.
-- That with those laptops, 300 promises and 500 waiting families, the main screens' queries and a booking each answer within a second.
+- That any number of laptops but 1 to 4 is refused with those limits, from the page or not.
+- Caseworkers who act together, lost replies, crashes, and screens that are out of date. That includes a booking's making all of its promises or none, and never twice. The simulated races try only a few orders each. test/busy_workshop.py also races bookings on the built server, with 600 laptops.
+- That with those laptops, 300 promises and 500 waiting families, the main screens' queries and a booking of one laptop or four each answer within a second.
 - That the screens still answer, and a volunteer can still be disabled, with a true warning, after test/flooded_rota.py has given them 40,000 shifts.
 - Everything on the page.
 
