@@ -155,7 +155,8 @@ def check_bookings_of_four(today):
         for _ in range(count):
             call("laptops/add", details={"model": "Spare", "grade": "a", "donated_on": str(today)}, hours_left=0)
 
-    terms = {"grade": "a", "day": str(today + timedelta(55))}
+    # Once tomorrow is free, no waiting family can move any earlier, so 20 more laptops are all spare.
+    terms = {"grade": "a", "day": str(today + timedelta(1))}
     family = {"name": "n" * 100, "contact": "c" * 200, "note": "n" * 500}
     assert "4 laptops" in timed("booking/book", terms=terms, family=family, laptops=4)
     while terms["day"] not in offered(1):
