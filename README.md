@@ -25,21 +25,24 @@ Open http://127.0.0.1:8081 and sign in with those, as the first coordinator. Set
 ## What's proved
 About the forecast and the flags, for any saved laptops, shifts and promises:
 - A laptop in repair is forecast for the first day when earlier shifts cover its work and that of every older laptop, if that's within eight weeks. Every laptop in the workshop counts, and so does every shift that isn't over or canceled, on its own day and less the work logged on it.
-- Every open promise counts, oldest first. Each one that isn't flagged can have a suitable laptop of its own by its day. One is flagged only if it can't be kept along with the older ones that aren't, so the newest are flagged first, or if it's listed as let down (NOTES.md). Keeping that list is only tested.
+- Every open promise counts. Each one that isn't flagged as at risk can have a suitable laptop of its own by its day, or today if that day has passed.
+- The newest promises are flagged first. One is flagged only if it can't be kept along with the older ones on track, or if it's listed as let down (above). Keeping that list is only tested.
 - A promise at risk is given the first later day that fits beside the promises on track and the older ones at risk, or none if no day fits. All of those days can be kept together.
-- A booking or a move passes its check exactly when its day is within the next eight weeks, that promise isn't flagged, no other is newly flagged or has to wait longer, and it raises no day's promised total above the suitable finished ones.
-- A booking that's accepted adds exactly one promise for each laptop, with consecutive numbers, and with the terms and details that were given. A move saves the terms that were asked for. Neither changes any other promise. After a booking, the promised laptops that it adds to don't outnumber the suitable finished ones, on its day or any later one.
-- Promises that are booked together are checked one after another, on every call. If each passes, they also pass together, so none of them is flagged and nobody else is harmed or delayed.
+
+About booking and moving:
+- A booking or a move is checked for harm. It passes exactly when its day is within the next eight weeks, that promise isn't flagged, no other is newly flagged or has to wait longer, and it raises no day's promised total above the suitable finished laptops.
+- A booking that's accepted adds exactly one promise for each laptop, with consecutive numbers, and with the grade, day and details that were given. A move saves the grade and day that were asked for. Neither changes any other promise.
+- After a booking, there are enough suitable finished laptops for every promised total that it adds to, on its day and each later one.
+- When several laptops are booked together, none of their promises is flagged, and no other family is newly flagged or delayed. That this is the same as booking them one after another is only tested.
 
 About the waiting list, for any saved rows:
-- Going down the list, a family's earliest day is the first with room for it after every promise and every family ahead. It has none only if it's paused, or if no day has room. Room means that it, those ahead, the promises on track and the later days of those at risk can each have a laptop in time, and that no promised total it adds to outnumbers the finished laptops. That this is the first day a new promise could have is only tested.
+- Going down the list, a family's earliest day is the first with room for it after every promise and every family ahead. It has none only if it's paused, or if no day has room. A day has room if the family can have a laptop by then without taking one that's held for those others, or raising a promised total above the finished laptops. That this is the first day a new promise could have is only tested.
 - All of the earliest days can be kept together, along with the promises on track and the later days of those at risk.
 - A booking passes the list's check exactly when no family ahead has a later earliest day than it had, or has lost it.
-- Joining, correcting, pausing, removing or booking a family changes no other entry, and only removing and booking take it off the list.
+- Joining, correcting, pausing, removing or booking a family doesn't reorder, regrade, pause or remove any other. Only the last two take it off the list.
 
-About every mutation, including any that's added later:
-- None saves a booking, a move or a handover without that check, or the handover's check that no other family is harmed. The mutations run those checks on every call, inside the transaction.
-- None saves a booking without the list's check, which also runs on every call.
+About every mutation (a call that saves something), including any that's added later:
+- None saves a booking or a move that fails the check for harm, a booking that fails the list's check, or a handover that flags another promise or makes it wait longer. Those checks run on every call, as part of the save.
 - A family joins at the back of the list and keeps its place. It leaves once, either marked as removed or with exactly one new promise, which has its details.
 - A promise is collected with one finished laptop of at least its grade. No laptop goes to two promises, or changes afterward.
 - A new promise goes to the back of the line, a closed one stays closed, and no promise loses its family.
@@ -47,11 +50,13 @@ About every mutation, including any that's added later:
 - Only the roles in NOTES.md change laptops, shifts, promises, families, the waiting list and the time zone.
 
 About the families:
-- Only two functions can read a saved family, one if it's promised and one if it's waiting, and they refuse everyone but caseworkers and coordinators. The only mutations that reach them, even by way of a query, are the two that correct a family, though a new one in src/promises.stet, src/impact.stet or src/waiting_list.stet has to claim that itself. Those two, booking and joining put the details in no other table of ours.
-- For anyone else, replacing all of the families, promised or waiting, changes no reply or refusal of the queries in src/privacy.stet. Those are all that read laptops, shifts, promises or the waiting list, but a new one has to be added by hand.
+- Only two functions can read a saved family, one if it's promised and one if it's waiting, and they refuse everyone but caseworkers and coordinators.
+- Only the two mutations that correct a family read its saved details. Correcting, booking and joining copy those details to no other table of ours. A new mutation in src/promises.stet, src/impact.stet or src/waiting_list.stet needs a claim of its own.
+- What a query tells a volunteer is the same whoever the families are, and so is a refusal. That covers every query that reads laptops, shifts, promises or the waiting list, but a new one has to be added to src/privacy.stet.
 
 Where the proofs stop:
 - They take the word of Stet's store, which makes changes one at a time and saves all of each or none, and of its sign-in. They say nothing of a call that panics, or of how long one takes.
+- Once a family's name, phone and notes are saved, it's only tested that a change to another family leaves them alone. It's also only tested that a correction, or joining the list, saves what was typed.
 - Apart from adding a shift, they go by the role that a request arrived with.
 - They start from the workshop's date and time. Working those out from the time zone is only tested.
 - The rules about mutations cover this release's changes, and not rows that another one saved. Of those rows, a new release only checks that nobody is on two shifts at once, and won't start if someone is.
