@@ -358,6 +358,69 @@ test "of two who book a waiting family together, the second is told that it has 
   })
 }
 
+// ## A family that changes while a dialog is open
+
+const has_changed = "That wasn't saved, because this has changed since you opened it."
+
+// A B and an A are finished, and Novak waits for a B or better. Returns Cy and Di.
+fn novak_is_waiting() -> (TestClient, TestClient) {
+  ((ann, _), (cy, _), (di, _)) =
+    (invited("ann"), invited("cy", :caseworker), invited("di", :caseworker))
+  _ = (donate(ann, :b, 0), donate(ann, :a, 0), cy.send(joining("Novak", :b)))
+  (cy, di)
+}
+
+fn promised(caseworker: TestClient) -> List<(Int, Grade, Date)> {
+  caseworker.send(Server.promises.open()).map(it => (it.number, it.grade, it.day))
+}
+
+test "a family that has been regraded or paused is booked only once Book is opened afresh"
+    with scenarios, test_tabs {
+  play(() => {
+    (cy, di) = novak_is_waiting()
+    tab = cy.open_tab("/waiting-list/1")
+    tab.click("Book")
+    is_regraded = each(true, false)
+    if is_regraded {
+      _ = di.send(correcting(di, 1, :a, FamilyDetails { name: "Novak" }))
+    } else {
+      di.send(pausing(di, 1, true))
+    }
+
+    wait(5s)
+    tab.click("Book it")
+    expect promised(cy).is_empty() and tab.has_text(css("dialog"), has_changed)
+    expect tab.is_visible("Place 1 on the waiting list")
+
+    tab.click("Not now")
+    tab.click("Book")
+    if is_regraded {
+      expect tab.is_visible("A laptop of grade A, on Monday, March 1, 2027.")
+    } else {
+      tab.click("Monday, March 1, 2027")
+    }
+
+    tab.click("Book it")
+    expect promised(cy) == [(1, if is_regraded { Grade.a } else { Grade.b }, march(1))]
+  })
+}
+
+test "a corrected phone doesn't stop a booking, which is made once even if its reply is lost"
+    with scenarios, test_tabs {
+  play(() => {
+    (cy, di) = novak_is_waiting()
+    tab = cy.open_tab("/waiting-list/1")
+    tab.click("Book")
+    _ = di.send(correcting(di, 1, :b, FamilyDetails { name: "Novak", contact: "555 0199" }))
+    wait(5s)
+    tab.set_network(each(:ok, :lost_reply(1)))
+    tab.click("Book it")
+    wait(45s)
+    expect promised(cy) == [(1, :b, march(1))]
+    expect tab.address() == "/promises/1" and tab.is_visible("555 0199")
+  })
+}
+
 // ## Book a pickup
 
 const list_is_why = "{no_day} The reason is the waiting list, where other families are ahead."
