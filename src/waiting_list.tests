@@ -421,6 +421,47 @@ test "a corrected phone doesn't stop a booking, which is made once even if its r
   })
 }
 
+type Meanwhile = better_grade | lower_grade | pause_or_resume | details | place | earliest_day
+
+// Novak is second on the list, and Di changes something while Cy is deciding. The news reaches Cy's
+// screen first, or else Cy's request is already on its way.
+test "a family leaves the list only with the grade and the pause that the caseworker saw"
+    with scenarios, test_tabs {
+  set_time_limit(2m)
+  play(() => {
+    (_, cy, _) = two_are_waiting()
+    (di, _) = invited("di", :caseworker)
+    cy.send(pausing(cy, 2, each(false, true)))
+    (saw, tab) = (record_of(cy, 2).situation, cy.open_tab("/waiting-list/2"))
+    (opener, confirmer) = each(("Book", "Book it"), ("Remove", "Remove it"))
+    tab.click(opener)
+    if opener == "Book" { tab.click("Tuesday, March 9, 2027") }
+
+    is_on_its_way = each(false, true)
+    if is_on_its_way {
+      tab.set_network(:late_request(1s))
+      tab.click(confirmer)
+    }
+
+    match each(Meanwhile.all) {
+      :better_grade => _ = di.send(correcting(di, 2, :a, FamilyDetails { name: "Novak" }))
+      :lower_grade => _ = di.send(correcting(di, 2, :c, FamilyDetails { name: "Novak" }))
+      :pause_or_resume => di.send(pausing(di, 2, not saw.is_paused))
+      :details => _ = di.send(correcting(di, 2, :b, FamilyDetails { name: "Nowak" }))
+      :place => di.send(removing(di, 1))
+      :earliest_day => di.send(pausing(di, 1, true))
+    }
+
+    now = record_of(di, 2).listed
+    is_as_seen = now.grade == saw.grade and now.is_paused == saw.is_paused
+    wait(5s)
+    if not is_on_its_way { tab.click(confirmer) }
+    expect (di.send(Server.waiting_list.one(2)).waiting is none) == is_as_seen
+    expect promised(di).size == Int(is_as_seen and opener == "Book")
+    expect tab.screen().contains(has_changed) == not is_as_seen
+  })
+}
+
 // ## Book a pickup
 
 const list_is_why = "{no_day} The reason is the waiting list, where other families are ahead."
