@@ -36,6 +36,7 @@ The waiting list:
 - A booking is offered and accepted exactly when it keeps that rule and the rules for promises.
 - Promises come first: a move or a handover is judged without the list, whatever it does to earliest days.
 - A waiting family leaves the list only by being removed, or by getting exactly one promise, which is as new as that booking. Either is final, even if that promise is canceled.
+- A family leaves the waiting list only as the caseworker saw it: with that grade, and paused or not.
 - A waiting family's details are as private as a promised family's.
 
 Laptops and shifts:
@@ -69,5 +70,6 @@ Laptops and shifts:
 - A laptop can be handed over early, if that harms nobody. A handover can't be undone, but a scrapped laptop can be brought back.
 - A family's place counts everyone who is still waiting, paused or not, and so does the overview's number of those who wait. Those that "can be booked" are the ones with an earliest day, though a paused family can be booked too.
 - A waiting family can be booked for any grade and any day that it's offered, even if that delays a family behind it.
+- While a family's grade or pause differs from when "Book" was opened, every press of "Book it" is refused, and the dialog says how the family now stands. A change to its details, place or earliest day stops nothing, and nor does one that has been undone.
 - Once a family is removed from the list, no screen shows its details. Booking it moves them to its promise.
 - Nothing checks whether a family is on the list twice, or already has a promise.

@@ -40,6 +40,7 @@ About the waiting list, for any saved rows:
 - All of the earliest days can be kept together, along with the promises on track and the later days of those at risk.
 - A booking passes the list's check exactly when no family ahead has a later earliest day than it had, or has lost it.
 - Joining, correcting, pausing, removing or booking a family doesn't reorder, regrade, pause or remove any other. Only the last two take it off the list.
+- A family is booked or removed only if it's still waiting, with the grade and the pause that the call says the caseworker saw. That the page sends what they saw is only tested.
 
 About every mutation (a call that saves something), including any that's added later:
 - None saves a booking or a move that fails the check for harm, a booking that fails the list's check, or a handover that flags another promise or makes it wait longer. Those checks run on every call, as part of the save.

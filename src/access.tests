@@ -78,17 +78,19 @@ fn set_up_users(name: Str) -> Customer {
 // two_worlds can't find arguments for all of these by itself.
 fn try_casework(volunteer: TestClient) {
   entry = Seen.of(Situation { number: 4, grade: :c, is_paused: true })
-  promise =
-    Seen.of(Agreement { number: 1, terms: Terms { grade: :a, day: march(6) }, outcome: :open })
+  terms = Terms { grade: :a, day: march(6) }
+  promise = Seen.of(Agreement { number: 1, terms, outcome: :open })
   for call in [
     Server.waiting_list.set_paused(entry, false),
     Server.waiting_list.remove(entry),
     Server.handover.hand_over(promise, 1),
+    Server.booking.move(promise, terms),
+    Server.promises.cancel(promise),
   ] {
     expect volunteer.send(call) fails e and e.kind is :forbidden
   }
 
-  expect volunteer.send(booking_waiting(4, :c, 9)) fails e and e.kind is :forbidden
+  expect volunteer.send(Server.booking.book_waiting(entry, terms)) fails e and e.kind is :forbidden
 }
 
 // This plays a scene twice, changing only a secret, and fails if any route then sends an outsider
@@ -187,7 +189,7 @@ fn keep_a_list(caseworker: TestClient, details: FamilyDetails, is_paused: Bool) 
   _ = caseworker.send(correcting(caseworker, 1, :a, details))
   for _ in 2..=4 { _ = caseworker.send(Server.waiting_list.join(:c, details)) }
   caseworker.send(removing(caseworker, 2))
-  _ = caseworker.send(booking_waiting(3, :c, 9))
+  _ = caseworker.send(booking_waiting(caseworker, 3, :c, 9))
   caseworker.post_call(pausing(caseworker, 4, is_paused))
 }
 

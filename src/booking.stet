@@ -15,6 +15,7 @@ import ./promises { Agreement }
 import ./state { Entry, Family, FamilyDetails, Promise, State, Terms }
 import ./supply
 import ./turns { Need }
+import ./waiting_list { Situation }
 
 // The days that can be promised for laptops of at least that grade, in order, and those that could
 // be but for the waiting list. It's held back if there are none of either, and other promises at
@@ -178,20 +179,22 @@ export mutation book_waiting(
   user: User,
   edit db: State,
   edit tx: Tx,
-  entry: Int,
+  seen: Seen<Situation>,
   terms: Terms,
 ) -> Int {
+  claim if succeeds { seen.value.holds_in(old db) }
   claim if succeeds {
-    db.promises.row(result) == Promise { terms, caseworker_id: user.id, booked_at: tx.now, entry }
+    db.promises.row(result)
+        == Promise { terms, caseworker_id: user.id, booked_at: tx.now, entry: seen.value.number }
       and (old db).promises.row(result) is none
       and db.promises.differs_only_at((old db).promises, result)
-      and db.waiting_list.differs_only_at((old db).waiting_list, entry)
+      and db.waiting_list.differs_only_at((old db).waiting_list, seen.value.number)
   }
 
   spec clock = (old db).local_time((old tx).now)
   claim if succeeds { is_covered_from(db, clock, terms) }
 
-  saved = access.waiting_entry(db, user, entry)
+  (entry, saved) = (seen.value.number, waiting_list.as_seen(db, user, seen))
   sealed = db.waiting_families.get(entry) else panic("a family is saved while it waits")
   (before, number) = (copy db, next_number(db))
   db.waiting_list.put(entry, Entry { ..saved, progress: :booked(number) })

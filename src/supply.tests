@@ -18,7 +18,7 @@ import ./people { invited }
 import ./promises { seen_promise }
 import ./shifts { at }
 import ./state { FamilyDetails, LaptopDetails, Terms }
-import ./waiting_list { booking_waiting, correcting, joining, pausing, removing }
+import ./waiting_list { Situation, correcting, joining, pausing }
 import ./work
 import ./workshop
 
@@ -498,9 +498,20 @@ fn Trial.pause(edit self) {
   )
 }
 
+// Cy's screen may be behind. Returns what it shows of that family, and whether that's still so.
+fn Trial.some_situation(edit self, number: Int) -> (Seen<Situation>, Bool) {
+  entry = copy @model.rows.entries[number - 1]
+  grade = if @rng.chance(0.15) { @one_of(Grade.all) } else { entry.grade }
+  is_paused = entry.is_paused != @rng.chance(0.1)
+  is_current = grade == entry.grade and is_paused == entry.is_paused
+  (Seen.of(Situation { number, grade, is_paused }), is_current)
+}
+
 fn Trial.remove(edit self) {
   number = @rng.choice(@waiting()) else return
-  @attempt(copy @cy, removing(@cy, number), @with_entry(number, it => it.stay = :removed))
+  (seen, is_current) = @some_situation(number)
+  after = @with_entry(number, it => it.stay = :removed)
+  @attempt(copy @cy, Server.waiting_list.remove(seen), if is_current { after } else { none })
 }
 
 // The family may have left the list already.
@@ -515,7 +526,9 @@ fn Trial.book_waiting(edit self) {
     expect @cy.send(asking) fails e and e.message == "That family is no longer waiting."
   }
 
-  @attempt(copy @cy, booking_waiting(number, grade, day), after)
+  (seen, is_current) = @some_situation(number)
+  call = Server.booking.book_waiting(seen, Terms { grade, day: march(day) })
+  @attempt(copy @cy, call, if is_current { after } else { none })
 }
 
 // ## What the server has

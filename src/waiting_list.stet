@@ -50,7 +50,7 @@ export query all(user: User, db: State, now: Now) -> List<ListedFamily> {
 // What a caseworker can change about a family that's waiting.
 pub data Request { grade: Grade, family: FamilyDetails }
 
-// What a caseworker goes by when they pause a family, resume it or remove it.
+// What a caseworker goes by when they book a family, pause it, resume it or remove it.
 pub data Situation { number: Int, grade: Grade, is_paused: Bool }
 
 fn Situation.new(number: Int, entry: Entry) -> Situation {
@@ -125,8 +125,16 @@ export mutation correct(user: User, edit db: State, number: Int, change: Edit<Re
   request
 }
 
+// That family is waiting, with that grade, and is paused just if the situation says so.
+pub spec fn Situation.holds_in(self, db: State) -> Bool {
+  db.waiting_list.row(@number) is some(entry)
+    and entry.progress is :waiting
+    and entry.grade == @grade
+    and entry.is_paused == @is_paused
+}
+
 // Returns the entry that the caseworker saw, if it's still waiting and still as they saw it.
-fn as_seen(db: State, user: User, seen: Seen<Situation>) -> Entry {
+pub fn as_seen(db: State, user: User, seen: Seen<Situation>) -> Entry {
   entry = access.waiting_entry(db, user, seen.value.number)
   seen.check_unchanged(Situation(seen.value.number, entry))
   entry
@@ -146,6 +154,7 @@ export mutation set_paused(user: User, edit db: State, seen: Seen<Situation>, is
 export mutation remove(user: User, edit db: State, seen: Seen<Situation>) {
   claim never uses access.waiting_family
   claim db.waiting_list.differs_only_at((old db).waiting_list, seen.value.number)
+  claim if succeeds { seen.value.holds_in(old db) }
 
   entry = as_seen(db, user, seen)
   db.waiting_list.put(seen.value.number, Entry { ..entry, progress: :removed })

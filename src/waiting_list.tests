@@ -133,8 +133,14 @@ test "a family isn't removed from a screen that's behind" with scenarios {
 
 // ## Booking
 
-pub fn booking_waiting(entry: Int, grade: Grade, day: Int) -> ExportCall<Int> {
-  Server.booking.book_waiting(entry, Terms { grade, day: march(day) })
+pub fn booking_waiting(
+  caseworker: TestClient,
+  number: Int,
+  grade: Grade,
+  day: Int,
+) -> ExportCall<Int> {
+  seen = Seen.of(record_of(caseworker, number).situation)
+  Server.booking.book_waiting(seen, Terms { grade, day: march(day) })
 }
 
 test "a booking is offered and accepted only on the days that those ahead leave" with scenarios {
@@ -153,11 +159,11 @@ test "a booking is offered and accepted only on the days that those ahead leave"
 
     expect cy.send(Server.booking.offers_to_waiting(2)).by_grade[Int(Grade.b)].days
       == march(6).through(march(57))
-    expect cy.send(booking_waiting(2, :b, 5)) fails e
+    expect cy.send(booking_waiting(cy, 2, :b, 5)) fails e
       and e.message
         == "March 5 is held for families ahead on the waiting list. The earliest that's free is March 6."
     expect line(cy) == [("Okafor", 3), ("Novak", 6)]
-    expect cy.send(booking_waiting(2, :b, 6)) == 1 and line(cy) == [("Okafor", 3)]
+    expect cy.send(booking_waiting(cy, 2, :b, 6)) == 1 and line(cy) == [("Okafor", 3)]
     expect cy.send(Server.promises.open()).map(it => (it.family, it.day)) == [("Novak", march(6))]
   })
 }
@@ -173,7 +179,7 @@ test "a family that's paused, or booked for a later day, leaves its day to the n
       expect line(cy) == [("Okafor", 3), ("Novak", 6)]
     }
 
-    _ = cy.send(booking_waiting(1, :b, 9))
+    _ = cy.send(booking_waiting(cy, 1, :b, 9))
     expect line(cy) == [("Novak", 3)] and earliest_days(cy)[1] == march(6)
   })
 }
@@ -182,7 +188,8 @@ test "a promise from the list is as new as its booking, and comes before those w
     with scenarios {
   play(() => {
     (ann, cy, friday) = two_are_waiting()
-    _ = (cy.send(booking_waiting(2, :b, 6)), cy.send(booking_waiting(1, :b, 3)))
+    late_booking = booking_waiting(cy, 1, :b, 9)
+    _ = (cy.send(booking_waiting(cy, 2, :b, 6)), cy.send(booking_waiting(cy, 1, :b, 3)))
     _ = cy.send(joining("Diaz", :b))
     expect line(cy) == [("Diaz", 9)] and ann.send(Server.impact.of_shift(friday)).size == 1
     ann.send(Server.shifts.cancel(friday))
@@ -193,8 +200,7 @@ test "a promise from the list is as new as its booking, and comes before those w
     cy.send(Server.promises.cancel(seen_promise(cy, 2)))
     expect line(cy) == [("Diaz", 9)]
     expect cy.send(Server.booking.offers_to_waiting(1)) fails e and e.kind is :invalid
-    expect cy.send(booking_waiting(1, :b, 9)) fails e
-      and e.message == "That family is no longer waiting."
+    expect cy.send(late_booking) fails e and e.message == "That family is no longer waiting."
   })
 }
 
@@ -205,7 +211,7 @@ test "a family that would take any grade can hold the only A, until it's booked"
     _ = (cy.send(joining("Okafor", :c)), cy.send(joining("Novak", :a)))
     expect line(cy) == [("Okafor", 1), ("Novak", none)]
     expect earliest_days(cy) == [march(3), none, none]
-    _ = cy.send(booking_waiting(1, :c, 3))
+    _ = cy.send(booking_waiting(cy, 1, :c, 3))
     expect line(cy) == [("Novak", 1)]
   })
 }
@@ -214,7 +220,11 @@ test "caseworkers who act together book a family once, and delay nobody ahead" w
   play(() => {
     (_, cy, _) = two_are_waiting()
     team = ["di", "ed", "flo"].map(name => invited(name, :caseworker).0)
-    attempts = [booking_waiting(2, :b, 6), booking_waiting(2, :b, 9), booking("Diaz", :b, 6)]
+    attempts = [
+      booking_waiting(cy, 2, :b, 6),
+      booking_waiting(cy, 2, :b, 9),
+      booking("Diaz", :b, 6),
+    ]
     simulate(only: [], () => {
       replies = tasks.map_index(team.size, i => team[i].post_call(attempts[i]))
       expect replies.count(reply => reply.contains("That family is no longer waiting.")) == 1
@@ -229,7 +239,8 @@ test "a family is waiting or has one promise, even if the server crashes as it's
   set_time_limit(2m)
   play(() => {
     (_, cy, _) = two_are_waiting()
-    _ = simulate(() => cy.post_call(booking_waiting(1, :b, 3)))
+    call = booking_waiting(cy, 1, :b, 3)
+    _ = simulate(() => cy.post_call(call))
     kill()
     start([])
     promised = cy.send(Server.promises.open()).map(it => it.family)
@@ -360,7 +371,8 @@ test "of two who book a waiting family together, the second is told that it has 
 
 // ## A family that changes while a dialog is open
 
-const has_changed = "That wasn't saved, because this has changed since you opened it."
+// Stet says this whether it's the page or the server that notices.
+const has_changed = "because this has changed since you"
 
 // A B and an A are finished, and Novak waits for a B or better. Returns Cy and Di.
 fn novak_is_waiting() -> (TestClient, TestClient) {
@@ -388,10 +400,21 @@ test "a family that has been regraded or paused is booked only once Book is open
     }
 
     wait(5s)
-    tab.click("Book it")
-    expect promised(cy).is_empty() and tab.has_text(css("dialog"), has_changed)
-    expect tab.is_visible("Place 1 on the waiting list")
+    news = if is_regraded {
+      "grade A, and isn't paused"
+    } else {
+      "grade B or better, and is paused"
+    }
 
+    expect tab.texts(css("dialog .warning"))
+      == ["This family now needs {news}. To book it, close this and press Book again."]
+    for _ in 0..2 {
+      tab.click("Book it")
+      wait(5s)
+      expect promised(cy).is_empty() and tab.has_text(css("dialog"), has_changed)
+    }
+
+    expect tab.is_visible("Place 1 on the waiting list")
     tab.click("Not now")
     tab.click("Book")
     if is_regraded {
@@ -400,6 +423,7 @@ test "a family that has been regraded or paused is booked only once Book is open
       tab.click("Monday, March 1, 2027")
     }
 
+    expect tab.count(css("dialog .warning")) == 0
     tab.click("Book it")
     expect promised(cy) == [(1, if is_regraded { Grade.a } else { Grade.b }, march(1))]
   })

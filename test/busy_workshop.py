@@ -106,10 +106,14 @@ def with_days():
     return [it for it in call("waiting_list/all") if it.get("earliest")]
 
 
+def situation(family):
+    return {field: family[field] for field in ["number", "grade", "is_paused"]}
+
+
 def book_waiting(family):
     terms = {"grade": family["grade"], "day": family["earliest"]}
     try:
-        return call("booking/book_waiting", entry=family["number"], terms=terms)
+        return call("booking/book_waiting", seen=situation(family), terms=terms)
     except urllib.error.HTTPError as refusal:
         assert "no longer waiting" in json.load(refusal)["message"]
 
@@ -129,7 +133,7 @@ def check_the_waiting_list():
     last = bookable.pop()
     terms = {"grade": last["grade"], "day": last["earliest"]}
     assert "waiting list" in timed("booking/book", terms=terms, family={"name": "Newcomer"})
-    assert isinstance(timed("booking/book_waiting", entry=last["number"], terms=terms), int)
+    assert isinstance(timed("booking/book_waiting", seen=situation(last), terms=terms), int)
 
     # Two caseworkers reach for each of some families. Everyone else keeps their day.
     chosen = bookable[::10]

@@ -78,6 +78,7 @@ view Decisions(record: WaitingRecord) {
     <BookingDialog
       key={record.listed.number}
       family={record.listed}
+      situation={record.situation}
       on.close={@is_booking = false}
     />
   }

@@ -1,11 +1,12 @@
 // The dialogs that put a family on the waiting list, change what it has asked for, and book it.
+import calls { Seen }
 import editing { Draft }
 import router
 import widgets/dialog { Dialog }
 import widgets/toasts
 import ../../share/grades { Grade }
 import ../../src/booking
-import ../../src/waiting_list { ListedFamily, Request }
+import ../../src/waiting_list { ListedFamily, Request, Situation }
 import ./family_fields { FamilyFields }
 import ./layout { DialogButtons }
 import ./terms_picker { TermsPicker, TermsSummary, chosen_terms }
@@ -70,8 +71,12 @@ view RequestFields(edit request: Draft<Request>) {
   <FamilyFields family={edit @request.family}/>
 }
 
-pub view BookingDialog(family: ListedFamily, on.close) {
+pub view BookingDialog(family: ListedFamily, situation: Situation, on.close) {
   live loaded = Server.booking.offers_to_waiting(family.number)
+
+  // The grade and the day start from the family as it was when this opened, and don't follow it.
+  // allow(unchecked-edit): `calls.deciding_on` would stop only the first press after a change.
+  var seen = Seen.of(situation)
   var grade = family.grade
   var day = family.earliest
   live terms = if @loaded is some(offers) { chosen_terms(offers, @grade, @day) } else { none }
@@ -80,7 +85,7 @@ pub view BookingDialog(family: ListedFamily, on.close) {
     <form
       on.submit={
         chosen = @terms else return
-        number = await Server.booking.book_waiting(family.number, chosen)
+        number = await Server.booking.book_waiting(@seen, chosen)
         toasts.show("The promise is in the book. Let the family know.", kind: :success)
         router.push("/promises/{number}")
       }
@@ -94,6 +99,13 @@ pub view BookingDialog(family: ListedFamily, on.close) {
         <TermsSummary offers={offers} grade={@grade} day={@day}/>
       } else {
         <p class="empty">"Finding days…"</p>
+      }
+      if situation != @seen.value {
+        <p class="alert warning" role="status">
+          "This family now needs {situation.grade.in_a_sentence}, and "
+          if situation.is_paused { "is paused. " } else { "isn't paused. " }
+          "To book it, close this and press Book again."
+        </p>
       }
       <footer>
         <button type="button" on.click={on.close()}>"Not now"</button>
