@@ -1,9 +1,12 @@
-import test_tabs { css }
+import test_tabs { BrowserTab, css, open_blank_tab }
 import time { Date }
 import server/scenarios { TestClient, wait }
+import ./account { sign_in_by_form }
+import ./booking { booking }
 import ./laptops { column_texts, donate, scrap }
 import ./main { march, play }
 import ./people { invited }
+import ./promises { families_at_risk }
 import ./shifts { add_shift }
 
 pub fn log_work(volunteer: TestClient, number: Int, worked: Hours, left: Hours) {
@@ -56,6 +59,57 @@ test "a volunteer logs work until a laptop is finished" with scenarios, test_tab
     expect tab.texts(css(".history strong")) == ["ann worked 2h 30m", "ann worked 1h 15m"]
     expect tab.texts(css(".history .badge")) == ["Finished", "2h left"]
     expect tab.is_visible("New battery")
+  })
+}
+
+// Ann presses "Log work" on L-001, in a browser that's set to that language.
+fn open_log(language: Str) -> BrowserTab {
+  tab = open_blank_tab()
+  tab.set_language(language)
+  tab.visit("/laptops/1")
+  sign_in_by_form(tab, "ann", "a-password")
+  tab.click("Log work")
+  tab
+}
+
+// The minutes worked and the minutes left of each entry for L-001, newest first.
+fn logged(client: TestClient) -> List<(Int, Int)> {
+  client.send(Server.work.history(1)).map(it => (it.minutes_worked, it.minutes_left))
+}
+
+test "hours that are typed with a decimal comma come off the laptop" with scenarios, test_tabs {
+  play(() => {
+    ((ann, _), (cy, _)) = (invited("ann"), invited("cy", :caseworker))
+    _ = (donate(ann, :b, 3), add_shift(ann, 1, 3), cy.send(booking("Okafor", :b, 2)))
+    wait(2h + 30m)
+    tab = open_log("de-DE")
+    (worked, left, minutes) = each(
+      ("1,5", "", (90, 90)),
+      ("1.5", "", (90, 90)),
+      ("0,25", "", (15, 165)),
+      ("1,5", "2", (90, 120)),
+    )
+
+    tab.type("Hours you worked", worked)
+    if left != "" { tab.type("Hours of work left", left) }
+    tab.click("Log it")
+    expect logged(ann) == [minutes]
+    expect families_at_risk(cy).is_empty() == (left == "")
+  })
+}
+
+test "in English a comma is refused, and a full-width digit comes off the laptop"
+    with scenarios, test_tabs {
+  play(() => {
+    (ann, _) = invited("ann")
+    _ = donate(ann, :b, 3)
+    tab = open_log("en-US")
+    tab.type("Hours you worked", "1,5")
+    tab.click("Log it")
+    expect logged(ann).is_empty() and tab.count(css(".field-error")) == 1
+    tab.type("Hours you worked", "１")
+    tab.click("Log it")
+    expect logged(ann) == [(60, 120)]
   })
 }
 
