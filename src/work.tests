@@ -113,6 +113,63 @@ test "in English a comma is refused, and a full-width digit comes off the laptop
   })
 }
 
+// A browser's language, and the zero and the decimal mark that someone might type in it.
+table Writing  | language: Str | zero: Char | mark: Str {
+  english      | "en-US"       | '0'        | "."
+  full_width   | "en-US"       | '０'       | "．"
+  stray_comma  | "en-US"       | '0'        | ","
+  german       | "de-DE"       | '0'        | ","
+  german_point | "de-DE"       | '0'        | "."
+  french       | "fr-FR"       | '0'        | ","
+  japanese     | "ja-JP"       | '０'       | "."
+  arabic       | "ar-EG"       | '٠'        | "٫"
+  persian      | "fa-IR"       | '۰'        | "٫"
+}
+
+fn Writing.spell(self, plain: Str) -> Text {
+  var spelled = ""
+  for c in plain.chars {
+    if c.to_digit(10) is some(digit) {
+      spelled.push_char(Char.of(Int(@zero) + digit) else never)
+    } else if c == '.' {
+      spelled.add(@mark)
+    } else {
+      spelled.push_char(c)
+    }
+  }
+
+  spelled
+}
+
+test "however hours are written, those that are saved as worked come off the laptop"
+    with scenarios, test_tabs {
+  play(() => {
+    (ann, _) = invited("ann")
+    _ = donate(ann, :b, 12)
+    writing = each(Writing.all)
+    tab = open_log(writing.language)
+
+    // The last is more than the laptop has left by then.
+    var left = 12 * 60
+    for (amount, worked) in [
+      ("0", 0), ("1", 60), ("0.25", 15), (" 1.5 ", 90), ("02.75", 165), ("1.50", 90),
+      ("10.25", 615),
+    ] {
+      tab.type("Hours you worked", "3")
+      tab.type("Hours you worked", writing.spell(amount))
+      before = logged(ann)
+      tab.click("Log it")
+      if writing is :stray_comma and amount.has('.') {
+        expect logged(ann) == before and tab.count(css(".field-error")) == 1
+      } else {
+        left = max(0, left - worked)
+        expect logged(ann) == [(worked, left)] + before
+        if left > 0 { tab.click("Log work") }
+      }
+    }
+  })
+}
+
 test "work that's logged during a shift isn't counted twice" with scenarios {
   play(() => {
     ((ann, _), (bo, _)) = (invited("ann"), invited("bo"))
