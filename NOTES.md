@@ -42,13 +42,14 @@ The waiting list:
 Laptops and shifts:
 - Shift hours go to the oldest laptops first.
 - A laptop counts from the day after the shift that finishes it, or from the moment that someone records it as finished.
+- Unless the volunteer types the hours left, they're what the laptop had less the hours that are saved as worked, and never below 0.
 - Nobody is on two shifts at once.
 - A shift's day and times never change, and one that was canceled stays canceled.
 - The page asks before it disables someone or changes their role, if that would cancel any shifts. If nothing else changes meanwhile, its two numbers are exactly what confirming does: the shifts canceled, and the promises that go from on track to at risk.
 - A laptop that has been handed over can't be changed.
 
 ## Other rules that you'd notice
-- The grades are A, B and C, and A is the best. Hours of work are entered in quarters of an hour, up to 100.
+- The grades are A, B and C, and A is the best. Hours of work are entered in quarters of an hour, up to 100. They can be written as the browser's language writes them, so 1,5 is an hour and a half in German, and is refused in English.
 - The oldest laptop is the one that was donated first, and then the one that was recorded first. A donation can't be dated in the future.
 - The forecast, and so the offered dates, reach eight weeks ahead. A shift can be entered up to a year ahead, and can repeat weekly from there for up to 12 weeks.
 - There's no limit on one person's shifts. They all go to the Shifts screen, canceled or not, until their week has passed.

@@ -10,11 +10,6 @@ pub fn to_minutes(hours: Hours) -> Int {
   hours.units / 25 * 15
 }
 
-// Reads what has been typed in a field for hours.
-pub fn read_minutes(typed: Str) -> Int? {
-  to_minutes(try Hours.of(try Hundredths.read(typed.trim())))
-}
-
 // Writes whole quarters of an hour as a person would type them.
 pub fn as_typed(minutes: Int) -> Text {
   "{minutes / 60}{["", ".25", ".5", ".75"][minutes % 60 / 15]}"
@@ -26,6 +21,6 @@ pub fn text(minutes: Int) -> Text {
   if minutes < 60 { "{minutes}m" } else { "{minutes / 60}h {minutes % 60}m" }
 }
 
-expect read_minutes("1.25") == 75 and read_minutes("1.1") is none
+expect to_minutes(1.25) == 75 and Hours.of(1.1) is none
 expect [as_typed(0), as_typed(90), as_typed(105)] == ["0", "1.5", "1.75"]
 expect [text(0), text(45), text(120), text(150)] == ["0h", "45m", "2h", "2h 30m"]

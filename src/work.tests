@@ -170,6 +170,30 @@ test "however hours are written, those that are saved as worked come off the lap
   })
 }
 
+test "the hours left follow a colleague's work and a corrected amount, until they're typed"
+    with scenarios, test_tabs {
+  play(() => {
+    ((ann, _), (bo, _)) = (invited("ann"), invited("bo"))
+    _ = donate(ann, :b, 5)
+    tab = open_log("de-DE")
+    tab.type("Hours you worked", "1,1")
+    tab.click("Log it")
+    expect tab.is_visible("Enter 0 to 100 hours, in quarters such as 1.25.")
+    expect tab.value("Hours you worked") == "1,1" and tab.value("Hours of work left") == "5"
+
+    tab.type("Hours you worked", "1,5")
+    log_work(bo, 1, 1, 4)
+    wait(5s)
+    tab.click("Log it")  // This is stopped, since the laptop has changed.
+    expect logged(ann) == [(60, 240)] and tab.value("Hours of work left") == "2.5"
+
+    tab.type("Hours of work left", "3")
+    tab.type("Hours you worked", "0,5")
+    tab.click("Log it")
+    expect logged(ann) == [(30, 180), (60, 240)] and tab.texts(css("#notices *")).is_empty()
+  })
+}
+
 test "work that's logged during a shift isn't counted twice" with scenarios {
   play(() => {
     ((ann, _), (bo, _)) = (invited("ann"), invited("bo"))

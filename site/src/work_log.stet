@@ -2,7 +2,7 @@
 import calls
 import locale
 import widgets/dialog { Dialog }
-import ../../share/hours
+import ../../share/hours { Hours }
 import ../../share/labels
 import ../../src/laptops { Condition }
 import ../../src/work { ListedWork }
@@ -36,7 +36,10 @@ pub view WorkHistory(entries: List<ListedWork>, time_zone: Str) {
 
 pub view LogWorkDialog(laptop: Condition, on.close) {
   live decision = calls.deciding_on(laptop)
-  var minutes_worked = 0
+
+  // The field is tied to this, so that it's read just as the form reads it, in any language.
+  var worked: Hours? = none
+  live minutes_worked = @worked.map(it => hours.to_minutes(it)) else 0
 
   // This is only the field's default, so it stops following once the person types there.
   live suggestion = hours.as_typed(max(0, laptop.minutes_left - @minutes_worked))
@@ -54,9 +57,9 @@ pub view LogWorkDialog(laptop: Condition, on.close) {
           label="Hours you worked"
           name="hours_worked"
           inputmode="decimal"
+          value={edit @worked}
           required
           autofocus
-          on.input={@minutes_worked = hours.read_minutes(value) else 0}
         />
         <Field
           label="Hours of work left"
