@@ -583,3 +583,55 @@ test "the waiting list takes a family once, whatever the number" with scenarios,
     expect not tab.is_visible(how_many)
   })
 }
+
+// ## Coming back to the form
+
+// The numbers of the promises that are just as `fill_in_okafor` asks.
+fn okafors_promises(caseworker: TestClient) -> List<Int> {
+  open_numbers(caseworker).filter(number => {
+    record = caseworker.send(Server.promises.one(number))
+    record.family == okafor and record.agreement.terms == Terms { grade: :b, day: march(3) }
+  })
+}
+
+test "Back returns to an unsent booking, and not to one that was saved" with scenarios, test_tabs {
+  play(() => {
+    cy = six_on_the_shelf()
+    tab = cy.open_tab("/promises/new")
+    fill_in_okafor(tab)
+    tab.type(how_many, "3")
+    tab.click(css("nav a", text: "Waiting list"))
+    tab.back()
+    expect tab.value(how_many) == "3" and tab.value("Family's name") == okafor.name
+    expect typed_family(tab) == okafor and tab.texts(css("#notices *")).is_empty()
+    expect summary(tab) == "3 laptops of grade B or better, on Wednesday, March 3, 2027."
+
+    tab.click("Book it")
+    expect okafors_promises(cy) == [1, 2, 3]
+    tab.back()
+    expect tab.value(how_many) == "1" and summary(tab) == "Choose a pickup day."
+    expect ["Family's name", "Phone or email", "Notes"].all(it => tab.value(it) == "")
+  })
+}
+
+test "after Back, a day that has gone off offer can't be booked, and no other is chosen"
+    with scenarios, test_tabs {
+  play(() => {
+    tab = six_on_the_shelf().open_tab("/promises/new")
+    fill_in_okafor(tab)
+    tab.type(how_many, "3")
+    tab.click(css("nav a", text: "Waiting list"))
+    (di, _) = invited("di", :caseworker)
+    _ = di.send(booking("Novak", :b, 2, count: 4))
+    wait(each(0s, 5s))
+    tab.back()
+    expect tab.value(how_many) == "3" and tab.value("Family's name") == okafor.name
+    expect typed_family(tab) == okafor and tab.is_disabled("Book it")
+    expect summary(tab) == "Wed, Mar 3 isn't free for 3 laptops of this grade. Choose another day."
+    expect tab.attribute("B or better", "aria-pressed") == "true"
+
+    tab.type(how_many, "2")
+    tab.click("Book it")
+    expect okafors_promises(di) == [5, 6]
+  })
+}
