@@ -635,3 +635,77 @@ test "after Back, a day that has gone off offer can't be booked, and no other is
     expect okafors_promises(di) == [5, 6]
   })
 }
+
+// All that "Book a pickup" holds. The summary names the chosen day, even if it's off offer.
+fn entries(tab: BrowserTab) -> List<Text> {
+  typed = [how_many, "Family's name", "Phone or email", "Notes"].map(it => tab.value(it))
+  typed
+    + tab.texts(css(".choice[aria-pressed=true] strong, .date[aria-pressed=true]"))
+    + [summary(tab)]
+}
+
+type Trip =
+  | a_look
+  | two_screens
+  | back_and_forward
+  | a_long_time
+  | a_colleagues_change
+  | a_save
+  | a_booking
+
+// Leaves "Book a pickup", and returns through the browser's history.
+fn Trip.make(self, tab: BrowserTab, colleague: TestClient) {
+  if self is :back_and_forward {
+    tab.back()
+    return tab.forward()
+  }
+
+  tab.click(css("nav a", text: "Waiting list"))
+  match self {
+    :a_look | :back_and_forward => {}
+    :two_screens => {
+      tab.click("Haddad")
+      tab.back()
+    }
+    :a_long_time => wait(10m)
+    :a_colleagues_change => _ = colleague.send(booking("Novak", :b, 1))
+    :a_save => {
+      tab.click("Add a family")
+      tab.type("Family's name", "Diaz")
+      tab.type("Notes", "3")
+      tab.click("Add to the list")
+    }
+    :a_booking => {
+      for label in ["Haddad", "Book", "Book it"] { tab.click(label) }
+      for _ in 0..2 { tab.back() }
+    }
+  }
+
+  tab.back()
+  wait(5s)
+}
+
+test "whatever was entered in Book a pickup is there after each trip through the history"
+    with scenarios, test_tabs {
+  set_time_limit(5m)
+  play(() => {
+    cy = six_on_the_shelf()
+    _ = cy.send(joining("Haddad", :b))
+    tab = cy.open_tab("/promises")
+    tab.click("Book a pickup")
+    if each(true, false) { tab.click("B or better") }
+    if each(true, false) { tab.click("Wednesday, March 3, 2027") }
+    if each(true, false) {
+      tab.type("Family's name", okafor.name)
+      tab.type("Phone or email", okafor.contact)
+      tab.type("Notes", okafor.note)
+    }
+
+    if each(some("3"), some("5"), none) is some(number) { tab.type(how_many, number) }
+    left = entries(tab)
+    for trip in Trip.all {
+      trip.make(tab, cy)
+      expect (trip, entries(tab)) == (trip, left) and tab.texts(css("#notices *")).is_empty()
+    }
+  })
+}
