@@ -1,7 +1,8 @@
 import calls { Edit, ExportCall }
 import tasks
-import test_tabs { BrowserTab, becomes_true, css }
+import test_tabs { BrowserTab, becomes_true, css, open_tab }
 import server/scenarios { TestClient, kill, start, wait }
+import ./account { sign_in_by_form }
 import ./handover { handing }
 import ./impact
 import ./laptops { column_texts, donate, scrap }
@@ -460,7 +461,8 @@ test "one form books three laptops, and then starts at one again" with scenarios
   })
 }
 
-test "the number starts at one after a reload, a link or a save" with scenarios, test_tabs {
+test "the number, the grade and the day start afresh after a reload, a link or a save"
+    with scenarios, test_tabs {
   play(() => {
     tab = six_on_the_shelf().open_tab("/promises/new")
     fill_in_okafor(tab)
@@ -477,7 +479,8 @@ test "the number starts at one after a reload, a link or a save" with scenarios,
       }
     }
 
-    expect tab.value(how_many) == "1"
+    expect tab.value(how_many) == "1" and summary(tab) == "Choose a pickup day."
+    expect tab.attribute("Any grade", "aria-pressed") == "true"
   })
 }
 
@@ -633,6 +636,41 @@ test "after Back, a day that has gone off offer can't be booked, and no other is
     tab.type(how_many, "2")
     tab.click("Book it")
     expect okafors_promises(di) == [5, 6]
+  })
+}
+
+test "a form that's saved after its screen was left doesn't come back" with scenarios, test_tabs {
+  play(() => {
+    cy = six_on_the_shelf()
+    tab = cy.open_tab("/promises/new")
+    blank = entries(tab)
+    fill_in_okafor(tab)
+    tab.type(how_many, "3")
+    tab.set_network(each(:late_reply(1s), :lost_reply(1)))
+    tab.click("Book it")
+    tab.click(css("nav a", text: "Waiting list"))
+    wait(45s)
+    tab.back()
+    expect okafors_promises(cy) == [1, 2, 3] and entries(tab) == blank
+  })
+}
+
+test "Back doesn't show an unsent booking to a volunteer who signs in next"
+    with scenarios, test_tabs {
+  play(() => {
+    _ = six_on_the_shelf()
+    tab = open_tab("/promises/new")
+    sign_in_by_form(tab, "cy", "a-password")
+    fill_in_okafor(tab)
+    for link in ["Waiting list", "Laptops"] { tab.click(css("nav a", text: link)) }
+    tab.click("Sign out")
+    sign_in_by_form(tab, "ann", "a-password")
+    while tab.address() != "/promises/new" {
+      tab.back()
+      expect not tab.screen().contains(okafor.name) and not tab.screen().contains(okafor.note)
+    }
+
+    expect tab.has_text(css("h1"), "Only caseworkers and coordinators")
   })
 }
 

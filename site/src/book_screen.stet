@@ -16,8 +16,19 @@ import ./waiting_forms
 
 type Choice = book | join
 
+// These are outside the view, whose vars start over at Back. Stet brings back the family's details
+// by itself, but only if no click has changed a var of the view.
+var how_many = "1"
+var grade = Grade.c
+var day: Date? = none
+
+fn forget_choices() { (@how_many, @grade, @day) = ("1", :c, none) }
+
 view BookScreen() at "/promises/new" in Shell {
-  var how_many = "1"
+  task start_afresh {
+    if router.arrival is :pushed | :replaced { forget_choices() }
+  }
+
   live laptops = Quantity.read(@how_many.trim())
 
   // An awaited query can't follow a var, so a second one does. For one laptop they're the same
@@ -29,8 +40,6 @@ view BookScreen() at "/promises/new" in Shell {
   live offers = @shown.value else @for_one
   live is_current = @offers.laptops == @laptops?.count
 
-  var grade = Grade.c
-  var day: Date? = none
   var family = Draft<FamilyDetails>.blank()
   live terms = if @is_current { chosen_terms(@offers, @grade, @day) } else { none }
 
@@ -76,6 +85,7 @@ view BookScreen() at "/promises/new" in Shell {
         on.submit={
           address = (await save(form)) else return
           form.reset()
+          forget_choices()
           router.push(address)
         }
       >
