@@ -97,26 +97,30 @@ class Chromium:
         self.send("Page.navigate", url=URL + path)
         self.wait_for(f"location.pathname == {json.dumps(path)} && document.readyState == 'complete'")
 
-    def click(self, target):
-        """The target is the label or the first line of a control, or else a CSS selector."""
-        time.sleep(0.8)  # The page drops a click on a control that has only just moved there.
-        x, y = self.wait_for(f"""(target => {{
+    def focus(self, target):
+        """The target is a control's label, or else a CSS selector. Returns where its middle is."""
+        return self.wait_for(f"""(target => {{
           const scope = document.querySelector("dialog[open]") ?? document
           const name = it => it.ariaLabel ?? it.innerText.trim().split("\\n")[0]
           const named = [...scope.querySelectorAll("a, button, label")].find(it => name(it) == target)
           const found = named?.control ?? named ?? scope.querySelector(target)
           if (!found || found.disabled) return null
-          found.scrollIntoView({{ block: "center" }})
+          found.focus()
+          found.select?.()
           const box = found.getBoundingClientRect()
           return [box.x + box.width / 2, box.y + box.height / 2]
         }})({json.dumps(target)})""")
+
+    def click(self, target):
+        self.focus(target)
+        time.sleep(0.8)  # The page drops a click on a control that has only just moved there.
+        x, y = self.focus(target)
         for kind in ["mousePressed", "mouseReleased"]:
             self.send("Input.dispatchMouseEvent", type=kind, x=x, y=y, button="left", clickCount=1)
 
     def type(self, target, text):
         """Replaces what's in a field, and leaves it there long enough for Chromium to take note."""
-        self.click(target)
-        self.wait_for("document.activeElement.select() ?? true")
+        self.focus(target)
         for key in text:
             self.send("Input.dispatchKeyEvent", type="keyDown", key=key, text=key)
             self.send("Input.dispatchKeyEvent", type="keyUp", key=key)
@@ -147,7 +151,7 @@ def do_casework(tab, day):
     """Returns what mustn't be kept."""
     tab.type(SEARCH, "Okafor")
     tab.click("Waiting list")
-    tab.wait_for_text("Haddad")
+    tab.wait_for_text("Add a family")
     tab.type(SEARCH, "Haddad")
 
     tab.click("Promises")
@@ -162,8 +166,42 @@ def do_casework(tab, day):
         tab.click(label)
     tab.type("Notes", "Ask for the aunt")
     tab.click("Save")
-    tab.wait_for_text("Ask for the aunt")
+    tab.wait_for_text("Notes\nAsk for the aunt")
     return ["Okafor", "Haddad", "Novak", "Lives at the shelter", "Ask for the aunt"]
+
+
+def type_everywhere(tab):
+    """Types in every field for a family, and leaves each form in another way. Returns all that it typed."""
+    typed = []
+
+    def type_in(where, *fields):
+        for field in fields:
+            typed.append(f"Private {len(typed)} {where}")
+            tab.type(field, typed[-1])
+
+    details = ["Family's name", "Phone or email", "Notes"]
+    tab.click("Edit details")
+    type_in("corrected on the list", *details)
+    tab.click("Save")
+    tab.click("Waiting list")
+    tab.click("Add a family")
+    type_in("added", *details)
+    tab.click("Add to the list")
+
+    tab.click("Promises")
+    tab.click("Closed")
+    tab.wait_for_text("No promises have been collected")
+    type_in("closed promises", SEARCH)
+    tab.visit("/promises/1")
+    tab.click("Edit details")
+    type_in("left open", *details)
+    tab.visit("/promises/new")
+    type_in("unsent", *details)
+    tab.click("Waiting list")
+    tab.wait_for_text("Add a family")
+    tab.wait_for("history.back() ?? true")
+    tab.wait_for(f"document.querySelector('textarea')?.value == {json.dumps(typed[-1])}")
+    return typed
 
 
 def files_with(text):
@@ -180,7 +218,7 @@ def run(tab):
     tab.type("Password", PASSWORD)
     tab.click("Sign in")
     tab.wait_for_text("Okafor")
-    private = do_casework(tab, today + timedelta(2))
+    private = do_casework(tab, today + timedelta(2)) + type_everywhere(tab)
 
     # A search of laptops is left to Chromium, which shows that this script can find what it keeps.
     tab.click("Laptops")
