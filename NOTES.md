@@ -7,6 +7,7 @@ None.
 Who may see and do what:
 - Someone who has just joined sees nothing until a coordinator gives them a role.
 - Volunteers record laptops and the work on them, and enter and cancel their own shifts. They see how many laptops are promised for each day, but never a family's name, contact details or notes. Of the waiting list they see just how many wait for each grade, paused or not.
+- Volunteers don't see a family's details at the same computer either. Nothing that's typed in those details, or in a search of families, is left in the browser's files. README.md says where that stops.
 - Caseworkers book, move and cancel any promise, keep the waiting list, and hand laptops over. They see the laptops and the shifts, and can't otherwise change them.
 - Coordinators do all of that, and also cancel anyone's shift, give out roles and set the time zone.
 

@@ -87,6 +87,16 @@ Other tests cover the rest:
 - That the screens still answer, and a volunteer can still be disabled, with a true warning, after test/flooded_rota.py has given them 40,000 shifts.
 - Everything on the page.
 
+## On a shared computer
+The page doesn't store what's typed in a family's details or in a search of families, and asks the browser not to. A scene checks that for every field on Promises, the waiting list and their dialogs. test/shared_computer.py types in each of them in a new Chromium profile, signs out, closes it, and finds none of that text in any of the profile's files.
+
+Where that stops:
+- It was checked only in Chromium 156 on Linux, headless and with its default settings. The script is skipped on a machine without Chromium. Another browser or version may ignore the request, and an extension, a spelling service or a keyboard can keep text anyway.
+- The script looks for plain text, so it wouldn't find any that's compressed or encrypted. It doesn't look outside the profile, as in swap, crash reports or the clipboard.
+- Other fields aren't covered, so a name that's typed in a search of laptops, or in the address bar, can be kept.
+- Nothing erases what a browser kept under an earlier release. Clear its history and its form data once, or start a new profile.
+- An open tab has families in its memory until the caseworker signs out. A separate account on the computer for each person is safer than any of this.
+
 ## Finding your way
 - src/state.stet has the saved data, src/rules.stet has what every change must follow, and src/access.stet says who may do what.
 - The arithmetic is in src/forecast.stet, coverage.stet, plan.stet, fairness.stet and turns.stet, in that order, and supply.stet feeds it. let_down.stet remembers which promises are too late to keep. meaning.stet says what the saved rows mean, and it, matching.stet and privacy.stet are only for proofs.

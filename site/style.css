@@ -24,6 +24,7 @@ form > p { margin-block: 0 }
 .fields { display: grid; grid-template-columns: repeat(auto-fit, minmax(7.5rem, 1fr)); gap: 1rem; align-items: start }
 .narrow-form { max-width: 30rem }
 .narrow-form input { width: 100% }
+.private-search { display: block; max-width: none }
 dialog.roomy { width: 38rem }
 
 /* A grade has the same color wherever it's shown, and a better grade stands out more. */

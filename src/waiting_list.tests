@@ -276,6 +276,7 @@ test "the list shows each family and its earliest day, and can be searched and n
     ]
 
     tab.type(css("input[type=search]"), each("diaz", "0142", "children"))
+    tab.press("enter")
     wait(1s)
     expect column_texts(tab, 1) == ["3"] and tab.address() == "/waiting-list"
     tab.type(css("input[type=search]"), "")

@@ -127,6 +127,10 @@ class Chromium:
         self.wait_for(f"document.activeElement.value == {json.dumps(text)}")
         time.sleep(0.5)
 
+    def press_enter(self):
+        self.send("Input.dispatchKeyEvent", type="keyDown", key="Enter", text="\r", windowsVirtualKeyCode=13)
+        self.send("Input.dispatchKeyEvent", type="keyUp", key="Enter", windowsVirtualKeyCode=13)
+
     def close(self):
         self.session = {}
         self.send("Browser.close")
@@ -192,6 +196,7 @@ def type_everywhere(tab):
     tab.click("Closed")
     tab.wait_for_text("No promises have been collected")
     type_in("closed promises", SEARCH)
+    tab.press_enter()
     tab.visit("/promises/1")
     tab.click("Edit details")
     type_in("left open", *details)

@@ -7,6 +7,7 @@ import ../../src/promises { ListedPromise }
 import ./at_risk { AtRisk }
 import ./badges { GradeBadge, StatusBadge }
 import ./days
+import ./family_fields { PrivateSearch }
 import ./layout { Shell }
 
 type Part = open | closed
@@ -60,8 +61,7 @@ view PromiseTable(rows: List<ListedPromise>?, empty: Str) {
   ]
   live table = data_table.table(rows, promise => "{promise.number}", @columns)
 
-  // A search may have a family's name in it, and volunteers may use the same computer.
-  <div data-never-store="">
+  <PrivateSearch>
     <DataTable table={@table} label="Promises" empty={empty}>
       view cell(promise, field) {
         match field {
@@ -79,5 +79,5 @@ view PromiseTable(rows: List<ListedPromise>?, empty: Str) {
         }
       }
     </DataTable>
-  </div>
+  </PrivateSearch>
 }

@@ -4,6 +4,7 @@ import locale
 import extra/data_table { DataTable, column }
 import ../../src/waiting_list { ListedFamily }
 import ./badges { EarliestDay, GradeBadge }
+import ./family_fields { PrivateSearch }
 import ./layout { Shell }
 import ./waiting_forms { JoinDialog }
 
@@ -50,8 +51,7 @@ view FamilyTable(rows: List<ListedFamily>, empty: Str, children: view()) {
   ]
   live table = data_table.table(rows, it => "{it.number}", @columns)
 
-  // A search may have a family's name in it, and volunteers may use the same computer.
-  <div data-never-store="">
+  <PrivateSearch>
     <DataTable table={@table} label="Waiting list" empty={empty}>
       view filters() { children() }
       view cell(it, field) {
@@ -65,5 +65,5 @@ view FamilyTable(rows: List<ListedFamily>, empty: Str, children: view()) {
         }
       }
     </DataTable>
-  </div>
+  </PrivateSearch>
 }
