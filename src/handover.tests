@@ -7,6 +7,7 @@ import ./laptops { donate, scrap }
 import ./main { play }
 import ./people { invited }
 import ./promises { families_at_risk, seen_promise }
+import ./shifts { add_shift }
 import ./work { log_work }
 
 pub fn handing(caseworker: TestClient, number: Int, laptop: Int) -> ExportCall<()> {
@@ -72,5 +73,26 @@ test "two caseworkers reach for one laptop, and only one family gets it" with sc
       expect replies.count(reply => reply.status() == 200) == 1
       expect replies.count(reply => reply.contains("L-001 has gone to another family.")) == 1
     })
+  })
+}
+
+test "a family with two promises and one laptop isn't told that it's another family's"
+    with scenarios, test_tabs {
+  play(() => {
+    ((ann, _), (cy, _)) = (invited("ann"), invited("cy", :caseworker))
+    (_, _, friday) = (donate(ann, :b, 0), donate(ann, :b, 3), add_shift(ann, 5, 3))
+    _ = cy.send(booking("Okafor", :b, 6, count: 2))
+    ann.send(Server.shifts.cancel(friday))
+    tab = cy.open_tab("/promises/2")
+    expect tab.has_text(
+      css(".alert"),
+      "The only suitable laptop in the forecast is held for another promise.",
+    )
+
+    tab.click("Hand over")
+    expect tab.is_visible("1 finished laptop is held for other promises.")
+    expect cy.send(handing(cy, 2, 1)) fails e and e.message == "Another promise depends on L-001."
+    cy.send(handing(cy, 1, 1))
+    expect cy.send(handing(cy, 2, 1)) fails e and e.message == "L-001 has gone to another promise."
   })
 }
