@@ -96,3 +96,45 @@ test "a family with two promises and one laptop isn't told that it's another fam
     expect cy.send(handing(cy, 2, 1)) fails e and e.message == "L-001 has gone to another promise."
   })
 }
+
+// Each line of the screens about one promise, and what handing it each laptop is refused with.
+fn all_that_is_said(caseworker: TestClient, number: Int, laptops: Int) -> List<Text> {
+  var said = List<Text>()
+  tab = caseworker.open_tab("/")
+  for address in ["/", "/promises", "/promises/{number}"] {
+    tab.visit(address)
+    said.extend(tab.texts(css("main :is(p, span, small)")))
+  }
+
+  for button in ["Hand over", "Move", "Cancel promise"] {
+    tab.click(button)
+    said.extend(tab.texts(css("dialog p")))
+    tab.reload()
+  }
+
+  for label in 1..=laptops {
+    _ = caseworker.send(handing(caseworker, number, label)) catch e { said.push(copy e.message) }
+  }
+
+  said
+}
+
+test "a laptop that's held or has gone is said to be another promise's, whoever that's for"
+    with scenarios, test_tabs {
+  play(() => {
+    ((ann, _), (cy, _)) = (invited("ann"), invited("cy", :caseworker))
+    (count, others) = (each(2..=4), each("Okafor", "Novak"))
+    for number in 1..=count {
+      _ = donate(ann, :b, 0)
+      _ = cy.send(booking(if number == count { "Okafor" } else { others }, :b, 3))
+    }
+
+    scrap(ann, count)
+    for number in 1..=each(0..count) { cy.send(handing(cy, number, number)) }
+    said = all_that_is_said(cy, count, count)
+    expect said.filter(it => it.contains("other famil")) == []
+
+    reasons = said.filter(it => ["held", "gone", "depends"].any(word => it.contains(word)))
+    expect reasons.size >= count - 1 and reasons.all(it => it.contains("other promise"))
+  })
+}
