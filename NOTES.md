@@ -70,6 +70,7 @@ Laptops and shifts:
 - A move isn't offered if it would put someone else at risk. That can rule out even a later day, and the family then keeps the day that it has.
 - A promise forgets its canceled shift only when a saved change takes it from at risk to on track, or when it's moved or closed. Passing time never makes it forget, and nor does another change that finds it on track. Saving the day and grade that it already has isn't a move.
 - A family that doesn't come on its day keeps its laptop, and its place in line, until a caseworker moves or cancels the promise. But if supply falls and flags it meanwhile, even briefly, it counts as let down, and a newer family whose day can still be kept then comes first.
+- A laptop that's held or has gone is said to be another promise's, and never another family's, since both promises may be one family's.
 - A laptop can be handed over early, if that harms nobody. A handover can't be undone, but a scrapped laptop can be brought back.
 - A family's place counts everyone who is still waiting, paused or not, and so does the overview's number of those who wait. Those that "can be booked" are the ones with an earliest day, though a paused family can be booked too.
 - A waiting family can be booked for any grade and any day that it's offered, even if that delays a family behind it.

@@ -51,13 +51,13 @@ export mutation hand_over(
 
   let_down.update(before, edit db, tx.now)
   if not supply.harms_nobody(before, db, tx.now) {
-    fail calls.invalid("Another family's promise depends on {label}.")
+    fail calls.invalid("Another promise depends on {label}.")
   }
 }
 
 fn problem(laptop: Laptop) -> Text {
   match laptop.whereabouts {
-    :handed_over(_) => "has gone to another family."
+    :handed_over(_) => "has gone to another promise."
     :scrapped => "has been scrapped."
     :in_stock if laptop.minutes_left > 0 => "isn't finished."
     :in_stock => "is of a lower grade than this family was promised."

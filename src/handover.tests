@@ -54,10 +54,10 @@ test "a family that comes early can't take the laptop of one that's due sooner"
     (early, due) = (cy.send(booking("Okafor", :c, 9)), cy.send(booking("Novak", :c, 2)))
     tab = cy.open_tab("/promises/{early}")
     tab.click("Hand over")
-    expect tab.is_visible("1 finished laptop is held for other families.")
+    expect tab.is_visible("1 finished laptop is held for other promises.")
       and tab.is_disabled("They have it")
     expect cy.send(handing(cy, early, 1)) fails e
-      and e.message == "Another family's promise depends on L-001."
+      and e.message == "Another promise depends on L-001."
     cy.send(handing(cy, due, 1))
     expect families_at_risk(cy).is_empty()
   })
@@ -71,7 +71,7 @@ test "two caseworkers reach for one laptop, and only one family gets it" with sc
     simulate(only: [], () => {
       replies = tasks.map_index(2, i => team[i].post_call(handovers[i]))
       expect replies.count(reply => reply.status() == 200) == 1
-      expect replies.count(reply => reply.contains("L-001 has gone to another family.")) == 1
+      expect replies.count(reply => reply.contains("L-001 has gone to another promise.")) == 1
     })
   })
 }

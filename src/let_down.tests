@@ -32,8 +32,7 @@ test "a family whose day has passed doesn't take the laptop of one that's on tra
     if each(false, true) { wait(2h) }  // Ann's shift ends before she logs her work.
     log_work(ann, 1, 3, 0)
     expect families_at_risk(cy) == ["Okafor"]
-    expect cy.send(handing(cy, 1, 1)) fails e
-      and e.message == "Another family's promise depends on L-001."
+    expect cy.send(handing(cy, 1, 1)) fails e and e.message == "Another promise depends on L-001."
     cy.send(handing(cy, 2, 1))
   })
 }

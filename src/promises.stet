@@ -26,7 +26,7 @@ pub data ListedPromise {
 
   // The rest is for a promise at risk.
   later_day: Date?,       // the first day that there's a laptop for it
-  suitable_laptops: Int,  // in the forecast. If there's no later day, other families need them all.
+  suitable_laptops: Int,  // in the forecast. If there's no later day, other promises need them all.
   cause: CanceledShift?,  // the shift that put it at risk, if one did
 }
 

@@ -36,7 +36,7 @@ test "the book lists promises by day, and flags the newest when a shift is cance
     expect tab.is_visible("1 promise is at risk")
     expect tab.is_visible("Promised grade B or better for Sun, Mar 7")
     expect tab.texts(css(".risk .advice"))
-      == ["The only suitable laptop in the forecast is held for another family."]
+      == ["The only suitable laptop in the forecast is held for another promise."]
 
     _ = add_shift(ann, 11, 3)
     wait(5s)
@@ -60,7 +60,7 @@ test "a promise at risk doesn't take the laptop of a newer one that's on track"
     ann.send(Server.shifts.cancel(ann.send(Server.shifts.rota()).shifts[0].id))
     expect families_at_risk(cy) == ["Family 1"]
     expect cy.open_tab("/promises").texts(css(".risk .advice"))
-      == ["The 7 suitable laptops in the forecast are held for other families."]
+      == ["The 7 suitable laptops in the forecast are held for other promises."]
   })
 }
 

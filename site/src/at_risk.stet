@@ -7,8 +7,8 @@ pub fn advice(promise: ListedPromise) -> Text {
   if promise.later_day is some(day) { return "The first day with a laptop is {days.short(day)}." }
   match promise.suitable_laptops {
     0 => "No suitable laptop is in the forecast."
-    1 => "The only suitable laptop in the forecast is held for another family."
-    count => "The {count} suitable laptops in the forecast are held for other families."
+    1 => "The only suitable laptop in the forecast is held for another promise."
+    count => "The {count} suitable laptops in the forecast are held for other promises."
   }
 }
 

@@ -46,7 +46,7 @@ view LaptopChoices(choices: Choices) {
   </fieldset>
   if choices.held > 0 {
     <p class="muted">
-      "{choices.held.with_noun("finished laptop is", "finished laptops are")} held for other families."
+      "{choices.held.with_noun("finished laptop is", "finished laptops are")} held for other promises."
     </p>
   }
 }
