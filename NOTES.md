@@ -64,7 +64,7 @@ Laptops and shifts:
 - "Book a pickup" offers the days for the number of laptops that's entered, and so do its reasons and a refusal's advice. If the chosen day has no room for a new number, it stays chosen but can't be booked.
 - The browser's Back or Forward returns to an unsent "Book a pickup" with its number, details, grade and day as they were left. A day that has gone off offer stays chosen but can't be booked. A form that was saved doesn't come back, and nor does any after a reload or a sign-out.
 - Any other visit starts at 1, with any grade and no day, though a link puts unsent details back, with a notice. A tab has just one such form, so going Back to an earlier visit shows it as the latest visit left it.
-- While that number isn't valid, the page gives the limits and nothing can be booked, but the family can still be added to the waiting list.
+- While the number of laptops isn't valid, the page gives the limits and nothing can be booked, but the family can still be added to the waiting list.
 - Whenever the waiting list takes days off offer for a grade, the page says so and links to the list. A refusal says so too, and tells a day that the list holds from one that has no laptop anyway.
 - When a grade would have no day on offer even without the list, but would have one without the promises at risk too, the page says that they're the reason. It counts all of them, whatever their grades, and links to them. Otherwise it says just that it takes more laptops or shifts. For a move, the promise that's being moved is neither left out nor counted.
 - A move isn't offered if it would put someone else at risk. That can rule out even a later day, and the family then keeps the day that it has.

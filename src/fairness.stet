@@ -1,4 +1,4 @@
-// Which days may be promised, and which laptops may be handed over, without harm to another promise.
+// Which days may be promised, and which laptops may be handed over, without harm to other promises.
 import ../share/grades { Grade }
 import ../share/quantity { Count }
 import ./coverage { Slot }
