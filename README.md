@@ -6,11 +6,7 @@ A charity's pickup book, which gives a family a date while its laptop is still b
 - **Caseworkers** choose a minimum grade and up to four laptops, and book one of the days on offer. Each laptop gets a promise of its own. They see which promises a canceled shift puts at risk, move them, and hand laptops over. They also keep a waiting list, which gives each family its earliest day in turn. No booking can take that day from a family that's ahead.
 - **Coordinators** do both jobs, and let people in. Any coordinator can demote or disable another.
 
-A promise at risk may name a canceled shift. The name says which cancellation flagged the promise, and not that those hours would still rescue it.
-
-A family that's at risk after its day has been let down, and no longer comes before newer ones that are on track. That's noted only at the next save, by anyone. So if nothing is saved, and a missed shift frees a finished laptop meanwhile, that family takes it and a newer one can be flagged.
-
-[NOTES.md](NOTES.md) has the rules.
+The grades are A, B and C, and A is the best. The forecast, and so the days on offer, reach eight weeks ahead. [NOTES.md](NOTES.md) has the other rules.
 
 ## Starting it
 
@@ -26,7 +22,7 @@ Open http://127.0.0.1:8081 and sign in with those, as the first coordinator. Set
 About the forecast and the flags, for any saved laptops, shifts and promises:
 - A laptop in repair is forecast for the first day when earlier shifts cover its work and that of every older laptop, if that's within eight weeks. Every laptop in the workshop counts, and so does every shift that isn't over or canceled, on its own day and less the work logged on it.
 - Every open promise counts. Each one that isn't flagged as at risk can have a suitable laptop of its own by its day, or today if that day has passed.
-- The newest promises are flagged first. One is flagged only if it can't be kept along with the older ones on track, or if it's listed as let down (above). Keeping that list is only tested.
+- The newest promises are flagged first. One is flagged only if it can't be kept along with the older ones on track, or if it's listed as let down. Keeping that list is only tested.
 - A promise at risk is given the first later day that fits beside the promises on track and the older ones at risk, or none if no day fits. All of those days can be kept together.
 
 About booking and moving:
@@ -95,7 +91,7 @@ Where that stops:
 - The script looks for plain text, so it wouldn't find any that's compressed or encrypted. It doesn't look outside the profile, as in swap, crash reports or the clipboard.
 - Other fields aren't covered, so a name that's typed in a search of laptops, or in the address bar, can be kept.
 - Nothing erases what a browser kept under an earlier release. Clear its history and its form data once, or start a new profile.
-- An open tab has families in its memory until the caseworker signs out. A separate account on the computer for each person is safer than any of this.
+- An open tab has families in its memory until the caseworker signs out. So someone who is made a volunteer can still go Back to the names that their tab had loaded, while it's offline. A separate account on the computer for each person is safer than any of this.
 
 ## Finding your way
 - src/state.stet has the saved data, src/rules.stet has what every change must follow, and src/access.stet says who may do what.
@@ -110,6 +106,6 @@ Stet's pages are experimental, and `stet doc KNOWN.pages` lists their known bugs
 For a hosting service, run `stet release --verify --target x86_64-linux-gnu` and then `stet deploy docker`, which adds a Dockerfile and out/backup. Ship everything in out/, and give it these settings. `stet doc DEPLOY BACKUPS` has the rest.
 - HOST=0.0.0.0 serves other machines, and PORT is 8080 by default. HOSTS lists the names that people call it by, separated by commas, such as laptops.example.com or a router's nas.lan or nas.fritz.box. The server refuses any other, apart from an address or a local name such as localhost.
 - STET_BEHIND_PROXY=https says that a proxy in front of it handles TLS. With no proxy, as on a local network, set it to `none`. Passwords and cookies then travel unencrypted.
-- DATA is the folder that it saves in, which has to be on a disk that lasts. After the first start, set DATA_THERE=1, so that it won't start empty if that disk is missing. Back it up with `out/backup --from FOLDER --to NEW_FOLDER`, and never with cp.
+- DATA is the folder that it saves in, which has to be on a disk that lasts. After the first start, set DATA_THERE=1, so that it won't start empty if that disk is missing. Back it up with `out/backup --from FOLDER --to NEW_FOLDER`, and never with cp. The server won't start if its journal has been cut short, or on data that a newer release has upgraded.
 - ADMIN_EMAIL and ADMIN_PASSWORD add a coordinator. Use an address that's yours, since its mail can reset the password. If no coordinator can sign in, a new address adds another.
 - SMTP is the mail relay's HOST:PORT, and SMTP_LOGIN is user:password@HOST if it needs a login. MAIL_FROM is the sender's address, and SITE_URL is where a mail's links lead.
