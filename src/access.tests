@@ -3,18 +3,20 @@ import server/access_test { Customer }
 import server/scenarios { Reply, TestClient, anonymous, checkpoint }
 import server/two_worlds
 import ../share/grades { Grade }
-import ./account { joined, signed_in }
-import ./booking { Workshop, booking, moving, small_workshop }
-import ./handover { handing }
+import ./booking
+import ./handover
+import ./helpers {
+  add_shift, booking_for, booking_waiting, correcting, donate, handing, invited, joined, joining,
+  log_work, march, moving, pausing, removing, scrap, seen_promise, signed_in,
+}
 import ./impact
-import ./laptops { donate, scrap }
-import ./main { march, play }
-import ./people { invited }
-import ./promises { Agreement, seen_promise }
-import ./shifts { add_shift }
+import ./main { play }
+import ./people
+import ./promises { Agreement }
+import ./setups { Workshop, small_workshop }
+import ./shifts
 import ./state { FamilyDetails, Terms }
-import ./waiting_list { Situation, booking_waiting, correcting, joining, pausing, removing }
-import ./work { log_work }
+import ./waiting_list { Situation }
 import ./workshop
 
 // Everyone at the charity works on the same data, so what this checks is the roles. It finds each
@@ -54,12 +56,12 @@ fn set_up_users(name: Str) -> Customer {
   log_work(volunteer, donate(volunteer, :b, 2, model: name), 1, 1)
   _ = add_shift(volunteer, 2, 4)
   for _ in 0..4 { _ = donate(volunteer, :a, 0, model: name) }
-  _ = caseworker.send(booking(name, :c, 10))
+  _ = caseworker.send(booking_for(name, :c, 10))
   caseworker.send(
-    Server.promises.cancel(seen_promise(caseworker, caseworker.send(booking(name, :c, 10))))
+    Server.promises.cancel(seen_promise(caseworker, caseworker.send(booking_for(name, :c, 10))))
   )
   caseworker.send(
-    handing(caseworker, caseworker.send(booking(name, :c, 1)), donate(volunteer, :c, 0))
+    handing(caseworker, caseworker.send(booking_for(name, :c, 1)), donate(volunteer, :c, 0))
   )
   _ = caseworker.send(joining(name, :c))
   Customer {
@@ -100,7 +102,7 @@ test "only a coordinator can tell what a member's email address is" with scenari
   two_worlds.run(play, worlds => {
     (admin, (bo, _)) = (signed_in("admin"), invited("bo"))
     _ = add_shift(bo, 2, 4)
-    expect bo.send(booking("Novak", :c, 9)) fails _
+    expect bo.send(booking_for("Novak", :c, 9)) fails _
     _ = worlds.secretly_either(
       owner: admin,
       outsiders: [bo, anonymous()],
@@ -127,7 +129,7 @@ test "nothing that a volunteer reads or does tells them who a family is" with sc
       () => cy.post_call(Server.booking.book(terms, FamilyDetails { name: "Novak" })),
     )
 
-    expect ann.send(booking("Okafor", :c, 9)) fails _
+    expect ann.send(booking_for("Okafor", :c, 9)) fails _
     try_casework(ann)
     ann.send(Server.shifts.cancel(friday))
   })
@@ -154,7 +156,7 @@ fn live_through_promises(name_them: fn(Workshop)) {
   workshop = small_workshop()
   Workshop { ann, cy, friday, .. } = workshop
   shelved = List.filled_by(3, _ => donate(ann, :c, 0))
-  for _ in 1..=3 { _ = cy.send(booking("Diaz", :c, 9)) }
+  for _ in 1..=3 { _ = cy.send(booking_for("Diaz", :c, 9)) }
   cy.send(handing(cy, 2, shelved[0]))
   cy.send(Server.promises.cancel(seen_promise(cy, 3)))
 
@@ -177,7 +179,7 @@ test "a family stays hidden when it's corrected, moved, given its laptop or canc
       () => name_the_families(workshop.cy, okafor),
       () => name_the_families(workshop.cy, FamilyDetails { name: "Novak" }),
     )
-    expect workshop.ann.send(booking("Okafor", :c, 9)) fails _
+    expect workshop.ann.send(booking_for("Okafor", :c, 9)) fails _
     try_casework(workshop.ann)
   }))
 }

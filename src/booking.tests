@@ -2,43 +2,16 @@ import calls { Edit, ExportCall }
 import tasks
 import test_tabs { BrowserTab, becomes_true, css, open_tab }
 import server/scenarios { TestClient, kill, start, wait }
-import ./account { sign_in_by_form }
-import ./handover { handing }
+import ./helpers {
+  add_shift, booking_for, column_texts, donate, earliest_days, families_at_risk, fill_in, handing,
+  invited, joining, line, march, moving, no_day, scrap, seen_promise, sign_in_by_form,
+}
 import ./impact
-import ./laptops { column_texts, donate, scrap }
-import ./main { march, play }
+import ./main { play }
 import ./overview
-import ./people { invited }
-import ./promises { families_at_risk, seen_promise }
-import ./shifts { add_shift }
-import ./waiting_list { joining, line }
-
-pub fn booking(name: Str, grade: Grade, day: Int, count: Count = 1) -> ExportCall<Int> {
-  terms = Terms { grade, day: march(day) }
-  Server.booking.book(terms, FamilyDetails { name }, laptops: Quantity { count })
-}
-
-// Ann volunteers and Cy is a caseworker. A grade C laptop is finished. Ann's shift on the 2nd
-// finishes a B, and her shift on the 5th finishes an A.
-pub data Workshop { ann: TestClient, cy: TestClient, tuesday: Text, friday: Text }
-
-pub fn small_workshop() -> Workshop {
-  ((ann, _), (cy, _)) = (invited("ann"), invited("cy", :caseworker))
-  _ = (donate(ann, :c, 0), donate(ann, :b, 3), donate(ann, :a, 3))
-  (tuesday, friday) = (add_shift(ann, 2, 3), add_shift(ann, 5, 3))
-  Workshop { ann, cy, tuesday, friday }
-}
-
-// For any grade, then B or better, and then A.
-pub fn earliest_days(caseworker: TestClient) -> List<Date?> {
-  caseworker.send(Server.booking.offers()).by_grade.map(offer => offer.days.first())
-}
-
-pub fn fill_in(tab: BrowserTab, name: Str, minimum: Str, day: Str) {
-  tab.click(minimum)
-  tab.click(day)
-  tab.type("Family's name", name)
-}
+import ./promises
+import ./setups { Workshop, small_workshop }
+import ./shifts
 
 test "a caseworker is offered days for each grade, and books one" with scenarios, test_tabs {
   play(() => {
@@ -64,12 +37,10 @@ test "with no laptops, a caseworker is told why there's nothing to book" with sc
   })
 }
 
-pub const no_day = "No day can be promised for this grade in the next eight weeks."
-
 test "a caseworker is told when a promise at risk holds a laptop back" with scenarios, test_tabs {
   play(() => {
     ((ann, _), (cy, _)) = (invited("ann"), invited("cy", :caseworker))
-    _ = (donate(ann, :a, 0), cy.send(booking("Okafor", :a, 3)))
+    _ = (donate(ann, :a, 0), cy.send(booking_for("Okafor", :a, 3)))
     scrap(ann, 1)
     _ = donate(ann, :c, 0)
     tab = cy.open_tab("/promises/new")
@@ -91,21 +62,21 @@ test "a caseworker is told when a promise at risk holds a laptop back" with scen
 test "a day that's past, too far off or too soon is refused, and nothing is saved" with scenarios {
   play(() => {
     Workshop { cy, .. } = small_workshop()
-    expect cy.send(booking("Diaz", :c, 0)) fails e and e.message == "That day has passed."
-    expect cy.send(booking("Diaz", :c, 58)) fails e
+    expect cy.send(booking_for("Diaz", :c, 0)) fails e and e.message == "That day has passed."
+    expect cy.send(booking_for("Diaz", :c, 58)) fails e
       and e.message == "Days can be promised up to eight weeks ahead."
-    expect cy.send(booking("Diaz", :a, 5)) fails e
+    expect cy.send(booking_for("Diaz", :a, 5)) fails e
       and e.message.ends_with("for March 5. The earliest that's free is March 6.")
-    expect cy.send(booking("Diaz", :c, 57)) == 1
+    expect cy.send(booking_for("Diaz", :c, 57)) == 1
   })
 }
 
 test "an early promise can't take the laptop that a later one needs" with scenarios {
   play(() => {
     Workshop { cy, .. } = small_workshop()
-    _ = (cy.send(booking("Diaz", :a, 20)), cy.send(booking("Haddad", :b, 20)))
-    _ = cy.send(booking("Novak", :c, 20))
-    expect cy.send(booking("Okafor", :c, 1)) fails e
+    _ = (cy.send(booking_for("Diaz", :a, 20)), cy.send(booking_for("Haddad", :b, 20)))
+    _ = cy.send(booking_for("Novak", :c, 20))
+    expect cy.send(booking_for("Okafor", :c, 1)) fails e
       and e.message.ends_with("No other day is free for that grade either.")
   })
 }
@@ -116,7 +87,7 @@ test "five caseworkers book together, and only as many succeed as there are lapt
     _ = small_workshop()
     team = ["di", "ed", "flo", "gus", "hal"].map(name => invited(name, :caseworker).0)
     simulate(only: [], () => {
-      replies = tasks.map_index(team.size, i => team[i].post_call(booking("Family {i}", :b, 6)))
+      replies = tasks.map_index(team.size, i => team[i].post_call(booking_for("Family {i}", :b, 6)))
       expect replies.count(reply => reply.status() == 200) == 2
     })
   })
@@ -150,7 +121,7 @@ test "a promise is made once, even if its reply is lost" with scenarios, test_ta
     tab.set_network(each(:lost_request(1), :lost_reply(1)))
     tab.click("Book it")
     wait(45s)
-    expect cy.send(booking("Novak", :b, 6)) == 2
+    expect cy.send(booking_for("Novak", :b, 6)) == 2
   })
 }
 
@@ -160,8 +131,8 @@ test "a promise is made once and kept, even if the server crashes or its disk fa
   play(() => {
     Workshop { cy, .. } = small_workshop()
     same_call = cy.with_header("idempotency-key", "first-promise")
-    _ = simulate(() => same_call.post_call(booking("Okafor", :b, 3)))
-    expect same_call.send(booking("Okafor", :b, 3)) == 1
+    _ = simulate(() => same_call.post_call(booking_for("Okafor", :b, 3)))
+    expect same_call.send(booking_for("Okafor", :b, 3)) == 1
     kill()
     start([])
     expect earliest_days(cy) == [march(1), march(6), march(6)]
@@ -172,20 +143,16 @@ test "a volunteer can't book, by the page or without it" with scenarios, test_ta
   play(() => {
     Workshop { ann, .. } = small_workshop()
     expect ann.open_tab("/promises/new").has_text(css("h1"), "Only caseworkers and coordinators")
-    expect ann.send(booking("Okafor", :c, 1)) fails e and e.kind is :forbidden
+    expect ann.send(booking_for("Okafor", :c, 1)) fails e and e.kind is :forbidden
   })
 }
 
 // ## Moving a promise
 
-pub fn moving(caseworker: TestClient, number: Int, grade: Grade, day: Int) -> ExportCall<()> {
-  Server.booking.move(seen_promise(caseworker, number), Terms { grade, day: march(day) })
-}
-
 test "a promise at risk is moved to a later day, or to a lower grade" with scenarios, test_tabs {
   play(() => {
     Workshop { ann, cy, tuesday, .. } = small_workshop()
-    tab = cy.open_tab("/promises/{cy.send(booking("Okafor", :b, 3))}")
+    tab = cy.open_tab("/promises/{cy.send(booking_for("Okafor", :b, 3))}")
     ann.send(Server.shifts.cancel(tuesday))
     wait(5s)
     expect tab.has_text(css(".alert"), "The first day with a laptop is Sat, Mar 6.")
@@ -209,7 +176,7 @@ test "a promise that's being moved isn't said to hold itself back" with scenario
   play(() => {
     ((ann, _), (cy, _)) = (invited("ann"), invited("cy", :caseworker))
     _ = (donate(ann, :b, 0), donate(ann, :b, 0), donate(ann, :b, 3), add_shift(ann, 5, 3))
-    _ = (cy.send(booking("Okafor", :b, 3)), cy.send(booking("Novak", :b, 3)))
+    _ = (cy.send(booking_for("Okafor", :b, 3)), cy.send(booking_for("Novak", :b, 3)))
     for number in [1, 2] { scrap(ann, number) }
     expect cy.open_tab("/promises/new").is_visible("2 promises at risk")
     tab = cy.open_tab("/promises/2")
@@ -221,7 +188,7 @@ test "a promise that's being moved isn't said to hold itself back" with scenario
 test "a move can't take a newer family's laptop, and keeps its place in line" with scenarios {
   play(() => {
     Workshop { ann, cy, friday, .. } = small_workshop()
-    _ = (cy.send(booking("Okafor", :b, 9)), cy.send(booking("Novak", :b, 3)))
+    _ = (cy.send(booking_for("Okafor", :b, 9)), cy.send(booking_for("Novak", :b, 3)))
     expect cy.send(moving(cy, 1, :b, 3)) fails e and e.message.ends_with("free is March 6.")
     cy.send(moving(cy, 1, :b, 12))
     ann.send(Server.shifts.cancel(friday))
@@ -233,10 +200,10 @@ test "a move and a booking reach for one laptop together, and only one gets it" 
   play(() => {
     Workshop { cy, .. } = small_workshop()
     (di, _) = invited("di", :caseworker)
-    sooner = moving(cy, cy.send(booking("Okafor", :b, 9)), :b, 3)
+    sooner = moving(cy, cy.send(booking_for("Okafor", :b, 9)), :b, 3)
     simulate(only: [], () => {
       replies = tasks.map_index(2, i => {
-        if i == 0 { cy.post_call(sooner) } else { di.post_call(booking("Novak", :b, 3)) }
+        if i == 0 { cy.post_call(sooner) } else { di.post_call(booking_for("Novak", :b, 3)) }
       })
 
       expect replies.count(reply => reply.status() == 200) == 1
@@ -249,9 +216,10 @@ test "a move and a booking reach for one laptop together, and only one gets it" 
 test "a new family can't jump ahead of one that's at risk" with scenarios {
   play(() => {
     Workshop { ann, cy, tuesday, .. } = small_workshop()
-    _ = cy.send(booking("Okafor", :b, 3))
+    _ = cy.send(booking_for("Okafor", :b, 3))
     ann.send(Server.shifts.cancel(tuesday))
-    expect cy.send(booking("Novak", :b, 20)) fails e and e.message.contains("no longer a laptop")
+    expect cy.send(booking_for("Novak", :b, 20)) fails e
+      and e.message.contains("no longer a laptop")
     cy.send(moving(cy, 1, :b, 6))
   })
 }
@@ -259,7 +227,7 @@ test "a new family can't jump ahead of one that's at risk" with scenarios {
 test "a promise isn't moved or canceled from a screen that's behind" with scenarios {
   play(() => {
     Workshop { ann, cy, .. } = small_workshop()
-    number = cy.send(booking("Okafor", :b, 3))
+    number = cy.send(booking_for("Okafor", :b, 3))
     (late_move, late_cancel) =
       (moving(cy, number, :b, 20), Server.promises.cancel(seen_promise(cy, number)))
     expect ann.send(late_move) fails e and e.kind is :forbidden
@@ -303,7 +271,7 @@ test "promises that were booked together are each handed over, moved, corrected 
     cy = six_on_the_shelf()
     terms = Terms { grade: :b, day: march(3) }
     expect cy.send(Server.booking.book(terms, okafor, laptops: Quantity { count: 3 })) == 1
-    expect cy.send(booking("Novak", :b, 4)) == 4
+    expect cy.send(booking_for("Novak", :b, 4)) == 4
 
     cy.send(handing(cy, 1, 1))
     cy.send(moving(cy, 2, :b, 5))
@@ -324,7 +292,7 @@ test "of two promises that were booked together, a canceled shift flags the seco
     ((ann, _), (cy, _)) = (invited("ann"), invited("cy", :caseworker))
     _ = (donate(ann, :b, 3), donate(ann, :b, 3), add_shift(ann, 2, 3))
     friday = add_shift(ann, 5, 3)
-    _ = cy.send(booking("Okafor", :b, 6, count: 2))
+    _ = cy.send(booking_for("Okafor", :b, 6, count: 2))
     expect ann.send(Server.shifts.rota()).shifts.map(it => it.affected) == [1, 1]
     expect ann.send(Server.impact.of_shift(friday)).map(it => it.number) == [2]
 
@@ -356,12 +324,12 @@ test "a call for anything but 1 to 4 laptops is refused with those limits" with 
 test "if there's room for only some of the laptops, none is booked" with scenarios {
   play(() => {
     Workshop { cy, .. } = small_workshop()
-    expect cy.send(booking("Okafor", :c, 3, count: 3)) fails e
+    expect cy.send(booking_for("Okafor", :c, 3, count: 3)) fails e
       and e.message
         == "There are no longer 3 laptops to promise for March 3. The earliest that's free for 3 laptops is March 6."
-    expect cy.send(booking("Okafor", :c, 9, count: 4)) fails e
+    expect cy.send(booking_for("Okafor", :c, 9, count: 4)) fails e
       and e.message.ends_with("No other day is free for 4 laptops of that grade either.")
-    expect open_numbers(cy).is_empty() and cy.send(booking("Okafor", :c, 6, count: 3)) == 1
+    expect open_numbers(cy).is_empty() and cy.send(booking_for("Okafor", :c, 6, count: 3)) == 1
   })
 }
 
@@ -369,10 +337,10 @@ test "not even the last of several laptops can be a waiting family's" with scena
   play(() => {
     Workshop { cy, .. } = small_workshop()
     _ = cy.send(joining("Novak", :b))
-    expect cy.send(booking("Okafor", :c, 3, count: 2)) fails e
+    expect cy.send(booking_for("Okafor", :c, 3, count: 2)) fails e
       and e.message
         == "March 3 is held for families ahead on the waiting list. The earliest that's free for 2 laptops is March 6."
-    expect open_numbers(cy).is_empty() and cy.send(booking("Okafor", :c, 6, count: 2)) == 1
+    expect open_numbers(cy).is_empty() and cy.send(booking_for("Okafor", :c, 6, count: 2)) == 1
     expect line(cy) == [("Novak", 3)]
   })
 }
@@ -383,7 +351,8 @@ test "caseworkers who book several laptops together each get all of theirs in a 
     cy = six_on_the_shelf()
     team = ["di", "ed", "flo"].map(name => invited(name, :caseworker).0)
     simulate(only: [], () => {
-      replies = tasks.map_index(3, i => team[i].post_call(booking("{i + 2}", :b, 3, count: i + 2)))
+      replies =
+        tasks.map_index(3, i => team[i].post_call(booking_for("{i + 2}", :b, 3, count: i + 2)))
       booked = cy.send(Server.promises.open()).map(it => it.family).join("")
       expect ["22333", "33322", "224444", "444422"].has(booked)
       expect replies.count(reply => reply.status() == 200) == 2
@@ -397,12 +366,13 @@ test "several promises are all made or none is, and never twice, even if the ser
   play(() => {
     cy = six_on_the_shelf()
     same_call = cy.with_header("idempotency-key", "two-promises")
-    _ = simulate(() => same_call.post_call(booking("Okafor", :b, 3, count: 2)))
+    _ = simulate(() => same_call.post_call(booking_for("Okafor", :b, 3, count: 2)))
     kill()
     start([])
     saved = open_numbers(cy)
     expect saved.is_empty() or saved == [1, 2]
-    expect same_call.send(booking("Okafor", :b, 3, count: 2)) == 1 and open_numbers(cy) == [1, 2]
+    expect same_call.send(booking_for("Okafor", :b, 3, count: 2)) == 1
+      and open_numbers(cy) == [1, 2]
   })
 }
 
@@ -536,7 +506,7 @@ test "a caseworker who loses one of their laptops to another keeps the form, and
     tab.type(how_many, "3")
     tab.set_network(:late_request(2s))
     tab.click("Book it")
-    _ = cy.send(booking("Novak", :b, 3, count: 4))
+    _ = cy.send(booking_for("Novak", :b, 3, count: 4))
     wait(10s)
     expect tab.has_text(css("form"), "There are no longer 3 laptops to promise for March 3.")
     expect tab.value(how_many) == "3" and typed_family(tab) == okafor
@@ -625,7 +595,7 @@ test "after Back, a day that has gone off offer can't be booked, and no other is
     tab.type(how_many, "3")
     tab.click(css("nav a", text: "Waiting list"))
     (di, _) = invited("di", :caseworker)
-    _ = di.send(booking("Novak", :b, 2, count: 4))
+    _ = di.send(booking_for("Novak", :b, 2, count: 4))
     wait(each(0s, 5s))
     tab.back()
     expect tab.value(how_many) == "3" and tab.value("Family's name") == okafor.name
@@ -706,7 +676,7 @@ fn Trip.make(self, tab: BrowserTab, colleague: TestClient) {
       tab.back()
     }
     :a_long_time => wait(10m)
-    :a_colleagues_change => _ = colleague.send(booking("Novak", :b, 1))
+    :a_colleagues_change => _ = colleague.send(booking_for("Novak", :b, 1))
     :a_save => {
       tab.click("Add a family")
       tab.type("Family's name", "Diaz")

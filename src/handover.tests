@@ -2,24 +2,21 @@ import calls { ExportCall }
 import tasks
 import test_tabs { css }
 import server/scenarios { TestClient }
-import ./booking { Workshop, booking, small_workshop }
-import ./laptops { donate, scrap }
-import ./main { play }
-import ./people { invited }
-import ./promises { families_at_risk, seen_promise }
-import ./shifts { add_shift }
-import ./work { log_work }
-
-pub fn handing(caseworker: TestClient, number: Int, laptop: Int) -> ExportCall<()> {
-  Server.handover.hand_over(seen_promise(caseworker, number), laptop)
+import ./helpers {
+  add_shift, booking_for, donate, families_at_risk, handing, invited, log_work, scrap,
 }
+import ./laptops
+import ./main { play }
+import ./promises
+import ./setups { Workshop, small_workshop }
+import ./shifts
 
 test "a caseworker hands over a laptop, and is offered the lowest grade first"
     with scenarios, test_tabs {
   play(() => {
     Workshop { ann, cy, .. } = small_workshop()
     _ = (donate(ann, :a, 0, model: "MacBook Air"), donate(ann, :b, 0, model: "HP EliteBook"))
-    tab = cy.open_tab("/promises/{cy.send(booking("Okafor", :b, 1))}")
+    tab = cy.open_tab("/promises/{cy.send(booking_for("Okafor", :b, 1))}")
     tab.click("Hand over")
     expect tab.texts(css("dialog label strong")) == ["L-005", "L-004"]
     tab.click(css("input[value='5']"))
@@ -38,7 +35,7 @@ test "a laptop that's unfinished, scrapped or of too low a grade isn't handed ov
   play(() => {
     Workshop { ann, cy, .. } = small_workshop()
     scrap(ann, donate(ann, :a, 0))
-    number = cy.send(booking("Okafor", :b, 9))
+    number = cy.send(booking_for("Okafor", :b, 9))
     expect cy.send(Server.handover.choices(number)) == Choices { free: [], held: 0 }
     expect cy.send(handing(cy, number, 1)) fails e and e.message.starts_with("L-001 is of a lower")
     expect cy.send(handing(cy, number, 2)) fails e and e.message == "L-002 isn't finished."
@@ -51,7 +48,7 @@ test "a family that comes early can't take the laptop of one that's due sooner"
     with scenarios, test_tabs {
   play(() => {
     Workshop { cy, .. } = small_workshop()
-    (early, due) = (cy.send(booking("Okafor", :c, 9)), cy.send(booking("Novak", :c, 2)))
+    (early, due) = (cy.send(booking_for("Okafor", :c, 9)), cy.send(booking_for("Novak", :c, 2)))
     tab = cy.open_tab("/promises/{early}")
     tab.click("Hand over")
     expect tab.is_visible("1 finished laptop is held for other promises.")
@@ -67,7 +64,7 @@ test "two caseworkers reach for one laptop, and only one family gets it" with sc
   play(() => {
     Workshop { cy, .. } = small_workshop()
     team = [copy cy, invited("di", :caseworker).0]
-    handovers = ["Okafor", "Novak"].map(name => handing(cy, cy.send(booking(name, :c, 9)), 1))
+    handovers = ["Okafor", "Novak"].map(name => handing(cy, cy.send(booking_for(name, :c, 9)), 1))
     simulate(only: [], () => {
       replies = tasks.map_index(2, i => team[i].post_call(handovers[i]))
       expect replies.count(reply => reply.status() == 200) == 1
@@ -81,7 +78,7 @@ test "a family with two promises and one laptop isn't told that it's another fam
   play(() => {
     ((ann, _), (cy, _)) = (invited("ann"), invited("cy", :caseworker))
     (_, _, friday) = (donate(ann, :b, 0), donate(ann, :b, 3), add_shift(ann, 5, 3))
-    _ = cy.send(booking("Okafor", :b, 6, count: 2))
+    _ = cy.send(booking_for("Okafor", :b, 6, count: 2))
     ann.send(Server.shifts.cancel(friday))
     tab = cy.open_tab("/promises/2")
     expect tab.has_text(
@@ -126,7 +123,7 @@ test "a laptop that's held or has gone is said to be another promise's, whoever 
     (count, others) = (each(2..=4), each("Okafor", "Novak"))
     for number in 1..=count {
       _ = donate(ann, :b, 0)
-      _ = cy.send(booking(if number == count { "Okafor" } else { others }, :b, 3))
+      _ = cy.send(booking_for(if number == count { "Okafor" } else { others }, :b, 3))
     }
 
     scrap(ann, count)

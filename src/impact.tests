@@ -1,18 +1,21 @@
 import test_tabs { css }
 import server/scenarios { TestClient, wait }
-import ./account { signed_in }
-import ./booking { Workshop, booking, moving, small_workshop }
-import ./laptops { donate, scrap }
-import ./main { march, play }
-import ./people { id_of, invited }
-import ./promises { families_at_risk }
-import ./shifts { add_shift, at }
-import ./work { log_work }
+import ./helpers {
+  add_shift, at, booking_for, donate, families_at_risk, id_of, invited, log_work, march, moving,
+  scrap, signed_in,
+}
+import ./main { play }
+import ./people
+import ./promises
+import ./setups { Workshop, small_workshop }
+import ./shifts
 
 // Okafor is promised the A on the 6th, Novak the B on the 3rd, and Diaz the C on the shelf.
 fn booked_workshop() -> Workshop {
   workshop = small_workshop()
-  for call in [booking("Okafor", :a, 6), booking("Novak", :b, 3), booking("Diaz", :c, 4)] {
+  for call in [
+    booking_for("Okafor", :a, 6), booking_for("Novak", :b, 3), booking_for("Diaz", :c, 4),
+  ] {
     _ = workshop.cy.send(call)
   }
 
@@ -75,7 +78,7 @@ fn one_laptop_for_two() -> Workshop {
   ((ann, _), (cy, _)) = (invited("ann"), invited("cy", :caseworker))
   _ = (donate(ann, :b, 3), donate(ann, :b, 6))
   (tuesday, friday, saturday) = (add_shift(ann, 2, 3), add_shift(ann, 5, 3), add_shift(ann, 6, 3))
-  _ = (cy.send(booking("Okafor", :b, 3)), cy.send(booking("Novak", :b, 9)))
+  _ = (cy.send(booking_for("Okafor", :b, 3)), cy.send(booking_for("Novak", :b, 9)))
   ann.send(Server.shifts.cancel(saturday))
   expect families_at_risk(cy) == ["Novak"]
   Workshop { ann, cy, tuesday, friday }
@@ -170,7 +173,7 @@ test "a volunteer's leaving isn't remembered by a promise that it left on track"
     ((ann, ann_id), admin) = (invited("ann"), signed_in("admin"))
     _ = (donate(ann, :b, 3), donate(ann, :b, 6))
     _ = (add_shift(ann, 2, 3), add_shift(ann, 3, 3), add_shift(admin, 5, 3))
-    _ = (admin.send(booking("Okafor", :b, 4)), admin.send(booking("Novak", :b, 9)))
+    _ = (admin.send(booking_for("Okafor", :b, 4)), admin.send(booking_for("Novak", :b, 9)))
     admin.send(Server.people.set_disabled(ann_id, true))
     expect causes(admin) == [("Okafor", march(3))]
     scrap(admin, 1)
@@ -193,9 +196,9 @@ test "when a volunteer leaves, each promise names the day that put it at risk" w
   play(() => {
     (Workshop { ann, cy, .. }, admin) = (small_workshop(), signed_in("admin"))
     ann.send(Server.shifts.add(march(2), at(14), at(15)))
-    _ = (cy.send(booking("Okafor", :b, 3)), cy.send(booking("Novak", :c, 1)))
+    _ = (cy.send(booking_for("Okafor", :b, 3)), cy.send(booking_for("Novak", :c, 1)))
     _ = add_shift(ann, 7, 6)
-    _ = cy.send(booking("Diaz", :a, 9))
+    _ = cy.send(booking_for("Diaz", :a, 9))
     admin.send(Server.people.set_disabled(id_of(admin, "ann"), true))
     expect cy.send(Server.promises.open()).map(it => (it.family, it.cause?.day))
       == [("Novak", none), ("Okafor", march(2)), ("Diaz", march(7))]

@@ -1,27 +1,7 @@
 import test_tabs { BrowserTab, css }
 import server/scenarios { TestClient, wait }
-import ./main { march, play }
-import ./people { invited }
-
-pub fn donate(
-  volunteer: TestClient,
-  grade: Grade,
-  hours_left: Hours,
-  model: Str = "ThinkPad T480",
-  donated_on: Date = Date { year: 2027, month: 2, day: 1 },
-) -> Int {
-  volunteer.send(Server.laptops.add(LaptopDetails { model, grade, donated_on }, hours_left))
-}
-
-pub fn scrap(volunteer: TestClient, number: Int) {
-  seen = Seen.of(volunteer.send(Server.laptops.one(number)).condition)
-  volunteer.send(Server.laptops.set_scrapped(seen, true))
-}
-
-// Returns what's in one column of the table on the screen, counting from 1.
-pub fn column_texts(tab: BrowserTab, position: Int) -> List<Text> {
-  tab.texts(css("tbody tr > :nth-child({position})"))
-}
+import ./helpers { column_texts, donate, invited, march, scrap }
+import ./main { play }
 
 test "a volunteer records a laptop, and is told of each mistake" with scenarios, test_tabs {
   play(() => {

@@ -2,15 +2,18 @@ import random { Rng }
 import server/scenarios { TestClient, wait }
 import ../share/grades { Grade }
 import ../share/hours { Hours }
-import ./account { signed_in }
-import ./booking { Workshop, booking, moving, small_workshop }
-import ./handover { handing }
-import ./laptops { donate, scrap }
-import ./main { march, play }
-import ./people { id_of, invited }
-import ./promises { families_at_risk, seen_promise }
-import ./shifts { add_shift }
-import ./work { log_work }
+import ./booking
+import ./handover
+import ./helpers {
+  add_shift, booking_for, donate, families_at_risk, handing, id_of, invited, log_work, march,
+  moving, scrap, seen_promise, signed_in,
+}
+import ./laptops
+import ./main { play }
+import ./people
+import ./promises
+import ./setups { Workshop, small_workshop }
+import ./shifts
 import ./workshop
 
 // Okafor was promised a laptop on the 3rd and Novak on the 6th, but Tuesday's shift was canceled.
@@ -19,7 +22,7 @@ fn okafor_is_let_down() -> Workshop {
   ((ann, _), (cy, _)) = (invited("ann"), invited("cy", :caseworker))
   _ = (donate(ann, :b, 3), donate(ann, :b, 3))
   (tuesday, friday) = (add_shift(ann, 2, 3), add_shift(ann, 5, 3))
-  _ = (cy.send(booking("Okafor", :b, 3)), cy.send(booking("Novak", :b, 6)))
+  _ = (cy.send(booking_for("Okafor", :b, 3)), cy.send(booking_for("Novak", :b, 6)))
   ann.send(Server.shifts.cancel(tuesday))
   wait(24h * 4 + 3h)
   expect families_at_risk(cy) == ["Okafor"]
@@ -58,7 +61,7 @@ test "a family that was let down is back on track once a laptop is free for it" 
 test "a family that didn't come isn't flagged ahead of a newer one" with scenarios {
   play(() => {
     Workshop { ann, cy, .. } = small_workshop()
-    _ = (cy.send(booking("Diaz", :c, 1)), cy.send(booking("Novak", :c, 9)))
+    _ = (cy.send(booking_for("Diaz", :c, 1)), cy.send(booking_for("Novak", :c, 9)))
     wait(24h)
     for number in [2, 3] { scrap(ann, number) }
     expect families_at_risk(cy) == ["Novak"]
@@ -69,7 +72,7 @@ test "a family that didn't come, and is then flagged, counts as let down" with s
   play(() => {
     ((ann, _), (cy, _)) = (invited("ann"), invited("cy", :caseworker))
     _ = (donate(ann, :b, 0), donate(ann, :b, 0))
-    _ = (cy.send(booking("Diaz", :b, 1)), cy.send(booking("Novak", :b, 9)))
+    _ = (cy.send(booking_for("Diaz", :b, 1)), cy.send(booking_for("Novak", :b, 9)))
     wait(24h)
     for number in [1, 2] { scrap(ann, number) }
     _ = donate(ann, :b, 0)
@@ -81,7 +84,7 @@ test "a change of time zone that brings a family's day back releases it at once"
   play(() => {
     ((ann, _), (cy, _)) = (invited("ann"), invited("cy", :caseworker))
     _ = (donate(ann, :b, 0), donate(ann, :b, 3), add_shift(ann, 7, 3))
-    _ = (cy.send(booking("Okafor", :b, 3)), cy.send(booking("Novak", :b, 9)))
+    _ = (cy.send(booking_for("Okafor", :b, 3)), cy.send(booking_for("Novak", :b, 9)))
     scrap(ann, 1)
     wait(64h)  // until 1:00 on the 4th
     log_work(ann, 2, 3, 0)
@@ -101,7 +104,9 @@ test "a move is offered every day that it can have, once another family has been
   play(() => {
     ((ann, _), (cy, _)) = (invited("ann"), invited("cy", :caseworker))
     _ = (donate(ann, :b, 0), donate(ann, :b, 0), donate(ann, :b, 3), add_shift(ann, 7, 3))
-    for call in [booking("Diaz", :b, 5), booking("Okafor", :b, 3), booking("Novak", :b, 9)] {
+    for call in [
+      booking_for("Diaz", :b, 5), booking_for("Okafor", :b, 3), booking_for("Novak", :b, 9),
+    ] {
       _ = cy.send(call)
     }
 
@@ -123,8 +128,8 @@ test "a shift isn't said to harm a family whose laptop is safe from one that was
     _ = (donate(ann, :c, 0), donate(ann, :c, 0), donate(ann, :a, 3), donate(ann, :c, 6))
     admin = signed_in("admin")
     (thursday, _, _) = (add_shift(ann, 4, 3), add_shift(admin, 6, 3), add_shift(admin, 9, 3))
-    _ = (cy.send(booking("Haddad", :a, 5)), cy.send(booking("Diaz", :c, 8)))
-    _ = (cy.send(booking("Okafor", :c, 2)), cy.send(booking("Novak", :c, 12)))
+    _ = (cy.send(booking_for("Haddad", :a, 5)), cy.send(booking_for("Diaz", :c, 8)))
+    _ = (cy.send(booking_for("Okafor", :c, 2)), cy.send(booking_for("Novak", :c, 12)))
     scrap(ann, 2)
     wait(48h)
     expect families_at_risk(cy) == ["Okafor"]
@@ -146,9 +151,14 @@ test "a family is noted as let down by the next save of any kind, and no sooner"
     ((ann, _), (cy, _)) = (invited("ann"), invited("cy", :caseworker))
     _ = (donate(ann, :c, 0), donate(ann, :c, 0), donate(ann, :a, 3), donate(ann, :c, 6))
     for day in [4, 6, 9, 20, 21] { _ = add_shift(ann, day, 3) }
-    _ = (donate(ann, :b, 0), donate(ann, :c, 1), donate(ann, :c, 1), cy.send(booking("Ito", :b, 1)))
-    _ = (cy.send(booking("Haddad", :a, 5)), cy.send(booking("Diaz", :c, 8)))
-    _ = (cy.send(booking("Okafor", :c, 2)), cy.send(booking("Novak", :c, 12)))
+    _ = (
+      donate(ann, :b, 0),
+      donate(ann, :c, 1),
+      donate(ann, :c, 1),
+      cy.send(booking_for("Ito", :b, 1)),
+    )
+    _ = (cy.send(booking_for("Haddad", :a, 5)), cy.send(booking_for("Diaz", :c, 8)))
+    _ = (cy.send(booking_for("Okafor", :c, 2)), cy.send(booking_for("Novak", :c, 12)))
     scrap(ann, 2)
     wait(48h)
     expect families_at_risk(cy) == ["Okafor"]
@@ -156,7 +166,7 @@ test "a family is noted as let down by the next save of any kind, and no sooner"
     save = each("nothing", "a shift", "a booking", "a handover")
     match save {
       "a shift" => _ = add_shift(ann, 30, 3)
-      "a booking" => _ = cy.send(booking("Silva", :c, 40))
+      "a booking" => _ = cy.send(booking_for("Silva", :c, 40))
       "a handover" => cy.send(handing(cy, 1, 5))
       else => {}
     }
@@ -182,7 +192,7 @@ fn draw_workshop(ann: TestClient, cy: TestClient, edit rng: Rng) -> List<Int> {
     offer = copy cy.send(Server.booking.offers()).by_grade[rng.below(3)]
     soonest = [1, 3, 5, 7, 9, 11].filter(day => offer.days.has(march(day)))
     day = soonest.get(rng.below(2)) else continue
-    _ = cy.send(booking("Family", offer.grade, day))
+    _ = cy.send(booking_for("Family", offer.grade, day))
   }
 
   var days = List<Int>()

@@ -1,8 +1,7 @@
 // Scenes run the real main on a simulated network, disk and clock.
 import test_tabs { css }
-import time { Date }
 import server/scenarios
-import ./account { joined, signed_in }
+import ./helpers { joined, signed_in }
 
 // Starts the server and runs a scene.
 pub fn play(scene: fn()) {
@@ -17,11 +16,6 @@ fn play_with(admin: [Str], scene: fn()) {
   ]
 
   scenarios.run(main, settings: admin + mail, scene)
-}
-
-// A scene starts just after 9:00 on Monday, March 1. A day past the 31st runs on into April.
-pub fn march(day: Int) -> Date {
-  Date { year: 2027, month: 3, day: 1 }.plus_days(day - 1) else panic("that's within the calendar")
 }
 
 test "a server with no coordinator tells a newcomer how to get one" with scenarios, test_tabs {

@@ -1,12 +1,12 @@
 import test_tabs { BrowserTab, css }
 import server/scenarios { wait }
-import ./account { joined, signed_in }
-import ./booking { Workshop, booking, small_workshop }
-import ./laptops { column_texts, donate }
+import ./helpers {
+  add_shift, booking_for, column_texts, donate, invited, joined, joining, pausing, removing,
+  signed_in,
+}
 import ./main { play }
-import ./people { invited }
-import ./shifts { add_shift }
-import ./waiting_list { joining, pausing, removing }
+import ./setups { Workshop, small_workshop }
+import ./shifts
 
 // The small workshop has a second C on the shelf, and a B that no shift reaches. Ann has canceled
 // Friday, so the A that was promised for the 6th waits for her shift on the 7th.
@@ -14,7 +14,9 @@ fn busy_workshop() -> Workshop {
   workshop = small_workshop()
   Workshop { ann, cy, friday, .. } = workshop
   _ = (donate(ann, :c, 0), donate(ann, :b, 2.5))
-  for call in [booking("Okafor", :a, 6), booking("Novak", :b, 4), booking("Diaz", :c, 1)] {
+  for call in [
+    booking_for("Okafor", :a, 6), booking_for("Novak", :b, 4), booking_for("Diaz", :c, 1),
+  ] {
     _ = cy.send(call)
   }
 
@@ -146,7 +148,7 @@ test "a screen that's left open notices when a shift ends with no work logged"
     with scenarios, test_tabs {
   play(() => {
     ((ann, _), (cy, _)) = (invited("ann"), invited("cy", :caseworker))
-    _ = (donate(ann, :b, 1), add_shift(ann, 1, 1), cy.send(booking("Novak", :b, 2)))
+    _ = (donate(ann, :b, 1), add_shift(ann, 1, 1), cy.send(booking_for("Novak", :b, 2)))
     wait(1h + 55m)
     tab = cy.open_tab("/")
     expect tab.count(css(".risk")) == 0

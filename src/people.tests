@@ -1,28 +1,17 @@
 import random { Rng }
 import test_tabs { css, open_tab }
 import server/scenarios { TestClient, anonymous, becomes_true, checkpoint, wait }
-import ./account { join_by_form, mailed_code, signed_in }
-import ./booking { booking }
-import ./laptops { donate }
-import ./main { march, play }
+import ./account
+import ./helpers {
+  add_shift, booking_for, canceled_days, donate, families_at_risk, id_of, invited, join_by_form,
+  mailed_code, march, signed_in,
+}
+import ./main { play }
 import ./people
-import ./promises { families_at_risk }
+import ./promises
 import ./reset
 import ./roles { Role }
-import ./shifts { add_shift, canceled_days }
-
-// Returns someone whom the admin has invited, and their account's id.
-pub fn invited(name: Str, role: Role = :volunteer) -> (TestClient, Text) {
-  (admin, since) = (signed_in("admin"), checkpoint())
-  admin.send(Server.people.invite(name, "{name}@example.com", role))
-  anonymous().send(Server.reset.set_password(mailed_code(name, since), "a-password"))
-  (signed_in(name), id_of(admin, name))
-}
-
-pub fn id_of(staff: TestClient, name: Str) -> Text {
-  everyone = staff.send(Server.people.list())
-  copy (everyone.first_where(it => it.email == "{name}@example.com") else panic("not listed")).id
-}
+import ./shifts
 
 test "a coordinator invites a caseworker, changes their role, and disables them"
     with scenarios, test_tabs {
@@ -85,7 +74,7 @@ test "a coordinator can disable another, even the first, but not themselves" wit
 fn okafor_relies_on_ann() -> (TestClient, TestClient) {
   (admin, (ann, _)) = (signed_in("admin"), invited("ann"))
   _ = (donate(ann, :b, 3), add_shift(ann, 2, 3), add_shift(ann, 5, 3))
-  _ = admin.send(booking("Okafor", :b, 6))
+  _ = admin.send(booking_for("Okafor", :b, 6))
   (admin, ann)
 }
 
@@ -149,7 +138,7 @@ fn draw_shifts_and_promises(admin: TestClient, ann: TestClient, edit rng: Rng) {
   ids = days.map(day => add_shift(ann, day, 3)) + [add_shift(admin, 3, 3)]
   for _ in 0..3 {
     _ = donate(admin, :b, 3)
-    _ = admin.post_call(booking("Family", :b, rng.between(3, 7)))
+    _ = admin.post_call(booking_for("Family", :b, rng.between(3, 7)))
   }
 
   for id in ids {

@@ -1,11 +1,8 @@
 // Volunteers use the same computers. test/shared_computer.py reads what Chromium really keeps.
 import test_tabs { BrowserTab, css }
 import server/scenarios
-import ./booking { booking }
-import ./laptops { donate }
+import ./helpers { booking_for, donate, invited, joining }
 import ./main { play }
-import ./people { invited }
-import ./waiting_list { joining }
 
 // Returns how many fields there are for text.
 fn check_fields(tab: BrowserTab) -> Int {
@@ -22,7 +19,7 @@ test "no field on a screen about families, or in any of its dialogs, is kept on 
     with scenarios, test_tabs {
   play(() => {
     ((ann, _), (cy, _)) = (invited("ann"), invited("cy", :caseworker))
-    _ = (donate(ann, :b, 0), cy.send(booking("Okafor", :b, 3)), cy.send(joining("Haddad", :a)))
+    _ = (donate(ann, :b, 0), cy.send(booking_for("Okafor", :b, 3)), cy.send(joining("Haddad", :a)))
     address = each(
       "/promises",
       "/promises?part=closed",

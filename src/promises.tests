@@ -1,18 +1,12 @@
 import test_tabs { css }
 import server/scenarios { TestClient, wait }
-import ./booking { Workshop, booking, earliest_days, small_workshop }
-import ./laptops { column_texts, donate, scrap }
-import ./main { march, play }
-import ./people { invited }
-import ./shifts { add_shift, at }
-
-pub fn seen_promise(caseworker: TestClient, number: Int) -> Seen<Agreement> {
-  Seen.of(caseworker.send(Server.promises.one(number)).agreement)
+import ./helpers {
+  add_shift, at, booking_for, column_texts, donate, earliest_days, families_at_risk, invited, march,
+  scrap, seen_promise,
 }
-
-pub fn families_at_risk(caseworker: TestClient) -> List<Text> {
-  caseworker.send(Server.promises.open()).filter(it => it.status is :at_risk).map(it => it.family)
-}
+import ./main { play }
+import ./setups { Workshop, small_workshop }
+import ./shifts
 
 test "the book lists promises by day, and flags the newest when a shift is canceled"
     with scenarios, test_tabs {
@@ -20,8 +14,8 @@ test "the book lists promises by day, and flags the newest when a shift is cance
     Workshop { ann, cy, friday, .. } = small_workshop()
     tab = cy.open_tab("/promises")
     expect tab.is_visible("No promises are open.")
-    _ = (cy.send(booking("Okafor", :b, 9)), cy.send(booking("Novak", :b, 7)))
-    _ = cy.send(booking("Diaz", :c, 1))
+    _ = (cy.send(booking_for("Okafor", :b, 9)), cy.send(booking_for("Novak", :b, 7)))
+    _ = cy.send(booking_for("Diaz", :c, 1))
     wait(5s)
     expect column_texts(tab, 1) == ["Diaz", "Novak", "Okafor"]
     expect column_texts(tab, 2) == ["Mon, Mar 1", "Sun, Mar 7", "Tue, Mar 9"]
@@ -54,7 +48,7 @@ test "a promise at risk doesn't take the laptop of a newer one that's on track"
     ((ann, _), (cy, _)) = (invited("ann"), invited("cy", :caseworker))
     ann.send(Server.shifts.add(march(2), at(10), at(14), 8))
     for week in 0..8 {
-      _ = (donate(ann, :b, 4), cy.send(booking("Family {week + 1}", :b, 3 + 7 * week)))
+      _ = (donate(ann, :b, 4), cy.send(booking_for("Family {week + 1}", :b, 3 + 7 * week)))
     }
 
     ann.send(Server.shifts.cancel(ann.send(Server.shifts.rota()).shifts[0].id))
@@ -68,7 +62,7 @@ test "a caseworker is told when no laptop in the forecast is good enough"
     with scenarios, test_tabs {
   play(() => {
     Workshop { ann, cy, friday, .. } = small_workshop()
-    _ = cy.send(booking("Okafor", :a, 9))
+    _ = cy.send(booking_for("Okafor", :a, 9))
     ann.send(Server.shifts.cancel(friday))
     expect cy.open_tab("/promises").texts(css(".risk .advice"))
       == ["No suitable laptop is in the forecast."]
@@ -79,7 +73,7 @@ test "a scrapped laptop puts a promise at risk, and canceling an older one rescu
     with scenarios, test_tabs {
   play(() => {
     Workshop { ann, cy, .. } = small_workshop()
-    _ = (cy.send(booking("Okafor", :b, 9)), cy.send(booking("Novak", :b, 9)))
+    _ = (cy.send(booking_for("Okafor", :b, 9)), cy.send(booking_for("Novak", :b, 9)))
     scrap(ann, 2)
     expect families_at_risk(cy) == ["Novak"]
 
@@ -99,7 +93,7 @@ test "a scrapped laptop puts a promise at risk, and canceling an older one rescu
 test "a family that misses its day keeps its laptop" with scenarios {
   play(() => {
     Workshop { cy, .. } = small_workshop()
-    _ = cy.send(booking("Diaz", :c, 1))
+    _ = cy.send(booking_for("Diaz", :c, 1))
     wait(24h)
     expect cy.send(Server.promises.open()).map(it => it.status) == [:overdue]
     expect earliest_days(cy)[0] == march(3)
@@ -109,7 +103,7 @@ test "a family that misses its day keeps its laptop" with scenarios {
 test "another caseworker can correct a family's details" with scenarios, test_tabs {
   play(() => {
     Workshop { cy, .. } = small_workshop()
-    tab = invited("di", :caseworker).0.open_tab("/promises/{cy.send(booking("Diaz", :b, 9))}")
+    tab = invited("di", :caseworker).0.open_tab("/promises/{cy.send(booking_for("Diaz", :b, 9))}")
     expect tab.texts(css(".stats dd:first-of-type")) == ["Tue, Mar 9", "B or better", "cy"]
     tab.click("Edit details")
     tab.type("Phone or email", "555 0142")
@@ -121,7 +115,7 @@ test "another caseworker can correct a family's details" with scenarios, test_ta
 test "a volunteer is refused a promise, and can't tell which ones exist" with scenarios, test_tabs {
   play(() => {
     Workshop { ann, cy, .. } = small_workshop()
-    _ = cy.send(booking("Diaz", :b, 9))
+    _ = cy.send(booking_for("Diaz", :b, 9))
     expect ann.open_tab("/").texts(css("nav a")) == ["Overview", "Laptops", "Shifts"]
     expect ann.send(Server.promises.one(each(1, 2))) fails e and e.kind is :forbidden
     expect ann.send(Server.promises.cancel(seen_promise(cy, 1))) fails e and e.kind is :forbidden

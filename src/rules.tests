@@ -2,8 +2,7 @@
 // rule were weakened or removed.
 
 import ./access
-import ./main { march }
-import ./shifts { at }
+import ./helpers { at, march }
 
 fn laptop(minutes_left: Int) -> Laptop {
   Laptop { details: LaptopDetails { model: "T480", grade: :b, donated_on: march(1) }, minutes_left }

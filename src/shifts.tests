@@ -1,22 +1,9 @@
 import tasks
 import test_tabs { css }
 import server/scenarios { TestClient, wait }
-import ./account { signed_in }
-import ./main { march, play }
-import ./people { invited }
-
-pub fn at(hour: Int) -> TimeOfDay { TimeOfDay.of(hour, 0, 0) else panic("that's an hour") }
-
-// Adds a shift that starts at 10:00 on that day in March, and returns its id.
-pub fn add_shift(volunteer: TestClient, day: Int, hours: Int) -> Text {
-  volunteer.send(Server.shifts.add(march(day), at(10), at(10 + hours)))
-  shifts = volunteer.send(Server.shifts.rota()).shifts
-  copy (shifts.last_where(it => it.is_mine and it.day == march(day)) else panic("not listed")).id
-}
-
-pub fn canceled_days(client: TestClient) -> List<Date> {
-  client.send(Server.shifts.rota()).shifts.filter(it => it.is_canceled).map(it => it.day)
-}
+import ./helpers { add_shift, at, canceled_days, invited, march, signed_in }
+import ./main { play }
+import ./people
 
 test "a volunteer enters a weekly shift, and cancels one week" with scenarios, test_tabs {
   play(() => {

@@ -6,19 +6,21 @@ import random { Rng }
 import server/scenarios { TestClient, kill, start, stored_rows, wait }
 import ../share/hours { Hours }
 import ../share/quantity { Quantity }
-import ./account { signed_in }
 import ./booking
-import ./handover { handing }
+import ./handover
+import ./helpers {
+  at, booking_for, correcting, handing, invited, joining, march, pausing, seen_promise, signed_in,
+}
 import ./impact
 import ./laptops
-import ./main { march, play }
+import ./main { play }
 import ./model { Model, Rows }
 import ./overview
-import ./people { invited }
-import ./promises { seen_promise }
-import ./shifts { at }
+import ./people
+import ./promises
+import ./shifts
 import ./state { FamilyDetails, LaptopDetails, Terms }
-import ./waiting_list { Situation, correcting, joining, pausing }
+import ./waiting_list { Situation }
 import ./work
 import ./workshop
 
@@ -400,7 +402,7 @@ fn Trial.book_for(edit self, grade: Grade, day: Int, count: Int = 1) {
   is_accepted = @model.in_turn(count, it => it.booking(none, promise)) is not none
   offers = @cy.send(Server.booking.offers(laptops: Quantity { count }))
   expect is_offered(offers, grade, day) == is_accepted
-  call = booking.booking("Family {first}", grade, day, count: count)
+  call = booking_for("Family {first}", grade, day, count: count)
   if not is_accepted { return @attempt(copy @cy, call, none) }
 
   expect @cy.send(call) == first

@@ -2,52 +2,20 @@ import calls { ExportCall }
 import tasks
 import test_tabs { css }
 import server/scenarios { TestClient, kill, start, stored_rows, wait }
-import ./booking { booking, earliest_days, fill_in, moving, no_day }
-import ./handover { handing }
+import ./booking
+import ./helpers {
+  add_shift, booking_for, booking_waiting, column_texts, correcting, donate, earliest_days,
+  families_at_risk, fill_in, handing, invited, joining, line, march, moving, no_day, pausing,
+  record_of, removing, seen_promise,
+}
 import ./impact
-import ./laptops { column_texts, donate }
-import ./main { march, play }
-import ./people { invited }
-import ./promises { families_at_risk, seen_promise }
-import ./shifts { add_shift }
-import ./state { Terms }
-
-pub fn joining(name: Str, grade: Grade) -> ExportCall<Int> {
-  Server.waiting_list.join(grade, FamilyDetails { name })
-}
-
-fn record_of(caseworker: TestClient, number: Int) -> WaitingRecord {
-  caseworker.send(Server.waiting_list.one(number)).waiting else panic("that family has left")
-}
-
-pub fn pausing(caseworker: TestClient, number: Int, is_paused: Bool) -> ExportCall<()> {
-  Server.waiting_list.set_paused(Seen.of(record_of(caseworker, number).situation), is_paused)
-}
-
-pub fn removing(caseworker: TestClient, number: Int) -> ExportCall<()> {
-  Server.waiting_list.remove(Seen.of(record_of(caseworker, number).situation))
-}
-
-pub fn correcting(
-  caseworker: TestClient,
-  number: Int,
-  grade: Grade,
-  family: FamilyDetails,
-) -> ExportCall<Request> {
-  was = record_of(caseworker, number).request
-  Server.waiting_list.correct(number, Edit.of(was, Request { grade, family }))
-}
-
-// Each family on the list, in order, and its earliest day in March.
-pub fn line(caseworker: TestClient) -> List<(Text, Int?)> {
-  caseworker.send(Server.waiting_list.all()).map(it => {
-    (it.family, it.earliest.map(day => time.days_between(march(0), day)))
-  })
-}
+import ./main { play }
+import ./promises
+import ./shifts
 
 // Three Bs will be ready on March 3, 6 and 9. Okafor and then Novak wait for a B or better. Returns
 // Ann, Cy and the id of Ann's shift on the 5th.
-pub fn two_are_waiting() -> (TestClient, TestClient, Text) {
+fn two_are_waiting() -> (TestClient, TestClient, Text) {
   ((ann, _), (cy, _)) = (invited("ann"), invited("cy", :caseworker))
   for _ in 0..3 { _ = donate(ann, :b, 3) }
   (_, friday, _) = (add_shift(ann, 2, 3), add_shift(ann, 5, 3), add_shift(ann, 8, 3))
@@ -71,7 +39,7 @@ test "a handover or a move comes before the list, whose days follow it and passi
   play(() => {
     ((ann, _), (cy, _)) = (invited("ann"), invited("cy", :caseworker))
     _ = (donate(ann, :b, 0), donate(ann, :b, 3), add_shift(ann, 5, 3), add_shift(ann, 8, 3))
-    _ = (cy.send(booking("Diaz", :b, 6)), cy.send(joining("Okafor", :b)))
+    _ = (cy.send(booking_for("Diaz", :b, 6)), cy.send(joining("Okafor", :b)))
     expect line(cy) == [("Okafor", 1)]
     cy.send(if each(true, false) { handing(cy, 1, 1) } else { moving(cy, 1, :b, 2) })
     expect line(cy) == [("Okafor", 6)]
@@ -133,26 +101,16 @@ test "a family isn't removed from a screen that's behind" with scenarios {
 
 // ## Booking
 
-pub fn booking_waiting(
-  caseworker: TestClient,
-  number: Int,
-  grade: Grade,
-  day: Int,
-) -> ExportCall<Int> {
-  seen = Seen.of(record_of(caseworker, number).situation)
-  Server.booking.book_waiting(seen, Terms { grade, day: march(day) })
-}
-
 test "a booking is offered and accepted only on the days that those ahead leave" with scenarios {
   play(() => {
     (_, cy, _) = two_are_waiting()
     newcomer = cy.send(Server.booking.offers()).by_grade[Int(Grade.b)]
     expect newcomer.days == march(9).through(march(57))
     expect newcomer.held_for_list == march(3).through(march(8))
-    expect cy.send(booking("Diaz", :b, 8)) fails e
+    expect cy.send(booking_for("Diaz", :b, 8)) fails e
       and e.message
         == "March 8 is held for families ahead on the waiting list. The earliest that's free is March 9."
-    expect cy.send(booking("Diaz", :b, 2)) fails e
+    expect cy.send(booking_for("Diaz", :b, 2)) fails e
       and e.message.starts_with(
         "There's no longer a laptop to promise for March 2. The waiting list holds other days."
       )
@@ -223,7 +181,7 @@ test "caseworkers who act together book a family once, and delay nobody ahead" w
     attempts = [
       booking_waiting(cy, 2, :b, 6),
       booking_waiting(cy, 2, :b, 9),
-      booking("Diaz", :b, 6),
+      booking_for("Diaz", :b, 6),
     ]
     simulate(only: [], () => {
       replies = tasks.map_index(team.size, i => team[i].post_call(attempts[i]))

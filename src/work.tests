@@ -1,18 +1,13 @@
 import test_tabs { BrowserTab, css, open_blank_tab }
 import time { Date }
 import server/scenarios { TestClient, wait }
-import ./account { sign_in_by_form }
-import ./booking { booking }
-import ./laptops { column_texts, donate, scrap }
-import ./main { march, play }
-import ./people { invited }
-import ./promises { families_at_risk }
-import ./shifts { add_shift }
-
-pub fn log_work(volunteer: TestClient, number: Int, worked: Hours, left: Hours) {
-  seen = Seen.of(volunteer.send(Server.laptops.one(number)).condition)
-  volunteer.send(Server.work.log(seen, worked, left))
+import ./helpers {
+  add_shift, booking_for, column_texts, donate, families_at_risk, invited, log_work, march, scrap,
+  sign_in_by_form,
 }
+import ./laptops
+import ./main { play }
+import ./shifts
 
 fn ready_dates(client: TestClient) -> List<Date?> {
   client.send(Server.laptops.in_stock()).map(laptop => laptop.ready_on)
@@ -80,7 +75,7 @@ fn logged(client: TestClient) -> List<(Int, Int)> {
 test "hours that are typed with a decimal comma come off the laptop" with scenarios, test_tabs {
   play(() => {
     ((ann, _), (cy, _)) = (invited("ann"), invited("cy", :caseworker))
-    _ = (donate(ann, :b, 3), add_shift(ann, 1, 3), cy.send(booking("Okafor", :b, 2)))
+    _ = (donate(ann, :b, 3), add_shift(ann, 1, 3), cy.send(booking_for("Okafor", :b, 2)))
     wait(2h + 30m)
     tab = open_log("de-DE")
     (worked, left, minutes) = each(

@@ -1,10 +1,7 @@
 import test_tabs
 import server/scenarios { wait }
-import ./account { signed_in }
-import ./booking { booking, earliest_days }
-import ./laptops { donate }
-import ./main { march, play }
-import ./shifts { add_shift }
+import ./helpers { add_shift, booking_for, donate, earliest_days, march, signed_in }
+import ./main { play }
 
 test "a coordinator sets the time zone, which decides what day it is" with scenarios, test_tabs {
   play(() => {
@@ -36,6 +33,6 @@ test "shifts end, and days begin, by the workshop's clock" with scenarios {
     admin.send(Server.workshop.set_time_zone("Asia/Tokyo"))
     expect earliest_days(admin)[..2] == [march(1), none]
     wait(6h)
-    expect admin.send(booking("Diaz", :c, 1)) fails e and e.message == "That day has passed."
+    expect admin.send(booking_for("Diaz", :c, 1)) fails e and e.message == "That day has passed."
   })
 }
