@@ -6,15 +6,15 @@ import ../share/grades { Grade }
 import ./booking
 import ./handover
 import ./helpers {
-  add_shift, booking_for, booking_waiting, correcting, donate, handing, invited, joined, joining,
-  log_work, march, moving, pausing, removing, scrap, seen_promise, signed_in,
+  add_shift, booking_for, booking_waiting, cancel_shift, correcting, donate, handing, id_of,
+  invited, joined, joining, log_work, march, moving, pausing, removing, scrap, seen_promise,
+  shift_on, signed_in,
 }
 import ./impact
 import ./main { play }
 import ./people
 import ./promises { Agreement }
 import ./setups { Workshop, small_workshop }
-import ./shifts
 import ./state { FamilyDetails, Terms }
 import ./waiting_list { Situation }
 import ./workshop
@@ -48,9 +48,9 @@ const not_for_caseworkers = """
 // add here.
 fn set_up_users(name: Str) -> Customer {
   (admin, waiting) = (signed_in("admin"), joined("new-{name}"))
-  ((volunteer, _), (caseworker, _)) = (invited(name), invited("case-{name}", :caseworker))
-  (leaver, leaver_id) = invited("left-{name}", :caseworker)
-  admin.send(Server.people.set_disabled(leaver_id, true))
+  (volunteer, caseworker) = (invited(name), invited("case-{name}", :caseworker))
+  leaver = invited("left-{name}", :caseworker)
+  admin.send(Server.people.set_disabled(id_of(admin, "left-{name}"), true))
   admin.send(Server.workshop.set_time_zone("Europe/London"))
   scrap(volunteer, donate(volunteer, :c, 1, model: name))
   log_work(volunteer, donate(volunteer, :b, 2, model: name), 1, 1)
@@ -77,7 +77,25 @@ fn set_up_users(name: Str) -> Customer {
   }
 }
 
-// two_worlds can't find arguments for all of these by itself.
+// two_worlds has the outsiders try each write, but can't always make up one that takes a Seen or an
+// Edit. It copies a request that has worked, so this sends one of each, and leaves nothing open.
+fn do_casework(workshop: Workshop) {
+  Workshop { ann, cy } = workshop
+  (diaz, haddad) = (FamilyDetails { name: "Diaz" }, FamilyDetails { name: "Haddad" })
+  (removed, booked) = (cy.send(joining("Diaz", :c)), cy.send(joining("Diaz", :c)))
+  _ = cy.send(correcting(cy, removed, :c, haddad))
+  cy.send(pausing(cy, removed, true))
+  cy.send(removing(cy, removed))
+
+  laptop = donate(ann, :c, 0)
+  canceled = cy.send(booking_waiting(cy, booked, :c, 9))
+  _ = cy.send(Server.promises.correct_family(canceled, Edit.of(diaz, haddad)))
+  cy.send(moving(cy, canceled, :c, 10))
+  cy.send(Server.promises.cancel(seen_promise(cy, canceled)))
+  cy.send(handing(cy, cy.send(booking_for("Diaz", :c, 9)), laptop))
+}
+
+// These name a promise and a waiting family that the scenes keep secret.
 fn try_casework(volunteer: TestClient) {
   entry = Seen.of(Situation { number: 4, grade: :c, is_paused: true })
   terms = Terms { grade: :a, day: march(6) }
@@ -100,7 +118,7 @@ fn try_casework(volunteer: TestClient) {
 test "only a coordinator can tell what a member's email address is" with scenarios {
   set_time_limit(5m)
   two_worlds.run(play, worlds => {
-    (admin, (bo, _)) = (signed_in("admin"), invited("bo"))
+    (admin, bo) = (signed_in("admin"), invited("bo"))
     _ = add_shift(bo, 2, 4)
     expect bo.send(booking_for("Novak", :c, 9)) fails _
     _ = worlds.secretly_either(
@@ -120,7 +138,7 @@ const okafor = FamilyDetails { name: "Okafor", contact: "555 0142", note: "Two c
 test "nothing that a volunteer reads or does tells them who a family is" with scenarios {
   set_time_limit(5m)
   two_worlds.run(play, worlds => {
-    Workshop { ann, cy, friday, .. } = small_workshop()
+    Workshop { ann, cy } = small_workshop()
     terms = Terms { grade: :a, day: march(6) }
     _ = worlds.secretly_either(
       owner: cy,
@@ -130,8 +148,9 @@ test "nothing that a volunteer reads or does tells them who a family is" with sc
     )
 
     expect ann.send(booking_for("Okafor", :c, 9)) fails _
+    do_casework(Workshop { ann, cy })
     try_casework(ann)
-    ann.send(Server.shifts.cancel(friday))
+    cancel_shift(ann, 5)
   })
 }
 
@@ -154,7 +173,7 @@ fn name_the_families(caseworker: TestClient, details: FamilyDetails) -> Reply {
 // canceled, one is moved, and one is put at risk.
 fn live_through_promises(name_them: fn(Workshop)) {
   workshop = small_workshop()
-  Workshop { ann, cy, friday, .. } = workshop
+  Workshop { ann, cy } = workshop
   shelved = List.filled_by(3, _ => donate(ann, :c, 0))
   for _ in 1..=3 { _ = cy.send(booking_for("Diaz", :c, 9)) }
   cy.send(handing(cy, 2, shelved[0]))
@@ -164,9 +183,9 @@ fn live_through_promises(name_them: fn(Workshop)) {
   cy.send(handing(cy, 4, shelved[1]))
   cy.send(Server.promises.cancel(seen_promise(cy, 5)))
   cy.send(moving(cy, 6, :b, 4))
-  ann.send(Server.shifts.cancel(friday))
-  expect ann.send(Server.impact.of_shift(friday)).map(it => it.number) == [7]
-  expect ann.send(Server.impact.of_shift(workshop.tuesday)).map(it => it.number) == [6]
+  cancel_shift(ann, 5)
+  expect ann.send(Server.impact.of_shift(shift_on(ann, 5))).map(it => it.number) == [7]
+  expect ann.send(Server.impact.of_shift(shift_on(ann, 2))).map(it => it.number) == [6]
 }
 
 test "a family stays hidden when it's corrected, moved, given its laptop or canceled"
@@ -180,6 +199,7 @@ test "a family stays hidden when it's corrected, moved, given its laptop or canc
       () => name_the_families(workshop.cy, FamilyDetails { name: "Novak" }),
     )
     expect workshop.ann.send(booking_for("Okafor", :c, 9)) fails _
+    do_casework(workshop)
     try_casework(workshop.ann)
   }))
 }
@@ -198,7 +218,7 @@ fn keep_a_list(caseworker: TestClient, details: FamilyDetails, is_paused: Bool) 
 test "a volunteer can't tell who a waiting family is, or whether it's paused" with scenarios {
   set_time_limit(5m)
   two_worlds.run(play, worlds => {
-    Workshop { ann, cy, friday, .. } = small_workshop()
+    Workshop { ann, cy } = small_workshop()
     _ = worlds.secretly_either(
       owner: cy,
       outsiders: [ann, joined("mal"), anonymous()],
@@ -208,7 +228,7 @@ test "a volunteer can't tell who a waiting family is, or whether it's paused" wi
 
     try_casework(ann)
     expect ann.send(joining("Okafor", :c)) fails _
-    ann.send(Server.shifts.cancel(friday))
+    cancel_shift(ann, 5)
   })
 }
 

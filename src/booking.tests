@@ -3,14 +3,15 @@ import tasks
 import test_tabs { BrowserTab, becomes_true, css, open_tab }
 import server/scenarios { TestClient, kill, start, wait }
 import ./helpers {
-  add_shift, booking_for, column_texts, donate, earliest_days, families_at_risk, fill_in, handing,
-  invited, joining, line, march, moving, no_day, scrap, seen_promise, sign_in_by_form,
+  add_shift, booking_for, cancel_shift, column_texts, donate, earliest_days, families_at_risk,
+  fill_in, handing, invited, joining, line, march, moving, no_day, scrap, seen_promise, shift_on,
+  sign_in_by_form,
 }
 import ./impact
 import ./main { play }
 import ./overview
 import ./promises
-import ./setups { Workshop, small_workshop }
+import ./setups { Workshop, empty_workshop, six_on_the_shelf, small_workshop }
 import ./shifts
 
 test "a caseworker is offered days for each grade, and books one" with scenarios, test_tabs {
@@ -31,7 +32,7 @@ test "a caseworker is offered days for each grade, and books one" with scenarios
 
 test "with no laptops, a caseworker is told why there's nothing to book" with scenarios, test_tabs {
   play(() => {
-    tab = invited("cy", :caseworker).0.open_tab("/promises/new")
+    tab = invited("cy", :caseworker).open_tab("/promises/new")
     expect tab.texts(css(".earliest")) == ["None free", "None free", "None free"]
     expect tab.has_text(css(".empty"), "No day can be promised")
   })
@@ -39,7 +40,7 @@ test "with no laptops, a caseworker is told why there's nothing to book" with sc
 
 test "a caseworker is told when a promise at risk holds a laptop back" with scenarios, test_tabs {
   play(() => {
-    ((ann, _), (cy, _)) = (invited("ann"), invited("cy", :caseworker))
+    Workshop { ann, cy } = empty_workshop()
     _ = (donate(ann, :a, 0), cy.send(booking_for("Okafor", :a, 3)))
     scrap(ann, 1)
     _ = donate(ann, :c, 0)
@@ -85,7 +86,7 @@ test "five caseworkers book together, and only as many succeed as there are lapt
     with scenarios {
   play(() => {
     _ = small_workshop()
-    team = ["di", "ed", "flo", "gus", "hal"].map(name => invited(name, :caseworker).0)
+    team = ["di", "ed", "flo", "gus", "hal"].map(name => invited(name, :caseworker))
     simulate(only: [], () => {
       replies = tasks.map_index(team.size, i => team[i].post_call(booking_for("Family {i}", :b, 6)))
       expect replies.count(reply => reply.status() == 200) == 2
@@ -98,7 +99,7 @@ test "of two who choose the same laptop, the second is told and keeps their typi
   play(() => {
     (cy, di) = (
       small_workshop().cy.open_tab("/promises/new"),
-      invited("di", :caseworker).0.open_tab("/promises/new"),
+      invited("di", :caseworker).open_tab("/promises/new"),
     )
     fill_in(cy, "Okafor", "B or better", "Wednesday, March 3, 2027")
     fill_in(di, "Novak", "B or better", "Wednesday, March 3, 2027")
@@ -151,9 +152,9 @@ test "a volunteer can't book, by the page or without it" with scenarios, test_ta
 
 test "a promise at risk is moved to a later day, or to a lower grade" with scenarios, test_tabs {
   play(() => {
-    Workshop { ann, cy, tuesday, .. } = small_workshop()
+    Workshop { ann, cy } = small_workshop()
     tab = cy.open_tab("/promises/{cy.send(booking_for("Okafor", :b, 3))}")
-    ann.send(Server.shifts.cancel(tuesday))
+    cancel_shift(ann, 2)
     wait(5s)
     expect tab.has_text(css(".alert"), "The first day with a laptop is Sat, Mar 6.")
     tab.click("Move")
@@ -174,7 +175,7 @@ test "a promise at risk is moved to a later day, or to a lower grade" with scena
 
 test "a promise that's being moved isn't said to hold itself back" with scenarios, test_tabs {
   play(() => {
-    ((ann, _), (cy, _)) = (invited("ann"), invited("cy", :caseworker))
+    Workshop { ann, cy } = empty_workshop()
     _ = (donate(ann, :b, 0), donate(ann, :b, 0), donate(ann, :b, 3), add_shift(ann, 5, 3))
     _ = (cy.send(booking_for("Okafor", :b, 3)), cy.send(booking_for("Novak", :b, 3)))
     for number in [1, 2] { scrap(ann, number) }
@@ -187,11 +188,11 @@ test "a promise that's being moved isn't said to hold itself back" with scenario
 
 test "a move can't take a newer family's laptop, and keeps its place in line" with scenarios {
   play(() => {
-    Workshop { ann, cy, friday, .. } = small_workshop()
+    Workshop { ann, cy } = small_workshop()
     _ = (cy.send(booking_for("Okafor", :b, 9)), cy.send(booking_for("Novak", :b, 3)))
     expect cy.send(moving(cy, 1, :b, 3)) fails e and e.message.ends_with("free is March 6.")
     cy.send(moving(cy, 1, :b, 12))
-    ann.send(Server.shifts.cancel(friday))
+    cancel_shift(ann, 5)
     expect families_at_risk(cy) == ["Novak"]
   })
 }
@@ -199,7 +200,7 @@ test "a move can't take a newer family's laptop, and keeps its place in line" wi
 test "a move and a booking reach for one laptop together, and only one gets it" with scenarios {
   play(() => {
     Workshop { cy, .. } = small_workshop()
-    (di, _) = invited("di", :caseworker)
+    di = invited("di", :caseworker)
     sooner = moving(cy, cy.send(booking_for("Okafor", :b, 9)), :b, 3)
     simulate(only: [], () => {
       replies = tasks.map_index(2, i => {
@@ -215,9 +216,9 @@ test "a move and a booking reach for one laptop together, and only one gets it" 
 
 test "a new family can't jump ahead of one that's at risk" with scenarios {
   play(() => {
-    Workshop { ann, cy, tuesday, .. } = small_workshop()
+    Workshop { ann, cy } = small_workshop()
     _ = cy.send(booking_for("Okafor", :b, 3))
-    ann.send(Server.shifts.cancel(tuesday))
+    cancel_shift(ann, 2)
     expect cy.send(booking_for("Novak", :b, 20)) fails e
       and e.message.contains("no longer a laptop")
     cy.send(moving(cy, 1, :b, 6))
@@ -226,7 +227,7 @@ test "a new family can't jump ahead of one that's at risk" with scenarios {
 
 test "a promise isn't moved or canceled from a screen that's behind" with scenarios {
   play(() => {
-    Workshop { ann, cy, .. } = small_workshop()
+    Workshop { ann, cy } = small_workshop()
     number = cy.send(booking_for("Okafor", :b, 3))
     (late_move, late_cancel) =
       (moving(cy, number, :b, 20), Server.promises.cancel(seen_promise(cy, number)))
@@ -252,13 +253,6 @@ test "the days on offer have room for the number of laptops that's asked for" wi
   })
 }
 
-// Returns Cy, a caseworker. L-001 to L-006 are finished Bs.
-fn six_on_the_shelf() -> TestClient {
-  (ann, _) = invited("ann")
-  for _ in 0..6 { _ = donate(ann, :b, 0) }
-  invited("cy", :caseworker).0
-}
-
 fn open_numbers(caseworker: TestClient) -> List<Int> {
   caseworker.send(Server.promises.open()).map(it => it.number).sorted()
 }
@@ -268,7 +262,7 @@ const okafor = FamilyDetails { name: "Okafor", contact: "555 0142", note: "Three
 test "promises that were booked together are each handed over, moved, corrected and canceled alone"
     with scenarios {
   play(() => {
-    cy = six_on_the_shelf()
+    Workshop { cy, .. } = six_on_the_shelf()
     terms = Terms { grade: :b, day: march(3) }
     expect cy.send(Server.booking.book(terms, okafor, laptops: Quantity { count: 3 })) == 1
     expect cy.send(booking_for("Novak", :b, 4)) == 4
@@ -289,14 +283,14 @@ test "promises that were booked together are each handed over, moved, corrected 
 
 test "of two promises that were booked together, a canceled shift flags the second" with scenarios {
   play(() => {
-    ((ann, _), (cy, _)) = (invited("ann"), invited("cy", :caseworker))
+    Workshop { ann, cy } = empty_workshop()
     _ = (donate(ann, :b, 3), donate(ann, :b, 3), add_shift(ann, 2, 3))
-    friday = add_shift(ann, 5, 3)
+    _ = add_shift(ann, 5, 3)
     _ = cy.send(booking_for("Okafor", :b, 6, count: 2))
     expect ann.send(Server.shifts.rota()).shifts.map(it => it.affected) == [1, 1]
-    expect ann.send(Server.impact.of_shift(friday)).map(it => it.number) == [2]
+    expect ann.send(Server.impact.of_shift(shift_on(ann, 5))).map(it => it.number) == [2]
 
-    ann.send(Server.shifts.cancel(friday))
+    cancel_shift(ann, 5)
     expect cy.send(Server.promises.open()).map(it => (it.number, it.status, it.cause?.day))
       == [(1, :on_track, none), (2, :at_risk, march(5))]
   })
@@ -304,7 +298,7 @@ test "of two promises that were booked together, a canceled shift flags the seco
 
 test "a call for anything but 1 to 4 laptops is refused with those limits" with scenarios {
   play(() => {
-    cy = six_on_the_shelf()
+    Workshop { cy, .. } = six_on_the_shelf()
     details = `"terms": {"grade": "b", "day": "2027-03-02"}, "family": {"name": "Diaz"}`
     for laptops in ["0", "5", "1.5", "-1", "99999999999999999999", `"two"`] {
       reply = cy.post("/_calls/booking/book", "\{{details}, \"laptops\": {laptops}}")
@@ -348,8 +342,8 @@ test "not even the last of several laptops can be a waiting family's" with scena
 test "caseworkers who book several laptops together each get all of theirs in a row, or none"
     with scenarios {
   play(() => {
-    cy = six_on_the_shelf()
-    team = ["di", "ed", "flo"].map(name => invited(name, :caseworker).0)
+    Workshop { cy, .. } = six_on_the_shelf()
+    team = ["di", "ed", "flo"].map(name => invited(name, :caseworker))
     simulate(only: [], () => {
       replies =
         tasks.map_index(3, i => team[i].post_call(booking_for("{i + 2}", :b, 3, count: i + 2)))
@@ -364,7 +358,7 @@ test "several promises are all made or none is, and never twice, even if the ser
     with scenarios {
   set_time_limit(2m)
   play(() => {
-    cy = six_on_the_shelf()
+    Workshop { cy, .. } = six_on_the_shelf()
     same_call = cy.with_header("idempotency-key", "two-promises")
     _ = simulate(() => same_call.post_call(booking_for("Okafor", :b, 3, count: 2)))
     kill()
@@ -398,7 +392,7 @@ fn fill_in_okafor(tab: BrowserTab) {
 
 test "one form books three laptops, and then starts at one again" with scenarios, test_tabs {
   play(() => {
-    cy = six_on_the_shelf()
+    Workshop { cy, .. } = six_on_the_shelf()
     tab = cy.open_tab("/promises/new")
     expect tab.value(how_many) == "1"
     fill_in_okafor(tab)
@@ -434,7 +428,7 @@ test "one form books three laptops, and then starts at one again" with scenarios
 test "the number, the grade and the day start afresh after a reload, a link or a save"
     with scenarios, test_tabs {
   play(() => {
-    tab = six_on_the_shelf().open_tab("/promises/new")
+    tab = six_on_the_shelf().cy.open_tab("/promises/new")
     fill_in_okafor(tab)
     tab.type(how_many, "3")
     match each("reload", "link", "Book it", "Add to the waiting list") {
@@ -457,7 +451,7 @@ test "the number, the grade and the day start afresh after a reload, a link or a
 test "the page refuses anything but 1 to 4 laptops, and keeps what was typed"
     with scenarios, test_tabs {
   play(() => {
-    cy = six_on_the_shelf()
+    Workshop { cy, .. } = six_on_the_shelf()
     tab = cy.open_tab("/promises/new")
     fill_in(tab, "Diaz", "B or better", "Tuesday, March 2, 2027")
     for wrong in ["0", "5", "1.5", "-1", ""] {
@@ -500,8 +494,8 @@ test "the calendar follows the number, and never moves the chosen day" with scen
 test "a caseworker who loses one of their laptops to another keeps the form, and books fewer"
     with scenarios, test_tabs {
   play(() => {
-    cy = six_on_the_shelf()
-    tab = invited("di", :caseworker).0.open_tab("/promises/new")
+    Workshop { cy, .. } = six_on_the_shelf()
+    tab = invited("di", :caseworker).open_tab("/promises/new")
     fill_in_okafor(tab)
     tab.type(how_many, "3")
     tab.set_network(:late_request(2s))
@@ -520,7 +514,7 @@ test "a caseworker who loses one of their laptops to another keeps the form, and
 
 test "several promises are made once, even if the reply is lost" with scenarios, test_tabs {
   play(() => {
-    cy = six_on_the_shelf()
+    Workshop { cy, .. } = six_on_the_shelf()
     tab = cy.open_tab("/promises/new")
     fill_in_okafor(tab)
     tab.type(how_many, "2")
@@ -537,7 +531,7 @@ test "several promises are made once, even if the reply is lost" with scenarios,
 
 test "the waiting list takes a family once, whatever the number" with scenarios, test_tabs {
   play(() => {
-    cy = six_on_the_shelf()
+    Workshop { cy, .. } = six_on_the_shelf()
     tab = cy.open_tab("/promises/new")
     reminder = "The waiting list takes a family for one laptop."
     tab.type("Family's name", "Haddad")
@@ -569,7 +563,7 @@ fn okafors_promises(caseworker: TestClient) -> List<Int> {
 
 test "Back returns to an unsent booking, and not to one that was saved" with scenarios, test_tabs {
   play(() => {
-    cy = six_on_the_shelf()
+    Workshop { cy, .. } = six_on_the_shelf()
     tab = cy.open_tab("/promises/new")
     fill_in_okafor(tab)
     tab.type(how_many, "3")
@@ -590,11 +584,11 @@ test "Back returns to an unsent booking, and not to one that was saved" with sce
 test "after Back, a day that has gone off offer can't be booked, and no other is chosen"
     with scenarios, test_tabs {
   play(() => {
-    tab = six_on_the_shelf().open_tab("/promises/new")
+    tab = six_on_the_shelf().cy.open_tab("/promises/new")
     fill_in_okafor(tab)
     tab.type(how_many, "3")
     tab.click(css("nav a", text: "Waiting list"))
-    (di, _) = invited("di", :caseworker)
+    di = invited("di", :caseworker)
     _ = di.send(booking_for("Novak", :b, 2, count: 4))
     wait(each(0s, 5s))
     tab.back()
@@ -611,7 +605,7 @@ test "after Back, a day that has gone off offer can't be booked, and no other is
 
 test "a form that's saved after its screen was left doesn't come back" with scenarios, test_tabs {
   play(() => {
-    cy = six_on_the_shelf()
+    Workshop { cy, .. } = six_on_the_shelf()
     tab = cy.open_tab("/promises/new")
     blank = entries(tab)
     fill_in_okafor(tab)
@@ -697,7 +691,7 @@ test "whatever was entered in Book a pickup is there after each trip through the
     with scenarios, test_tabs {
   set_time_limit(5m)
   play(() => {
-    cy = six_on_the_shelf()
+    Workshop { cy, .. } = six_on_the_shelf()
     _ = cy.send(joining("Haddad", :b))
     tab = cy.open_tab("/promises")
     tab.click("Book a pickup")

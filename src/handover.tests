@@ -3,18 +3,17 @@ import tasks
 import test_tabs { css }
 import server/scenarios { TestClient }
 import ./helpers {
-  add_shift, booking_for, donate, families_at_risk, handing, invited, log_work, scrap,
+  add_shift, booking_for, cancel_shift, donate, families_at_risk, handing, invited, log_work, scrap,
 }
 import ./laptops
 import ./main { play }
 import ./promises
-import ./setups { Workshop, small_workshop }
-import ./shifts
+import ./setups { Workshop, empty_workshop, small_workshop }
 
 test "a caseworker hands over a laptop, and is offered the lowest grade first"
     with scenarios, test_tabs {
   play(() => {
-    Workshop { ann, cy, .. } = small_workshop()
+    Workshop { ann, cy } = small_workshop()
     _ = (donate(ann, :a, 0, model: "MacBook Air"), donate(ann, :b, 0, model: "HP EliteBook"))
     tab = cy.open_tab("/promises/{cy.send(booking_for("Okafor", :b, 1))}")
     tab.click("Hand over")
@@ -33,7 +32,7 @@ test "a caseworker hands over a laptop, and is offered the lowest grade first"
 
 test "a laptop that's unfinished, scrapped or of too low a grade isn't handed over" with scenarios {
   play(() => {
-    Workshop { ann, cy, .. } = small_workshop()
+    Workshop { ann, cy } = small_workshop()
     scrap(ann, donate(ann, :a, 0))
     number = cy.send(booking_for("Okafor", :b, 9))
     expect cy.send(Server.handover.choices(number)) == Choices { free: [], held: 0 }
@@ -63,7 +62,7 @@ test "a family that comes early can't take the laptop of one that's due sooner"
 test "two caseworkers reach for one laptop, and only one family gets it" with scenarios {
   play(() => {
     Workshop { cy, .. } = small_workshop()
-    team = [copy cy, invited("di", :caseworker).0]
+    team = [copy cy, invited("di", :caseworker)]
     handovers = ["Okafor", "Novak"].map(name => handing(cy, cy.send(booking_for(name, :c, 9)), 1))
     simulate(only: [], () => {
       replies = tasks.map_index(2, i => team[i].post_call(handovers[i]))
@@ -76,10 +75,10 @@ test "two caseworkers reach for one laptop, and only one family gets it" with sc
 test "a family with two promises and one laptop isn't told that it's another family's"
     with scenarios, test_tabs {
   play(() => {
-    ((ann, _), (cy, _)) = (invited("ann"), invited("cy", :caseworker))
-    (_, _, friday) = (donate(ann, :b, 0), donate(ann, :b, 3), add_shift(ann, 5, 3))
+    Workshop { ann, cy } = empty_workshop()
+    _ = (donate(ann, :b, 0), donate(ann, :b, 3), add_shift(ann, 5, 3))
     _ = cy.send(booking_for("Okafor", :b, 6, count: 2))
-    ann.send(Server.shifts.cancel(friday))
+    cancel_shift(ann, 5)
     tab = cy.open_tab("/promises/2")
     expect tab.has_text(
       css(".alert"),
@@ -119,7 +118,7 @@ fn all_that_is_said(caseworker: TestClient, number: Int, laptops: Int) -> List<T
 test "a laptop that's held or has gone is said to be another promise's, whoever that's for"
     with scenarios, test_tabs {
   play(() => {
-    ((ann, _), (cy, _)) = (invited("ann"), invited("cy", :caseworker))
+    Workshop { ann, cy } = empty_workshop()
     (count, others) = (each(2..=4), each("Okafor", "Novak"))
     for number in 1..=count {
       _ = donate(ann, :b, 0)

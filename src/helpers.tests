@@ -1,4 +1,5 @@
-// The steps that scenes share. A scene runs inside `play`, from main.tests.
+// The steps that scenes share. A scene runs inside `play`, from main.tests, and most start from one
+// of the workshops in setups.tests.
 //
 // `Server.FILE.NAME(…)` makes the call that the page would, and so does each helper here that
 // returns an ExportCall. A client's `send` sends it and returns the result, or fails as it would on
@@ -43,12 +44,12 @@ pub fn signed_in(name: Str) -> TestClient {
   as_user(name).with_login(anonymous().post_call(signing_in))
 }
 
-// Returns someone whom the admin has invited, and their account's id.
-pub fn invited(name: Str, role: Role = :volunteer) -> (TestClient, Text) {
+// Returns someone whom the admin has invited.
+pub fn invited(name: Str, role: Role = :volunteer) -> TestClient {
   (admin, since) = (signed_in("admin"), checkpoint())
   admin.send(Server.people.invite(name, "{name}@example.com", role))
   anonymous().send(Server.reset.set_password(mailed_code(name, since), "a-password"))
-  (signed_in(name), id_of(admin, name))
+  signed_in(name)
 }
 
 pub fn id_of(staff: TestClient, name: Str) -> Text {
@@ -57,7 +58,7 @@ pub fn id_of(staff: TestClient, name: Str) -> Text {
 }
 
 pub fn joined(name: Str) -> TestClient {
-  if not anyone_may_join { return invited(name).0 }
+  if not anyone_may_join { return invited(name) }
   since = checkpoint()
   _ = post_join(name, none)
   as_user(name).with_login(post_join(name, mailed_code(name, since)))
@@ -123,8 +124,17 @@ pub fn log_work(volunteer: TestClient, number: Int, worked: Hours, left: Hours) 
 // Adds a shift that starts at 10:00 on that day in March, and returns its id.
 pub fn add_shift(volunteer: TestClient, day: Int, hours: Int) -> Text {
   volunteer.send(Server.shifts.add(march(day), at(10), at(10 + hours)))
+  shift_on(volunteer, day)
+}
+
+// The id of that volunteer's last shift on that day in March, canceled or not.
+pub fn shift_on(volunteer: TestClient, day: Int) -> Text {
   shifts = volunteer.send(Server.shifts.rota()).shifts
   copy (shifts.last_where(it => it.is_mine and it.day == march(day)) else panic("not listed")).id
+}
+
+pub fn cancel_shift(volunteer: TestClient, day: Int) {
+  volunteer.send(Server.shifts.cancel(shift_on(volunteer, day)))
 }
 
 pub fn canceled_days(client: TestClient) -> List<Date> {

@@ -1,13 +1,13 @@
 import test_tabs { css }
 import server/scenarios { TestClient, wait }
 import ./helpers {
-  add_shift, at, booking_for, donate, families_at_risk, id_of, invited, log_work, march, moving,
-  scrap, signed_in,
+  add_shift, at, booking_for, cancel_shift, donate, families_at_risk, id_of, invited, log_work,
+  march, moving, scrap, shift_on, signed_in,
 }
 import ./main { play }
 import ./people
 import ./promises
-import ./setups { Workshop, small_workshop }
+import ./setups { Workshop, empty_workshop, small_workshop }
 import ./shifts
 
 // Okafor is promised the A on the 6th, Novak the B on the 3rd, and Diaz the C on the shelf.
@@ -45,8 +45,8 @@ test "a volunteer sees what depends on a shift before canceling, but no names"
 test "a caseworker sees which families each canceled shift has put at risk"
     with scenarios, test_tabs {
   play(() => {
-    Workshop { ann, cy, tuesday, friday } = booked_workshop()
-    for id in [friday, tuesday] { ann.send(Server.shifts.cancel(id)) }
+    Workshop { ann, cy } = booked_workshop()
+    for day in [5, 2] { cancel_shift(ann, day) }
     tab = cy.open_tab("/promises")
     expect tab.texts(css(".risk strong")) == ["Novak", "Okafor"]
     expect tab.texts(css(".risk .cause"))
@@ -62,12 +62,12 @@ test "a caseworker sees which families each canceled shift has put at risk"
 
 test "a shift isn't blamed for a promise that has recovered since" with scenarios {
   play(() => {
-    Workshop { ann, cy, friday, .. } = booked_workshop()
-    ann.send(Server.shifts.cancel(friday))
+    Workshop { ann, cy } = booked_workshop()
+    cancel_shift(ann, 5)
     _ = add_shift(ann, 4, 3)
     scrap(ann, 3)
     expect families_at_risk(cy) == ["Okafor"]
-    expect cy.send(Server.impact.of_shift(friday)).is_empty()
+    expect cy.send(Server.impact.of_shift(shift_on(ann, 5))).is_empty()
     expect cy.send(Server.promises.one(1)).listed.cause is none
   })
 }
@@ -75,13 +75,13 @@ test "a shift isn't blamed for a promise that has recovered since" with scenario
 // Okafor is promised a laptop on the 3rd and Novak on the 9th, but a canceled shift has left just
 // one in the forecast. It's Okafor's if Tuesday's shift finishes it, and Novak's if Friday's does.
 fn one_laptop_for_two() -> Workshop {
-  ((ann, _), (cy, _)) = (invited("ann"), invited("cy", :caseworker))
+  Workshop { ann, cy } = empty_workshop()
   _ = (donate(ann, :b, 3), donate(ann, :b, 6))
-  (tuesday, friday, saturday) = (add_shift(ann, 2, 3), add_shift(ann, 5, 3), add_shift(ann, 6, 3))
+  _ = (add_shift(ann, 2, 3), add_shift(ann, 5, 3), add_shift(ann, 6, 3))
   _ = (cy.send(booking_for("Okafor", :b, 3)), cy.send(booking_for("Novak", :b, 9)))
-  ann.send(Server.shifts.cancel(saturday))
+  cancel_shift(ann, 6)
   expect families_at_risk(cy) == ["Novak"]
-  Workshop { ann, cy, tuesday, friday }
+  Workshop { ann, cy }
 }
 
 // Each family at risk, and the day of the shift that it names.
@@ -102,7 +102,7 @@ const until_tuesday_shift_ends = 28h
 test "a canceled shift is named whether other work is logged early or late"
     with scenarios, test_tabs {
   play(() => {
-    Workshop { ann, cy, .. } = one_laptop_for_two()
+    Workshop { ann, cy } = one_laptop_for_two()
     wait(each(until_tuesday_shift_ends - 5m, until_tuesday_shift_ends + 5m))
     log_work(ann, 1, 3, 0)
     expect causes(cy) == [("Novak", march(6))]
@@ -115,7 +115,7 @@ test "a canceled shift is named whether other work is logged early or late"
 
 test "a change that finds a promise on track doesn't make it forget its shift" with scenarios {
   play(() => {
-    Workshop { ann, cy, .. } = one_laptop_for_two()
+    Workshop { ann, cy } = one_laptop_for_two()
     wait(until_tuesday_shift_ends + 2m)
     _ = add_shift(ann, 29, 3)
     expect causes(cy) == [("Okafor", none)] and damage(cy) == [(march(6), 0)]
@@ -127,7 +127,7 @@ test "a change that finds a promise on track doesn't make it forget its shift" w
 
 test "a promise forgets its shift when a change rescues it" with scenarios {
   play(() => {
-    Workshop { ann, cy, .. } = one_laptop_for_two()
+    Workshop { ann, cy } = one_laptop_for_two()
     wait(until_tuesday_shift_ends + 5m)
     log_work(ann, 1, 3, 0)
     _ = add_shift(ann, 7, 3)
@@ -139,7 +139,7 @@ test "a promise forgets its shift when a change rescues it" with scenarios {
 
 test "a promise that recovered while nothing was saved still names its shift" with scenarios {
   play(() => {
-    Workshop { ann, cy, .. } = one_laptop_for_two()
+    Workshop { ann, cy } = one_laptop_for_two()
     wait(29h)
     expect families_at_risk(cy) == ["Okafor"]
     scrap(ann, 1)
@@ -149,7 +149,7 @@ test "a promise that recovered while nothing was saved still names its shift" wi
 
 test "a promise on track forgets its shift when it's given another day or grade" with scenarios {
   play(() => {
-    Workshop { ann, cy, .. } = one_laptop_for_two()
+    Workshop { ann, cy } = one_laptop_for_two()
     wait(29h)
     (grade, day, cause) = each((Grade.b, 9, some(march(6))), (:b, 10, none), (:c, 9, none))
     cy.send(moving(cy, 2, grade, day))
@@ -170,11 +170,11 @@ test "a volunteer's leaving isn't blamed for a promise that was already at risk"
 // Novak would be at risk without Ann's first shift, but is on track without both.
 test "a volunteer's leaving isn't remembered by a promise that it left on track" with scenarios {
   play(() => {
-    ((ann, ann_id), admin) = (invited("ann"), signed_in("admin"))
+    (ann, admin) = (invited("ann"), signed_in("admin"))
     _ = (donate(ann, :b, 3), donate(ann, :b, 6))
     _ = (add_shift(ann, 2, 3), add_shift(ann, 3, 3), add_shift(admin, 5, 3))
     _ = (admin.send(booking_for("Okafor", :b, 4)), admin.send(booking_for("Novak", :b, 9)))
-    admin.send(Server.people.set_disabled(ann_id, true))
+    admin.send(Server.people.set_disabled(id_of(admin, "ann"), true))
     expect causes(admin) == [("Okafor", march(3))]
     scrap(admin, 1)
     expect causes(admin) == [("Okafor", march(3)), ("Novak", none)]
@@ -183,8 +183,8 @@ test "a volunteer's leaving isn't remembered by a promise that it left on track"
 
 test "an older promise that's back on track can put a newer one at risk" with scenarios, test_tabs {
   play(() => {
-    Workshop { ann, cy, tuesday, .. } = one_laptop_for_two()
-    ann.send(Server.shifts.cancel(tuesday))
+    Workshop { ann, cy } = one_laptop_for_two()
+    cancel_shift(ann, 2)
     expect families_at_risk(cy) == ["Okafor"]
     _ = add_shift(ann, 2, 3)
     expect families_at_risk(cy) == ["Novak"]
@@ -194,7 +194,7 @@ test "an older promise that's back on track can put a newer one at risk" with sc
 
 test "when a volunteer leaves, each promise names the day that put it at risk" with scenarios {
   play(() => {
-    (Workshop { ann, cy, .. }, admin) = (small_workshop(), signed_in("admin"))
+    (Workshop { ann, cy }, admin) = (small_workshop(), signed_in("admin"))
     ann.send(Server.shifts.add(march(2), at(14), at(15)))
     _ = (cy.send(booking_for("Okafor", :b, 3)), cy.send(booking_for("Novak", :c, 1)))
     _ = add_shift(ann, 7, 6)

@@ -5,7 +5,7 @@ import ./main { play }
 
 test "a volunteer records a laptop, and is told of each mistake" with scenarios, test_tabs {
   play(() => {
-    tab = invited("ann").0.open_tab("/laptops")
+    tab = invited("ann").open_tab("/laptops")
     expect tab.is_visible("No laptops are waiting for repair.")
     tab.click("Record a laptop")
     tab.type("Make and model", "Dell Latitude")
@@ -29,7 +29,7 @@ test "a volunteer records a laptop, and is told of each mistake" with scenarios,
 test "each tab lists its laptops, with the oldest donation first in line"
     with scenarios, test_tabs {
   play(() => {
-    (ann, _) = invited("ann")
+    ann = invited("ann")
     _ = donate(ann, :a, 3, donated_on: march(1))
     for hours_left in [2, 0, 1] { _ = donate(ann, :b, Hours.units(hours_left * 100)) }
     scrap(ann, donate(ann, :c, 4))
@@ -45,7 +45,7 @@ test "each tab lists its laptops, with the oldest donation first in line"
 
 test "a laptop is recorded once, whatever the network does" with scenarios, test_tabs {
   play(() => {
-    (ann, _) = invited("ann")
+    ann = invited("ann")
     tab = ann.open_tab("/laptops")
     tab.click("Record a laptop")
     tab.type("Make and model", "Dell Latitude")
@@ -59,7 +59,7 @@ test "a laptop is recorded once, whatever the network does" with scenarios, test
 
 test "a volunteer corrects a laptop, scraps it and brings it back" with scenarios, test_tabs {
   play(() => {
-    (ann, _) = invited("ann")
+    ann = invited("ann")
     tab = ann.open_tab("/laptops/{donate(ann, :b, 2)}")
     tab.click("Edit")
     tab.type("Grade", "c")
@@ -76,7 +76,7 @@ test "a volunteer corrects a laptop, scraps it and brings it back" with scenario
 
 test "a correction from a screen that's behind doesn't undo someone else's" with scenarios {
   play(() => {
-    ((ann, _), (bo, _)) = (invited("ann"), invited("bo"))
+    (ann, bo) = (invited("ann"), invited("bo"))
     seen = ann.send(Server.laptops.one(donate(ann, :b, 2))).details
     _ = bo.send(Server.laptops.correct(1, Edit.of(seen, LaptopDetails { ..seen, grade: :c })))
     late = Server.laptops.correct(1, Edit.of(seen, LaptopDetails { ..seen, note: "No charger" }))
@@ -86,8 +86,8 @@ test "a correction from a screen that's behind doesn't undo someone else's" with
 
 test "a caseworker sees the laptops, with no way to change them" with scenarios, test_tabs {
   play(() => {
-    (cy, _) = invited("cy", :caseworker)
-    number = donate(invited("ann").0, :b, 2)
+    cy = invited("cy", :caseworker)
+    number = donate(invited("ann"), :b, 2)
     tab = cy.open_tab("/laptops")
     expect column_texts(tab, 1) == ["L-001"] and not tab.is_visible("Record a laptop")
     tab.click("L-001")

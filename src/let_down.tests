@@ -5,33 +5,33 @@ import ../share/hours { Hours }
 import ./booking
 import ./handover
 import ./helpers {
-  add_shift, booking_for, donate, families_at_risk, handing, id_of, invited, log_work, march,
+  add_shift, booking_for, cancel_shift, donate, families_at_risk, handing, id_of, log_work, march,
   moving, scrap, seen_promise, signed_in,
 }
 import ./laptops
 import ./main { play }
 import ./people
 import ./promises
-import ./setups { Workshop, small_workshop }
+import ./setups { Workshop, empty_workshop, small_workshop }
 import ./shifts
 import ./workshop
 
 // Okafor was promised a laptop on the 3rd and Novak on the 6th, but Tuesday's shift was canceled.
 // It's now Friday at noon, and Ann is about to finish the one that's been held for Novak.
 fn okafor_is_let_down() -> Workshop {
-  ((ann, _), (cy, _)) = (invited("ann"), invited("cy", :caseworker))
+  Workshop { ann, cy } = empty_workshop()
   _ = (donate(ann, :b, 3), donate(ann, :b, 3))
-  (tuesday, friday) = (add_shift(ann, 2, 3), add_shift(ann, 5, 3))
+  _ = (add_shift(ann, 2, 3), add_shift(ann, 5, 3))
   _ = (cy.send(booking_for("Okafor", :b, 3)), cy.send(booking_for("Novak", :b, 6)))
-  ann.send(Server.shifts.cancel(tuesday))
+  cancel_shift(ann, 2)
   wait(24h * 4 + 3h)
   expect families_at_risk(cy) == ["Okafor"]
-  Workshop { ann, cy, tuesday, friday }
+  Workshop { ann, cy }
 }
 
 test "a family whose day has passed doesn't take the laptop of one that's on track" with scenarios {
   play(() => {
-    Workshop { ann, cy, .. } = okafor_is_let_down()
+    Workshop { ann, cy } = okafor_is_let_down()
     if each(false, true) { wait(2h) }  // Ann's shift ends before she logs her work.
     log_work(ann, 1, 3, 0)
     expect families_at_risk(cy) == ["Okafor"]
@@ -42,7 +42,7 @@ test "a family whose day has passed doesn't take the laptop of one that's on tra
 
 test "a family that was let down is back on track once a laptop is free for it" with scenarios {
   play(() => {
-    Workshop { ann, cy, .. } = okafor_is_let_down()
+    Workshop { ann, cy } = okafor_is_let_down()
     log_work(ann, 1, 3, 0)
     match each("repair", "cancel", "move") {
       "repair" => log_work(ann, 2, 3, 0)
@@ -60,7 +60,7 @@ test "a family that was let down is back on track once a laptop is free for it" 
 
 test "a family that didn't come isn't flagged ahead of a newer one" with scenarios {
   play(() => {
-    Workshop { ann, cy, .. } = small_workshop()
+    Workshop { ann, cy } = small_workshop()
     _ = (cy.send(booking_for("Diaz", :c, 1)), cy.send(booking_for("Novak", :c, 9)))
     wait(24h)
     for number in [2, 3] { scrap(ann, number) }
@@ -70,7 +70,7 @@ test "a family that didn't come isn't flagged ahead of a newer one" with scenari
 
 test "a family that didn't come, and is then flagged, counts as let down" with scenarios {
   play(() => {
-    ((ann, _), (cy, _)) = (invited("ann"), invited("cy", :caseworker))
+    Workshop { ann, cy } = empty_workshop()
     _ = (donate(ann, :b, 0), donate(ann, :b, 0))
     _ = (cy.send(booking_for("Diaz", :b, 1)), cy.send(booking_for("Novak", :b, 9)))
     wait(24h)
@@ -82,7 +82,7 @@ test "a family that didn't come, and is then flagged, counts as let down" with s
 
 test "a change of time zone that brings a family's day back releases it at once" with scenarios {
   play(() => {
-    ((ann, _), (cy, _)) = (invited("ann"), invited("cy", :caseworker))
+    Workshop { ann, cy } = empty_workshop()
     _ = (donate(ann, :b, 0), donate(ann, :b, 3), add_shift(ann, 7, 3))
     _ = (cy.send(booking_for("Okafor", :b, 3)), cy.send(booking_for("Novak", :b, 9)))
     scrap(ann, 1)
@@ -102,7 +102,7 @@ test "a change of time zone that brings a family's day back releases it at once"
 test "a move is offered every day that it can have, once another family has been let down"
     with scenarios {
   play(() => {
-    ((ann, _), (cy, _)) = (invited("ann"), invited("cy", :caseworker))
+    Workshop { ann, cy } = empty_workshop()
     _ = (donate(ann, :b, 0), donate(ann, :b, 0), donate(ann, :b, 3), add_shift(ann, 7, 3))
     for call in [
       booking_for("Diaz", :b, 5), booking_for("Okafor", :b, 3), booking_for("Novak", :b, 9),
@@ -124,7 +124,7 @@ test "a move is offered every day that it can have, once another family has been
 test "a shift isn't said to harm a family whose laptop is safe from one that was let down"
     with scenarios {
   play(() => {
-    ((ann, _), (cy, _)) = (invited("ann"), invited("cy", :caseworker))
+    Workshop { ann, cy } = empty_workshop()
     _ = (donate(ann, :c, 0), donate(ann, :c, 0), donate(ann, :a, 3), donate(ann, :c, 6))
     admin = signed_in("admin")
     (thursday, _, _) = (add_shift(ann, 4, 3), add_shift(admin, 6, 3), add_shift(admin, 9, 3))
@@ -148,7 +148,7 @@ test "a shift isn't said to harm a family whose laptop is safe from one that was
 // been at risk after their day since the 3rd.
 test "a family is noted as let down by the next save of any kind, and no sooner" with scenarios {
   play(() => {
-    ((ann, _), (cy, _)) = (invited("ann"), invited("cy", :caseworker))
+    Workshop { ann, cy } = empty_workshop()
     _ = (donate(ann, :c, 0), donate(ann, :c, 0), donate(ann, :a, 3), donate(ann, :c, 6))
     for day in [4, 6, 9, 20, 21] { _ = add_shift(ann, day, 3) }
     _ = (
@@ -235,7 +235,7 @@ test "if the shifts go as forecast, each family has a laptop by the day that it 
 ) with scenarios {
   set_time_limit(5m)
   play(() => {
-    ((ann, _), (cy, _)) = (invited("ann"), invited("cy", :caseworker))
+    Workshop { ann, cy } = empty_workshop()
     var rng = random.new(seed)
     shift_days = draw_workshop(ann, cy, edit rng)
     told = Map.of(cy.send(Server.promises.open()), it => {

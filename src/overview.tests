@@ -1,18 +1,17 @@
 import test_tabs { BrowserTab, css }
 import server/scenarios { wait }
 import ./helpers {
-  add_shift, booking_for, column_texts, donate, invited, joined, joining, pausing, removing,
-  signed_in,
+  add_shift, booking_for, cancel_shift, column_texts, donate, invited, joined, joining, pausing,
+  removing, signed_in,
 }
 import ./main { play }
-import ./setups { Workshop, small_workshop }
-import ./shifts
+import ./setups { Workshop, empty_workshop, small_workshop }
 
 // The small workshop has a second C on the shelf, and a B that no shift reaches. Ann has canceled
 // Friday, so the A that was promised for the 6th waits for her shift on the 7th.
 fn busy_workshop() -> Workshop {
   workshop = small_workshop()
-  Workshop { ann, cy, friday, .. } = workshop
+  Workshop { ann, cy } = workshop
   _ = (donate(ann, :c, 0), donate(ann, :b, 2.5))
   for call in [
     booking_for("Okafor", :a, 6), booking_for("Novak", :b, 4), booking_for("Diaz", :c, 1),
@@ -20,7 +19,7 @@ fn busy_workshop() -> Workshop {
     _ = cy.send(call)
   }
 
-  ann.send(Server.shifts.cancel(friday))
+  cancel_shift(ann, 5)
   _ = add_shift(ann, 7, 4)
   workshop
 }
@@ -91,7 +90,7 @@ test "the chart's numbers can be read as a table" with scenarios, test_tabs {
 
 test "a new workshop's chart says what it's waiting for" with scenarios, test_tabs {
   play(() => {
-    tab = invited("ann").0.open_tab("/")
+    tab = invited("ann").open_tab("/")
     expect tab.texts(css(".stats dd:first-of-type")) == ["0", "0", "0h", "0"]
     expect tab.has_text(css(".chart"), "Nothing to chart yet.")
   })
@@ -99,8 +98,8 @@ test "a new workshop's chart says what it's waiting for" with scenarios, test_ta
 
 test "each person's overview lists what they have coming up" with scenarios, test_tabs {
   play(() => {
-    Workshop { ann, cy, .. } = busy_workshop()
-    _ = (add_shift(invited("bo").0, 20, 1), joined("mal"))
+    Workshop { ann, cy } = busy_workshop()
+    _ = (add_shift(invited("bo"), 20, 1), joined("mal"))
     bench = ann.open_tab("/")
     expect bench.texts(css(".repairs li a"))
       == ["L-002 · ThinkPad T480", "L-003 · ThinkPad T480", "L-005 · ThinkPad T480"]
@@ -120,7 +119,7 @@ test "each person's overview lists what they have coming up" with scenarios, tes
 test "the overview counts those who wait, and a volunteer sees just their grades"
     with scenarios, test_tabs {
   play(() => {
-    ((ann, _), (cy, _)) = (invited("ann"), invited("cy", :caseworker))
+    Workshop { ann, cy } = empty_workshop()
     (bench, desk) = (ann.open_tab("/"), cy.open_tab("/"))
     expect bench.is_visible("No family is waiting.") and desk.is_visible("No family is waiting.")
     _ = (cy.send(joining("Okafor", :b)), cy.send(joining("Novak", :c)), donate(ann, :c, 0))
@@ -147,7 +146,7 @@ test "the overview counts those who wait, and a volunteer sees just their grades
 test "a screen that's left open notices when a shift ends with no work logged"
     with scenarios, test_tabs {
   play(() => {
-    ((ann, _), (cy, _)) = (invited("ann"), invited("cy", :caseworker))
+    Workshop { ann, cy } = empty_workshop()
     _ = (donate(ann, :b, 1), add_shift(ann, 1, 1), cy.send(booking_for("Novak", :b, 2)))
     wait(1h + 55m)
     tab = cy.open_tab("/")

@@ -11,6 +11,7 @@ import ./people
 import ./promises
 import ./reset
 import ./roles { Role }
+import ./setups { Workshop, empty_workshop }
 import ./shifts
 
 test "a coordinator invites a caseworker, changes their role, and disables them"
@@ -52,7 +53,8 @@ test "someone who joins sees nothing until a coordinator lets them in" with scen
 
 test "only a coordinator can invite someone or give a role" with scenarios {
   play(() => {
-    (ann, ann_id) = invited("ann", each(:waiting, :volunteer, :caseworker))
+    ann = invited("ann", each(:waiting, :volunteer, :caseworker))
+    ann_id = id_of(signed_in("admin"), "ann")
     inviting = Server.people.invite("cy", "cy@example.com", :volunteer)
     expect ann.send(inviting) fails e and e.kind is :forbidden
     expect ann.send(Server.people.set_role(ann_id, :coordinator)) fails e and e.kind is :forbidden
@@ -61,27 +63,29 @@ test "only a coordinator can invite someone or give a role" with scenarios {
 
 test "a coordinator can disable another, even the first, but not themselves" with scenarios {
   play(() => {
-    ((ann, ann_id), first) = (invited("ann", :coordinator), signed_in("admin"))
+    (ann, first) = (invited("ann", :coordinator), signed_in("admin"))
     ann.send(Server.people.set_disabled(id_of(ann, "admin"), true))
     expect first.send(Server.people.list()) fails e and e.kind is :signed_out
-    expect ann.send(Server.people.set_disabled(ann_id, true)) fails e and e.kind is :forbidden
+    expect ann.send(Server.people.set_disabled(id_of(ann, "ann"), true)) fails e
+      and e.kind is :forbidden
   })
 }
 
 // ## Asking before shifts are canceled
 
-// Either of Ann's two shifts would finish Okafor's laptop in time. Returns the admin and Ann.
-fn okafor_relies_on_ann() -> (TestClient, TestClient) {
-  (admin, (ann, _)) = (signed_in("admin"), invited("ann"))
+// Either of Ann's two shifts would finish Okafor's laptop in time.
+fn okafor_relies_on_ann() -> Workshop {
+  Workshop { ann, cy } = empty_workshop()
   _ = (donate(ann, :b, 3), add_shift(ann, 2, 3), add_shift(ann, 5, 3))
-  _ = admin.send(booking_for("Okafor", :b, 6))
-  (admin, ann)
+  _ = cy.send(booking_for("Okafor", :b, 6))
+  Workshop { ann, cy }
 }
 
 test "a coordinator is warned before someone's shifts are canceled, and can back out"
     with scenarios, test_tabs {
   play(() => {
-    ((admin, ann), button) = (okafor_relies_on_ann(), each("Disable", "Make caseworker"))
+    (Workshop { ann, .. }, admin) = (okafor_relies_on_ann(), signed_in("admin"))
+    button = each("Disable", "Make caseworker")
     office = admin.open_tab("/people")
     office.click("Manage ann@example.com")
     office.click(button)
@@ -103,7 +107,7 @@ test "a coordinator is warned before someone's shifts are canceled, and can back
 
 test "a change that cancels no shift takes one click" with scenarios, test_tabs {
   play(() => {
-    ((admin, ann), (bo, _)) = (okafor_relies_on_ann(), invited("bo"))
+    (Workshop { ann, .. }, admin, bo) = (okafor_relies_on_ann(), signed_in("admin"), invited("bo"))
     bo.send(Server.shifts.cancel(add_shift(bo, 3, 3)))
     office = admin.open_tab("/people")
     office.click("Manage ann@example.com")
@@ -119,7 +123,7 @@ test "a change that cancels no shift takes one click" with scenarios, test_tabs 
 test "confirming doesn't enable someone whom another coordinator has just disabled"
     with scenarios, test_tabs {
   play(() => {
-    ((admin, _), (bo, _)) = (okafor_relies_on_ann(), invited("bo", :coordinator))
+    (_, admin, bo) = (okafor_relies_on_ann(), signed_in("admin"), invited("bo", :coordinator))
     office = admin.open_tab("/people")
     office.click("Manage ann@example.com")
     office.click("Disable")
@@ -154,7 +158,7 @@ test "no button cancels a shift without asking, and the question says just what 
   set_time_limit(5m)
   play(() => {
     var rng = random.new(seed)
-    (admin, (ann, _)) =
+    (admin, ann) =
       (signed_in("admin"), invited("ann", [Role.volunteer, :coordinator][rng.below(2)]))
     draw_shifts_and_promises(admin, ann, edit rng)
     (canceled, was_open) = (canceled_days(admin), admin.send(Server.promises.open()))

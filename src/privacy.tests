@@ -1,8 +1,9 @@
 // Volunteers use the same computers. test/shared_computer.py reads what Chromium really keeps.
 import test_tabs { BrowserTab, css }
 import server/scenarios
-import ./helpers { booking_for, donate, invited, joining }
+import ./helpers { booking_for, donate, joining }
 import ./main { play }
+import ./setups { Workshop, empty_workshop }
 
 // Returns how many fields there are for text.
 fn check_fields(tab: BrowserTab) -> Int {
@@ -18,7 +19,7 @@ fn check_fields(tab: BrowserTab) -> Int {
 test "no field on a screen about families, or in any of its dialogs, is kept on the computer"
     with scenarios, test_tabs {
   play(() => {
-    ((ann, _), (cy, _)) = (invited("ann"), invited("cy", :caseworker))
+    Workshop { ann, cy } = empty_workshop()
     _ = (donate(ann, :b, 0), cy.send(booking_for("Okafor", :b, 3)), cy.send(joining("Haddad", :a)))
     address = each(
       "/promises",

@@ -1,17 +1,17 @@
 import test_tabs { css }
 import server/scenarios { TestClient, wait }
 import ./helpers {
-  add_shift, at, booking_for, column_texts, donate, earliest_days, families_at_risk, invited, march,
-  scrap, seen_promise,
+  add_shift, at, booking_for, cancel_shift, column_texts, donate, earliest_days, families_at_risk,
+  invited, march, scrap, seen_promise,
 }
 import ./main { play }
-import ./setups { Workshop, small_workshop }
+import ./setups { Workshop, empty_workshop, small_workshop }
 import ./shifts
 
 test "the book lists promises by day, and flags the newest when a shift is canceled"
     with scenarios, test_tabs {
   play(() => {
-    Workshop { ann, cy, friday, .. } = small_workshop()
+    Workshop { ann, cy } = small_workshop()
     tab = cy.open_tab("/promises")
     expect tab.is_visible("No promises are open.")
     _ = (cy.send(booking_for("Okafor", :b, 9)), cy.send(booking_for("Novak", :b, 7)))
@@ -24,7 +24,7 @@ test "the book lists promises by day, and flags the newest when a shift is cance
     expect column_texts(tab, 5) == ["cy", "cy", "cy"]
 
     // Diaz is newer still, but their laptop is on the shelf.
-    ann.send(Server.shifts.cancel(friday))
+    cancel_shift(ann, 5)
     wait(5s)
     expect column_texts(tab, 4) == ["Due today", "At risk", "On track"]
     expect tab.is_visible("1 promise is at risk")
@@ -45,7 +45,7 @@ test "the book lists promises by day, and flags the newest when a shift is cance
 test "a promise at risk doesn't take the laptop of a newer one that's on track"
     with scenarios, test_tabs {
   play(() => {
-    ((ann, _), (cy, _)) = (invited("ann"), invited("cy", :caseworker))
+    Workshop { ann, cy } = empty_workshop()
     ann.send(Server.shifts.add(march(2), at(10), at(14), 8))
     for week in 0..8 {
       _ = (donate(ann, :b, 4), cy.send(booking_for("Family {week + 1}", :b, 3 + 7 * week)))
@@ -61,9 +61,9 @@ test "a promise at risk doesn't take the laptop of a newer one that's on track"
 test "a caseworker is told when no laptop in the forecast is good enough"
     with scenarios, test_tabs {
   play(() => {
-    Workshop { ann, cy, friday, .. } = small_workshop()
+    Workshop { ann, cy } = small_workshop()
     _ = cy.send(booking_for("Okafor", :a, 9))
-    ann.send(Server.shifts.cancel(friday))
+    cancel_shift(ann, 5)
     expect cy.open_tab("/promises").texts(css(".risk .advice"))
       == ["No suitable laptop is in the forecast."]
   })
@@ -72,7 +72,7 @@ test "a caseworker is told when no laptop in the forecast is good enough"
 test "a scrapped laptop puts a promise at risk, and canceling an older one rescues it"
     with scenarios, test_tabs {
   play(() => {
-    Workshop { ann, cy, .. } = small_workshop()
+    Workshop { ann, cy } = small_workshop()
     _ = (cy.send(booking_for("Okafor", :b, 9)), cy.send(booking_for("Novak", :b, 9)))
     scrap(ann, 2)
     expect families_at_risk(cy) == ["Novak"]
@@ -103,7 +103,7 @@ test "a family that misses its day keeps its laptop" with scenarios {
 test "another caseworker can correct a family's details" with scenarios, test_tabs {
   play(() => {
     Workshop { cy, .. } = small_workshop()
-    tab = invited("di", :caseworker).0.open_tab("/promises/{cy.send(booking_for("Diaz", :b, 9))}")
+    tab = invited("di", :caseworker).open_tab("/promises/{cy.send(booking_for("Diaz", :b, 9))}")
     expect tab.texts(css(".stats dd:first-of-type")) == ["Tue, Mar 9", "B or better", "cy"]
     tab.click("Edit details")
     tab.type("Phone or email", "555 0142")
@@ -114,7 +114,7 @@ test "another caseworker can correct a family's details" with scenarios, test_ta
 
 test "a volunteer is refused a promise, and can't tell which ones exist" with scenarios, test_tabs {
   play(() => {
-    Workshop { ann, cy, .. } = small_workshop()
+    Workshop { ann, cy } = small_workshop()
     _ = cy.send(booking_for("Diaz", :b, 9))
     expect ann.open_tab("/").texts(css("nav a")) == ["Overview", "Laptops", "Shifts"]
     expect ann.send(Server.promises.one(each(1, 2))) fails e and e.kind is :forbidden

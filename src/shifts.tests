@@ -1,14 +1,14 @@
 import tasks
 import test_tabs { css }
 import server/scenarios { TestClient, wait }
-import ./helpers { add_shift, at, canceled_days, invited, march, signed_in }
+import ./helpers { add_shift, at, canceled_days, id_of, invited, march, signed_in }
 import ./main { play }
 import ./people
 
 test "a volunteer enters a weekly shift, and cancels one week" with scenarios, test_tabs {
   play(() => {
-    _ = add_shift(invited("bo").0, 3, 2)
-    tab = invited("ann").0.open_tab("/shifts")
+    _ = add_shift(invited("bo"), 3, 2)
+    tab = invited("ann").open_tab("/shifts")
     tab.click("Add a shift on Tuesday, March 2, 2027")
     tab.type("From", "13:00")
     tab.type("Until", "16:30")
@@ -28,7 +28,7 @@ test "a volunteer enters a weekly shift, and cancels one week" with scenarios, t
 
 test "a shift that's backward, past, far off or on top of another is refused" with scenarios {
   play(() => {
-    (ann, _) = invited("ann")
+    ann = invited("ann")
     _ = add_shift(ann, 9, 4)
     refusals: List<(Int, Int, Int, Text)> = [
       (2, 12, 12, "A shift has to end after it starts."),
@@ -54,8 +54,8 @@ test "a shift that's backward, past, far off or on top of another is refused" wi
 
 test "only its volunteer or a coordinator can cancel a shift" with scenarios, test_tabs {
   play(() => {
-    id = add_shift(invited("ann").0, 2, 4)
-    (other, _) = invited("bo", each(:volunteer, :caseworker))
+    id = add_shift(invited("ann"), 2, 4)
+    other = invited("bo", each(:volunteer, :caseworker))
     tab = other.open_tab("/shifts")
     tab.click("ann's shift on Tue, Mar 2 at 10:00 AM")
     expect not tab.is_visible("Cancel this shift")
@@ -68,7 +68,7 @@ test "only its volunteer or a coordinator can cancel a shift" with scenarios, te
 
 test "a shift that's over can't be canceled" with scenarios {
   play(() => {
-    (ann, _) = invited("ann")
+    ann = invited("ann")
     id = add_shift(ann, 1, 2)
     wait(3h)
     expect not ann.send(Server.shifts.rota()).shifts[0].may_cancel
@@ -78,8 +78,9 @@ test "a shift that's over can't be canceled" with scenarios {
 
 test "someone who stops volunteering loses their upcoming shifts" with scenarios {
   play(() => {
-    ((ann, ann_id), admin) = (invited("ann"), signed_in("admin"))
-    _ = (add_shift(ann, 1, 1), add_shift(ann, 2, 4), add_shift(invited("bo").0, 3, 4))
+    (ann, admin) = (invited("ann"), signed_in("admin"))
+    ann_id = id_of(admin, "ann")
+    _ = (add_shift(ann, 1, 1), add_shift(ann, 2, 4), add_shift(invited("bo"), 3, 4))
     wait(3h)
     admin.send(Server.people.set_role(ann_id, :coordinator))
     expect canceled_days(admin).is_empty()
@@ -96,7 +97,8 @@ test "someone who stops volunteering loses their upcoming shifts" with scenarios
 
 test "a shift that's sent as its volunteer becomes a caseworker isn't counted on" with scenarios {
   play(() => {
-    ((ann, ann_id), admin) = (invited("ann"), signed_in("admin"))
+    (ann, admin) = (invited("ann"), signed_in("admin"))
+    ann_id = id_of(admin, "ann")
     simulate(only: [], () => {
       replies = tasks.map_index(2, i => {
         if i == 0 {

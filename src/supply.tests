@@ -9,7 +9,8 @@ import ../share/quantity { Quantity }
 import ./booking
 import ./handover
 import ./helpers {
-  at, booking_for, correcting, handing, invited, joining, march, pausing, seen_promise, signed_in,
+  at, booking_for, correcting, handing, id_of, invited, joining, march, pausing, seen_promise,
+  signed_in,
 }
 import ./impact
 import ./laptops
@@ -27,17 +28,18 @@ import ./workshop
 data Trial {
   admin: TestClient,
   cy: TestClient,
-  volunteers: List<(TestClient, Text)>,
+  volunteers: List<(TestClient, Text)>,  // with their ids
   rng: Rng,
   model: Model = Model {},
   names: Map<Int, Text> = Map(),  // of the families that weren't on the list, by promise
 }
 
 fn Trial.new(seed: u32) -> Trial {
+  admin = signed_in("admin")
   Trial {
-    admin: signed_in("admin"),
-    cy: invited("cy", :caseworker).0,
-    volunteers: [invited("ann"), invited("bo")],
+    admin,
+    cy: invited("cy", :caseworker),
+    volunteers: ["ann", "bo"].map(name => (invited(name), id_of(admin, name))),
     rng: random.new(seed),
   }
 }

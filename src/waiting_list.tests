@@ -4,29 +4,28 @@ import test_tabs { css }
 import server/scenarios { TestClient, kill, start, stored_rows, wait }
 import ./booking
 import ./helpers {
-  add_shift, booking_for, booking_waiting, column_texts, correcting, donate, earliest_days,
-  families_at_risk, fill_in, handing, invited, joining, line, march, moving, no_day, pausing,
-  record_of, removing, seen_promise,
+  add_shift, booking_for, booking_waiting, cancel_shift, column_texts, correcting, donate,
+  earliest_days, families_at_risk, fill_in, handing, invited, joining, line, march, moving, no_day,
+  pausing, record_of, removing, seen_promise, shift_on,
 }
 import ./impact
 import ./main { play }
 import ./promises
-import ./shifts
+import ./setups { Workshop, empty_workshop }
 
-// Three Bs will be ready on March 3, 6 and 9. Okafor and then Novak wait for a B or better. Returns
-// Ann, Cy and the id of Ann's shift on the 5th.
-fn two_are_waiting() -> (TestClient, TestClient, Text) {
-  ((ann, _), (cy, _)) = (invited("ann"), invited("cy", :caseworker))
+// Three Bs will be ready on March 3, 6 and 9. Okafor and then Novak wait for a B or better.
+fn two_are_waiting() -> Workshop {
+  Workshop { ann, cy } = empty_workshop()
   for _ in 0..3 { _ = donate(ann, :b, 3) }
-  (_, friday, _) = (add_shift(ann, 2, 3), add_shift(ann, 5, 3), add_shift(ann, 8, 3))
+  _ = (add_shift(ann, 2, 3), add_shift(ann, 5, 3), add_shift(ann, 8, 3))
   _ = (cy.send(joining("Okafor", :b)), cy.send(joining("Novak", :b)))
-  (ann, cy, friday)
+  Workshop { ann, cy }
 }
 
 test "families get their earliest days in the order that they joined, also after a restart"
     with scenarios {
   play(() => {
-    (_, cy, _) = two_are_waiting()
+    Workshop { cy, .. } = two_are_waiting()
     expect line(cy) == [("Okafor", 3), ("Novak", 6)]
     kill()
     start([])
@@ -37,7 +36,7 @@ test "families get their earliest days in the order that they joined, also after
 test "a handover or a move comes before the list, whose days follow it and passing time"
     with scenarios {
   play(() => {
-    ((ann, _), (cy, _)) = (invited("ann"), invited("cy", :caseworker))
+    Workshop { ann, cy } = empty_workshop()
     _ = (donate(ann, :b, 0), donate(ann, :b, 3), add_shift(ann, 5, 3), add_shift(ann, 8, 3))
     _ = (cy.send(booking_for("Diaz", :b, 6)), cy.send(joining("Okafor", :b)))
     expect line(cy) == [("Okafor", 1)]
@@ -53,7 +52,7 @@ test "a handover or a move comes before the list, whose days follow it and passi
 
 test "families that join together each get a place of their own" with scenarios {
   play(() => {
-    team = ["cy", "di", "ed"].map(name => invited(name, :caseworker).0)
+    team = ["cy", "di", "ed"].map(name => invited(name, :caseworker))
     simulate(only: [], () => {
       numbers = tasks.map_index(team.size, i => team[i].send(joining("Family {i}", :b)))
       expect numbers.sorted() == [1, 2, 3]
@@ -64,7 +63,7 @@ test "families that join together each get a place of their own" with scenarios 
 
 test "a family keeps its place when it's corrected, or paused and resumed" with scenarios {
   play(() => {
-    (_, cy, _) = two_are_waiting()
+    Workshop { cy, .. } = two_are_waiting()
     cy.send(pausing(cy, 1, true))
     expect line(cy) == [("Okafor", none), ("Novak", 3)]
     _ = cy.send(correcting(cy, 1, :c, FamilyDetails { name: "Okafor-Bell" }))
@@ -76,7 +75,7 @@ test "a family keeps its place when it's corrected, or paused and resumed" with 
 
 test "removing a family is final, and its number and details go to nobody else" with scenarios {
   play(() => {
-    (_, cy, _) = two_are_waiting()
+    Workshop { cy, .. } = two_are_waiting()
     (late_pause, removal) = (pausing(cy, 2, true), removing(cy, 2))
     late_correction = correcting(cy, 2, :a, FamilyDetails { name: "Novak" })
     cy.send(removal)
@@ -91,7 +90,7 @@ test "removing a family is final, and its number and details go to nobody else" 
 
 test "a family isn't removed from a screen that's behind" with scenarios {
   play(() => {
-    (_, cy, _) = two_are_waiting()
+    Workshop { cy, .. } = two_are_waiting()
     cy.send(pausing(cy, 1, true))
     late_removal = removing(cy, 1)
     cy.send(pausing(cy, 1, false))
@@ -103,7 +102,7 @@ test "a family isn't removed from a screen that's behind" with scenarios {
 
 test "a booking is offered and accepted only on the days that those ahead leave" with scenarios {
   play(() => {
-    (_, cy, _) = two_are_waiting()
+    Workshop { cy, .. } = two_are_waiting()
     newcomer = cy.send(Server.booking.offers()).by_grade[Int(Grade.b)]
     expect newcomer.days == march(9).through(march(57))
     expect newcomer.held_for_list == march(3).through(march(8))
@@ -129,7 +128,7 @@ test "a booking is offered and accepted only on the days that those ahead leave"
 test "a family that's paused, or booked for a later day, leaves its day to the next"
     with scenarios {
   play(() => {
-    (_, cy, _) = two_are_waiting()
+    Workshop { cy, .. } = two_are_waiting()
     cy.send(pausing(cy, 1, true))
     expect line(cy) == [("Okafor", none), ("Novak", 3)] and earliest_days(cy)[1] == march(6)
     if each(true, false) {  // A family that's still paused can be booked too.
@@ -145,12 +144,13 @@ test "a family that's paused, or booked for a later day, leaves its day to the n
 test "a promise from the list is as new as its booking, and comes before those who wait"
     with scenarios {
   play(() => {
-    (ann, cy, friday) = two_are_waiting()
+    Workshop { ann, cy } = two_are_waiting()
     late_booking = booking_waiting(cy, 1, :b, 9)
     _ = (cy.send(booking_waiting(cy, 2, :b, 6)), cy.send(booking_waiting(cy, 1, :b, 3)))
     _ = cy.send(joining("Diaz", :b))
-    expect line(cy) == [("Diaz", 9)] and ann.send(Server.impact.of_shift(friday)).size == 1
-    ann.send(Server.shifts.cancel(friday))
+    expect line(cy) == [("Diaz", 9)]
+      and ann.send(Server.impact.of_shift(shift_on(ann, 5))).size == 1
+    cancel_shift(ann, 5)
     expect families_at_risk(cy) == ["Okafor"] and line(cy) == [("Diaz", none)]
     cy.send(moving(cy, 2, :b, 9))
     expect families_at_risk(cy).is_empty() and line(cy) == [("Diaz", none)]
@@ -164,7 +164,7 @@ test "a promise from the list is as new as its booking, and comes before those w
 
 test "a family that would take any grade can hold the only A, until it's booked" with scenarios {
   play(() => {
-    ((ann, _), (cy, _)) = (invited("ann"), invited("cy", :caseworker))
+    Workshop { ann, cy } = empty_workshop()
     _ = (donate(ann, :a, 0), donate(ann, :c, 3), add_shift(ann, 2, 3))
     _ = (cy.send(joining("Okafor", :c)), cy.send(joining("Novak", :a)))
     expect line(cy) == [("Okafor", 1), ("Novak", none)]
@@ -176,8 +176,8 @@ test "a family that would take any grade can hold the only A, until it's booked"
 
 test "caseworkers who act together book a family once, and delay nobody ahead" with scenarios {
   play(() => {
-    (_, cy, _) = two_are_waiting()
-    team = ["di", "ed", "flo"].map(name => invited(name, :caseworker).0)
+    Workshop { cy, .. } = two_are_waiting()
+    team = ["di", "ed", "flo"].map(name => invited(name, :caseworker))
     attempts = [
       booking_waiting(cy, 2, :b, 6),
       booking_waiting(cy, 2, :b, 9),
@@ -196,7 +196,7 @@ test "a family is waiting or has one promise, even if the server crashes as it's
     with scenarios {
   set_time_limit(2m)
   play(() => {
-    (_, cy, _) = two_are_waiting()
+    Workshop { cy, .. } = two_are_waiting()
     call = booking_waiting(cy, 1, :b, 3)
     _ = simulate(() => cy.post_call(call))
     kill()
@@ -211,7 +211,7 @@ test "a family is waiting or has one promise, even if the server crashes as it's
 test "the list shows each family and its earliest day, and can be searched and narrowed"
     with scenarios, test_tabs {
   play(() => {
-    (_, cy, _) = two_are_waiting()
+    Workshop { cy, .. } = two_are_waiting()
     _ = cy.send(joining("Haddad", :b))
     cy.send(removing(cy, 1))
     cy.send(pausing(cy, 2, true))
@@ -249,10 +249,8 @@ test "the list shows each family and its earliest day, and can be searched and n
 
 test "an empty list says so, and a volunteer is refused it" with scenarios, test_tabs {
   play(() => {
-    expect invited("cy", :caseworker).0
-      .open_tab("/waiting-list")
-      .is_visible("No family is waiting.")
-    expect invited("ann").0
+    expect invited("cy", :caseworker).open_tab("/waiting-list").is_visible("No family is waiting.")
+    expect invited("ann")
       .open_tab("/waiting-list")
       .has_text(css("h1"), "Only caseworkers and coordinators")
   })
@@ -261,7 +259,7 @@ test "an empty list says so, and a volunteer is refused it" with scenarios, test
 test "a family's screen corrects it, pauses it, and asks before removing it"
     with scenarios, test_tabs {
   play(() => {
-    (_, cy, _) = two_are_waiting()
+    Workshop { cy, .. } = two_are_waiting()
     tab = cy.open_tab("/waiting-list")
     tab.click("Novak")
     expect tab.is_visible("Place 2 on the waiting list")
@@ -289,7 +287,7 @@ test "a family's screen corrects it, pauses it, and asks before removing it"
 test "a family is booked from the list, starting from its own grade and earliest day"
     with scenarios, test_tabs {
   play(() => {
-    (_, cy, _) = two_are_waiting()
+    Workshop { cy, .. } = two_are_waiting()
     _ = cy.send(correcting(cy, 2, :b, FamilyDetails { name: "Novak", contact: "555 0142" }))
     tab = cy.open_tab("/waiting-list/2")
     tab.click("Book")
@@ -309,8 +307,7 @@ test "a family is booked from the list, starting from its own grade and earliest
 test "of two who book a waiting family together, the second is told that it has left"
     with scenarios, test_tabs {
   play(() => {
-    ((ann, _), (cy, _), (di, _)) =
-      (invited("ann"), invited("cy", :caseworker), invited("di", :caseworker))
+    (Workshop { ann, cy }, di) = (empty_workshop(), invited("di", :caseworker))
     _ = (donate(ann, :b, 0), cy.send(joining("Okafor", :b)), cy.send(joining("Diaz", :b)))
     _ = donate(ann, :b, 0)
     (first, second) = (cy.open_tab("/waiting-list/1"), di.open_tab("/waiting-list/1"))
@@ -333,12 +330,11 @@ test "of two who book a waiting family together, the second is told that it has 
 // Stet says this whether it's the page or the server that notices.
 const has_changed = "because this has changed since you"
 
-// A B and an A are finished, and Novak waits for a B or better. Returns Cy and Di.
-fn novak_is_waiting() -> (TestClient, TestClient) {
-  ((ann, _), (cy, _), (di, _)) =
-    (invited("ann"), invited("cy", :caseworker), invited("di", :caseworker))
+// A B and an A are finished, and Novak waits for a B or better.
+fn novak_is_waiting() -> Workshop {
+  Workshop { ann, cy } = empty_workshop()
   _ = (donate(ann, :b, 0), donate(ann, :a, 0), cy.send(joining("Novak", :b)))
-  (cy, di)
+  Workshop { ann, cy }
 }
 
 fn promised(caseworker: TestClient) -> List<(Int, Grade, Date)> {
@@ -348,7 +344,7 @@ fn promised(caseworker: TestClient) -> List<(Int, Grade, Date)> {
 test "a family that has been regraded or paused is booked only once Book is opened afresh"
     with scenarios, test_tabs {
   play(() => {
-    (cy, di) = novak_is_waiting()
+    (Workshop { cy, .. }, di) = (novak_is_waiting(), invited("di", :caseworker))
     tab = cy.open_tab("/waiting-list/1")
     tab.click("Book")
     is_regraded = each(true, false)
@@ -391,7 +387,7 @@ test "a family that has been regraded or paused is booked only once Book is open
 test "a corrected phone doesn't stop a booking, which is made once even if its reply is lost"
     with scenarios, test_tabs {
   play(() => {
-    (cy, di) = novak_is_waiting()
+    (Workshop { cy, .. }, di) = (novak_is_waiting(), invited("di", :caseworker))
     tab = cy.open_tab("/waiting-list/1")
     tab.click("Book")
     _ = di.send(correcting(di, 1, :b, FamilyDetails { name: "Novak", contact: "555 0199" }))
@@ -412,8 +408,8 @@ test "a family leaves the list only with the grade and the pause that the casewo
     with scenarios, test_tabs {
   set_time_limit(2m)
   play(() => {
-    (_, cy, _) = two_are_waiting()
-    (di, _) = invited("di", :caseworker)
+    Workshop { cy, .. } = two_are_waiting()
+    di = invited("di", :caseworker)
     cy.send(pausing(cy, 2, each(false, true)))
     (saw, tab) = (record_of(cy, 2).situation, cy.open_tab("/waiting-list/2"))
     (opener, confirmer) = each(("Book", "Book it"), ("Remove", "Remove it"))
@@ -452,7 +448,7 @@ const list_is_why = "{no_day} The reason is the waiting list, where other famili
 test "a family joins from Book a pickup, which then says when the list is why there's no day"
     with scenarios, test_tabs {
   play(() => {
-    ((ann, _), (cy, _)) = (invited("ann"), invited("cy", :caseworker))
+    Workshop { ann, cy } = empty_workshop()
     tab = cy.open_tab("/promises/new")
     tab.click("B or better")
     tab.click("Add to the waiting list")  // It takes a name, as a booking does.
@@ -486,7 +482,7 @@ test "a family joins from Book a pickup, which then says when the list is why th
 test "the page says when the list holds earlier days, and a family can join anyway"
     with scenarios, test_tabs {
   play(() => {
-    (_, cy, _) = two_are_waiting()
+    Workshop { cy, .. } = two_are_waiting()
     tab = cy.open_tab("/waiting-list/1")
     tab.click("Book")
     expect tab.count(css(".open-day")) == 55 and tab.count(css(".held")) == 0
@@ -509,8 +505,7 @@ test "the page says when the list holds earlier days, and a family can join anyw
 test "a booking that the list overtakes isn't made, and its family joins without retyping"
     with scenarios, test_tabs {
   play(() => {
-    ((ann, _), (cy, _), (di, _)) =
-      (invited("ann"), invited("cy", :caseworker), invited("di", :caseworker))
+    (Workshop { ann, cy }, di) = (empty_workshop(), invited("di", :caseworker))
     _ = donate(ann, :b, 0)
     tab = cy.open_tab("/promises/new")
     fill_in(tab, "Diaz", "B or better", "Monday, March 1, 2027")

@@ -7,6 +7,7 @@ import ./helpers {
 }
 import ./laptops
 import ./main { play }
+import ./setups { Workshop, empty_workshop }
 import ./shifts
 
 fn ready_dates(client: TestClient) -> List<Date?> {
@@ -16,7 +17,7 @@ fn ready_dates(client: TestClient) -> List<Date?> {
 test "the list says when each laptop will be ready, and follows the shifts"
     with scenarios, test_tabs {
   play(() => {
-    ((ann, _), (bo, _)) = (invited("ann"), invited("bo"))
+    (ann, bo) = (invited("ann"), invited("bo"))
     _ = (donate(ann, :a, 3, donated_on: march(1)), donate(ann, :b, 4), donate(ann, :c, 1))
     _ = (add_shift(ann, 2, 2), add_shift(bo, 2, 2), add_shift(ann, 5, 3))
     tab = ann.open_tab("/laptops")
@@ -37,7 +38,7 @@ test "the list says when each laptop will be ready, and follows the shifts"
 
 test "a volunteer logs work until a laptop is finished" with scenarios, test_tabs {
   play(() => {
-    (ann, _) = invited("ann")
+    ann = invited("ann")
     tab = ann.open_tab("/laptops/{donate(ann, :b, 3)}")
     tab.click("Log work")
     tab.type("Hours you worked", "1.25")
@@ -74,7 +75,7 @@ fn logged(client: TestClient) -> List<(Int, Int)> {
 
 test "hours that are typed with a decimal comma come off the laptop" with scenarios, test_tabs {
   play(() => {
-    ((ann, _), (cy, _)) = (invited("ann"), invited("cy", :caseworker))
+    Workshop { ann, cy } = empty_workshop()
     _ = (donate(ann, :b, 3), add_shift(ann, 1, 3), cy.send(booking_for("Okafor", :b, 2)))
     wait(2h + 30m)
     tab = open_log("de-DE")
@@ -96,7 +97,7 @@ test "hours that are typed with a decimal comma come off the laptop" with scenar
 test "in English a comma is refused, and a full-width digit comes off the laptop"
     with scenarios, test_tabs {
   play(() => {
-    (ann, _) = invited("ann")
+    ann = invited("ann")
     _ = donate(ann, :b, 3)
     tab = open_log("en-US")
     tab.type("Hours you worked", "1,5")
@@ -139,7 +140,7 @@ fn Writing.spell(self, plain: Str) -> Text {
 test "however hours are written, those that are saved as worked come off the laptop"
     with scenarios, test_tabs {
   play(() => {
-    (ann, _) = invited("ann")
+    ann = invited("ann")
     _ = donate(ann, :b, 12)
     writing = each(Writing.all)
     tab = open_log(writing.language)
@@ -168,7 +169,7 @@ test "however hours are written, those that are saved as worked come off the lap
 test "the hours left follow a colleague's work and a corrected amount, until they're typed"
     with scenarios, test_tabs {
   play(() => {
-    ((ann, _), (bo, _)) = (invited("ann"), invited("bo"))
+    (ann, bo) = (invited("ann"), invited("bo"))
     _ = donate(ann, :b, 5)
     tab = open_log("de-DE")
     tab.type("Hours you worked", "1,1")
@@ -191,7 +192,7 @@ test "the hours left follow a colleague's work and a corrected amount, until the
 
 test "work that's logged during a shift isn't counted twice" with scenarios {
   play(() => {
-    ((ann, _), (bo, _)) = (invited("ann"), invited("bo"))
+    (ann, bo) = (invited("ann"), invited("bo"))
     _ = (donate(ann, :b, 2), donate(ann, :b, 2), donate(ann, :b, 2))
     _ = (add_shift(ann, 1, 4), add_shift(ann, 3, 2))
     expect ready_dates(ann) == [march(2), march(2), march(4)]
@@ -207,7 +208,7 @@ test "work that's logged during a shift isn't counted twice" with scenarios {
 
 test "work that's logged before a shift begins leaves the shift whole" with scenarios {
   play(() => {
-    (ann, _) = invited("ann")
+    ann = invited("ann")
     _ = (donate(ann, :b, 3), add_shift(ann, 1, 2))
     log_work(ann, 1, 1, 2)
     expect ready_dates(ann) == [march(2)]
@@ -216,7 +217,7 @@ test "work that's logged before a shift begins leaves the shift whole" with scen
 
 test "hours that nobody has logged are dropped when the shift ends" with scenarios {
   play(() => {
-    (ann, _) = invited("ann")
+    ann = invited("ann")
     _ = (donate(ann, :b, 2), add_shift(ann, 1, 2), add_shift(ann, 3, 2))
     wait(2h + 55m)
     expect ready_dates(ann) == [march(2)]
@@ -227,7 +228,7 @@ test "hours that nobody has logged are dropped when the shift ends" with scenari
 
 test "work isn't logged from a screen that's behind, or on a scrapped laptop" with scenarios {
   play(() => {
-    ((ann, _), (bo, _)) = (invited("ann"), invited("bo"))
+    (ann, bo) = (invited("ann"), invited("bo"))
     seen = Seen.of(ann.send(Server.laptops.one(donate(ann, :b, 4))).condition)
     log_work(bo, 1, 3, 1)
     expect ann.send(Server.work.log(seen, 1, 3)) fails e and e.code == "changed_elsewhere"
