@@ -7,7 +7,7 @@ import ./booking
 import ./handover
 import ./helpers {
   add_shift, booking_for, booking_waiting, cancel_shift, correcting, donate, handing, id_of,
-  invited, joined, joining, log_work, march, moving, pausing, removing, scrap, seen_promise,
+  invited, joined, joining, log_work, march, moving, okafor, pausing, removing, scrap, seen_promise,
   shift_on, signed_in,
 }
 import ./impact
@@ -132,8 +132,6 @@ test "only a coordinator can tell what a member's email address is" with scenari
     try_casework(bo)
   })
 }
-
-const okafor = FamilyDetails { name: "Okafor", contact: "555 0142", note: "Two children" }
 
 test "nothing that a volunteer reads or does tells them who a family is" with scenarios {
   set_time_limit(5m)

@@ -143,6 +143,8 @@ pub fn canceled_days(client: TestClient) -> List<Date> {
 
 // ## Promises
 
+pub const okafor = FamilyDetails { name: "Okafor", contact: "555 0142", note: "Three at school" }
+
 pub fn booking_for(name: Str, grade: Grade, day: Int, count: Count = 1) -> ExportCall<Int> {
   terms = Terms { grade, day: march(day) }
   Server.booking.book(terms, FamilyDetails { name }, laptops: Quantity { count })
@@ -163,6 +165,10 @@ pub fn seen_promise(caseworker: TestClient, number: Int) -> Seen<Agreement> {
 // For any grade, then B or better, and then A.
 pub fn earliest_days(caseworker: TestClient) -> List<Date?> {
   caseworker.send(Server.booking.offers()).by_grade.map(offer => offer.days.first())
+}
+
+pub fn open_numbers(caseworker: TestClient) -> List<Int> {
+  caseworker.send(Server.promises.open()).map(it => it.number).sorted()
 }
 
 pub fn families_at_risk(caseworker: TestClient) -> List<Text> {
@@ -221,11 +227,30 @@ pub fn column_texts(tab: BrowserTab, position: Int) -> List<Text> {
   tab.texts(css("tbody tr > :nth-child({position})"))
 }
 
-// Fills in "Book a pickup".
+// ## "Book a pickup"
+
+pub const how_many = "How many laptops"
+
+pub const no_day = "No day can be promised for this grade in the next eight weeks."
+
 pub fn fill_in(tab: BrowserTab, name: Str, minimum: Str, day: Str) {
   tab.click(minimum)
   tab.click(day)
   tab.type("Family's name", name)
 }
 
-pub const no_day = "No day can be promised for this grade in the next eight weeks."
+pub fn fill_in_okafor(tab: BrowserTab) {
+  fill_in(tab, okafor.name, "B or better", "Wednesday, March 3, 2027")
+  tab.type("Phone or email", okafor.contact)
+  tab.type("Notes", okafor.note)
+}
+
+pub fn typed_family(tab: BrowserTab) -> FamilyDetails {
+  FamilyDetails {
+    name: tab.value("Family's name"),
+    contact: tab.value("Phone or email"),
+    note: tab.value("Notes"),
+  }
+}
+
+pub fn summary(tab: BrowserTab) -> Text { tab.texts(css("form [role=status]")).join(" ") }

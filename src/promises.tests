@@ -1,5 +1,5 @@
 import test_tabs { css }
-import server/scenarios { TestClient, wait }
+import server/scenarios { wait }
 import ./helpers {
   add_shift, at, booking_for, cancel_shift, column_texts, donate, earliest_days, families_at_risk,
   invited, march, scrap, seen_promise,

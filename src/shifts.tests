@@ -1,6 +1,6 @@
 import tasks
 import test_tabs { css }
-import server/scenarios { TestClient, wait }
+import server/scenarios { wait }
 import ./helpers { add_shift, at, canceled_days, id_of, invited, march, signed_in }
 import ./main { play }
 import ./people
