@@ -222,6 +222,9 @@ pub fn line(caseworker: TestClient) -> List<(Text, Int?)> {
 
 // ## The page
 
+// Stet says this whether it's the page or the server that notices.
+pub const has_changed = "because this has changed since you"
+
 // Returns what's in one column of the table on the screen, counting from 1.
 pub fn column_texts(tab: BrowserTab, position: Int) -> List<Text> {
   tab.texts(css("tbody tr > :nth-child({position})"))

@@ -2,6 +2,7 @@
 import test_tabs { css }
 import server/scenarios
 import ./helpers { joined, signed_in }
+import ./setups { empty_workshop }
 
 // Starts the server and runs a scene.
 pub fn play(scene: fn()) {
@@ -33,5 +34,16 @@ test "each link in the menu opens its screen, and is marked as current" with sce
       tab.click(css("nav a", text: name))
       expect tab.texts(css("h1")) == [name] and tab.texts(css("header [aria-current]")) == [name]
     }
+  })
+}
+
+test "an address with an unknown number says what's missing" with scenarios, test_tabs {
+  play(() => {
+    (address, heading) = each(
+      ("/promises/99", "There's no promise with that number."),
+      ("/waiting-list/99", "No family on the list has that number."),
+      ("/laptops/99", "There's no laptop with that number."),
+    )
+    expect empty_workshop().cy.open_tab(address).texts(css("h1")) == [heading]
   })
 }

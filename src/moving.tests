@@ -1,10 +1,11 @@
 // Giving a promise another day or grade.
 import tasks
 import test_tabs { css }
-import server/scenarios { wait }
+import time { Date }
+import server/scenarios { TestClient, wait }
 import ./helpers {
-  add_shift, booking_for, cancel_shift, donate, families_at_risk, invited, march, moving, scrap,
-  seen_promise,
+  add_shift, booking_for, cancel_shift, donate, families_at_risk, has_changed, invited, march,
+  moving, scrap, seen_promise,
 }
 import ./main { play }
 import ./promises
@@ -95,5 +96,54 @@ test "a promise isn't moved or canceled from a screen that's behind" with scenar
     cy.send(moving(cy, number, :b, 9))
     expect cy.send(late_move) fails e and e.code == "changed_elsewhere"
     expect cy.send(late_cancel) fails e and e.code == "changed_elsewhere"
+  })
+}
+
+// ## The dialog
+
+// L-001 is a finished B, and Okafor is promised a B for the 3rd.
+fn okafor_is_promised() -> Workshop {
+  Workshop { ann, cy } = empty_workshop()
+  _ = (donate(ann, :b, 0), cy.send(booking_for("Okafor", :b, 3)))
+  Workshop { ann, cy }
+}
+
+fn okafors_day(caseworker: TestClient) -> Date {
+  caseworker.send(Server.promises.one(1)).listed.day
+}
+
+test "Move waits for a day to be chosen, and forgets one that was left" with scenarios, test_tabs {
+  play(() => {
+    Workshop { cy, .. } = okafor_is_promised()
+    tab = cy.open_tab("/promises/1")
+    tab.click("Move")
+    expect tab.is_disabled("Move it")
+    tab.click("Friday, March 5, 2027")
+    tab.click("Leave it as it is")
+    expect okafors_day(cy) == march(3)
+
+    tab.click("Move")
+    expect tab.is_disabled("Move it")
+    tab.click("Friday, March 5, 2027")
+    tab.click("Move it")
+    expect tab.is_visible("Moved to Fri, Mar 5. Let the family know.")
+    expect okafors_day(cy) == march(5) and tab.count(css("dialog")) == 0
+  })
+}
+
+test "a colleague's move stops the first press of Move it, and not the second"
+    with scenarios, test_tabs {
+  play(() => {
+    (Workshop { cy, .. }, di) = (okafor_is_promised(), invited("di", :caseworker))
+    tab = cy.open_tab("/promises/1")
+    tab.click("Move")
+    tab.click("Friday, March 5, 2027")
+    di.send(moving(di, 1, :b, 9))
+    wait(each(0s, 5s))  // The news may not have reached Cy's screen.
+    tab.click("Move it")
+    expect tab.has_text(css("dialog"), has_changed) and okafors_day(cy) == march(9)
+    expect tab.has_text(css("dialog"), "It's now for Tue, Mar 9.")
+    tab.click("Move it")
+    expect okafors_day(cy) == march(5)
   })
 }

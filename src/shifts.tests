@@ -1,7 +1,7 @@
 import tasks
 import test_tabs { css }
 import server/scenarios { wait }
-import ./helpers { add_shift, at, canceled_days, id_of, invited, march, signed_in }
+import ./helpers { add_shift, at, cancel_shift, canceled_days, id_of, invited, march, signed_in }
 import ./main { play }
 import ./people
 
@@ -73,6 +73,26 @@ test "a shift that's over can't be canceled" with scenarios {
     wait(3h)
     expect not ann.send(Server.shifts.rota()).shifts[0].may_cancel
     expect ann.send(Server.shifts.cancel(id)) fails e and e.message == "That shift is already over."
+  })
+}
+
+test "a shift that's over or canceled says so, and has no button to cancel it"
+    with scenarios, test_tabs {
+  play(() => {
+    ann = invited("ann")
+    _ = (add_shift(ann, 1, 3), add_shift(ann, 2, 3))
+    cancel_shift(ann, 2)
+    wait(5h)
+    (shift, effect) = each(
+      ("Your shift on Mon, Mar 1 at 10:00 AM", "This shift is over."),
+      (
+        "Canceled: Your shift on Tue, Mar 2 at 10:00 AM",
+        "This shift was canceled, and no promise is at risk because of it.",
+      ),
+    )
+    tab = ann.open_tab("/shifts")
+    tab.click(shift)
+    expect tab.texts(css("dialog .alert")) == [effect] and not tab.is_visible("Cancel this shift")
   })
 }
 

@@ -2,12 +2,12 @@
 import test_tabs { BrowserTab, css, open_tab }
 import server/scenarios { TestClient, wait }
 import ./helpers {
-  booking_for, fill_in_okafor, how_many, invited, joining, march, okafor, open_numbers,
-  sign_in_by_form, summary, typed_family,
+  booking_for, donate, fill_in, fill_in_okafor, how_many, invited, joining, march, okafor,
+  open_numbers, sign_in_by_form, summary, typed_family,
 }
 import ./main { play }
 import ./promises
-import ./setups { Workshop, six_on_the_shelf }
+import ./setups { Workshop, empty_workshop, six_on_the_shelf }
 import ./state { Terms }
 
 // The numbers of the promises that are just as `fill_in_okafor` asks.
@@ -115,6 +115,23 @@ test "the number, the grade and the day start afresh after a reload, a link or a
 
     expect tab.value(how_many) == "1" and summary(tab) == "Choose a pickup day."
     expect tab.attribute("Any grade", "aria-pressed") == "true"
+  })
+}
+
+test "a link puts an unsent name back with a notice, and a reload forgets it"
+    with scenarios, test_tabs {
+  play(() => {
+    Workshop { ann, cy } = empty_workshop()
+    for _ in 0..3 { _ = donate(ann, :b, 0) }
+    tab = cy.open_tab("/promises/new")
+    fill_in(tab, "Okafor", "B or better", "Wednesday, March 3, 2027")
+    tab.type(how_many, "3")
+    tab.click(css("nav a", text: "Promises"))
+    tab.click("Book a pickup")
+    expect entries(tab) == ["1", "Okafor", "", "", "C Any grade", "Choose a pickup day."]
+    expect tab.has_text(css("#notices"), "put back")
+    tab.reload()
+    expect tab.value("Family's name") == ""
   })
 }
 

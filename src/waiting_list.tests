@@ -4,8 +4,8 @@ import server/scenarios { TestClient, kill, start, stored_rows, wait }
 import ./booking
 import ./helpers {
   add_shift, booking_for, booking_waiting, cancel_shift, column_texts, correcting, donate,
-  earliest_days, families_at_risk, fill_in, handing, invited, joining, line, march, moving, no_day,
-  pausing, record_of, removing, seen_promise, shift_on,
+  earliest_days, families_at_risk, fill_in, handing, has_changed, invited, joining, line, march,
+  moving, no_day, pausing, record_of, removing, seen_promise, shift_on,
 }
 import ./impact
 import ./main { play }
@@ -57,6 +57,15 @@ test "families that join together each get a place of their own" with scenarios 
       expect numbers.sorted() == [1, 2, 3]
       for i, number in numbers { expect line(team[0])[number - 1].0 == "Family {i}" }
     })
+  })
+}
+
+test "a family that has a promise can join the list, even twice" with scenarios {
+  play(() => {
+    Workshop { ann, cy } = empty_workshop()
+    _ = (donate(ann, :b, 0), donate(ann, :b, 0), cy.send(booking_for("Okafor", :b, 3)))
+    for _ in 0..2 { _ = cy.send(joining("Okafor", :b)) }
+    expect line(cy) == [("Okafor", 1), ("Okafor", none)]
   })
 }
 
@@ -326,9 +335,6 @@ test "of two who book a waiting family together, the second is told that it has 
 
 // ## A family that changes while a dialog is open
 
-// Stet says this whether it's the page or the server that notices.
-const has_changed = "because this has changed since you"
-
 // A B and an A are finished, and Novak waits for a B or better.
 fn novak_is_waiting() -> Workshop {
   Workshop { ann, cy } = empty_workshop()
@@ -380,6 +386,23 @@ test "a family that has been regraded or paused is booked only once Book is open
     expect tab.count(css("dialog .warning")) == 0
     tab.click("Book it")
     expect promised(cy) == [(1, if is_regraded { Grade.a } else { Grade.b }, march(1))]
+  })
+}
+
+test "a change of grade that has been undone doesn't stop a booking" with scenarios, test_tabs {
+  play(() => {
+    (Workshop { ann, cy }, di) = (empty_workshop(), invited("di", :caseworker))
+    _ = (donate(ann, :b, 0), cy.send(joining("Novak", :b)))
+    tab = cy.open_tab("/waiting-list/1")
+    tab.click("Book")
+    _ = di.send(correcting(di, 1, :a, FamilyDetails { name: "Novak" }))
+    wait(5s)
+    expect tab.has_text(css("dialog .warning"), "This family now needs grade A")
+    _ = di.send(correcting(di, 1, :b, FamilyDetails { name: "Novak" }))
+    wait(5s)
+    expect tab.count(css("dialog .warning")) == 0
+    tab.click("Book it")
+    expect promised(cy) == [(1, :b, march(1))]
   })
 }
 

@@ -1,7 +1,9 @@
 import test_tabs
 import server/scenarios { wait }
-import ./helpers { add_shift, booking_for, donate, earliest_days, march, signed_in }
+import ./helpers { add_shift, at, booking_for, donate, earliest_days, march, signed_in }
 import ./main { play }
+import ./setups { Workshop, empty_workshop }
+import ./shifts
 
 test "a coordinator sets the time zone, which decides what day it is" with scenarios, test_tabs {
   play(() => {
@@ -34,5 +36,17 @@ test "shifts end, and days begin, by the workshop's clock" with scenarios {
     expect earliest_days(admin)[..2] == [march(1), none]
     wait(6h)
     expect admin.send(booking_for("Diaz", :c, 1)) fails e and e.message == "That day has passed."
+  })
+}
+
+test "a shift is as long as the wall clock shows, on the night when it goes forward"
+    with scenarios {
+  play(() => {
+    Workshop { ann, cy } = empty_workshop()
+    signed_in("admin").send(Server.workshop.set_time_zone("Europe/London"))
+    _ = donate(ann, :b, 3)
+    ann.send(Server.shifts.add(march(28), at(0), at(3)))
+    expect ann.send(Server.shifts.rota()).shifts.map(it => it.minutes) == [180]
+    expect earliest_days(cy) == [march(29), march(29), none]
   })
 }
