@@ -6,40 +6,20 @@ bookings keep its earliest days, and that each screen's query and each booking t
 Last come bookings of four laptops each, with all of those promises and families ahead of them.
 """
 import json
-import os
-import subprocess
 import time
 import urllib.error
-import urllib.request
 from concurrent.futures import ThreadPoolExecutor
 from datetime import date, timedelta
-from http.cookiejar import CookieJar
 
-URL = os.environ["URL"]
+from harness import Client, running_server
+
 GRADES = "cba"
 LAPTOPS = 600
 BOOKING_ATTEMPTS = 700
 PROMISES = 300
 WAITING = 500
-browser = urllib.request.build_opener(
-    urllib.request.ProxyHandler({}), urllib.request.HTTPCookieProcessor(CookieJar())
-)
-
-
-def call(export, **arguments):
-    headers = {"content-type": "application/json", "origin": URL}
-    request = urllib.request.Request(f"{URL}/_calls/{export}", json.dumps(arguments).encode(), headers)
-    with browser.open(request, timeout=30) as reply:
-        return json.load(reply)
-
-
-def wait_until_ready():
-    for _ in range(300):
-        try:
-            return browser.open(f"{URL}/healthz").close()
-        except OSError:
-            time.sleep(0.1)
-    raise SystemExit("the server didn't start")
+admin = Client()
+call = admin.call
 
 
 def stock_the_workshop(today):
@@ -184,7 +164,7 @@ def check_bookings_of_four(today):
 
 
 def run():
-    call("account/sign_in", email="admin@example.com", password="a-password")
+    admin.sign_in()
     today = date.fromisoformat(call("workshop/clock")["today"])
     stock_the_workshop(today)
 
@@ -208,12 +188,5 @@ def run():
     check_bookings_of_four(today)
 
 
-settings = {"ADMIN_EMAIL": "admin@example.com", "ADMIN_PASSWORD": "a-password"}
-with open("server.log", "w") as log:
-    server = subprocess.Popen([os.environ["PROGRAM"]], env=os.environ | settings, stdout=log, stderr=log)
-    try:
-        wait_until_ready()
-        run()
-    finally:
-        server.terminate()
-        server.wait()
+with running_server():
+    run()

@@ -3,37 +3,20 @@
 
 Every screen still has to answer, and a coordinator has to be warned and able to disable them.
 """
-import json
 import os
 import re
-import subprocess
 import time
-import urllib.request
 from datetime import date, timedelta
-from http.cookiejar import CookieJar
 from itertools import accumulate, product
 
-URL = os.environ["URL"]
-PASSWORD = "a-password"
+from harness import LOG, PASSWORD, Client, running_server
+
 MAX_SECONDS = 10  # far more than any call needs, to allow for a slow machine
 
 
-def new_browser():
-    return urllib.request.build_opener(
-        urllib.request.ProxyHandler({}), urllib.request.HTTPCookieProcessor(CookieJar())
-    )
-
-
-def call(browser, export, **arguments):
-    headers = {"content-type": "application/json", "origin": URL}
-    request = urllib.request.Request(f"{URL}/_calls/{export}", json.dumps(arguments).encode(), headers)
-    with browser.open(request, timeout=60) as reply:
-        return json.load(reply)
-
-
-def wait_for_log(pattern, offset=0):
+def wait_for_log(pattern, offset):
     for _ in range(300):
-        with open("flooded.log") as log:
+        with open(LOG) as log:
             log.seek(offset)
             if found := re.findall(pattern, log.read()):
                 return found[0]
@@ -41,24 +24,19 @@ def wait_for_log(pattern, offset=0):
     raise SystemExit(f"the server never logged {pattern}")
 
 
-def signed_in(name):
-    browser = new_browser()
-    call(browser, "account/sign_in", email=f"{name}@example.com", password=PASSWORD)
-    return browser
-
-
 def invited(admin, name):
-    logged_so_far = os.path.getsize("flooded.log")
-    call(admin, "people/invite", name=name, email=f"{name}@example.com", role="volunteer")
+    logged_so_far = os.path.getsize(LOG)
+    admin.call("people/invite", name=name, email=f"{name}@example.com", role="volunteer")
     code = wait_for_log(r"reset#([\w.-]+)[^\w.-]", logged_so_far)
-    call(new_browser(), "reset/set_password", code=code, password=PASSWORD)
-    return signed_in(name), next(it["id"] for it in call(admin, "people/list") if it["name"] == name)
+    Client().call("reset/set_password", code=code, password=PASSWORD)
+    its_id = next(it["id"] for it in admin.call("people/list") if it["name"] == name)
+    return Client().sign_in(f"{name}@example.com"), its_id
 
 
 def add_shifts(volunteer, day, starts, ends):
     """Adds a shift in each of twelve weeks. The times are in seconds from midnight."""
     starts, ends = (time.strftime("%H:%M:%S", time.gmtime(it)) for it in (starts, ends))
-    call(volunteer, "shifts/add", day=str(day), starts=starts, ends=ends, weeks=12)
+    volunteer.call("shifts/add", day=str(day), starts=starts, ends=ends, weeks=12)
 
 
 # Each of these gives one day's shifts, as their lengths in seconds.
@@ -71,9 +49,9 @@ FLOODS = {
 SCREENS = ["overview/get", "booking/offers", "promises/open", "laptops/in_stock", "shifts/rota"]
 
 
-def promptly(browser, export, **arguments):
+def promptly(client, export, **arguments):
     start = time.monotonic()
-    reply = call(browser, export, **arguments)
+    reply = client.call(export, **arguments)
     seconds = time.monotonic() - start
     print(f"{export}: {seconds * 1000:.0f} ms")
     assert seconds < MAX_SECONDS, f"{export} took {seconds:.0f} s"
@@ -83,17 +61,17 @@ def promptly(browser, export, **arguments):
 def promise_some_laptops(admin, today):
     for i in range(90):
         details = {"model": f"Model {i}", "grade": "cba"[i % 3], "donated_on": str(today)}
-        call(admin, "laptops/add", details=details, hours_left=10)
+        admin.call("laptops/add", details=details, hours_left=10)
     for i in range(60):
-        offer = call(admin, "booking/offers")["by_grade"][i % 3]
+        offer = admin.call("booking/offers")["by_grade"][i % 3]
         terms = {"grade": offer["grade"], "day": offer["days"][0]}
-        call(admin, "booking/book", terms=terms, family={"name": f"Family {i}"})
+        admin.call("booking/book", terms=terms, family={"name": f"Family {i}"})
 
 
 def damage(admin):
     """Returns the canceled shifts and the promises at risk."""
-    shifts = {it["id"] for it in call(admin, "shifts/rota")["shifts"] if it["is_canceled"]}
-    return shifts, {it["number"] for it in call(admin, "promises/open") if it["status"] == "at_risk"}
+    shifts = {it["id"] for it in admin.call("shifts/rota")["shifts"] if it["is_canceled"]}
+    return shifts, {it["number"] for it in admin.call("promises/open") if it["status"] == "at_risk"}
 
 
 def disable_as_warned(admin, its_id):
@@ -106,8 +84,8 @@ def disable_as_warned(admin, its_id):
 
 
 def run():
-    admin = signed_in("admin")
-    today = date.fromisoformat(call(admin, "workshop/clock")["today"])
+    admin = Client().sign_in()
+    today = date.fromisoformat(admin.call("workshop/clock")["today"])
     ids = []
     for name, lengths in FLOODS.items():
         volunteer, its_id = invited(admin, name)
@@ -127,12 +105,5 @@ def run():
     assert all(it["status"] == "at_risk" and it["cause"] for it in promptly(admin, "promises/open"))
 
 
-settings = {"ADMIN_EMAIL": "admin@example.com", "ADMIN_PASSWORD": PASSWORD, "SMTP": "log"}
-with open("flooded.log", "w") as log:
-    server = subprocess.Popen([os.environ["PROGRAM"]], env=os.environ | settings, stdout=log, stderr=log)
-    try:
-        wait_for_log("listening")
-        run()
-    finally:
-        server.terminate()
-        server.wait()
+with running_server(SMTP="log"):
+    run()

@@ -10,33 +10,12 @@ import shutil
 import signal
 import subprocess
 import time
-import urllib.request
 from datetime import date, timedelta
-from http.cookiejar import CookieJar
 from pathlib import Path
 
-URL = os.environ["URL"]
+from harness import ADMIN_EMAIL, PASSWORD, URL, Client, running_server
+
 PROFILE = Path("profile").resolve()
-EMAIL, PASSWORD = "admin@example.com", "a-password"
-client = urllib.request.build_opener(
-    urllib.request.ProxyHandler({}), urllib.request.HTTPCookieProcessor(CookieJar())
-)
-
-
-def call(export, **arguments):
-    headers = {"content-type": "application/json", "origin": URL}
-    request = urllib.request.Request(f"{URL}/_calls/{export}", json.dumps(arguments).encode(), headers)
-    with client.open(request, timeout=30) as reply:
-        return json.load(reply)
-
-
-def wait_until_ready():
-    for _ in range(300):
-        try:
-            return client.open(f"{URL}/healthz").close()
-        except OSError:
-            time.sleep(0.1)
-    raise SystemExit("the server didn't start")
 
 
 class Chromium:
@@ -142,7 +121,7 @@ SEARCH = "input[type=search]"
 
 def stock_the_workshop():
     """Okafor is promised one of two laptops, and Haddad waits. Returns today's date."""
-    call("account/sign_in", email=EMAIL, password=PASSWORD)
+    call = Client().sign_in().call
     today = date.fromisoformat(call("workshop/clock")["today"])
     for _ in range(2):
         call("laptops/add", details={"model": "ThinkPad", "grade": "b", "donated_on": str(today)}, hours_left=0)
@@ -219,7 +198,7 @@ def run(tab):
     today = stock_the_workshop()
     tab.attach()
     tab.visit("/promises")
-    tab.type("Email", EMAIL)
+    tab.type("Email", ADMIN_EMAIL)
     tab.type("Password", PASSWORD)
     tab.click("Sign in")
     tab.wait_for_text("Okafor")
@@ -247,14 +226,10 @@ if not program:
 
 signal.signal(signal.SIGALRM, lambda *_: exit("Chromium has stopped answering"))
 signal.alarm(240)
-settings = {"ADMIN_EMAIL": EMAIL, "ADMIN_PASSWORD": PASSWORD}
-with open("server.log", "w") as log:
-    server = subprocess.Popen([os.environ["PROGRAM"]], env=os.environ | settings, stdout=log, stderr=log)
+with running_server():
     browser = Chromium(program)
     try:
-        wait_until_ready()
         run(browser)
     finally:
-        for process in [browser.process, server]:
-            process.terminate()
-            process.wait()
+        browser.process.terminate()
+        browser.process.wait()
