@@ -7,6 +7,9 @@ import server/private_rows { Private }
 import ../share/grades { Grade }
 import ../share/quantity { Count, Quantity, one_laptop }
 import ./access
+import ./booking_proof
+import ./change_checks
+import ./dates
 import ./fairness
 import ./forecast { Day, horizon }
 import ./let_down
@@ -48,7 +51,7 @@ export query offers_to_move(user: User, db: State, now: Now, number: Int) -> Off
 fn next_number(db: State) -> Int { db.promises.size() + 1 }
 
 fn families_ahead(db: State, entry: Int?) -> List<Need> {
-  supply.line_of(db).filter(it => it.is_ahead_of(entry))
+  waiting_list.line_of(db).filter(it => it.is_ahead_of(entry))
 }
 
 fn offers_for(db: State, now: Moment, number: Int, ahead: [Need], count: Count = 1) -> Offers {
@@ -61,10 +64,10 @@ fn offers_for(db: State, now: Moment, number: Int, ahead: [Need], count: Count =
     left = turns.days_left(plan, ahead, grade, count, open)
     Offer {
       grade,
-      days: left.map(day => supply.date_of(day, clock.date)),
+      days: left.map(day => dates.date_of(day, clock.date)),
       held_for_list: open
         .filter(day => not left.has(day))
-        .map(day => supply.date_of(day, clock.date)),
+        .map(day => dates.date_of(day, clock.date)),
       is_held_back: open.is_empty() and fairness.has_day_but_for_risks(plan, number, grade, count),
     }
   })
@@ -72,7 +75,7 @@ fn offers_for(db: State, now: Moment, number: Int, ahead: [Need], count: Count =
   Offers {
     laptops: count,
     today: clock.date,
-    last_day: supply.date_of(horizon, clock.date),
+    last_day: dates.date_of(horizon, clock.date),
     by_grade,
     others_at_risk: plan.at_risk().count(it => it != number),
   }
@@ -114,9 +117,9 @@ export mutation book(
   claim if succeeds {
     every saved: State {
       if identical(saved, State { ..db, setbacks: saved.setbacks }) {
-        supply.keeps_turns(old db, saved, tx.now, none)
+        change_checks.keeps_turns(old db, saved, tx.now, none)
           and every number in result..result + laptops.count {
-            supply.may_promise(old db, saved, tx.now, number)
+            change_checks.may_promise(old db, saved, tx.now, number)
           }
       }
     }
@@ -127,12 +130,12 @@ export mutation book(
   (before, first) = (copy db, next_number(db))
   for number in first..first + laptops.count {
     invariant number == next_number(db) and has_added(before, db, first, number, promise, family)
-    invariant supply.differs_only_in_promises(before, db)
-    invariant every made in first..number { supply.may_promise(before, db, tx.now, made) }
+    invariant booking_proof.differs_only_in_promises(before, db)
+    invariant every made in first..number { change_checks.may_promise(before, db, tx.now, made) }
     invariant if number == first {
       identical(db, before)
     } else {
-      supply.keeps_turns(before, db, tx.now, none) and is_covered_from(db, clock, terms)
+      change_checks.keeps_turns(before, db, tx.now, none) and is_covered_from(db, clock, terms)
     }
 
     so_far = copy db
@@ -142,10 +145,10 @@ export mutation book(
 
     proof new_promise_counts(so_far, db, clock, number)
     if number > first {
-      proof supply.turns_add_up(before, so_far, db, tx.now)
-      proof supply.promises_add_up(before, so_far, db, tx.now, first, number)
-      prove every made in first..number { supply.may_promise(before, db, tx.now, made) } by {
-        supply.promises_add_up(before, so_far, db, tx.now, made, number)
+      proof booking_proof.turns_add_up(before, so_far, db, tx.now)
+      proof booking_proof.promises_add_up(before, so_far, db, tx.now, first, number)
+      prove every made in first..number { change_checks.may_promise(before, db, tx.now, made) } by {
+        booking_proof.promises_add_up(before, so_far, db, tx.now, made, number)
       }
     }
   }
@@ -227,7 +230,8 @@ fn add_promise(
   db.promises.insert(number, promise)
   db.families.insert(number, family)
   let_down.update(before, edit db, now)
-  supply.may_promise(before, db, now, number) and supply.keeps_turns(before, db, now, promise.entry)
+  change_checks.may_promise(before, db, now, number)
+    and change_checks.keeps_turns(before, db, now, promise.entry)
 }
 
 fn refusal_to_book(db: State, promise: Promise, count: Count) -> calls.CallError {
@@ -261,7 +265,7 @@ export mutation move(user: User, edit db: State, edit tx: Tx, seen: Seen<Agreeme
   before = copy db
   db.promises.put(number, Promise { ..promise, terms })
   let_down.update(before, edit db, tx.now)
-  if not supply.may_promise(before, db, tx.now, number) {
+  if not change_checks.may_promise(before, db, tx.now, number) {
     fail refusal(offers_for(before, tx.now, number, []), terms)
   }
 }
@@ -275,13 +279,13 @@ fn refusal(current: Offers, terms: Terms) -> calls.CallError {
   offer = current.by_grade.first_where(it => it.grade == terms.grade) else never
   (count, is_one) = (current.laptops, current.laptops == 1)
   advice = match offer.days.first() {
-    some(day) if is_one => "The earliest that's free is {supply.in_words(day)}."
-    some(day) => "The earliest that's free for {count} laptops is {supply.in_words(day)}."
+    some(day) if is_one => "The earliest that's free is {dates.in_words(day)}."
+    some(day) => "The earliest that's free for {count} laptops is {dates.in_words(day)}."
     none if is_one => "No other day is free for that grade either."
     none => "No other day is free for {count} laptops of that grade either."
   }
 
-  asked = supply.in_words(terms.day)
+  asked = dates.in_words(terms.day)
   if offer.held_for_list.has(terms.day) {
     return calls.invalid("{asked} is held for families ahead on the waiting list. {advice}")
   }

@@ -4,6 +4,7 @@ import server/backend { Now, Tx, User }
 import ../share/grades { Grade }
 import ../share/labels
 import ./access
+import ./change_checks
 import ./fairness
 import ./laptops { ListedLaptop }
 import ./let_down
@@ -50,7 +51,7 @@ export mutation hand_over(
   })
 
   let_down.update(before, edit db, tx.now)
-  if not supply.harms_nobody(before, db, tx.now) {
+  if not change_checks.harms_nobody(before, db, tx.now) {
     fail calls.invalid("Another promise depends on {label}.")
   }
 }

@@ -7,6 +7,7 @@ import ../share/grades { Grade }
 import ../share/hours { Hours }
 import ../share/labels
 import ./access
+import ./dates
 import ./state { Laptop, LaptopDetails, State }
 import ./supply
 
@@ -48,7 +49,7 @@ pub fn ListedLaptop.new(number: Int, laptop: Laptop, ready_on: Date? = none) -> 
 fn list_stock(db: State, now: Moment) -> List<ListedLaptop> {
   clock = db.local_time(now)
   supply.expected(db, clock).map(it => {
-    ListedLaptop(it.number, it.laptop, it.ready.map(day => supply.date_of(day, clock.date)))
+    ListedLaptop(it.number, it.laptop, it.ready.map(day => dates.date_of(day, clock.date)))
   })
 }
 

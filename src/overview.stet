@@ -4,11 +4,13 @@ import time { Date }
 import server/backend { Now, User }
 import ../share/grades { Grade }
 import ./access
+import ./dates
 import ./forecast { horizon }
 import ./plan { Plan }
 import ./state { State }
 import ./supply
 import ./turns
+import ./waiting_list
 
 // The totals up to and including one day, for one grade and those above it. `at_risk` counts just
 // the flagged promises that are due on that day.
@@ -56,7 +58,7 @@ export query get(user: User, db: State, now: Now) -> Overview {
 }
 
 fn waiting_totals(db: State, user: User, plan: Plan) -> WaitingTotals {
-  line = supply.line_of(db)
+  line = waiting_list.line_of(db)
   by_grade =
     Grade.all.map(minimum => Demand { minimum, families: line.count(it => it.grade == minimum) })
   if not access.may(user, :casework) { return WaitingTotals { by_grade, bookable: none } }
@@ -66,7 +68,7 @@ fn waiting_totals(db: State, user: User, plan: Plan) -> WaitingTotals {
 fn series_of(plan: Plan, minimum: Grade, today: Date) -> Series {
   flagged = plan.standings.filter(it => it.is_at_risk and it.slot.grade.suits(minimum))
   days = List.filled_by(horizon + 1, day => DayTotals {
-    day: supply.date_of(day, today),
+    day: dates.date_of(day, today),
     finished: plan.finished_by(day, minimum),
     promised: plan.promised_by(day, minimum),
     at_risk: flagged.count(it => it.slot.day == day),

@@ -6,6 +6,7 @@ import server/backend { Now, User }
 import ../share/grades { Grade }
 import ./access
 import ./account
+import ./dates
 import ./forecast { horizon }
 import ./state { FamilyDetails, Outcome, Promise, State, Terms }
 import ./supply
@@ -59,7 +60,7 @@ fn describe(db: State, user: User, now: Moment, rows: [(Int, Promise)]) -> List<
       day: promise.terms.day,
       caseworker: account.name_of(db, promise.caseworker_id),
       status: status_of(promise, is_at_risk, clock.date),
-      later_day: plan.later_days.get(number).map(day => supply.date_of(day, clock.date)),
+      later_day: plan.later_days.get(number).map(day => dates.date_of(day, clock.date)),
       suitable_laptops: if is_at_risk { plan.finished_by(horizon, promise.terms.grade) } else { 0 },
       cause: if is_at_risk { cause_of(db, number) } else { none },
     }

@@ -111,7 +111,7 @@ pub State is saved_state.Stored {
     kept_fair = tx.keeps_rule(
       "a day is promised only if there's a laptop, and nobody is harmed",
       promises.all_changes(before.promises, (number, was, now) => {
-        was?.terms == now?.terms or supply.may_promise(before, after, tx.now, number)
+        was?.terms == now?.terms or change_checks.may_promise(before, after, tx.now, number)
       }),
     )
     proved require kept_fair
@@ -120,7 +120,8 @@ pub State is saved_state.Stored {
       "a family collects one suitable laptop that nobody else needs",
       promises.all_changes(before.promises, (number, _, now) => {
         some(:collected(label)) = now?.outcome else return true
-        is_handover(before, after, number, label) and supply.harms_nobody(before, after, tx.now)
+        is_handover(before, after, number, label)
+          and change_checks.harms_nobody(before, after, tx.now)
       }),
     )
     proved require kept_handovers
@@ -170,7 +171,7 @@ pub State is saved_state.Stored {
     kept_turns = tx.keeps_rule(
       "no booking delays a family that's ahead on the list",
       promises.all_changes(before.promises, (_, was, now) => {
-        was is not none or supply.keeps_turns(before, after, tx.now, now?.entry)
+        was is not none or change_checks.keeps_turns(before, after, tx.now, now?.entry)
       }),
     )
     proved require kept_turns

@@ -5,10 +5,10 @@ import zone { LocalTime }
 import server/backend { Now, Tx, User }
 import ./access
 import ./account
+import ./dates
 import ./impact
 import ./let_down
 import ./state { Shift, State }
-import ./supply
 
 const max_days_ahead = 366
 
@@ -79,7 +79,7 @@ export mutation add(
     repeat_day = day.plus_days(7 * week) else panic("that's within two years of today")
     shift = Shift { volunteer_id: user.id, day: repeat_day, starts, ends }
     if db.shifts_on(user.id, shift.day).any(((_, other)) => other.overlaps(shift)) {
-      fail calls.invalid("You already have a shift at that time on {supply.in_words(shift.day)}.")
+      fail calls.invalid("You already have a shift at that time on {dates.in_words(shift.day)}.")
     }
 
     db.shifts.insert(tx.new_id(), shift)

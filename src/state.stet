@@ -10,11 +10,11 @@ import server/private_rows { Private }
 import server/saved_state { Tx }
 import server/store
 import ../share/grades { Grade }
+import ./change_checks
 import ./impact
 import ./let_down
 import ./meaning
 import ./roles { Duty, Role }
-import ./supply
 
 // A form shows the message that follows each `where`.
 pub type Name = Text

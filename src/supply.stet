@@ -4,12 +4,11 @@ import time { Date }
 import zone { LocalTime }
 import ../share/grades { Grade }
 import ./coverage { Slot }
-import ./fairness
+import ./dates
 import ./forecast { Day, Session, horizon }
 import ./meaning
 import ./plan { Booking, Plan }
-import ./state { Laptop, Promise, Shift, State }
-import ./turns { Need, Turn }
+import ./state { Laptop, Promise, State }
 
 // A laptop in the workshop, and the day that it's ready if the shifts so far will finish it.
 pub data Expected { number: Int, laptop: Laptop, ready: Day? }
@@ -128,7 +127,7 @@ fn minutes_on(db: State, clock: LocalTime, without_shift: Text?, day: Day) -> In
     == meaning.minutes_offered(db, clock, without_shift, day + 1)
       - meaning.minutes_offered(db, clock, without_shift, day)
 
-  db.shifts_of_day(date_of(day, clock.date)).sum(((id, shift)) => {
+  db.shifts_of_day(dates.date_of(day, clock.date)).sum(((id, shift)) => {
     if shift.is_to_come(clock) and without_shift != id { shift.minutes_unspent() } else { 0 }
   })
 }
@@ -239,122 +238,4 @@ fn booking(db: State, number: Int, promise: Promise, today: Date) -> Booking {
     slot: Slot { grade: promise.terms.grade, day },
     is_let_down: db.let_down.has(number),
   }
-}
-
-// Whether a change may give that promise the terms that it has `after`.
-pub fn may_promise(before: State, after: State, now: Moment, number: Int) -> Bool {
-  // The rules and the mutations both call this, so neither would notice if it skipped the check.
-  spec wall_clock = after.local_time(now)
-  claim result
-    == (after.promises.row(number) is some(saved)
-      and 0 <= time.days_between(wall_clock.date, saved.terms.day) <= horizon
-      and fairness.may_promise(plan_of(before, wall_clock), plan_of(after, wall_clock), number))
-
-  // The brief's rule, on the saved rows: a day's promised total rises only if laptops cover it.
-  claim if result {
-    every day: Day {
-      every minimum: Grade {
-        meaning.promised_by(after, wall_clock, day, minimum)
-            <= meaning.promised_by(before, wall_clock, day, minimum)
-          or meaning.is_covered(after, wall_clock, day, minimum)
-      }
-    }
-  }
-
-  clock = after.local_time(now)
-  promise = after.promises.get(number) else return false
-  0 <= time.days_between(clock.date, promise.terms.day) <= horizon
-    and fairness.may_promise(plan_of(before, clock), plan_of(after, clock), number)
-}
-
-pub fn harms_nobody(before: State, after: State, now: Moment) -> Bool {
-  spec wall_clock = after.local_time(now)
-  claim result == fairness.harms_nobody(plan_of(before, wall_clock), plan_of(after, wall_clock))
-
-  clock = after.local_time(now)
-  fairness.harms_nobody(plan_of(before, clock), plan_of(after, clock))
-}
-
-// Each family that's waiting, the longest first.
-pub fn line_of(db: State) -> List<Need> {
-  spec waiting = meaning.still_waiting(db)
-  claim result.size == waiting.size
-  claim every i, (number, entry) in waiting {
-    result[i] == Need { number, grade: entry.grade, is_paused: entry.is_paused }
-  }
-
-  db.still_waiting()
-    .map(((number, entry)) => Need { number, grade: entry.grade, is_paused: entry.is_paused })
-}
-
-pub fn turns_of(db: State, clock: LocalTime) -> List<Turn> {
-  turns.of(plan_of(db, clock), line_of(db))
-}
-
-// Whether a change that books a family delays nobody ahead of it on the list. `own` is its number
-// there, if it has one.
-pub fn keeps_turns(before: State, after: State, now: Moment, own: Int?) -> Bool {
-  claim if meaning.still_waiting(before).is_empty() {
-    result
-  } else {
-    result == turns.delays_nobody(
-      turns.of(plan_of(before, after.local_time(now)), line_of(before)),
-      turns.of(plan_of(after, after.local_time(now)), line_of(after)),
-      own,
-    )
-  }
-
-  if line_of(before).is_empty() { return true }
-  clock = after.local_time(now)
-  turns.delays_nobody(turns_of(before, clock), turns_of(after, clock), own)
-}
-
-// Nothing differs but the promises, their families and who has been let down.
-pub spec fn differs_only_in_promises(before: State, after: State) -> Bool {
-  identical(after, State {
-    ..before,
-    promises: after.promises,
-    families: after.families,
-    let_down: after.let_down,
-  })
-}
-
-// Two bookings that each pass `may_promise` also pass it as one change.
-pub proof fn promises_add_up(
-  start: State,
-  middle: State,
-  end: State,
-  now: Moment,
-  earlier: Int,
-  later: Int,
-) {
-  require may_promise(start, middle, now, earlier) and may_promise(middle, end, now, later)
-  require differs_only_in_promises(middle, end)
-    and end.promises.row(earlier) == middle.promises.row(earlier)
-  claim may_promise(start, end, now, earlier) and may_promise(start, end, now, later)
-
-  spec clock = end.local_time(now)
-  fairness.checks_add_up(
-    plan_of(start, clock),
-    plan_of(middle, clock),
-    plan_of(end, clock),
-    earlier,
-    later,
-  )
-}
-
-// The same goes for `keeps_turns`.
-pub proof fn turns_add_up(start: State, middle: State, end: State, now: Moment) {
-  require keeps_turns(start, middle, now, none) and keeps_turns(middle, end, now, none)
-  require differs_only_in_promises(start, middle) and differs_only_in_promises(middle, end)
-  claim keeps_turns(start, end, now, none)
-}
-
-// Writes a day for a message, as in "March 9".
-pub fn in_words(day: Date) -> Text { "{time.month_names[day.month - 1]} {day.day}" }
-
-pub fn date_of(day: Day, today: Date) -> Date {
-  claim time.days_between(today, result) == day
-
-  today.plus_days(day) else panic("today is far from the end of the calendar")
 }

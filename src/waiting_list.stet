@@ -2,12 +2,31 @@
 import calls { Edit, Seen }
 import fields
 import time { Date }
+import zone { LocalTime }
 import server/backend { Now, Tx, User }
 import ../share/grades { Grade }
 import ./access
+import ./dates
+import ./meaning
 import ./state { Entry, FamilyDetails, Progress, State }
 import ./supply
-import ./turns { Turn }
+import ./turns { Need, Turn }
+
+// Each family that's waiting, the longest first.
+pub fn line_of(db: State) -> List<Need> {
+  spec waiting = meaning.still_waiting(db)
+  claim result.size == waiting.size
+  claim every i, (number, entry) in waiting {
+    result[i] == Need { number, grade: entry.grade, is_paused: entry.is_paused }
+  }
+
+  db.still_waiting()
+    .map(((number, entry)) => Need { number, grade: entry.grade, is_paused: entry.is_paused })
+}
+
+pub fn turns_of(db: State, clock: LocalTime) -> List<Turn> {
+  turns.of(supply.plan_of(db, clock), line_of(db))
+}
 
 pub data ListedFamily {
   key number: Int,
@@ -35,7 +54,7 @@ fn describe(db: State, user: User, today: Date, position: Int, turn: Turn) -> Li
     grade: entry.grade,
     joined_on: db.local_time(entry.joined_at).date,
     is_paused: entry.is_paused,
-    earliest: turn.earliest.map(day => supply.date_of(day, today)),
+    earliest: turn.earliest.map(day => dates.date_of(day, today)),
   }
 }
 
@@ -43,7 +62,7 @@ fn describe(db: State, user: User, today: Date, position: Int, turn: Turn) -> Li
 export query all(user: User, db: State, now: Now) -> List<ListedFamily> {
   access.permit(user, :casework)
   clock = db.local_time(now)
-  line = supply.turns_of(db, clock)
+  line = turns_of(db, clock)
   List.filled_by(line.size, i => describe(db, user, clock.date, i, line[i]))
 }
 
@@ -64,7 +83,7 @@ pub data EntryRecord { progress: Progress, waiting: WaitingRecord? }
 
 export query one(user: User, db: State, now: Now, number: Int) -> EntryRecord {
   (entry, clock) = (access.entry(db, user, number), db.local_time(now))
-  line = supply.turns_of(db, clock)
+  line = turns_of(db, clock)
   waiting = line.find_where(it => it.need.number == number).map(i => WaitingRecord {
     listed: describe(db, user, clock.date, i, line[i]),
     request: Request { grade: entry.grade, family: access.waiting_family(db, user, number) },

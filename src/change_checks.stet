@@ -1,0 +1,63 @@
+// Whether a booking, a move or a handover may be saved, going by the rows before and after it. The
+// mutation asks so that it can refuse, and rules.stet asks again of what's saved.
+import time
+import ../share/grades { Grade }
+import ./fairness
+import ./forecast { Day, horizon }
+import ./meaning
+import ./state { State }
+import ./supply { plan_of }
+import ./turns
+import ./waiting_list { line_of, turns_of }
+
+// Whether a change may give that promise the terms that it has `after`.
+pub fn may_promise(before: State, after: State, now: Moment, number: Int) -> Bool {
+  // The rules and the mutations both call this, so neither would notice if it skipped the check.
+  spec wall_clock = after.local_time(now)
+  claim result
+    == (after.promises.row(number) is some(saved)
+      and 0 <= time.days_between(wall_clock.date, saved.terms.day) <= horizon
+      and fairness.may_promise(plan_of(before, wall_clock), plan_of(after, wall_clock), number))
+
+  // The brief's rule, on the saved rows: a day's promised total rises only if laptops cover it.
+  claim if result {
+    every day: Day {
+      every minimum: Grade {
+        meaning.promised_by(after, wall_clock, day, minimum)
+            <= meaning.promised_by(before, wall_clock, day, minimum)
+          or meaning.is_covered(after, wall_clock, day, minimum)
+      }
+    }
+  }
+
+  clock = after.local_time(now)
+  promise = after.promises.get(number) else return false
+  0 <= time.days_between(clock.date, promise.terms.day) <= horizon
+    and fairness.may_promise(plan_of(before, clock), plan_of(after, clock), number)
+}
+
+pub fn harms_nobody(before: State, after: State, now: Moment) -> Bool {
+  spec wall_clock = after.local_time(now)
+  claim result == fairness.harms_nobody(plan_of(before, wall_clock), plan_of(after, wall_clock))
+
+  clock = after.local_time(now)
+  fairness.harms_nobody(plan_of(before, clock), plan_of(after, clock))
+}
+
+// Whether a change that books a family delays nobody ahead of it on the list. `own` is its number
+// there, if it has one.
+pub fn keeps_turns(before: State, after: State, now: Moment, own: Int?) -> Bool {
+  claim if meaning.still_waiting(before).is_empty() {
+    result
+  } else {
+    result == turns.delays_nobody(
+      turns.of(plan_of(before, after.local_time(now)), line_of(before)),
+      turns.of(plan_of(after, after.local_time(now)), line_of(after)),
+      own,
+    )
+  }
+
+  if line_of(before).is_empty() { return true }
+  clock = after.local_time(now)
+  turns.delays_nobody(turns_of(before, clock), turns_of(after, clock), own)
+}
