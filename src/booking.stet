@@ -1,4 +1,7 @@
-// Offering days, and promising one to a family.
+// Promising a family its laptops. The other files are parts of this module, and not modules of
+// their own, so that their exports are all called as Server.booking.NAME.
+part offers, moving, refusals
+
 import calls { Seen }
 import time { Date }
 import zone { LocalTime }
@@ -20,66 +23,7 @@ import ./supply
 import ./turns { Need }
 import ./waiting_list { Situation }
 
-// The days that can be promised for laptops of at least that grade, in order, and those that could
-// be but for the waiting list. It's held back if there are none of either, and other promises at
-// risk are the reason.
-pub data Offer { key grade: Grade, days: List<Date>, held_for_list: List<Date>, is_held_back: Bool }
-
-pub data Offers {
-  laptops: Count,  // how many each day on offer has room for
-  today: Date,
-  last_day: Date,
-  by_grade: List<Offer>,
-  others_at_risk: Int,
-}
-
-export query offers(user: User, db: State, now: Now, laptops: Quantity = one_laptop) -> Offers {
-  access.permit(user, :casework)
-  offers_for(db, now, next_number(db), families_ahead(db, none), count: laptops.count)
-}
-
-export query offers_to_waiting(user: User, db: State, now: Now, entry: Int) -> Offers {
-  _ = access.waiting_entry(db, user, entry)
-  offers_for(db, now, next_number(db), families_ahead(db, entry))
-}
-
-export query offers_to_move(user: User, db: State, now: Now, number: Int) -> Offers {
-  _ = access.promise(db, user, number)
-  offers_for(db, now, number, [])  // Promises come before the waiting list.
-}
-
 fn next_number(db: State) -> Int { db.promises.size() + 1 }
-
-fn families_ahead(db: State, entry: Int?) -> List<Need> {
-  waiting_list.line_of(db).filter(it => it.is_ahead_of(entry))
-}
-
-fn offers_for(db: State, now: Moment, number: Int, ahead: [Need], count: Count = 1) -> Offers {
-  clock = db.local_time(now)
-
-  // A move first notes who has been let down since the last change, so its offers have to too.
-  plan = supply.plan_of(State { ..copy db, let_down: let_down.numbers(db, now) }, clock)
-  by_grade = Grade.all.map(grade => {
-    open = fairness.open_days(plan, number, grade, count: count)
-    left = turns.days_left(plan, ahead, grade, count, open)
-    Offer {
-      grade,
-      days: left.map(day => dates.date_of(day, clock.date)),
-      held_for_list: open
-        .filter(day => not left.has(day))
-        .map(day => dates.date_of(day, clock.date)),
-      is_held_back: open.is_empty() and fairness.has_day_but_for_risks(plan, number, grade, count),
-    }
-  })
-
-  Offers {
-    laptops: count,
-    today: clock.date,
-    last_day: dates.date_of(horizon, clock.date),
-    by_grade,
-    others_at_risk: plan.at_risk().count(it => it != number),
-  }
-}
 
 // Changes take effect one at a time, so of two caseworkers who were offered the same laptop, the
 // second is judged with the first one's promise in the book. Each laptop is booked in turn in just
@@ -140,7 +84,7 @@ export mutation book(
 
     so_far = copy db
     if not add_promise(so_far, edit db, promise, access.seal(family)) {
-      fail refusal_to_book(before, promise, laptops.count)
+      fail refusal(offers_for(before, tx.now, :newcomer(laptops.count)), terms)
     }
 
     proof new_promise_counts(so_far, db, clock, number)
@@ -203,7 +147,10 @@ export mutation book_waiting(
   db.waiting_list.put(entry, Entry { ..saved, progress: :booked(number) })
   db.waiting_families.remove(entry)
   promise = Promise { terms, caseworker_id: user.id, booked_at: tx.now, entry }
-  if not add_promise(before, edit db, promise, sealed) { fail refusal_to_book(before, promise, 1) }
+  if not add_promise(before, edit db, promise, sealed) {
+    fail refusal(offers_for(before, tx.now, :from_list(entry)), terms)
+  }
+
   proof new_promise_counts(before, db, clock, number)
   number
 }
@@ -234,11 +181,6 @@ fn add_promise(
     and change_checks.keeps_turns(before, db, now, promise.entry)
 }
 
-fn refusal_to_book(db: State, promise: Promise, count: Count) -> calls.CallError {
-  ahead = families_ahead(db, promise.entry)
-  refusal(offers_for(db, promise.booked_at, next_number(db), ahead, count: count), promise.terms)
-}
-
 proof fn new_promise_counts(before: State, after: State, clock: LocalTime, number: Int) {
   require before.promises.row(number) is none
     and after.promises.differs_only_at(before.promises, number)
@@ -253,44 +195,4 @@ proof fn new_promise_counts(before: State, after: State, clock: LocalTime, numbe
       }
     }
   }
-}
-
-export mutation move(user: User, edit db: State, edit tx: Tx, seen: Seen<Agreement>, terms: Terms) {
-  claim if succeeds and (old db).promises.row(seen.value.number) is some(was) {
-    db.promises.row(seen.value.number) == Promise { ..was, terms }
-      and db.promises.differs_only_at((old db).promises, seen.value.number)
-  }
-
-  (number, promise) = (seen.value.number, promises.as_seen(db, user, seen))
-  before = copy db
-  db.promises.put(number, Promise { ..promise, terms })
-  let_down.update(before, edit db, tx.now)
-  if not change_checks.may_promise(before, db, tx.now, number) {
-    fail refusal(offers_for(before, tx.now, number, []), terms)
-  }
-}
-
-fn refusal(current: Offers, terms: Terms) -> calls.CallError {
-  if terms.day < current.today { return calls.invalid("That day has passed.") }
-  if terms.day > current.last_day {
-    return calls.invalid("Days can be promised up to eight weeks ahead.")
-  }
-
-  offer = current.by_grade.first_where(it => it.grade == terms.grade) else never
-  (count, is_one) = (current.laptops, current.laptops == 1)
-  advice = match offer.days.first() {
-    some(day) if is_one => "The earliest that's free is {dates.in_words(day)}."
-    some(day) => "The earliest that's free for {count} laptops is {dates.in_words(day)}."
-    none if is_one => "No other day is free for that grade either."
-    none => "No other day is free for {count} laptops of that grade either."
-  }
-
-  asked = dates.in_words(terms.day)
-  if offer.held_for_list.has(terms.day) {
-    return calls.invalid("{asked} is held for families ahead on the waiting list. {advice}")
-  }
-
-  others = if offer.held_for_list.is_empty() { "" } else { " The waiting list holds other days." }
-  lack = if is_one { "There's no longer a laptop" } else { "There are no longer {count} laptops" }
-  calls.invalid("{lack} to promise for {asked}.{others} {advice}")
 }

@@ -1,4 +1,3 @@
-// Giving a promise another day or grade.
 import tasks
 import test_tabs { css }
 import time { Date }
