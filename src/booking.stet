@@ -176,8 +176,7 @@ fn add_promise(
   (number, now) = (next_number(before), promise.booked_at)
   db.promises.insert(number, promise)
   db.families.insert(number, family)
-  let_down.update(before, edit db, now)
-  change_checks.may_promise(before, db, now, number)
+  change_checks.finish_promise(before, edit db, now, number)
     and change_checks.keeps_turns(before, db, now, promise.entry)
 }
 

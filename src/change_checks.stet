@@ -1,14 +1,42 @@
-// Whether a booking, a move or a handover may be saved, going by the rows before and after it. The
-// mutation asks so that it can refuse, and rules.stet asks again of what's saved.
+// Whether a booking, a move or a handover may be saved, going by the rows before and after it. Its
+// mutation ends with one of the `finish` functions, and rules.stet asks again of what's saved.
 import time
 import ../share/grades { Grade }
 import ./fairness
 import ./forecast { Day, horizon }
+import ./let_down
 import ./meaning
 import ./state { State }
 import ./supply { plan_of }
 import ./turns
 import ./waiting_list { line_of, turns_of }
+
+// ## For mutations
+//
+// A change has to be judged just as it will be saved, so these first update who has been let down.
+
+// Returns whether that promise's booking or move may be saved.
+pub fn finish_promise(before: State, edit db: State, now: Moment, number: Int) -> Bool {
+  let_down.update(before, edit db, now)
+  may_promise(before, db, now, number)
+}
+
+// Returns whether the handover may be saved.
+pub fn finish_handover(before: State, edit db: State, now: Moment) -> Bool {
+  let_down.update(before, edit db, now)
+  harms_nobody(before, db, now)
+}
+
+// Whether the change is a booking, a move or a handover. The rules' proofs need each of those to
+// have passed its check, and main.stet lets a mutation reach that only through the two above.
+pub fn needs_finishing(before: State, after: State) -> Bool {
+  if after.promises.size() > before.promises.size() { return true }
+  not after.promises.all_changes(before.promises, (_, was, now) => {
+    was?.terms == now?.terms and now?.outcome is not some(:collected(_))
+  })
+}
+
+// ## The checks
 
 // Whether a change may give that promise the terms that it has `after`.
 pub fn may_promise(before: State, after: State, now: Moment, number: Int) -> Bool {

@@ -81,7 +81,7 @@ test "a family that's due today and isn't flagged can always be handed a laptop"
   }
 }
 
-// A handover notes them before its check, and the laptops on offer are worked out without that.
+// `handover.choices` relies on this.
 test "noting who has been let down never changes who may take a laptop" (
   stock: List<(Grade, Soon)>,
   promised: List<(Grade, Soon)>,

@@ -7,7 +7,6 @@ import ./access
 import ./change_checks
 import ./fairness
 import ./laptops { ListedLaptop }
-import ./let_down
 import ./promises { Agreement }
 import ./state { Laptop, Promise, State }
 import ./supply
@@ -18,6 +17,9 @@ pub data Choices { free: List<ListedLaptop>, held: Int }
 
 export query choices(user: User, db: State, now: Now, number: Int) -> Choices {
   minimum = access.promise(db, user, number).terms.grade
+
+  // `let_down.noted` would cost another plan and give the same choices. It only keeps a promise
+  // flagged, and no harmless handover would have rescued that one. fairness.tests tries both ways.
   plan = supply.plan_of(db, db.local_time(now))
   free_grades = Grade.all.filter(grade => fairness.may_take(plan, number, grade))
   suitable = db.stock().filter(((_, laptop)) => laptop.is_ready_for(minimum))
@@ -50,8 +52,7 @@ export mutation hand_over(
     closed_at: tx.now,
   })
 
-  let_down.update(before, edit db, tx.now)
-  if not change_checks.harms_nobody(before, db, tx.now) {
+  if not change_checks.finish_handover(before, edit db, tx.now) {
     fail calls.invalid("Another promise depends on {label}.")
   }
 }

@@ -13,7 +13,9 @@ import server/http
 import server/private_rows
 import server/saved_state
 import ./access
+import ./change_checks
 import ./impact
+import ./let_down
 import ./people
 import ./privacy
 import ./promises
@@ -46,6 +48,21 @@ claim never uses access.waiting_family except [
 ]
 
 claim never uses access.waiting_family except [waiting_list.add_routes]
+
+// Who has been let down is updated in just these places, and no mutation can check for harm without
+// that being done first.
+claim never uses let_down.update except [
+  change_checks.finish_promise,
+  change_checks.finish_handover,
+  state.State.add_to_change,
+]
+
+claim never uses change_checks.may_promise except [change_checks.finish_promise, state.State.rules]
+
+claim never uses change_checks.harms_nobody except [
+  change_checks.finish_handover,
+  state.State.rules,
+]
 
 fn main() {
   system.private_file_modes()  // so that this machine's other users can't read what it saves

@@ -10,8 +10,7 @@ export mutation move(user: User, edit db: State, edit tx: Tx, seen: Seen<Agreeme
   (number, promise) = (seen.value.number, promises.as_seen(db, user, seen))
   before = copy db
   db.promises.put(number, Promise { ..promise, terms })
-  let_down.update(before, edit db, tx.now)
-  if not change_checks.may_promise(before, db, tx.now, number) {
+  if not change_checks.finish_promise(before, edit db, tx.now, number) {
     fail refusal(offers_for(before, tx.now, :move(number)), terms)
   }
 }

@@ -44,9 +44,7 @@ fn offers_for(db: State, now: Moment, purpose: Purpose) -> Offers {
   }
 
   clock = db.local_time(now)
-
-  // A move first notes who has been let down since the last change, so its offers have to too.
-  plan = supply.plan_of(State { ..copy db, let_down: let_down.numbers(db, now) }, clock)
+  plan = supply.plan_of(let_down.noted(db, now), clock)
   by_grade = Grade.all.map(grade => {
     open = fairness.open_days(plan, number, grade, count: count)
     left = turns.days_left(plan, ahead, grade, count, open)

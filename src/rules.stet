@@ -9,7 +9,12 @@ pub State is saved_state.Stored {
   staff_role = Role.coordinator.rank()  // The lowest rank for an export that takes `Staff`.
 
   fn add_to_change(before: State, edit after: State, edit tx: Tx) {
-    if not was_checked_for_harm(before, after) { let_down.update(before, edit after, tx.now) }
+    // The rest were updated before their check. Doing it again would make each of them up to a
+    // fifth slower while a promise is overdue.
+    if not change_checks.needs_finishing(before, after) {
+      let_down.update(before, edit after, tx.now)
+    }
+
     impact.forget_causes(before, edit after, tx.now)
   }
 
@@ -216,15 +221,6 @@ spec fn are_apart(one: Shift, other: Shift) -> Bool {
 }
 
 pub proof fn a_new_workshop_has_no_double_shift() { claim State {}.has_no_double_shift() }
-
-// A booking, a move or a handover has to be saved just as it was checked, so each notes who has
-// been let down before its check.
-fn was_checked_for_harm(before: State, after: State) -> Bool {
-  if after.promises.size() > before.promises.size() { return true }
-  not after.promises.all_changes(before.promises, (_, was, now) => {
-    was?.terms == now?.terms and now?.outcome is not some(:collected(_))
-  })
-}
 
 fn may(tx: Tx, duty: Duty) -> Bool { roles.with_rank(tx.role).may(duty) }
 

@@ -132,29 +132,30 @@ pub fn loss_of_all(db: State, volunteer_id: Str, now: Moment) -> Loss {
   Loss { shifts: theirs.size, promises: flagged.count(number => not already.has(number)) }
 }
 
-// Each promise that this takes from on track to at risk remembers one of the shifts, which are in
-// order of their days. However many there are, this has to finish, so a day's last shift takes the
-// blame for all of that day's.
+// The shifts are in order of their days.
 fn cancel_together(edit db: State, rows: [(Text, Shift)], now: Moment) {
-  claim identical(db, State {
-    ..old db,
-    shifts: db.shifts,
-    setbacks: db.setbacks,
-    let_down: db.let_down,
-  })
+  claim identical(db, State { ..old db, shifts: db.shifts, setbacks: db.setbacks })
 
+  for number, id in causes_if_canceled(db, rows, now) { db.setbacks.put(number, id) }
+  for (id, shift) in rows { db.shifts.put(id, Shift { ..shift, canceled_at: now }) }
+}
+
+// Each promise that would go from on track to at risk, and the shift that it would name. However
+// many there are, this has to finish, so a day's last shift takes the blame for all of that day's.
+fn causes_if_canceled(db: State, rows: [(Text, Shift)], now: Moment) -> Map<Int, Text> {
   clock = db.local_time(now)
   already = impact.at_risk(db, clock)
-  db.let_down = let_down.numbers(db, now)  // so that the flags below are those that will be saved
-  var causes = Map<Int, Text>()
+  var after = let_down.noted(db, now), causes = Map<Int, Text>()
   for i, (id, shift) in rows {
-    db.shifts.put(id, Shift { ..shift, canceled_at: now })
-    is_last_that_day = i + 1 == rows.size or rows[i + 1].1.day != shift.day
-    if is_last_that_day and impact.is_in_forecast(shift, clock) {
-      flagged = impact.at_risk(db, clock).filter(number => not already.has(number))
+    if not impact.is_in_forecast(shift, clock) { continue }
+
+    // allow(lost-edit): this is a dry run.
+    after.shifts.remove(id)
+    if i + 1 == rows.size or rows[i + 1].1.day != shift.day {
+      flagged = impact.at_risk(after, clock).filter(number => not already.has(number))
       causes = Map.of(flagged, number => (number, causes.get(number) else id))
     }
   }
 
-  for number, id in causes { db.setbacks.put(number, id) }
+  causes
 }
