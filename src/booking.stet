@@ -53,8 +53,9 @@ export mutation book(
 
   claim identical(tx, old tx)
 
+  // The brief's main rule.
   spec clock = (old db).local_time((old tx).now)
-  claim if succeeds { is_covered_from(db, clock, terms) }
+  claim if succeeds { meaning.is_covered_from(db, clock, terms) }
 
   // The rules judge the change as a whole, after `impact.forget_causes` has edited `setbacks`.
   // Promises that pass their checks in turn pass them together too.
@@ -79,7 +80,8 @@ export mutation book(
     invariant if number == first {
       identical(db, before)
     } else {
-      change_checks.keeps_turns(before, db, tx.now, none) and is_covered_from(db, clock, terms)
+      change_checks.keeps_turns(before, db, tx.now, none)
+        and meaning.is_covered_from(db, clock, terms)
     }
 
     so_far = copy db
@@ -138,8 +140,9 @@ export mutation book_waiting(
       and db.waiting_list.differs_only_at((old db).waiting_list, seen.value.number)
   }
 
+  // The brief's main rule.
   spec clock = (old db).local_time((old tx).now)
-  claim if succeeds { is_covered_from(db, clock, terms) }
+  claim if succeeds { meaning.is_covered_from(db, clock, terms) }
 
   (entry, saved) = (seen.value.number, waiting_list.as_seen(db, user, seen))
   sealed = db.waiting_families.get(entry) else panic("a family is saved while it waits")
@@ -153,17 +156,6 @@ export mutation book_waiting(
 
   proof new_promise_counts(before, db, clock, number)
   number
-}
-
-// On that day and every later one, promised laptops don't outnumber suitable finished ones.
-spec fn is_covered_from(db: State, clock: LocalTime, terms: Terms) -> Bool {
-  every day: Day {
-    every minimum: Grade {
-      if time.days_between(clock.date, terms.day) <= day and terms.grade.suits(minimum) {
-        meaning.is_covered(db, clock, day, minimum)
-      }
-    }
-  }
 }
 
 // This ends the booking of one laptop, which began with `before`. Returns whether it may be saved.

@@ -1,9 +1,8 @@
 // Whether a booking, a move or a handover may be saved, going by the rows before and after it. Its
 // mutation ends with one of the `finish` functions, and rules.stet asks again of what's saved.
 import time
-import ../share/grades { Grade }
 import ./fairness
-import ./forecast { Day, horizon }
+import ./forecast { horizon }
 import ./let_down
 import ./meaning
 import ./state { State }
@@ -47,15 +46,9 @@ pub fn may_promise(before: State, after: State, now: Moment, number: Int) -> Boo
       and 0 <= time.days_between(wall_clock.date, saved.terms.day) <= horizon
       and fairness.may_promise(plan_of(before, wall_clock), plan_of(after, wall_clock), number))
 
-  // The brief's rule, on the saved rows: a day's promised total rises only if laptops cover it.
+  // The brief's main rule.
   claim if result {
-    every day: Day {
-      every minimum: Grade {
-        meaning.promised_by(after, wall_clock, day, minimum)
-            <= meaning.promised_by(before, wall_clock, day, minimum)
-          or meaning.is_covered(after, wall_clock, day, minimum)
-      }
-    }
+    meaning.raises_only_covered_totals(before, after, wall_clock)
   }
 
   clock = after.local_time(now)

@@ -29,7 +29,8 @@ pub fn harms_nobody(before: Plan, after: Plan) -> Bool {
 
 fn wait(plan: Plan, number: Int) -> Int { Int(plan.later_days.get(number) else return horizon + 1) }
 
-// On every day, either no more is promised than before, or there are enough finished laptops.
+// On every day, either no more is promised than before, or there are enough finished laptops. This
+// is `meaning.raises_only_covered_totals`, for two plans.
 spec fn never_outnumbers(before: Plan, after: Plan, minimum: Grade) -> Bool {
   every day in 0..=horizon {
     total(promised(after), day, minimum) <= total(promised(before), day, minimum)
@@ -61,24 +62,6 @@ pub fn may_promise(before: Plan, after: Plan, number: Int) -> Bool {
     and adds_no_shortfall(before, after, :a)
     and adds_no_shortfall(before, after, :b)
     and adds_no_shortfall(before, after, :c)
-}
-
-// A new promise never makes promised laptops outnumber suitable finished ones, on its day or on any
-// later one.
-pub proof fn a_new_promise_is_covered(
-  before: Plan,
-  after: Plan,
-  new: Booking,
-  day: Day,
-  minimum: Grade,
-) {
-  require promised(after) == promised(before) + [new.slot]
-    and may_promise(before, after, new.number)
-  require new.slot.day <= day and new.slot.grade.suits(minimum)
-  claim total(promised(after), day, minimum) <= total(after.stock, day, minimum)
-
-  prove never_outnumbers(before, after, minimum)
-  prove total(promised(after), day, minimum) == total(promised(before), day, minimum) + 1
 }
 
 // Two bookings that each pass the check also pass it as one change.

@@ -1,12 +1,12 @@
-// What the saved rows mean, in the words of NOTES.md. supply.stet is proved to agree with this.
+// What the saved rows mean, in the words of NOTES.md. The code is proved to agree with this.
 //
 // None of it runs. It reads whole tables and plain fields, and must not call the code that it
 // checks, or one slip would change both.
 import time { Date, days_between }
 import zone { LocalTime }
 import ../share/grades { Grade }
-import ./forecast { horizon }
-import ./state { Entry, Laptop, Promise, Shift, State }
+import ./forecast { Day, horizon }
+import ./state { Entry, Laptop, Promise, Shift, State, Terms }
 
 // A shift counts until it ends, less the work that has been logged during it.
 pub spec fn minutes_to_give(shift: Shift, clock: LocalTime) -> Int {
@@ -85,11 +85,40 @@ pub spec fn promised_by(db: State, clock: LocalTime, day: Int, minimum: Grade) -
   })
 }
 
-pub spec fn is_covered(db: State, clock: LocalTime, day: Int, minimum: Grade) -> Bool {
-  promised_by(db, clock, day, minimum) <= finished_by(db, clock, none, day, minimum)
-}
-
 // The longest waiting first.
 pub spec fn still_waiting(db: State) -> [(Int, Entry)] {
   db.waiting_list.entries().filter(((_, entry)) => entry.progress is :waiting)
+}
+
+// ## The brief's main rule
+//
+// "A new promise never makes promised laptops outnumber suitable finished ones on any day."
+// Two claims carry it:
+// - `booking.book` and `booking.book_waiting` each claim `is_covered_from` of what they promise.
+// - `change_checks.may_promise` claims `raises_only_covered_totals`, and rules.stet proves that
+//   every booking or move passes that check, whichever mutation makes it.
+
+spec fn is_covered(db: State, clock: LocalTime, day: Int, minimum: Grade) -> Bool {
+  promised_by(db, clock, day, minimum) <= finished_by(db, clock, none, day, minimum)
+}
+
+// There are enough finished laptops for each total that a promise with those terms counts in.
+pub spec fn is_covered_from(db: State, clock: LocalTime, terms: Terms) -> Bool {
+  every day: Day {
+    every minimum: Grade {
+      if days_between(clock.date, terms.day) <= day and Int(terms.grade) >= Int(minimum) {
+        is_covered(db, clock, day, minimum)
+      }
+    }
+  }
+}
+
+// Supply may have fallen below a total already, but a change never adds to such a total.
+pub spec fn raises_only_covered_totals(before: State, after: State, clock: LocalTime) -> Bool {
+  every day: Day {
+    every minimum: Grade {
+      promised_by(after, clock, day, minimum) <= promised_by(before, clock, day, minimum)
+        or is_covered(after, clock, day, minimum)
+    }
+  }
 }

@@ -21,7 +21,7 @@ spec fn booked(turns: [Turn]) -> [Slot] {
 }
 
 // A laptop is to spare in each total that one more promise adds to.
-spec fn is_covered(stock: [Slot], due: [Slot], new: Slot) -> Bool {
+spec fn has_one_to_spare(stock: [Slot], due: [Slot], new: Slot) -> Bool {
   every day in new.day..=horizon {
     every minimum: Grade {
       if new.grade.suits(minimum) { total(due, day, minimum) < total(stock, day, minimum) }
@@ -32,7 +32,7 @@ spec fn is_covered(stock: [Slot], due: [Slot], new: Slot) -> Bool {
 // Whether there's room for a new promise, after the plan's own and those `ahead`.
 spec fn fits(plan: Plan, ahead: [Slot], new: Slot) -> Bool {
   is_enough(plan.stock, held(plan) + ahead + [new])
-    and is_covered(plan.stock, promised(plan) + ahead, new)
+    and has_one_to_spare(plan.stock, promised(plan) + ahead, new)
 }
 
 // How many more are finished than promised by one day, of each grade or better.
@@ -84,10 +84,10 @@ fn first_day(ledger: Ledger, spares: [Spare], grade: Grade) -> Day? {
   Day.of(max(Int(with_room), last_short + 1))
 }
 
-proof fn spares_cover(spares: [Spare], stock: [Slot], due: [Slot], grade: Grade) {
+proof fn spares_are_exact(spares: [Spare], stock: [Slot], due: [Slot], grade: Grade) {
   require are_spares(spares, stock, due)
   claim every day: Day {
-    is_covered(stock, due, Slot { grade, day })
+    has_one_to_spare(stock, due, Slot { grade, day })
       == every later in day..spares.size { spares[later].has_one_for(grade) }
   }
 }
@@ -117,7 +117,7 @@ pub fn of(plan: Plan, line: [Need]) -> List<Turn> {
     invariant every i, it in turns { it.need == line[i] and waits_least(plan, turns[..i], it) }
 
     earliest = if need.is_paused { none } else { first_day(ledger, spares, need.grade) }
-    proof spares_cover(spares, plan.stock, promised(plan) + booked(turns), need.grade)
+    proof spares_are_exact(spares, plan.stock, promised(plan) + booked(turns), need.grade)
     prove waits_least(plan, turns, Turn { need, earliest })
     if earliest is some(day) {
       new = Slot { grade: need.grade, day }
