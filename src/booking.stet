@@ -1,6 +1,6 @@
-// Promising a family its laptops. The other files are parts of this module, and not modules of
-// their own, so that their exports are all called as Server.booking.NAME.
-part offers, moving, refusals
+// Promising a family its laptops. An export's address comes from its module, so the files below are
+// parts of this one, and the page calls all of theirs as Server.booking.NAME.
+part offers, moving, refusals, booking_proof
 
 import calls { Seen }
 import time { Date }
@@ -10,7 +10,6 @@ import server/private_rows { Private }
 import ../share/grades { Grade }
 import ../share/quantity { Count, Quantity, one_laptop }
 import ./access
-import ./booking_proof
 import ./change_checks
 import ./dates
 import ./fairness
@@ -22,8 +21,6 @@ import ./state { Entry, Family, FamilyDetails, Promise, State, Terms }
 import ./supply
 import ./turns { Need }
 import ./waiting_list { Situation }
-
-fn next_number(db: State) -> Int { db.promises.size() + 1 }
 
 // Changes take effect one at a time, so of two caseworkers who were offered the same laptop, the
 // second is judged with the first one's promise in the book. Each laptop is booked in turn in just
@@ -44,30 +41,16 @@ export mutation book(
   }
 
   // So who the family is goes nowhere but in `families`.
-  claim identical(db, State {
-    ..old db,
-    promises: db.promises,
-    families: db.families,
-    let_down: db.let_down,
-  })
-
+  claim differs_only_in_promises(old db, db)
   claim identical(tx, old tx)
 
   // The brief's main rule.
   spec clock = (old db).local_time((old tx).now)
   claim if succeeds { meaning.is_covered_from(db, clock, terms) }
 
-  // The rules judge the change as a whole, after `impact.forget_causes` has edited `setbacks`.
-  // Promises that pass their checks in turn pass them together too.
+  // rules.stet judges the change as a whole.
   claim if succeeds {
-    every saved: State {
-      if identical(saved, State { ..db, setbacks: saved.setbacks }) {
-        change_checks.keeps_turns(old db, saved, tx.now, none)
-          and every number in result..result + laptops.count {
-            change_checks.may_promise(old db, saved, tx.now, number)
-          }
-      }
-    }
+    pass_together(old db, db, tx.now, result, result + laptops.count)
   }
 
   access.permit(user, :casework)
@@ -75,14 +58,7 @@ export mutation book(
   (before, first) = (copy db, next_number(db))
   for number in first..first + laptops.count {
     invariant number == next_number(db) and has_added(before, db, first, number, promise, family)
-    invariant booking_proof.differs_only_in_promises(before, db)
-    invariant every made in first..number { change_checks.may_promise(before, db, tx.now, made) }
-    invariant if number == first {
-      identical(db, before)
-    } else {
-      change_checks.keeps_turns(before, db, tx.now, none)
-        and meaning.is_covered_from(db, clock, terms)
-    }
+    invariant keep_the_rules(before, db, first, number, promise)
 
     so_far = copy db
     if not add_promise(so_far, edit db, promise, access.seal(family)) {
@@ -91,36 +67,12 @@ export mutation book(
 
     proof new_promise_counts(so_far, db, clock, number)
     if number > first {
-      proof booking_proof.turns_add_up(before, so_far, db, tx.now)
-      proof booking_proof.promises_add_up(before, so_far, db, tx.now, first, number)
-      prove every made in first..number { change_checks.may_promise(before, db, tx.now, made) } by {
-        booking_proof.promises_add_up(before, so_far, db, tx.now, made, number)
-      }
+      proof turns_add_up(before, so_far, db, tx.now)
+      proof promises_add_up(before, so_far, db, tx.now, first, number)
     }
   }
 
   first
-}
-
-// The numbers from `first` up to `next` are new, and each has that promise and that family.
-spec fn has_added(
-  before: State,
-  after: State,
-  first: Int,
-  next: Int,
-  promise: Promise,
-  family: FamilyDetails,
-) -> Bool {
-  every number: Int {
-    if first <= number < next {
-      before.promises.row(number) is none
-        and after.promises.row(number) == promise
-        and after.families.row(number) == access.seal(family)
-    } else {
-      identical(after.promises.row(number), before.promises.row(number))
-        and identical(after.families.row(number), before.families.row(number))
-    }
-  }
 }
 
 // The family leaves the list in the same change, so only one of two caseworkers can book it.
@@ -158,6 +110,8 @@ export mutation book_waiting(
   number
 }
 
+fn next_number(db: State) -> Int { db.promises.size() + 1 }
+
 // This ends the booking of one laptop, which began with `before`. Returns whether it may be saved.
 fn add_promise(
   before: State,
@@ -170,20 +124,4 @@ fn add_promise(
   db.families.insert(number, family)
   change_checks.finish_promise(before, edit db, now, number)
     and change_checks.keeps_turns(before, db, now, promise.entry)
-}
-
-proof fn new_promise_counts(before: State, after: State, clock: LocalTime, number: Int) {
-  require before.promises.row(number) is none
-    and after.promises.differs_only_at(before.promises, number)
-  claim every day: Day {
-    every minimum: Grade {
-      if after.promises.row(number) is some(new)
-          and new.outcome is :open
-          and time.days_between(clock.date, new.terms.day) <= day
-          and new.terms.grade.suits(minimum) {
-        meaning.promised_by(after, clock, day, minimum)
-          > meaning.promised_by(before, clock, day, minimum)
-      }
-    }
-  }
 }
