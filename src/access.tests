@@ -97,12 +97,12 @@ fn do_casework(workshop: Workshop) {
 
 // These name a promise and a waiting family that the scenes keep secret.
 fn try_casework(volunteer: TestClient) {
-  entry = Seen.of(Situation { number: 4, grade: :c, is_paused: true })
+  situation = Seen.of(Situation { number: 4, grade: :c, is_paused: true })
   terms = Terms { grade: :a, day: march(6) }
   promise = Seen.of(Agreement { number: 1, terms, outcome: :open })
   for call in [
-    Server.waiting_list.set_paused(entry, false),
-    Server.waiting_list.remove(entry),
+    Server.waiting_list.set_paused(situation, false),
+    Server.waiting_list.remove(situation),
     Server.handover.hand_over(promise, 1),
     Server.booking.move(promise, terms),
     Server.promises.cancel(promise),
@@ -110,7 +110,8 @@ fn try_casework(volunteer: TestClient) {
     expect volunteer.send(call) fails e and e.kind is :forbidden
   }
 
-  expect volunteer.send(Server.booking.book_waiting(entry, terms)) fails e and e.kind is :forbidden
+  expect volunteer.send(Server.booking.book_waiting(situation, terms)) fails e
+    and e.kind is :forbidden
 }
 
 // This plays a scene twice, changing only a secret, and fails if any route then sends an outsider

@@ -3,6 +3,7 @@
 part offers, moving, refusals, booking_proof
 
 import calls { Seen }
+import json { Json }
 import time { Date }
 import zone { LocalTime }
 import server/backend { Now, Tx, User }
@@ -96,14 +97,14 @@ export mutation book_waiting(
   spec clock = (old db).local_time((old tx).now)
   claim if succeeds { meaning.is_covered_from(db, clock, terms) }
 
-  (entry, saved) = (seen.value.number, waiting_list.as_seen(db, user, seen))
-  sealed = db.waiting_families.get(entry) else panic("a family is saved while it waits")
+  (entry_number, entry) = (seen.value.number, waiting_list.as_seen(db, user, seen))
+  sealed = db.waiting_families.get(entry_number) else panic("a family is saved while it waits")
   (before, number) = (copy db, next_number(db))
-  db.waiting_list.put(entry, Entry { ..saved, progress: :booked(number) })
-  db.waiting_families.remove(entry)
-  promise = Promise { terms, caseworker_id: user.id, booked_at: tx.now, entry }
+  db.waiting_list.put(entry_number, Entry { ..entry, progress: :booked(number) })
+  db.waiting_families.remove(entry_number)
+  promise = Promise { terms, caseworker_id: user.id, booked_at: tx.now, entry: entry_number }
   if not add_promise(before, edit db, promise, sealed) {
-    fail refusal(offers_for(before, tx.now, :from_list(entry)), terms)
+    fail refusal(offers_for(before, tx.now, :from_list(entry_number)), terms)
   }
 
   proof new_promise_counts(before, db, clock, number)

@@ -38,6 +38,7 @@ test "a caseworker is told when a promise at risk holds a laptop back" with scen
     _ = (donate(ann, :a, 0), cy.send(booking_for("Okafor", :a, 3)))
     scrap(ann, 1)
     _ = donate(ann, :c, 0)
+    expect cy.post_call(Server.booking.offers()).contains(`"is_held_back":true`)
     tab = cy.open_tab("/promises/new")
     expect tab.texts(css(".earliest")) == ["None free", "None free", "None free"]
     tab.click("B or better")

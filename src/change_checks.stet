@@ -65,20 +65,20 @@ pub fn harms_nobody(before: State, after: State, now: Moment) -> Bool {
   fairness.harms_nobody(plan_of(before, clock), plan_of(after, clock))
 }
 
-// Whether a change that books a family delays nobody ahead of it on the list. `own` is its number
-// there, if it has one.
-pub fn keeps_turns(before: State, after: State, now: Moment, own: Int?) -> Bool {
+// Whether a change that books a family delays nobody ahead of it on the list. `entry_number` is its
+// number there, if it has one.
+pub fn keeps_turns(before: State, after: State, now: Moment, entry_number: Int?) -> Bool {
   claim if meaning.still_waiting(before).is_empty() {
     result
   } else {
     result == turns.delays_nobody(
       turns.of(plan_of(before, after.local_time(now)), line_of(before)),
       turns.of(plan_of(after, after.local_time(now)), line_of(after)),
-      own,
+      entry_number,
     )
   }
 
   if line_of(before).is_empty() { return true }
   clock = after.local_time(now)
-  turns.delays_nobody(turns_of(before, clock), turns_of(after, clock), own)
+  turns.delays_nobody(turns_of(before, clock), turns_of(after, clock), entry_number)
 }

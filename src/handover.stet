@@ -24,7 +24,7 @@ export query choices(user: User, db: State, now: Now, number: Int) -> Choices {
   free_grades = Grade.all.filter(grade => fairness.may_take(plan, number, grade))
   suitable = db.stock().filter(((_, laptop)) => laptop.is_ready_for(minimum))
   free = suitable
-    .map(((label, laptop)) => ListedLaptop(label, laptop))
+    .map(((laptop_number, laptop)) => ListedLaptop(laptop_number, laptop))
     .filter(laptop => free_grades.has(laptop.grade))
 
   Choices { held: suitable.size - free.size, free: free.sorted_by(laptop => Int(laptop.grade)) }

@@ -107,8 +107,10 @@ fn all_that_is_said(caseworker: TestClient, number: Int, laptops: Int) -> List<T
     tab.reload()
   }
 
-  for label in 1..=laptops {
-    _ = caseworker.send(handing(caseworker, number, label)) catch e { said.push(copy e.message) }
+  for laptop_number in 1..=laptops {
+    _ = caseworker.send(handing(caseworker, number, laptop_number)) catch e {
+      said.push(copy e.message)
+    }
   }
 
   said

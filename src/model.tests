@@ -214,13 +214,13 @@ pub fn Model.promising(self, number: Int, promise: Promise) -> Model? {
   after
 }
 
-pub fn Model.handing_over(self, number: Int, label: Int) -> Model? {
-  (promise, laptop) = (@rows.promises[number - 1], @rows.laptops[label - 1])
+pub fn Model.handing_over(self, number: Int, laptop_number: Int) -> Model? {
+  (promise, laptop) = (@rows.promises[number - 1], @rows.laptops[laptop_number - 1])
   if promise.ending is not :open or laptop.place is not :in_stock { return none }
   if laptop.hours > 0 or Int(laptop.grade) < Int(promise.grade) { return none }
   var after = copy self
-  after.rows.promises[number - 1].ending = :collected(label)
-  after.rows.laptops[label - 1].place = :handed_over(number)
+  after.rows.promises[number - 1].ending = :collected(laptop_number)
+  after.rows.laptops[laptop_number - 1].place = :handed_over(number)
   if harms_a_family(self, after) { none } else { after }
 }
 
@@ -244,19 +244,19 @@ pub fn Model.earliest_days(self) -> Map<Int, Int> {
   earliest
 }
 
-// The workshop with a new promise, or none if that's refused. `own` is the family's entry.
-pub fn Model.booking(self, own: Int?, promise: Promise) -> Model? {
+// The workshop with a new promise, or none if that's refused. The family may be on the list.
+pub fn Model.booking(self, entry_number: Int?, promise: Promise) -> Model? {
   number = @rows.promises.size + 1
   var after = try @promising(number, promise)
-  if own is some(entry) {
-    if @rows.entries[entry - 1].stay is not :waiting { return none }
-    after.rows.entries[entry - 1].stay = :booked(number)
+  if entry_number is some(listed) {
+    if @rows.entries[listed - 1].stay is not :waiting { return none }
+    after.rows.entries[listed - 1].stay = :booked(number)
   }
 
   new_days = after.earliest_days()
-  for entry, day in @earliest_days() {
-    is_ahead = entry < (own else @rows.entries.size + 1)
-    if is_ahead and (try new_days.get(entry)) > day { return none }
+  for other, day in @earliest_days() {
+    is_ahead = other < (entry_number else @rows.entries.size + 1)
+    if is_ahead and (try new_days.get(other)) > day { return none }
   }
 
   after

@@ -2,9 +2,17 @@
 part of booking
 
 // The days that can be promised for laptops of at least that grade, in order, and those that could
-// be but for the waiting list. It's held back if there are none of either, and other promises at
-// risk are the reason.
-pub data Offer { key grade: Grade, days: List<Date>, held_for_list: List<Date>, is_held_back: Bool }
+// be but for the waiting list. It's blocked by risks if there are none of either, and other
+// promises at risk are the reason.
+pub data Offer {
+  key grade: Grade,
+  days: List<Date>,
+  held_for_list: List<Date>,
+  is_blocked_by_risks: Bool,
+}
+
+// The name that's sent stays as pages and scripts know it.
+pub Offer is Json { is_blocked_by_risks as "is_held_back" }
 
 pub data Offers {
   laptops: Count,  // how many each day on offer has room for
@@ -19,6 +27,7 @@ export query offers(user: User, db: State, now: Now, laptops: Quantity = one_lap
   offers_for(db, now, :newcomer(laptops.count))
 }
 
+// `entry` is an entry's number. It keeps that name because pages send it.
 export query offers_to_waiting(user: User, db: State, now: Now, entry: Int) -> Offers {
   _ = access.waiting_entry(db, user, entry)
   offers_for(db, now, :from_list(entry))
@@ -54,7 +63,8 @@ fn offers_for(db: State, now: Moment, purpose: Purpose) -> Offers {
       held_for_list: open
         .filter(day => not left.has(day))
         .map(day => dates.date_of(day, clock.date)),
-      is_held_back: open.is_empty() and fairness.has_day_but_for_risks(plan, number, grade, count),
+      is_blocked_by_risks: open.is_empty()
+        and fairness.has_day_but_for_risks(plan, number, grade, count),
     }
   })
 

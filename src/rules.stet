@@ -48,7 +48,7 @@ pub State is saved_state.Stored {
       "only someone who repairs can change a laptop, until it's handed over",
       laptops.all_changes(
         before.laptops,
-        (label, _, _) => may_change_laptop(before, after, tx, label),
+        (laptop_number, _, _) => may_change_laptop(before, after, tx, laptop_number),
       ),
     )
     proved require kept_repairers
@@ -124,8 +124,8 @@ pub State is saved_state.Stored {
     kept_handovers = tx.keeps_rule(
       "a family collects one suitable laptop that nobody else needs",
       promises.all_changes(before.promises, (number, _, now) => {
-        some(:collected(label)) = now?.outcome else return true
-        is_handover(before, after, number, label)
+        some(:collected(laptop_number)) = now?.outcome else return true
+        is_handover(before, after, number, laptop_number)
           and change_checks.harms_nobody(before, after, tx.now)
       }),
     )
@@ -161,14 +161,14 @@ pub State is saved_state.Stored {
 
     kept_one_promise = tx.keeps_rule(
       "a family that's booked from the list leaves it, and gets exactly one promise",
-      waiting_list.all_changes(before.waiting_list, (entry, _, now) => {
+      waiting_list.all_changes(before.waiting_list, (entry_number, _, now) => {
         some(:booked(number)) = now?.progress else return true
-        is_booking_from_list(before, after, entry, number)
+        is_booking_from_list(before, after, entry_number, number)
       })
         and promises.all_changes(before.promises, (number, was, now) => {
           if was is not none { return was?.entry == now?.entry }
-          entry = now?.entry else return true
-          is_booking_from_list(before, after, entry, number)
+          entry_number = now?.entry else return true
+          is_booking_from_list(before, after, entry_number, number)
         }),
     )
     proved require kept_one_promise
@@ -229,16 +229,16 @@ fn is_zone_allowed(before: State, after: State, tx: Tx) -> Bool {
     or (may(tx, :coordinate) and tzdata.load(after.time_zone) is not none)
 }
 
-fn may_change_laptop(before: State, after: State, tx: Tx, label: Int) -> Bool {
-  if after.laptops.get(label)?.whereabouts is some(:handed_over(number)) {
-    return is_handover(before, after, number, label)
+fn may_change_laptop(before: State, after: State, tx: Tx, laptop_number: Int) -> Bool {
+  if after.laptops.get(laptop_number)?.whereabouts is some(:handed_over(number)) {
+    return is_handover(before, after, number, laptop_number)
   }
 
-  may(tx, :repair) and before.laptops.get(label)?.whereabouts is not some(:handed_over(_))
+  may(tx, :repair) and before.laptops.get(laptop_number)?.whereabouts is not some(:handed_over(_))
 }
 
-fn is_own_work(tx: Tx, entry: WorkEntry?) -> Bool {
-  entry?.volunteer_id == tx.user_id and may(tx, :repair)
+fn is_own_work(tx: Tx, logged: WorkEntry?) -> Bool {
+  logged?.volunteer_id == tx.user_id and may(tx, :repair)
 }
 
 fn may_change_shift(tx: Tx, was: Shift?, now: Shift?) -> Bool {
@@ -296,15 +296,15 @@ fn is_in_order(before: State, after: State, number: Int) -> Bool {
 }
 
 // An open promise and a finished laptop that's good enough for it now name each other.
-fn is_handover(before: State, after: State, number: Int, label: Int) -> Bool {
+fn is_handover(before: State, after: State, number: Int, laptop_number: Int) -> Bool {
   promise = before.promises.get(number) else return false
-  laptop = before.laptops.get(label) else return false
+  laptop = before.laptops.get(laptop_number) else return false
   promise.outcome is :open
     and laptop.whereabouts is :in_stock
     and laptop.minutes_left == 0
     and Int(laptop.details.grade) >= Int(promise.terms.grade)
-    and after.promises.get(number)?.outcome == Outcome.collected(label)
-    and after.laptops.get(label) == Laptop { ..laptop, whereabouts: :handed_over(number) }
+    and after.promises.get(number)?.outcome == Outcome.collected(laptop_number)
+    and after.laptops.get(laptop_number) == Laptop { ..laptop, whereabouts: :handed_over(number) }
 }
 
 // An entry's number is its place on the list.
@@ -322,10 +322,10 @@ fn has_details_if_waiting(db: State, number: Int) -> Bool {
 }
 
 // A family that was waiting and a new promise now name each other, and the promise has its details.
-fn is_booking_from_list(before: State, after: State, entry: Int, number: Int) -> Bool {
-  before.waiting_list.get(entry)?.progress is some(:waiting)
+fn is_booking_from_list(before: State, after: State, entry_number: Int, number: Int) -> Bool {
+  before.waiting_list.get(entry_number)?.progress is some(:waiting)
     and not before.promises.has(number)
-    and after.waiting_list.get(entry)?.progress == Progress.booked(number)
-    and after.promises.get(number)?.entry == entry
-    and after.families.get(number) == before.waiting_families.get(entry)
+    and after.waiting_list.get(entry_number)?.progress == Progress.booked(number)
+    and after.promises.get(number)?.entry == entry_number
+    and after.families.get(number) == before.waiting_families.get(entry_number)
 }

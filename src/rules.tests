@@ -168,9 +168,9 @@ test "a day is promised only if there's a laptop, and nobody is harmed" {
   }) == rule
 }
 
-fn force_handover(edit db: State, number: Int, label: Int) {
-  end_promise(edit db, number, :collected(label))
-  _ = db.laptops.update(label, laptop => { laptop.whereabouts = :handed_over(number) })
+fn force_handover(edit db: State, number: Int, laptop_number: Int) {
+  end_promise(edit db, number, :collected(laptop_number))
+  _ = db.laptops.update(laptop_number, laptop => { laptop.whereabouts = :handed_over(number) })
 }
 
 test "a family collects one suitable laptop that nobody else needs" {
@@ -250,15 +250,15 @@ test "the list has a family's details for just as long as it waits" {
   }) == rule
 }
 
-fn force_promise_from_list(edit db: State, entry: Int, number: Int) {
+fn force_promise_from_list(edit db: State, entry_number: Int, number: Int) {
   force_promise(edit db, number, :b, 3)
-  _ = db.promises.update(number, promise => { promise.entry = entry })
+  _ = db.promises.update(number, promise => { promise.entry = entry_number })
   db.families.put(number, access.seal(FamilyDetails { name: "Novak" }))
 }
 
-fn force_booking(edit db: State, entry: Int) {
-  force_promise_from_list(edit db, entry, 3)
-  end_entry(edit db, entry, :booked(3))
+fn force_booking(edit db: State, entry_number: Int) {
+  force_promise_from_list(edit db, entry_number, 3)
+  end_entry(edit db, entry_number, :booked(3))
 }
 
 test "a family that's booked from the list leaves it, and gets exactly one promise" {

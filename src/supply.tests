@@ -184,8 +184,8 @@ fn Trial.book_up(edit self, on_shelf: Int, first_shift: Int) {
 
   var coming = @model.forecast()
   @rng.shuffle(edit coming)
-  for (label, ready) in coming {
-    grade = @one_of([@model.rows.laptops[label - 1].grade, :c])
+  for (laptop_number, ready) in coming {
+    grade = @one_of([@model.rows.laptops[laptop_number - 1].grade, :c])
     @book_for(grade, (ready else never) + @one_of([0, 0, 1, 4, 9]))
   }
 }
@@ -281,34 +281,35 @@ fn Trial.record(edit self, grade: Grade, donated: Int, hours: Int) {
 
 fn Trial.some_laptop(edit self) -> Int { @rng.between(1, @model.rows.laptops.size) }
 
-fn Trial.editing(self, label: Int, change: fn(edit model.Laptop)) -> Model? {
-  if @model.rows.laptops[label - 1].place is :handed_over(_) { return none }
+fn Trial.editing(self, laptop_number: Int, change: fn(edit model.Laptop)) -> Model? {
+  if @model.rows.laptops[laptop_number - 1].place is :handed_over(_) { return none }
   var after = copy @model
-  change(edit after.rows.laptops[label - 1])
+  change(edit after.rows.laptops[laptop_number - 1])
   after
 }
 
 fn Trial.correct(edit self) {
-  (label, grade, donated) = (@some_laptop(), @one_of(Grade.all), @model.today() - @rng.below(4))
-  was = @admin.send(Server.laptops.one(label)).details
+  (laptop_number, grade, donated) =
+    (@some_laptop(), @one_of(Grade.all), @model.today() - @rng.below(4))
+  was = @admin.send(Server.laptops.one(laptop_number)).details
   change = Edit.of(was, LaptopDetails { ..was, grade, donated_on: march(donated) })
-  after = @editing(label, it => it = model.Laptop { ..it, grade, donated })
-  @attempt(copy @admin, Server.laptops.correct(label, change), after)
+  after = @editing(laptop_number, it => it = model.Laptop { ..it, grade, donated })
+  @attempt(copy @admin, Server.laptops.correct(laptop_number, change), after)
 }
 
 // Brings the laptop back if it was scrapped.
-fn Trial.scrap(edit self, label: Int) {
-  is_scrapped = @model.rows.laptops[label - 1].place is not :scrapped
-  seen = Seen.of(@admin.send(Server.laptops.one(label)).condition)
-  after = @editing(label, it => it.place = if is_scrapped { :scrapped } else { :in_stock })
+fn Trial.scrap(edit self, laptop_number: Int) {
+  is_scrapped = @model.rows.laptops[laptop_number - 1].place is not :scrapped
+  seen = Seen.of(@admin.send(Server.laptops.one(laptop_number)).condition)
+  after = @editing(laptop_number, it => it.place = if is_scrapped { :scrapped } else { :in_stock })
   @attempt(copy @admin, Server.laptops.set_scrapped(seen, is_scrapped), after)
 }
 
 fn Trial.log_work(edit self) {
-  ((client, id), label) = (@one_of(copy @volunteers), @some_laptop())
+  ((client, id), laptop_number) = (@one_of(copy @volunteers), @some_laptop())
   (worked, left) = (@rng.between(1, 3), @one_of([0, 0, 0, 1, 4]))
-  var after = @editing(label, it => it.hours = left)
-  if @model.rows.laptops[label - 1].place is :scrapped { after = none }
+  var after = @editing(laptop_number, it => it.hours = left)
+  if @model.rows.laptops[laptop_number - 1].place is :scrapped { after = none }
   if edit after is some(changed) {
     for edit it in changed.rows.shifts {
       is_under_way = @model.has_passed(it.day, it.starts) and not @model.has_passed(it.day, it.ends)
@@ -316,7 +317,7 @@ fn Trial.log_work(edit self) {
     }
   }
 
-  seen = Seen.of(client.send(Server.laptops.one(label)).condition)
+  seen = Seen.of(client.send(Server.laptops.one(laptop_number)).condition)
   @attempt(client, Server.work.log(seen, in_hours(worked), in_hours(left)), after)
 }
 
@@ -453,16 +454,20 @@ fn Trial.cancel(edit self) {
 }
 
 fn Trial.free_for(self, number: Int) -> List<Int> {
-  labels = List.filled_by(@model.rows.laptops.size, i => i + 1)
-  labels.filter(label => @model.handing_over(number, label) is not none)
+  laptop_numbers = List.filled_by(@model.rows.laptops.size, i => i + 1)
+  laptop_numbers.filter(laptop_number => @model.handing_over(number, laptop_number) is not none)
 }
 
 fn Trial.hand_over(edit self) {
   number = @some_promise() else return
   if @model.rows.promises[number - 1].ending is :open { @compare_choices(number) }
   free = @free_for(number)
-  label = if free.is_empty() or @rng.chance(0.4) { @some_laptop() } else { @one_of(free) }
-  @attempt(copy @cy, handing(@cy, number, label), @model.handing_over(number, label))
+  laptop_number = if free.is_empty() or @rng.chance(0.4) { @some_laptop() } else { @one_of(free) }
+  @attempt(
+    copy @cy,
+    handing(@cy, number, laptop_number),
+    @model.handing_over(number, laptop_number),
+  )
 }
 
 fn Trial.join(edit self) {
@@ -539,14 +544,14 @@ fn Trial.book_waiting(edit self) {
 
 fn Trial.compare_screens(self) {
   expect @cy.send(Server.laptops.in_stock()).map(it => (it.number, it.ready_on))
-    == @model.forecast().map(((label, day)) => (label, day.map(it => march(it))))
+    == @model.forecast().map(((laptop_number, day)) => (laptop_number, day.map(it => march(it))))
 
   (open, at_risk) = (@cy.send(Server.promises.open()), @model.at_risk())
   expect open.size == @model.rows.promises.count(it => it.ending is :open)
   for it in open {
     promise = @model.rows.promises[it.number - 1]
-    entry = @model.rows.entries.find_where(entry => entry.stay == :booked(it.number))
-    name = if entry is some(i) { "Entry {i + 1}" } else { copy @names[it.number] }
+    position = @model.rows.entries.find_where(entry => entry.stay == :booked(it.number))
+    name = if position is some(i) { "Entry {i + 1}" } else { copy @names[it.number] }
     expect (it.family, it.grade, it.day) == (name, promise.grade, march(promise.day))
     expect (it.status is :at_risk) == at_risk.has(it.number)
     expect it.later_day == (at_risk.get(it.number) else none).map(day => march(day))
@@ -574,12 +579,12 @@ fn Trial.compare_list(self) {
 fn Trial.compare_offers(self) {
   next = @model.rows.promises.size + 1
   @compare_new_offers(1)
-  for entry in @waiting() {
+  for entry_number in @waiting() {
     @compare_days(
       next,
       1,
-      @cy.send(Server.booking.offers_to_waiting(entry)),
-      it => @model.booking(entry, it),
+      @cy.send(Server.booking.offers_to_waiting(entry_number)),
+      it => @model.booking(entry_number, it),
     )
   }
 
@@ -632,7 +637,7 @@ fn Trial.compare_days(
     expect days.filter(day => is_offered(offers, grade, day)) == accepted
     expect days.filter(day => offer.held_for_list.has(march(day)))
       == but_for_list.filter(day => not accepted.has(day))
-    expect offer.is_held_back
+    expect offer.is_blocked_by_risks
       == (offer.days.is_empty()
         and offer.held_for_list.is_empty()
         and days.any(day => has_room(without, number, count, model.Promise { grade, day })))

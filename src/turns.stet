@@ -143,9 +143,11 @@ spec fn waits_least(plan: Plan, ahead: [Turn], turn: Turn) -> Bool {
   }
 }
 
-// Whether that family is ahead of the one that's being booked, which has the number `own`. If that
-// one isn't on the list, everyone is.
-pub fn Need.is_ahead_of(self, own: Int?) -> Bool { @number < (own else return true) }
+// Whether that family is ahead of the one that's being booked, which has the number `entry_number`.
+// If that one isn't on the list, everyone is.
+pub fn Need.is_ahead_of(self, entry_number: Int?) -> Bool {
+  @number < (entry_number else return true)
+}
 
 // Which of those days that many new promises may have, behind the families `ahead`. If they all
 // joined the line, the last one's earliest day would be the first with room for them together.
@@ -156,10 +158,10 @@ pub fn days_left(plan: Plan, ahead: [Need], grade: Grade, count: Count, days: [D
   days.filter(day => day >= first)
 }
 
-// No family ahead of `own` has a later earliest day than it had, or has lost it.
-pub fn delays_nobody(before: [Turn], after: [Turn], own: Int?) -> Bool {
+// No family ahead of `entry_number` has a later earliest day than it had, or has lost it.
+pub fn delays_nobody(before: [Turn], after: [Turn], entry_number: Int?) -> Bool {
   claim result == every was in before {
-    if (own is none or own is some(number) and was.need.number < number)
+    if (entry_number is none or entry_number is some(number) and was.need.number < number)
         and was.earliest is some(day) {
       any it in after {
         it.need.number == was.need.number and it.earliest is some(new_day) and new_day <= day
@@ -168,7 +170,7 @@ pub fn delays_nobody(before: [Turn], after: [Turn], own: Int?) -> Bool {
   }
 
   with_days = after.filter(it => it.earliest is not none)
-  before.filter(was => was.need.is_ahead_of(own)).all(was => {
+  before.filter(was => was.need.is_ahead_of(entry_number)).all(was => {
     day = was.earliest else return true
     with_days.any(
       it => it.need.number == was.need.number and it.earliest is some(new_day) and new_day <= day

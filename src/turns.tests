@@ -64,10 +64,10 @@ test "a day is left on offer just when booking it would delay nobody ahead" (
   let_down: Set<Soon>,
   families: List<(Grade, Bool)>,
   grade: Grade,
-  own: Soon?,
+  position: Soon?,
 ) {
   (plan, line) = (drawn_plan(stock, promised, let_down), line_of(families))
-  number = own.map(it => it + 1)
+  number = position.map(it => it + 1)
   allowed = fairness.open_days(plan, 99, grade).filter(day => day <= 4 or day == horizon)
   harmless = allowed.filter(day => {
     after = plan.with_bookings([Booking { number: 99, slot: Slot { grade, day } }])

@@ -20,14 +20,14 @@ pub data ListedWork {
 export query history(user: User, db: State, number: Int) -> List<ListedWork> {
   _ = access.laptop(db, user, number)
   db.work.all().under(number).reversed().map(row => {
-    entry = row.value()
+    logged = row.value()
     ListedWork {
       id: row.key().1,
-      volunteer: account.name_of(db, entry.volunteer_id),
-      at: entry.at,
-      minutes_worked: entry.minutes_worked,
-      minutes_left: entry.minutes_left,
-      note: entry.note,
+      volunteer: account.name_of(db, logged.volunteer_id),
+      at: logged.at,
+      minutes_worked: logged.minutes_worked,
+      minutes_left: logged.minutes_left,
+      note: logged.note,
     }
   })
 }
@@ -51,19 +51,19 @@ export mutation log(
   (minutes_worked, minutes_left) = (hours.to_minutes(hours_worked), hours.to_minutes(hours_left))
   laptop.minutes_left = minutes_left
   db.laptops.put(number, laptop)
-  entry = WorkEntry { volunteer_id: user.id, at: tx.now, minutes_worked, minutes_left, note }
-  db.work.insert((number, tx.new_id()), entry)
-  spend_from_shift(edit db, entry)
+  logged = WorkEntry { volunteer_id: user.id, at: tx.now, minutes_worked, minutes_left, note }
+  db.work.insert((number, tx.new_id()), logged)
+  spend_from_shift(edit db, logged)
 }
 
 // The laptop now shows this work as done. If the shift that's under way still offered all of its
 // hours, the forecast would count them twice.
-fn spend_from_shift(edit db: State, entry: WorkEntry) {
-  clock = db.local_time(entry.at)
-  shifts = db.shifts_on(entry.volunteer_id, clock.date)
+fn spend_from_shift(edit db: State, logged: WorkEntry) {
+  clock = db.local_time(logged.at)
+  shifts = db.shifts_on(logged.volunteer_id, clock.date)
   (id, shift) = shifts.first_where(((_, it)) => it.starts <= clock.time < it.ends) else return
   db.shifts.put(id, state.Shift {
     ..shift,
-    minutes_logged: shift.minutes_logged + entry.minutes_worked,
+    minutes_logged: shift.minutes_logged + logged.minutes_worked,
   })
 }

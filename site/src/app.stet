@@ -7,6 +7,7 @@ import ./book_screen
 import ./entry_screen
 import ./laptop_screen
 import ./laptops_screen
+import ./no_role_yet { NoRoleYet }
 import ./overview_screen
 import ./people_screen
 import ./promise_screen
@@ -15,7 +16,6 @@ import ./reset_screens
 import ./settings_screen
 import ./shifts_screen
 import ./sign_in { SignInForm }
-import ./waiting { Waiting }
 import ./waiting_list_screen
 
 const config = site.Config {}
@@ -27,7 +27,7 @@ view ErrorPage(error: CallError) at else in Layout {
   if error.kind is :signed_out and not Server.session_ended {
     <Doorway><SignInForm/></Doorway>
   } else if error.code == "waiting" {
-    <Waiting/>
+    <NoRoleYet/>
   } else {
     <div class="card stack dead-end">
       <h1>{error.message}</h1>

@@ -46,8 +46,8 @@ view BookScreen() at "/promises/new" in Shell {
   // Returns the address of what was saved.
   fn save(choice: Choice, details: FamilyDetails) -> Href? {
     if choice is :join {
-      entry = await waiting_forms.join(Request { grade: @grade, family: details })
-      return "/waiting-list/{entry}"
+      entry_number = await waiting_forms.join(Request { grade: @grade, family: details })
+      return "/waiting-list/{entry_number}"
     }
 
     booked = try @laptops  // The field can still be changed while the call is on its way.

@@ -63,7 +63,7 @@ view NoDays(offers: Offers, grade: Grade, is_move: Bool) {
         "The reason is the "
         <a href="/waiting-list">"waiting list"</a>
         ", where other families are ahead."
-      } else if offers.by_grade.any(offer => offer.grade == grade and offer.is_held_back) {
+      } else if offers.by_grade.any(offer => offer.grade == grade and offer.is_blocked_by_risks) {
         "The reason is "
         <a href="/promises">"{offers.others_at_risk.with_noun(@noun, "{@noun}s")} at risk"</a>
         ". Moving or canceling one may free a laptop."

@@ -11,23 +11,23 @@ import ./layout { DialogButtons, Field }
 pub view WorkHistory(entries: List<ListedWork>, time_zone: Str) {
   if entries.is_empty() { <p class="empty">"No work has been logged yet."</p> }
   <ul class="list history">
-    for entry in entries {
+    for logged in entries {
       <li>
         <div>
           <strong>
-            if entry.minutes_worked == 0 {
-              "{entry.volunteer} changed the estimate"
+            if logged.minutes_worked == 0 {
+              "{logged.volunteer} changed the estimate"
             } else {
-              "{entry.volunteer} worked {hours.text(entry.minutes_worked)}"
+              "{logged.volunteer} worked {hours.text(logged.minutes_worked)}"
             }
           </strong>
-          if not entry.note.is_blank() { <p class="note">{entry.note}</p> }
-          <small>{locale.date_time(entry.at, zone: time_zone)}</small>
+          if not logged.note.is_blank() { <p class="note">{logged.note}</p> }
+          <small>{locale.date_time(logged.at, zone: time_zone)}</small>
         </div>
-        if entry.minutes_left == 0 {
+        if logged.minutes_left == 0 {
           <span class="badge success">"Finished"</span>
         } else {
-          <span class="badge">"{hours.text(entry.minutes_left)} left"</span>
+          <span class="badge">"{hours.text(logged.minutes_left)} left"</span>
         }
       </li>
     }

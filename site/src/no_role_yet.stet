@@ -1,7 +1,7 @@
 // What someone sees between joining and being given a role.
 import ../../src/account
 
-pub view Waiting() {
+pub view NoRoleYet() {
   live has_coordinator = Server.account.has_coordinator()
 
   <div class="card stack dead-end">
