@@ -9,7 +9,7 @@ import ../../src/booking
 import ../../src/waiting_list { ListedFamily, Request, Situation }
 import ./family_fields { FamilyFields }
 import ./layout { DialogButtons }
-import ./terms_picker { TermsPicker, TermsSummary, chosen_terms }
+import ./terms_dialog { TermsDialog }
 
 pub view JoinDialog(on.close) {
   var draft = Draft<Request>.blank().preset((edit new) => new.grade.set(:c))
@@ -72,34 +72,29 @@ view RequestFields(edit request: Draft<Request>) {
 }
 
 pub view BookingDialog(family: ListedFamily, situation: Situation, on.close) {
-  live loaded = Server.booking.offers_to_waiting(family.number)
+  live offers = Server.booking.offers_to_waiting(family.number)
 
   // The grade and the day start from the family as it was when this opened, and don't follow it.
   // allow(unchecked-edit): `calls.deciding_on` would stop only the first press after a change.
   var seen = Seen.of(situation)
-  var grade = family.grade
-  var day = family.earliest
-  live terms = if @loaded is some(offers) { chosen_terms(offers, @grade, @day) } else { none }
 
-  <Dialog aria-label="Book this family" class="roomy" on.close={on.close()}>
-    <form
-      on.submit={
-        chosen = @terms else return
-        number = await Server.booking.book_waiting(@seen, chosen)
-        toasts.show("The promise is in the book. Let the family know.", kind: :success)
-        router.push("/promises/{number}")
-      }
-    >
-      <hgroup>
-        <h2>"Book {family.family}"</h2>
-        <p>"The family leaves the waiting list, and gets a promise."</p>
-      </hgroup>
-      if @loaded is some(offers) {
-        <TermsPicker offers={offers} grade={edit @grade} day={edit @day}/>
-        <TermsSummary offers={offers} grade={@grade} day={@day}/>
-      } else {
-        <p class="empty">"Finding days…"</p>
-      }
+  <TermsDialog
+    label="Book this family"
+    offers={@offers}
+    first_grade={family.grade}
+    first_day={family.earliest}
+    accept="Book it"
+    decline="Not now"
+    on.choose={
+      number = await Server.booking.book_waiting(@seen, value)
+      toasts.show("The promise is in the book. Let the family know.", kind: :success)
+      router.push("/promises/{number}")
+    }
+    on.close={on.close()}
+  >
+    <h2>"Book {family.family}"</h2>
+    <p>"The family leaves the waiting list, and gets a promise."</p>
+    view warning() {
       if situation != @seen.value {
         <p class="alert warning" role="status">
           "This family now needs {situation.grade.in_a_sentence}, and "
@@ -107,10 +102,6 @@ pub view BookingDialog(family: ListedFamily, situation: Situation, on.close) {
           "To book it, close this and press Book again."
         </p>
       }
-      <footer>
-        <button type="button" on.click={on.close()}>"Not now"</button>
-        <button class="primary" disabled={@terms is none}>"Book it"</button>
-      </footer>
-    </form>
-  </Dialog>
+    }
+  </TermsDialog>
 }
