@@ -5,12 +5,13 @@ import widgets/dialog
 import ../../src/state { Progress }
 import ../../src/waiting_list { ListedFamily, WaitingRecord }
 import ./badges { EarliestDay }
-import ./family_fields { FamilyFacts }
+import ./family_section { FamilySection }
 import ./layout { BackLink, Shell }
 import ./waiting_forms { BookingDialog, RequestDialog }
 
 view EntryScreen(number: Int) at "/waiting-list/{number}" in Shell {
   live entry = await Server.waiting_list.one(number)
+  var is_editing = false
 
   // A title stays in the browser's history, so it doesn't name the family.
   <title>"A waiting family"</title>
@@ -24,7 +25,10 @@ view EntryScreen(number: Int) at "/waiting-list/{number}" in Shell {
       <Decisions record={record}/>
     </header>
     <EntryFigures family={record.listed}/>
-    <FamilySection record={record}/>
+    <FamilySection family={record.request.family} on.edit={@is_editing = true}/>
+    if @is_editing {
+      <RequestDialog number={number} request={record.request} on.close={@is_editing = false}/>
+    }
   } else {
     <Departure progress={@entry.progress}/>
   }
@@ -80,25 +84,6 @@ view Decisions(record: WaitingRecord) {
       family={record.listed}
       situation={record.situation}
       on.close={@is_booking = false}
-    />
-  }
-}
-
-view FamilySection(record: WaitingRecord) {
-  var is_editing = false
-
-  <section>
-    <header>
-      <h2>"The family"</h2>
-      <button on.click={@is_editing = true}>"Edit details"</button>
-    </header>
-    <FamilyFacts family={record.request.family}/>
-  </section>
-  if @is_editing {
-    <RequestDialog
-      number={record.listed.number}
-      request={record.request}
-      on.close={@is_editing = false}
     />
   }
 }

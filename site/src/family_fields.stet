@@ -16,16 +16,3 @@ pub view FamilyFields(edit family: Draft<FamilyDetails>) {
 pub view PrivateSearch(children: view()) {
   <form class="private-search" data-never-store="" autocomplete="off" on.submit={}>children()</form>
 }
-
-pub view FamilyFacts(family: FamilyDetails) {
-  <dl class="details">
-    <dt>"Phone or email"</dt>
-    <dd class="note">
-      if family.contact.is_blank() { "None given" } else { "{family.contact}" }
-    </dd>
-    <dt>"Notes"</dt>
-    <dd class="note">
-      if family.note.is_blank() { "None" } else { "{family.note}" }
-    </dd>
-  </dl>
-}

@@ -3,21 +3,23 @@ import calls
 import editing { Draft }
 import locale
 import time { Date }
-import widgets/dialog { Dialog }
+import widgets/dialog
 import ../../share/labels
 import ../../src/promises { Agreement, ListedPromise, PromiseRecord }
 import ../../src/state { FamilyDetails, Outcome }
 import ./at_risk { advice, cause }
 import ./badges { StatusBadge }
 import ./days
-import ./family_fields { FamilyFacts, FamilyFields }
+import ./family_fields { FamilyFields }
+import ./family_section { DetailsDialog, FamilySection }
 import ./handover_dialog { HandoverDialog }
-import ./layout { BackLink, DialogButtons, Shell }
+import ./layout { BackLink, Shell }
 import ./move_dialog { MoveDialog }
 
 view PromiseScreen(number: Int) at "/promises/{number}" in Shell {
   live record = await Server.promises.one(number)
   live promise = @record.listed
+  var is_editing = false
 
   // A title stays in the browser's history, so it doesn't name the family.
   <title>"Promise {number}"</title>
@@ -38,7 +40,10 @@ view PromiseScreen(number: Int) at "/promises/{number}" in Shell {
   }
   if @record.closed_on is some(day) { <Ending outcome={@record.agreement.outcome} day={day}/> }
   <PromiseFigures record={@record}/>
-  <FamilySection number={number} family={@record.family}/>
+  <FamilySection family={@record.family} on.edit={@is_editing = true}/>
+  if @is_editing {
+    <FamilyDialog number={number} family={@record.family} on.close={@is_editing = false}/>
+  }
 }
 
 view Ending(outcome: Outcome, day: Date) {
@@ -102,37 +107,18 @@ view Decisions(agreement: Agreement, promise: ListedPromise) {
   }
 }
 
-view FamilySection(number: Int, family: FamilyDetails) {
-  var is_editing = false
-
-  <section>
-    <header>
-      <h2>"The family"</h2>
-      <button on.click={@is_editing = true}>"Edit details"</button>
-    </header>
-    <FamilyFacts family={family}/>
-  </section>
-  if @is_editing {
-    <FamilyDialog number={number} family={family} on.close={@is_editing = false}/>
-  }
-}
-
 view FamilyDialog(number: Int, family: FamilyDetails, on.close) {
   var draft = Draft.of(family)
 
-  <Dialog aria-label="The family's details" on.close={on.close()}>
-    <form
-      data-never-store=""
-      edits={edit @draft}
-      key={number}
-      on.submit={
-        await Server.promises.correct_family(number, form)
-        await on.close()
-      }
-    >
-      <h2>"The family's details"</h2>
-      <FamilyFields family={edit @draft}/>
-      <DialogButtons accept="Save" on.cancel={on.close()}/>
-    </form>
-  </Dialog>
+  <DetailsDialog
+    edits={edit @draft}
+    key={number}
+    on.submit={
+      await Server.promises.correct_family(number, form)
+      await on.close()
+    }
+    on.close={on.close()}
+  >
+    <FamilyFields family={edit @draft}/>
+  </DetailsDialog>
 }

@@ -8,6 +8,7 @@ import ../../share/grades { Grade }
 import ../../src/booking
 import ../../src/waiting_list { ListedFamily, Request, Situation }
 import ./family_fields { FamilyFields }
+import ./family_section { DetailsDialog }
 import ./layout { DialogButtons }
 import ./terms_dialog { TermsDialog }
 
@@ -42,21 +43,18 @@ pub fn join(request: Request) -> Int {
 pub view RequestDialog(number: Int, request: Request, on.close) {
   var draft = Draft.of(request)
 
-  <Dialog aria-label="The family's details" on.close={on.close()}>
-    <form
-      data-never-store=""
-      edits={edit @draft}
-      key={number}
-      on.submit={
-        await Server.waiting_list.correct(number, form)
-        await on.close()
-      }
-    >
-      <hgroup><h2>"The family's details"</h2><p>"It keeps its place on the list."</p></hgroup>
-      <RequestFields request={edit @draft}/>
-      <DialogButtons accept="Save" on.cancel={on.close()}/>
-    </form>
-  </Dialog>
+  <DetailsDialog
+    remark="It keeps its place on the list."
+    edits={edit @draft}
+    key={number}
+    on.submit={
+      await Server.waiting_list.correct(number, form)
+      await on.close()
+    }
+    on.close={on.close()}
+  >
+    <RequestFields request={edit @draft}/>
+  </DetailsDialog>
 }
 
 view RequestFields(edit request: Draft<Request>) {
