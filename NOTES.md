@@ -6,7 +6,7 @@ None.
 ## Rules that always hold
 Who may see and do what:
 - Someone who has just joined sees nothing until a coordinator gives them a role.
-- Volunteers record laptops and the work on them, and enter and cancel their own shifts. Caseworkers book, move and cancel any promise, keep the waiting list, and hand laptops over, and can't otherwise change a laptop or a shift. Coordinators do both jobs, and also cancel anyone's shift, give out roles and set the time zone.
+- Volunteers record laptops and the work on them, and enter and cancel their own shifts. Caseworkers book, move and cancel any promise, keep the waiting list, and hand laptops over. They see the laptops and the shifts, and can't otherwise change them. Coordinators do both jobs, and also cancel anyone's shift, give out roles and set the time zone.
 - Volunteers never see the name, contact details or notes of a family, whether it's promised or waiting. They see how many laptops are promised for each day, and how many families wait for each grade, paused or not. That holds at a shared computer too, where nothing that's typed in those details, or in a search of families, is left in the browser's files. README.md says where that stops.
 
 Promises:

@@ -47,3 +47,36 @@ test "an address with an unknown number says what's missing" with scenarios, tes
     expect empty_workshop().cy.open_tab(address).texts(css("h1")) == [heading]
   })
 }
+
+// Keep this and README.md's "A first promise" the same.
+test "the example in README.md runs as shown" with scenarios, test_tabs {
+  play(() => {
+    tab = signed_in("admin").open_tab("/")
+    tab.click("Laptops")
+    tab.click("Record a laptop")
+    tab.type("Make and model", "ThinkPad T480")
+    tab.type("Hours of work left", "3")
+    tab.click("Record it")
+    expect tab.is_visible("L-001") and tab.is_visible("Needs more shifts")
+
+    for label in ["Shifts", "Add a shift", "Add it"] { tab.click(label) }
+    expect tab.is_visible("Your shift on Tue, Mar 2 at 10:00 AM")
+
+    for label in ["Promises", "Book a pickup", "B or better"] { tab.click(label) }
+    expect tab.texts(css(".earliest"))[1] == "From Wed, Mar 3"
+    tab.click("Wednesday, March 3, 2027")
+    tab.type("Family's name", "Okafor")
+    tab.click("Book it")
+    expect tab.is_visible("Promise 1") and tab.is_visible("On track")
+
+    tab.click("Shifts")
+    tab.click("Your shift on Tue, Mar 2 at 10:00 AM")
+    expect tab.is_visible("Canceling it would put 1 promise at risk.")
+    tab.click("Cancel this shift")
+
+    tab.click("Promises")
+    expect tab.is_visible("1 promise is at risk") and tab.texts(css(".risk strong")) == ["Okafor"]
+    expect tab.is_visible("No suitable laptop is in the forecast.")
+    expect tab.is_visible("Coordinator's shift on Tue, Mar 2 was canceled.")
+  })
+}
