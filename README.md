@@ -37,7 +37,7 @@ A proof covers every input, and any saved laptops, shifts and promises.
 
 ### The brief's three rules
 1. **A new promise never makes promised laptops outnumber suitable finished ones on any day.** After a booking, there are enough laptops for every promised total that it adds to, on its day and each later one. No mutation (a call that saves something), even one that's added later, can book or move a promise so that a total rises above the finished laptops. This holds when two caseworkers book together because Stet's store makes changes one at a time. The end of src/meaning.stet states the rule, and names the claims that carry it.
-2. **When supply falls, the newest affected promises are flagged first.** A promise is flagged only if it can't be kept along with the older ones on track, or if it's listed as let down, which means that it was still at risk after its day. Keeping that list is only tested. Every other open promise can have a suitable laptop of its own by its day, or today if that day has passed. The claims are on `Plan`, in src/plan.stet.
+2. **When supply falls, the newest affected promises are flagged first.** A promise is flagged only if it can't be kept along with the older ones on track, or if it's listed as let down, which means that it was still at risk after its day. Keeping that list is only tested. Every open promise counts, and each one that isn't flagged can have a suitable laptop of its own by its day, or today if that day has passed. The claims are on `Plan`, in src/plan.stet.
 3. **Volunteers never see the families' names.** Only two functions can read a saved family, and they refuse everyone but caseworkers and coordinators. What a query tells a volunteer is the same whoever the families are, and so is a refusal. That covers every query that reads laptops, shifts, promises or the waiting list, but a new one has to be added to src/privacy.stet. Only the two mutations that correct a family read its saved details, and correcting, booking and joining copy those to no other table of ours. A new mutation in src/promises.stet, src/impact.stet or src/waiting_list.stet needs a claim of its own.
 
 ### The forecast
