@@ -9,8 +9,8 @@ pub State is saved_state.Stored {
   staff_role = Role.coordinator.rank()  // The lowest rank for an export that takes `Staff`.
 
   fn add_to_change(before: State, edit after: State, edit tx: Tx) {
-    // The rest were updated before their check. Doing it again would make each of them up to a
-    // fifth slower while a promise is overdue.
+    // A booking, a move or a handover did this before its check. Doing it again would make them up
+    // to a fifth slower while a promise is overdue.
     if not change_checks.needs_finishing(before, after) {
       let_down.update(before, edit after, tx.now)
     }
